@@ -1,6 +1,7 @@
 // A plain PNG reader for tests, written from the standards and sharing nothing with the writer. It
 // reads 8-bit RGB with no filters, in stored blocks and blocks with fixed codes.
 import crc
+import ./raster { Picture }
 
 pub data Image { width: Int, height: Int, pixels: List<u32> }
 
@@ -105,4 +106,11 @@ pub fn decode(file: [u8]) -> Image {
   }
 
   Image { width, height, pixels }
+}
+
+// Paints a picture, and reads the file back.
+pub fn image_of(picture: Picture) -> Image {
+  var file = List<u8>()
+  picture.write_png(bytes => file.extend(bytes))
+  decode(file)
 }

@@ -1,0 +1,130 @@
+// The eight directions that a corridor can take, and the octagons that they bound. As on a screen,
+// x grows to the east and y to the south, so the directions are listed clockwise.
+import vectors { Vec2, vec2 }
+
+// A position or an offset, in pixels.
+pub type Vector = Vec2<F64>
+
+pub const root_two: F64 = F64(2).sqrt()
+
+pub table Direction | dx: Int | dy: Int {
+  east              | 1       | 0
+  south_east        | 1       | 1
+  south             | 0       | 1
+  south_west        | -1      | 1
+  west              | -1      | 0
+  north_west        | -1      | -1
+  north             | 0       | -1
+  north_east        | 1       | -1
+}
+
+// Returns none unless the offset is horizontal, vertical or diagonal.
+pub fn direction_of(dx: Int, dy: Int) -> Direction? {
+  if dx != 0 and dy != 0 and dx.abs() != dy.abs() { return none }
+  Direction.all.first_where(each => each.dx == dx.sign() and each.dy == dy.sign())
+}
+
+// Turns clockwise.
+pub fn Direction.turned(self, eighths: Int) -> Direction {
+  Direction.all[(Int(self) + eighths).floor_mod(8)]
+}
+
+pub fn Direction.opposite(self) -> Direction { @turned(4) }
+pub fn Direction.right(self) -> Direction { @turned(2) }
+pub fn Direction.is_diagonal(self) -> Bool { Int(self) % 2 == 1 }
+
+// How many eighths of a turn `other` is clockwise from this, from 0 to 7.
+pub fn Direction.eighths_to(self, other: Direction) -> Int { (Int(other) - Int(self)).floor_mod(8) }
+
+// How far a point is along this direction. For a diagonal that's a sum such as x + y, which is
+// `stretch` times the true distance, but is always a whole number.
+pub fn Direction.measure(self, x: Int, y: Int) -> Int { @dx * x + @dy * y }
+
+pub fn Direction.stretch(self) -> F64 {
+  if @is_diagonal() { root_two } else { 1.0 }
+}
+
+pub fn Direction.unit(self) -> Vector { vec2(F64(@dx), F64(@dy)).scale(1.0 / @stretch()) }
+
+// Returns the vector turned a quarter turn clockwise.
+pub fn right_of(vector: Vector) -> Vector { vec2(-vector.y, vector.x) }
+
+// Shapes are stored in whole units of this many to a pixel.
+pub const pixel = 256
+
+pub fn to_units(pixels: F64) -> Int {
+  (pixels * F64(pixel)).round().to_int() else panic("a length is finite")
+}
+
+// A convex region, given by the largest `measure` of its points in each direction, in units.
+pub data Octagon { reaches: [Int; 8] }
+
+pub fn Octagon.reach(self, direction: Direction) -> Int { @reaches[Int(direction)] }
+
+// The smallest octagon that holds a disc of this radius around each of the points.
+pub fn Octagon.around(points: [Vector], radius: F64) -> Octagon {
+  require not points.is_empty()
+
+  var reaches = [0; 8]
+  for i, direction in Direction.all {
+    var farthest = -F64.infinity()
+    for point in points {
+      farthest = max(farthest, F64(direction.dx) * point.x + F64(direction.dy) * point.y)
+    }
+
+    reaches[i] = to_units(farthest + radius * direction.stretch())
+  }
+
+  Octagon { reaches }
+}
+
+// The points whose measure along `direction` is in the range `along`, and whose measure to the
+// right of it is in the range `across`.
+pub fn Octagon.rectangle(direction: Direction, along: (Int, Int), across: (Int, Int)) -> Octagon {
+  sides = [along.1, across.1, -along.0, -across.0]
+  var reaches = [0; 8]
+  for i, side in sides {
+    corner = side + sides[(i + 1) % 4]
+    reaches[Int(direction.turned(2 * i))] = side
+    reaches[Int(direction.turned(2 * i + 1))] = if direction.is_diagonal() {
+      corner.ceil_div(2)
+    } else {
+      corner
+    }
+  }
+
+  Octagon { reaches }
+}
+
+// The smallest octagon that holds both.
+pub fn Octagon.joined(self, other: Octagon) -> Octagon {
+  var reaches = @reaches
+  for i in 0..8 { reaches[i] = max(reaches[i], other.reaches[i]) }
+  Octagon { reaches }
+}
+
+// Moves it by whole pixels.
+pub fn Octagon.moved(self, x: Int, y: Int) -> Octagon {
+  var reaches = @reaches
+  for i, direction in Direction.all { reaches[i] += direction.measure(x, y) * pixel }
+  Octagon { reaches }
+}
+
+pub fn Octagon.overlaps(self, other: Octagon) -> Bool {
+  Direction.all.all(direction => @reach(direction) + other.reach(direction.opposite()) > 0)
+}
+
+expect direction_of(-3, 3) == :south_west and direction_of(0, -2) == :north
+expect direction_of(1, 2) is none and direction_of(0, 0) is none
+expect Direction.north.right() == :east and Direction.north_east.eighths_to(:south) == 3
+
+test "a rectangle's octagon is the one around its corners" {
+  corners = [vec2(0.0, 0.0), vec2(2.0, 2.0), vec2(1.0, 3.0), vec2(-1.0, 1.0)]
+  expect Octagon.rectangle(:south_east, (0, 4 * pixel), (0, 2 * pixel))
+    == Octagon.around(corners, 0.0)
+}
+
+test "octagons that only touch don't overlap" {
+  square = Octagon.rectangle(:east, (0, 2 * pixel), (0, 2 * pixel))
+  expect square.overlaps(square.moved(1, -1)) and not square.overlaps(square.moved(2, 0))
+}

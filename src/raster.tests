@@ -1,0 +1,103 @@
+import random
+import vectors { vec2 }
+import ./compass { Direction, Octagon, Vector }
+import ./png_reader { image_of }
+import ./shapes { Circle, HalfPlane, Sweep }
+
+fn circle_has(circle: Circle, x: Int, y: Int) -> Bool {
+  (x - circle.x).pow(2) + (y - circle.y).pow(2) <= circle.radius.pow(2)
+}
+
+fn plane_has(plane: HalfPlane, x: Int, y: Int) -> Bool { plane.a * x + plane.b * y >= plane.least }
+
+fn shape_has(shape: Shape, x: Int, y: Int) -> Bool {
+  for direction in Direction.all {
+    if direction.dx * x + direction.dy * y > shape.bounds.reach(direction) { return false }
+  }
+
+  match shape.figure {
+    :block => true
+    :disc(circle) => circle_has(circle, x, y)
+    :strip(left, right) => plane_has(left, x, y) and plane_has(right, x, y)
+    :arc(outer, inner, start, end) => {
+      is_in_ring = circle_has(outer, x, y) and not circle_has(inner, x, y)
+      is_in_ring and plane_has(start, x, y) and plane_has(end, x, y)
+    }
+  }
+}
+
+// The plain version asks every shape about every sample.
+fn plain_pixel(picture: Picture, x: Int, y: Int) -> u32 {
+  var red = 0, green = 0, blue = 0
+  for i in 0..16 {
+    (across, down) = (256 * x + 32 + 64 * (i % 4), 256 * y + 33 + 64 * (i / 4))
+    color =
+      Int(picture.shapes.first_where(shape => shape_has(shape, across, down))?.color else paper)
+    red += color / 65_536
+    green += color / 256 % 256
+    blue += color % 256
+  }
+
+  u32((red + 8) / 16 * 65_536 + (green + 8) / 16 * 256 + (blue + 8) / 16)
+}
+
+fn heading(angle: F64) -> Vector { vec2(angle.cos(), angle.sin()) }
+
+fn random_shape(edit rng: random.Rng) -> Shape {
+  color = u32(rng.below(1 << 24))
+  (center, size) = (vec2(rng.float(), rng.float()), 1.0 + 30.0 * rng.float())
+  (start, end) = (7.0 * rng.float(), 6.0 * rng.float() - 3.0)
+  sweep = Sweep { center, radius: size, start: heading(start), end: heading(start + end) }
+  along = (-rng.below(9000), rng.below(9000))
+  shape = match rng.below(4) {
+    0 => shapes.block(Octagon.rectangle(Direction.all[rng.below(8)], along, (0, 1500)), color)
+    1 => shapes.disc(center, size / 3.0, color)
+    2 => shapes.line(center, sweep.point(sweep.end), 1.5, color) else panic("it has a length")
+    else => shapes.even_arc(sweep, rng.float(), color)
+  }
+
+  shape.moved(rng.between(-5, 50), rng.between(-5, 40))
+}
+
+test "spans give the same pixels as testing every sample" {
+  var rng = random.new(each(0..12))
+  picture = Picture {
+    width: each(1, 47, 64),
+    height: 36,
+    shapes: List.filled_by(10, _ => random_shape(edit rng)),
+  }
+
+  for i, color in image_of(picture).pixels {
+    expect color == plain_pixel(picture, i % picture.width, i / picture.width)
+  }
+}
+
+// How many pixels a black shape covers.
+fn area(shape: Shape) -> F64 {
+  image = image_of(Picture { width: 100, height: 100, shapes: [shape.moved(50, 50)] })
+  F64(image.pixels.sum(color => 255 - Int(color & 255))) / 255.0
+}
+
+test "an arc has the right area, whichever way it faces and turns" {
+  (start, turn) = (0.7 * F64(each(0..9)), each(-2.5, 0.4, 1.5))
+  sweep = Sweep {
+    center: vec2(0.0, 0.0),
+    radius: 40.0,
+    start: heading(start),
+    end: heading(start + turn),
+  }
+
+  expect (area(shapes.even_arc(sweep, 4.0, 0)) - 40.0 * turn.abs() * 8.0).abs() < 2.0
+}
+
+test "an arc with a radius of many millions of pixels is nearly a straight line" {
+  sweep = Sweep { center: vec2(-2e7, 0.0), radius: 2e7, start: heading(-1e-6), end: heading(1e-6) }
+  expect (area(shapes.even_arc(sweep, 4.0, 0)) - 40.0 * 8.0).abs() < 2.0
+}
+
+test "a picture with more strips than are painted at once comes out in order" {
+  height = strip_height * strips_at_once + 5
+  bar = shapes.block(Octagon.rectangle(:east, (0, pixel), (0, pixel)), 0)
+  image = image_of(Picture { width: 1, height, shapes: [bar.moved(0, height - 2)] })
+  expect image.pixels.find(0) == height - 2 and image.pixels.count(color => color != paper) == 1
+}
