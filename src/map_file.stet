@@ -1,0 +1,193 @@
+// Reads a network from the text format that README.md describes.
+import ./compass { Direction, direction_of }
+import ./network { Network, Place, PlaceId, Route, RouteId }
+import ./png { Color }
+
+pub data Mistake { line: Int, message: Text }
+
+// A line of the file that isn't blank or a comment. Its first word is the keyword.
+data Line { number: Int, text: Str, words: List<Str> }
+
+fn Line.mistake(self, take message: Text) -> Mistake { Mistake { line: @number, message } }
+
+// Returns the text after the first `count` words, with its spaces as they were written.
+fn Line.rest(self, count: Int) -> Str {
+  var rest = @text.trim()
+  for word in @words[..count] { rest = rest[word.size..].trim_start() }
+  rest
+}
+
+type Reader {
+  network: Network = Network {},
+  place_ids: Map<Text, PlaceId> = Map(),
+  route_ids: Map<Text, RouteId> = Map(),
+  positions: Map<(Int, Int), PlaceId> = Map(),
+  neighbors: List<[PlaceId?; 8]> = [],  // the nearest place in each direction from each place
+  has_corridor: List<[Bool; 8]> = [],   // whether a corridor leads to that neighbor
+}
+
+pub fn parse(file: [u8]) -> Network fails Mistake {
+  var reader = Reader {}, corridors = List<Line>(), routes = List<Line>(), number = 0
+  for bytes in (file.strip_prefix("\u{feff}") else file).split('\n') {
+    number += 1
+    text = bytes.utf8() else fail Mistake { line: number, message: "this line isn't UTF-8" }
+    line = Line { number, text, words: text.words().list() }
+    keyword = line.words.first() else continue
+    match keyword {
+      "title" => reader.add_title(line)
+      "station" | "point" => reader.add_place(line)
+      "corridor" => corridors.push(line)
+      "route" => routes.push(line)
+      _ if keyword.starts_with("#") => {}
+      else => fail line.mistake("expected title, station, point, corridor or route, not {keyword}")
+    }
+  }
+
+  // Lines can come in any order, so the corridors wait for all the places, and the routes for them.
+  reader.find_neighbors()
+  for line in corridors { reader.add_corridor(line) }
+  for line in routes { reader.add_route(line) }
+  if routes.is_empty() {
+    fail Mistake { line: number, message: "the map has no routes" }
+  }
+
+  take reader.network
+}
+
+fn Reader.add_title(edit self, line: Line) {
+  if line.words.size < 2 { fail line.mistake("expected: title TEXT") }
+  if @network.title is not none { fail line.mistake("the map already has a title") }
+  @network.title = line.rest(1)
+}
+
+fn coordinate(line: Line, word: Str) -> Int {
+  number = word.to_int() else fail line.mistake("{word} isn't a whole number")
+  i32.of(number) else fail line.mistake("{word} is too far from 0 to be a coordinate")
+}
+
+fn Reader.add_place(edit self, line: Line) {
+  is_station = line.words[0] == "station"
+  if is_station and line.words.size < 4 { fail line.mistake("expected: station ID X Y [NAME]") }
+  if not is_station and line.words.size != 4 { fail line.mistake("expected: point ID X Y") }
+
+  id = line.words[1]
+  if id.starts_with("(") { fail line.mistake("an id can't start with a parenthesis") }
+  if @place_ids.has(id) { fail line.mistake("there's already a place called {id}") }
+  (x, y) = (coordinate(line, line.words[2]), coordinate(line, line.words[3]))
+  if @positions.get((x, y)) is some(other) {
+    fail line.mistake("{id} is at the same position as {@network.places[other].id}")
+  }
+
+  name = if line.words.size > 4 { line.rest(4) } else { id }
+  @place_ids[id] = @network.places.size
+  @positions[(x, y)] = @network.places.size
+  @network.places.push(Place { id, station_name: if is_station { name } else { none }, x, y })
+}
+
+fn Reader.find_neighbors(edit self) {
+  places = @network.places
+  @neighbors = List.filled(places.size, [none; 8])
+  @has_corridor = List.filled(places.size, [false; 8])
+  for direction in Direction.all[..4] {
+    var sorted = List.filled_by(places.size, id => {
+      (x, y) = (places[id].x, places[id].y)
+      (direction.right().measure(x, y), direction.measure(x, y), id)
+    })
+
+    sorted.sort()
+    for i in 1..sorted.size {
+      ((across, _, behind), (next_across, _, ahead)) = (sorted[i - 1], sorted[i])
+      if across != next_across { continue }
+      @neighbors[behind][Int(direction)] = ahead
+      @neighbors[ahead][Int(direction.opposite())] = behind
+    }
+  }
+}
+
+fn Reader.place(self, line: Line, id: Str) -> PlaceId {
+  @place_ids.get(id) else fail line.mistake("there's no station or point called {id}")
+}
+
+// A step from a place to its neighbor.
+data Leg { from: PlaceId, direction: Direction, to: PlaceId }
+
+// Splits the straight line between two places at each other place that it passes.
+fn Reader.legs(self, line: Line, from: PlaceId, to: PlaceId) -> List<Leg> {
+  start = @network.places[from]
+  end = @network.places[to]
+  if from == to { fail line.mistake("{start.id} is listed twice in a row") }
+  direction = direction_of(end.x - start.x, end.y - start.y)
+    else fail line.mistake("{start.id} to {end.id} isn't horizontal, vertical or diagonal")
+
+  var legs = List<Leg>(), at = from
+  while at != to {
+    next = @neighbors[at][Int(direction)] else panic("the last place is still ahead")
+    legs.push(Leg { from: at, direction, to: next })
+    at = next
+  }
+
+  legs
+}
+
+fn Reader.add_corridor(edit self, line: Line) {
+  if line.words.size < 3 { fail line.mistake("expected: corridor PLACE PLACE...") }
+  places = line.words[1..].map(id => @place(line, id))
+  for i in 1..places.size {
+    for leg in @legs(line, places[i - 1], places[i]) {
+      @has_corridor[leg.from][Int(leg.direction)] = true
+      @has_corridor[leg.to][Int(leg.direction.opposite())] = true
+    }
+  }
+}
+
+fn parse_color(word: Str) -> Color? {
+  digits = try word.strip_prefix("#")
+  if digits.size != 6 { return none }
+  u32(try digits.parse_digits(16))
+}
+
+// Finds the route that a line names, or else adds it. A second line for a route is a branch.
+fn Reader.route(edit self, line: Line) -> RouteId {
+  name = line.words[1]
+  color = parse_color(line.words[2])
+    else fail line.mistake("expected a color such as #e4002b, not {line.words[2]}")
+  route = copy @route_ids.get_or_insert(name, @network.routes.size)
+  if route == @network.routes.size { @network.routes.push(Route { name, color }) }
+  if @network.routes[route].color != color {
+    fail line.mistake("route {name} already has another color")
+  }
+
+  route
+}
+
+fn Reader.add_route(edit self, line: Line) {
+  if line.words.size < 5 {
+    fail line.mistake("expected: route NAME #RRGGBB PLACE PLACE...")
+  }
+
+  route = @route(line)
+  var places = List<PlaceId>(), legs = List<Leg>()
+  for word in line.words[3..] {
+    passed = word.strip_prefix("(")?.strip_suffix(")")
+    id = @place(line, passed else word)
+    if places.last() is some(previous) { legs.append(@legs(line, previous, id)) }
+    places.push(id)
+
+    edit place = @network.places[id]
+    if passed is none and place.station_name is not none { _ = place.stops.push_unique(route) }
+  }
+
+  for i, leg in legs {
+    if not @has_corridor[leg.from][Int(leg.direction)] {
+      (from, to) = (@network.places[leg.from].id, @network.places[leg.to].id)
+      fail line.mistake("there's no corridor from {from} to {to}")
+    }
+
+    // The last leg leads on to the first if the route is a loop.
+    @network.add_leg(route, leg.from, leg.direction, leg.to)
+    next = legs[(i + 1) % legs.size]
+    if next.from == leg.to {
+      @network.places[leg.to].add_turn(route, leg.direction.opposite(), next.direction)
+    }
+  }
+}

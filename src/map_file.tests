@@ -1,0 +1,89 @@
+import ./network { Corridor, Turn }
+
+const streets = """
+  # A comment, and then a blank line.
+
+  title  The  Town
+  station a 0 0 Old  Mill
+  station b 2 0
+  station c 4 0
+  point p 2 2
+  corridor a c p b
+  """
+
+fn with_streets(more: Str) -> Network { parse("{streets}\n{more}") }
+
+test "places keep their names, and a route stops only at the stations that it lists" {
+  network = with_streets("route 1 #ff8000 a c p\nroute 2 #000000 a (b) p")
+  expect network.title == "The  Town"
+  expect network.places.map(place => place.station_name) == ["Old  Mill", "b", "c", none]
+  expect network.places.map(place => place.stops) == [[0, 1], [], [0], []]
+  expect network.routes[0] == Route { name: "1", color: 0xff_8000 }
+}
+
+test "a corridor is split at each place on it, and is dropped if no route uses it" {
+  network = with_streets("route 1 #000000 c a\nroute 2 #000000 a b")
+  expect network.corridors == [
+    Corridor { from: 1, to: 2, direction: :east, routes: [0] },
+    Corridor { from: 0, to: 1, direction: :east, routes: [0, 1] },
+  ]
+
+  expect network.places[1].turns == [Turn { route: 0, from: :east, to: :west }]
+}
+
+test "a loop has a turn where it closes" {
+  network = with_streets("route 1 #000000 b c p b")
+  expect network.places[1].turns == [Turn { route: 0, from: :east, to: :south }]
+}
+
+test "a route that comes back the same way, or has a branch, still has one ribbon" {
+  network =
+    with_streets(each("route 1 #000000 a c p b a", "route 1 #000000 a c p\nroute 1 #000000 a b p"))
+  expect network.routes.size == 1 and network.corridors.all(corridor => corridor.routes == [0])
+  expect network.places[0].turns.is_empty() and network.places[1].turns.size == 2
+}
+
+test "lines can be in any order, and can come from Windows" {
+  network =
+    parse("\u{feff}route 1 #000000 a b\r\ncorridor a b\r\nstation a 0 0 A\r\npoint b -1 1\r\n")
+  expect network.places[0].station_name == "A" and network.corridors.size == 1
+}
+
+test "each mistake is explained, with its line" {
+  (text, message) = each(
+    ("stop d 1 1", "expected title, station, point, corridor or route, not stop"),
+    ("title", "expected: title TEXT"),
+    ("title Again", "the map already has a title"),
+    ("station d 1", "expected: station ID X Y [NAME]"),
+    ("point d 1 1 Name", "expected: point ID X Y"),
+    ("point (d) 1 1", "an id can't start with a parenthesis"),
+    ("point a 1 1", "there's already a place called a"),
+    ("point d 1.5 1", "1.5 isn't a whole number"),
+    ("point d 1 3000000000", "3000000000 is too far from 0 to be a coordinate"),
+    ("point d 2 2", "d is at the same position as p"),
+    ("corridor a", "expected: corridor PLACE PLACE..."),
+    ("corridor a z", "there's no station or point called z"),
+    ("corridor a a", "a is listed twice in a row"),
+    ("route 1 #000000 a", "expected: route NAME #RRGGBB PLACE PLACE..."),
+    ("route 1 red a b", "expected a color such as #e4002b, not red"),
+    ("route 1 #000000 a (b", "there's no station or point called (b"),
+    ("route 1 #000000 a p", "there's no corridor from a to p"),
+    ("", "the map has no routes"),
+  )
+
+  expect with_streets(text) fails Mistake(mistake) and mistake == Mistake { line: 9, message }
+}
+
+test "mistakes that take more than one line" {
+  expect with_streets("point d 1 2\ncorridor a d") fails Mistake {
+    line: 10,
+    message: "a to d isn't horizontal, vertical or diagonal",
+  }
+
+  expect with_streets("route 1 #000000 a b\nroute 1 #000001 b c") fails Mistake {
+    line: 10,
+    message: "route 1 already has another color",
+  }
+
+  expect parse(['\n', 0xff]) fails Mistake { line: 2, message: "this line isn't UTF-8" }
+}
