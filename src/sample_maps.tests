@@ -1,0 +1,88 @@
+// Random networks for tests, and plain ways to look at their lanes.
+import random
+import ./compass { Direction }
+import ./map_file
+import ./network { Network, Place, RouteId }
+
+// Routes wander over a small grid, so they meet often and at every angle. Some pass stations, close
+// loops, come back the way they went, or have a branch. Route i has the color i + 1.
+pub fn random_text(seed: Int, side: Int, route_count: Int) -> Text {
+  var rng = random.new(seed), text = ""
+  for i in 0..side * side {
+    text.add("{if rng.chance(0.6) { "station" } else { "point" }} p{i} {i % side} {i / side}\n")
+  }
+
+  var paths = List<List<Int>>()
+  for line in 0..route_count + rng.below(2) {
+    // Following part of an earlier route makes wide bundles likely.
+    var path: List<Int> = [rng.below(side * side)]
+    if rng.chance(0.6) and rng.choice(paths) is some(earlier) {
+      start = rng.below(earlier.size - 1)
+      path = copy earlier[start..].first_items(2 + rng.below(4))
+    }
+
+    length = max(path.size + rng.below(2 * side), 2)
+    var direction = Direction.all[rng.below(8)]
+    while path.size < length {
+      if rng.chance(0.5) { direction = direction.turned(rng.between(-3, 3)) }
+      at = path[path.size - 1]
+      (x, y) = (at % side + direction.dx, at / side + direction.dy)
+      if 0 <= x < side and 0 <= y < side { path.push(y * side + x) }
+    }
+
+    route = line % route_count
+    stops = path.map(at => if rng.chance(0.7) { "p{at}" } else { "(p{at})" })
+    text.add("corridor {path.map(at => "p{at}").join(" ")}\n")
+    text.add("route {route} #{(route + 1).hex(6)} {stops.join(" ")}\n")
+    paths.push(path)
+  }
+
+  text
+}
+
+pub fn random_network(seed: Int, side: Int, route_count: Int) -> Network {
+  map_file.parse(random_text(seed, side, route_count))
+}
+
+// The routes on an arm from left to right, as seen from the place.
+pub fn seen_from(
+  network: Network,
+  lanes: [List<RouteId>],
+  at: Int,
+  direction: Direction,
+) -> List<RouteId> {
+  corridor = network.places[at].arm(direction) else return []
+  if network.corridors[corridor].from == at { lanes[corridor] } else { lanes[corridor].reversed() }
+}
+
+// Walking clockwise around a place, two turns cross if their ends alternate. Returns the routes of
+// each two that do.
+pub fn crossings_at(network: Network, lanes: [List<RouteId>], at: Int) -> List<(RouteId, RouteId)> {
+  var around = List<(Direction, RouteId)>(), crossings = List<(RouteId, RouteId)>()
+  for direction in Direction.all {
+    for route in seen_from(network, lanes, at, direction) { around.push((direction, route)) }
+  }
+
+  turns = network.places[at].turns
+  for a in turns {
+    for b in turns {
+      if a.route >= b.route { continue }
+      ends = [(a.from, a.route), (a.to, a.route), (b.from, b.route), (b.to, b.route)]
+      met = around.filter(end => ends.has(end))
+      if met[0].1 == met[2].1 { crossings.push((a.route, b.route)) }
+    }
+  }
+
+  crossings
+}
+
+// Checks that each corridor has a lane for each of its routes, and that two routes which are on
+// both sides of a place with two arms stay on the same sides of each other.
+pub fn expect_changes_only_at_junctions(network: Network, lanes: [List<RouteId>]) {
+  for id, corridor in network.corridors { expect lanes[id].sorted() == corridor.routes.sorted() }
+  for at in 0..network.places.size {
+    arms = Direction.all.map(way => seen_from(network, lanes, at, way)).filter(arm => arm.size > 0)
+    [one, other] = arms else continue
+    expect one.filter(route => other.has(route)) == other.filter(route => one.has(route)).reversed()
+  }
+}
