@@ -174,7 +174,7 @@ fn Reader.add_route(edit self, line: Line) {
     places.push(id)
 
     edit place = @network.places[id]
-    if passed is none and place.station_name is not none { _ = place.stops.push_unique(route) }
+    if passed is none and place.station_name is not none { place.stops.push_unique(route) }
   }
 
   for i, leg in legs {

@@ -58,7 +58,7 @@ pub fn Network.add_leg(
     @places[to].arms[Int(direction.opposite())] = corridor
   }
 
-  _ = @corridors[corridor].routes.push_unique(route)
+  @corridors[corridor].routes.push_unique(route)
 }
 
 // A route has one ribbon however often it goes the same way, so a repeated turn is dropped. So is
@@ -66,5 +66,5 @@ pub fn Network.add_leg(
 pub fn Place.add_turn(edit self, route: RouteId, one: Direction, other: Direction) {
   if one == other { return }
   (from, to) = if Int(one) < Int(other) { (one, other) } else { (other, one) }
-  _ = @turns.push_unique(Turn { route, from, to })
+  @turns.push_unique(Turn { route, from, to })
 }

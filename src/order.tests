@@ -1,0 +1,83 @@
+import ./map_file
+import ./sample_maps { crossings_at, random_network }
+
+fn plain_count(network: Network, lanes: Lanes) -> Int {
+  var count = 0
+  for at in 0..network.places.size { count += crossings_at(network, lanes, at).size }
+  count
+}
+
+const avenue = """
+  point w 0 1
+  point e 4 1
+  point nw 0 0
+  point sw 0 2
+  point ne 4 0
+  point se 4 2
+  corridor nw sw
+  corridor ne se
+  corridor w e
+  """
+
+test "routes that needn't cross don't" {
+  ordering =
+    choose(map_file.parse("{avenue}\nroute S #000000 sw w e se\nroute N #000000 nw w e ne"))
+  expect ordering.crossings == 0 and ordering.lanes[1] == [1, 0]
+}
+
+test "routes that have to cross do so once" {
+  network = map_file.parse("{avenue}\nroute A #000000 sw w e ne\nroute B #000000 nw w e se")
+  expect choose(network).crossings == 1
+}
+
+test "the order changes only at junctions, and the count of crossings is true" (seed: Int) {
+  network = random_network(seed, 4, 7)
+  ordering = choose(network)
+  sample_maps.expect_changes_only_at_junctions(network, ordering.lanes)
+  expect ordering.crossings == plain_count(network, ordering.lanes)
+  expect choose(network) == ordering
+}
+
+// Tries every order of each chain from `chain` on. Its first `done` routes are already decided.
+fn fewest(
+  network: Network,
+  found: Chains,
+  edit orders: List<List<Int>>,
+  chain: Int,
+  done: Int,
+) -> Int {
+  if chain == orders.size { return plain_count(network, found.lanes(network, orders)) }
+  if done == orders[chain].size { return fewest(network, found, edit orders, chain + 1, 0) }
+  var least = Int.max_value()
+  for i in done..orders[chain].size {
+    orders[chain].swap(done, i)
+    least = min(least, fewest(network, found, edit orders, chain, done + 1))
+    orders[chain].swap(done, i)
+  }
+
+  least
+}
+
+test "on small maps, no other order has fewer crossings" {
+  set_time_limit(120s)
+  var tried = 0
+  for seed in 0..150 {
+    network = random_network(seed, 3, 4)
+    found = chains.find(network)
+    var orders = List.filled(found.count, List<Int>()), combinations = 1
+    for id, corridor in network.corridors {
+      edit order = orders[found.memberships[id].chain]
+      for route in corridor.routes {
+        if order.has(route) { continue }
+        order.push(route)
+        combinations *= order.size
+      }
+    }
+
+    if combinations > 2000 { continue }
+    tried += 1
+    expect (seed, choose(network).crossings) == (seed, fewest(network, found, edit orders, 0, 0))
+  }
+
+  expect tried >= 100
+}
