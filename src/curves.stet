@@ -1,0 +1,215 @@
+// The curves by which ribbons get from one arm of a place to another.
+//
+// Ribbons that are side by side on both arms form a group, and a group's arcs share their centers.
+// Between arms at an angle, a group makes one bend. Between opposite arms it goes straight on, or
+// if its lanes don't line up, it shifts sideways in an S of two arcs.
+import ./arms { Arm, Metrics }
+import ./compass { Vector, right_of }
+import ./network { RouteId, Turn }
+import ./png { Color }
+import ./shapes { Circle, Shape, Sweep }
+
+// A lane of an arm. Ports are numbered clockwise around the place.
+pub data Port { arm: Int, lane: Int }
+
+pub type Curve = straight | bend(Sweep) | shift(Sweep, Sweep)
+
+// One ribbon's way through a place, along its middle. It goes clockwise from `from` to `to`, by at
+// most half a turn, so the inside of a bend is toward the high lanes of `from`.
+pub data Way { route: RouteId, from: Port, to: Port, curve: Curve = :straight }
+
+// Returns the ways through a place, the straightest first.
+pub fn plan(arms: [Arm], turns: [Turn], metrics: Metrics) -> List<Way> {
+  var unplanned = turns.map(turn => way_for(arms, turn)), ways = List<Way>()
+  unplanned.sort_by(way => (-angle(arms, way), way.from.arm, way.from.lane))
+  for family in unplanned.chunks_by(way => (way.from.arm, way.to.arm)) {
+    // Lanes are seen from opposite sides on the two arms, so a group's two lanes have one sum.
+    var groups = List<List<Way>>()
+    for i, way in family {
+      is_beside = i > 0
+        and way.from.lane == family[i - 1].from.lane + 1
+        and way.to.lane == family[i - 1].to.lane - 1
+      if not is_beside { groups.push([]) }
+      groups[groups.size - 1].push(way)
+    }
+
+    if angle(arms, family[0]) == 4 {
+      add_shifts(arms, groups, metrics, edit ways)
+    } else {
+      for group in groups { add_bend(arms, family, group, metrics, edit ways) }
+    }
+  }
+
+  ways
+}
+
+fn way_for(arms: [Arm], turn: Turn) -> Way {
+  ports = [turn.from, turn.to].map(direction => {
+    arm = arms.find_where(each => each.direction == direction) else panic("a turn joins two arms")
+    Port { arm, lane: arms[arm].routes.find(turn.route) else panic("the route uses the arm") }
+  })
+
+  first = Int(turn.from.eighths_to(turn.to) > 4)
+  Way { route: turn.route, from: ports[first], to: ports[1 - first] }
+}
+
+// The eighths of a turn between a way's arms, from 1 for a hairpin to 4 for straight on.
+fn angle(arms: [Arm], way: Way) -> Int {
+  arms[way.from.arm].direction.eighths_to(arms[way.to.arm].direction)
+}
+
+fn offset(arms: [Arm], port: Port) -> F64 { arms[port.arm].offset(port.lane) }
+
+// The radius of the innermost ribbon, in pitches. A gentler bend looks better with a larger one.
+table least_radius(angle: Int) -> F64 {
+  1    => 1.0
+  2    => 1.6
+  else => 3.0
+}
+
+// A diagonal's width and pitch are rounded, so a bend takes them from its other arm if it can.
+fn ruling_arm(arms: [Arm], way: Way) -> read Arm {
+  arms[if arms[way.from.arm].direction.is_diagonal() { way.to.arm } else { way.from.arm }]
+}
+
+// The center of the circle that touches the lines at these offsets on a way's two arms.
+fn center_between(arms: [Arm], way: Way, from_offset: F64, to_offset: F64, radius: F64) -> Vector {
+  (from, to) = (arms[way.from.arm].direction.unit(), arms[way.to.arm].direction.unit())
+  (from.scale(radius - to_offset) + to.scale(from_offset + radius)).scale(1.0 / from.cross(to))
+}
+
+fn bend(arms: [Arm], way: Way, radius: F64) -> Sweep {
+  Sweep {
+    center: center_between(arms, way, offset(arms, way.from), offset(arms, way.to), radius),
+    radius,
+    start: -right_of(arms[way.from.arm].direction.unit()),
+    end: right_of(arms[way.to.arm].direction.unit()),
+  }
+}
+
+// `family` is all the ways between the group's two arms. Both lists start with the outermost.
+fn add_bend(arms: [Arm], family: [Way], group: [Way], metrics: Metrics, edit ways: List<Way>) {
+  inner = group[group.size - 1]
+  pitch = ruling_arm(arms, inner).pitch()
+  lanes_inside = min(
+    family[family.size - 1].from.lane - inner.from.lane,
+    family.map(way => inner.to.lane - way.to.lane).max() else panic("a family isn't empty"),
+  )
+
+  radius = least_radius(angle(arms, inner)) * metrics.pitch + F64(lanes_inside) * pitch
+  for i, way in group {
+    ways.push(Way {
+      ..way,
+      curve: :bend(bend(arms, way, radius + F64(group.size - 1 - i) * pitch)),
+    })
+  }
+}
+
+// A group that goes straight on, in offsets as seen on its first arm.
+data Slide { middle: F64, spread: F64, shift: F64 }
+
+fn Slide.new(arms: [Arm], group: [Way]) -> Slide {
+  (left, right) = (offset(arms, group[0].from), offset(arms, group[group.size - 1].from))
+  Slide {
+    middle: (left + right) / 2.0,
+    spread: (right - left) / 2.0,
+    shift: -offset(arms, group[0].to) - left,
+  }
+}
+
+// Half the length of the S curves between two arms. They all have one length, so they rise
+// together.
+fn half_length(slides: [Slide], metrics: Metrics) -> F64 {
+  var half: F64 = 0.0
+  for slide in slides {
+    shift = slide.shift.abs()
+    radius = least_radius(4) * metrics.pitch + slide.spread
+    half = max(half, max(shift, (shift * radius).sqrt()))
+  }
+
+  half
+}
+
+fn add_shifts(arms: [Arm], groups: [List<Way>], metrics: Metrics, edit ways: List<Way>) {
+  slides = groups.map(group => Slide(arms, group))
+  half = half_length(slides, metrics)
+  for i, slide in slides {
+    // Offsets are rounded to whole pixels of their measure, so a real shift is never this small.
+    if slide.shift.abs() < 0.1 {
+      ways.extend(groups[i])
+      continue
+    }
+
+    outward = arms[groups[i][0].from.arm].direction.unit()
+    right = right_of(outward)
+    toward = if slide.shift > 0.0 { right } else { -right }
+    radius = (half * half + slide.shift * slide.shift / 4.0) / slide.shift.abs()
+    first = outward.scale(half) + right.scale(slide.middle) + toward.scale(radius)
+    second = outward.scale(-half) + right.scale(slide.middle + slide.shift) - toward.scale(radius)
+    between = (second - first).scale(0.5 / radius)
+    for way in groups[i] {
+      nearer = right.dot(toward) * (offset(arms, way.from) - slide.middle)
+      curve = Curve.shift(
+        Sweep { center: first, radius: radius - nearer, start: -toward, end: between },
+        Sweep { center: second, radius: radius + nearer, start: -between, end: toward },
+      )
+
+      ways.push(Way { ..way, curve })
+    }
+  }
+}
+
+// Each of a way's ports, and how far out along that arm its curve ends. That can be negative.
+pub fn Way.ends(self, arms: [Arm]) -> [(Port, F64); 2] {
+  (from, to) = match @curve {
+    :straight => (Vector.zero(), Vector.zero())
+    :bend(sweep) => (sweep.center, sweep.center)
+    :shift(first, second) => (first.center, second.center)
+  }
+
+  [
+    (@from, from.dot(arms[@from.arm].direction.unit())),
+    (@to, to.dot(arms[@to.arm].direction.unit())),
+  ]
+}
+
+// Points along the curve, at most `spacing` apart. If it ends behind the place on one of its arms,
+// they go on from there to the place.
+pub fn Way.points(self, arms: [Arm], spacing: F64) -> List<Vector> {
+  var points = match @curve {
+    :straight => List<Vector>()
+    :bend(sweep) => sweep.points(spacing)
+    :shift(first, second) => first.points(spacing) + second.points(spacing)
+  }
+
+  for (port, start) in @ends(arms) {
+    var along = start
+    while along < 0.0 {
+      along = min(along + spacing, 0.0)
+      points.push(arms[port.arm].point(port.lane, along))
+    }
+  }
+
+  points
+}
+
+// Adds the curve's shapes, made wider by `extra` on each side.
+pub fn Way.paint(self, arms: [Arm], extra: F64, color: Color, edit out: List<Shape>) {
+  (from, to) = (arms[@from.arm].half_width() + extra, arms[@to.arm].half_width() + extra)
+  match @curve {
+    :straight => {}
+    :shift(first, second) => {
+      for sweep in [first, second] { out.push(shapes.even_arc(sweep, from, color)) }
+    }
+    :bend(sweep) => {
+      // Each edge has its own circle, so that it meets both arms exactly even if their widths
+      // differ.
+      half = ruling_arm(arms, self).half_width() + extra
+      (left, right) = (offset(arms, @from), offset(arms, @to))
+      (large, small) = (sweep.radius + half, sweep.radius - half)
+      outer = Circle(center_between(arms, self, left - from, right + to, large), large)
+      inner = Circle(center_between(arms, self, left + from, right - to, small), small)
+      out.push(shapes.arc(sweep, outer, inner, half + 1.0, color))
+    }
+  }
+}

@@ -1,0 +1,56 @@
+import ./bundles { Bundle, Gauge }
+import ./compass { Direction }
+
+fn arm(direction: Direction, take routes: List<RouteId>) -> Arm {
+  bundle = Bundle { gauge: Gauge(6, direction), left: -11, count: routes.size }
+  Arm { direction, bundle, routes }
+}
+
+// Routes 0 to 4 run side by side from one arm to another, where `extra` more lie to their left.
+fn bundle_turning(from: Direction, to: Direction, extra: Int) -> (List<Arm>, List<Way>) {
+  arms: List<Arm> = [arm(from, [0, 1, 2, 3, 4]), arm(to, List.filled(extra, 9) + [4, 3, 2, 1, 0])]
+  (arms, plan(arms, List.filled_by(5, route => Turn { route, from, to }), Metrics(6)))
+}
+
+fn sweeps(way: Way) -> List<Sweep> {
+  match way.curve {
+    :straight => []
+    :bend(sweep) => [sweep]
+    :shift(first, second) => [first, second]
+  }
+}
+
+fn is_near(one: Vector, other: Vector) -> Bool { (one - other).length() < 1e-6 }
+
+test "a curve starts and ends in its lanes, and has no kink" {
+  from = each(Direction.all)
+  (arms, ways) = bundle_turning(from, from.turned(each(1..8)), each(0, 1, 9))
+  for way in ways {
+    [(first, start), (last, end)] = way.ends(arms)
+    var at = arms[first.arm].point(first.lane, start)
+    var across = right_of(arms[first.arm].direction.unit())
+    for sweep in sweeps(way) {
+      expect is_near(sweep.point(sweep.start), at) and sweep.start.cross(across).abs() < 1e-9
+      expect sweep.radius >= 6.0
+      (at, across) = (sweep.point(sweep.end), sweep.end)
+    }
+
+    expect is_near(at, arms[last.arm].point(last.lane, end))
+    expect across.dot(arms[last.arm].direction.unit()).abs() < 1e-9
+  }
+}
+
+test "ribbons that turn side by side are concentric" {
+  (from, eighths) = (each(Direction.all), each(1..8))
+  (_, ways) = bundle_turning(from, from.turned(eighths), each(0, 3))
+
+  // Only a bend between a diagonal and a straight arm has any rounding to take up.
+  drift = if eighths % 2 == 0 { 1e-6 } else { 0.5 }
+  for i in 1..ways.size {
+    for part, sweep in sweeps(ways[i]) {
+      beside = sweeps(ways[i - 1])[part]
+      expect (sweep.center - beside.center).length() <= drift
+      expect ((sweep.radius - beside.radius).abs() - 8.0).abs() < 0.36
+    }
+  }
+}
