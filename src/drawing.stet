@@ -1,33 +1,23 @@
 // Turns an ordered network into a picture.
-import ./bundles { Bundle, Width }
+import ./bundles { Width }
 import ./chains { Lanes }
-import ./compass { Octagon, pixel }
+import ./compass { pixel }
+import ./layout { Layout, TooLarge }
 import ./network { Network }
 import ./png { Side }
 import ./raster { Picture }
 import ./shapes { Shape }
 
-pub data TooLarge {}
+pub data Style {
+  width: Width,
+  spacing: Size = 0,  // the least length of a step of the grid, in ribbon widths
+}
 
-pub fn draw(network: Network, lanes: Lanes, width: Width) -> Picture fails TooLarge {
-  step = 12 * width
+pub fn draw(network: Network, lanes: Lanes, style: Style) -> Picture fails TooLarge {
+  layout = Layout(network, lanes, style.width, style.spacing)
   var all = List<Shape>()
-  for id, bundle in bundles.arrange(network, width) {
-    corridor = network.corridors[id]
-    from = network.places[corridor.from]
-    to = network.places[corridor.to]
-    length = corridor.direction.measure(to.x - from.x, to.y - from.y) * step * pixel
-    for lane, route in lanes[id] {
-      edges = bundle.lane(lane)
-      across = (edges.left * pixel, edges.right * pixel)
-      ribbon = Octagon.rectangle(corridor.direction, (0, length), across)
-      all.push(
-        shapes.block(ribbon.moved(from.x * step, from.y * step), network.routes[route].color)
-      )
-    }
-  }
-
-  framed(all, 3 * width)
+  layout.paint_ribbons(edit all)
+  framed(all, 3 * style.width)
 }
 
 // Moves the shapes onto a sheet that just holds them and a margin.

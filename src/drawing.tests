@@ -2,9 +2,9 @@ import ./map_file
 import ./order
 import ./png_reader { Image, image_of }
 
-fn image_for(text: Str, width: Width) -> Image {
+fn image_for(text: Str, width: Width, spacing: Size = 0) -> Image {
   network = map_file.parse(text)
-  image_of(draw(network, order.choose(network).lanes, width))
+  image_of(draw(network, order.choose(network).lanes, Style { width, spacing }))
 }
 
 test "six routes on an avenue are exact copies of each other, at equal distances" {
@@ -12,7 +12,7 @@ test "six routes on an avenue are exact copies of each other, at equal distances
   width = each(2, 3, 6, 7)
   var text = "point a 0 0\npoint b {x} {y}\ncorridor a b\n"
   for route in 0..6 { text.add("route {route} #0000{route}0 a b\n") }
-  image = image_for(text, width)
+  image = image_for(text, width, spacing: 12)  // It's long enough for one cut to meet all six.
 
   // Cut across the middle. The red channel shows where there's ink, and the blue one whose it is.
   cut = if y == 0 {
@@ -30,4 +30,75 @@ test "six routes on an avenue are exact copies of each other, at equal distances
 
   // Edges that follow the grid are sharp.
   if x == 0 or y == 0 { expect inner[..2] == [(0, width), (255, (width + 1) / 3)] }
+}
+
+// Counts the separate patches of a color, where pixels that touch at a corner are joined.
+fn patches(image: Image, color: u32) -> Int {
+  var left = Set<Int>(), count = 0
+  for i, each in image.pixels {
+    if each == color { _ = left.add(i) }
+  }
+
+  for start in left.keys() {
+    if not left.has(start) { continue }
+    count += 1
+    var waiting: List<Int> = [start]
+    while waiting.pop() is some(at) {
+      for i in 0..9 {
+        next = at + i % 3 - 1 + (i / 3 - 1) * image.width
+        if left.has(next) {
+          _ = left.swap_remove(next)
+          waiting.push(next)
+        }
+      }
+    }
+  }
+
+  count
+}
+
+test "a route that nothing crosses is one unbroken ribbon" {
+  image = image_for(
+    """
+      point a 0 0
+      point b 2 0
+      point c 3 1
+      point d 3 3
+      point e 1 1
+      point f 0 1
+      point g 0 3
+      point h 1 0
+      corridor a b c d e f g
+      route 1 #ff0000 a b c d e f g
+      route 2 #00ff00 h b c d e f
+      route 3 #0000ff a b c d
+      """,
+    each(4, 7),
+  )
+  for color in [0xff_0000, 0x00_ff00, 0x00_00ff] { expect patches(image, u32(color)) == 1 }
+}
+
+test "where corridors cross with no place, one is a bridge with a white edge" {
+  image = image_for(
+    """
+      point w -2 0
+      point e 2 0
+      point n 0 -2
+      point s 0 2
+      corridor w e
+      corridor n s
+      route over #ff0000 w e
+      route under #0000ff n s
+      """,
+    8,
+  )
+  expect patches(image, 0xff_0000) == 1 and patches(image, 0x00_00ff) == 2
+  column = List.filled_by(image.height, y => image.at(image.width / 2, y))
+  expect column[(column.find(0xff_0000) else 0) - 1] == raster.paper
+}
+
+test "spacing sets a least scale" {
+  network = map_file.parse("point a 0 0\npoint b 1 0\ncorridor a b\nroute 1 #000000 a b")
+  widths = [20, 30].map(spacing => draw(network, [[0]], Style { width: 4, spacing }).width)
+  expect widths[1] - widths[0] == 40
 }

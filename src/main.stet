@@ -10,14 +10,16 @@ import ./png
 
 const default_width = 8
 
+type Spacing = Int where 0 <= it <= png.max_side
 type Maps = List<cli.File> where it.size > 0
 
 // Draws transit routes as parallel ribbons. For each MAP and each width, it saves a picture such as
 // city-8.png, and prints its size and the number of crossings.
 data Options {
   maps: Maps,
-  out: cli.File?,       // the folder for the pictures (default: the current one)
-  widths: List<Width>,  // a ribbon's width (default: 8). Repeat it for several sizes
+  out: cli.File?,        // the folder for the pictures (default: the current one)
+  widths: List<Width>,   // a ribbon's width (default: 8). Repeat it for several sizes
+  spacing: Spacing = 0,  // make a step of the grid at least this many ribbons wide
 }
 
 Options is cli.Cli {
@@ -48,7 +50,8 @@ fn draw_map(map: cli.File, options: Options) {
   ordering = order.choose(network)
   widths: List<Width> = if options.widths.is_empty() { [default_width] } else { options.widths }
   for width in widths {
-    picture = drawing.draw(network, ordering.lanes, width) catch _ {
+    style = drawing.Style { width, spacing: options.spacing }
+    picture = drawing.draw(network, ordering.lanes, style) catch _ {
       message = "{map}: at width {width}, a side would be over {png.max_side.with_commas()} pixels"
       fail Failure { problem: :bad_map, message }
     }

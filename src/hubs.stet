@@ -1,0 +1,137 @@
+// A hub is everything that's drawn at one place, in pixels from that place. It doesn't depend on
+// the map's scale, which is chosen afterward so that the hubs fit.
+import ./arms { Arm, Metrics }
+import ./bundles { Bundle }
+import ./chains { Lanes }
+import ./compass { Direction, Octagon, Vector, right_of, root_two }
+import ./curves { Port, Way }
+import ./network { Network, Place, Route, RouteId, is_forward }
+import ./png { Color }
+import ./raster { paper }
+import ./shapes { Shape, overlap }
+
+pub data Hub {
+  arms: List<Arm>,  // clockwise. There are none if no route comes here
+  ways: List<Way>,
+  stops: List<RouteId>,
+
+  // How far out each arm's front is. From there on its ribbons are straight, and a row of marks
+  // across them touches nothing else. The hub draws up to the front, and the corridor the rest.
+  fronts: List<F64>,
+
+  bounds: Octagon,
+}
+
+pub fn Hub.new(place: Place, lanes: Lanes, bundles: [Bundle], metrics: Metrics) -> Hub {
+  arms = Direction.all.filter_map(direction => {
+    id = try place.arm(direction)
+    if is_forward(direction) {
+      Arm { direction, bundle: bundles[id], routes: lanes[id] }
+    } else {
+      Arm { direction, bundle: bundles[id].reversed(), routes: lanes[id].reversed() }
+    }
+  })
+
+  ways = curves.plan(arms, place.turns, metrics)
+  var points = ways.flat_map(way => way.points(arms, metrics.pitch / 2.0))
+  fronts = arms.map(arm => front(arm, arms, points, metrics, has_marks: not place.stops.is_empty()))
+  var hub = Hub {
+    arms,
+    ways,
+    stops: place.stops,
+    fronts,
+    bounds: Octagon.around([Vector.zero()], 0.0),
+  }
+
+  for index, arm in hub.arms {
+    for lane in 0..arm.routes.size {
+      points.extend([
+        arm.point(lane, 0.0),
+        arm.point(lane, hub.start(Port { arm: index, lane }, metrics)),
+      ])
+    }
+  }
+
+  if not points.is_empty() { hub.bounds = Octagon.around(points, metrics.clearance) }
+  hub
+}
+
+// `points` lie along all of the hub's curves.
+fn front(arm: Arm, arms: [Arm], points: [Vector], metrics: Metrics, has_marks: Bool) -> F64 {
+  (left, right) = (arm.offset(0), arm.offset(arm.last_lane()))
+  room = if has_marks { metrics.mark_radius + 0.75 * metrics.pitch } else { metrics.pitch }
+  beyond = if has_marks { room } else { 0.0 }
+  var front: F64 = 0.0
+  for other in arms {
+    // These are measured toward the side of `arm` that `other` is on, and the reverse.
+    (other_left, other_right) = (other.offset(0), other.offset(other.last_lane()))
+    eighths = arm.direction.eighths_to(other.direction)
+    (own_side, near_side, far_side) = if eighths < 4 {
+      (right, -other_left, other_right)
+    } else {
+      (-left, other_right, -other_left)
+    }
+
+    front = max(front, match min(eighths, 8 - eighths) {
+      1 => (near_side + room) * root_two + own_side
+      2 => near_side + room
+      3 => max(-near_side, far_side) / root_two + beyond
+      else => 0.0
+    })
+  }
+
+  outward = arm.direction.unit()
+  for point in points {
+    if left - room < point.dot(right_of(outward)) < right + room {
+      front = max(front, point.dot(outward) + beyond)
+    }
+  }
+
+  front
+}
+
+pub fn Hub.arm_toward(self, direction: Direction) -> Int {
+  @arms.find_where(arm => arm.direction == direction) else panic("the corridor ends here")
+}
+
+// Whether the ribbon in a lane goes no farther than this place.
+pub fn Hub.is_end(self, port: Port) -> Bool {
+  not @ways.any(way => way.from == port or way.to == port)
+}
+
+// Where the corridor starts to draw a lane. A ribbon that ends without a stop is kept back, so that
+// it isn't taken to go on, or to be under another route's mark.
+pub fn Hub.start(self, port: Port, metrics: Metrics) -> F64 {
+  is_kept_back = @is_end(port) and not @stops.has(@arms[port.arm].routes[port.lane])
+  @fronts[port.arm] + if is_kept_back { metrics.pitch } else { 0.0 }
+}
+
+// Adds a way from front to front, made wider by `extra` on each side.
+fn Hub.paint_way(self, way: Way, extra: F64, color: Color, edit out: List<Shape>) {
+  way.paint(@arms, extra, color, edit out)
+  for (port, start) in way.ends(@arms) {
+    if start >= @fronts[port.arm] { continue }
+    along = (start - overlap, @fronts[port.arm])
+    out.push(shapes.block(@arms[port.arm].stretch(port.lane, port.lane, along, extra), color))
+  }
+}
+
+// Adds the hub's ribbons, from front to back.
+pub fn Hub.paint(self, routes: [Route], metrics: Metrics, edit out: List<Shape>) {
+  for index, arm in @arms {
+    for lane, route in arm.routes {
+      port = Port { arm: index, lane }
+      if not @is_end(port) { continue }
+      out.push(
+        shapes.disc(arm.point(lane, @start(port, metrics)), arm.half_width(), routes[route].color)
+      )
+    }
+  }
+
+  // A route's ways are painted together, so that the casing of one branch doesn't cut the other.
+  for route, ways in @ways.group_by(way => way.route) {
+    for way in ways { @paint_way(way, 0.0, routes[route].color, edit out) }
+    if @arms.size < 3 { continue }
+    for way in ways { @paint_way(way, metrics.casing, paper, edit out) }
+  }
+}

@@ -1,0 +1,100 @@
+// Where everything on a map goes, at one ribbon width.
+import parallel
+import ./arms { Metrics }
+import ./bundles { Bundle, Width }
+import ./chains { Lanes }
+import ./curves { Port }
+import ./hubs { Hub }
+import ./network { CorridorId, Network, PlaceId }
+import ./png
+import ./raster { paper }
+import ./scale
+import ./shapes { Shape, overlap }
+
+// A side of the picture would be over `png.max_side`.
+pub data TooLarge {}
+
+pub type Layout {
+  pub readonly network: read Network,
+  pub readonly metrics: Metrics,
+  pub readonly hubs: List<Hub>,  // one for each place
+  pub readonly step: Int,        // the pixels in one step of the grid
+  corner: (Int, Int),            // the grid's position of pixel (0, 0)
+  extent: Int,                   // the longer side of the map, in steps of the grid
+}
+
+// The step is the least at which everything fits, and is at least `spacing` ribbon widths.
+pub fn Layout.new(network: Network, lanes: Lanes, width: Width, spacing: Size) -> Layout {
+  metrics = Metrics(width)
+  arranged = bundles.arrange(network, width)
+  hubs = parallel.map(network.places, place => Hub(place, lanes, arranged, metrics))
+
+  ends = network.corridors.flat_map(corridor => [corridor.from, corridor.to])
+  (left, right) = range_of(ends.map(end => network.places[end].x))
+  (top, bottom) = range_of(ends.map(end => network.places[end].y))
+  step = max(scale.least_step(network, hubs, arranged, margin: width), spacing * width)
+  extent = max(right - left, bottom - top)
+  var layout = Layout { network, metrics, hubs, step: 0, corner: (left, top), extent }
+  layout.enlarge(step)
+  layout
+}
+
+fn range_of(numbers: [Int]) -> (Int, Int) {
+  (
+    numbers.min() else panic("a map has a corridor"),
+    numbers.max() else panic("a map has a corridor"),
+  )
+}
+
+pub fn Layout.enlarge(edit self, step: Int) fails TooLarge {
+  require step >= @step
+
+  if step > png.max_side / @extent { fail TooLarge {} }
+  @step = step
+}
+
+// A place's position in pixels.
+pub fn Layout.position(self, place: PlaceId) -> (Int, Int) {
+  ((@network.places[place].x - @corner.0) * @step, (@network.places[place].y - @corner.1) * @step)
+}
+
+// Moves shapes that were made around (0, 0) to a place.
+pub fn Layout.move_to(self, place: PlaceId, edit added: [Shape]) {
+  (x, y) = @position(place)
+  for edit shape in added { shape = shape.moved(x, y) }
+}
+
+// Adds a hub's ribbons.
+pub fn Layout.paint_hub(self, place: PlaceId, edit out: List<Shape>) {
+  first = out.size
+  @hubs[place].paint(@network.routes, @metrics, edit out)
+  @move_to(place, edit out[first..])
+}
+
+// Adds a corridor's ribbons, and then the casing that hides any corridor which it bridges.
+pub fn Layout.paint_corridor(self, id: CorridorId, edit out: List<Shape>) {
+  corridor = @network.corridors[id]
+  from = @hubs[corridor.from]
+  to = @hubs[corridor.to]
+  (leaving, arriving) =
+    (from.arm_toward(corridor.direction), to.arm_toward(corridor.direction.opposite()))
+  ((x, y), (end_x, end_y)) = (@position(corridor.from), @position(corridor.to))
+  length = F64(corridor.direction.measure(end_x - x, end_y - y)) / corridor.direction.stretch()
+
+  arm = from.arms[leaving]
+  for lane, route in arm.routes {
+    start = from.start(Port { arm: leaving, lane }, @metrics)
+    end = length - to.start(Port { arm: arriving, lane: arm.last_lane() - lane }, @metrics)
+    ribbon = arm.stretch(lane, lane, (start - overlap, end + overlap))
+    out.push(shapes.block(ribbon.moved(x, y), @network.routes[route].color))
+  }
+
+  along = (from.fronts[leaving] + overlap, length - to.fronts[arriving] - overlap)
+  out.push(shapes.block(arm.stretch(0, arm.last_lane(), along, @metrics.casing).moved(x, y), paper))
+}
+
+// Adds all the ribbons, from front to back.
+pub fn Layout.paint_ribbons(self, edit out: List<Shape>) {
+  for place in 0..@hubs.size { @paint_hub(place, edit out) }
+  for id in 0..@network.corridors.size { @paint_corridor(id, edit out) }
+}
