@@ -3,6 +3,9 @@
 // Ribbons that are side by side on both arms form a group, and a group's arcs share their centers.
 // Between arms at an angle, a group makes one bend. Between opposite arms it goes straight on, or
 // if its lanes don't line up, it shifts sideways in an S of two arcs.
+//
+// Two ribbons may touch only if the order of their lanes makes them cross. So the straightest ways
+// are planned first, and each bend then cuts its corner by as much as it takes to clear them.
 import ./arms { Arm, Metrics }
 import ./compass { Vector, right_of }
 import ./network { RouteId, Turn }
@@ -96,13 +99,57 @@ fn add_bend(arms: [Arm], family: [Way], group: [Way], metrics: Metrics, edit way
     family.map(way => inner.to.lane - way.to.lane).max() else panic("a family isn't empty"),
   )
 
-  radius = least_radius(angle(arms, inner)) * metrics.pitch + F64(lanes_inside) * pitch
-  for i, way in group {
-    ways.push(Way {
-      ..way,
-      curve: :bend(bend(arms, way, radius + F64(group.size - 1 - i) * pitch)),
-    })
+  var radius = least_radius(angle(arms, inner)) * metrics.pitch + F64(lanes_inside) * pitch
+  for other in ways {
+    // Only the outermost ribbon that shouldn't meet the other can be in its way.
+    i = group.find_where(way => is_outside(arms, other, way)) else continue
+    points = other.points(arms, metrics.pitch / 2.0)
+    above = F64(group.size - 1 - i) * pitch
+
+    // A larger bend lies inside a smaller one, so it still clears the ways that came before.
+    while not clears(arms, bend(arms, group[i], radius + above), other, points, metrics) {
+      radius += max(pitch / 4.0, radius / 32.0)
+    }
   }
+
+  for i, way in group {
+    curve = Curve.bend(bend(arms, way, radius + F64(group.size - 1 - i) * pitch))
+    ways.push(Way { ..way, curve })
+  }
+}
+
+// Whether both ports of `other` are on the outside of a bend.
+fn is_outside(arms: [Arm], other: Way, way: Way) -> Bool {
+  [other.from, other.to].all(port => {
+    around = (arms[way.from.arm].direction.eighths_to(arms[port.arm].direction), port.lane)
+    around < (0, way.from.lane) or around > (angle(arms, way), way.to.lane)
+  })
+}
+
+// How far a point is outside a bend and the two straight lanes that it joins. It's negative inside.
+fn distance_outside(sweep: Sweep, point: Vector) -> F64 {
+  away = point - sweep.center
+  faces_arc = away.cross(sweep.start) >= 0.0 and sweep.end.cross(away) >= 0.0
+  distance = if faces_arc { away.length() } else { max(away.dot(sweep.start), away.dot(sweep.end)) }
+  distance - sweep.radius
+}
+
+// Whether a bend keeps clear of another way, whose curve has these points.
+fn clears(arms: [Arm], sweep: Sweep, other: Way, points: [Vector], metrics: Metrics) -> Bool {
+  if points.any(point => distance_outside(sweep, point) < metrics.clearance) { return false }
+
+  // A straight lane comes nearest where it passes the center, or else cuts the bend's axis.
+  axis = right_of(sweep.start + sweep.end)
+  other.ends(arms).all(((port, start)) => {
+    arm = arms[port.arm]
+    (outward, to_center) = (arm.direction.unit(), sweep.center - arm.point(port.lane, 0.0))
+    passing = to_center.dot(outward)
+    is_parallel = outward.dot(axis).abs() < 1e-9
+    cutting = if is_parallel { passing } else { to_center.dot(axis) / outward.dot(axis) }
+    [passing, cutting].all(along => {
+      distance_outside(sweep, arm.point(port.lane, max(along, start))) >= metrics.clearance
+    })
+  })
 }
 
 // A group that goes straight on, in offsets as seen on its first arm.
@@ -125,6 +172,15 @@ fn half_length(slides: [Slide], metrics: Metrics) -> F64 {
     shift = slide.shift.abs()
     radius = least_radius(4) * metrics.pitch + slide.spread
     half = max(half, max(shift, (shift * radius).sqrt()))
+
+    // Two groups come closer as they slant, so limit the slant of any two that don't cross.
+    for other in slides {
+      before = other.middle - slide.middle
+      after = before + other.shift - slide.shift
+      if before * after <= 0.0 { continue }
+      cosine = (slide.spread + other.spread + metrics.clearance) / ((before + after) / 2.0).abs()
+      half = max(half, shift / 2.0 * ((1.0 + cosine) / (1.0 - cosine)).sqrt())
+    }
   }
 
   half

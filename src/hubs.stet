@@ -99,11 +99,18 @@ pub fn Hub.is_end(self, port: Port) -> Bool {
   not @ways.any(way => way.from == port or way.to == port)
 }
 
-// Where the corridor starts to draw a lane. A ribbon that ends without a stop is kept back, so that
-// it isn't taken to go on, or to be under another route's mark.
+// Whether it ends with no mark to end under.
+fn Hub.is_bare_end(self, port: Port) -> Bool {
+  @is_end(port) and not @stops.has(@arms[port.arm].routes[port.lane])
+}
+
+// Where the corridor starts to draw a lane. A bare end is kept well back, so that it isn't taken to
+// go on, or to be under another route's mark. Even a marked one doesn't quite reach the front,
+// where another route may end from the other side.
 pub fn Hub.start(self, port: Port, metrics: Metrics) -> F64 {
-  is_kept_back = @is_end(port) and not @stops.has(@arms[port.arm].routes[port.lane])
-  @fronts[port.arm] + if is_kept_back { metrics.pitch } else { 0.0 }
+  front = @fronts[port.arm]
+  if not @is_end(port) { return front }
+  front + if @is_bare_end(port) { 1.25 * metrics.pitch } else { 2.0 * overlap }
 }
 
 // Adds a way from front to front, made wider by `extra` on each side.
@@ -121,7 +128,7 @@ pub fn Hub.paint(self, routes: [Route], metrics: Metrics, edit out: List<Shape>)
   for index, arm in @arms {
     for lane, route in arm.routes {
       port = Port { arm: index, lane }
-      if not @is_end(port) { continue }
+      if not @is_bare_end(port) { continue }
       out.push(
         shapes.disc(arm.point(lane, @start(port, metrics)), arm.half_width(), routes[route].color)
       )

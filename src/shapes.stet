@@ -139,6 +139,7 @@ inline fn Circle.span(self, y: Int) -> Span {
 }
 
 inline fn HalfPlane.clip(self, span: Span, y: Int) -> Span {
+  if span.left > span.right { return span }
   needed = @least - @b * y
   has_left = @a * span.left >= needed
   has_right = @a * span.right >= needed
@@ -175,3 +176,6 @@ pub inline fn Shape.spans(self, y: Int, paint: fn(Span)) {
     }
   }
 }
+
+// An arc's span is already empty on a row that only its octagon reaches.
+expect HalfPlane { a: 1, b: 0, least: 3 }.clip(Span { left: 5, right: 1 }, 0).right == 1

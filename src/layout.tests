@@ -1,0 +1,79 @@
+import ./ink { ink_in, ink_of }
+import ./order
+import ./sample_maps { crossings_at, random_network }
+
+type TestWidth = Int where 2 <= it <= 9
+
+fn hub_shapes(layout: Layout, place: PlaceId) -> List<Shape> {
+  var out = List<Shape>()
+  layout.paint_hub(place, edit out)
+  out
+}
+
+fn corridor_shapes(layout: Layout, id: CorridorId) -> List<Shape> {
+  var out = List<Shape>()
+  layout.paint_corridor(id, edit out)
+  out
+}
+
+// The ribbons at a place and on all its arms.
+fn shapes_around(layout: Layout, place: PlaceId) -> List<Shape> {
+  arms = layout.network.places[place].arms.filter_map(arm => arm)
+  hub_shapes(layout, place) + arms.flat_map(id => corridor_shapes(layout, id))
+}
+
+fn expect_only_needed_crossings(network: Network, lanes: Lanes, width: Width) {
+  layout = Layout(network, lanes, width, 0)
+  for place in 0..network.places.size {
+    near = shapes_around(layout, place)
+    inks = network.routes.map(route => ink_in(near, route.color))
+    crossings = crossings_at(network, lanes, place)
+    for other in 0..inks.size {
+      for one in 0..other {
+        expect (place, one, other, inks[one].touches(inks[other]))
+          == (place, one, other, crossings.has((one, other)))
+      }
+    }
+  }
+}
+
+test "at a place, two ribbons touch only if they have to cross" (seed: Int, width: TestWidth) {
+  network = random_network(seed, 3, 7)
+  expect_only_needed_crossings(network, order.choose(network).lanes, width)
+}
+
+test "so they do in wide bundles, and in a poor order" {
+  set_time_limit(120s)
+  network = random_network(each(0..12), 3, 24)
+  poor = network.corridors.map(corridor => corridor.routes)
+  expect_only_needed_crossings(network, order.choose(network).lanes, 3)
+  expect_only_needed_crossings(network, poor, 3)
+}
+
+test "a route's ribbon has no breaks" (seed: Int, width: TestWidth) {
+  network = random_network(seed, 3, 5)
+  layout = Layout(network, order.choose(network).lanes, width, 0)
+  var all = List<Shape>()
+  layout.paint_ribbons(edit all)
+
+  // Route 0 may have a branch that doesn't join it.
+  for route in network.routes[1..] { expect ink_in(all, route.color).patches() == 1 }
+}
+
+test "a hub touches nothing but its own corridors" (seed: Int) {
+  network = random_network(seed, 3, 6)
+  layout = Layout(network, order.choose(network).lanes, 3, 0)
+  hubs = List.filled_by(network.places.size, place => ink_of(hub_shapes(layout, place)))
+  corridors = List.filled_by(network.corridors.size, id => ink_of(corridor_shapes(layout, id)))
+  for place, hub in hubs {
+    expect not hubs[..place].any(other => hub.touches(other))
+    for id, corridor in corridors {
+      expect network.places[place].arms.has(id) or not hub.touches(corridor)
+    }
+  }
+}
+
+test "two routes that end at a station from opposite sides don't touch" {
+  network = random_network(13, 3, 7)
+  expect_only_needed_crossings(network, order.choose(network).lanes, 2)
+}
