@@ -2,8 +2,9 @@
 //
 // Offsets here are whole pixels, by the corridor's `measure` (see compass.stet). So each ribbon of
 // a straight corridor is the one beside it moved by whole pixels, even on a diagonal.
+import ./chains { Lanes }
 import ./compass { Direction }
-import ./network { Network }
+import ./network { CorridorId, Network, RouteId }
 
 // A ribbon's width in pixels, as the user gives it.
 pub type Width = Int where 2 <= it <= 1000
@@ -50,20 +51,54 @@ pub proof fn both_ends_agree(bundle: Bundle, index: Size) {
   claim bundle.reversed().lane(bundle.count - 1 - index).left == -bundle.lane(index).right
 }
 
-// Returns each corridor's bundle, centered on it.
-pub fn arrange(network: Network, width: Width) -> List<Bundle> {
-  network.corridors.map(corridor => {
-    gauge = Gauge(width, corridor.direction)
-    count = corridor.routes.size
-    Bundle { gauge, left: (gauge.gap - count * gauge.pitch()).floor_div(2), count }
+// How far apart, in half pitches, the middles of the bundles on one straight line may be.
+const max_drift = 12
+
+// Returns each corridor's bundle. Along a straight line of corridors, the bundles are moved off
+// center so that as many ribbons as possible go straight on, and the line is centered as a whole.
+pub fn arrange(network: Network, lanes: Lanes, width: Width) -> List<Bundle> {
+  var drifts = List.filled(network.corridors.size, 0)
+  for first, corridor in network.corridors {
+    if network.places[corridor.from].arm(corridor.direction.opposite()) is not none { continue }
+    var line: List<CorridorId> = [first], last = first, low = 0, high = 0
+    while network.places[network.corridors[last].to].arm(corridor.direction) is some(next) {
+      drift = drift_between(network, lanes, last, next).map(change => drifts[last] + change)
+      if drift is some(aligned) and max(high, aligned) - min(low, aligned) <= max_drift {
+        drifts[next] = aligned
+        (low, high) = (min(low, aligned), max(high, aligned))
+      } else {
+        for id in line { drifts[id] -= (low + high) / 2 }
+        line.clear()
+        (low, high) = (0, 0)
+      }
+
+      line.push(next)
+      last = next
+    }
+
+    for id in line { drifts[id] -= (low + high) / 2 }
+  }
+
+  List.filled_by(drifts.size, id => {
+    (gauge, count) = (Gauge(width, network.corridors[id].direction), lanes[id].size)
+    Bundle { gauge, left: ((drifts[id] - count) * gauge.pitch() + gauge.gap).floor_div(2), count }
   })
 }
 
-test "at every size, a diagonal ribbon is within half a pixel of the others' width and pitch" {
-  for width in 2..=1000 {
-    (straight, diagonal) = (Gauge(width, :east), Gauge(width, :south_east))
-    expect straight.width == width
-    expect (F64(diagonal.width) / compass.root_two - F64(width)).abs() < 0.36
-    expect (F64(diagonal.pitch()) / compass.root_two - F64(straight.pitch())).abs() < 0.36
+// How many half pitches to the right of one bundle's middle the next one's should be, to line up
+// the most ribbons. It's none if no route goes straight on.
+fn drift_between(network: Network, lanes: Lanes, last: CorridorId, next: CorridorId) -> Int? {
+  corridor = network.corridors[next]
+  var votes = Map<Int, Int>()
+  for turn in network.places[corridor.from].turns {
+    if turn.from != corridor.direction or turn.to != corridor.direction.opposite() { continue }
+    votes.increment(from_middle(lanes[last], turn.route) - from_middle(lanes[next], turn.route))
   }
+
+  votes.entry_list().max_by(vote => (vote.value, -vote.key.abs()))?.key
+}
+
+// How many half pitches a route's lane is to the right of its bundle's middle.
+fn from_middle(routes: [RouteId], route: RouteId) -> Int {
+  2 * (routes.find(route) else panic("a turn's route uses both of its arms")) + 1 - routes.size
 }

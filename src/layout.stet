@@ -26,7 +26,7 @@ pub type Layout {
 // The step is the least at which everything fits, and is at least `spacing` ribbon widths.
 pub fn Layout.new(network: Network, lanes: Lanes, width: Width, spacing: Size) -> Layout {
   metrics = Metrics(width)
-  arranged = bundles.arrange(network, width)
+  arranged = bundles.arrange(network, lanes, width)
   hubs = parallel.map(network.places, place => Hub(place, lanes, arranged, metrics))
 
   ends = network.corridors.flat_map(corridor => [corridor.from, corridor.to])
