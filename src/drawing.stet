@@ -7,6 +7,7 @@ import ./network { Network }
 import ./png { Side }
 import ./raster { Picture }
 import ./shapes { Shape }
+import ./symbols { Symbol }
 
 pub data Style {
   width: Width,
@@ -15,9 +16,21 @@ pub data Style {
 
 pub fn draw(network: Network, lanes: Lanes, style: Style) -> Picture fails TooLarge {
   layout = Layout(network, lanes, style.width, style.spacing)
+  stations = layout.hubs.map(hub => Symbol.of(hub, layout.metrics))
   var all = List<Shape>()
+  paint_symbols(layout, stations, is_in_front: true, edit all)
   layout.paint_ribbons(edit all)
+  paint_symbols(layout, stations, is_in_front: false, edit all)
   framed(all, 3 * style.width)
+}
+
+fn paint_symbols(layout: Layout, stations: [Symbol?], is_in_front: Bool, edit out: List<Shape>) {
+  for place, station in stations {
+    symbol = station else continue
+    first = out.size
+    symbol.paint(is_in_front, layout.metrics, edit out)
+    layout.move_to(place, edit out[first..])
+  }
 }
 
 // Moves the shapes onto a sheet that just holds them and a margin.

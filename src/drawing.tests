@@ -102,3 +102,19 @@ test "spacing sets a least scale" {
   widths = [20, 30].map(spacing => draw(network, [[0]], Style { width: 4, spacing }).width)
   expect widths[1] - widths[0] == 40
 }
+
+test "an express that passes between two locals shows through their station's symbol" {
+  network = map_file.parse("""
+    point w 0 0
+    station s 1 0
+    point e 2 0
+    corridor w e
+    route local #ff0000 w s e
+    route express #0000ff w e
+    route other #00ff00 w s e
+    """)
+
+  image = image_of(draw(network, [[0, 1, 2], [0, 1, 2]], Style { width: 8, spacing: 8 }))
+  expect [0xff_0000, 0x00_00ff, 0x00_ff00].map(color => patches(image, u32(color))) == [2, 1, 2]
+  expect patches(image, symbols.ink) == 2
+}

@@ -1,4 +1,4 @@
-import ./ink { ink_in, ink_of }
+import ./coverage { ink_in, ink_of }
 import ./order
 import ./sample_maps { crossings_at, random_network }
 
