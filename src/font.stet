@@ -1,0 +1,160 @@
+// A font that's drawn like the ribbons, from lines and arcs of one thickness, so it suits any size.
+//
+// Each line of glyphs.txt has a character or its code, and then strokes with `|` between them. A
+// stroke is a list of corners, each `x,y`, or `x,y,radius` if it's rounded. The baseline is at y =
+// 0, small letters reach up to 10, and capitals to 14. An accent is centered on x = 0, and one that
+// goes above a letter has y = 0 at that letter's top.
+import unicode
+import vectors { vec2 }
+import ./compass { Vector, right_of }
+import ./png { Color }
+import ./shapes { Shape, Sweep }
+
+data Corner { x: F64, y: F64, radius: F64 }
+data Glyph { strokes: List<List<Corner>>, width: F64, top: F64 }
+
+const glyph_file: [u8] = embed "glyphs.txt"
+const glyphs: Map<Char, Glyph> = read_glyphs()
+const unknown: Char = '\u{fffd}'
+
+fn read_glyphs() -> Map<Char, Glyph> {
+  var all = Map<Char, Glyph>()
+  for line in (glyph_file.utf8() else panic("it's text")).trim().lines() {
+    (name, some(rest)) = line.cut(' ') else panic("a glyph has strokes")
+    code = name.strip_prefix("U+")?.parse_digits(16)
+    char = if code is some(number) {
+      Char.of(u32(number)) else unknown
+    } else {
+      name.char_list()[0]
+    }
+
+    strokes = rest.split('|').map(stroke => stroke.words().map(word => read_corner(word)))
+    var glyph = Glyph { strokes, width: 0.0, top: 0.0 }
+    for corner in glyph.strokes.flatten() {
+      (glyph.width, glyph.top) = (max(glyph.width, corner.x), max(glyph.top, corner.y))
+    }
+
+    all[char] = glyph
+  }
+
+  all
+}
+
+fn read_corner(word: Str) -> Corner {
+  numbers = word.split(',').map(number => number.to_float() else panic("{word} is numbers"))
+  Corner { x: numbers[0], y: numbers[1], radius: numbers.get(2) else 0.0 }
+}
+
+fn is_accent(char: Char) -> Bool { char is '\u{300}'..='\u{36f}' }
+
+// The characters of a text that the font lacks. Each is drawn as a box, or left off if it's an
+// accent.
+pub fn missing(text: Str) -> List<Char> {
+  unicode.nfd(text).char_list().filter(char => not char.is_space() and not glyphs.has(char))
+}
+
+// All lengths are in pixels. Corners are rounded to whole ones, so that stems are sharp.
+pub type Font { pub readonly capital: Int, thickness: Int }
+
+pub fn Font.new(capital: Int) -> Font { Font { capital, thickness: max((capital + 1) / 7, 1) } }
+
+fn Font.scaled(self, length: F64) -> Int {
+  (length * F64(@capital - @thickness) / 14.0).round().to_int() else panic("a length is finite")
+}
+
+// At small sizes, an accent has to be raised to stand clear of its letter.
+fn Font.accent_lift(self) -> Int { max(@thickness + 1 - @scaled(3.0), 0) }
+
+// How far a text can reach above the baseline, and below it.
+pub fn Font.ascent(self, text: Str) -> Int {
+  @capital + if text.is_ascii() { @scaled(1.0) } else { @scaled(5.5) + @accent_lift() }
+}
+
+pub fn Font.descent(self) -> Int { @scaled(4.0) }
+
+// Calls `visit` with each glyph and the position of its origin, and returns the text's width.
+fn Font.set(self, text: Str, visit: fn(Glyph, Int, Int)) -> Int {
+  chars = unicode.nfd(text).char_list()
+  space = max(@scaled(2.4), 1)
+  var x = 0, middle = 0, top = 0
+  for i, char in chars {
+    if char.is_space() {
+      x += @scaled(5.0)
+    } else if is_accent(char) {
+      accent = glyphs.get(char) else continue
+      visit(accent, middle, if accent.top > 0.0 { -top - @accent_lift() } else { 0 })
+    } else {
+      // An accent takes the place of the dot on an i.
+      is_dotless = char == 'i' and chars.get(i + 1) is some(next) and is_accent(next)
+      glyph = glyphs.get(if is_dotless { 'ı' } else { char }) else glyphs[unknown]
+      visit(glyph, x, 0)
+      (middle, top) = (x + @scaled(glyph.width / 2.0), @scaled(min(glyph.top, 14.0)))
+      x += @scaled(glyph.width) + @thickness + space
+    }
+  }
+
+  max(x - space, 0)
+}
+
+pub fn Font.width(self, text: Str) -> Int {
+  @set(text, (_, _, _) => {})
+}
+
+// Adds a line of text whose baseline starts at (x, y).
+pub fn Font.paint(self, text: Str, x: Int, y: Int, color: Color, edit out: List<Shape>) {
+  radius = F64(@thickness) / 2.0
+  _ = @set(text, (glyph, right, down) => {
+    for stroke in glyph.strokes {
+      points = stroke.map(corner => {
+        vec2(
+          F64(x + right + @scaled(corner.x)) + radius,
+          F64(y + down - @scaled(corner.y)) - radius,
+        )
+      })
+
+      roundings = stroke.map(corner => corner.radius * F64(@capital - @thickness) / 14.0)
+      paint_stroke(points, roundings, radius, color, edit out)
+    }
+  })
+}
+
+// Follows the points with a round pen, and turns at each along an arc of its rounding.
+fn paint_stroke(points: [Vector], roundings: [F64], pen: F64, color: Color, edit out: List<Shape>) {
+  var at = points[0]
+  out.push(shapes.disc(at, if points.size == 1 { 1.2 * pen } else { pen }, color))
+  for i in 1..points.size {
+    if roundings[i] > 0.0 and rounded(at, points[i], points[i + 1], roundings[i..]) is some(sweep) {
+      if shapes.line(at, sweep.point(sweep.start), pen, color) is some(line) { out.push(line) }
+      out.push(shapes.even_arc(sweep, pen, color))
+      at = sweep.point(sweep.end)
+    } else {
+      if shapes.line(at, points[i], pen, color) is some(line) { out.push(line) }
+      out.push(shapes.disc(points[i], pen, color))
+      at = points[i]
+    }
+  }
+}
+
+// The arc that rounds a corner, made smaller if there's no room. `roundings` starts with the
+// corner's own. It's none if rounding to pixels has left no corner.
+fn rounded(from: Vector, corner: Vector, to: Vector, roundings: [F64]) -> Sweep? {
+  (arriving, leaving) = (try (corner - from).normalize(), try (to - corner).normalize())
+  sine = arriving.cross(leaving)
+  if sine.abs() < 0.01 { return none }
+
+  // The next corner gets its share of the line that leads to it.
+  room = min(
+    (corner - from).length(),
+    (to - corner).length() * roundings[0] / (roundings[0] + roundings[1]),
+  )
+  slope = sine.abs() / (1.0 + arriving.dot(leaving))
+  radius = min(roundings[0], room / slope)
+  outward = if sine > 0.0 { -1.0 } else { 1.0 }
+  (start, end) = (right_of(arriving).scale(outward), right_of(leaving).scale(outward))
+  Sweep {
+    center: corner - arriving.scale(radius * slope) - start.scale(radius),
+    radius,
+    start,
+    end,
+  }
+}

@@ -1,0 +1,33 @@
+import ./compass { Octagon, pixel }
+import ./coverage { ink_of }
+
+fn painted(font: Font, text: Str) -> List<Shape> {
+  var out = List<Shape>()
+  font.paint(text, 0, 0, 0, edit out)
+  out
+}
+
+test "it has all of ASCII, and the accents of most European names" {
+  for code in 32..127 { expect missing("{Char(u8(code))}").is_empty() }
+  expect missing("Châtelet Łódź Škoda Nørreport Timișoara Straße Győr Île Peña Ås").is_empty()
+  expect missing("a東") == ['東']
+}
+
+test "text stays within a pixel of the box that's measured for it" {
+  font = Font(each(8, 9, 12, 17, 40))
+  for text in glyphs.keys().filter(char => not is_accent(char)).map(char => "{char}")
+      + ["Å", "oÎo", "ą", "東"] {
+    across = (-(font.ascent(text) + 1) * pixel, (font.descent() + 1) * pixel)
+    box = Octagon.rectangle(:east, (-pixel, (font.width(text) + 1) * pixel), across)
+    for shape in painted(font, text) { expect (text, box.joined(shape.bounds)) == (text, box) }
+  }
+}
+
+test "a letter is in one piece at every size, and its dot or accent in another" {
+  font = Font(each(8..30))
+  for char in "ABCDGJOPQRSUabcdefghlmnopqrstuy0235689&".chars {
+    expect (char, ink_of(painted(font, "{char}")).patches()) == (char, 1)
+  }
+
+  expect ink_of(painted(font, "i é")).patches() == 4 and ink_of(painted(font, "í")).patches() == 2
+}
