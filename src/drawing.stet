@@ -2,6 +2,8 @@
 import ./bundles { Width }
 import ./chains { Lanes }
 import ./compass { pixel }
+import ./font { Font }
+import ./labels
 import ./layout { Layout, TooLarge }
 import ./network { Network }
 import ./png { Side }
@@ -12,12 +14,20 @@ import ./symbols { Symbol }
 pub data Style {
   width: Width,
   spacing: Size = 0,  // the least length of a step of the grid, in ribbon widths
+  has_text: Bool = true,
 }
 
 pub fn draw(network: Network, lanes: Lanes, style: Style) -> Picture fails TooLarge {
-  layout = Layout(network, lanes, style.width, style.spacing)
+  var layout = Layout(network, lanes, style.width, style.spacing)
   stations = layout.hubs.map(hub => Symbol.of(hub, layout.metrics))
+  font = Font(max(3 * style.width / 2 + 1, 8))
   var all = List<Shape>()
+  if style.has_text {
+    for label in labels.place_all(edit layout, stations, font) {
+      label.paint(layout, font, edit all)
+    }
+  }
+
   paint_symbols(layout, stations, is_in_front: true, edit all)
   layout.paint_ribbons(edit all)
   paint_symbols(layout, stations, is_in_front: false, edit all)

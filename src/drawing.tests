@@ -114,7 +114,8 @@ test "an express that passes between two locals shows through their station's sy
     route other #00ff00 w s e
     """)
 
-  image = image_of(draw(network, [[0, 1, 2], [0, 1, 2]], Style { width: 8, spacing: 8 }))
+  image =
+    image_of(draw(network, [[0, 1, 2], [0, 1, 2]], Style { width: 8, spacing: 8, has_text: false }))
   expect [0xff_0000, 0x00_00ff, 0x00_ff00].map(color => patches(image, u32(color))) == [2, 1, 2]
   expect patches(image, symbols.ink) == 2
 }

@@ -113,6 +113,19 @@ pub fn Hub.start(self, port: Port, metrics: Metrics) -> F64 {
   front + if @is_bare_end(port) { 1.25 * metrics.pitch } else { 2.0 * overlap }
 }
 
+// Regions that hold all the hub's ribbons, with each arm going on for as far as any picture could.
+pub fn Hub.regions(self, metrics: Metrics) -> List<Octagon> {
+  var regions = @arms.map(arm => arm.stretch(0, arm.last_lane(), (0.0, 2.0 * F64(png.max_side))))
+  for way in @ways {
+    points = way.points(@arms, metrics.pitch / 2.0)
+    if not points.is_empty() {
+      regions.push(Octagon.around(points, metrics.clearance / 2.0))
+    }
+  }
+
+  regions
+}
+
 // Adds a way from front to front, made wider by `extra` on each side.
 fn Hub.paint_way(self, way: Way, extra: F64, color: Color, edit out: List<Shape>) {
   way.paint(@arms, extra, color, edit out)

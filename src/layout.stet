@@ -3,6 +3,7 @@ import parallel
 import ./arms { Metrics }
 import ./bundles { Bundle, Width }
 import ./chains { Lanes }
+import ./compass { Octagon }
 import ./curves { Port }
 import ./hubs { Hub }
 import ./network { CorridorId, Network, PlaceId }
@@ -58,6 +59,22 @@ pub fn Layout.position(self, place: PlaceId) -> (Int, Int) {
   ((@network.places[place].x - @corner.0) * @step, (@network.places[place].y - @corner.1) * @step)
 }
 
+// A corridor's length in pixels.
+fn Layout.length(self, id: CorridorId) -> F64 {
+  corridor = @network.corridors[id]
+  ((x, y), (end_x, end_y)) = (@position(corridor.from), @position(corridor.to))
+  F64(corridor.direction.measure(end_x - x, end_y - y)) / corridor.direction.stretch()
+}
+
+// The region of a corridor's ribbons, from one place to the other.
+pub fn Layout.corridor_bounds(self, id: CorridorId) -> Octagon {
+  corridor = @network.corridors[id]
+  hub = @hubs[corridor.from]
+  arm = hub.arms[hub.arm_toward(corridor.direction)]
+  (x, y) = @position(corridor.from)
+  arm.stretch(0, arm.last_lane(), (0.0, @length(id))).moved(x, y)
+}
+
 // Moves shapes that were made around (0, 0) to a place.
 pub fn Layout.move_to(self, place: PlaceId, edit added: [Shape]) {
   (x, y) = @position(place)
@@ -78,8 +95,7 @@ pub fn Layout.paint_corridor(self, id: CorridorId, edit out: List<Shape>) {
   to = @hubs[corridor.to]
   (leaving, arriving) =
     (from.arm_toward(corridor.direction), to.arm_toward(corridor.direction.opposite()))
-  ((x, y), (end_x, end_y)) = (@position(corridor.from), @position(corridor.to))
-  length = F64(corridor.direction.measure(end_x - x, end_y - y)) / corridor.direction.stretch()
+  ((x, y), length) = (@position(corridor.from), @length(id))
 
   arm = from.arms[leaving]
   for lane, route in arm.routes {

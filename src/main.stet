@@ -20,6 +20,7 @@ data Options {
   out: cli.File?,        // the folder for the pictures (default: the current one)
   widths: List<Width>,   // a ribbon's width (default: 8). Repeat it for several sizes
   spacing: Spacing = 0,  // make a step of the grid at least this many ribbons wide
+  no_text: Bool,         // leave out all text
 }
 
 Options is cli.Cli {
@@ -50,7 +51,7 @@ fn draw_map(map: cli.File, options: Options) {
   ordering = order.choose(network)
   widths: List<Width> = if options.widths.is_empty() { [default_width] } else { options.widths }
   for width in widths {
-    style = drawing.Style { width, spacing: options.spacing }
+    style = drawing.Style { width, spacing: options.spacing, has_text: not options.no_text }
     picture = drawing.draw(network, ordering.lanes, style) catch _ {
       message = "{map}: at width {width}, a side would be over {png.max_side.with_commas()} pixels"
       fail Failure { problem: :bad_map, message }

@@ -161,6 +161,19 @@ pub fn Symbol.bounds(self, metrics: Metrics) -> List<Octagon> {
     + @necks.map(neck => Octagon.around(neck.ends, neck_radius(metrics)))
 }
 
+// The point on the marks' outline that's farthest in the direction of a unit vector, or the middle
+// of those that tie.
+pub fn Symbol.edge(self, toward: Vector, metrics: Metrics) -> Vector {
+  ends = @marks.flat_map(mark => mark.ends.list())
+  farthest = ends.max_by(end => end.dot(toward)) else panic("a symbol has a mark")
+  var total = Vector.zero(), count = 0
+  for end in ends {
+    if (farthest - end).dot(toward) < 0.01 { (total, count) = (total + end, count + 1) }
+  }
+
+  total.scale(1.0 / F64(count)) + toward.scale(metrics.mark_radius)
+}
+
 // Adds the parts that go in front of the ribbons, or else those that go behind. All the white comes
 // before any outline, so parts that overlap become one.
 pub fn Symbol.paint(self, is_in_front: Bool, metrics: Metrics, edit out: List<Shape>) {
