@@ -1,10 +1,11 @@
 // Turns an ordered network into a picture.
 import ./bundles { Width }
 import ./chains { Lanes }
-import ./compass { pixel }
+import ./compass { Octagon, pixel }
 import ./font { Font }
 import ./labels
 import ./layout { Layout, TooLarge }
+import ./legend
 import ./network { Network }
 import ./png { Side }
 import ./raster { Picture }
@@ -31,6 +32,12 @@ pub fn draw(network: Network, lanes: Lanes, style: Style) -> Picture fails TooLa
   paint_symbols(layout, stations, is_in_front: true, edit all)
   layout.paint_ribbons(edit all)
   paint_symbols(layout, stations, is_in_front: false, edit all)
+  if style.has_text {
+    map = bounds_of(all)
+    if network.title is some(title) { legend.paint_title(title, map, font, edit all) }
+    legend.paint_key(network.routes, map, style.width, font, edit all)
+  }
+
   framed(all, 3 * style.width)
 }
 
@@ -43,10 +50,28 @@ fn paint_symbols(layout: Layout, stations: [Symbol?], is_in_front: Bool, edit ou
   }
 }
 
-// Moves the shapes onto a sheet that just holds them and a margin.
-fn framed(take all: List<Shape>, margin: Int) -> Picture fails TooLarge {
+// The characters in a map's text that the font lacks, each just once.
+pub fn missing_characters(network: Network) -> List<Char> {
+  var missing = Set.of(font.missing(network.title else ""))
+  for route in network.routes { missing.extend(font.missing(route.name)) }
+  for place in network.places {
+    if place.station_name is some(name) and not place.stops.is_empty() {
+      missing.extend(font.missing(name))
+    }
+  }
+
+  missing.keys()
+}
+
+fn bounds_of(all: [Shape]) -> Octagon {
   var bounds = all[0].bounds
   for shape in all { bounds = bounds.joined(shape.bounds) }
+  bounds
+}
+
+// Moves the shapes onto a sheet that just holds them and a margin.
+fn framed(take all: List<Shape>, margin: Int) -> Picture fails TooLarge {
+  bounds = bounds_of(all)
   left = bounds.reach(:west).ceil_div(pixel) + margin
   top = bounds.reach(:north).ceil_div(pixel) + margin
   width = Side.of(left + bounds.reach(:east).ceil_div(pixel) + margin) else fail TooLarge {}

@@ -4,7 +4,7 @@ import ./png_reader { Image, image_of }
 
 fn image_for(text: Str, width: Width, spacing: Size = 0) -> Image {
   network = map_file.parse(text)
-  image_of(draw(network, order.choose(network).lanes, Style { width, spacing }))
+  image_of(draw(network, order.choose(network).lanes, Style { width, spacing, has_text: false }))
 }
 
 test "six routes on an avenue are exact copies of each other, at equal distances" {

@@ -48,6 +48,12 @@ fn draw_map(map: cli.File, options: Options) {
     fail Failure { problem: :bad_map, message: "{map}:{e.line}: {e.message}" }
   }
 
+  missing = drawing.missing_characters(network)
+  if not options.no_text and not missing.is_empty() {
+    listed = missing.map(char => "{char}").join(" ")
+    io.print_error("ribbons: {map}: warning: the font lacks these characters: {listed}")
+  }
+
   ordering = order.choose(network)
   widths: List<Width> = if options.widths.is_empty() { [default_width] } else { options.widths }
   for width in widths {

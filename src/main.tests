@@ -11,6 +11,7 @@ fn with_tool(scene: fn()) {
     files: [
       ("line.map", line),
       ("line.txt", line),
+      ("tokyo.map", "title 東京 東\n{line}"),
       ("bad.map", "\nroad a b\n"),
       (
         "far.map",
@@ -46,6 +47,18 @@ test "a map with a mistake gets no picture, and doesn't stop the others" with sc
     }
 
     expect read_file_bytes("bad-8.png") is none
+  })
+}
+
+test "it warns of characters that it can't draw" with scenarios {
+  with_tool(() => {
+    expect run_command("tokyo.map") == CommandResult {
+      stdout: summary("", "tokyo-8.png"),
+      stderr: "ribbons: tokyo.map: warning: the font lacks these characters: 東 京\n",
+    }
+
+    expect run_command("tokyo.map --no-text")
+      == CommandResult { stdout: summary("", "tokyo-8.png") }
   })
 }
 
