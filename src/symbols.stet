@@ -153,12 +153,17 @@ fn distance_to_line(point: Vector, from: Vector, to: Vector) -> F64 {
 
 fn outline_width(metrics: Metrics) -> F64 { max(metrics.width / 4.0, 0.75) }
 
-fn neck_radius(metrics: Metrics) -> F64 { 1.7 * outline_width(metrics) }
+// A short neck is hollow, like the marks. A long one may run along a ribbon, so it's only a thin
+// line.
+fn Neck.radius(self, metrics: Metrics) -> F64 {
+  is_hollow = @is_in_front and (@ends[1] - @ends[0]).length() < 2.5 * metrics.pitch
+  outline_width(metrics) * if is_hollow { 1.7 } else { 0.65 }
+}
 
 // The regions that the symbol covers.
 pub fn Symbol.bounds(self, metrics: Metrics) -> List<Octagon> {
   @marks.map(mark => Octagon.around(mark.ends, metrics.mark_radius))
-    + @necks.map(neck => Octagon.around(neck.ends, neck_radius(metrics)))
+    + @necks.map(neck => Octagon.around(neck.ends, neck.radius(metrics)))
 }
 
 // The point on the marks' outline that's farthest in the direction of a unit vector, or the middle
@@ -179,11 +184,9 @@ pub fn Symbol.edge(self, toward: Vector, metrics: Metrics) -> Vector {
 pub fn Symbol.paint(self, is_in_front: Bool, metrics: Metrics, edit out: List<Shape>) {
   for (inset, color) in [(outline_width(metrics), paper), (0.0, ink)] {
     for neck in @necks {
-      if neck.is_in_front != is_in_front { continue }
-      if shapes.line(neck.ends[0], neck.ends[1], neck_radius(metrics) - inset, color)
-          is some(line) {
-        out.push(line)
-      }
+      radius = neck.radius(metrics) - inset
+      if neck.is_in_front != is_in_front or radius <= 0.0 { continue }
+      if shapes.line(neck.ends[0], neck.ends[1], radius, color) is some(line) { out.push(line) }
     }
 
     if not is_in_front { continue }
