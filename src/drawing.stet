@@ -24,6 +24,7 @@ pub fn draw(network: Network, lanes: Lanes, style: Style) -> Picture fails TooLa
   font = Font(max(3 * style.width / 2 + 1, 8))
   var all = List<Shape>()
   if style.has_text {
+    if texts(network).any(text => font.width(text) > png.max_side) { fail TooLarge {} }
     for label in labels.place_all(edit layout, stations, font) {
       label.paint(layout, font, edit all)
     }
@@ -50,17 +51,20 @@ fn paint_symbols(layout: Layout, stations: [Symbol?], is_in_front: Bool, edit ou
   }
 }
 
-// The characters in a map's text that the font lacks, each just once.
-pub fn missing_characters(network: Network) -> List<Char> {
-  var missing = Set.of(font.missing(network.title else ""))
-  for route in network.routes { missing.extend(font.missing(route.name)) }
+// All the text that's drawn.
+fn texts(network: Network) -> List<Text> {
+  var all = network.routes.map(route => route.name)
+  if network.title is some(title) { all.push(title) }
   for place in network.places {
-    if place.station_name is some(name) and not place.stops.is_empty() {
-      missing.extend(font.missing(name))
-    }
+    if place.station_name is some(name) and not place.stops.is_empty() { all.push(name) }
   }
 
-  missing.keys()
+  all
+}
+
+// The characters in a map's text that the font lacks, each just once.
+pub fn missing_characters(network: Network) -> List<Char> {
+  Set.of(texts(network).flat_map(text => font.missing(text))).keys()
 }
 
 fn bounds_of(all: [Shape]) -> Octagon {

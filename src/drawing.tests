@@ -119,3 +119,9 @@ test "an express that passes between two locals shows through their station's sy
   expect [0xff_0000, 0x00_00ff, 0x00_ff00].map(color => patches(image, u32(color))) == [2, 1, 2]
   expect patches(image, symbols.ink) == 2
 }
+
+test "a name that's far wider than any picture is refused" {
+  name = "W".repeat(2_000_000)
+  network = map_file.parse("station a 0 0 {name}\npoint b 1 0\ncorridor a b\nroute 1 #000000 a b")
+  expect draw(network, [[0]], Style { width: 1000 }) fails TooLarge {}
+}

@@ -18,7 +18,7 @@ type Maps = List<cli.File> where it.size > 0
 data Options {
   maps: Maps,
   out: cli.File?,        // the folder for the pictures (default: the current one)
-  widths: List<Width>,   // a ribbon's width (default: 8). Repeat it for several sizes
+  widths: List<Width>,   // a ribbon's width (default: 8)
   spacing: Spacing = 0,  // make a step of the grid at least this many ribbons wide
   no_text: Bool,         // leave out all text
 }
