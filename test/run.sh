@@ -1,10 +1,13 @@
 #!/bin/sh
-# Runs the built program, $PROGRAM, in an empty folder.
+# Draws the example with the built program, $PROGRAM, in an empty folder.
 set -eu
 
-printf 'station a 0 0\nstation b 1 1\ncorridor a b\nroute 1 #ff0000 a b\n' > line.map
-"$PROGRAM" line.map -w 4 -w 9 -o pictures > out
-grep -q '^line-4.png: .*, 0 crossings$' out
-test -s pictures/line-4.png
-test -s pictures/line-9.png
+cp "$(dirname "$0")/../examples/riverton.map" .
+"$PROGRAM" riverton.map -w 4 -w 8 -w 16 -o pictures > out
+test "$(grep -c '^riverton-[0-9]*.png: .*, 22 crossings$' out)" = 3
+
+# The same map always gives the same picture.
+"$PROGRAM" riverton.map > out
+cmp riverton-8.png pictures/riverton-8.png
+
 "$PROGRAM" --help | grep -q usage
