@@ -17,3 +17,23 @@
 5. Ribbons that go around a bend side by side are concentric.
 6. The same map always gives the same picture, and a map with a mistake gives the line's number and
    no picture.
+
+## Other rules
+- The count of crossings covers junctions. It leaves out bridges, which no order could avoid.
+- A route has one ribbon in a corridor, even if it comes back the same way or has branches there. If
+  it stops at a station on any of its visits, the station's symbol marks it.
+- A corridor that no route uses isn't drawn, and nor is a station where none stops. A station with no
+  name is labeled with its id.
+- A gap is about a third of a ribbon's width. Along a straight line of corridors, a bundle may be up
+  to three lanes off center, so that its ribbons can go straight on.
+- One scale serves the whole map, so its most crowded spot or its most awkward name decides the size.
+- A station's marks stand just outside any curves or crossings at its place. If they're on several
+  corridors, necks join them, and a neck goes beneath a ribbon that passes through.
+- A ribbon that ends where it doesn't stop has a round end, a little short of the place.
+- The font has ASCII and most accented Latin letters. Any other character is drawn as a box, or left
+  off if it's an accent, with a warning.
+- A coordinate has to fit in 32 bits. A picture with a side of over 1,000,000 pixels is refused, since
+  most programs couldn't open it, and that map's later widths are skipped.
+- A picture replaces any file of its name. Two maps whose pictures would share a name are refused
+  before anything is drawn. Otherwise a map that fails doesn't stop the rest, and the highest exit
+  code wins.
