@@ -1,24 +1,30 @@
-// Writes PNG files from rows of colored runs.
+// Writes PNG files from the differences between each row and the one above it.
 //
 // A file is a `header`, then the chunks of its strips from top to bottom, and then a `trailer`.
 // Each strip is compressed without looking at any other, so strips can be made on separate cores.
 //
-// A map is mostly flat color and straight lines, so the compressor doesn't search. It tries only
-// the pixel to the left and the three pixels above, and uses DEFLATE's fixed codes (RFC 1951,
-// 3.2.6).
+// Those differences are PNG's Up filter. On a map nearly all of them are zero, so the compressor is
+// only told where they change along a row, and its work doesn't depend on the picture's area.
+import arrays
 import crc
+import ./deflate { Code, Writer, literal, no_code, repeat }
 
 // Most readers of PNG refuse a picture that's wider or taller than this.
 pub const max_side = 1_000_000
 
 pub type Side = Int where 1 <= it <= max_side
+pub type Column = u32 where it <= max_side
 pub type Color = u32  // 0xRRGGBB
 
-// Pixels of one color, from the end of the previous run up to but not including `end`.
-pub data Run { end: Int, color: Color }
+pub fn channels(color: Color) -> (Int, Int, Int) {
+  (Int((color >> 16) & 255), Int((color >> 8) & 255), Int(color & 255))
+}
 
-const max_match = 86         // in pixels, which is DEFLATE's 258 bytes
-const max_distance = 32_768  // in bytes
+// From `x` up to the row's next change, each pixel is this much more than the one above it, modulo
+// 256. Before a row's first change there's no difference.
+pub data Change { x: Column, red: u8 = 0, green: u8 = 0, blue: u8 = 0 }
+
+const up_filter = 2
 const adler_modulus = 65_521
 
 // The Adler-32 sums of some bytes, without the initial 1, so that neighbors can be joined.
@@ -32,163 +38,115 @@ pub fn Checksum.append(edit self, next: Checksum) {
   @size = (@size + next.size) % adler_modulus
 }
 
-// Sums a row's filter byte, which is 0, and its pixels, a whole run at a time.
-fn row_checksum(runs: [Run]) -> Checksum {
-  var start = 0, sum = 0, weighted = 0
-  for run in runs {
-    (red, green, blue) = channels(run.color)
-    count = run.end - start
-    pixel = red + green + blue
-    weighted += count * (3 * sum + 3 * red + 2 * green + blue)
-      + 3 * pixel * (count * (count - 1) / 2)
-    sum += count * pixel
-    start = run.end
-  }
+// The sum of some of a row's bytes, and twice the sum of each byte times its offset in the row.
+data Sums { total: Int = 0, moment: Int = 0 }
 
-  Checksum { size: 1 + 3 * start, sum, weighted }
-}
+// The most pixels that one match can cover.
+const max_match = deflate.longest_match / 3
 
-pub fn channels(color: Color) -> (Int, Int, Int) {
-  (Int((color >> 16) & 255), Int((color >> 8) & 255), Int(color & 255))
-}
+// The code for each number of blank pixels, and for that many pixels of a color after its first.
+const blanks: [Code; max_match + 1] = arrays.filled_by(count => blank_code(count))
+const repeats: [Code; max_match + 1] = arrays.filled_by(count => repeat_code(count))
+const literals: [Code; 256] = arrays.filled_by(byte => literal(u8(byte)))
+const longest_blank: Code = repeat(deflate.longest_match, 1)
 
-// Bits in the order that they're written, lowest first.
-data Code { bits: u64, size: Int }
-
-fn Code.then(self, next: Code) -> Code {
-  Code { bits: @bits | (next.bits << @size), size: @size + next.size }
-}
-
-// Huffman codes are written highest bit first, unlike everything else in DEFLATE.
-fn huffman(value: Int, size: Int) -> Code {
-  var bits = u64(0)
-  for bit in 0..size { bits = (bits << 1) | u64((value >> bit) & 1) }
-  Code { bits, size }
-}
-
-fn symbol_code(symbol: Int) -> Code {
-  match symbol {
-    0..=143 => huffman(0x30 + symbol, 8)
-    144..=255 => huffman(0x190 + symbol - 144, 9)
-    256..=279 => huffman(symbol - 256, 7)
-    else => huffman(0xc0 + symbol - 280, 8)
+fn blank_code(count: Int) -> Code {
+  match count {
+    0 => no_code
+    1 => literal(0).then(literal(0)).then(literal(0))
+    else => literal(0).then(repeat(3 * count - 1, 1))
   }
 }
 
-// Splits a length or a distance into a symbol and extra bits. Each doubling of `value` is divided
-// among 2^precision symbols.
-fn bucket(value: Int, precision: Int) -> (Int, Code) {
-  extra = max(u64(value).bit_width() - precision - 1, 0)
-  ((extra << precision) + (value >> extra), Code { bits: u64(value % (1 << extra)), size: extra })
+fn repeat_code(count: Int) -> Code {
+  if count == 0 { no_code } else { repeat(3 * count, 3) }
 }
 
-fn length_code(bytes: Int) -> Code {
-  if bytes == 258 { return symbol_code(285) }
-  (symbol, extra) = bucket(bytes - 3, 2)
-  symbol_code(257 + symbol).then(extra)
+inline fn put_blank(edit writer: Writer, edit buffer: [u8], count: Column) {
+  whole = (max(count, 1) - 1) / max_match
+  code = blanks[count - whole * max_match]
+  writer.put(edit buffer, Code { ..code, size: code.size + whole * longest_blank.size })
 }
 
-fn distance_code(bytes: Int) -> Code {
-  (symbol, extra) = bucket(bytes - 1, 1)
-  huffman(symbol, 5).then(extra)
-}
+// Writes the pixels from a change up to `end`. Only a blank run may be empty.
+inline fn put_run(
+  edit writer: Writer,
+  edit buffer: [u8],
+  edit sums: Sums,
+  run: Change,
+  end: Column,
+) {
+  count = end - run.x
+  if run.red | run.green | run.blue == 0 { return put_blank(edit writer, edit buffer, count) }
+  total = Int(count) * (Int(run.red) + Int(run.green) + Int(run.blue))
+  sums.total += total
+  sums.moment += total * (3 * Int(run.x + end) - 1)
+    + 2 * Int(count) * (Int(run.blue) - Int(run.red))
 
-const literal_codes: List<Code> = List.filled_by(256, byte => symbol_code(byte))
-const match_codes: List<Code> = List.filled_by(max_match, i => length_code(3 * (i + 1)))
-const previous_pixel: Code = distance_code(3)
-
-type BitWriter { bytes: List<u8> = [], pending: u64 = 0, pending_size: Int = 0 }
-
-inline fn BitWriter.put(edit self, code: Code) {
-  require 0 <= code.size <= 32
-
-  @pending |= code.bits << @pending_size
-  @pending_size += code.size
-  if @pending_size >= 32 {
-    @bytes.put_le32(u32.wrap(@pending))
-    @pending >>= 32
-    @pending_size -= 32
+  var code = literals[run.red].then(literals[run.green]).then(literals[run.blue]), left = count - 1
+  while left > max_match {
+    writer.put(edit buffer, code.then(repeats[max_match]))
+    (code, left) = (no_code, left - max_match)
   }
+
+  writer.put(edit buffer, code.then(repeats[left]))
 }
 
-// Compresses some consecutive rows.
-pub type Compressor {
-  output: BitWriter,
-  checksum: Checksum,
-  row: List<Color>,
-  above: List<Color>,
-  can_copy_above: Bool,
-  above_codes: [Code; 3],  // the distances to the pixels above left, above and above right
-}
+// Compresses some consecutive rows. Its buffer becomes their chunk.
+pub type Compressor { width: Side, buffer: List<u8>, writer: Writer, checksum: Checksum }
 
 pub data Strip { chunk: List<u8>, checksum: Checksum }
 
 pub fn Compressor.new(width: Side) -> Compressor {
-  var output = BitWriter {}
-  output.put(Code { bits: 0b010, size: 3 })  // A block with fixed codes, which isn't the last.
-  stride = 1 + 3 * width
-  Compressor {
-    output,
-    checksum: Checksum {},
-    row: List.filled(width, Color(0)),
-    above: List.filled(width, Color(0)),
-    can_copy_above: false,
-    above_codes: [distance_code(stride + 3), distance_code(stride), distance_code(stride - 3)],
-  }
+  var buffer = List.filled(deflate.block_start.size, u8(0)), writer = Writer(8)
+  for code in deflate.block_start { writer.put(edit buffer, code) }
+  Compressor { width, buffer, writer, checksum: Checksum {} }
 }
 
-pub fn Compressor.add_row(edit self, runs: [Run]) {
-  require runs.last()?.end == @row.size
-
-  @checksum.append(row_checksum(runs))
-  var start = 0
-  for run in runs {
-    @row[start..run.end].fill(run.color)
-    start = run.end
-  }
-
-  @output.put(literal_codes[0])  // The row has no filter.
-  var x = 0
-  start = 0
-  for run in runs {
-    while x < run.end { x += @add_pixels(x, run.end - x, is_repeat: x > start) }
-    start = run.end
-  }
-
-  swap(edit @row, edit @above)
-  @can_copy_above = 3 * @row.size + 4 <= max_distance
+// Makes room for a row with this many codes, apart from the longest matches.
+fn Compressor.reserve(edit self, codes: Int) {
+  needed = @writer.at / 8 + 7 * codes + @width / max_match + 32
+  if needed > @buffer.size { @buffer.grow_to(needed + min(needed, 16_384), 0) }
 }
 
-// Writes one match or one pixel at x, and returns how many pixels that covers. The next `run_size`
-// pixels have one color, and `is_repeat` says whether the previous pixel has it too.
-inline fn Compressor.add_pixels(edit self, x: Int, run_size: Int, is_repeat: Bool) -> Int {
-  var size = if is_repeat { min(run_size, max_match) } else { 0 }, distance = previous_pixel
-  if @can_copy_above and run_size < max_match {
-    wanted = @row[x..].first_items(max_match)
-    for i, code in @above_codes {
-      if x + i == 0 { continue }
-      found = wanted.common_prefix(@above[x + i - 1..]).size
-      if found > max(size, 1) { (size, distance) = (found, code) }
-    }
+// The changes are in order, and none is beyond the row's last pixel unless it's to no difference.
+pub fn Compressor.add_row(edit self, changes: [Change]) {
+  @reserve(changes.size)
+  edit buffer = @buffer[..]
+  var writer = @writer, sums = Sums {}, run = Change { x: 0 }
+  writer.put(edit buffer, literals[up_filter])
+  for change in changes {
+    put_run(edit writer, edit buffer, edit sums, run, change.x)
+    run = change
   }
 
-  if size == 0 {
-    (red, green, blue) = channels(@row[x])
-    @output.put(literal_codes[red].then(literal_codes[green]).then(literal_codes[blue]))
-    return 1
-  }
+  put_run(edit writer, edit buffer, edit sums, run, u32(@width))
+  @writer = writer
 
-  @output.put(match_codes[size - 1].then(distance))
-  size
+  size = 3 * @width
+  weighted = up_filter * (size + 1) + size * sums.total - sums.moment / 2
+  @checksum.append(Checksum { size: size + 1, sum: up_filter + sums.total, weighted })
+}
+
+// Adds a picture's first row, from its differences to a white one. PNG has a black one above it.
+pub fn Compressor.add_first_row(edit self, changes: [Change]) {
+  var all = copy changes
+  if all.first()?.x != 0 { all.insert(0, Change { x: 0 }) }
+  all.retain(change => change.x < @width)
+  @add_row(all.map(each => {
+    Change { x: each.x, red: each.red +% 255, green: each.green +% 255, blue: each.blue +% 255 }
+  }))
 }
 
 pub fn Compressor.finish(take self) -> Strip {
-  // After the end of the block, an empty stored block pads the strip to a whole number of bytes.
-  var output = take @output
-  output.put(symbol_code(256).then(Code { bits: 0, size: 3 }))
-  for shift in 0..output.pending_size by 8 { output.bytes.push(u8.wrap(output.pending >> shift)) }
-  output.bytes.extend([0, 0, 0xff, 0xff])
-  Strip { chunk: chunk("IDAT", output.bytes), checksum: @checksum }
+  @reserve(2)
+  @writer.end_block(edit @buffer)
+  var bytes = take @buffer
+  bytes.truncate(@writer.at / 8)
+  bytes.store_be32(0, u32(bytes.size - 8))
+  bytes[4..8].copy_from("IDAT")
+  bytes.put_be32(crc.crc32(0, bytes[4..]))
+  Strip { chunk: bytes, checksum: @checksum }
 }
 
 fn chunk(kind: Str, contents: [u8]) -> List<u8> {

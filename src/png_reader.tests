@@ -1,5 +1,5 @@
 // A plain PNG reader for tests, written from the standards and sharing nothing with the writer. It
-// reads 8-bit RGB with no filters, in stored blocks and blocks with fixed codes.
+// reads 8-bit RGB with the Up filter, in empty blocks and blocks with their own codes.
 import crc
 import ./raster { Picture }
 
@@ -29,19 +29,38 @@ fn Bits.number(edit self, size: Int) -> Int {
   value
 }
 
-fn Bits.code(edit self, size: Int) -> Int {
-  var value = 0
-  for _ in 0..size { value = 2 * value + @number(1) }
-  value
+// The symbols whose codes have each size, in order.
+type Huffman = List<List<Int>>
+
+fn huffman(sizes: [Int]) -> Huffman {
+  var by_size = List.filled(16, List<Int>())
+  for symbol, size in sizes { by_size[size].push(symbol) }
+  by_size
 }
 
-fn Bits.symbol(edit self) -> Int {
-  var code = @code(7)
-  if code < 24 { return 256 + code }
-  code = 2 * code + @number(1)
-  if code < 192 { return code - 48 }
-  if code < 200 { return 280 + code - 192 }
-  144 + 2 * code + @number(1) - 400
+fn Bits.symbol(edit self, codes: Huffman) -> Int {
+  var rank = 0
+  for symbols in codes[1..] {
+    rank = 2 * rank + @number(1)
+    if rank < symbols.size { return symbols[rank] }
+    rank -= symbols.size
+  }
+
+  panic("no symbol has this code")
+}
+
+// Reads a block's codes for literals and lengths, and for distances.
+fn Bits.codes(edit self) -> (Huffman, Huffman) {
+  (symbols, distances, listed) = (257 + @number(5), 1 + @number(5), 4 + @number(4))
+  var small = [0; 19]
+  for size in [16, 17, 18, 0, 8, 7, 9, 6, 10, 5, 11, 4, 12, 3, 13, 2, 14, 1, 15][..listed] {
+    small[size] = @number(3)
+  }
+
+  size_codes = huffman(small)
+  var sizes = List<Int>()
+  for _ in 0..symbols + distances { sizes.push(@symbol(size_codes)) }
+  (huffman(sizes[..symbols]), huffman(sizes[symbols..]))
 }
 
 fn inflate(bytes: [u8]) -> List<u8> {
@@ -55,9 +74,15 @@ fn inflate(bytes: [u8]) -> List<u8> {
       continue
     }
 
-    expect kind == 1
+    if kind == 1 {
+      expect bits.number(7) == 0
+      continue
+    }
+
+    expect kind == 2
+    (symbols, distances) = bits.codes()
     loop {
-      symbol = bits.symbol()
+      symbol = bits.symbol(symbols)
       if symbol == 256 { break }
       if symbol < 256 {
         output.push(u8(symbol))
@@ -66,7 +91,7 @@ fn inflate(bytes: [u8]) -> List<u8> {
 
       length = length_bases[symbol - 257]
         + bits.number(if symbol < 261 or symbol == 285 { 0 } else { (symbol - 261) / 4 })
-      far = bits.code(5)
+      far = bits.symbol(distances)
       distance = distance_bases[far] + bits.number(max(far / 2 - 1, 0))
       for _ in 0..length { output.push(output[output.size - distance]) }
     }
@@ -99,10 +124,11 @@ pub fn decode(file: [u8]) -> Image {
   expect number_at(stream, stream.size - 4) == high * 65_536 + low
   (width, height) = (number_at(file, 16), number_at(file, 20))
   expect raw.size == height * (1 + 3 * width)
-  var pixels = List<u32>()
+  var pixels = List<u32>(), line = List.filled(1 + 3 * width, u8(0))
   for row in raw.chunks(1 + 3 * width) {
-    expect row[0] == 0
-    for x in 0..width { pixels.push(row.load_be32(3 * x) & 0xff_ffff) }
+    expect row[0] == 2
+    for i, byte in row { line[i] +%= byte }
+    for x in 0..width { pixels.push(line.load_be32(3 * x) & 0xff_ffff) }
   }
 
   Image { width, height, pixels }

@@ -9,7 +9,7 @@
 // length, and blank paper costs almost nothing.
 import parallel
 import ./compass { pixel }
-import ./png { Color, Run, Side }
+import ./png { Change, Color, Side }
 import ./shapes { Shape, Span }
 
 // The shapes are listed from front to back.
@@ -25,7 +25,7 @@ const sample_step = pixel / samples
 const first_sample_x = sample_step / 2
 const first_sample_y = sample_step / 2 + 1
 
-const strip_height = 32
+const strip_height = 64
 const strips_at_once = 64
 
 // Spreads a color's channels 16 bits apart, so that one addition adds all three.
@@ -93,6 +93,9 @@ fn Row.paint(edit self, line: Int, span: Span, ink: Int) {
   if was_painting == 1 { @add_from(last + 1, -ink) }
 }
 
+// Pixels of one color, from the end of the previous run up to but not including `end`.
+data Run { end: Int, color: Color }
+
 // Replaces `runs` with the row's pixels, and leaves the row blank.
 fn Row.finish(edit self, edit runs: List<Run>) {
   runs.clear()
@@ -126,15 +129,40 @@ fn sort_into_strips(picture: Picture) -> List<List<Entry>> {
     bottom = min(shape.bounds.reach(:south).floor_div(pixel), picture.height - 1)
     if top > bottom { continue }
     entry = Entry { shape: u32(index), top: i32(top), bottom: i32(bottom) }
-    for strip in top / strip_height..=bottom / strip_height { strips[strip].push(entry) }
+    last = min(bottom + 1, picture.height - 1)  // The next row is compared with the shape's last.
+    for strip in top / strip_height..=last / strip_height { strips[strip].push(entry) }
   }
 
   strips
 }
 
+// Where the difference between two rows changes.
+fn changes_between(above: [Run], runs: [Run], edit changes: List<Change>) {
+  changes.clear()
+  var x = 0, upper = 0, last = Change { x: 0 }
+  for run in runs {
+    while x < run.end {
+      (old_color, color) = (above[upper].color, run.color)
+      change = Change {
+        x: u32(x),
+        red: u8.wrap(color >> 16) -% u8.wrap(old_color >> 16),
+        green: u8.wrap(color >> 8) -% u8.wrap(old_color >> 8),
+        blue: u8.wrap(color) -% u8.wrap(old_color),
+      }
+
+      if change != Change { ..last, x: change.x } { changes.push(change) }
+      last = change
+      x = min(run.end, above[upper].end)
+      if x == above[upper].end { upper += 1 }
+    }
+  }
+}
+
 fn paint_strip(picture: Picture, strip: Int, entries: [Entry]) -> png.Strip {
-  var row = Row(picture.width), runs = List<Run>(), compressor = png.Compressor(picture.width)
-  for y in strip * strip_height..min((strip + 1) * strip_height, picture.height) {
+  var row = Row(picture.width), compressor = png.Compressor(picture.width)
+  var above = List<Run>(), runs = List<Run>(), changes = List<Change>()
+  top = strip * strip_height
+  for y in top - 1..min(top + strip_height, picture.height) {
     for entry in entries {
       if not entry.top <= y <= entry.bottom { continue }
       shape = picture.shapes[entry.shape]
@@ -147,8 +175,11 @@ fn paint_strip(picture: Picture, strip: Int, entries: [Entry]) -> png.Strip {
       }
     }
 
+    swap(edit above, edit runs)
     row.finish(edit runs)
-    compressor.add_row(runs)
+    if y < top { continue }
+    changes_between(above, runs, edit changes)
+    if y == 0 { compressor.add_first_row(changes) } else { compressor.add_row(changes) }
   }
 
   compressor.finish()
