@@ -1,5 +1,6 @@
 // The area that some shapes cover, whatever lies in front of them, on two rows in each pixel.
-import ./shapes { Shape, Span }
+import ./plain_spans { Span, each_span }
+import ./shapes { Shape }
 
 pub data Ink { rows: Map<Int, List<Span>> }
 
@@ -7,7 +8,7 @@ pub fn ink_of(shapes: [Shape]) -> Ink {
   var rows = Map<Int, List<Span>>()
   for shape in shapes {
     for row in -shape.bounds.reach(:north) / 128 - 1..=shape.bounds.reach(:south) / 128 + 1 {
-      shape.spans(128 * row + 33, span => {
+      each_span(shape, 128 * row + 33, span => {
         if span.left <= span.right { rows.get_or_insert(row, []).push(span) }
       })
     }

@@ -1,14 +1,15 @@
 // Turns an ordered network into a picture.
 import ./bundles { Width }
 import ./chains { Lanes }
-import ./compass { Octagon, pixel }
+import ./compass { pixel }
 import ./font { Font }
 import ./labels
-import ./layout { Layout, TooLarge }
+import ./layout { Layout }
 import ./legend
-import ./network { Network }
+import ./network { Network, PlaceId }
 import ./png { Side }
 import ./raster { Picture }
+import ./scene { Scene, TooLarge }
 import ./shapes { Shape }
 import ./symbols { Symbol }
 
@@ -22,32 +23,41 @@ pub fn draw(network: Network, lanes: Lanes, style: Style) -> Picture fails TooLa
   var layout = Layout(network, lanes, style.width, style.spacing)
   stations = layout.hubs.map(hub => Symbol.of(hub, layout.metrics))
   font = Font(max(3 * style.width / 2 + 1, 8))
-  var all = List<Shape>()
+  var scene = Scene(), out = List<Shape>()
   if style.has_text {
     if texts(network).any(text => font.width(text) > png.max_side) { fail TooLarge {} }
     for label in labels.place_all(edit layout, stations, font) {
-      label.paint(layout, font, edit all)
+      out.clear()
+      label.paint(layout, font, edit out)
+      add_at(edit scene, layout, label.place, out)
     }
   }
 
-  paint_symbols(layout, stations, is_in_front: true, edit all)
-  layout.paint_ribbons(edit all)
-  paint_symbols(layout, stations, is_in_front: false, edit all)
+  paint_symbols(layout, stations, is_in_front: true, edit scene)
+  layout.paint_ribbons((ribbons, place) => add_at(edit scene, layout, place, ribbons))
+  paint_symbols(layout, stations, is_in_front: false, edit scene)
   if style.has_text {
-    map = bounds_of(all)
-    if network.title is some(title) { legend.paint_title(title, map, font, edit all) }
-    legend.paint_key(network.routes, map, style.width, font, edit all)
+    map = scene.bounds()
+    out.clear()
+    if network.title is some(title) { legend.paint_title(title, map, font, edit out) }
+    legend.paint_key(network.routes, map, style.width, font, edit out)
+    for some_shapes in out.chunks(32) { scene.add(some_shapes, 0, 0) }
   }
 
-  framed(all, 3 * style.width)
+  framed(scene, 3 * style.width)
 }
 
-fn paint_symbols(layout: Layout, stations: [Symbol?], is_in_front: Bool, edit out: List<Shape>) {
+fn add_at(edit scene: Scene, layout: Layout, place: PlaceId, added: [Shape]) {
+  (x, y) = layout.position(place)
+  scene.add(added, x, y)
+}
+
+fn paint_symbols(layout: Layout, stations: [Symbol?], is_in_front: Bool, edit scene: Scene) {
+  var out = List<Shape>()
   for place, station in stations {
-    symbol = station else continue
-    first = out.size
-    symbol.paint(is_in_front, layout.metrics, edit out)
-    layout.move_to(place, edit out[first..])
+    out.clear()
+    (station else continue).paint(is_in_front, layout.metrics, edit out)
+    add_at(edit scene, layout, place, out)
   }
 }
 
@@ -67,19 +77,12 @@ pub fn missing_characters(network: Network) -> List<Char> {
   Set.of(texts(network).flat_map(text => font.missing(text))).keys()
 }
 
-fn bounds_of(all: [Shape]) -> Octagon {
-  var bounds = all[0].bounds
-  for shape in all { bounds = bounds.joined(shape.bounds) }
-  bounds
-}
-
-// Moves the shapes onto a sheet that just holds them and a margin.
-fn framed(take all: List<Shape>, margin: Int) -> Picture fails TooLarge {
-  bounds = bounds_of(all)
+// Puts the scene on a sheet that just holds it and a margin.
+fn framed(take scene: Scene, margin: Int) -> Picture fails TooLarge {
+  bounds = scene.bounds()
   left = bounds.reach(:west).ceil_div(pixel) + margin
   top = bounds.reach(:north).ceil_div(pixel) + margin
   width = Side.of(left + bounds.reach(:east).ceil_div(pixel) + margin) else fail TooLarge {}
   height = Side.of(top + bounds.reach(:south).ceil_div(pixel) + margin) else fail TooLarge {}
-  for edit shape in all { shape = shape.moved(left, top) }
-  Picture { width, height, shapes: all }
+  Picture { scene, left: -left, top: -top, width, height }
 }

@@ -1,6 +1,7 @@
 import ./map_file
 import ./order
 import ./png_reader { Image, image_of }
+import ./tiles
 
 fn image_for(text: Str, width: Width, spacing: Size = 0) -> Image {
   network = map_file.parse(text)
@@ -94,7 +95,7 @@ test "where corridors cross with no place, one is a bridge with a white edge" {
   )
   expect patches(image, 0xff_0000) == 1 and patches(image, 0x00_00ff) == 2
   column = List.filled_by(image.height, y => image.at(image.width / 2, y))
-  expect column[(column.find(0xff_0000) else 0) - 1] == raster.paper
+  expect column[(column.find(0xff_0000) else 0) - 1] == tiles.paper
 }
 
 test "spacing sets a least scale" {

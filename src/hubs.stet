@@ -7,7 +7,7 @@ import ./compass { Direction, Octagon, Vector, right_of, root_two }
 import ./curves { Port, Way }
 import ./network { Network, Place, Route, RouteId, is_forward }
 import ./png { Color }
-import ./raster { paper }
+import ./tiles { paper }
 import ./shapes { Shape, overlap }
 
 pub data Hub {

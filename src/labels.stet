@@ -6,9 +6,9 @@ import ./arms { Metrics }
 import ./compass { Octagon, Vector, pixel }
 import ./font { Font }
 import ./hubs { Hub }
-import ./layout { Layout, TooLarge }
+import ./layout { Layout }
 import ./network { PlaceId }
-
+import ./scene { TooLarge }
 import ./shapes { Shape }
 import ./symbols { Symbol }
 
@@ -144,9 +144,8 @@ pub fn place_all(edit layout: Layout, stations: [Symbol?], font: Font) -> List<L
   }
 }
 
+// Adds the name, measured from its station.
 pub fn Label.paint(self, layout: Layout, font: Font, edit out: List<Shape>) {
   name = layout.network.places[@place].station_name else panic("only a station has a label")
-  first = out.size
   font.paint(name, @spot.x, @spot.y, symbols.ink, edit out)
-  layout.move_to(@place, edit out[first..])
 }

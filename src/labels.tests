@@ -1,8 +1,9 @@
 import ./coverage { ink_of }
 import ./map_file
 import ./order
-import ./raster
+import ./placing { painted_at, ribbons_of }
 import ./sample_maps { random_text }
+import ./tiles
 
 fn expect_every_name_in_the_clear(text: Str) {
   network = map_file.parse(text)
@@ -15,20 +16,19 @@ fn expect_every_name_in_the_clear(text: Str) {
       .filled_by(stations.size, place => place)
       .filter(place => network.places[place].stops.size > 0)
 
-  var drawn = List<Shape>()
-  layout.paint_ribbons(edit drawn)
-  drawn.retain(shape => shape.color != raster.paper)
+  var drawn = ribbons_of(layout)
+  drawn.retain(shape => shape.color != tiles.paper)
   for place, station in stations {
-    first = drawn.size
-    (station else continue).paint(true, layout.metrics, edit drawn)
-    layout.move_to(place, edit drawn[first..])
+    symbol = station else continue
+    drawn.append(
+      painted_at(layout, place, (edit out) => symbol.paint(true, layout.metrics, edit out))
+    )
   }
 
   var inks = [ink_of(drawn)].list()
   for label in labels {
-    var letters = List<Shape>()
-    label.paint(layout, font, edit letters)
-    name = ink_of(letters)
+    name =
+      ink_of(painted_at(layout, label.place, (edit out) => label.paint(layout, font, edit out)))
     expect not inks.any(other => name.touches(other))
     inks.push(name)
   }

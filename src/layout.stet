@@ -8,12 +8,10 @@ import ./curves { Port }
 import ./hubs { Hub }
 import ./network { CorridorId, Network, PlaceId }
 import ./png
-import ./raster { paper }
+import ./tiles { paper }
 import ./scale
+import ./scene { TooLarge }
 import ./shapes { Shape, overlap }
-
-// A side of the picture would be over `png.max_side`.
-pub data TooLarge {}
 
 pub type Layout {
   pub readonly network: read Network,
@@ -75,42 +73,41 @@ pub fn Layout.corridor_bounds(self, id: CorridorId) -> Octagon {
   arm.stretch(0, arm.last_lane(), (0.0, @length(id))).moved(x, y)
 }
 
-// Moves shapes that were made around (0, 0) to a place.
-pub fn Layout.move_to(self, place: PlaceId, edit added: [Shape]) {
-  (x, y) = @position(place)
-  for edit shape in added { shape = shape.moved(x, y) }
-}
-
-// Adds a hub's ribbons.
-pub fn Layout.paint_hub(self, place: PlaceId, edit out: List<Shape>) {
-  first = out.size
-  @hubs[place].paint(@network.routes, @metrics, edit out)
-  @move_to(place, edit out[first..])
-}
-
-// Adds a corridor's ribbons, and then the casing that hides any corridor which it bridges.
+// Adds a corridor's ribbons, and then the casing that hides any corridor which it bridges. They're
+// measured from its first place.
 pub fn Layout.paint_corridor(self, id: CorridorId, edit out: List<Shape>) {
   corridor = @network.corridors[id]
   from = @hubs[corridor.from]
   to = @hubs[corridor.to]
   (leaving, arriving) =
     (from.arm_toward(corridor.direction), to.arm_toward(corridor.direction.opposite()))
-  ((x, y), length) = (@position(corridor.from), @length(id))
+  length = @length(id)
 
   arm = from.arms[leaving]
   for lane, route in arm.routes {
     start = from.start(Port { arm: leaving, lane }, @metrics)
     end = length - to.start(Port { arm: arriving, lane: arm.last_lane() - lane }, @metrics)
     ribbon = arm.stretch(lane, lane, (start - overlap, end + overlap))
-    out.push(shapes.block(ribbon.moved(x, y), @network.routes[route].color))
+    out.push(shapes.block(ribbon, @network.routes[route].color))
   }
 
   along = (from.fronts[leaving] + overlap, length - to.fronts[arriving] - overlap)
-  out.push(shapes.block(arm.stretch(0, arm.last_lane(), along, @metrics.casing).moved(x, y), paper))
+  out.push(shapes.block(arm.stretch(0, arm.last_lane(), along, @metrics.casing), paper))
 }
 
-// Adds all the ribbons, from front to back.
-pub fn Layout.paint_ribbons(self, edit out: List<Shape>) {
-  for place in 0..@hubs.size { @paint_hub(place, edit out) }
-  for id in 0..@network.corridors.size { @paint_corridor(id, edit out) }
+// Passes `add` all the ribbons from front to back, a few at a time, with the place that they're
+// measured from.
+pub fn Layout.paint_ribbons<E>(self, add: fn([Shape], PlaceId) fails E) {
+  var out = List<Shape>()
+  for place, hub in @hubs {
+    out.clear()
+    hub.paint(@network.routes, @metrics, edit out)
+    add(out, place)
+  }
+
+  for id, corridor in @network.corridors {
+    out.clear()
+    @paint_corridor(id, edit out)
+    add(out, corridor.from)
+  }
 }

@@ -1,19 +1,25 @@
 import ./coverage { ink_in, ink_of }
 import ./order
+import ./placing { painted_at, ribbons_of }
 import ./sample_maps { crossings_at, random_network }
 
 type TestWidth = Int where 2 <= it <= 9
 
 fn hub_shapes(layout: Layout, place: PlaceId) -> List<Shape> {
-  var out = List<Shape>()
-  layout.paint_hub(place, edit out)
-  out
+  hub = layout.hubs[place]
+  painted_at(
+    layout,
+    place,
+    (edit out) => hub.paint(layout.network.routes, layout.metrics, edit out),
+  )
 }
 
 fn corridor_shapes(layout: Layout, id: CorridorId) -> List<Shape> {
-  var out = List<Shape>()
-  layout.paint_corridor(id, edit out)
-  out
+  painted_at(
+    layout,
+    layout.network.corridors[id].from,
+    (edit out) => layout.paint_corridor(id, edit out),
+  )
 }
 
 // The ribbons at a place and on all its arms.
@@ -53,8 +59,7 @@ test "so they do in wide bundles, and in a poor order" {
 test "a route's ribbon has no breaks" (seed: Int, width: TestWidth) {
   network = random_network(seed, 3, 5)
   layout = Layout(network, order.choose(network).lanes, width, 0)
-  var all = List<Shape>()
-  layout.paint_ribbons(edit all)
+  all = ribbons_of(layout)
 
   // Route 0 may have a branch that doesn't join it.
   for route in network.routes[1..] { expect ink_in(all, route.color).patches() == 1 }

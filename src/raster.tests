@@ -1,8 +1,10 @@
 import random
 import vectors { vec2 }
-import ./compass { Direction, Octagon, Vector }
-import ./png_reader { image_of }
-import ./shapes { Circle, HalfPlane, Sweep }
+import ./compass { Direction, Octagon, Vector, pixel }
+import ./placing { moved }
+import ./png_reader { Image, image_of }
+import ./shapes { Circle, HalfPlane, Shape, Sweep }
+import ./tiles { paper }
 
 fn circle_has(circle: Circle, x: Int, y: Int) -> Bool {
   (x - circle.x).pow(2) + (y - circle.y).pow(2) <= circle.radius.pow(2)
@@ -27,18 +29,24 @@ fn shape_has(shape: Shape, x: Int, y: Int) -> Bool {
 }
 
 // The plain version asks every shape about every sample.
-fn plain_pixel(picture: Picture, x: Int, y: Int) -> u32 {
+fn plain_pixel(all: [Shape], x: Int, y: Int) -> u32 {
   var red = 0, green = 0, blue = 0
   for i in 0..16 {
     (across, down) = (256 * x + 32 + 64 * (i % 4), 256 * y + 33 + 64 * (i / 4))
-    color =
-      Int(picture.shapes.first_where(shape => shape_has(shape, across, down))?.color else paper)
+    color = Int(all.first_where(shape => shape_has(shape, across, down))?.color else paper)
     red += color / 65_536
     green += color / 256 % 256
     blue += color % 256
   }
 
   u32((red + 8) / 16 * 65_536 + (green + 8) / 16 * 256 + (blue + 8) / 16)
+}
+
+// Paints the shapes that lie between (0, 0) and (width, height).
+fn painted(all: [Shape], width: Side, height: Side) -> Image {
+  var scene = Scene()
+  for group in all.chunks(3) { scene.add(group, 7, -20) }
+  image_of(Picture { scene, left: 7, top: -20, width, height })
 }
 
 fn heading(angle: F64) -> Vector { vec2(angle.cos(), angle.sin()) }
@@ -56,25 +64,21 @@ fn random_shape(edit rng: random.Rng) -> Shape {
     else => shapes.even_arc(sweep, rng.float(), color)
   }
 
-  shape.moved(rng.between(-5, 50), rng.between(-5, 40))
+  moved(shape, rng.between(-5, 50), rng.between(-5, 40))
 }
 
 test "spans give the same pixels as testing every sample" {
   var rng = random.new(each(0..12))
-  picture = Picture {
-    width: each(1, 47, 64),
-    height: 36,
-    shapes: List.filled_by(10, _ => random_shape(edit rng)),
-  }
-
-  for i, color in image_of(picture).pixels {
-    expect color == plain_pixel(picture, i % picture.width, i / picture.width)
+  all = List.filled_by(10, _ => random_shape(edit rng))
+  image = painted(all, each(1, 47, 64), 36)
+  for i, color in image.pixels {
+    expect color == plain_pixel(all, i % image.width, i / image.width)
   }
 }
 
 // How many pixels a black shape covers.
 fn area(shape: Shape) -> F64 {
-  image = image_of(Picture { width: 100, height: 100, shapes: [shape.moved(50, 50)] })
+  image = painted([moved(shape, 50, 50)], 100, 100)
   F64(image.pixels.sum(color => 255 - Int(color & 255))) / 255.0
 }
 
@@ -96,8 +100,8 @@ test "an arc with a radius of many millions of pixels is nearly a straight line"
 }
 
 test "a picture with more strips than are painted at once comes out in order" {
-  height = strip_height * strips_at_once + 5
+  height = new_rows * strip_bands * strips_at_once + 5
   bar = shapes.block(Octagon.rectangle(:east, (0, pixel), (0, pixel)), 0)
-  image = image_of(Picture { width: 1, height, shapes: [bar.moved(0, height - 2)] })
+  image = painted([moved(bar, 0, height - 2)], 1, height)
   expect image.pixels.find(0) == height - 2 and image.pixels.count(color => color != paper) == 1
 }

@@ -92,90 +92,3 @@ pub fn even_arc(sweep: Sweep, radius: F64, color: Color) -> Shape {
   outer = Circle(sweep.center, sweep.radius + radius)
   arc(sweep, outer, Circle(sweep.center, sweep.radius - radius), radius, color)
 }
-
-fn Circle.moved(self, x: Int, y: Int) -> Circle {
-  Circle { ..self, x: @x + x * pixel, y: @y + y * pixel }
-}
-
-fn HalfPlane.moved(self, x: Int, y: Int) -> HalfPlane {
-  HalfPlane { ..self, least: @least + (@a * x + @b * y) * pixel }
-}
-
-// Moves it by whole pixels.
-pub fn Shape.moved(self, x: Int, y: Int) -> Shape {
-  figure: Figure = match @figure {
-    :block => :block
-    :disc(circle) => :disc(circle.moved(x, y))
-    :strip(left, right) => :strip(left.moved(x, y), right.moved(x, y))
-    :arc(outer, inner, start, end) => {
-      :arc(outer.moved(x, y), inner.moved(x, y), start.moved(x, y), end.moved(x, y))
-    }
-  }
-
-  Shape { bounds: @bounds.moved(x, y), figure, color: @color }
-}
-
-// The points of a row from `left` to `right`, including both. It's empty if `left` is the greater.
-pub data Span { left: Int, right: Int }
-
-const no_span = Span { left: 0, right: -1 }
-
-inline fn Span.within(self, other: Span) -> Span {
-  Span { left: max(@left, other.left), right: min(@right, other.right) }
-}
-
-inline fn Circle.span(self, y: Int) -> Span {
-  height = (y - @y).abs()
-  if height > @radius { return no_span }
-
-  // A very gentle curve can have a radius of millions of pixels, whose square is too large.
-  half = if @radius < 1 << 31 {
-    ((@radius - height) * (@radius + height)).isqrt()
-  } else {
-    (F64(@radius - height) * F64(@radius + height)).sqrt().to_int() else panic("it's finite")
-  }
-
-  Span { left: @x - half, right: @x + half }
-}
-
-inline fn HalfPlane.clip(self, span: Span, y: Int) -> Span {
-  if span.left > span.right { return span }
-  needed = @least - @b * y
-  has_left = @a * span.left >= needed
-  has_right = @a * span.right >= needed
-  if has_left == has_right {
-    return if has_left { span } else { no_span }
-  }
-
-  if has_right {
-    Span { ..span, left: needed.ceil_div(@a) }
-  } else {
-    Span { ..span, right: (-needed).floor_div(-@a) }
-  }
-}
-
-// Passes the shape's spans on row y to `paint`. They may be empty.
-pub inline fn Shape.spans(self, y: Int, paint: fn(Span)) {
-  [east, south_east, south, south_west, west, north_west, north, north_east] = @bounds.reaches
-  if y > south or y < -north { return }
-  span = Span {
-    left: max(-west, max(y - south_west, -y - north_west)),
-    right: min(east, min(south_east - y, north_east + y)),
-  }
-
-  match @figure {
-    :block => paint(span)
-    :disc(circle) => paint(span.within(circle.span(y)))
-    :strip(left, right) => paint(left.clip(right.clip(span, y), y))
-    :arc(outer, inner, start, end) => {
-      ring = start.clip(end.clip(span.within(outer.span(y)), y), y)
-      hole = inner.span(y)
-      if hole.left > hole.right { return paint(ring) }
-      paint(Span { ..ring, right: min(ring.right, hole.left - 1) })
-      paint(Span { ..ring, left: max(ring.left, hole.right + 1) })
-    }
-  }
-}
-
-// An arc's span is already empty on a row that only its octagon reaches.
-expect HalfPlane { a: 1, b: 0, least: 3 }.clip(Span { left: 5, right: 1 }, 0).right == 1

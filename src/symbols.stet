@@ -9,7 +9,7 @@ import ./compass { Octagon, Vector }
 import ./curves { Port }
 import ./hubs { Hub }
 import ./png { Color }
-import ./raster { paper }
+import ./tiles { paper }
 import ./shapes { Shape }
 
 pub const ink: Color = 0x22_2428

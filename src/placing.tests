@@ -1,0 +1,49 @@
+// Shapes at their own positions on a map, for tests that look at several places together.
+import ./compass { pixel }
+import ./layout { Layout }
+import ./network { PlaceId }
+import ./shapes { Circle, Figure, HalfPlane, Shape }
+
+fn move_circle(circle: Circle, x: Int, y: Int) -> Circle {
+  Circle { ..circle, x: circle.x + x * pixel, y: circle.y + y * pixel }
+}
+
+fn move_plane(plane: HalfPlane, x: Int, y: Int) -> HalfPlane {
+  HalfPlane { ..plane, least: plane.least + (plane.a * x + plane.b * y) * pixel }
+}
+
+// Moves a shape by whole pixels.
+pub fn moved(shape: Shape, x: Int, y: Int) -> Shape {
+  figure: Figure = match shape.figure {
+    :block => :block
+    :disc(circle) => :disc(move_circle(circle, x, y))
+    :strip(left, right) => :strip(move_plane(left, x, y), move_plane(right, x, y))
+    :arc(outer, inner, start, end) => {
+      :arc(
+        move_circle(outer, x, y),
+        move_circle(inner, x, y),
+        move_plane(start, x, y),
+        move_plane(end, x, y),
+      )
+    }
+  }
+
+  Shape { bounds: shape.bounds.moved(x, y), figure, color: shape.color }
+}
+
+// The shapes that `paint` adds, moved to a place.
+pub fn painted_at(layout: Layout, place: PlaceId, paint: fn(edit List<Shape>)) -> List<Shape> {
+  var out = List<Shape>()
+  paint(edit out)
+  (x, y) = layout.position(place)
+  out.map(shape => moved(shape, x, y))
+}
+
+pub fn ribbons_of(layout: Layout) -> List<Shape> {
+  var all = List<Shape>()
+  layout.paint_ribbons((ribbons, place) => {
+    all.append(painted_at(layout, place, (edit out) => out.extend(ribbons)))
+  })
+
+  all
+}

@@ -1,0 +1,211 @@
+// Which samples a shape holds.
+//
+// A pixel has 4 by 4 samples. Here they're numbered along `lines`, and a band's 64 lines are worked
+// on side by side. Floats are used for their speed, but only on whole numbers that they hold
+// exactly.
+import arrays
+import ./compass { Direction, Octagon, pixel }
+import ./shapes { Circle, Figure, HalfPlane, Shape }
+
+pub const per_pixel = 4
+const step = pixel / per_pixel
+
+// Where the first sample of a pixel is. The two differ so that no sample lies exactly on a diagonal
+// through the corners of pixels, where it would belong to the shapes on both sides.
+const first_x = step / 2
+const first_y = step / 2 + 1
+
+// The samples in an octagon, given by their largest `measure` in each direction.
+pub data Patch { reaches: [i32; 8] }
+
+const first_measures: [Int; 8] = arrays.filled_by(i => Direction.all[i].measure(first_x, first_y))
+
+pub inline fn Patch.of(bounds: Octagon) -> Patch {
+  Patch {
+    reaches: arrays.filled_by(i => i32((bounds.reaches[i] - first_measures[i]).floor_div(step))),
+  }
+}
+
+pub inline fn Patch.top(self) -> Int { -Int(@reaches[Int(Direction.north)]) }
+pub inline fn Patch.bottom(self) -> Int { @reaches[Int(Direction.south)] }
+
+// The first and last samples that it may have on the lines from `top` to `bottom`.
+pub inline fn Patch.extent(self, top: Int, bottom: Int) -> (Int, Int) {
+  [east, south_east, _, south_west, west, north_west, _, north_east] = @reaches
+  (
+    max(-Int(west), max(top - south_west, -bottom - north_west)),
+    min(Int(east), min(south_east - top, north_east + bottom)),
+  )
+}
+
+// Whether it has the same samples on each of those lines.
+pub inline fn Patch.is_upright(self, top: Int, bottom: Int) -> Bool {
+  @extent(bottom, top) == @extent(top, bottom)
+}
+
+// The part that's in a half-plane, if that's also a patch.
+fn Patch.cut(self, plane: HalfPlane) -> Patch? {
+  outward = try compass.direction_of(-plane.a, -plane.b)
+  most = (-least_sum(plane)).floor_div(max(plane.a.abs(), plane.b.abs()))
+  var reaches = @reaches
+  reaches[Int(outward)] = i32(min(most, reaches[Int(outward)]))
+  Patch { reaches }
+}
+
+// A half-plane holds sample x of line y if a * x + b * y is at least this.
+fn least_sum(plane: HalfPlane) -> Int {
+  (plane.least - plane.a * first_x - plane.b * first_y).ceil_div(step)
+}
+
+// Returns a patch that has just the shape's samples, if it's a block or a line along the compass.
+pub inline fn exact_patch(shape: Shape) -> Patch? {
+  match shape.figure {
+    :block => Patch.of(shape.bounds)
+    :strip(left, right) => (try Patch.of(shape.bounds).cut(left)).cut(right)
+    :disc(_) | :arc(_, _, _, _) => none
+  }
+}
+
+pub const band_rows = 16
+pub const band_lines = band_rows * per_pixel
+
+// A band's lines are listed with the first of every row first, so that the four lines of a row are
+// in the same place in four vectors.
+pub const line_numbers: [i32; band_lines] =
+  arrays.filled_by(i => i32(i % band_rows * per_pixel + i / band_rows))
+
+const heights: [F64; band_lines] = arrays.map(line_numbers, line => F64(line))
+
+// On each line of a band, the samples from `starts` up to but not including `ends`.
+pub data Spans { starts: [i32; band_lines], ends: [i32; band_lines] }
+
+// A band's first sample and first line, as a shape numbers them.
+pub data Origin { x: Int, y: Int }
+
+// The samples from `left` up to `right` on the lines from `top` up to `bottom`, in a band.
+pub data Frame { left: i32, right: i32, top: i32, bottom: i32 }
+
+// The samples of a patch that are in a frame, which has to be within its four straight sides.
+pub inline fn Spans.of(patch: Patch, origin: Origin, frame: Frame) -> Spans {
+  [_, south_east, _, south_west, _, north_west, _, north_east] = patch.reaches
+  (sum, difference) = (origin.x + origin.y, origin.x - origin.y)
+  (low_sum, high_sum) = (near(-sum - north_west), near(south_east - sum + 1))
+  (low_difference, high_difference) =
+    (near(-difference - south_west), near(north_east - difference + 1))
+  var spans = Spans { starts: [0; band_lines], ends: [0; band_lines] }
+  for i in 0..band_lines {
+    line = line_numbers[i] & 63
+    spans.starts[i] = max(frame.left, max(low_sum - line, low_difference + line))
+    end = min(frame.right, min(high_sum - line, high_difference + line))
+    spans.ends[i] = if (line >= frame.top) & (line < frame.bottom) { end } else { 0 }
+  }
+
+  spans
+}
+
+// No picture reaches this far, in samples.
+const far = 1 << 29
+
+type Near = i32 where -far <= it <= far
+
+inline fn near(sample: Int) -> Near { i32(sample) }
+
+// The first sample at or after a position. One that's far outside any picture only has to stay so.
+inline fn sample_at(position: F64) -> i32 { i32(position.ceil().to_int_clamped(-far, far)) }
+
+inline fn Spans.keep_side(edit self, plane: HalfPlane, origin: Origin) {
+  // The half keeps the quotient farther from a whole number than rounding could move it.
+  needed = F64(least_sum(plane) - plane.a * origin.x - plane.b * origin.y) - 0.5
+  (slope, inverse) = (F64(plane.b), if plane.a == 0 { 2.0 * F64(far) } else { 1.0 / F64(plane.a) })
+  if plane.a >= 0 {
+    for i in 0..band_lines {
+      @starts[i] = max(@starts[i], sample_at((needed - slope * heights[i]) * inverse))
+    }
+  } else {
+    for i in 0..band_lines {
+      @ends[i] = min(@ends[i], sample_at((needed - slope * heights[i]) * inverse))
+    }
+  }
+}
+
+// The samples in a circle. On a line that misses it, both ends are at its center.
+inline fn chords(circle: Circle, origin: Origin) -> Spans {
+  top = origin.y * step + first_y - circle.y
+  var halves = [F64(0); band_lines]
+  if circle.radius < 1 << 26 {
+    (first, radius) = (F64(top), F64(circle.radius))
+    for i in 0..band_lines {
+      height = (first + F64(step) * heights[i]).abs()
+      half = ((radius - height) * (radius + height)).sqrt().floor()
+      halves[i] = if height <= radius { half } else { -0.5 }
+    }
+  } else {
+    halves = huge_halves(circle.radius, top)
+  }
+
+  center = F64(circle.x - first_x - origin.x * step)
+  var spans = Spans { starts: [0; band_lines], ends: [0; band_lines] }
+  for i in 0..band_lines {
+    spans.starts[i] = sample_at((center - halves[i]) * (1.0 / F64(step)))
+    spans.ends[i] = sample_at((center + 1.0 + halves[i]) * (1.0 / F64(step)))
+  }
+
+  spans
+}
+
+// A very gentle curve can have a radius of millions of pixels, whose square is too large for a
+// float to hold exactly, or even for an Int.
+fn huge_halves(radius: Int, top: Int) -> [F64; band_lines] {
+  arrays.map(line_numbers, line => {
+    height = (top + step * Int(line)).abs()
+    if height > radius { return -0.5 }
+    if radius < 1 << 31 { return F64(((radius - height) * (radius + height)).isqrt()) }
+    (F64(radius - height) * F64(radius + height)).sqrt().floor()
+  })
+}
+
+inline fn Spans.keep(edit self, other: Spans) {
+  for i in 0..band_lines {
+    (@starts[i], @ends[i]) = (max(@starts[i], other.starts[i]), min(@ends[i], other.ends[i]))
+  }
+}
+
+// Passes `paint` the samples that a figure keeps. A ring has some on each side of its hole.
+pub inline fn Spans.each_part(self, figure: Figure, origin: Origin, paint: fn(Spans)) {
+  var kept = copy self
+  match figure {
+    :block => {}
+    :disc(circle) => kept.keep(chords(circle, origin))
+    :strip(left, right) => {
+      kept.keep_side(left, origin)
+      kept.keep_side(right, origin)
+    }
+    :arc(outer, inner, start, end) => {
+      kept.keep_side(start, origin)
+      kept.keep_side(end, origin)
+      kept.keep(chords(outer, origin))
+      hole = chords(inner, origin)
+      var before = copy kept
+      for i in 0..band_lines {
+        before.ends[i] = min(before.ends[i], hole.starts[i])
+        kept.starts[i] = max(kept.starts[i], hole.ends[i])
+      }
+
+      paint(before)
+    }
+  }
+
+  paint(kept)
+}
+
+// The first of its samples on any line, and the one after the last. Without any, they're reversed.
+pub inline fn Spans.extent(self) -> (i32, i32) {
+  var left = i32(far), right = i32(0)
+  for i in 0..band_lines {
+    has_some = @starts[i] < @ends[i]
+    left = min(left, if has_some { @starts[i] } else { far })
+    right = max(right, if has_some { @ends[i] } else { 0 })
+  }
+
+  (left, right)
+}
