@@ -1,5 +1,6 @@
 // The command: it reads each map, orders its routes once, and saves a picture at each width.
 import cli
+import cores
 import io
 import system
 import ./bundles { Width }
@@ -42,7 +43,10 @@ fn stem(map: cli.File) -> Text {
   (last else whole).cut_last('.').0
 }
 
-fn draw_map(map: cli.File, options: Options) {
+// What there is to say about a map. Maps are drawn side by side, but reported in order.
+data Report { warning: Text? = none, pictures: List<Text> = [], failure: Failure? = none }
+
+fn draw_map(map: cli.File, options: Options, edit report: Report) {
   file = io.read(map.path()) catch e { fail Failure { problem: :bad_input, message: "{e}" } }
   network = map_file.parse(file) catch e {
     fail Failure { problem: :bad_map, message: "{map}:{e.line}: {e.message}" }
@@ -51,7 +55,7 @@ fn draw_map(map: cli.File, options: Options) {
   missing = drawing.missing_characters(network)
   if not options.no_text and not missing.is_empty() {
     listed = missing.map(char => "{char}").join(" ")
-    io.print_error("ribbons: {map}: warning: the font lacks these characters: {listed}")
+    report.warning = "ribbons: {map}: warning: the font lacks these characters: {listed}"
   }
 
   ordering = order.choose(network)
@@ -73,7 +77,23 @@ fn draw_map(map: cli.File, options: Options) {
     }
 
     crossings = ordering.crossings.with_noun("crossing", "crossings")
-    Console.print("{name}: {picture.width} x {picture.height}, {crossings}")
+    report.pictures.push("{name}: {picture.width} x {picture.height}, {crossings}")
+  }
+}
+
+fn report_on(map: cli.File, options: Options) -> Report {
+  var report = Report {}
+  draw_map(map, options, edit report) catch e { report.failure = e }
+  report
+}
+
+// Prints a report, and raises the exit code to its own.
+fn print_report(edit exit_code: u8, take report: Report) {
+  if report.warning is some(warning) { io.print_error(warning) }
+  for line in report.pictures { Console.print(line) }
+  if report.failure is some(e) {
+    code = io.report(e.problem.exit_code, "ribbons: {system.unquoted_line(e.message)}")
+    exit_code = max(exit_code, code)
   }
 }
 
@@ -84,13 +104,11 @@ fn main() -> u8 {
   }
 
   // One bad proposal doesn't stop the others.
-  var exit_code: u8 = 0
-  for map in options.maps {
-    draw_map(map, options) catch e {
-      code = io.report(e.problem.exit_code, "ribbons: {system.unquoted_line(e.message)}")
-      exit_code = max(exit_code, code)
-    }
-  }
-
-  exit_code
+  cores.fold(
+    options.maps,
+    :in_order,
+    u8(0),
+    map => report_on(map, options),
+    (edit code, take report) => print_report(edit code, report),
+  )
 }

@@ -11,6 +11,8 @@ fn with_tool(scene: fn()) {
     files: [
       ("line.map", line),
       ("line.txt", line),
+      ("long.map", line.replace("1 0", "90 0")),
+      ("tall.map", line.replace("1 0", "0 2")),
       ("tokyo.map", "title 東京 東\n{line}"),
       ("bad.map", "\nroad a b\n"),
       (
@@ -47,6 +49,16 @@ test "a map with a mistake gets no picture, and doesn't stop the others" with sc
     }
 
     expect read_file_bytes("bad-8.png") is none
+  })
+}
+
+test "maps that are drawn at the same time are reported in order" with scenarios {
+  with_tool(() => {
+    result = run_command("long.map bad.map tokyo.map x tall.map line.map -w 3 -w 2 -o new")
+    names = ["long", "tokyo", "tall", "line"].flat_map(map => ["{map}-3.png", "{map}-2.png"].list())
+    expect result.stdout == names.map(name => summary("new/", name)).join("")
+    expect result.stderr.lines().map(message => message[9..12]) == ["bad", "tok", "\"x\""]
+    expect result.exit_code == 2
   })
 }
 
