@@ -62,22 +62,16 @@ fn repeat_code(count: Int) -> Code {
   if count == 0 { no_code } else { repeat(3 * count, 3) }
 }
 
-inline fn put_blank(edit writer: Writer, edit buffer: [u8], count: Column) {
+inline fn blank(count: Column) -> Code {
   whole = (max(count, 1) - 1) / max_match
   code = blanks[count - whole * max_match]
-  writer.put(edit buffer, Code { ..code, size: code.size + whole * longest_blank.size })
+  Code { ..code, size: code.size + whole * longest_blank.size }
 }
 
-// Writes the pixels from a change up to `end`. Only a blank run may be empty.
-inline fn put_run(
-  edit writer: Writer,
-  edit buffer: [u8],
-  edit sums: Sums,
-  run: Change,
-  end: Column,
-) {
+// Passes `put` the codes for the pixels from a change up to `end`. Only a blank run may be empty.
+inline fn encode_run(run: Change, end: Column, edit sums: Sums, put: fn(Code)) {
   count = end - run.x
-  if run.red | run.green | run.blue == 0 { return put_blank(edit writer, edit buffer, count) }
+  if run.red | run.green | run.blue == 0 { return put(blank(count)) }
   total = Int(count) * (Int(run.red) + Int(run.green) + Int(run.blue))
   sums.total += total
   sums.moment += total * (3 * Int(run.x + end) - 1)
@@ -85,11 +79,55 @@ inline fn put_run(
 
   var code = literals[run.red].then(literals[run.green]).then(literals[run.blue]), left = count - 1
   while left > max_match {
-    writer.put(edit buffer, code.then(repeats[max_match]))
+    put(code.then(repeats[max_match]))
     (code, left) = (no_code, left - max_match)
   }
 
-  writer.put(edit buffer, code.then(repeats[left]))
+  put(code.then(repeats[left]))
+}
+
+// Some pixels of a row that are already encoded. Its sums are for its first pixel at x = 0.
+data Snippet { size: Column, first_code: u32, end_code: u32, sums: Sums }
+
+pub type Snippets { all: List<Snippet> = [], codes: List<Code> = [] }
+
+pub fn Snippets.new() -> Snippets { Snippets {} }
+
+// A snippet, and where its first pixel goes. The row has no other differences under it.
+pub data Placement { x: Column, snippet: u32 }
+
+// Adds a code to the snippet that starts at `first`, as part of its last one if there's room.
+fn Snippets.put(edit self, first: Int, code: Code) {
+  if @codes.size > first and edit @codes.last() is some(last) and last.size + code.size <= 56 {
+    last = last.then(code)
+  } else {
+    @codes.push(code)
+  }
+}
+
+// Encodes a row from its first change to its last, which is to no difference. Returns its number.
+pub fn Snippets.add(edit self, changes: [Change]) -> u32 {
+  var sums = Sums {}
+  (first, left) = (@codes.size, changes[0].x)
+  for i in 1..changes.size {
+    run = Change { ..changes[i - 1], x: changes[i - 1].x - left }
+    encode_run(run, changes[i].x - left, edit sums, code => @put(first, code))
+  }
+
+  size = changes[changes.size - 1].x - left
+  @all.push(Snippet { size, first_code: u32(first), end_code: u32(@codes.size), sums })
+  u32(@all.size - 1)
+}
+
+// Returns a snippet with the same pixels, for use where the row above has them too, `shift` pixels
+// to the left. It's a copy of those, unless they're too far back.
+pub fn Snippets.again(edit self, snippet: u32, shift: Int, width: Side) -> u32 {
+  distance = 1 + 3 * (width + shift)
+  if not 1 <= distance <= deflate.max_distance { return snippet }
+  (first, size) = (@codes.size, Int(@all[snippet].size))
+  for x in 0..size by max_match { @put(first, repeat(3 * min(size - x, max_match), distance)) }
+  @all.push(Snippet { ..@all[snippet], first_code: u32(first), end_code: u32(@codes.size) })
+  u32(@all.size - 1)
 }
 
 // Compresses some consecutive rows. Its buffer becomes their chunk.
@@ -110,17 +148,43 @@ fn Compressor.reserve(edit self, codes: Int) {
 }
 
 // The changes are in order, and none is beyond the row's last pixel unless it's to no difference.
-pub fn Compressor.add_row(edit self, changes: [Change]) {
-  @reserve(changes.size)
-  edit buffer = @buffer[..]
-  var writer = @writer, sums = Sums {}, run = Change { x: 0 }
-  writer.put(edit buffer, literals[up_filter])
-  for change in changes {
-    put_run(edit writer, edit buffer, edit sums, run, change.x)
-    run = change
+// The placements are in order too.
+pub fn Compressor.add_row(
+  edit self,
+  changes: [Change],
+  placements: [Placement],
+  snippets: Snippets,
+) {
+  var codes = changes.size
+  for each in placements {
+    codes += 1 + snippets.all[each.snippet].end_code - snippets.all[each.snippet].first_code
   }
 
-  put_run(edit writer, edit buffer, edit sums, run, u32(@width))
+  @reserve(codes)
+  edit buffer = @buffer[..]
+  var writer = @writer, sums = Sums {}, run = Change { x: 0 }, next = 0
+  writer.put(edit buffer, literals[up_filter])
+  for i in 0..=placements.size {
+    x = if i < placements.size { placements[i].x } else { u32(@width) }
+    while next < changes.size and changes[next].x <= x {
+      encode_run(run, changes[next].x, edit sums, code => writer.put(edit buffer, code))
+      run = changes[next]
+      next += 1
+    }
+
+    if i == placements.size { break }
+    snippet = snippets.all[placements[i].snippet]
+    writer.put(edit buffer, blank(x - run.x))
+    for code in snippets.codes[snippet.first_code..snippet.end_code] {
+      writer.put(edit buffer, code)
+    }
+
+    sums.total += snippet.sums.total
+    sums.moment += snippet.sums.moment + 6 * Int(x) * snippet.sums.total
+    run.x = x + snippet.size
+  }
+
+  encode_run(run, u32(@width), edit sums, code => writer.put(edit buffer, code))
   @writer = writer
 
   size = 3 * @width
@@ -133,9 +197,13 @@ pub fn Compressor.add_first_row(edit self, changes: [Change]) {
   var all = copy changes
   if all.first()?.x != 0 { all.insert(0, Change { x: 0 }) }
   all.retain(change => change.x < @width)
-  @add_row(all.map(each => {
-    Change { x: each.x, red: each.red +% 255, green: each.green +% 255, blue: each.blue +% 255 }
-  }))
+  @add_row(
+    all.map(each => {
+      Change { x: each.x, red: each.red +% 255, green: each.green +% 255, blue: each.blue +% 255 }
+    }),
+    [],
+    Snippets(),
+  )
 }
 
 pub fn Compressor.finish(take self) -> Strip {

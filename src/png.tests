@@ -23,7 +23,11 @@ fn encode(image: Image, strip_height: Int) -> List<u8> {
     var compressor = Compressor.new(image.width)
     for y in top..min(top + strip_height, image.height) {
       changes = changes_in(image, y)
-      if y == 0 { compressor.add_first_row(changes) } else { compressor.add_row(changes) }
+      if y == 0 {
+        compressor.add_first_row(changes)
+      } else {
+        compressor.add_row(changes, [], Snippets())
+      }
     }
 
     strip = compressor.finish()

@@ -2,6 +2,7 @@ import random
 import vectors { vec2 }
 import ./compass { Direction, Octagon, Vector, pixel }
 import ./placing { moved }
+import ./plain_painter { plain_image }
 import ./png_reader { Image, image_of }
 import ./shapes { Circle, HalfPlane, Shape, Sweep }
 import ./tiles { paper }
@@ -73,6 +74,60 @@ test "spans give the same pixels as testing every sample" {
   image = painted(all, each(1, 47, 64), 36)
   for i, color in image.pixels {
     expect color == plain_pixel(all, i % image.width, i / image.width)
+  }
+}
+
+// Three long blocks side by side, which may overlap or be paper.
+fn random_corridor(edit rng: random.Rng) -> List<Shape> {
+  (direction, x, y) = (Direction.all[rng.below(8)], rng.between(-20, 260), rng.between(-20, 100))
+  List.filled_by(3, _ => {
+    along = (-20_000 - rng.below(9000), 20_000 + rng.below(9000))
+    side = rng.below(3000)
+    color = if rng.chance(0.2) { paper } else { u32(rng.below(1 << 24)) }
+    moved(
+      shapes.block(Octagon.rectangle(direction, along, (side, side + rng.below(2000))), color),
+      x,
+      y,
+    )
+  })
+}
+
+test "corridors have the plain painter's pixels, whether they're alone, crossed or cut off" (
+  seed: Int,
+) {
+  var rng = random.new(seed), all = List<Shape>()
+  for _ in 0..3 { all.append(random_corridor(edit rng)) }
+  all.push(moved(random_shape(edit rng), rng.below(200), rng.below(50)))
+  expect painted(all, 240, 80) == plain_image(all, 240, 80)
+}
+
+// Twelve ribbons side by side, through the middle of a picture that's 300 pixels high.
+fn avenue(direction: Direction, x: Int) -> List<Shape> {
+  List.filled_by(12, lane => {
+    bounds = Octagon.rectangle(direction, (-200_000, 200_000), (2000 * lane, 2000 * lane + 1500))
+    moved(shapes.block(bounds, u32(lane * 1_234_567)), x, 150)
+  })
+}
+
+fn picture_of(group: [Shape], width: Side, height: Side) -> Picture {
+  var scene = Scene()
+  scene.add(group, 0, 0)
+  Picture { scene, left: 0, top: 0, width, height }
+}
+
+test "straight lines in any of the eight directions compress well" {
+  var size = 0
+  picture_of(avenue(each(Direction.all), 250), 500, 300).write_png(bytes => { size += bytes.size })
+  expect size < 500 * 300 * 3 / 30
+}
+
+test "diagonals on either side of the longest distance read back the same" {
+  set_time_limit(120s)
+  (ribbons, width) =
+    (avenue(each(:south_east, :south_west), 250), each(10_921, 10_922, 10_923, 10_924))
+  (image, plain) = (image_of(picture_of(ribbons, width, 18)), plain_image(ribbons, 500, 18))
+  for y in 0..18 {
+    expect image.pixels[y * width..][..500] == plain.pixels[y * 500..][..500]
   }
 }
 

@@ -43,6 +43,25 @@ pub inline fn Patch.is_upright(self, top: Int, bottom: Int) -> Bool {
   @extent(bottom, top) == @extent(top, bottom)
 }
 
+// The first and last lines between which both its sides move `slope` samples right on each line.
+pub fn Patch.straight_lines(self, slope: Int) -> (Int, Int) {
+  [east, south_east, south, south_west, west, north_west, north, north_east] =
+    arrays.map(@reaches, reach => Int(reach))
+  (first, last) = match slope {
+    0 => (max(west - north_west, east - north_east), min(south_west - west, south_east - east))
+    1 => (
+      max(south_west - west, (south_west - north_west).ceil_div(2)),
+      min(east - north_east, (south_east - north_east).floor_div(2)),
+    )
+    else => (
+      max(south_east - east, (south_east - north_east).ceil_div(2)),
+      min(west - north_west, (south_west - north_west).floor_div(2)),
+    )
+  }
+
+  (max(first, -north), min(last, south))
+}
+
 // The part that's in a half-plane, if that's also a patch.
 fn Patch.cut(self, plane: HalfPlane) -> Patch? {
   outward = try compass.direction_of(-plane.a, -plane.b)

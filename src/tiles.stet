@@ -11,6 +11,7 @@ import arrays
 import masks
 import ./png { Change, Color, Side }
 import ./samples { Frame, Origin, Patch, Spans, band_lines, band_rows, line_numbers, per_pixel }
+import ./scene { Scene }
 import ./shapes { Figure }
 
 pub const paper: Color = 0xff_ffff
@@ -23,10 +24,14 @@ const tile_side = tile_samples / per_pixel
 const tile_pixels = tile_side * band_rows
 
 // A set of a band's tiles.
-pub type Tiles { words: List<u64> }
+type Tiles { words: List<u64> }
 
-pub fn Tiles.new(width: Side) -> Tiles {
-  Tiles { words: List.filled((width / tile_side + 1) / 64 + 1, u64(0)) }
+fn Tiles.new() -> Tiles { Tiles { words: [] } }
+
+// Empties it, for a band of this width.
+fn Tiles.clear(edit self, width: Side) {
+  @words.clear()
+  @words.grow_by((width / tile_side + 1) / 64 + 1, 0)
 }
 
 // Calls `visit` with each word that has some of the tiles from `first` to `last`, and their bits.
@@ -40,7 +45,7 @@ inline fn each_word(first: Int, last: Int, visit: fn(Int, u64)) {
   visit(last >> 6, bits & (~u64(0) >> (63 - (last & 63))))
 }
 
-pub inline fn Tiles.add(edit self, first: Int, last: Int) {
+inline fn Tiles.add(edit self, first: Int, last: Int) {
   each_word(first, last, (word, bits) => { @words[word] |= bits })
 }
 
@@ -49,6 +54,32 @@ inline fn tile_of(sample: Int) -> Int { sample >> 6 }
 
 // The tile with the first pixel that's wholly at or after a sample.
 inline fn tile_after(sample: Int) -> Int { tile_of(sample + per_pixel - 1) }
+
+// Finds the things in a band that share a tile with no other.
+pub type Crowd { once: Tiles, twice: Tiles }
+
+pub fn Crowd.new() -> Crowd { Crowd { once: Tiles(), twice: Tiles() } }
+
+pub fn Crowd.clear(edit self, width: Side) {
+  @once.clear(width)
+  @twice.clear(width)
+}
+
+pub inline fn Crowd.add(edit self, frame: Frame) {
+  each_word(tile_of(frame.left), tile_of(frame.right - 1), (word, bits) => {
+    @twice.words[word] |= @once.words[word] & bits
+    @once.words[word] |= bits
+  })
+}
+
+pub inline fn Crowd.is_alone(self, frame: Frame) -> Bool {
+  var shared = u64(0)
+  each_word(tile_of(frame.left), tile_of(frame.right - 1), (word, bits) => {
+    shared |= @twice.words[word] & bits
+  })
+
+  shared == 0
+}
 
 // What one shape has in the band. It's all of `frame`, unless it has spans.
 data Layer { frame: Frame, spans: i32, ink: Color }
@@ -59,36 +90,29 @@ data Link { layer: u32, next: i32 }
 const no_index: i32 = -1
 
 pub type Band {
-  width: Side,
+  width: Side = 1,
   first_line: Int = 0,       // any lines above this one are left blank
   layers: List<Layer> = [],  // from front to back
   spans: List<Spans> = [],
   vary_down: Tiles,        // where a pixel may differ from the one above it
   vary_across: Tiles,      // or from the one to its left
-  ranks: List<Int>,        // how many tiles are painted before each word of those sets
+  ranks: List<Int> = [],   // how many tiles are painted before each word of those sets
   fronts: List<i32> = [],  // the first link of each painted tile
   links: List<Link> = [],
   pub readonly rows: [List<Change>; band_rows],
 }
 
-pub fn Band.new(width: Side) -> Band {
-  tiles = Tiles(width)
-  Band {
-    width,
-    vary_down: tiles,
-    vary_across: tiles,
-    ranks: List.filled(tiles.words.size, 0),
-    rows: arrays.filled_by(_ => List<Change>()),
-  }
+pub fn Band.new() -> Band {
+  Band { vary_down: Tiles(), vary_across: Tiles(), rows: arrays.filled_by(_ => List<Change>()) }
 }
 
 // Starts a blank band. At the top of a picture, its first row stays blank.
-pub fn Band.clear(edit self, is_top: Bool) {
-  @first_line = if is_top { per_pixel } else { 0 }
+pub fn Band.clear(edit self, width: Side, is_top: Bool = false) {
+  (@width, @first_line) = (width, if is_top { per_pixel } else { 0 })
   @layers.clear()
   @spans.clear()
-  @vary_down.words.fill(0)
-  @vary_across.words.fill(0)
+  @vary_down.clear(width)
+  @vary_across.clear(width)
 }
 
 // The part of the band that a patch may cover, or none if it's outside.
@@ -102,8 +126,16 @@ pub inline fn Band.frame(self, patch: Patch, origin: Origin) -> Frame? {
   Frame { left: i32(left), right: i32(right), top: i32(top), bottom: i32(bottom) }
 }
 
+// Adds some of a scene's parts behind the others.
+pub fn Band.add_parts(edit self, scene: Scene, first: u32, end: u32, origin: Origin) {
+  for part in scene.parts[first..end] {
+    frame = @frame(part.patch, origin) else continue
+    @add(part.patch, scene.figures[part.figure], part.color, origin, frame)
+  }
+}
+
 // Adds a shape behind the others. It's what `figure` keeps of `patch`, which `frame` was found for.
-pub inline fn Band.add(
+inline fn Band.add(
   edit self,
   patch: Patch,
   figure: Figure,
@@ -153,8 +185,9 @@ inline fn Band.rank(self, tile: Int) -> Int {
 // Lists the layers of each tile that has to be painted.
 inline fn Band.link_layers(edit self) {
   var count = 0
-  for word in 0..@ranks.size {
-    @ranks[word] = count
+  @ranks.clear()
+  for word in 0..@vary_down.words.size {
+    @ranks.push(count)
     count += @painted(word).count_ones()
   }
 
