@@ -34,6 +34,7 @@ pub fn Beam.of(
   edit band: Band,
   edit snippets: Snippets,
 ) -> Beam? {
+  if group.is_text { return none }
   for slope in [0, 1, -1] {
     (top, bottom) = straight_lines(scene, group, slope) else continue
     beam = Beam { top: i32(top), bottom: i32(bottom), slant: none }

@@ -2,14 +2,14 @@
 import ./bundles { Width }
 import ./chains { Lanes }
 import ./compass { pixel }
-import ./font { Font }
+import ./font { Caption, Font, GlyphId }
 import ./labels
 import ./layout { Layout }
 import ./legend
 import ./network { Network, PlaceId }
 import ./png { Side }
 import ./raster { Picture }
-import ./scene { Scene, TooLarge }
+import ./scene { Letter, Scene, TooLarge }
 import ./shapes { Shape }
 import ./symbols { Symbol }
 
@@ -23,13 +23,11 @@ pub fn draw(network: Network, lanes: Lanes, style: Style) -> Picture fails TooLa
   var layout = Layout(network, lanes, style.width, style.spacing)
   stations = layout.hubs.map(hub => Symbol.of(hub, layout.metrics))
   font = Font(max(3 * style.width / 2 + 1, 8))
-  var scene = Scene(), out = List<Shape>()
+  var scene = Scene(), pen = Pen { font }
   if style.has_text {
     if texts(network).any(text => font.width(text) > png.max_side) { fail TooLarge {} }
     for label in labels.place_all(edit layout, stations, font) {
-      out.clear()
-      label.paint(layout, font, edit out)
-      add_at(edit scene, layout, label.place, out)
+      pen.write(label.caption(layout), edit scene)
     }
   }
 
@@ -38,13 +36,38 @@ pub fn draw(network: Network, lanes: Lanes, style: Style) -> Picture fails TooLa
   paint_symbols(layout, stations, is_in_front: false, edit scene)
   if style.has_text {
     map = scene.bounds()
-    out.clear()
-    if network.title is some(title) { legend.paint_title(title, map, font, edit out) }
-    legend.paint_key(network.routes, map, style.width, font, edit out)
-    for some_shapes in out.chunks(32) { scene.add(some_shapes, 0, 0) }
+    if network.title is some(title) {
+      var large = Pen { font: legend.title_font(font) }
+      large.write(legend.title(title, map, large.font), edit scene)
+    }
+
+    for entry in legend.key(network.routes, map, style.width, font) {
+      scene.add(entry.ribbon, 0, 0)
+      pen.write(entry.name, edit scene)
+    }
   }
 
   framed(scene, 3 * style.width)
+}
+
+// Writes in one font. Each glyph that it uses becomes one of the scene's sprites.
+type Pen { font: Font, sprites: [u32?; 256] = [none; 256], letters: List<Letter> = [] }
+
+fn Pen.write(edit self, caption: Caption, edit scene: Scene) {
+  @letters.clear()
+  _ = @font.set(caption.text, (glyph, x, y) => {
+    sprite = @sprites[glyph] else define(@font, glyph, edit scene)
+    @sprites[glyph] = sprite
+    @letters.push(Letter { sprite, x: i32(x), y: i32(y) })
+  })
+
+  scene.add_text(@letters, caption.x, caption.y)
+}
+
+fn define(font: Font, glyph: GlyphId, edit scene: Scene) -> u32 {
+  var out = List<Shape>()
+  font.paint(glyph, 0, 0, symbols.ink, edit out)
+  scene.add_sprite(out)
 }
 
 fn add_at(edit scene: Scene, layout: Layout, place: PlaceId, added: [Shape]) {
@@ -62,8 +85,8 @@ fn paint_symbols(layout: Layout, stations: [Symbol?], is_in_front: Bool, edit sc
 }
 
 // All the text that's drawn.
-fn texts(network: Network) -> List<Text> {
-  var all = network.routes.map(route => route.name)
+fn texts(network: Network) -> List<Str> {
+  var all = network.routes.map(route => route.name[..])
   if network.title is some(title) { all.push(title) }
   for place in network.places {
     if place.station_name is some(name) and not place.stops.is_empty() { all.push(name) }

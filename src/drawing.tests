@@ -1,6 +1,9 @@
 import ./map_file
 import ./order
+import ./placing { moved, painted_at, ribbons_of, text_shapes }
+import ./plain_painter { plain_image }
 import ./png_reader { Image, image_of }
+import ./sample_maps
 import ./tiles
 
 fn image_for(text: Str, width: Width, spacing: Size = 0) -> Image {
@@ -125,4 +128,67 @@ test "a name that's far wider than any picture is refused" {
   name = "W".repeat(2_000_000)
   network = map_file.parse("station a 0 0 {name}\npoint b 1 0\ncorridor a b\nroute 1 #000000 a b")
   expect draw(network, [[0]], Style { width: 1000 }) fails TooLarge {}
+}
+
+// The plain version lists every shape of a map with text, where it stands.
+fn plain_shapes(network: Network, lanes: Lanes, width: Width) -> List<Shape> {
+  var layout = Layout(network, lanes, width, 0)
+  stations = layout.hubs.map(hub => Symbol.of(hub, layout.metrics))
+  font = Font(max(3 * width / 2 + 1, 8))
+  placed = labels.place_all(edit layout, stations, font)
+  var all = placed.flat_map(label => text_shapes(font, label.caption(layout)))
+  for is_in_front in [true, false] {
+    for place, station in stations {
+      symbol = station else continue
+      all.append(
+        painted_at(layout, place, (edit out) => symbol.paint(is_in_front, layout.metrics, edit out))
+      )
+    }
+
+    if is_in_front { all.append(ribbons_of(layout)) }
+  }
+
+  var map = all[0].bounds
+  for shape in all { map = map.joined(shape.bounds) }
+  large = legend.title_font(font)
+  if network.title is some(title) {
+    all.append(text_shapes(large, legend.title(title, map, large)))
+  }
+
+  for entry in legend.key(network.routes, map, width, font) {
+    all.append(entry.ribbon.list() + text_shapes(font, entry.name))
+  }
+
+  all
+}
+
+fn expect_plain_pixels(text: Str, width: Width) {
+  network = map_file.parse(text)
+  lanes = order.choose(network).lanes
+  picture = draw(network, lanes, Style { width })
+  all = plain_shapes(network, lanes, width).map(shape => moved(shape, -picture.left, -picture.top))
+  is_same = image_of(picture) == plain_image(all, picture.width, picture.height)
+  expect is_same
+}
+
+type TestWidth = Int where 2 <= it <= 7
+
+test "a random map has the plain version's pixels" (seed: Int, width: TestWidth) {
+  expect_plain_pixels("title Map {seed}\n" + sample_maps.random_text(seed, 3, 4), width)
+}
+
+test "so has one with accents, a blank name and a long diagonal" {
+  set_time_limit(120s)
+  expect_plain_pixels(
+    """
+      title Île Ås, Łódź & 東
+      station a 0 0 Châtelet fîji
+      station b 3 3 \u{a0}
+      station c 3 0 @Qy_j
+      corridor a b c
+      route É #ff0000 a b c
+      route 2 #2040c0 a b
+      """,
+    each(2, 4, 11),
+  )
 }

@@ -11,14 +11,24 @@ import ./png { Color }
 import ./shapes { Shape, Sweep }
 
 data Corner { x: F64, y: F64, radius: F64 }
-data Glyph { strokes: List<List<Corner>>, width: F64, top: F64 }
+data Glyph { char: Char, strokes: List<List<Corner>>, width: F64, top: F64 }
 
 const glyph_file: [u8] = embed "glyphs.txt"
-const glyphs: Map<Char, Glyph> = read_glyphs()
+const glyphs: List<Glyph> = read_glyphs()
 const unknown: Char = '\u{fffd}'
 
-fn read_glyphs() -> Map<Char, Glyph> {
-  var all = Map<Char, Glyph>()
+// A position in `glyphs`.
+pub type GlyphId = u8
+
+const glyph_ids: Map<Char, GlyphId> =
+  Map.of_pairs(List.filled_by(glyphs.size, id => (glyphs[id].char, u8(id))))
+
+const ascii_ids: List<GlyphId> = List.filled_by(128, code => id_of(Char(u8(code))))
+
+fn id_of(char: Char) -> GlyphId { glyph_ids.get(char) else glyph_ids[unknown] }
+
+fn read_glyphs() -> List<Glyph> {
+  var all = List<Glyph>()
   for line in (glyph_file.utf8() else panic("it's text")).trim().lines() {
     (name, some(rest)) = line.cut(' ') else panic("a glyph has strokes")
     code = name.strip_prefix("U+")?.parse_digits(16)
@@ -29,12 +39,12 @@ fn read_glyphs() -> Map<Char, Glyph> {
     }
 
     strokes = rest.split('|').map(stroke => stroke.words().map(word => read_corner(word)))
-    var glyph = Glyph { strokes, width: 0.0, top: 0.0 }
+    var glyph = Glyph { char, strokes, width: 0.0, top: 0.0 }
     for corner in glyph.strokes.flatten() {
       (glyph.width, glyph.top) = (max(glyph.width, corner.x), max(glyph.top, corner.y))
     }
 
-    all[char] = glyph
+    all.push(glyph)
   }
 
   all
@@ -47,16 +57,34 @@ fn read_corner(word: Str) -> Corner {
 
 fn is_accent(char: Char) -> Bool { char is '\u{300}'..='\u{36f}' }
 
+// Whether each byte is a space or has a glyph.
+fn is_plain(text: Str) -> Bool { text.bytes.all(byte => byte is ' '..='~') }
+
 // The characters of a text that the font lacks. Each is drawn as a box, or left off if it's an
 // accent.
 pub fn missing(text: Str) -> List<Char> {
-  unicode.nfd(text).char_list().filter(char => not char.is_space() and not glyphs.has(char))
+  if is_plain(text) { return [] }
+  unicode.nfd(text).char_list().filter(char => not char.is_space() and not glyph_ids.has(char))
 }
 
 // All lengths are in pixels. Corners are rounded to whole ones, so that stems are sharp.
-pub type Font { pub readonly capital: Int, thickness: Int }
+pub type Font {
+  pub readonly capital: Int,
+  thickness: Int,
+  spacing: Int = 0,          // between two glyphs
+  blank: Int = 0,            // the width of a space
+  advances: List<Int> = [],  // from each glyph's origin to the next one's
+}
 
-pub fn Font.new(capital: Int) -> Font { Font { capital, thickness: max((capital + 1) / 7, 1) } }
+pub fn Font.new(capital: Int) -> Font {
+  var font = Font { capital, thickness: max((capital + 1) / 7, 1) }
+  (font.spacing, font.blank) = (max(font.scaled(2.4), 1), font.scaled(5.0))
+  font.advances = glyphs.map(glyph => font.scaled(glyph.width) + font.thickness + font.spacing)
+  font
+}
+
+// A line of text whose baseline starts at (x, y).
+pub data Caption { text: Str, x: Int, y: Int }
 
 fn Font.scaled(self, length: F64) -> Int {
   (length * F64(@capital - @thickness) / 14.0).round().to_int() else panic("a length is finite")
@@ -73,49 +101,54 @@ pub fn Font.ascent(self, text: Str) -> Int {
 pub fn Font.descent(self) -> Int { @scaled(4.0) }
 
 // Calls `visit` with each glyph and the position of its origin, and returns the text's width.
-fn Font.set(self, text: Str, visit: fn(Glyph, Int, Int)) -> Int {
+pub fn Font.set(self, text: Str, visit: fn(GlyphId, Int, Int)) -> Int {
+  if not is_plain(text) { return @set_any(text, visit) }
+  var x = 0
+  for byte in text.bytes {
+    if byte != ' ' { visit(ascii_ids[byte], x, 0) }
+    x += if byte == ' ' { @blank } else { @advances[ascii_ids[byte]] }
+  }
+
+  max(x - @spacing, 0)
+}
+
+fn Font.set_any(self, text: Str, visit: fn(GlyphId, Int, Int)) -> Int {
   chars = unicode.nfd(text).char_list()
-  space = max(@scaled(2.4), 1)
   var x = 0, middle = 0, top = 0
   for i, char in chars {
     if char.is_space() {
-      x += @scaled(5.0)
+      x += @blank
     } else if is_accent(char) {
-      accent = glyphs.get(char) else continue
-      visit(accent, middle, if accent.top > 0.0 { -top - @accent_lift() } else { 0 })
+      id = glyph_ids.get(char) else continue
+      visit(id, middle, if glyphs[id].top > 0.0 { -top - @accent_lift() } else { 0 })
     } else {
       // An accent takes the place of the dot on an i.
       is_dotless = char == 'i' and chars.get(i + 1) is some(next) and is_accent(next)
-      glyph = glyphs.get(if is_dotless { 'ı' } else { char }) else glyphs[unknown]
-      visit(glyph, x, 0)
-      (middle, top) = (x + @scaled(glyph.width / 2.0), @scaled(min(glyph.top, 14.0)))
-      x += @scaled(glyph.width) + @thickness + space
+      id = id_of(if is_dotless { 'ı' } else { char })
+      visit(id, x, 0)
+      (middle, top) = (x + @scaled(glyphs[id].width / 2.0), @scaled(min(glyphs[id].top, 14.0)))
+      x += @advances[id]
     }
   }
 
-  max(x - space, 0)
+  max(x - @spacing, 0)
 }
 
 pub fn Font.width(self, text: Str) -> Int {
   @set(text, (_, _, _) => {})
 }
 
-// Adds a line of text whose baseline starts at (x, y).
-pub fn Font.paint(self, text: Str, x: Int, y: Int, color: Color, edit out: List<Shape>) {
+// Adds a glyph whose origin is (x, y).
+pub fn Font.paint(self, glyph: GlyphId, x: Int, y: Int, color: Color, edit out: List<Shape>) {
   radius = F64(@thickness) / 2.0
-  _ = @set(text, (glyph, right, down) => {
-    for stroke in glyph.strokes {
-      points = stroke.map(corner => {
-        vec2(
-          F64(x + right + @scaled(corner.x)) + radius,
-          F64(y + down - @scaled(corner.y)) - radius,
-        )
-      })
+  for stroke in glyphs[glyph].strokes {
+    points = stroke.map(corner => {
+      vec2(F64(x + @scaled(corner.x)) + radius, F64(y - @scaled(corner.y)) - radius)
+    })
 
-      roundings = stroke.map(corner => corner.radius * F64(@capital - @thickness) / 14.0)
-      paint_stroke(points, roundings, radius, color, edit out)
-    }
-  })
+    roundings = stroke.map(corner => corner.radius * F64(@capital - @thickness) / 14.0)
+    paint_stroke(points, roundings, radius, color, edit out)
+  }
 }
 
 // Follows the points with a round pen, and turns at each along an arc of its rounding.

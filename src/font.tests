@@ -1,10 +1,9 @@
 import ./compass { Octagon, pixel }
 import ./coverage { ink_of }
+import ./placing
 
 fn painted(font: Font, text: Str) -> List<Shape> {
-  var out = List<Shape>()
-  font.paint(text, 0, 0, 0, edit out)
-  out
+  placing.text_shapes(font, Caption { text, x: 0, y: 0 })
 }
 
 test "it has all of ASCII, and the accents of most European names" {
@@ -13,9 +12,17 @@ test "it has all of ASCII, and the accents of most European names" {
   expect missing("a東") == ['東']
 }
 
+test "plain text is set as any other would be" {
+  (font, text) = (Font(each(8, 13, 25)), List.filled_by(95, i => "{Char(u8(32 + i))}").join(""))
+  var quick = List<(u8, Int, Int)>(), slow = List<(u8, Int, Int)>()
+  expect font.set(text, (id, x, y) => quick.push((id, x, y)))
+    == font.set_any(text, (id, x, y) => slow.push((id, x, y)))
+  expect quick == slow and text.chars.all(char => char == ' ' or glyph_ids.has(char))
+}
+
 test "text stays within a pixel of the box that's measured for it" {
   font = Font(each(8, 9, 12, 17, 40))
-  for text in glyphs.keys().filter(char => not is_accent(char)).map(char => "{char}")
+  for text in glyph_ids.keys().filter(char => not is_accent(char)).map(char => "{char}")
       + ["Å", "oÎo", "ą", "東"] {
     across = (-(font.ascent(text) + 1) * pixel, (font.descent() + 1) * pixel)
     box = Octagon.rectangle(:east, (-pixel, (font.width(text) + 1) * pixel), across)

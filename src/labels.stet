@@ -4,12 +4,11 @@ import parallel
 import vectors { vec2 }
 import ./arms { Metrics }
 import ./compass { Octagon, Vector, pixel }
-import ./font { Font }
+import ./font { Caption, Font }
 import ./hubs { Hub }
 import ./layout { Layout }
 import ./network { PlaceId }
 import ./scene { TooLarge }
-import ./shapes { Shape }
 import ./symbols { Symbol }
 
 // Where a name's baseline starts, in pixels from its station, and the box around the name.
@@ -144,8 +143,8 @@ pub fn place_all(edit layout: Layout, stations: [Symbol?], font: Font) -> List<L
   }
 }
 
-// Adds the name, measured from its station.
-pub fn Label.paint(self, layout: Layout, font: Font, edit out: List<Shape>) {
-  name = layout.network.places[@place].station_name else panic("only a station has a label")
-  font.paint(name, @spot.x, @spot.y, symbols.ink, edit out)
+pub fn Label.caption(self, layout: Layout) -> Caption {
+  text = layout.network.places[@place].station_name else panic("only a station has a label")
+  (x, y) = layout.position(@place)
+  Caption { text, x: x + @spot.x, y: y + @spot.y }
 }

@@ -1,7 +1,7 @@
 import ./coverage { ink_of }
 import ./map_file
 import ./order
-import ./placing { painted_at, ribbons_of }
+import ./placing { painted_at, ribbons_of, text_shapes }
 import ./sample_maps { random_text }
 import ./tiles
 
@@ -27,8 +27,7 @@ fn expect_every_name_in_the_clear(text: Str) {
 
   var inks = [ink_of(drawn)].list()
   for label in labels {
-    name =
-      ink_of(painted_at(layout, label.place, (edit out) => label.paint(layout, font, edit out)))
+    name = ink_of(text_shapes(font, label.caption(layout)))
     expect not inks.any(other => name.touches(other))
     inks.push(name)
   }

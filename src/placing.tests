@@ -1,8 +1,10 @@
 // Shapes at their own positions on a map, for tests that look at several places together.
 import ./compass { pixel }
+import ./font { Caption, Font }
 import ./layout { Layout }
 import ./network { PlaceId }
 import ./shapes { Circle, Figure, HalfPlane, Shape }
+import ./symbols
 
 fn move_circle(circle: Circle, x: Int, y: Int) -> Circle {
   Circle { ..circle, x: circle.x + x * pixel, y: circle.y + y * pixel }
@@ -46,4 +48,14 @@ pub fn ribbons_of(layout: Layout) -> List<Shape> {
   })
 
   all
+}
+
+// The plain way to draw text, which makes each letter's shapes where it stands.
+pub fn text_shapes(font: Font, caption: Caption) -> List<Shape> {
+  var out = List<Shape>()
+  _ = font.set(
+    caption.text,
+    (glyph, x, y) => font.paint(glyph, caption.x + x, caption.y + y, symbols.ink, edit out),
+  )
+  out
 }

@@ -3,8 +3,9 @@ import arrays
 import parallel
 import ./beams { Beam, Slant }
 import ./png { Placement, Side, Snippets }
-import ./samples { Frame, Origin, band_lines, per_pixel }
-import ./scene { Group, Scene }
+import ./samples { Frame, Origin, Pixels, band_lines, per_pixel }
+import ./scene { Group, Letter, Scene }
+import ./stamps { Stamps }
 import ./tiles { Band, Crowd, new_rows }
 
 // The part of a scene whose top left pixel is (left, top).
@@ -23,38 +24,43 @@ type Shelves { starts: List<u32>, items: List<u32> }
 
 fn Shelves.at(self, shelf: Int) -> [u32] { @items[@starts[shelf]..@starts[shelf + 1]] }
 
-// Puts the numbers up to `count` in order on each of the shelves from the first of their `range`
-// up to the second.
-fn shelve(count: Int, shelves: Int, range: fn(Int) -> (Int, Int)) -> Shelves {
+// Puts the numbers in order on each of the shelves from the first of their `range` up to the
+// second.
+fn shelve(numbers: [u32], shelves: Int, range: fn(u32) -> (Int, Int)) -> Shelves {
   var starts = List.filled(shelves + 1, u32(0))
-  for item in 0..count {
-    (first, end) = range(item)
+  for number in numbers {
+    (first, end) = range(number)
     for shelf in first..end { starts[shelf] += 1 }
   }
 
   for shelf in 1..=shelves { starts[shelf] += starts[shelf - 1] }
   var items = List.filled(starts[shelves], u32(0))
-  for item in reverse 0..count {
-    (first, end) = range(item)
+  for number in reverse numbers {
+    (first, end) = range(number)
     for shelf in first..end {
       starts[shelf] -= 1
-      items[starts[shelf]] = u32(item)
+      items[starts[shelf]] = number
     }
   }
 
   Shelves { starts, items }
 }
 
-// The range of bands that have any of the scene's rows from `top` to `bottom`.
-fn Picture.bands(self, top: Int, bottom: Int) -> (Int, Int) {
-  last = min(bottom - @top + 1, @height - 1).floor_div(new_rows)
-  (max(top - @top, 0) / new_rows, last + 1)
+// Lists these groups under each band that has any of their rows.
+fn Picture.by_band(self, groups: [u32]) -> Shelves {
+  shelve(groups, @height.ceil_div(new_rows), id => {
+    Pixels { top, bottom, .. } = @scene.groups[id].patch.pixels()
+    last = min(bottom - @top + 1, @height - 1).floor_div(new_rows)
+    (max(top - @top, 0) / new_rows, last + 1)
+  })
 }
 
 // What's worked out once for all of a picture's strips.
 type Plan {
   groups: Shelves,     // those in each band, from front to back
   beams: List<Beam?>,  // for each group
+  lines: Shelves,      // the lines of text in each band, from left to right
+  stamps: Stamps,
   snippets: Snippets,
 }
 
@@ -65,12 +71,13 @@ fn Plan.new(picture: Picture) -> Plan {
     beams.push(Beam.of(scene, group, picture.width, edit band, edit snippets))
   }
 
-  groups = shelve(scene.groups.size, picture.height.ceil_div(new_rows), id => {
-    patch = scene.groups[id].patch
-    picture.bands(patch.top().floor_div(per_pixel), patch.bottom().floor_div(per_pixel))
-  })
-
-  Plan { groups, beams, snippets }
+  Picture { left, top, width, height, .. } = picture
+  window = Pixels { left, top, right: left + width - 1, bottom: top + height - 1 }
+  stamps = Stamps(scene, window, edit band, edit snippets)
+  all = List.filled_by(scene.groups.size, id => u32(id))
+  var lines = all.filter(id => scene.groups[id].is_text)
+  lines.sort_by_int(id => scene.groups[id].patch.pixels().left)
+  Plan { groups: picture.by_band(all), beams, lines: picture.by_band(lines), stamps, snippets }
 }
 
 // One core's scratch space.
@@ -109,22 +116,47 @@ fn Painter.paint(edit self, picture: Picture, plan: Plan, index: Int) {
         and @crowd.is_alone(frame) {
       if beam.slant is some(slant) { @slants.push((frame.left, slant)) }
     } else {
-      Group { x, y, first, end, .. } = scene.groups[id]
-      @band.add_parts(scene, first, end, Origin { x: origin.x - x, y: origin.y - y })
+      add_group(edit @band, scene, plan.stamps, scene.groups[id], origin)
     }
   }
 
   @band.paint()
+  @place(picture, plan, index)
+}
+
+inline fn add_group(edit band: Band, scene: Scene, stamps: Stamps, group: Group, corner: Origin) {
+  origin = Origin { x: corner.x - group.x, y: corner.y - group.y }
+  if not group.is_text { return band.add_parts(scene, group.first, group.end, origin) }
+  for id in group.first..group.end {
+    if stamps.is_stamped[id] { continue }
+    Letter { sprite, x, y } = scene.letters[id]
+    moved = Origin { x: origin.x - per_pixel * x, y: origin.y - per_pixel * y }
+    band.add_parts(scene, scene.sprites[sprite].first, scene.sprites[sprite].end, moved)
+  }
+}
+
+// Lists each row's slants and stamps, from left to right.
+fn Painter.place(edit self, picture: Picture, plan: Plan, index: Int) {
+  for edit row in @placements { row.clear() }
   @slants.sort_by(((left, _)) => left)
-  top = picture.top + index * new_rows
-  for row in 0..new_rows {
-    @placements[row].clear()
-    for (_, slant) in @slants {
+  (top, lines) = (picture.top + index * new_rows, plan.lines.at(index))
+  var next = 0
+  for i in 0..=@slants.size {
+    while next < lines.size {
+      line = picture.scene.groups[lines[next]]
+      if i < @slants.size and per_pixel * (line.patch.pixels().left - picture.left) > @slants[i].0 {
+        break
+      }
+
+      plan.stamps.place(picture.scene, line, picture.left, top, edit @placements)
+      next += 1
+    }
+
+    (_, slant) = @slants.get(i) else break
+    for row in 0..new_rows {
       x = u32(slant.x + slant.slope * (top + row) - picture.left)
-      @placements[row].push(Placement {
-        x,
-        snippet: if row == 0 { slant.first } else { slant.again },
-      })
+      snippet = if row == 0 { slant.first } else { slant.again }
+      @placements[row].push(Placement { x, snippet })
     }
   }
 }

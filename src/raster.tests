@@ -101,6 +101,41 @@ test "corridors have the plain painter's pixels, whether they're alone, crossed 
   expect painted(all, 240, 80) == plain_image(all, 240, 80)
 }
 
+test "letters have the plain painter's pixels, whatever they touch" (seed: Int) {
+  var rng = random.new(seed), scene = Scene(), all = List<Shape>()
+  marks = List.filled_by(3, _ => {
+    [shapes.disc(vec2(rng.float(), rng.float()), 0.05 + 2.0 * rng.float(), u32(rng.below(1 << 24)))]
+  })
+
+  for mark in marks { _ = scene.add_sprite(mark) }
+  for _ in 0..12 {
+    (x, y) = (rng.between(-5, 120), rng.between(-5, 50))
+    if rng.chance(0.2) {
+      other = if rng.chance(0.5) {
+        random_corridor(edit rng)
+      } else {
+        [Shape { ..random_shape(edit rng), color: paper }]
+      }
+
+      scene.add(other, 0, 0)
+      all.append(other)
+      continue
+    }
+
+    letters = List.filled_by(4, i => Letter {
+      sprite: u32(rng.below(3)),
+      x: i32(4 * i + rng.below(3)),
+      y: i32(rng.below(2)),
+    })
+
+    scene.add_text(letters, x, y)
+    all.append(letters.map(letter => moved(marks[letter.sprite][0], x + letter.x, y + letter.y)))
+  }
+
+  expect image_of(Picture { scene, left: 0, top: 0, width: 120, height: 50 })
+    == plain_image(all, 120, 50)
+}
+
 // Twelve ribbons side by side, through the middle of a picture that's 300 pixels high.
 fn avenue(direction: Direction, x: Int) -> List<Shape> {
   List.filled_by(12, lane => {

@@ -29,6 +29,41 @@ pub inline fn Patch.of(bounds: Octagon) -> Patch {
 pub inline fn Patch.top(self) -> Int { -Int(@reaches[Int(Direction.north)]) }
 pub inline fn Patch.bottom(self) -> Int { @reaches[Int(Direction.south)] }
 
+// The pixels from (left, top) to (right, bottom), including both.
+pub data Pixels { left: Int, top: Int, right: Int, bottom: Int }
+
+// The pixels that have its samples.
+pub inline fn Patch.pixels(self) -> Pixels {
+  [east, _, south, _, west, _, north, _] = arrays.map(@reaches, reach => Int(reach))
+  Pixels {
+    left: (-west).floor_div(per_pixel),
+    top: (-north).floor_div(per_pixel),
+    right: east.floor_div(per_pixel),
+    bottom: south.floor_div(per_pixel),
+  }
+}
+
+pub fn Pixels.patch(self) -> Patch {
+  (west, north) = (i32(-per_pixel * @left), i32(-per_pixel * @top))
+  (east, south) = (i32(per_pixel * (@right + 1) - 1), i32(per_pixel * (@bottom + 1) - 1))
+  Patch {
+    reaches: [east, south + east, south, south + west, west, north + west, north, north + east],
+  }
+}
+
+pub inline fn Patch.moved(self, x: Int, y: Int) -> Patch {
+  Patch { reaches: arrays.filled_by(i => i32(@reaches[i] + Direction.all[i].measure(x, y))) }
+}
+
+// It's false only if they have no sample in common.
+pub inline fn Patch.may_overlap(self, other: Patch) -> Bool {
+  for i in 0..8 {
+    if Int(@reaches[i]) + other.reaches[(i + 4) % 8] < 0 { return false }
+  }
+
+  true
+}
+
 // The first and last samples that it may have on the lines from `top` to `bottom`.
 pub inline fn Patch.extent(self, top: Int, bottom: Int) -> (Int, Int) {
   [east, south_east, _, south_west, west, north_west, _, north_east] = @reaches
