@@ -1,14 +1,14 @@
 // Orders the routes across each corridor, to reduce the crossings at junctions.
 //
-// Finding the fewest is NP-hard, so this searches. It takes one route off the map, finds by dynamic
-// programming the best way to thread it back among the others from end to end, and repeats that
-// until no route can do better. Several searches start from different orders, and the best one
-// wins.
+// Finding the fewest is NP-hard, so this searches. It takes one route, finds by dynamic programming
+// the best way to thread it among the others from end to end, and repeats that until no route can
+// do better. Several searches start from different orders, and the best one wins.
+import arrays
 import parallel
 import random
-import ./chains { Chains, Lanes }
-import ./compass { Direction }
-import ./network { Network, Place, RouteId, is_forward }
+import ./chains { Lanes }
+import ./junctions { Problem }
+import ./network { Network, RouteId }
 
 pub data Ordering { lanes: Lanes, crossings: Int }
 
@@ -19,294 +19,285 @@ const search_count = 8
 const crossing_cost = 1 << 20
 const swap_cost = crossing_cost + 1
 
-// One route in one chain.
-data Strand { chain: Int, route: RouteId, links: List<Int> = [] }
+// A strand's place in its chain, from the left. Space i is just left of the strand in slot i. A
+// route stays where it is while it's threaded, so the spaces on either side of it are as one.
+type Slot = i32
+const unplaced: Slot = i32.max_value()
 
-// Where a strand meets a junction. `is_outward` is whether its chain points away from there.
-data End { strand: Int, arm: Direction, is_outward: Bool }
+// The costs of this many spaces are worked out side by side. Floats hold them exactly.
+const block_size = 8
+type Block = [F64; block_size]
+const block_spaces: Block = arrays.filled_by(i => F64(i))
 
-// A turn at a junction, which joins two strands of a route. Its first arm comes first, clockwise.
-data Link { junction: Int, route: RouteId, ends: [End; 2] }
-
-type Problem {
-  chain_count: Int,
-  strands: List<Strand> = [],
-  route_strands: List<List<Int>>,
-  links: List<Link> = [],
-  junction_starts: List<Int> = [0],  // Each junction's links lie between two of these.
+// A strand in a tree of a route's strands.
+data Node {
+  strand: u32,
+  parent: i32,   // the node above, or `no_parent`
+  end: u32,      // this strand's end of the link to it
+  last: Slot,    // the chain's last space
+  costs: u32,    // its first block, which has the least cost of the links below for each space
+  choices: u32,  // its first block of the best space for each of the parent's
 }
 
-fn Problem.new(network: Network, chains: Chains) -> Problem {
-  var problem = Problem {
-    chain_count: chains.count,
-    route_strands: List.filled(network.routes.size, List<Int>()),
-  }
-
-  var strand_ids = Map<(Int, RouteId), Int>()
-  for id, corridor in network.corridors {
-    chain = chains.memberships[id].chain
-    for route in corridor.routes {
-      if strand_ids.has((chain, route)) { continue }
-      strand_ids[(chain, route)] = problem.strands.size
-      problem.route_strands[route].push(problem.strands.size)
-      problem.strands.push(Strand { chain, route })
-    }
-  }
-
-  for place in network.places {
-    if place.is_junction() { problem.add_junction(place, chains, strand_ids) }
-  }
-
-  problem
-}
-
-fn Problem.add_junction(edit self, place: Place, chains: Chains, ids: Map<(Int, RouteId), Int>) {
-  for turn in place.turns {
-    ends = [turn.from, turn.to].map(arm => {
-      membership = chains.memberships[place.arm(arm) else panic("a turn joins two arms")]
-      strand = ids.get((membership.chain, turn.route)) else panic("the route uses the arm")
-      End { strand, arm, is_outward: is_forward(arm) != membership.is_reversed }
-    })
-
-    for end in ends { @strands[end.strand].links.push_unique(@links.size) }
-    junction = @junction_starts.size - 1
-    @links.push(Link { junction, route: turn.route, ends: [ends[0], ends[1]] })
-  }
-
-  @junction_starts.push(@links.size)
-}
-
-// The links at the same junction, including this one.
-fn Problem.beside(self, link: Link) -> [Link] {
-  @links[@junction_starts[link.junction]..@junction_starts[link.junction + 1]]
-}
-
-// Numbers the positions around a junction clockwise. Across a chain, 2 * i + 1 is the strand in
-// slot i, and 2 * i is the space to its left.
-fn End.position(self, across: Int) -> Int {
-  (Int(@arm) << 32) + if @is_outward { across } else { -across }
-}
-
-// The positions of a link's ends. Another link crosses it if just one of its ends is between them.
-data Chord { low: Int, high: Int }
-
-fn Chord.surrounds(self, position: Int) -> Bool { @low < position < @high }
-
-fn cost_of_crossing(one: Link, other: Link) -> Int {
-  is_swap = one.ends[0].arm == other.ends[0].arm and one.ends[1].arm == other.ends[1].arm
-  if is_swap { swap_cost } else { crossing_cost }
-}
+const no_parent: i32 = -1
 
 type Search {
-  orders: List<List<Int>>,  // each chain's strands, from left to right
-  slots: List<Int>,         // where each strand is in its chain's order
-  is_placed: List<Bool>,    // for each route
-  cost: Int = 0,
+  slots: List<Slot>,     // for each strand
+  sizes: List<Slot>,     // how many strands each chain has so far
+  spaces: List<Slot>,    // for each strand of the route that's being threaded, where it's to go
+  visits: List<Int>,     // the last tree that had each strand
+  partners: List<Slot>,  // for each slot at one end of a link, its twin's slot at the other
+  trees: Int = 0,
+  nodes: List<Node> = [],
+  blocks: List<Block> = [],
 }
 
-fn Search.position(self, end: End) -> Int { end.position(2 * @slots[end.strand] + 1) }
-
-fn Search.chord(self, link: Link) -> Chord {
-  Chord { low: @position(link.ends[0]), high: @position(link.ends[1]) }
-}
-
-// Calls `visit` with each link of another route that a link crosses.
-fn Search.each_crossing(self, problem: Problem, link: Link, visit: fn(Link)) {
-  chord = @chord(link)
-  for other in problem.beside(link) {
-    if other.route == link.route or not @is_placed[other.route] { continue }
-    ends = @chord(other)
-    if chord.surrounds(ends.low) != chord.surrounds(ends.high) { visit(other) }
-  }
-}
-
-fn Search.cost_of_route(self, problem: Problem, route: RouteId) -> Int {
-  var cost = 0
-  for strand in problem.route_strands[route] {
-    for id in problem.strands[strand].links {
-      link = problem.links[id]
-      if link.ends[0].strand != strand { continue }
-      @each_crossing(problem, link, other => { cost += cost_of_crossing(link, other) })
+// A link's crossings with its two ends in these spaces, and how many of them are swaps.
+inline fn Search.crossings(self, problem: Problem, id: u32, spaces: [Slot; 2]) -> (Int, Int) {
+  link = problem.links[id]
+  var passed = 0, swapped = 0
+  for end in 0..2 {
+    for side in problem.sides_of(2 * id + u32(end)) {
+      passed += Int(spaces[end] > @slots[side.strand]) * side.change
     }
   }
 
-  cost
-}
-
-// Takes a route off the map, and returns the slot that each of its strands had.
-fn Search.remove(edit self, problem: Problem, route: RouteId) -> List<(Int, Int)> {
-  @cost -= @cost_of_route(problem, route)
-  @is_placed[route] = false
-  problem.route_strands[route].map(strand => {
-    slot = @slots[strand]
-    edit order = @orders[problem.strands[strand].chain]
-    _ = order.remove(slot)
-    for moved in order[slot..] { @slots[moved] -= 1 }
-    (strand, slot)
-  })
-}
-
-fn Search.insert(edit self, problem: Problem, route: RouteId, choices: [(Int, Int)]) {
-  for (strand, slot) in choices {
-    edit order = @orders[problem.strands[strand].chain]
-    for moved in order[slot..] { @slots[moved] += 1 }
-    order.insert(slot, strand)
-    @slots[strand] = slot
+  for twin in problem.twins_of(link) {
+    swapped += Int((spaces[0] > @slots[twin[0]]) != (spaces[1] > @slots[twin[1]]))
   }
 
-  @is_placed[route] = true
-  @cost += @cost_of_route(problem, route)
+  (link.crossings + passed + swapped * link.change, link.swaps + swapped * link.change)
 }
 
-// Sets `costs[i]` to what a link of the missing route would cost with its end `fixed` in `slot`,
-// and its other end in slot i.
-fn Search.price(self, problem: Problem, link: Link, fixed: Int, slot: Int, edit costs: [Int]) {
-  free = link.ends[1 - fixed]
-  (from, to) = (link.ends[fixed].position(2 * slot), free.position(0))
+inline fn link_slots(problem: Problem, link: u32, slots: [Slot]) -> [Slot; 2] {
+  [slots[problem.ends[2 * link].strand], slots[problem.ends[2 * link + 1].strand]]
+}
 
-  // First find the cost in slot 0, and how it changes as the free end moves past each other strand.
-  costs.fill(0)
-  for other in problem.beside(link) {
-    if not @is_placed[other.route] { continue }
-    chord = @chord(other)
-    cost = cost_of_crossing(link, other)
-    crosses = chord.surrounds(from) != chord.surrounds(to)
-    if crosses { costs[0] += cost }
-    for end in other.ends {
-      if end.arm == free.arm {
-        costs[@slots[end.strand] + 1] += if crosses { -cost } else { cost }
-      }
-    }
+inline fn cost_of(crossings: (Int, Int)) -> Int { crossings.0 * crossing_cost + crossings.1 }
+
+// The crossings on the whole map, and how many of them are swaps.
+fn Search.total(self, problem: Problem) -> (Int, Int) {
+  var crossings = 0, swaps = 0
+  for link in 0..problem.links.size {
+    found = @crossings(problem, u32(link), link_slots(problem, u32(link), @slots))
+    (crossings, swaps) = (crossings + found.0, swaps + found.1)
   }
 
-  for i in 1..costs.size { costs[i] += costs[i - 1] }
+  (crossings / 2, swaps / 2)  // Both links counted each one.
 }
 
-// A strand in a tree of the missing route's strands.
-data Node {
-  strand: Int,
-  parent: (Int, Int)?,      // the node above, and the link to it
-  costs: List<Int>,         // for each slot, the least cost of the links below
-  choices: List<Int> = [],  // for each of the parent's slots, the best slot
-}
+inline fn blocks_for(last: Slot) -> u32 { u32(last) / block_size + 1 }
 
 // Lists a route's strands so that each comes after its parent. A loop is cut at some link.
-fn Search.tree(self, problem: Problem, route: RouteId, edit rng: random.Rng) -> List<Node> {
-  strands = problem.route_strands[route]
-  var nodes = List<Node>(), seen = Set<Int>()
-  first = rng.below(strands.size)
-  for i in 0..strands.size {
-    root = strands[(first + i) % strands.size]
-    if not seen.add(root) { continue }
-    var next = nodes.size
-    nodes.push(@node(problem, root, none))
-    while next < nodes.size {
-      for link in problem.strands[nodes[next].strand].links {
-        for end in problem.links[link].ends {
-          if seen.add(end.strand) { nodes.push(@node(problem, end.strand, (next, link))) }
-        }
+inline fn Search.grow_tree(edit self, problem: Problem, strands: [u32], first: Int) {
+  @trees += 1
+  @nodes.clear()
+  var blocks: u32 = 0, root = first
+  while @nodes.size < strands.size {
+    var next = @nodes.size
+    @visit(problem, strands[root], no_parent, 0, edit blocks)
+    root = if root + 1 == strands.size { 0 } else { root + 1 }
+    while next < @nodes.size {
+      for end in problem.ends_on(@nodes[next].strand) {
+        @visit(problem, problem.ends[end ^ 1].strand, i32(next), end ^ 1, edit blocks)
       }
 
       next += 1
     }
   }
 
-  nodes
+  @blocks.clear()
+  @blocks.grow_by(blocks, [0.0; block_size])
 }
 
-fn Search.node(self, problem: Problem, strand: Int, parent: (Int, Int)?) -> Node {
-  var costs = List.filled(@orders[problem.strands[strand].chain].size + 1, 0)
-  for id in problem.strands[strand].links {
-    // A chain can leave a junction and come back to it, so a link can join a strand to itself.
-    link = problem.links[id]
-    if link.ends[0].strand != link.ends[1].strand { continue }
-    var prices = List.filled(costs.size, 0)
-    for slot in 0..costs.size {
-      @price(problem, link, 0, slot, edit prices)
-      costs[slot] += prices[slot]
-    }
-  }
-
-  Node { strand, parent, costs }
-}
-
-// Returns the best slots for a route that's off the map. They're exactly the best unless it has a
-// loop. Ties go to the left or the right at random, which lets the search wander among equals.
-fn Search.best_slots(
-  self,
+inline fn Search.visit(
+  edit self,
   problem: Problem,
-  route: RouteId,
-  edit rng: random.Rng,
-) -> List<(Int, Int)> {
-  var nodes = @tree(problem, route, edit rng), costs = List<Int>()
-  prefers_right = rng.chance(0.5)
-  for i in reverse 0..nodes.size {
-    (parent, id) = nodes[i].parent else continue
-    link = problem.links[id]
-    fixed = if link.ends[0].strand == nodes[parent].strand { 0 } else { 1 }
-    costs.clear()
-    costs.grow_by(nodes[i].costs.size, 0)
-    for slot in 0..nodes[parent].costs.size {
-      @price(problem, link, fixed, slot, edit costs)
-      for own, below in nodes[i].costs { costs[own] += below }
-      best = cheapest(costs, prefers_right)
-      nodes[i].choices.push(best)
-      nodes[parent].costs[slot] += costs[best]
-    }
-  }
-
-  var chosen = List<(Int, Int)>()
-  for node in nodes {
-    slot = match node.parent {
-      some((parent, _)) => node.choices[chosen[parent].1]
-      none => cheapest(node.costs, prefers_right)
-    }
-
-    chosen.push((node.strand, slot))
-  }
-
-  chosen
+  strand: u32,
+  parent: i32,
+  end: u32,
+  edit blocks: u32,
+) {
+  if @visits[strand] == @trees { return }
+  @visits[strand] = @trees
+  last = @sizes[problem.strands[strand].chain]
+  choices = blocks + blocks_for(last)
+  @nodes.push(Node { strand, parent, end, last, costs: blocks, choices })
+  blocks = choices + if parent == no_parent { 0 } else { blocks_for(@nodes[parent].last) }
 }
 
-fn cheapest(costs: [Int], prefers_right: Bool) -> Int {
-  var best = 0
-  for i, cost in costs {
-    if cost < costs[best] or (prefers_right and cost == costs[best]) { best = i }
+// Adds to a node's costs what it takes to pass the sides of one of its ends.
+inline fn Search.price_sides(edit self, problem: Problem, node: Node, end: u32) {
+  sides = problem.sides_of(end)
+  if sides.is_empty() { return }
+  for block in 0..blocks_for(node.last) {
+    var costs = copy @blocks[node.costs + block]
+    for side in sides {
+      slot = F64(Int(@slots[side.strand]) - Int(block) * block_size)
+      change = F64(side.change) * F64(crossing_cost)
+      for i in 0..block_size {
+        costs[i] += if block_spaces[i] > slot { change } else { 0.0 }
+      }
+    }
+
+    @blocks[node.costs + block] = costs
+  }
+}
+
+// For each space of a node's parent, finds the node's best space, and adds its cost to the
+// parent's.
+inline fn Search.price_twins(edit self, problem: Problem, node: Node, prefers_right: Bool) {
+  (link, own) = (problem.links[node.end >> 1], node.end & 1)
+  parent = @nodes[node.parent]
+  for twin in problem.twins_of(link) {
+    @partners[min(@slots[twin[own]], node.last)] = @slots[twin[1 - own]]
+  }
+
+  // Passing a twin at either end costs `swap`, and passing it at both takes back the two.
+  swap = F64(link.change) * F64(swap_cost)
+  tie = if prefers_right { 0.5 } else { 0.0 }
+  for block in 0..blocks_for(parent.last) {
+    var least = [F64.infinity(); block_size], best = [F64(0); block_size]
+    var refunds = [F64(0); block_size], passed: F64 = 0.0
+    for space in 0..=node.last {
+      below = @blocks[node.costs + u32(space) / block_size][u32(space) % block_size] + passed
+      partner = @partners[space]
+      slot = F64(Int(partner) - Int(block) * block_size)
+      for i in 0..block_size {
+        cost = below + refunds[i]
+        best[i] = if cost - tie < least[i] { F64(space) } else { best[i] }
+        least[i] = if cost < least[i] { cost } else { least[i] }
+        refunds[i] -= if block_spaces[i] > slot { 2.0 * swap } else { 0.0 }
+      }
+
+      passed += F64(Int(partner != unplaced)) * swap
+    }
+
+    @blocks[node.choices + block] = best
+    edit costs = @blocks[parent.costs + block]
+    for i in 0..block_size { costs[i] += least[i] - refunds[i] / 2.0 }
+  }
+
+  @partners[..=node.last].fill(unplaced)
+}
+
+inline fn Search.read(self, first: u32, space: Slot) -> F64 {
+  @blocks[first + u32(space) / block_size][u32(space) % block_size]
+}
+
+inline fn Search.cheapest(self, node: Node, prefers_right: Bool) -> Slot {
+  var best: Slot = 0
+  for space in 1..=node.last {
+    (cost, least) = (@read(node.costs, space), @read(node.costs, best))
+    if cost < least or (prefers_right and cost == least) { best = space }
   }
 
   best
 }
 
-fn search(problem: Problem, seed: Int) -> Search {
-  route_count = problem.route_strands.size
-  var state = Search {
-    orders: List.filled(problem.chain_count, List<Int>()),
-    slots: List.filled(problem.strands.size, 0),
-    is_placed: List.filled(route_count, false),
+// Sets `spaces` to the best for a route, and returns whether any of its strands would move. They're
+// exactly the best unless it has a loop. Ties go to the left or the right at random, which lets the
+// search wander among equals.
+simd fn Search.thread(edit self, problem: Problem, route: RouteId, edit rng: random.Rng) -> Bool {
+  strands = problem.route_strands[route]
+  @grow_tree(problem, strands, rng.below(strands.size))
+  prefers_right = rng.chance(0.5)
+  for i in reverse 0..@nodes.size {
+    node = @nodes[i]
+    for end in problem.ends_on(node.strand) {
+      // A chain can leave a junction and come back to it, so a link can join a strand to itself.
+      if problem.ends[end ^ 1].strand == node.strand { @price_sides(problem, node, end) }
+    }
+
+    if node.parent == no_parent { continue }
+    @price_sides(problem, node, node.end)
+    @price_sides(problem, @nodes[node.parent], node.end ^ 1)
+    @price_twins(problem, node, prefers_right)
   }
 
-  var rng = random.new(seed), routes = List.filled_by(route_count, route => route)
-  if seed > 0 { rng.shuffle(edit routes) }
-  for route in routes {
-    state.insert(problem, route, state.best_slots(problem, route, edit rng))
+  var moves = false
+  for node in @nodes {
+    space = if node.parent == no_parent {
+      @cheapest(node, prefers_right)
+    } else {
+      i32(
+        @read(node.choices, @spaces[@nodes[node.parent].strand]).to_int() else panic("it's a space")
+      )
+    }
+
+    slot = @slots[node.strand]
+    @spaces[node.strand] = if space - 1 == slot { slot } else { space }
+    moves |= @spaces[node.strand] != slot
   }
 
-  var idle_rounds = 0
-  while idle_rounds < 2 and state.cost > 0 {
-    idle_rounds += 1
-    for route in routes {
-      before = state.cost
-      old_slots = state.remove(problem, route)
-      state.insert(problem, route, state.best_slots(problem, route, edit rng))
-      if state.cost / crossing_cost < before / crossing_cost { idle_rounds = 0 }
-      if state.cost > before {
-        _ = state.remove(problem, route)
-        state.insert(problem, route, old_slots)
-      }
+  moves
+}
+
+// How much the cost would change if a route moved to its `spaces`.
+fn Search.change(self, problem: Problem, route: RouteId) -> Int {
+  var change = 0
+  for strand in problem.route_strands[route] {
+    if @spaces[strand] == @slots[strand] { continue }
+    for end in problem.ends_on(strand) {
+      // A link that moves at both ends is counted at its first.
+      link = end >> 1
+      (before, after) = (link_slots(problem, link, @slots), link_slots(problem, link, @spaces))
+      if end & 1 == 1 and before[0] != after[0] { continue }
+      change += cost_of(@crossings(problem, link, after))
+        - cost_of(@crossings(problem, link, before))
     }
   }
 
-  state
+  change
+}
+
+// Puts a route in its `spaces`, whether or not it was on the map.
+fn Search.move(edit self, problem: Problem, route: RouteId) {
+  for strand in problem.route_strands[route] {
+    (from, space) = (@slots[strand], @spaces[strand])
+    if from == space { continue }
+    id = problem.strands[strand].chain
+    for edit slot in @slots[problem.chains[id].first..problem.chains[id].end] {
+      slot += i32((slot >= space) & (slot != unplaced)) - i32(slot > from)
+    }
+
+    @slots[strand] = space - i32(space > from)
+    @sizes[id] += i32(from == unplaced)
+  }
+}
+
+data Outcome { slots: List<Slot>, cost: Int, crossings: Int }
+
+fn search(problem: Problem, seed: Int) -> Outcome {
+  var state = Search {
+    slots: List.filled(problem.strands.size, unplaced),
+    sizes: List.filled(problem.chains.size, 0),
+    spaces: List.filled(problem.strands.size, 0),
+    visits: List.filled(problem.strands.size, 0),
+    partners: List.filled(problem.route_strands.size + 1, unplaced),
+  }
+
+  var rng = random.new(seed), routes = List.filled_by(problem.route_strands.size, route => route)
+  if seed > 0 { rng.shuffle(edit routes) }
+  for route in routes {
+    _ = state.thread(problem, route, edit rng)
+    state.move(problem, route)
+  }
+
+  var cost = cost_of(state.total(problem)), idle_rounds = 0
+  while idle_rounds < 2 and cost > 0 {
+    idle_rounds += 1
+    for route in routes {
+      if not state.thread(problem, route, edit rng) { continue }
+      change = state.change(problem, route)
+      if change > 0 { continue }
+      if (cost + change) / crossing_cost < cost / crossing_cost { idle_rounds = 0 }
+      cost += change
+      state.move(problem, route)
+    }
+  }
+
+  Outcome { crossings: state.total(problem).0, slots: state.slots, cost }
 }
 
 pub fn choose(network: Network) -> Ordering {
@@ -315,11 +306,7 @@ pub fn choose(network: Network) -> Ordering {
   searches = parallel.filled_by(search_count, seed => search(problem, seed))
   best = searches.min_by(each => each.cost) else panic("there's at least one search")
 
-  var crossings = 0
-  for link in problem.links {
-    best.each_crossing(problem, link, other => { crossings += Int(other.route > link.route) })
-  }
-
-  orders = best.orders.map(order => order.map(strand => problem.strands[strand].route))
-  Ordering { lanes: found.lanes(network, orders), crossings }
+  var orders = problem.chains.map(chain => List.filled(chain.end - chain.first, 0))
+  for id, strand in problem.strands { orders[strand.chain][best.slots[id]] = strand.route }
+  Ordering { lanes: found.lanes(network, orders), crossings: best.crossings }
 }

@@ -1,4 +1,5 @@
 import ./map_file
+import ./plain_order
 import ./sample_maps { crossings_at, random_network }
 
 fn plain_count(network: Network, lanes: Lanes) -> Int {
@@ -38,10 +39,39 @@ test "the order changes only at junctions, and the count of crossings is true" (
   expect choose(network) == ordering
 }
 
+test "it chooses just what the plain search does" (seed: Int, routes: u8) {
+  network = random_network(seed, 3 + routes % 3, 1 + routes % 13)
+  expect choose(network) == plain_order.choose(network)
+}
+
+test "so it does in wide bundles, and on chains that come back to their junction" {
+  set_time_limit(120s)
+  for seed in 0..3 {
+    network = random_network(seed, 2, 40)
+    expect choose(network) == plain_order.choose(network)
+  }
+
+  network = map_file.parse("""
+    point j 0 0
+    point a 1 0
+    point b 0 1
+    point w -1 0
+    point n 0 -1
+    corridor w j a b j n
+    route A #000000 j a b j
+    route B #000000 w j a b j n
+    route C #000000 n j a b j w
+    route D #000000 w j a b j a
+    route E #000000 w j b
+    route F #000000 n j a
+    """)
+  expect choose(network) == plain_order.choose(network)
+}
+
 // Tries every order of each chain from `chain` on. Its first `done` routes are already decided.
 fn fewest(
   network: Network,
-  found: Chains,
+  found: chains.Chains,
   edit orders: List<List<Int>>,
   chain: Int,
   done: Int,

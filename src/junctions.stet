@@ -1,0 +1,168 @@
+// What the search for an order has to know about a network: which routes meet at each junction, and
+// how their order decides whether they cross.
+import arrays
+import ./chains { Chains }
+import ./compass { Direction }
+import ./network { Network, Place, RouteId, is_forward }
+
+// Some consecutive items of one of a Problem's lists.
+pub data Range { first: u32, end: u32 }
+
+// One route in one chain. A chain's strands have consecutive numbers.
+pub data Strand { chain: u32, route: u32, ends: Range }
+
+// A link is a turn at a junction, which joins two strands of a route. Link i has ends 2 * i and
+// 2 * i + 1, in clockwise order. `sides` are the other routes' links that share only this end's
+// arm.
+pub data End { strand: u32, sides: Range }
+
+// Moving right past this strand adds a crossing if `change` is 1, and removes one if it's -1.
+pub data Side { strand: u32, change: i8 }
+
+// `twins` are the other routes' links between the same two arms, given by their strands at each
+// end. Passing a twin at just one end changes the crossings by `change`. `crossings` is how many
+// the link has if it's to the left of all other strands at both ends, and `swaps` how many of those
+// are twins.
+pub data Link { twins: Range, change: i8, crossings: u32, swaps: u32 }
+
+pub type Problem {
+  pub readonly chains: List<Range> = [],  // of strands
+  pub readonly strands: List<Strand> = [],
+  pub readonly route_strands: List<List<u32>>,
+  pub readonly strand_ends: List<u32> = [],
+  pub readonly ends: List<End> = [],
+  pub readonly sides: List<Side> = [],
+  pub readonly links: List<Link> = [],
+  pub readonly twins: List<[u32; 2]> = [],
+}
+
+pub fn Problem.new(network: Network, chains: Chains) -> Problem {
+  var problem = Problem { route_strands: List.filled(network.routes.size, List<u32>()) }
+
+  // A route lists its strands in the order of the corridors that first have them.
+  var routes = List.filled(chains.count, List<RouteId>()), found = List<(Int, Int)>()
+  for id, corridor in network.corridors {
+    chain = chains.memberships[id].chain
+    for route in corridor.routes {
+      if routes[chain].has(route) { continue }
+      found.push((chain, routes[chain].size))
+      routes[chain].push(route)
+    }
+  }
+
+  for chain, users in routes {
+    first = u32(problem.strands.size)
+    problem.chains.push(Range { first, end: first + u32(users.size) })
+    for route in users {
+      problem.strands.push(Strand {
+        chain: u32(chain),
+        route: u32(route),
+        ends: Range { first: 0, end: 0 },
+      })
+    }
+  }
+
+  for (chain, index) in found {
+    problem.route_strands[routes[chain][index]].push(problem.chains[chain].first + u32(index))
+  }
+
+  for place in network.places {
+    if place.is_junction() { problem.add_junction(place, chains, routes) }
+  }
+
+  problem.list_ends()
+  problem
+}
+
+// `routes` has those of each chain, in the order of their strands.
+fn Problem.add_junction(edit self, place: Place, chains: Chains, routes: [List<RouteId>]) {
+  var is_outward = [false; 8], chain_ids = [0; 8]  // An outward chain points away from here.
+  for arm in Direction.all {
+    membership = chains.memberships[place.arm(arm) else continue]
+    is_outward[Int(arm)] = is_forward(arm) != membership.is_reversed
+    chain_ids[Int(arm)] = membership.chain
+  }
+
+  strands = place.turns.map(turn => arrays.map([turn.from, turn.to], arm => {
+    chain = chain_ids[Int(arm)]
+    @chains[chain].first + u32(routes[chain].find(turn.route) else panic("the route uses the arm"))
+  }))
+
+  var beside = [List<Side>(), List<Side>()]
+  for index, turn in place.turns {
+    // Another link crosses this one if just one of its ends is between this one's, going clockwise.
+    (from, to) = (Int(turn.from), Int(turn.to))
+    var is_between = [false; 8]
+    for arm in from + 1..to { is_between[arm] = true }
+    (is_between[from], is_between[to]) = (is_outward[from], not is_outward[to])
+
+    first_twin = u32(@twins.size)
+    var crossings: u32 = 0, swaps: u32 = 0
+    for i, other in place.turns {
+      if other.route == turn.route { continue }
+      crosses = is_between[Int(other.from)] != is_between[Int(other.to)]
+      crossings += u32(crosses)
+      if other.from == turn.from and other.to == turn.to {
+        swaps += u32(crosses)
+
+        // Two routes in a chain that comes back to its junction pass each other at both ends at
+        // once.
+        if strands[index][0] != strands[index][1] { @twins.push(strands[i]) }
+        continue
+      }
+
+      for end, arm in [turn.from, turn.to] {
+        if other.from != arm and other.to != arm { continue }
+        beside[end].push(Side {
+          strand: strands[i][Int(other.to == arm)],
+          change: if crosses { -1 } else { 1 },
+        })
+      }
+    }
+
+    change: i8 = if is_between[from] != is_between[to] { -1 } else { 1 }
+    @links.push(Link {
+      twins: Range { first: first_twin, end: u32(@twins.size) },
+      change,
+      crossings,
+      swaps,
+    })
+
+    for end in 0..2 {
+      first = u32(@sides.size)
+      @sides.extend(beside[end])
+      beside[end].clear()
+      @ends.push(End { strand: strands[index][end], sides: Range { first, end: u32(@sides.size) } })
+    }
+  }
+}
+
+// Lists the ends on each strand, in order.
+fn Problem.list_ends(edit self) {
+  for end in @ends { @strands[end.strand].ends.end += 1 }
+  var first: u32 = 0
+  for edit strand in @strands {
+    count = strand.ends.end
+    strand.ends = Range { first, end: first }
+    first += count
+  }
+
+  @strand_ends = List.filled(@ends.size, 0)
+  for id, end in @ends {
+    edit listed = @strands[end.strand].ends
+    @strand_ends[listed.end] = u32(id)
+    listed.end += 1
+  }
+}
+
+pub inline fn Problem.ends_on(self, strand: u32) -> [u32] {
+  @strand_ends[@strands[strand].ends.first..@strands[strand].ends.end]
+}
+
+pub inline fn Problem.sides_of(self, end: u32) -> [Side] {
+  @sides[@ends[end].sides.first..@ends[end].sides.end]
+}
+
+pub inline fn Problem.twins_of(self, link: Link) -> [[u32; 2]] {
+  @twins[link.twins.first..link.twins.end]
+}
