@@ -1,7 +1,7 @@
 // A beam is the middle of a straight corridor that isn't level. Each of its rows is the one above,
 // moved by the same number of pixels. So just one row is painted and encoded, and that's used in
 // every band where nothing else comes near.
-import ./png { Side, Snippets }
+import ./png { Changes, Side, Snippets }
 import ./samples { Origin, band_lines, per_pixel }
 import ./scene { Group, Scene }
 import ./tiles { Band }
@@ -26,12 +26,14 @@ fn straight_lines(scene: Scene, group: Group, slope: Int) -> (Int, Int)? {
   (top, bottom)
 }
 
-// Returns a group's beam in a picture of this width, if it has one. `band` is for scratch.
+// Returns a group's beam in a picture of this width, if it has one. `band` and `changes` are for
+// scratch.
 pub fn Beam.of(
   scene: Scene,
   group: Group,
   width: Side,
   edit band: Band,
+  edit changes: Changes,
   edit snippets: Snippets,
 ) -> Beam? {
   if group.is_text { return none }
@@ -49,11 +51,12 @@ pub fn Beam.of(
     })
 
     band.paint()
-    start = band.rows[0].first() else return beam
-    snippet = snippets.add(band.rows[0])
+    band.find_changes(0, edit changes)
+    if changes.size == 0 { return beam }
+    snippet = snippets.add(changes)
     slant = Slant {
       slope: i32(slope),
-      x: i32(left + start.x - slope * (top / per_pixel + 1)),
+      x: i32(left + changes.xs[0] - slope * (top / per_pixel + 1)),
       first: snippet,
       again: snippets.again(snippet, slope, width),
     }

@@ -93,12 +93,17 @@ fn describe_codes() -> List<Code> {
 }
 
 // A position in a buffer of bits. The buffer has to be all zeros from there on, so that a long run
-// of zero bits only has to be skipped.
-pub type Writer { pub readonly at: Size, pending: u64 = 0 }
+// of zero bits only has to be skipped, and it needs `slack` bytes to spare.
+pub type Writer { pub readonly at: Position, pending: u64 = 0 }
+
+// No strip comes near this, since a chunk of a PNG file has less than 2 GB.
+type Position = Int where 0 <= it < 1 << 40
+
+const block_words = 4
+pub const slack = 8 * block_words + 8
 
 pub fn Writer.new(byte: Size) -> Writer { Writer { at: 8 * byte } }
 
-// The buffer needs room for eight bytes past the code's end.
 pub inline fn Writer.put(edit self, edit buffer: [u8], code: Code) {
   (word, end) = (@pending | (code.bits <<% (@at & 7)), (@at & 7) + Int(code.size))
   buffer.store_le64(@at >> 3, word)
@@ -110,6 +115,48 @@ pub inline fn Writer.put(edit self, edit buffer: [u8], code: Code) {
 pub fn Writer.end_block(edit self, edit buffer: [u8]) {
   @put(edit buffer, symbol_codes[256].then(number(0, 3)))
   @put(edit buffer, number(0, @at.round_up(8) - @at).then(number(0xffff_0000, 32)))
+}
+
+// Some bits that are kept in a list of words, to be written many times.
+pub data Phrase { first: u32, size: u32 }
+
+// Moves all that a writer has put in its buffer to the end of `words`, between some zeros.
+pub fn Writer.into_phrase(self, edit buffer: [u8], edit words: List<u64>) -> Phrase {
+  if words.is_empty() { words.push(0) }
+  phrase = Phrase { first: u32(words.size - 1), size: u32(@at) }
+  for at in 0..@at.ceil_div(8) by 8 {
+    words.push(buffer.load_le64(at))
+    buffer.store_le64(at, 0)
+  }
+
+  words.grow_to(
+    phrase.first
+      + max((@at + 8).ceil_div(64).round_up(block_words) + 1, words.size - phrase.first + 1),
+    0,
+  )
+  phrase
+}
+
+// Shifts a phrase into place, several words at a time.
+pub inline fn Writer.put_phrase(edit self, edit buffer: [u8], words: [u64], phrase: Phrase) {
+  (shift, start) = (@at & 7, @at >> 3)
+  var done: Size = 0
+  loop {
+    from = words[phrase.first + done..][..block_words + 1]
+    edit to = buffer[start + 8 * done..][..8 * block_words]
+    var block = [u64(0); block_words]
+    for i in 0..block_words {
+      block[i] = (from[i + 1] <<% shift) | (from[i] >> 1 >> (63 - shift))
+    }
+
+    for i in 0..block_words { to.store_le64(8 * i, block[i]) }
+    done += block_words
+    if 64 * done >= phrase.size + 8 { break }
+  }
+
+  buffer[start] = u8.wrap(@pending | (words[phrase.first + 1] <<% shift))
+  @at += phrase.size
+  @pending = buffer[@at >> 3]
 }
 
 // A long run of one byte is nothing but zero bits.

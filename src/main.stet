@@ -46,7 +46,8 @@ fn stem(map: cli.File) -> Text {
 // What there is to say about a map. Maps are drawn side by side, but reported in order.
 data Report { warning: Text? = none, pictures: List<Text> = [], failure: Failure? = none }
 
-fn draw_map(map: cli.File, options: Options, edit report: Report) {
+// Each picture is painted `at_once` strips at a time.
+fn draw_map(map: cli.File, options: Options, at_once: Int, edit report: Report) {
   file = io.read(map.path()) catch e { fail Failure { problem: :bad_input, message: "{e}" } }
   network = map_file.parse(file) catch e {
     fail Failure { problem: :bad_map, message: "{map}:{e.line}: {e.message}" }
@@ -71,7 +72,7 @@ fn draw_map(map: cli.File, options: Options, edit report: Report) {
     folder: Path = options.out?.path() else "."
     {
       io.make_folders(folder)
-      io.save_with("{folder}/{name}", add => picture.write_png(add))
+      io.save_with("{folder}/{name}", add => picture.write_png(at_once, add))
     } catch e {
       fail Failure { problem: :not_saved, message: "{e}" }
     }
@@ -81,9 +82,11 @@ fn draw_map(map: cli.File, options: Options, edit report: Report) {
   }
 }
 
-fn report_on(map: cli.File, options: Options) -> Report {
+fn report_on(index: Int, options: Options, core_count: Int) -> Report {
+  // Only the last few maps leave any core idle, to help with their strips.
+  at_once = if options.maps.size - index < core_count { 2 * core_count } else { 1 }
   var report = Report {}
-  draw_map(map, options, edit report) catch e { report.failure = e }
+  draw_map(options.maps[index], options, at_once, edit report) catch e { report.failure = e }
   report
 }
 
@@ -103,12 +106,14 @@ fn main() -> u8 {
     return cli.report(cli.invalid("ribbons", "two maps have one name, so their pictures would too"))
   }
 
+  core_count = cores.count()
+
   // One bad proposal doesn't stop the others.
   cores.fold(
-    options.maps,
+    List.filled_by(options.maps.size, index => index),
     :in_order,
     u8(0),
-    map => report_on(map, options),
+    index => report_on(index, options, core_count),
     (edit code, take report) => print_report(edit code, report),
   )
 }

@@ -7,7 +7,10 @@
 // only told where they change along a row, and its work doesn't depend on the picture's area.
 import arrays
 import crc
-import ./deflate { Code, Writer, literal, no_code, repeat }
+import hint
+import cpu/simd
+import cpu/simd512
+import ./deflate { Code, Phrase, Writer, literal, no_code, repeat }
 
 // Most readers of PNG refuse a picture that's wider or taller than this.
 pub const max_side = 1_000_000
@@ -16,15 +19,30 @@ pub type Side = Int where 1 <= it <= max_side
 pub type Column = u32 where it <= max_side
 pub type Color = u32  // 0xRRGGBB
 
-pub fn channels(color: Color) -> (Int, Int, Int) {
-  (Int((color >> 16) & 255), Int((color >> 8) & 255), Int(color & 255))
+// The changes of a row are encoded this many at a time.
+const lanes = 16
+
+// Where a row's difference from the one above changes. From `xs[i]` up to the next x, each pixel's
+// channels are those of `colors[i]` more than the one above it, modulo 256. There's no difference
+// before the first change or after the last. The lists have `spare` items more than `size`.
+pub data Changes { size: Size = 0, xs: List<u32> = [], colors: List<Color> = [] }
+
+pub const spare = lanes + 1
+
+pub inline fn Changes.make_room(edit self, size: Size) {
+  if @xs.size >= size + spare { return }
+  @xs.grow_to(2 * (size + spare), 0)
+  @colors.grow_to(@xs.size, 0)
 }
 
-// From `x` up to the row's next change, each pixel is this much more than the one above it, modulo
-// 256. Before a row's first change there's no difference.
-pub data Change { x: Column, red: u8 = 0, green: u8 = 0, blue: u8 = 0 }
+pub fn Changes.push(edit self, x: Column, color: Color) {
+  @make_room(@size + 1)
+  (@xs[@size], @colors[@size]) = (x, color)
+  @size += 1
+}
 
 const up_filter = 2
+const up_code: Code = literal(up_filter)
 const adler_modulus = 65_521
 
 // The Adler-32 sums of some bytes, without the initial 1, so that neighbors can be joined.
@@ -44,147 +62,275 @@ data Sums { total: Int = 0, moment: Int = 0 }
 // The most pixels that one match can cover.
 const max_match = deflate.longest_match / 3
 
-// The code for each number of blank pixels, and for that many pixels of a color after its first.
-const blanks: [Code; max_match + 1] = arrays.filled_by(count => blank_code(count))
-const repeats: [Code; max_match + 1] = arrays.filled_by(count => repeat_code(count))
-const literals: [Code; 256] = arrays.filled_by(byte => literal(u8(byte)))
+// A short code in one number, with its size in the low byte.
+fn packed(code: Code) -> u32 { u32(code.bits << 8) | code.size }
+
+// For up to `max_match` pixels: first what follows the three bytes of a color, and then all of a
+// blank run.
+const tails: [u32; 256] = arrays.filled_by(i => packed(tail(i % 128 + 1, is_blank: i >= 128)))
+const literals: [u32; 256] = arrays.filled_by(byte => packed(literal(u8(byte))))
 const longest_blank: Code = repeat(deflate.longest_match, 1)
+const longest_repeat: Code = repeat(deflate.longest_match, 3)
 
-fn blank_code(count: Int) -> Code {
-  match count {
-    0 => no_code
-    1 => literal(0).then(literal(0)).then(literal(0))
-    else => literal(0).then(repeat(3 * count - 1, 1))
+fn tail(count: Int, is_blank: Bool) -> Code {
+  if count > max_match { return no_code }
+  match (count, is_blank) {
+    (1, false) => no_code
+    (_, false) => repeat(3 * (count - 1), 3)
+    (1, true) => literal(0).then(literal(0)).then(literal(0))
+    (_, true) => literal(0).then(repeat(3 * count - 1, 1))
   }
 }
 
-fn repeat_code(count: Int) -> Code {
-  if count == 0 { no_code } else { repeat(3 * count, 3) }
+inline fn put_blank(edit writer: Writer, edit buffer: [u8], count: u32) {
+  if count == 0 { return }
+  (whole, rest) = ((count - 1) / max_match, (count - 1) % max_match)
+  code = tails[128 + rest]
+  writer.put(edit buffer, Code { bits: code >> 8, size: (code & 255) + whole * longest_blank.size })
 }
 
-inline fn blank(count: Column) -> Code {
-  whole = (max(count, 1) - 1) / max_match
-  code = blanks[count - whole * max_match]
-  Code { ..code, size: code.size + whole * longest_blank.size }
+// The code for the pixels from one change to the next, in one number. Its low 16 bits are its size,
+// and the next says that it still needs some `longest_repeat`s.
+type Run = u64
+const unfinished: u32 = 1 << 16
+const run_shift = 17
+
+type Row = [u32; lanes]
+
+inline fn row_at(numbers: [u32], at: Size) -> Row {
+  wanted = numbers[at..][..lanes]
+  var row = [u32(0); lanes]
+  for i in 0..lanes { row[i] = wanted[i] }
+  row
 }
 
-// Passes `put` the codes for the pixels from a change up to `end`. Only a blank run may be empty.
-inline fn encode_run(run: Change, end: Column, edit sums: Sums, put: fn(Code)) {
-  count = end - run.x
-  if run.red | run.green | run.blue == 0 { return put(blank(count)) }
-  total = Int(count) * (Int(run.red) + Int(run.green) + Int(run.blue))
-  sums.total += total
-  sums.moment += total * (3 * Int(run.x + end) - 1)
-    + 2 * Int(count) * (Int(run.blue) - Int(run.red))
+inline fn look_up(codes: [u32; 256], indexes: Row) -> Row {
+  var found = [u32(0); lanes]
+  for i in 0..lanes { found[i] = codes[indexes[i] & 255] }
+  found
+}
 
-  var code = literals[run.red].then(literals[run.green]).then(literals[run.blue]), left = count - 1
-  while left > max_match {
-    put(code.then(repeats[max_match]))
-    (code, left) = (no_code, left - max_match)
+// The codes for runs of these colors and sizes.
+inline fn codes_for(colors: Row, sizes: Row) -> [Run; lanes] {
+  var reds = [u32(0); lanes], greens = copy reds, wholes = copy reds, rests = copy reds
+  for i in 0..lanes {
+    (reds[i], greens[i]) = (colors[i] >> 16, colors[i] >> 8)
+    later = max(sizes[i], 1) - 1
+    wholes[i] = later / max_match
+    rests[i] = (later % max_match) | if colors[i] == 0 { 128 } else { 0 }
   }
 
-  put(code.then(repeats[left]))
+  (first, second, third) =
+    (look_up(literals, reds), look_up(literals, greens), look_up(literals, colors))
+  last = look_up(tails, rests)
+  var heads = [u32(0); lanes], head_sizes = copy heads, lengths = copy heads, runs = [u64(0); lanes]
+  for i in 0..lanes {
+    (one, two) = (first[i] & 15, (first[i] & 15) + (second[i] & 15))
+    head = (first[i] >> 8) | ((second[i] >> 8) <<% Int(one)) | ((third[i] >> 8) <<% Int(two))
+    head_size = if colors[i] == 0 { 0 } else { two + (third[i] & 15) }
+    more = if colors[i] == 0 {
+      wholes[i] * longest_blank.size
+    } else {
+      min(wholes[i], 1) * unfinished
+    }
+
+    heads[i] = if colors[i] == 0 { 0 } else { head }
+    head_sizes[i] = head_size
+    lengths[i] = head_size + (last[i] & 255) + more
+  }
+
+  for i in 0..lanes {
+    bits = u64(heads[i]) | (u64(last[i] >> 8) <<% Int(head_sizes[i] & 63))
+    runs[i] = (bits <<% run_shift) | u64(lengths[i])
+  }
+
+  runs
 }
+
+// Sets `runs` to those between the changes, and returns their sums.
+simd fn encode_runs(changes: Changes, edit runs: List<Run>) -> Sums {
+  simd.enable_gathers()
+  simd512.enable()
+  count = changes.size - 1
+  if runs.size < count + lanes { runs.grow_to(2 * (count + lanes), 0) }
+  var totals = [F64(0); lanes], moments = [F64(0); lanes]  // They're whole, and below 2^53.
+  for at in 0..count by lanes {
+    (starts, ends, colors) =
+      (row_at(changes.xs, at), row_at(changes.xs, at + 1), row_at(changes.colors, at))
+    left = u32(min(count - at, lanes))
+    var sizes = [u32(0); lanes]
+    for i in 0..lanes {
+      sizes[i] = if lane_numbers[i] < left { ends[i].saturating_sub(starts[i]) } else { 0 }
+    }
+
+    block = codes_for(colors, sizes)
+    edit out = runs[at..][..lanes]
+    for i in 0..lanes { out[i] = block[i] }
+
+    for i in 0..lanes {
+      (red, green, blue) =
+        (i32((colors[i] >> 16) & 255), i32((colors[i] >> 8) & 255), i32(colors[i] & 255))
+      size = F64(sizes[i])
+      total = size * F64(red + green + blue)
+      totals[i] += total
+      moments[i] += total * (6.0 * F64(starts[i]) + 3.0 * size - 1.0) + size * F64(2 * (blue - red))
+    }
+  }
+
+  Sums { total: whole_sum(totals), moment: whole_sum(moments) }
+}
+
+const lane_numbers: Row = arrays.filled_by(i => u32(i))
+
+inline fn whole_sum(numbers: [F64; lanes]) -> Int {
+  var halves = [F64(0); lanes / 2]
+  for i in 0..lanes / 2 { halves[i] = numbers[i] + numbers[lanes / 2 + i] }
+  sum = ((halves[0] + halves[1]) + (halves[2] + halves[3]))
+    + ((halves[4] + halves[5]) + (halves[6] + halves[7]))
+  sum.to_int() else panic("it's finite")
+}
+
+// Writes the runs from change `first` on that end by x, and returns the change that they end at.
+inline fn put_runs(
+  edit writer: Writer,
+  edit buffer: [u8],
+  xs: [u32],
+  runs: [Run],
+  first: Size,
+  x: u32,
+) -> Size {
+  (rest, ends) = (runs[first..], xs[first + 1..][..runs.size - first])
+  for i, run in rest {
+    if ends[i] > x { return first + i }
+    writer.put(edit buffer, Code { bits: run >> run_shift, size: u16.wrap(run) })
+    if run & unfinished != 0 {
+      hint.cold_path()
+      writer = finish_run(writer, edit buffer, ends[i] - xs[first + i])
+    }
+  }
+
+  runs.size
+}
+
+fn finish_run(start: Writer, edit buffer: [u8], size: u32) -> Writer {
+  hint.no_inline()
+  var writer = start
+  for _ in 0..(size - 1) / max_match { writer.put(edit buffer, longest_repeat) }
+  writer
+}
+
+// No pixel takes more than four bytes.
+fn room_for(pixels: Int) -> Int { 4 * (pixels + 1) + deflate.slack }
 
 // Some pixels of a row that are already encoded. Its sums are for its first pixel at x = 0.
-data Snippet { size: Column, first_code: u32, end_code: u32, sums: Sums }
+data Snippet { size: Column, phrase: Phrase, sums: Sums }
 
-pub type Snippets { all: List<Snippet> = [], codes: List<Code> = [] }
+pub type Snippets {
+  all: List<Snippet> = [],
+  words: List<u64> = [],
+  buffer: List<u8> = [],
+  runs: List<Run> = [],
+}
 
 pub fn Snippets.new() -> Snippets { Snippets {} }
 
 // A snippet, and where its first pixel goes. The row has no other differences under it.
 pub data Placement { x: Column, snippet: u32 }
 
-// Adds a code to the snippet that starts at `first`, as part of its last one if there's room.
-fn Snippets.put(edit self, first: Int, code: Code) {
-  if @codes.size > first and edit @codes.last() is some(last) and last.size + code.size <= 56 {
-    last = last.then(code)
-  } else {
-    @codes.push(code)
-  }
-}
+// Encodes a row from its first change to its last, and returns its number.
+pub fn Snippets.add(edit self, changes: Changes) -> u32 {
+  (left, right) = (changes.xs[0], changes.xs[changes.size - 1])
+  @buffer.grow_to(max(@buffer.size, room_for(right - left)), 0)
+  var sums = encode_runs(changes, edit @runs), writer = Writer(0)
+  sums.moment -= 6 * Int(left) * sums.total
+  _ = put_runs(edit writer, edit @buffer, changes.xs, @runs[..changes.size - 1], 0, right)
+  @all.push(Snippet {
+    size: right - left,
+    phrase: writer.into_phrase(edit @buffer, edit @words),
+    sums,
+  })
 
-// Encodes a row from its first change to its last, which is to no difference. Returns its number.
-pub fn Snippets.add(edit self, changes: [Change]) -> u32 {
-  var sums = Sums {}
-  (first, left) = (@codes.size, changes[0].x)
-  for i in 1..changes.size {
-    run = Change { ..changes[i - 1], x: changes[i - 1].x - left }
-    encode_run(run, changes[i].x - left, edit sums, code => @put(first, code))
-  }
-
-  size = changes[changes.size - 1].x - left
-  @all.push(Snippet { size, first_code: u32(first), end_code: u32(@codes.size), sums })
   u32(@all.size - 1)
 }
 
 // Returns a snippet with the same pixels, for use where the row above has them too, `shift` pixels
 // to the left. It's a copy of those, unless they're too far back.
 pub fn Snippets.again(edit self, snippet: u32, shift: Int, width: Side) -> u32 {
-  distance = 1 + 3 * (width + shift)
+  (distance, size) = (1 + 3 * (width + shift), Int(@all[snippet].size))
   if not 1 <= distance <= deflate.max_distance { return snippet }
-  (first, size) = (@codes.size, Int(@all[snippet].size))
-  for x in 0..size by max_match { @put(first, repeat(3 * min(size - x, max_match), distance)) }
-  @all.push(Snippet { ..@all[snippet], first_code: u32(first), end_code: u32(@codes.size) })
+  var writer = Writer(0)
+  for x in 0..size by max_match {
+    writer.put(edit @buffer, repeat(3 * min(size - x, max_match), distance))
+  }
+
+  @all.push(Snippet { ..@all[snippet], phrase: writer.into_phrase(edit @buffer, edit @words) })
   u32(@all.size - 1)
 }
 
-// Compresses some consecutive rows. Its buffer becomes their chunk.
-pub type Compressor { width: Side, buffer: List<u8>, writer: Writer, checksum: Checksum }
-
-pub data Strip { chunk: List<u8>, checksum: Checksum }
-
-pub fn Compressor.new(width: Side) -> Compressor {
-  var buffer = List.filled(deflate.block_start.size, u8(0)), writer = Writer(8)
-  for code in deflate.block_start { writer.put(edit buffer, code) }
-  Compressor { width, buffer, writer, checksum: Checksum {} }
+// Compresses strips of consecutive rows, one after another. Its buffer holds the strip's chunk.
+pub type Compressor {
+  width: Side,
+  buffer: List<u8> = [],
+  writer: Writer = Writer(0),
+  runs: List<Run> = [],
+  pub readonly checksum: Checksum = Checksum {},  // of the strip
 }
 
-// Makes room for a row with this many codes, apart from the longest matches.
-fn Compressor.reserve(edit self, codes: Int) {
-  needed = @writer.at / 8 + 7 * codes + @width / max_match + 32
+pub fn Compressor.new(width: Side) -> Compressor { Compressor { width } }
+
+inline fn Compressor.make_room(edit self, bytes: Int) {
+  needed = @writer.at / 8 + bytes
   if needed > @buffer.size { @buffer.grow_to(needed + min(needed, 16_384), 0) }
 }
 
-// The changes are in order, and none is beyond the row's last pixel unless it's to no difference.
-// The placements are in order too.
-pub fn Compressor.add_row(
+pub fn Compressor.start_strip(edit self) {
+  @make_room(deflate.block_start.size)
+  @buffer[..@writer.at / 8 + 4].fill(0)
+  (@writer, @checksum) = (Writer(8), Checksum {})
+  for code in deflate.block_start { @writer.put(edit @buffer, code) }
+}
+
+// The placements are in order from left to right.
+pub simd fn Compressor.add_row(
   edit self,
-  changes: [Change],
+  changes: Changes,
   placements: [Placement],
   snippets: Snippets,
 ) {
-  var codes = changes.size
-  for each in placements {
-    codes += 1 + snippets.all[each.snippet].end_code - snippets.all[each.snippet].first_code
-  }
-
-  @reserve(codes)
+  @make_room(room_for(@width))
+  var sums = if changes.size == 0 { Sums {} } else { encode_runs(changes, edit @runs) }
+  (xs, runs) = (changes.xs[..changes.size], @runs[..max(changes.size - 1, 0)])
   edit buffer = @buffer[..]
-  var writer = @writer, sums = Sums {}, run = Change { x: 0 }, next = 0
-  writer.put(edit buffer, literals[up_filter])
-  for i in 0..=placements.size {
-    x = if i < placements.size { placements[i].x } else { u32(@width) }
-    while next < changes.size and changes[next].x <= x {
-      encode_run(run, changes[next].x, edit sums, code => writer.put(edit buffer, code))
-      run = changes[next]
-      next += 1
+  var writer = @writer, next: Size = 0, placed: Size = 0, at: u32 = 0
+  writer.put(edit buffer, up_code)
+  loop {
+    // Between two runs of changes come the snippets, or else the whole row is one such run.
+    stop = xs.get(next) else u32.max_value()
+    while placed < placements.size and placements[placed].x < stop {
+      Placement { x, snippet: id } = placements[placed]
+      snippet = snippets.all[id]
+      put_blank(edit writer, edit buffer, x - at)
+      writer.put_phrase(edit buffer, snippets.words, snippet.phrase)
+      sums.total += snippet.sums.total
+      sums.moment += snippet.sums.moment + 6 * Int(x) * snippet.sums.total
+      at = x + snippet.size
+      placed += 1
     }
 
-    if i == placements.size { break }
-    snippet = snippets.all[placements[i].snippet]
-    writer.put(edit buffer, blank(x - run.x))
-    for code in snippets.codes[snippet.first_code..snippet.end_code] {
-      writer.put(edit buffer, code)
-    }
-
-    sums.total += snippet.sums.total
-    sums.moment += snippet.sums.moment + 6 * Int(x) * snippet.sums.total
-    run.x = x + snippet.size
+    if next == xs.size { break }
+    put_blank(edit writer, edit buffer, stop - at)
+    last = put_runs(
+      edit writer,
+      edit buffer,
+      xs,
+      runs,
+      next,
+      placements.get(placed)?.x else u32.max_value(),
+    )
+    (at, next) = (xs[last], last + 1)
   }
 
-  encode_run(run, u32(@width), edit sums, code => writer.put(edit buffer, code))
+  put_blank(edit writer, edit buffer, u32(@width) - at)
   @writer = writer
 
   size = 3 * @width
@@ -193,29 +339,34 @@ pub fn Compressor.add_row(
 }
 
 // Adds a picture's first row, from its differences to a white one. PNG has a black one above it.
-pub fn Compressor.add_first_row(edit self, changes: [Change]) {
-  var all = copy changes
-  if all.first()?.x != 0 { all.insert(0, Change { x: 0 }) }
-  all.retain(change => change.x < @width)
-  @add_row(
-    all.map(each => {
-      Change { x: each.x, red: each.red +% 255, green: each.green +% 255, blue: each.blue +% 255 }
-    }),
-    [],
-    Snippets(),
-  )
+pub fn Compressor.add_first_row(edit self, changes: Changes) {
+  var all = Changes {}
+  if changes.size == 0 or changes.xs[0] > 0 { all.push(0, 0xff_ffff) }
+  for i, x in changes.xs[..changes.size] {
+    if x == @width { break }
+    var color: Color = 0
+    for shift in [0, 8, 16] {
+      color |= u32(u8.wrap(changes.colors[i] >> shift) +% 255) << shift
+    }
+
+    all.push(x, color)
+  }
+
+  all.push(u32(@width), 0)
+  @add_row(all, [], Snippets())
 }
 
-pub fn Compressor.finish(take self) -> Strip {
-  @reserve(2)
+pub fn Compressor.end_strip(edit self) {
+  @make_room(deflate.slack)
   @writer.end_block(edit @buffer)
-  var bytes = take @buffer
-  bytes.truncate(@writer.at / 8)
-  bytes.store_be32(0, u32(bytes.size - 8))
-  bytes[4..8].copy_from("IDAT")
-  bytes.put_be32(crc.crc32(0, bytes[4..]))
-  Strip { chunk: bytes, checksum: @checksum }
+  end = @writer.at / 8
+  @buffer.store_be32(0, u32(end - 8))
+  @buffer[4..8].copy_from("IDAT")
+  @buffer.store_be32(end, crc.crc32(0, @buffer[4..end]))
 }
+
+// The strip that has just ended.
+pub fn Compressor.chunk(self) -> [u8] { @buffer[..@writer.at / 8 + 4] }
 
 fn chunk(kind: Str, contents: [u8]) -> List<u8> {
   var bytes = List<u8>()

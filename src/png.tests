@@ -1,26 +1,28 @@
 import random
 import ./png_reader { Image, decode }
 
-fn changes_in(image: Image, y: Int) -> List<Change> {
-  var changes = List<Change>(), last = [u8(0); 3]
+fn changes_in(image: Image, y: Int) -> Changes {
+  var changes = Changes {}, last: Color = 0
   for x in 0..image.width {
     above = if y == 0 { 0xff_ffff } else { image.at(x, y - 1) }
-    next =
-      arrays.map([16, 8, 0], shift => u8.wrap(image.at(x, y) >> shift) -% u8.wrap(above >> shift))
-    if next != last {
-      changes.push(Change { x: u32(x), red: next[0], green: next[1], blue: next[2] })
+    var next: Color = 0
+    for shift in [0, 8, 16] {
+      next |= u32(u8.wrap(image.at(x, y) >> shift) -% u8.wrap(above >> shift)) << shift
     }
 
+    if next != last { changes.push(u32(x), next) }
     last = next
   }
 
+  if last != 0 { changes.push(u32(image.width), 0) }
   changes
 }
 
 fn encode(image: Image, strip_height: Int) -> List<u8> {
   var file = header(image.width, image.height), checksum = Checksum.new()
+  var compressor = Compressor.new(image.width)
   for top in 0..image.height by strip_height {
-    var compressor = Compressor.new(image.width)
+    compressor.start_strip()
     for y in top..min(top + strip_height, image.height) {
       changes = changes_in(image, y)
       if y == 0 {
@@ -30,9 +32,9 @@ fn encode(image: Image, strip_height: Int) -> List<u8> {
       }
     }
 
-    strip = compressor.finish()
-    file.extend(strip.chunk)
-    checksum.append(strip.checksum)
+    compressor.end_strip()
+    file.extend(compressor.chunk())
+    checksum.append(compressor.checksum)
   }
 
   file + trailer(checksum)

@@ -137,6 +137,6 @@ pub fn decode(file: [u8]) -> Image {
 // Paints a picture, and reads the file back.
 pub fn image_of(picture: Picture) -> Image {
   var file = List<u8>()
-  picture.write_png(bytes => file.extend(bytes))
+  picture.write_png(2, bytes => file.extend(bytes))
   decode(file)
 }

@@ -1,8 +1,7 @@
 // Paints a scene into a PNG file, a band of rows at a time.
 import arrays
-import parallel
 import ./beams { Beam, Slant }
-import ./png { Placement, Side, Snippets }
+import ./png { Changes, Compressor, Placement, Side, Snippets }
 import ./samples { Frame, Origin, Pixels, band_lines, per_pixel }
 import ./scene { Group, Letter, Scene }
 import ./stamps { Stamps }
@@ -12,7 +11,6 @@ import ./tiles { Band, Crowd, new_rows }
 pub data Picture { scene: Scene, left: Int, top: Int, width: Side, height: Side }
 
 const strip_bands = 32
-const strips_at_once = 8
 
 // The first sample of a band, whose first row is the one above those that it adds to the picture.
 fn Picture.origin(self, band: Int) -> Origin {
@@ -66,9 +64,9 @@ type Plan {
 
 fn Plan.new(picture: Picture) -> Plan {
   scene = picture.scene
-  var band = Band(), snippets = Snippets(), beams = List<Beam?>()
+  var band = Band(), changes = Changes {}, snippets = Snippets(), beams = List<Beam?>()
   for group in scene.groups {
-    beams.push(Beam.of(scene, group, picture.width, edit band, edit snippets))
+    beams.push(Beam.of(scene, group, picture.width, edit band, edit changes, edit snippets))
   }
 
   Picture { left, top, width, height, .. } = picture
@@ -87,6 +85,13 @@ type Painter {
   frames: List<(u32, Frame)> = [],  // each group's in the band
   slants: List<(i32, Slant)> = [],  // the beams that are alone in it, and where they start
   placements: [List<Placement>; new_rows],
+  changes: Changes = Changes {},
+  compressor: Compressor,
+}
+
+fn Painter.new(width: Side) -> Painter {
+  placements: [List<Placement>; new_rows] = arrays.filled_by(_ => List<Placement>())
+  Painter { band: Band(), crowd: Crowd(), placements, compressor: Compressor(width) }
 }
 
 // Whether a beam fills a band from top to bottom, and isn't cut off by the picture's sides.
@@ -161,40 +166,40 @@ fn Painter.place(edit self, picture: Picture, plan: Plan, index: Int) {
   }
 }
 
-fn paint_strip(picture: Picture, plan: Plan, strip: Int) -> png.Strip {
-  var painter = Painter {
-    band: Band(),
-    crowd: Crowd(),
-    placements: arrays.filled_by(_ => List<Placement>()),
-  }
-
-  var compressor = png.Compressor(picture.width)
+fn Painter.paint_strip(edit self, picture: Picture, plan: Plan, strip: Int) {
+  @compressor.start_strip()
   bands = picture.height.ceil_div(new_rows)
   for index in strip * strip_bands..min((strip + 1) * strip_bands, bands) {
-    painter.paint(picture, plan, index)
+    @paint(picture, plan, index)
     for row in 0..min(new_rows, picture.height - index * new_rows) {
+      @band.find_changes(row, edit @changes)
       if index + row == 0 {
-        compressor.add_first_row(painter.band.rows[row])
+        @compressor.add_first_row(@changes)
       } else {
-        compressor.add_row(painter.band.rows[row], painter.placements[row], plan.snippets)
+        @compressor.add_row(@changes, @placements[row], plan.snippets)
       }
     }
   }
 
-  compressor.finish()
+  @compressor.end_strip()
 }
 
-// Passes the file to `add` a piece at a time, so that even a huge picture needs little memory.
-pub fn Picture.write_png<E>(self, add: fn([u8]) fails E) {
+// Passes the file to `add` a piece at a time, so that even a huge picture needs little memory. The
+// file is the same however many strips are painted at once.
+pub fn Picture.write_png<E>(self, at_once: Int, add: fn([u8]) fails E) {
+  require at_once >= 1
+
   add(png.header(@width, @height))
   plan = Plan(self)
   strips = @height.ceil_div(new_rows * strip_bands)
+  var painters = List.filled_by(min(at_once, strips), _ => Painter(@width))
   var checksum = png.Checksum.new()
-  for first in 0..strips by strips_at_once {
-    count = min(strips_at_once, strips - first)
-    for strip in parallel.filled_by(count, i => paint_strip(self, plan, first + i)) {
-      add(strip.chunk)
-      checksum.append(strip.checksum)
+  for first in 0..strips by at_once {
+    painters.truncate(strips - first)
+    painters.parallel_each((i, edit painter) => painter.paint_strip(self, plan, first + i))
+    for painter in painters {
+      add(painter.compressor.chunk())
+      checksum.append(painter.compressor.checksum)
     }
   }
 

@@ -152,7 +152,8 @@ fn picture_of(group: [Shape], width: Side, height: Side) -> Picture {
 
 test "straight lines in any of the eight directions compress well" {
   var size = 0
-  picture_of(avenue(each(Direction.all), 250), 500, 300).write_png(bytes => { size += bytes.size })
+  picture_of(avenue(each(Direction.all), 250), 500, 300)
+    .write_png(1, bytes => { size += bytes.size })
   expect size < 500 * 300 * 3 / 30
 }
 
@@ -190,7 +191,7 @@ test "an arc with a radius of many millions of pixels is nearly a straight line"
 }
 
 test "a picture with more strips than are painted at once comes out in order" {
-  height = new_rows * strip_bands * strips_at_once + 5
+  height = new_rows * strip_bands * 2 + 5
   bar = shapes.block(Octagon.rectangle(:east, (0, pixel), (0, pixel)), 0)
   image = painted([moved(bar, 0, height - 2)], 1, height)
   expect image.pixels.find(0) == height - 2 and image.pixels.count(color => color != paper) == 1

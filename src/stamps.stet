@@ -2,7 +2,7 @@
 // encoded just once, and such a letter is stamped: its rows' bits are copied into the file.
 import arrays
 import ./grid { Grid }
-import ./png { Placement, Side, Snippets }
+import ./png { Changes, Placement, Side, Snippets }
 import ./samples { Origin, Patch, Pixels, per_pixel }
 import ./scene { Group, Scene }
 import ./tiles { Band, new_rows, paper }
@@ -29,6 +29,7 @@ pub fn Stamps.new(
 ) -> Stamps {
   var stamps = Stamps { is_stamped: List.filled(scene.letters.size, false) }
   if scene.letters.is_empty() { return stamps }
+  var changes = Changes {}
   for sprite in scene.sprites {
     pixels = Patch.of(sprite.bounds).pixels()
     stamps.all.push(Stamp { pixels, rows: stamps.starts.size })
@@ -40,9 +41,11 @@ pub fn Stamps.new(
       })
 
       band.paint()
-      for row, changes in band.rows[..new_rows] {
+      for row in 0..min(new_rows, pixels.bottom + 2 - top) {
         stamps.starts.push(u32(stamps.stripes.size))
-        x = i32(pixels.left + (changes.first() else continue).x)
+        band.find_changes(row, edit changes)
+        if changes.size == 0 { continue }
+        x = i32(pixels.left + changes.xs[0])
         stamps.stripes.push(Stripe {
           row: i32(top - pixels.top + row),
           x,

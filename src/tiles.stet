@@ -9,7 +9,8 @@
 // blank paper and the length of an upright or level ribbon cost nothing.
 import arrays
 import masks
-import ./png { Change, Color, Side }
+import cpu/simd512
+import ./png { Changes, Color, Side }
 import ./samples { Frame, Origin, Patch, Spans, band_lines, band_rows, line_numbers, per_pixel }
 import ./scene { Scene }
 import ./shapes { Figure }
@@ -89,6 +90,12 @@ data Link { layer: u32, next: i32 }
 
 const no_index: i32 = -1
 
+const quad_width = 4 * tile_side
+
+// Four painted tiles side by side: each pixel's x, and how it differs from the pixel above, as a
+// Color in four bytes.
+data Quad { xs: [u32; quad_width], rows: [[u8; 4 * quad_width]; new_rows] }
+
 pub type Band {
   width: Side = 1,
   first_line: Int = 0,       // any lines above this one are left blank
@@ -99,12 +106,12 @@ pub type Band {
   ranks: List<Int> = [],   // how many tiles are painted before each word of those sets
   fronts: List<i32> = [],  // the first link of each painted tile
   links: List<Link> = [],
-  pub readonly rows: [List<Change>; band_rows],
+
+  // The painted tiles, four at a time. Any that was skipped only repeats the column to its left.
+  quads: List<Quad> = [],
 }
 
-pub fn Band.new() -> Band {
-  Band { vary_down: Tiles(), vary_across: Tiles(), rows: arrays.filled_by(_ => List<Change>()) }
-}
+pub fn Band.new() -> Band { Band { vary_down: Tiles(), vary_across: Tiles() } }
 
 // Starts a blank band. At the top of a picture, its first row stays blank.
 pub fn Band.clear(edit self, width: Side, is_top: Bool = false) {
@@ -218,8 +225,8 @@ type Shade = [u16; tile_pixels]
 
 // Counts the bits of each four.
 inline fn count_fours(bits: u64) -> u64 {
-  twos = bits -% ((bits >> 1) & 0x5555_5555_5555_5555)
-  (twos & 0x3333_3333_3333_3333) +% ((twos >> 2) & 0x3333_3333_3333_3333)
+  twos = (bits & 0x5555_5555_5555_5555) + ((bits >> 1) & 0x5555_5555_5555_5555)
+  (twos & 0x3333_3333_3333_3333) + ((twos >> 2) & 0x3333_3333_3333_3333)
 }
 
 // Counts each pixel's samples, in the order of a Shade. A word holds many counts, which never
@@ -228,31 +235,15 @@ inline fn count_samples(lines: Lines) -> [u8; tile_pixels] {
   low: u64 = 0x0f0f_0f0f_0f0f_0f0f
   var even = [u64(0); band_rows], odd = [u64(0); band_rows], counts = [u8(0); tile_pixels]
   for row in 0..band_rows {
-    upper = count_fours(lines[row]) +% count_fours(lines[band_rows + row])
-    lower = count_fours(lines[2 * band_rows + row]) +% count_fours(lines[3 * band_rows + row])
-    even[row] = (upper & low) +% (lower & low)
-    odd[row] = ((upper >> 4) & low) +% ((lower >> 4) & low)
+    upper = count_fours(lines[row]) + count_fours(lines[band_rows + row])
+    lower = count_fours(lines[2 * band_rows + row]) + count_fours(lines[3 * band_rows + row])
+    even[row] = (upper & low) + (lower & low)
+    odd[row] = ((upper >> 4) & low) + ((lower >> 4) & low)
   }
 
   for row in 0..band_rows { counts.store_le64(8 * row, even[row]) }
   for row in 0..band_rows { counts.store_le64(tile_pixels / 2 + 8 * row, odd[row]) }
   counts
-}
-
-// One channel of how each pixel of a tile differs from the one above it, row by row between
-// margins.
-type Plane = [u8; 2 * margin + tile_pixels]
-const margin = 64
-
-// Rounds a shade to pixels, and subtracts each row from the next. What matters is only modulo 256.
-inline fn subtract_rows(shade: Shade, edit plane: Plane) {
-  var darkness = [u8(0); tile_pixels + margin]
-  for i in 0..tile_pixels / 2 {
-    (even, odd) = ((shade[i] +% 7) >> 4, (shade[tile_pixels / 2 + i] +% 7) >> 4)
-    darkness.store_le16(2 * i, even | (odd <<% 8))
-  }
-
-  for i in 0..tile_pixels { plane[margin + i] = darkness[i] -% darkness[tile_side + i] }
 }
 
 inline fn add_ink(lines: Lines, ink: Color, edit shades: [Shade; 3]) {
@@ -295,58 +286,90 @@ inline fn Band.shade(self, tile: Int, front: i32, edit shades: [Shade; 3]) {
 
 const line_bits: Lines = arrays.map(line_numbers, line => u64(1) << Int(line))
 
-// A bit for each of 64 pixels, which says whether it's unlike the one `offset` on in `others`.
-inline fn unlike(planes: [Plane; 3], at: Int, others: [Plane; 3], offset: Int) -> u64 {
-  masks.bitmask_x64(i => {
-    (here, there) = (margin + at + i, margin + at + i + offset)
-    (planes[0][here] ^ others[0][there])
-        | (planes[1][here] ^ others[1][there])
-        | (planes[2][here] ^ others[2][there])
-      != 0
-  })
+// Rounds the shades to pixels, and subtracts each row from the next.
+inline fn Quad.set(edit self, place: Int, tile: Int, shades: [Shade; 3]) {
+  require 0 <= place < 4
+
+  var low = [u16(0); tile_pixels], high = [u16(0); tile_pixels]
+  for i in 0..tile_pixels {
+    low[i] = (shades[2][i] >> 4) | ((shades[1][i] >> 4) <<% 8)
+    high[i] = shades[0][i] >> 4
+  }
+
+  var darkness = [u8(0); 4 * tile_pixels]
+  for i in 0..tile_pixels / 2 {
+    odd = tile_pixels / 2 + i
+    darkness.store_le64(
+      8 * i,
+      u64(low[i]) | (u64(high[i]) << 16) | (u64(low[odd]) << 32) | (u64(high[odd]) << 48),
+    )
+  }
+
+  for row in 0..new_rows {
+    for i in 0..64 {
+      @rows[row][64 * place + i] = darkness[64 * row + i] -% darkness[64 * row + 64 + i]
+    }
+  }
+
+  x = u32(tile * tile_side)
+  for i in 0..tile_side { @xs[tile_side * place + i] = x | u32(i) }
 }
 
-// Paints the layers, and fills the first `new_rows` of `rows`.
+// Paints the layers.
 pub simd fn Band.paint(edit self) {
-  first_column: u64 = 0x0001_0001_0001_0001
   @link_layers()
-  for edit row in @rows { row.clear() }
+  count = @fronts.size.ceil_div(4)
+  if @quads.size < count {
+    @quads.grow_to(count, Quad { xs: [0; quad_width], rows: [[0; 4 * quad_width]; new_rows] })
+  }
 
-  var planes = [[u8(0); 2 * margin + tile_pixels]; 3], before = copy planes, rank = 0
+  var rank: Size = 0
   for word in 0..@ranks.size {
     var tiles = @painted(word)
     while tiles != 0 {
       tile = 64 * word + masks.first_set_bit(tiles)
       tiles = masks.clear_first_set_bit(tiles)
-      var shades = [[u16(0); tile_pixels]; 3], changed = [u64(0); 4]
+      var shades = [[u16(7); tile_pixels]; 3]  // It's just under half, for the rounding.
       @shade(tile, @fronts[rank], edit shades)
+      @quads[rank / 4].set(rank % 4, tile, shades)
       rank += 1
-      for channel in 0..3 { subtract_rows(shades[channel], edit planes[channel]) }
-
-      // The tiles that were skipped only repeat the last column of the one before them.
-      for quarter in 0..4 {
-        changed[quarter] = (unlike(planes, 64 * quarter, planes, -1) & ~first_column)
-          | (unlike(planes, 64 * quarter, before, tile_side - 1) & first_column)
-      }
-
-      for channel in 0..3 {
-        for i in margin..margin + tile_pixels { before[channel][i] = planes[channel][i] }
-      }
-
-      changed[3] &= ~u64(0) >> tile_side  // The last row has none below it.
-      for quarter in 0..4 {
-        var bits = changed[quarter]
-        while bits != 0 {
-          at = 64 * quarter + masks.first_set_bit(bits)
-          bits = masks.clear_first_set_bit(bits)
-          @rows[at / tile_side].push(Change {
-            x: u32(tile * tile_side + at % tile_side),
-            red: planes[0][margin + at],
-            green: planes[1][margin + at],
-            blue: planes[2][margin + at],
-          })
-        }
-      }
     }
   }
+}
+
+// Sets `changes` to those of one of the `new_rows`, once the band is painted.
+pub simd fn Band.find_changes(self, row: Int, edit changes: Changes) {
+  require 0 <= row < new_rows
+
+  simd512.enable()
+  changes.make_room(tile_side * @fronts.size + quad_width)
+  edit xs = changes.xs[..]
+  edit colors = changes.colors[..]
+  var size: Size = 0, last: Color = 0, left = tile_side * @fronts.size
+  for quad in @quads[..@fronts.size.ceil_div(4)] {
+    pixels = quad.rows[row]
+    var bits =
+      masks.bitmask_x64(i => pixels.load_le32(4 * i) != pixels.load_le32(4 * max(i - 1, 0)))
+    bits |= u64(pixels.load_le32(0) != last)
+    if left < quad_width { bits &= (u64(1) << left) - 1 }
+    (last, left) = (pixels.load_le32(4 * quad_width - 4), left - quad_width)
+
+    // It's quicker to copy eight at a time than to stop at the last, and the extras are written
+    // over.
+    var at = size
+    size += bits.count_ones()
+    while bits != 0 {
+      edit some_xs = xs[at..][..8]
+      edit some_colors = colors[at..][..8]
+      for i in 0..8 {
+        x = masks.first_set_bit(bits) % quad_width
+        (some_xs[i], some_colors[i]) = (quad.xs[x], pixels.load_le32(4 * x))
+        bits = masks.clear_first_set_bit(bits)
+      }
+
+      at += 8
+    }
+  }
+
+  changes.size = size
 }
