@@ -103,17 +103,25 @@ pub fn Octagon.joined(self, other: Octagon) -> Octagon {
   Octagon { reaches }
 }
 
+// Each direction's measure of a point.
+pub inline fn measures(x: Int, y: Int) -> [Int; 8] { [x, x + y, y, y - x, -x, -x - y, -y, x - y] }
+
 // Moves it by whole pixels.
-pub fn Octagon.moved(self, x: Int, y: Int) -> Octagon {
-  var reaches = @reaches
-  for i, direction in Direction.all { reaches[i] += direction.measure(x, y) * pixel }
+pub inline fn Octagon.moved(self, x: Int, y: Int) -> Octagon {
+  var reaches = measures(x * pixel, y * pixel)
+  for i in 0..8 { reaches[i] += @reaches[i] }
   Octagon { reaches }
 }
 
-pub fn Octagon.overlaps(self, other: Octagon) -> Bool {
-  Direction.all.all(direction => @reach(direction) + other.reach(direction.opposite()) > 0)
+pub inline fn Octagon.overlaps(self, other: Octagon) -> Bool {
+  for i in 0..8 {
+    if @reaches[i] + other.reaches[(i + 4) % 8] <= 0 { return false }
+  }
+
+  true
 }
 
+expect Direction.all.map(direction => direction.measure(3, 7)) == measures(3, 7)
 expect direction_of(-3, 3) == :south_west and direction_of(0, -2) == :north
 expect direction_of(1, 2) is none and direction_of(0, 0) is none
 expect Direction.north.right() == :east and Direction.north_east.eighths_to(:south) == 3

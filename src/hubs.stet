@@ -20,6 +20,7 @@ pub data Hub {
   fronts: List<F64>,
 
   bounds: Octagon,
+  curve_bounds: List<Octagon>,  // around each way that isn't straight
 }
 
 pub fn Hub.new(place: Place, lanes: Lanes, bundles: [Bundle], metrics: Metrics) -> Hub {
@@ -33,7 +34,14 @@ pub fn Hub.new(place: Place, lanes: Lanes, bundles: [Bundle], metrics: Metrics) 
   })
 
   ways = curves.plan(arms, place.turns, metrics)
-  var points = ways.flat_map(way => way.points(arms, metrics.pitch / 2.0))
+  var points = List<Vector>(), curve_bounds = List<Octagon>()
+  for way in ways {
+    if way.curve is :straight { continue }
+    along = way.points(arms, metrics.pitch / 2.0)
+    curve_bounds.push(Octagon.around(along, metrics.clearance / 2.0))
+    points.extend(along)
+  }
+
   fronts = arms.map(arm => front(arm, arms, points, metrics, has_marks: not place.stops.is_empty()))
   var hub = Hub {
     arms,
@@ -41,6 +49,7 @@ pub fn Hub.new(place: Place, lanes: Lanes, bundles: [Bundle], metrics: Metrics) 
     stops: place.stops,
     fronts,
     bounds: Octagon.around([Vector.zero()], 0.0),
+    curve_bounds,
   }
 
   for index, arm in hub.arms {
@@ -113,17 +122,14 @@ pub fn Hub.start(self, port: Port, metrics: Metrics) -> F64 {
   front + if @is_bare_end(port) { 1.25 * metrics.pitch } else { 2.0 * overlap }
 }
 
-// Regions that hold all the hub's ribbons, with each arm going on for as far as any picture could.
-pub fn Hub.regions(self, metrics: Metrics) -> List<Octagon> {
-  var regions = @arms.map(arm => arm.stretch(0, arm.last_lane(), (0.0, 2.0 * F64(png.max_side))))
-  for way in @ways {
-    points = way.points(@arms, metrics.pitch / 2.0)
-    if not points.is_empty() {
-      regions.push(Octagon.around(points, metrics.clearance / 2.0))
-    }
+// Adds regions that hold all the hub's ribbons, with each arm going on for as far as any picture
+// could.
+pub fn Hub.add_regions(self, edit out: List<Octagon>) {
+  for arm in @arms {
+    out.push(arm.stretch(0, arm.last_lane(), (0.0, 2.0 * F64(png.max_side))))
   }
 
-  regions
+  out.extend(@curve_bounds)
 }
 
 // Adds a way from front to front, made wider by `extra` on each side.

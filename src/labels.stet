@@ -1,128 +1,217 @@
 // Puts each station's name beside its symbol, where it covers nothing. If some name has no room,
 // the whole map is enlarged until it has.
-import parallel
+import arrays
+import masks
 import vectors { vec2 }
 import ./arms { Metrics }
 import ./compass { Octagon, Vector, pixel }
 import ./font { Caption, Font }
-import ./hubs { Hub }
+import ./grid { Grid }
 import ./layout { Layout }
 import ./network { PlaceId }
 import ./scene { TooLarge }
 import ./symbols { Symbol }
 
-// Where a name's baseline starts, in pixels from its station, and the box around the name.
-pub data Spot { x: Int, y: Int, bounds: Octagon }
+// Where a name's baseline starts, in pixels from its station.
+pub data Spot { x: Int, y: Int }
 
 pub data Label { place: PlaceId, spot: Spot }
 
 // The sixteen directions in which a name can lie from its symbol, the best first.
-const sides: List<Vector> = [0, 8, 12, 4, 14, 2, 10, 6, 15, 1, 9, 7, 13, 3, 11, 5].map(
+const side_count = 16
+
+const sides: [Vector; side_count] = arrays.map(
+  [0, 8, 12, 4, 14, 2, 10, 6, 15, 1, 9, 7, 13, 3, 11, 5],
   sixteenths => {
     angle = F64(sixteenths * 45).to_radians() / 2.0
     vec2(angle.cos(), angle.sin())
-  }
+  },
 )
 
-// Returns the spots for a name that are clear of its own station's ribbons, the nearest first.
-fn spots_for(name: Str, hub: Hub, symbol: Symbol, metrics: Metrics, font: Font) -> List<Spot> {
-  blocked = hub.regions(metrics) + symbol.bounds(metrics)
-  (width, above, below) = (font.width(name), font.ascent(name), font.descent())
-  margin = font.capital / 6
-  edges = sides.map(side => symbol.edge(side, metrics))
+// Each side's place in a ring of spots. A ring's spots are worked out side by side, in floats that
+// hold whole numbers exactly.
+type Lanes = [F64; side_count]
 
-  // Some spot is always found, since any two arms draw apart as they go out.
-  var spots = List<Spot>(), distance = F64(margin + 2), tries_left = 3
-  while tries_left > 0 {
-    for i, side in sides {
-      point = edges[i] + side.scale(distance)
-      x = whole(point.x)
-        + if side.x > 0.1 { 0 } else if side.x < -0.1 { -width } else { -width / 2 }
-      y = whole(point.y)
-        + if side.y > 0.1 { above } else if side.y < -0.1 { -below } else { font.capital / 2 }
-      bounds = Octagon.rectangle(
-        :east,
-        ((x - margin) * pixel, (x + width + margin) * pixel),
-        ((y - above - margin) * pixel, (y + below + margin) * pixel),
-      )
+const side_xs: Lanes = arrays.map(sides, side => side.x)
+const side_ys: Lanes = arrays.map(sides, side => side.y)
 
-      if not blocked.any(region => region.overlaps(bounds)) { spots.push(Spot { x, y, bounds }) }
-    }
+// The spots at one distance from a symbol, and a bit for each that's clear of the station's
+// ribbons.
+data Ring { xs: [i32; side_count], ys: [i32; side_count], clear: u16 }
 
-    distance += F64(font.capital) / 3.0
-    if not spots.is_empty() { tries_left -= 1 }
-  }
+// A name's spots, the nearest first. `bounds` is its box when it starts at (0, 0).
+data Request { place: PlaceId, bounds: Octagon, rings: [Ring; 3] }
 
-  spots
-}
+fn Request.choices(self) -> Int { @rings.sum(ring => ring.clear.count_ones()) }
 
-fn whole(length: F64) -> Int { length.round().to_int() else panic("a length is finite") }
+// For each side, the point on the marks' outline that's farthest that way, or the middle of those
+// that tie.
+inline fn edges(symbol: Symbol, metrics: Metrics) -> (Lanes, Lanes) {
+  var reach = [-F64.infinity(); side_count], far_xs = [F64(0); side_count], far_ys = copy far_xs
+  symbol.each_end(end => {
+    for i in 0..side_count {
+      along = end.x * side_xs[i] + end.y * side_ys[i]
+      (far_xs[i], far_ys[i]) = if along > reach[i] {
+        (end.x, end.y)
+      } else {
+        (far_xs[i], far_ys[i])
+      }
 
-// Something that a name mustn't cover. The names of `owners` have already allowed for it.
-data Obstacle { bounds: Octagon, owners: (PlaceId, PlaceId) }
-
-// Obstacles, filed under each square of a coarse grid that they reach into.
-type Obstacles { side: Int, all: List<Obstacle> = [], squares: Map<(Int, Int), List<Int>> = Map() }
-
-// Calls `visit` with each square that a region may reach into. It follows a diagonal row by row.
-fn each_square(bounds: Octagon, side: Int, visit: fn((Int, Int))) {
-  [east, south_east, south, south_west, west, north_west, north, north_east] = bounds.reaches
-  for row in (-north).floor_div(side)..=south.floor_div(side) {
-    (top, bottom) = (row * side, (row + 1) * side)
-    left = max(-west, max(top - south_west, -bottom - north_west))
-    right = min(east, min(south_east - top, north_east + bottom))
-    for column in left.floor_div(side)..=right.floor_div(side) { visit((column, row)) }
-  }
-}
-
-fn Obstacles.add(edit self, obstacle: Obstacle) {
-  each_square(obstacle.bounds, @side, square => @squares.get_or_insert(square, []).push(@all.size))
-  @all.push(obstacle)
-}
-
-fn Obstacles.is_free(self, bounds: Octagon, place: PlaceId) -> Bool {
-  var is_free = true
-  each_square(bounds, @side, square => {
-    for index in @squares.get(square) else return {
-      Obstacle { bounds: region, owners } = @all[index]
-      if owners.0 != place and owners.1 != place and region.overlaps(bounds) { is_free = false }
+      reach[i] = if along > reach[i] { along } else { reach[i] }
     }
   })
 
-  is_free
+  var xs = [F64(0); side_count], ys = copy xs, counts = copy xs
+  symbol.each_end(end => {
+    for i in 0..side_count {
+      is_tied = (far_xs[i] - end.x) * side_xs[i] + (far_ys[i] - end.y) * side_ys[i] < 0.01
+      xs[i] += if is_tied { end.x } else { 0.0 }
+      ys[i] += if is_tied { end.y } else { 0.0 }
+      counts[i] += if is_tied { 1.0 } else { 0.0 }
+    }
+  })
+
+  for i in 0..side_count {
+    xs[i] = xs[i] * (1.0 / counts[i]) + side_xs[i] * metrics.mark_radius
+    ys[i] = ys[i] * (1.0 / counts[i]) + side_ys[i] * metrics.mark_radius
+  }
+
+  (xs, ys)
 }
 
-data Request { place: PlaceId, spots: List<Spot> }
-
-fn request(layout: Layout, place: PlaceId, station: Symbol?, font: Font) -> Request? {
-  name = try layout.network.places[place].station_name
-  Request { place, spots: spots_for(name, layout.hubs[place], try station, layout.metrics, font) }
+// A bit for each spot at which a name's box overlaps a region.
+inline fn overlapping(region: Octagon, bounds: Octagon, xs: Lanes, ys: Lanes) -> u16 {
+  limits: [F64; 8] =
+    arrays.filled_by(i => F64(region.reaches[i] + bounds.reaches[(i + 4) % 8]) / F64(pixel))
+  [east, south_east, south, south_west, west, north_west, north, north_east] = limits
+  masks.bitmask_x16(i => {
+    (x, y, sum, difference) = (xs[i], ys[i], xs[i] + ys[i], xs[i] - ys[i])
+    (x < east)
+      & (x > -west)
+      & (y < south)
+      & (y > -north)
+      & (sum < south_east)
+      & (sum > -north_west)
+      & (difference < north_east)
+      & (difference > -south_west)
+  })
 }
 
-// Gives each name its first free spot, or returns none if some name has none.
-fn try_to_place(layout: Layout, requests: [Request], font: Font) -> List<Label>? {
-  var obstacles = Obstacles { side: max(2 * layout.step, 8 * font.capital) * pixel }
+// Finds the spots for a name that are clear of its own station's ribbons.
+simd fn Request.new(layout: Layout, place: PlaceId, symbol: Symbol, font: Font) -> Request {
+  name = layout.network.places[place].station_name else panic("only a station has a symbol")
+  (width, above, below) = (font.width(name), font.ascent(name), font.descent())
+  margin = font.capital / 6
+  bounds = Octagon.rectangle(
+    :east,
+    (-margin * pixel, (width + margin) * pixel),
+    ((-above - margin) * pixel, (below + margin) * pixel),
+  )
+
+  // From the point that's beside the symbol to the start of the name's baseline.
+  var rights = [F64(0); side_count], downs = copy rights
+  (left, middle, top, bottom, level) =
+    (F64(-width), F64(-width / 2), F64(above), F64(-below), F64(font.capital / 2))
+  for i in 0..side_count {
+    rights[i] = if side_xs[i] > 0.1 { 0.0 } else if side_xs[i] < -0.1 { left } else { middle }
+    downs[i] = if side_ys[i] > 0.1 { top } else if side_ys[i] < -0.1 { bottom } else { level }
+  }
+
+  var blocked = List<Octagon>()
+  blocked.reserve(16)
+  layout.hubs[place].add_regions(edit blocked)
+  symbol.add_bounds(layout.metrics, edit blocked)
+  (edge_xs, edge_ys) = edges(symbol, layout.metrics)
+
+  // Some spot is always found, since any two arms draw apart as they go out.
+  var rings = [Ring { xs: [0; side_count], ys: [0; side_count], clear: 0 }; 3]
+  var distance = F64(margin + 2), found = 0
+  while found < rings.size {
+    var xs = [F64(0); side_count], ys = copy xs, clear = ~u16(0)
+    for i in 0..side_count {
+      xs[i] = (edge_xs[i] + side_xs[i] * distance).round() + rights[i]
+      ys[i] = (edge_ys[i] + side_ys[i] * distance).round() + downs[i]
+    }
+
+    for region in blocked { clear &= ~overlapping(region, bounds, xs, ys) }
+    distance += F64(font.capital) / 3.0
+    if clear == 0 and found == 0 { continue }
+    rings[found] = Ring { xs: whole(xs), ys: whole(ys), clear }
+    found += 1
+  }
+
+  Request { place, bounds, rings }
+}
+
+// A spot beyond these limits is too far out for any picture, and stays so.
+inline fn whole(lengths: Lanes) -> [i32; side_count] {
+  var numbers = [i32(0); side_count]
+  for i in 0..side_count {
+    numbers[i] = i32(lengths[i].to_int_clamped(-(1 << 30), 1 << 30))
+  }
+
+  numbers
+}
+
+// Something that a name mustn't cover. The names of `owners` have already allowed for it.
+data Obstacle { bounds: Octagon, owners: (u32, u32) }
+
+type Obstacles { all: List<Obstacle> = [], grid: Grid }
+
+inline fn Obstacles.add(edit self, bounds: Octagon, owner: PlaceId, other_owner: PlaceId) {
+  @grid.add(@all.size, bounds.reaches)
+  @all.push(Obstacle { bounds, owners: (u32(owner), u32(other_owner)) })
+}
+
+// The first of a name's spots that covers nothing, if its station is at (x, y).
+inline fn Obstacles.first_free(self, request: Request, x: Int, y: Int) -> Spot? {
+  for ring in request.rings {
+    var clear = u64(ring.clear)
+    while clear != 0 {
+      side = masks.first_set_bit(clear)
+      clear = masks.clear_first_set_bit(clear)
+      bounds = request.bounds.moved(x + ring.xs[side], y + ring.ys[side])
+      is_taken = @grid.any_near(bounds.reaches, index => {
+        Obstacle { bounds: region, owners } = @all[index]
+        owners.0 != request.place and owners.1 != request.place and region.overlaps(bounds)
+      })
+
+      if not is_taken { return Spot { x: ring.xs[side], y: ring.ys[side] } }
+    }
+  }
+
+  none
+}
+
+// Gives each name its first free spot, in this order, or returns none if some name has none.
+simd fn try_to_place(
+  layout: Layout,
+  requests: [Request],
+  order: [Int],
+  font: Font,
+) -> List<Label>? {
+  count = layout.hubs.size + layout.network.corridors.size + requests.size
+  var obstacles = Obstacles { grid: Grid(layout.bounds().reaches, count) }
+  obstacles.all.reserve(count)
   for place, hub in layout.hubs {
     if hub.arms.is_empty() { continue }
     (x, y) = layout.position(place)
-    obstacles.add(Obstacle { bounds: hub.bounds.moved(x, y), owners: (place, place) })
+    obstacles.add(hub.bounds.moved(x, y), place, place)
   }
 
   for id, corridor in layout.network.corridors {
-    obstacles.add(Obstacle {
-      bounds: layout.corridor_bounds(id),
-      owners: (corridor.from, corridor.to),
-    })
+    obstacles.add(layout.corridor_bounds(id), corridor.from, corridor.to)
   }
 
   var labels = List<Label>()
-  for Request { place, spots } in requests {
+  for index in order {
+    Request { place, bounds, .. } = requests[index]
     (x, y) = layout.position(place)
-    spot = try spots.first_where(each => obstacles.is_free(each.bounds.moved(x, y), place))
+    spot = try obstacles.first_free(requests[index], x, y)
 
     // A wide space on each side keeps two names from reading as one.
-    bounds = spot.bounds.moved(x - font.capital, y).joined(spot.bounds.moved(x + font.capital, y))
-    obstacles.add(Obstacle { bounds, owners: (place, place) })
+    name = bounds.moved(x + spot.x, y + spot.y)
+    obstacles.add(name.moved(-font.capital, 0).joined(name.moved(font.capital, 0)), place, place)
     labels.push(Label { place, spot })
   }
 
@@ -132,13 +221,17 @@ fn try_to_place(layout: Layout, requests: [Request], font: Font) -> List<Label>?
 // `stations` has each place's symbol, if it has one.
 pub fn place_all(edit layout: Layout, stations: [Symbol?], font: Font) -> List<Label>
     fails TooLarge {
-  found = parallel.filled_by(stations.size, place => request(layout, place, stations[place], font))
-  var requests = found.filter_map(each => each)
+  var requests = List<Request>()
+  requests.reserve(stations.size)
+  for place, station in stations {
+    if station is some(symbol) { requests.push(Request(layout, place, symbol, font)) }
+  }
 
   // The names with the fewest choices go first.
-  requests.sort_by_int(request => request.spots.size)
+  var order = List.filled_by(requests.size, index => index)
+  order.sort_by_int(index => requests[index].choices())
   loop {
-    if try_to_place(layout, requests, font) is some(labels) { return labels }
+    if try_to_place(layout, requests, order, font) is some(labels) { return labels }
     layout.enlarge(layout.step + layout.step / 12 + 1)
   }
 }

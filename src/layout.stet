@@ -3,7 +3,7 @@ import parallel
 import ./arms { Metrics }
 import ./bundles { Bundle, Width }
 import ./chains { Lanes }
-import ./compass { Octagon }
+import ./compass { Octagon, pixel }
 import ./curves { Port }
 import ./hubs { Hub }
 import ./network { CorridorId, Network, PlaceId }
@@ -19,7 +19,7 @@ pub type Layout {
   pub readonly hubs: List<Hub>,  // one for each place
   pub readonly step: Int,        // the pixels in one step of the grid
   corner: (Int, Int),            // the grid's position of pixel (0, 0)
-  extent: Int,                   // the longer side of the map, in steps of the grid
+  size: (Int, Int),              // the map's width and height, in steps of the grid
 }
 
 // The step is the least at which everything fits, and is at least `spacing` ribbon widths.
@@ -32,8 +32,8 @@ pub fn Layout.new(network: Network, lanes: Lanes, width: Width, spacing: Size) -
   (left, right) = range_of(ends.map(end => network.places[end].x))
   (top, bottom) = range_of(ends.map(end => network.places[end].y))
   step = max(scale.least_step(network, hubs, arranged, margin: width), spacing * width)
-  extent = max(right - left, bottom - top)
-  var layout = Layout { network, metrics, hubs, step: 0, corner: (left, top), extent }
+  size = (right - left, bottom - top)
+  var layout = Layout { network, metrics, hubs, step: 0, corner: (left, top), size }
   layout.enlarge(step)
   layout
 }
@@ -48,13 +48,18 @@ fn range_of(numbers: [Int]) -> (Int, Int) {
 pub fn Layout.enlarge(edit self, step: Int) fails TooLarge {
   require step >= @step
 
-  if step > png.max_side / @extent { fail TooLarge {} }
+  if step > png.max_side / max(@size.0, @size.1) { fail TooLarge {} }
   @step = step
 }
 
 // A place's position in pixels.
 pub fn Layout.position(self, place: PlaceId) -> (Int, Int) {
   ((@network.places[place].x - @corner.0) * @step, (@network.places[place].y - @corner.1) * @step)
+}
+
+// The region that the corridors' center lines lie in.
+pub fn Layout.bounds(self) -> Octagon {
+  Octagon.rectangle(:east, (0, @size.0 * @step * pixel), (0, @size.1 * @step * pixel))
 }
 
 // A corridor's length in pixels.

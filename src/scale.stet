@@ -1,7 +1,9 @@
 // Chooses how many pixels a step of the grid is, so that no hub touches another hub, or a corridor
 // that doesn't lead to it.
+import arrays
 import ./bundles { Bundle }
-import ./compass { Direction, Octagon, pixel }
+import ./compass { Octagon, measures, pixel }
+import ./grid { Grid }
 import ./hubs { Hub }
 import ./network { Network, PlaceId }
 
@@ -9,61 +11,85 @@ import ./network { Network, PlaceId }
 // same place.
 data Item { from: PlaceId, to: PlaceId, bounds: Octagon }
 
-// The least step at which a gap of `margin` pixels lies between a hub and an item, in one of the
-// eight directions.
-fn step_between(network: Network, hub: Item, item: Item, margin: Int) -> Int {
+// The least step from `step` up at which a gap of `margin` pixels lies between a hub and an item,
+// in one of the eight directions.
+fn step_between(network: Network, hub: Item, item: Item, margin: Int, step: Int) -> Int {
   at = network.places[hub.from]
   from = network.places[item.from]
   to = network.places[item.to]
+  (start, end) = (measures(from.x - at.x, from.y - at.y), measures(to.x - at.x, to.y - at.y))
   var least = Int.max_value()
-  for direction in Direction.all {
-    steps = min(direction.measure(from.x, from.y), direction.measure(to.x, to.y))
-      - direction.measure(at.x, at.y)
+  for i in 0..8 {
+    steps = min(start[i], end[i])
     if steps <= 0 { continue }
-    needed = hub.bounds.reach(direction) + item.bounds.reach(direction.opposite()) + margin * pixel
-    least = min(least, needed.ceil_div(steps * pixel))
+    needed = (hub.bounds.reaches[i] + item.bounds.reaches[(i + 4) % 8]).ceil_div(pixel) + margin
+    if needed <= step { return step }
+    least = min(least, needed.ceil_div(steps))
   }
 
-  least
+  max(least, step)
+}
+
+// Items are filed by their positions in these fractions of a step.
+const fine = 16
+
+// A region that holds an item and the margin around it, for this step or any larger one.
+inline fn surroundings(network: Network, item: Item, margin: Int, step: Int) -> [Int; 8] {
+  farthest = max(item.bounds.reaches.max() else 0, 0).ceil_div(pixel)
+  radius = (fine * (farthest + margin)).ceil_div(step)
+  from = network.places[item.from]
+  to = network.places[item.to]
+  (start, end) = (measures(from.x, from.y), measures(to.x, to.y))
+  arrays.filled_by(i => fine * max(start[i], end[i]) + radius)
 }
 
 pub fn least_step(network: Network, hubs: [Hub], bundles: [Bundle], margin: Int) -> Int {
-  places = network.places
-  var spots = List<Item>(), lines = List<Item>(), step = 1
+  // The two ends of a corridor usually decide the step, and a larger step shortens the search.
+  var step = 1
+  for corridor in network.corridors {
+    step = step_between(network, spot(hubs, corridor.from), spot(hubs, corridor.to), margin, step)
+  }
+
+  var regions = List<(PlaceId, Octagon)>()
+  regions.reserve(hubs.size)
   for id, hub in hubs {
-    if not hub.arms.is_empty() { spots.push(Item { from: id, to: id, bounds: hub.bounds }) }
+    if hub.arms.is_empty() { continue }
+    regions.push((id, Octagon { reaches: surroundings(network, spot(hubs, id), margin, step) }))
+  }
+
+  var all = regions[0].1
+  for (_, region) in regions { all = all.joined(region) }
+  var grid = Grid(all.reaches, 4 * regions.size)
+  for index, (_, region) in regions { grid.add(index, region.reaches) }
+
+  each_item(network, hubs, bundles, item => {
+    reaches = surroundings(network, item, margin, step)
+    _ = grid.any_near(reaches, index => {
+      (id, region) = regions[index]
+      if id != item.from and id != item.to and region.overlaps(Octagon { reaches }) {
+        step = step_between(network, spot(hubs, id), item, margin, step)
+      }
+
+      false
+    })
+  })
+
+  step
+}
+
+inline fn spot(hubs: [Hub], id: PlaceId) -> Item {
+  Item { from: id, to: id, bounds: hubs[id].bounds }
+}
+
+inline fn each_item(network: Network, hubs: [Hub], bundles: [Bundle], visit: fn(Item)) {
+  for id, hub in hubs {
+    if not hub.arms.is_empty() { visit(spot(hubs, id)) }
   }
 
   for id, corridor in network.corridors {
-    (from, to, edges) = (corridor.from, corridor.to, bundles[id].edges())
-    across = (edges.left * pixel, edges.right * pixel)
-    lines.push(Item { from, to, bounds: Octagon.rectangle(corridor.direction, (0, 0), across) })
-
-    // The two ends of a corridor usually decide the step, and a larger step shortens the search.
-    ends = [from, to].map(end => Item { from: end, to: end, bounds: hubs[end].bounds })
-    step = max(step, step_between(network, ends[0], ends[1], margin))
+    edges = bundles[id].edges()
+    bounds =
+      Octagon.rectangle(corridor.direction, (0, 0), (edges.left * pixel, edges.right * pixel))
+    visit(Item { from: corridor.from, to: corridor.to, bounds })
   }
-
-  var farthest = 0
-  for item in spots + lines {
-    for reach in item.bounds.reaches { farthest = max(farthest, reach.ceil_div(pixel)) }
-  }
-
-  spots.sort_by_int(spot => places[spot.from].x)
-  for item in spots + lines {
-    from = places[item.from]
-    to = places[item.to]
-    near = (2 * farthest + margin) / step
-    first = spots.partition_point(spot => places[spot.from].x < min(from.x, to.x) - near)
-    for spot in spots[first..] {
-      at = places[spot.from]
-      if at.x > max(from.x, to.x) + near { break }
-      is_near = min(from.y, to.y) - near <= at.y <= max(from.y, to.y) + near
-      if is_near and spot.from != item.from and spot.from != item.to {
-        step = max(step, step_between(network, spot, item, margin))
-      }
-    }
-  }
-
-  step
 }

@@ -160,23 +160,17 @@ fn Neck.radius(self, metrics: Metrics) -> F64 {
   outline_width(metrics) * if is_hollow { 1.7 } else { 0.65 }
 }
 
-// The regions that the symbol covers.
-pub fn Symbol.bounds(self, metrics: Metrics) -> List<Octagon> {
-  @marks.map(mark => Octagon.around(mark.ends, metrics.mark_radius))
-    + @necks.map(neck => Octagon.around(neck.ends, neck.radius(metrics)))
+// Adds the regions that the symbol covers.
+pub fn Symbol.add_bounds(self, metrics: Metrics, edit out: List<Octagon>) {
+  for mark in @marks { out.push(Octagon.around(mark.ends, metrics.mark_radius)) }
+  for neck in @necks { out.push(Octagon.around(neck.ends, neck.radius(metrics))) }
 }
 
-// The point on the marks' outline that's farthest in the direction of a unit vector, or the middle
-// of those that tie.
-pub fn Symbol.edge(self, toward: Vector, metrics: Metrics) -> Vector {
-  ends = @marks.flat_map(mark => mark.ends.list())
-  farthest = ends.max_by(end => end.dot(toward)) else panic("a symbol has a mark")
-  var total = Vector.zero(), count = 0
-  for end in ends {
-    if (farthest - end).dot(toward) < 0.01 { (total, count) = (total + end, count + 1) }
+// Calls `visit` with the center of each round end of its marks.
+pub inline fn Symbol.each_end(self, visit: fn(Vector)) {
+  for mark in @marks {
+    for end in mark.ends { visit(end) }
   }
-
-  total.scale(1.0 / F64(count)) + toward.scale(metrics.mark_radius)
 }
 
 // Adds the parts that go in front of the ribbons, or else those that go behind. All the white comes
