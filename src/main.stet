@@ -3,13 +3,19 @@ import cli
 import cores
 import io
 import system
+import tasks
 import ./bundles { Width }
 import ./drawing
 import ./map_file
+import ./network { Network }
 import ./order
 import ./png
+import ./raster { Picture }
 
 const default_width = 8
+
+// A core works on this many maps, so that it can draw one while the others wait for the disk.
+const maps_in_hand = 3
 
 type Spacing = Int where 0 <= it <= png.max_side
 type Maps = List<cli.File> where it.size > 0
@@ -43,16 +49,53 @@ fn stem(map: cli.File) -> Text {
   (last else whole).cut_last('.').0
 }
 
-// What there is to say about a map. Maps are drawn side by side, but reported in order.
+// What there is to say about a map.
 data Report { warning: Text? = none, pictures: List<Text> = [], failure: Failure? = none }
 
-// Each picture is painted `at_once` strips at a time.
-fn draw_map(map: cli.File, options: Options, at_once: Int, edit report: Report) {
+// Hands out the maps, which are drawn side by side, and prints their reports in order.
+type Dispatcher {
+  reports: List<Report?>,  // for each map, from when it's drawn until it's printed
+  started: Int = 0,
+  printed: Int = 0,
+  worst: u8 = 0,
+}
+
+locked port Batch = Dispatcher { next_map, is_ending, finish, exit_code }
+
+fn Dispatcher.next_map(edit self) -> Int? {
+  if @is_ending() { return none }
+  @started += 1
+  @started - 1
+}
+
+// Whether every map has been started, so that cores may be idle.
+fn Dispatcher.is_ending(self) -> Bool { @started == @reports.size }
+
+fn Dispatcher.finish(edit self, map: Int, take drawn: Report) {
+  @reports[map] = drawn
+  while @printed < @reports.size and @reports[@printed].take() is some(report) {
+    @printed += 1
+    if report.warning is some(warning) { io.print_error(warning) }
+    for line in report.pictures { Console.print(line) }
+    _ = Stdout.flush()  // Each core has its own buffer. Lost output is reported at the exit.
+    if report.failure is some(e) {
+      code = io.report(e.problem.exit_code, "ribbons: {system.unquoted_line(e.message)}")
+      @worst = max(@worst, code)
+    }
+  }
+}
+
+fn Dispatcher.exit_code(self) -> u8 { @worst }
+
+fn read_map(map: cli.File) -> Network {
   file = io.read(map.path()) catch e { fail Failure { problem: :bad_input, message: "{e}" } }
-  network = map_file.parse(file) catch e {
+  map_file.parse(file) catch e {
     fail Failure { problem: :bad_map, message: "{map}:{e.line}: {e.message}" }
   }
+}
 
+fn draw_map(map: cli.File, options: Options, edit has_folder: Bool, edit report: Report) {
+  network = read_map(map)
   missing = drawing.missing_characters(network)
   if not options.no_text and not missing.is_empty() {
     listed = missing.map(char => "{char}").join(" ")
@@ -61,42 +104,46 @@ fn draw_map(map: cli.File, options: Options, at_once: Int, edit report: Report) 
 
   ordering = order.choose(network)
   widths: List<Width> = if options.widths.is_empty() { [default_width] } else { options.widths }
+  folder: Path = options.out?.path() else "."
   for width in widths {
     style = drawing.Style { width, spacing: options.spacing, has_text: not options.no_text }
-    picture = drawing.draw(network, ordering.lanes, style) catch _ {
+    name = "{stem(map)}-{width}.png"
+    var picture: Picture? = drawing.draw(network, ordering.lanes, style) catch _ {
       message = "{map}: at width {width}, a side would be over {png.max_side.with_commas()} pixels"
       fail Failure { problem: :bad_map, message }
     }
 
-    name = "{stem(map)}-{width}.png"
-    folder: Path = options.out?.path() else "."
+    var size = ""
     {
-      io.make_folders(folder)
-      io.save_with("{folder}/{name}", add => picture.write_png(at_once, add))
+      if not has_folder { io.make_folders(folder) }
+      has_folder = true
+
+      // The picture is dropped before the file is synced, when the core goes on to another map.
+      at_once = if Batch.is_ending() { 2 * cores.count() } else { 1 }
+      io.save_with("{folder}/{name}", add => {
+        drawn = picture.take() else panic("it's saved once")
+        size = "{drawn.width} x {drawn.height}"
+        drawn.write_png(at_once, add)
+      })
     } catch e {
       fail Failure { problem: :not_saved, message: "{e}" }
     }
 
     crossings = ordering.crossings.with_noun("crossing", "crossings")
-    report.pictures.push("{name}: {picture.width} x {picture.height}, {crossings}")
+    report.pictures.push("{name}: {size}, {crossings}")
   }
 }
 
-fn report_on(index: Int, options: Options, core_count: Int) -> Report {
-  // Only the last few maps leave any core idle, to help with their strips.
-  at_once = if options.maps.size - index < core_count { 2 * core_count } else { 1 }
-  var report = Report {}
-  draw_map(options.maps[index], options, at_once, edit report) catch e { report.failure = e }
-  report
-}
+// Draws maps until there are none left. One bad proposal doesn't stop the others.
+fn draw_maps(options: Options) {
+  var has_folder = false
+  while Batch.next_map() is some(index) {
+    var report = Report {}
+    draw_map(options.maps[index], options, edit has_folder, edit report) catch e {
+      report.failure = e
+    }
 
-// Prints a report, and raises the exit code to its own.
-fn print_report(edit exit_code: u8, take report: Report) {
-  if report.warning is some(warning) { io.print_error(warning) }
-  for line in report.pictures { Console.print(line) }
-  if report.failure is some(e) {
-    code = io.report(e.problem.exit_code, "ribbons: {system.unquoted_line(e.message)}")
-    exit_code = max(exit_code, code)
+    Batch.finish(index, report)
   }
 }
 
@@ -106,14 +153,10 @@ fn main() -> u8 {
     return cli.report(cli.invalid("ribbons", "two maps have one name, so their pictures would too"))
   }
 
-  core_count = cores.count()
+  with Batch = Dispatcher { reports: List.filled(options.maps.size, none) } {
+    core_count = min(min(cores.count(), cores.most_threads), options.maps.size)
+    cores.each(core_count, _ => { _ = tasks.map([0; maps_in_hand], _ => draw_maps(options)) })
 
-  // One bad proposal doesn't stop the others.
-  cores.fold(
-    List.filled_by(options.maps.size, index => index),
-    :in_order,
-    u8(0),
-    index => report_on(index, options, core_count),
-    (edit code, take report) => print_report(edit code, report),
-  )
+    Batch.exit_code()
+  }
 }
