@@ -79,8 +79,10 @@ pub fn arrange(network: Network, lanes: Lanes, width: Width) -> List<Bundle> {
     for id in line { drifts[id] -= (low + high) / 2 }
   }
 
+  (straight, diagonal) = (Gauge(width, :east), Gauge(width, :south_east))
   List.filled_by(drifts.size, id => {
-    (gauge, count) = (Gauge(width, network.corridors[id].direction), lanes[id].size)
+    gauge = if network.corridors[id].direction.is_diagonal() { diagonal } else { straight }
+    count = lanes[id].size
     Bundle { gauge, left: ((drifts[id] - count) * gauge.pitch() + gauge.gap).floor_div(2), count }
   })
 }
@@ -89,13 +91,18 @@ pub fn arrange(network: Network, lanes: Lanes, width: Width) -> List<Bundle> {
 // the most ribbons. It's none if no route goes straight on.
 fn drift_between(network: Network, lanes: Lanes, last: CorridorId, next: CorridorId) -> Int? {
   corridor = network.corridors[next]
-  var votes = Map<Int, Int>()
+  var votes = List<(Int, Int)>()  // each drift, and how many ribbons it lines up
   for turn in network.places[corridor.from].turns {
     if turn.from != corridor.direction or turn.to != corridor.direction.opposite() { continue }
-    votes.increment(from_middle(lanes[last], turn.route) - from_middle(lanes[next], turn.route))
+    drift = from_middle(lanes[last], turn.route) - from_middle(lanes[next], turn.route)
+    if edit votes.first_where(each => each.0 == drift) is some(vote) {
+      vote.1 += 1
+    } else {
+      votes.push((drift, 1))
+    }
   }
 
-  votes.entry_list().max_by(vote => (vote.value, -vote.key.abs()))?.key
+  votes.max_by(((drift, count)) => (count, -drift.abs()))?.0
 }
 
 // How many half pitches a route's lane is to the right of its bundle's middle.

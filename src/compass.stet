@@ -1,5 +1,6 @@
 // The eight directions that a corridor can take, and the octagons that they bound. As on a screen,
 // x grows to the east and y to the south, so the directions are listed clockwise.
+import arrays
 import vectors { Vec2, vec2 }
 
 // A position or an offset, in pixels.
@@ -44,7 +45,10 @@ pub fn Direction.stretch(self) -> F64 {
   if @is_diagonal() { root_two } else { 1.0 }
 }
 
-pub fn Direction.unit(self) -> Vector { vec2(F64(@dx), F64(@dy)).scale(1.0 / @stretch()) }
+const units: [Vector; 8] =
+  arrays.map(Direction.all, way => vec2(F64(way.dx), F64(way.dy)).scale(1.0 / way.stretch()))
+
+pub fn Direction.unit(self) -> Vector { units[Int(self)] }
 
 // Returns the vector turned a quarter turn clockwise.
 pub fn right_of(vector: Vector) -> Vector { vec2(-vector.y, vector.x) }
@@ -52,7 +56,7 @@ pub fn right_of(vector: Vector) -> Vector { vec2(-vector.y, vector.x) }
 // Shapes are stored in whole units of this many to a pixel.
 pub const pixel = 256
 
-pub fn to_units(pixels: F64) -> Int {
+pub inline fn to_units(pixels: F64) -> Int {
   (pixels * F64(pixel)).round().to_int() else panic("a length is finite")
 }
 
@@ -62,39 +66,54 @@ pub data Octagon { reaches: [Int; 8] }
 pub fn Octagon.reach(self, direction: Direction) -> Int { @reaches[Int(direction)] }
 
 // The smallest octagon that holds a disc of this radius around each of the points.
-pub fn Octagon.around(points: [Vector], radius: F64) -> Octagon {
+pub simd fn Octagon.around(points: [Vector], radius: F64) -> Octagon {
   require not points.is_empty()
 
-  var reaches = [0; 8]
-  for i, direction in Direction.all {
-    var farthest = -F64.infinity()
-    for point in points {
-      farthest = max(farthest, F64(direction.dx) * point.x + F64(direction.dy) * point.y)
+  var farthest = [-F64.infinity(); 8]
+  for point in points {
+    for i in 0..8 {
+      measure = dxs[i] * point.x + dys[i] * point.y
+      farthest[i] = if measure > farthest[i] { measure } else { farthest[i] }
     }
-
-    reaches[i] = to_units(farthest + radius * direction.stretch())
   }
 
-  Octagon { reaches }
+  for i in 0..8 {
+    farthest[i] = ((farthest[i] + radius * stretches[i]) * F64(pixel)).round()
+  }
+
+  Octagon {
+    reaches: arrays.map(farthest, reach => reach.to_int() else panic("a length is finite")),
+  }
 }
+
+const dxs: [F64; 8] = arrays.map(Direction.all, direction => F64(direction.dx))
+const dys: [F64; 8] = arrays.map(Direction.all, direction => F64(direction.dy))
+const stretches: [F64; 8] = arrays.map(Direction.all, direction => direction.stretch())
 
 // The points whose measure along `direction` is in the range `along`, and whose measure to the
 // right of it is in the range `across`.
-pub fn Octagon.rectangle(direction: Direction, along: (Int, Int), across: (Int, Int)) -> Octagon {
-  sides = [along.1, across.1, -along.0, -across.0]
-  var reaches = [0; 8]
-  for i, side in sides {
-    corner = side + sides[(i + 1) % 4]
-    reaches[Int(direction.turned(2 * i))] = side
-    reaches[Int(direction.turned(2 * i + 1))] = if direction.is_diagonal() {
-      corner.ceil_div(2)
-    } else {
-      corner
-    }
+pub inline fn Octagon.rectangle(
+  direction: Direction,
+  along: (Int, Int),
+  across: (Int, Int),
+) -> Octagon {
+  // These face east, south, west and north, or else an eighth of a turn clockwise from those.
+  [a, b, c, d] = match Int(direction) / 2 {
+    0 => [along.1, across.1, -along.0, -across.0]
+    1 => [-across.0, along.1, across.1, -along.0]
+    2 => [-along.0, -across.0, along.1, across.1]
+    else => [across.1, -along.0, -across.0, along.1]
   }
 
-  Octagon { reaches }
+  if not direction.is_diagonal() {
+    return Octagon { reaches: [a, a + b, b, b + c, c, c + d, d, d + a] }
+  }
+
+  Octagon { reaches: [half(d + a), a, half(a + b), b, half(b + c), c, half(c + d), d] }
 }
+
+// Rounds up.
+inline fn half(length: Int) -> Int { (length + 1) >> 1 }
 
 // The smallest octagon that holds both.
 pub fn Octagon.joined(self, other: Octagon) -> Octagon {

@@ -6,6 +6,7 @@
 //
 // Two ribbons may touch only if the order of their lanes makes them cross. So the straightest ways
 // are planned first, and each bend then cuts its corner by as much as it takes to clear them.
+import arrays
 import ./arms { Arm, Metrics }
 import ./compass { Vector, right_of }
 import ./network { RouteId, Turn }
@@ -24,16 +25,18 @@ pub data Way { route: RouteId, from: Port, to: Port, curve: Curve = :straight }
 // Returns the ways through a place, the straightest first.
 pub fn plan(arms: [Arm], turns: [Turn], metrics: Metrics) -> List<Way> {
   var unplanned = turns.map(turn => way_for(arms, turn)), ways = List<Way>()
+  ways.reserve(unplanned.size)
   unplanned.sort_by(way => (-angle(arms, way), way.from.arm, way.from.lane))
   for family in unplanned.chunks_by(way => (way.from.arm, way.to.arm)) {
     // Lanes are seen from opposite sides on the two arms, so a group's two lanes have one sum.
-    var groups = List<List<Way>>()
-    for i, way in family {
-      is_beside = i > 0
-        and way.from.lane == family[i - 1].from.lane + 1
-        and way.to.lane == family[i - 1].to.lane - 1
-      if not is_beside { groups.push([]) }
-      groups[groups.size - 1].push(way)
+    var groups = List<[Way]>(), first = 0
+    for i in 1..=family.size {
+      is_beside = i < family.size
+        and family[i].from.lane == family[i - 1].from.lane + 1
+        and family[i].to.lane == family[i - 1].to.lane - 1
+      if is_beside { continue }
+      groups.push(family[first..i])
+      first = i
     }
 
     if angle(arms, family[0]) == 4 {
@@ -47,7 +50,7 @@ pub fn plan(arms: [Arm], turns: [Turn], metrics: Metrics) -> List<Way> {
 }
 
 fn way_for(arms: [Arm], turn: Turn) -> Way {
-  ports = [turn.from, turn.to].map(direction => {
+  ports = arrays.map([turn.from, turn.to], direction => {
     arm = arms.find_where(each => each.direction == direction) else panic("a turn joins two arms")
     Port { arm, lane: arms[arm].routes.find(turn.route) else panic("the route uses the arm") }
   })
@@ -100,10 +103,12 @@ fn add_bend(arms: [Arm], family: [Way], group: [Way], metrics: Metrics, edit way
   )
 
   var radius = least_radius(angle(arms, inner)) * metrics.pitch + F64(lanes_inside) * pitch
+  var points = List<Vector>()
   for other in ways {
     // Only the outermost ribbon that shouldn't meet the other can be in its way.
     i = group.find_where(way => is_outside(arms, other, way)) else continue
-    points = other.points(arms, metrics.pitch / 2.0)
+    points.clear()
+    other.add_points(arms, metrics.pitch / 2.0, edit points)
     above = F64(group.size - 1 - i) * pitch
 
     // A larger bend lies inside a smaller one, so it still clears the ways that came before.
@@ -186,7 +191,7 @@ fn half_length(slides: [Slide], metrics: Metrics) -> F64 {
   half
 }
 
-fn add_shifts(arms: [Arm], groups: [List<Way>], metrics: Metrics, edit ways: List<Way>) {
+fn add_shifts(arms: [Arm], groups: [[Way]], metrics: Metrics, edit ways: List<Way>) {
   slides = groups.map(group => Slide(arms, group))
   half = half_length(slides, metrics)
   for i, slide in slides {
@@ -229,13 +234,16 @@ pub fn Way.ends(self, arms: [Arm]) -> [(Port, F64); 2] {
   ]
 }
 
-// Points along the curve, at most `spacing` apart. If it ends behind the place on one of its arms,
-// they go on from there to the place.
-pub fn Way.points(self, arms: [Arm], spacing: F64) -> List<Vector> {
-  var points = match @curve {
-    :straight => List<Vector>()
-    :bend(sweep) => sweep.points(spacing)
-    :shift(first, second) => first.points(spacing) + second.points(spacing)
+// Adds points along the curve, at most `spacing` apart. If it ends behind the place on one of its
+// arms, they go on from there to the place.
+pub fn Way.add_points(self, arms: [Arm], spacing: F64, edit points: List<Vector>) {
+  match @curve {
+    :straight => return
+    :bend(sweep) => sweep.add_points(spacing, edit points)
+    :shift(first, second) => {
+      first.add_points(spacing, edit points)
+      second.add_points(spacing, edit points)
+    }
   }
 
   for (port, start) in @ends(arms) {
@@ -245,8 +253,6 @@ pub fn Way.points(self, arms: [Arm], spacing: F64) -> List<Vector> {
       points.push(arms[port.arm].point(port.lane, along))
     }
   }
-
-  points
 }
 
 // Adds the curve's shapes, made wider by `extra` on each side.

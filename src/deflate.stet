@@ -94,10 +94,7 @@ fn describe_codes() -> List<Code> {
 
 // A position in a buffer of bits. The buffer has to be all zeros from there on, so that a long run
 // of zero bits only has to be skipped, and it needs `slack` bytes to spare.
-pub type Writer { pub readonly at: Position, pending: u64 = 0 }
-
-// No strip comes near this, since a chunk of a PNG file has less than 2 GB.
-type Position = Int where 0 <= it < 1 << 40
+pub type Writer { pub readonly at: Size, pending: u64 = 0 }
 
 const block_words = 4
 pub const slack = 8 * block_words + 8

@@ -10,10 +10,15 @@ import ./png { Color }
 import ./tiles { paper }
 import ./shapes { Shape, overlap }
 
+// Whether a lane's route stops at the place, and whether its ribbon goes no farther.
+pub data Use { stops: Bool, is_end: Bool }
+
 pub data Hub {
   arms: List<Arm>,  // clockwise. There are none if no route comes here
   ways: List<Way>,
   stops: List<RouteId>,
+  uses: List<Use>,        // for each lane of each arm
+  first_lanes: [u32; 8],  // where each arm's are
 
   // How far out each arm's front is. From there on its ribbons are straight, and a row of marks
   // across them touches nothing else. The hub draws up to the front, and the corridor the rest.
@@ -24,22 +29,33 @@ pub data Hub {
 }
 
 pub fn Hub.new(place: Place, lanes: Lanes, bundles: [Bundle], metrics: Metrics) -> Hub {
-  arms = Direction.all.filter_map(direction => {
-    id = try place.arm(direction)
-    if is_forward(direction) {
+  var arms = List<Arm>(), uses = List<Use>(), first_lanes = [u32(0); 8]
+  arms.reserve(place.arm_count())
+  uses.reserve(2 * place.turns.size + 2)
+  for direction in Direction.all {
+    id = place.arm(direction) else continue
+    arm = if is_forward(direction) {
       Arm { direction, bundle: bundles[id], routes: lanes[id] }
     } else {
       Arm { direction, bundle: bundles[id].reversed(), routes: lanes[id].reversed() }
     }
-  })
+
+    first_lanes[arms.size] = u32(uses.size)
+    for route in arm.routes {
+      uses.push(Use { stops: place.stops.has(route), is_end: true })
+    }
+
+    arms.push(arm)
+  }
 
   ways = curves.plan(arms, place.turns, metrics)
   var points = List<Vector>(), curve_bounds = List<Octagon>()
   for way in ways {
+    for port in [way.from, way.to] { uses[first_lanes[port.arm] + port.lane].is_end = false }
     if way.curve is :straight { continue }
-    along = way.points(arms, metrics.pitch / 2.0)
-    curve_bounds.push(Octagon.around(along, metrics.clearance / 2.0))
-    points.extend(along)
+    first = points.size
+    way.add_points(arms, metrics.pitch / 2.0, edit points)
+    curve_bounds.push(Octagon.around(points[first..], metrics.clearance / 2.0))
   }
 
   fronts = arms.map(arm => front(arm, arms, points, metrics, has_marks: not place.stops.is_empty()))
@@ -47,17 +63,18 @@ pub fn Hub.new(place: Place, lanes: Lanes, bundles: [Bundle], metrics: Metrics) 
     arms,
     ways,
     stops: place.stops,
+    uses,
+    first_lanes,
     fronts,
-    bounds: Octagon.around([Vector.zero()], 0.0),
+    bounds: Octagon { reaches: [0; 8] },
     curve_bounds,
   }
 
+  points.reserve(2 * hub.uses.size)
   for index, arm in hub.arms {
     for lane in 0..arm.routes.size {
-      points.extend([
-        arm.point(lane, 0.0),
-        arm.point(lane, hub.start(Port { arm: index, lane }, metrics)),
-      ])
+      points.push(arm.point(lane, 0.0))
+      points.push(arm.point(lane, hub.start(Port { arm: index, lane }, metrics)))
     }
   }
 
@@ -103,14 +120,8 @@ pub fn Hub.arm_toward(self, direction: Direction) -> Int {
   @arms.find_where(arm => arm.direction == direction) else panic("the corridor ends here")
 }
 
-// Whether the ribbon in a lane goes no farther than this place.
-pub fn Hub.is_end(self, port: Port) -> Bool {
-  not @ways.any(way => way.from == port or way.to == port)
-}
-
-// Whether it ends with no mark to end under.
-fn Hub.is_bare_end(self, port: Port) -> Bool {
-  @is_end(port) and not @stops.has(@arms[port.arm].routes[port.lane])
+pub inline fn Hub.uses_of(self, arm: Int) -> [Use] {
+  @uses[@first_lanes[arm]..][..@arms[arm].routes.size]
 }
 
 // Where the corridor starts to draw a lane. A bare end is kept well back, so that it isn't taken to
@@ -118,8 +129,9 @@ fn Hub.is_bare_end(self, port: Port) -> Bool {
 // where another route may end from the other side.
 pub fn Hub.start(self, port: Port, metrics: Metrics) -> F64 {
   front = @fronts[port.arm]
-  if not @is_end(port) { return front }
-  front + if @is_bare_end(port) { 1.25 * metrics.pitch } else { 2.0 * overlap }
+  Use { stops, is_end } = @uses[@first_lanes[port.arm] + port.lane]
+  if not is_end { return front }
+  front + if stops { 2.0 * overlap } else { 1.25 * metrics.pitch }
 }
 
 // Adds regions that hold all the hub's ribbons, with each arm going on for as far as any picture
@@ -135,19 +147,27 @@ pub fn Hub.add_regions(self, edit out: List<Octagon>) {
 // Adds a way from front to front, made wider by `extra` on each side.
 fn Hub.paint_way(self, way: Way, extra: F64, color: Color, edit out: List<Shape>) {
   way.paint(@arms, extra, color, edit out)
+  first = out.size
   for (port, start) in way.ends(@arms) {
     if start >= @fronts[port.arm] { continue }
     along = (start - overlap, @fronts[port.arm])
-    out.push(shapes.block(@arms[port.arm].stretch(port.lane, port.lane, along, extra), color))
+    bounds = @arms[port.arm].stretch(port.lane, port.lane, along, extra)
+
+    // The two halves of a straight way make one block.
+    if way.curve is :straight and out.size > first {
+      out[first].bounds = out[first].bounds.joined(bounds)
+    } else {
+      out.push(shapes.block(bounds, color))
+    }
   }
 }
 
 // Adds the hub's ribbons, from front to back.
 pub fn Hub.paint(self, routes: [Route], metrics: Metrics, edit out: List<Shape>) {
   for index, arm in @arms {
-    for lane, route in arm.routes {
-      port = Port { arm: index, lane }
-      if not @is_bare_end(port) { continue }
+    for lane, use in @uses_of(index) {
+      if use.stops or not use.is_end { continue }
+      (port, route) = (Port { arm: index, lane }, arm.routes[lane])
       out.push(
         shapes.disc(arm.point(lane, @start(port, metrics)), arm.half_width(), routes[route].color)
       )
@@ -155,9 +175,15 @@ pub fn Hub.paint(self, routes: [Route], metrics: Metrics, edit out: List<Shape>)
   }
 
   // A route's ways are painted together, so that the casing of one branch doesn't cut the other.
-  for route, ways in @ways.group_by(way => way.route) {
-    for way in ways { @paint_way(way, 0.0, routes[route].color, edit out) }
+  for i, first in @ways {
+    if @ways[..i].any(way => way.route == first.route) { continue }
+    for way in @ways[i..] {
+      if way.route == first.route { @paint_way(way, 0.0, routes[way.route].color, edit out) }
+    }
+
     if @arms.size < 3 { continue }
-    for way in ways { @paint_way(way, metrics.casing, paper, edit out) }
+    for way in @ways[i..] {
+      if way.route == first.route { @paint_way(way, metrics.casing, paper, edit out) }
+    }
   }
 }

@@ -54,18 +54,17 @@ pub data Sweep { center: Vector, radius: F64, start: Vector, end: Vector }
 
 pub fn Sweep.point(self, toward: Vector) -> Vector { @center + toward.scale(@radius) }
 
-// Evenly spaced points from its start to its end, at most `spacing` apart.
-pub fn Sweep.points(self, spacing: F64) -> List<Vector> {
+// Adds evenly spaced points from its start to its end, at most `spacing` apart.
+pub fn Sweep.add_points(self, spacing: F64, edit points: List<Vector>) {
   angle = @start.cross(@end).atan2(@start.dot(@end))
   steps = 1 + ((angle.abs() * @radius / spacing).floor().to_int() else panic("a length is finite"))
   (cosine, sine) = ((angle / F64(steps)).cos(), (angle / F64(steps)).sin())
-  var points = List<Vector>(), toward = @start
+  var toward = @start
+  points.reserve(steps + 1)
   for _ in 0..=steps {
     points.push(@point(toward))
     toward = toward.scale(cosine) + right_of(toward).scale(sine)
   }
-
-  points
 }
 
 // The part of the ring between two circles that follows `sweep`, and is nowhere farther than

@@ -6,7 +6,6 @@
 // that would lie on a passing ribbon goes behind the ribbons.
 import ./arms { Metrics }
 import ./compass { Octagon, Vector }
-import ./curves { Port }
 import ./hubs { Hub }
 import ./png { Color }
 import ./tiles { paper }
@@ -57,7 +56,7 @@ pub fn Symbol.of(hub: Hub, metrics: Metrics) -> Symbol? {
   var marks = List<Mark>()
   for index in marked_arms(hub) {
     arm = hub.arms[index]
-    for run in runs_of(arm.routes.map(route => hub.stops.has(route))) {
+    for run in runs_of(hub.uses_of(index).map(use => use.stops)) {
       ends = [arm.point(run.first, hub.fronts[index]), arm.point(run.last, hub.fronts[index])]
       marks.push(Mark { arm: index, ends })
     }
@@ -71,30 +70,37 @@ pub fn Symbol.of(hub: Hub, metrics: Metrics) -> Symbol? {
 fn marked_arms(hub: Hub) -> List<Int> {
   var chosen = List<Int>(), waiting = copy hub.stops
   for index, arm in hub.arms {
-    for lane, route in arm.routes {
-      if hub.stops.has(route) and hub.is_end(Port { arm: index, lane }) {
-        chosen.push_unique(index)
-      }
-    }
+    if not hub.uses_of(index).any(use => use.stops and use.is_end) { continue }
+    chosen.push(index)
+    waiting.retain(route => not arm.routes.has(route))
   }
 
-  loop {
-    waiting.retain(route => not chosen.any(index => hub.arms[index].routes.has(route)))
-    if waiting.is_empty() { return chosen }
-
+  while not waiting.is_empty() {
     // Take the arm that has the most, or else the one whose row would be nearest to the others.
-    merits = List.filled_by(hub.arms.size, index => {
-      count = hub.arms[index].routes.count(route => waiting.has(route))
-      distance = chosen
-        .map(other => (row_middle(hub, index) - row_middle(hub, other)).length())
-        .min_by(it => it)
-      (count, -(distance else hub.fronts[index]))
-    })
+    var best = 0, most = 0, nearest: F64 = 0.0
+    for index, arm in hub.arms {
+      count = if chosen.is_empty() {
+        hub.uses_of(index).count(use => use.stops)
+      } else {
+        waiting.count(route => arm.routes.has(route))
+      }
 
-    best = merits.find_max_by(merit => merit) else panic("a hub with stops has arms")
-    if merits[best].0 == 0 { panic("a route that stops here is on some arm") }
+      if count < max(most, 1) { continue }
+      var distance = if chosen.is_empty() { hub.fronts[index] } else { F64.infinity() }
+      for other in chosen {
+        distance = min(distance, (row_middle(hub, index) - row_middle(hub, other)).length())
+      }
+
+      if count > most or distance < nearest { (best, most, nearest) = (index, count, distance) }
+    }
+
+    if most == 0 { panic("a route that stops here is on some arm") }
     chosen.push(best)
+    if most == waiting.size { break }
+    waiting.retain(route => not hub.arms[best].routes.has(route))
   }
+
+  chosen
 }
 
 fn row_middle(hub: Hub, index: Int) -> Vector {
@@ -105,6 +111,7 @@ fn row_middle(hub: Hub, index: Int) -> Vector {
 // Joins each row to one before it, by the shortest neck that can be in front, or else the shortest.
 fn necks(hub: Hub, marks: [Mark], metrics: Metrics) -> List<Neck> {
   var necks = List<Neck>(), earlier = List<Vector>()
+  if marks[0].arm == marks[marks.size - 1].arm { return necks }
   for row in marks.chunks_by(mark => mark.arm) {
     ends = row.flat_map(mark => mark.ends.list())
     var pairs = earlier.flat_map(from => ends.map(to => [from, to]))
@@ -128,7 +135,7 @@ fn is_clear(hub: Hub, neck: [Vector; 2], metrics: Metrics) -> Bool {
   spacing = metrics.pitch / 4.0
   var passing = List<Vector>()
   for way in hub.ways {
-    if not hub.stops.has(way.route) { passing.append(way.points(hub.arms, spacing)) }
+    if not hub.stops.has(way.route) { way.add_points(hub.arms, spacing, edit passing) }
   }
 
   for arm in hub.arms {

@@ -204,6 +204,7 @@ inline fn Band.link_layers(edit self) {
   if count == 0 { return }
   for index, layer in reverse @layers {
     for rank in @rank(tile_of(layer.frame.left))..@rank(tile_of(layer.frame.right - 1) + 1) {
+      if layer.ink == 0 and @fronts[rank] == no_index { continue }  // It has nothing to hide.
       @links.push(Link { layer: u32(index), next: @fronts[rank] })
       @fronts[rank] = i32(@links.size - 1)
     }
