@@ -7,7 +7,7 @@ pub const longest_match = 258
 pub const max_distance = 32_768
 
 // Bits in the order that they're written, lowest first. Any beyond the first 56 are zeros.
-pub data Code { bits: u64, size: u32 }
+pub data Code { bits: u64 where it < 1 << 56, size: u32 }
 
 pub const no_code = Code { bits: 0, size: 0 }
 
@@ -94,17 +94,15 @@ fn describe_codes() -> List<Code> {
 
 // A position in a buffer of bits. The buffer has to be all zeros from there on, so that a long run
 // of zero bits only has to be skipped, and it needs `slack` bytes to spare.
-pub type Writer { pub readonly at: Size, pending: u64 = 0 }
+pub type Writer { pub readonly at: Size }
 
-const block_words = 4
-pub const slack = 8 * block_words + 8
+pub const slack = 8 * phrase_words + 8
 
 pub fn Writer.new(byte: Size) -> Writer { Writer { at: 8 * byte } }
 
 pub inline fn Writer.put(edit self, edit buffer: [u8], code: Code) {
-  (word, end) = (@pending | (code.bits <<% (@at & 7)), (@at & 7) + Int(code.size))
-  buffer.store_le64(@at >> 3, word)
-  @pending = if end < 64 { word >> (end & 56) } else { 0 }
+  edit word = buffer[@at >> 3..][..8]
+  word.store_le64(0, u64(word[0]) | (code.bits << (@at & 7)))
   @at += code.size
 }
 
@@ -114,46 +112,37 @@ pub fn Writer.end_block(edit self, edit buffer: [u8]) {
   @put(edit buffer, number(0, @at.round_up(8) - @at).then(number(0xffff_0000, 32)))
 }
 
-// Some bits that are kept in a list of words, to be written many times.
-pub data Phrase { first: u32, size: u32 }
+// Some bits that are kept to be written many times. Its first word is zero, and so are the last
+// eight bits of its last, which leaves room to shift it.
+pub data Phrase { words: [u64; phrase_words + 1], size: u8 }
 
-// Moves all that a writer has put in its buffer to the end of `words`, between some zeros.
-pub fn Writer.into_phrase(self, edit buffer: [u8], edit words: List<u64>) -> Phrase {
-  if words.is_empty() { words.push(0) }
-  phrase = Phrase { first: u32(words.size - 1), size: u32(@at) }
-  for at in 0..@at.ceil_div(8) by 8 {
-    words.push(buffer.load_le64(at))
-    buffer.store_le64(at, 0)
+const phrase_words = 4
+const phrase_bytes = 8 * phrase_words - 1
+
+// Passes `add` all that a writer has put in its buffer, and leaves that blank.
+pub fn Writer.each_phrase(self, edit buffer: [u8], add: fn(Phrase)) {
+  for start in 0..@at.ceil_div(8) by phrase_bytes {
+    var words = [u64(0); phrase_words + 1]
+    for i in 0..phrase_words { words[i + 1] = buffer.load_le64(start + 8 * i) }
+    words[phrase_words] &= ~u64(0) >> 8
+    add(Phrase { words, size: u8(min(@at - 8 * start, 8 * phrase_bytes)) })
   }
 
-  words.grow_to(
-    phrase.first
-      + max((@at + 8).ceil_div(64).round_up(block_words) + 1, words.size - phrase.first + 1),
-    0,
-  )
-  phrase
+  buffer[..@at.ceil_div(8)].fill(0)
 }
 
-// Shifts a phrase into place, several words at a time.
-pub inline fn Writer.put_phrase(edit self, edit buffer: [u8], words: [u64], phrase: Phrase) {
-  (shift, start) = (@at & 7, @at >> 3)
-  var done: Size = 0
-  loop {
-    from = words[phrase.first + done..][..block_words + 1]
-    edit to = buffer[start + 8 * done..][..8 * block_words]
-    var block = [u64(0); block_words]
-    for i in 0..block_words {
-      block[i] = (from[i + 1] <<% shift) | (from[i] >> 1 >> (63 - shift))
-    }
-
-    for i in 0..block_words { to.store_le64(8 * i, block[i]) }
-    done += block_words
-    if 64 * done >= phrase.size + 8 { break }
+// Shifts a phrase into place, all its words at once.
+pub inline fn Writer.put_phrase(edit self, edit buffer: [u8], phrase: Phrase) {
+  edit to = buffer[@at >> 3..][..8 * phrase_words]
+  (shift, pending) = (@at & 7, to[0])
+  var words = [u64(0); phrase_words]
+  for i in 0..phrase_words {
+    words[i] = (phrase.words[i + 1] <<% shift) | (phrase.words[i] >> 1 >> (63 - shift))
   }
 
-  buffer[start] = u8.wrap(@pending | (words[phrase.first + 1] <<% shift))
+  for i in 0..phrase_words { to.store_le64(8 * i, words[i]) }
+  to[0] = pending | u8.wrap(phrase.words[1] <<% shift)
   @at += phrase.size
-  @pending = buffer[@at >> 3]
 }
 
 // A long run of one byte is nothing but zero bits.

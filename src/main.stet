@@ -56,23 +56,24 @@ data Report { warning: Text? = none, pictures: List<Text> = [], failure: Failure
 type Dispatcher {
   reports: List<Report?>,  // for each map, from when it's drawn until it's printed
   started: Int = 0,
+  finished: Int = 0,
   printed: Int = 0,
   worst: u8 = 0,
 }
 
-locked port Batch = Dispatcher { next_map, is_ending, finish, exit_code }
+locked port Batch = Dispatcher { next_map, unfinished, finish, exit_code }
 
 fn Dispatcher.next_map(edit self) -> Int? {
-  if @is_ending() { return none }
+  if @started == @reports.size { return none }
   @started += 1
   @started - 1
 }
 
-// Whether every map has been started, so that cores may be idle.
-fn Dispatcher.is_ending(self) -> Bool { @started == @reports.size }
+fn Dispatcher.unfinished(self) -> Int { @reports.size - @finished }
 
 fn Dispatcher.finish(edit self, map: Int, take drawn: Report) {
   @reports[map] = drawn
+  @finished += 1
   while @printed < @reports.size and @reports[@printed].take() is some(report) {
     @printed += 1
     if report.warning is some(warning) { io.print_error(warning) }
@@ -118,8 +119,10 @@ fn draw_map(map: cli.File, options: Options, edit has_folder: Bool, edit report:
       if not has_folder { io.make_folders(folder) }
       has_folder = true
 
+      // Only the last few maps leave any core idle, to help with their strips.
+      at_once = if Batch.unfinished() < cores.count() { 2 * cores.count() } else { 1 }
+
       // The picture is dropped before the file is synced, when the core goes on to another map.
-      at_once = if Batch.is_ending() { 2 * cores.count() } else { 1 }
       io.save_with("{folder}/{name}", add => {
         drawn = picture.take() else panic("it's saved once")
         size = "{drawn.width} x {drawn.height}"

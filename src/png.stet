@@ -63,12 +63,20 @@ data Sums { total: Int = 0, moment: Int = 0 }
 const max_match = deflate.longest_match / 3
 
 // A short code in one number, with its size in the low byte.
-fn packed(code: Code) -> u32 { u32(code.bits << 8) | code.size }
+type Packed = u32 where it < 1 << 25
+
+fn packed(code: Code) -> Packed { u32(code.bits << 8) | code.size }
 
 // For up to `max_match` pixels: first what follows the three bytes of a color, and then all of a
 // blank run.
-const tails: [u32; 256] = arrays.filled_by(i => packed(tail(i % 128 + 1, is_blank: i >= 128)))
-const literals: [u32; 256] = arrays.filled_by(byte => packed(literal(u8(byte))))
+const tails: [Packed; 256] = arrays.filled_by(i => packed(tail(i % 128 + 1, is_blank: i >= 128)))
+
+// Each byte's code, with its size in the low four bits.
+const literals: [ByteCode; 256] =
+  arrays.filled_by(byte => (u32(literal(u8(byte)).bits) << 4) | literal(u8(byte)).size)
+
+type ByteCode = u32 where it < 1 << 13
+
 const longest_blank: Code = repeat(deflate.longest_match, 1)
 const longest_repeat: Code = repeat(deflate.longest_match, 3)
 
@@ -104,44 +112,26 @@ inline fn row_at(numbers: [u32], at: Size) -> Row {
   row
 }
 
-inline fn look_up(codes: [u32; 256], indexes: Row) -> Row {
-  var found = [u32(0); lanes]
-  for i in 0..lanes { found[i] = codes[indexes[i] & 255] }
-  found
-}
-
 // The codes for runs of these colors and sizes.
 inline fn codes_for(colors: Row, sizes: Row) -> [Run; lanes] {
-  var reds = [u32(0); lanes], greens = copy reds, wholes = copy reds, rests = copy reds
-  for i in 0..lanes {
-    (reds[i], greens[i]) = (colors[i] >> 16, colors[i] >> 8)
-    later = max(sizes[i], 1) - 1
-    wholes[i] = later / max_match
-    rests[i] = (later % max_match) | if colors[i] == 0 { 128 } else { 0 }
-  }
+  var reds: [ByteCode; lanes] = [0; lanes], greens = copy reds, blues = copy reds
+  for i in 0..lanes { reds[i] = literals[(colors[i] >> 16) & 255] }
+  for i in 0..lanes { greens[i] = literals[(colors[i] >> 8) & 255] }
+  for i in 0..lanes { blues[i] = literals[colors[i] & 255] }
 
-  (first, second, third) =
-    (look_up(literals, reds), look_up(literals, greens), look_up(literals, colors))
-  last = look_up(tails, rests)
-  var heads = [u32(0); lanes], head_sizes = copy heads, lengths = copy heads, runs = [u64(0); lanes]
+  var ends: [Packed; lanes] = [0; lanes], mores = [u32(0); lanes], runs = [u64(0); lanes]
   for i in 0..lanes {
-    (one, two) = (first[i] & 15, (first[i] & 15) + (second[i] & 15))
-    head = (first[i] >> 8) | ((second[i] >> 8) <<% Int(one)) | ((third[i] >> 8) <<% Int(two))
-    head_size = if colors[i] == 0 { 0 } else { two + (third[i] & 15) }
-    more = if colors[i] == 0 {
-      wholes[i] * longest_blank.size
-    } else {
-      min(wholes[i], 1) * unfinished
-    }
-
-    heads[i] = if colors[i] == 0 { 0 } else { head }
-    head_sizes[i] = head_size
-    lengths[i] = head_size + (last[i] & 255) + more
+    (whole, rest) = ((max(sizes[i], 1) - 1) / max_match, (max(sizes[i], 1) - 1) % max_match)
+    ends[i] = tails[rest + if colors[i] == 0 { 128 } else { 0 }]
+    mores[i] = if colors[i] == 0 { whole * longest_blank.size } else { min(whole, 1) * unfinished }
   }
 
   for i in 0..lanes {
-    bits = u64(heads[i]) | (u64(last[i] >> 8) <<% Int(head_sizes[i] & 63))
-    runs[i] = (bits <<% run_shift) | u64(lengths[i])
+    (one, two) = (reds[i] & 15, (reds[i] & 15) + (greens[i] & 15))
+    color = (reds[i] >> 4) | ((greens[i] >> 4) << Int(one)) | ((blues[i] >> 4) << Int(two))
+    (head, size) = if colors[i] == 0 { (0, 0) } else { (color, two + (blues[i] & 15)) }
+    bits = u64(head) | (u64(ends[i] >> 8) << Int(size))
+    runs[i] = (bits << run_shift) | u64(size + (ends[i] & 255) + mores[i])
   }
 
   runs
@@ -222,12 +212,16 @@ fn finish_run(start: Writer, edit buffer: [u8], size: u32) -> Writer {
 // No pixel takes more than four bytes.
 fn room_for(pixels: Int) -> Int { 4 * (pixels + 1) + deflate.slack }
 
-// Some pixels of a row that are already encoded. Its sums are for its first pixel at x = 0.
-data Snippet { size: Column, phrase: Phrase, sums: Sums }
+// Some pixels of a row that are already encoded. Its sums are for its first pixel at x = 0. If it
+// has more than one phrase, the others are in `Snippets.more`, from `first` up to `end`.
+data Snippet { phrase: Phrase, size: Column, first: u32, end: u32, total: u32, moment: Weight }
+
+// No row has a larger one.
+type Weight = Int where 0 <= it < 1 << 53
 
 pub type Snippets {
   all: List<Snippet> = [],
-  words: List<u64> = [],
+  more: List<Phrase> = [],
   buffer: List<u8> = [],
   runs: List<Run> = [],
 }
@@ -241,16 +235,59 @@ pub data Placement { x: Column, snippet: u32 }
 pub fn Snippets.add(edit self, changes: Changes) -> u32 {
   (left, right) = (changes.xs[0], changes.xs[changes.size - 1])
   @buffer.grow_to(max(@buffer.size, room_for(right - left)), 0)
-  var sums = encode_runs(changes, edit @runs), writer = Writer(0)
-  sums.moment -= 6 * Int(left) * sums.total
+  sums = encode_runs(changes, edit @runs)
+  var writer = Writer(0)
   _ = put_runs(edit writer, edit @buffer, changes.xs, @runs[..changes.size - 1], 0, right)
-  @all.push(Snippet {
-    size: right - left,
-    phrase: writer.into_phrase(edit @buffer, edit @words),
-    sums,
+  @keep(writer, right - left, u32(sums.total), sums.moment - 6 * Int(left) * sums.total)
+}
+
+// Makes a snippet of what's in the buffer.
+fn Snippets.keep(edit self, writer: Writer, size: Column, total: u32, moment: Weight) -> u32 {
+  first = u32(@more.size)
+  var opening: Phrase? = none
+  writer.each_phrase(edit @buffer, phrase => if opening is none {
+    opening = phrase
+  } else {
+    @more.push(phrase)
   })
 
+  phrase = opening else panic("a snippet has a pixel")
+  @all.push(Snippet { phrase, size, first, end: u32(@more.size), total, moment })
   u32(@all.size - 1)
+}
+
+// Writes the placements from `first` on that start before `stop`, after the row's pixels up to
+// `at`. Returns the next one.
+inline fn Snippets.put(
+  self,
+  edit writer: Writer,
+  edit buffer: [u8],
+  placements: [Placement],
+  first: Size,
+  stop: u32,
+  edit at: u32,
+) -> Size {
+  for i, placement in placements[first..] {
+    if placement.x >= stop { return first + i }
+    snippet = @all[placement.snippet]
+    put_blank(edit writer, edit buffer, placement.x - at)
+    writer.put_phrase(edit buffer, snippet.phrase)
+    if snippet.first < snippet.end {
+      for phrase in @more[snippet.first..snippet.end] { writer.put_phrase(edit buffer, phrase) }
+    }
+
+    at = placement.x + snippet.size
+  }
+
+  placements.size
+}
+
+inline fn Snippets.add_sums(self, placements: [Placement], edit sums: Sums) {
+  for placement in placements {
+    Snippet { total, moment, .. } = @all[placement.snippet]
+    sums.total += total
+    sums.moment += moment + 6 * Int(placement.x) * Int(total)
+  }
 }
 
 // Returns a snippet with the same pixels, for use where the row above has them too, `shift` pixels
@@ -263,8 +300,7 @@ pub fn Snippets.again(edit self, snippet: u32, shift: Int, width: Side) -> u32 {
     writer.put(edit @buffer, repeat(3 * min(size - x, max_match), distance))
   }
 
-  @all.push(Snippet { ..@all[snippet], phrase: writer.into_phrase(edit @buffer, edit @words) })
-  u32(@all.size - 1)
+  @keep(writer, @all[snippet].size, @all[snippet].total, @all[snippet].moment)
 }
 
 // Compresses strips of consecutive rows, one after another. Its buffer holds the strip's chunk.
@@ -306,17 +342,7 @@ pub simd fn Compressor.add_row(
   loop {
     // Between two runs of changes come the snippets, or else the whole row is one such run.
     stop = xs.get(next) else u32.max_value()
-    while placed < placements.size and placements[placed].x < stop {
-      Placement { x, snippet: id } = placements[placed]
-      snippet = snippets.all[id]
-      put_blank(edit writer, edit buffer, x - at)
-      writer.put_phrase(edit buffer, snippets.words, snippet.phrase)
-      sums.total += snippet.sums.total
-      sums.moment += snippet.sums.moment + 6 * Int(x) * snippet.sums.total
-      at = x + snippet.size
-      placed += 1
-    }
-
+    placed = snippets.put(edit writer, edit buffer, placements, placed, stop, edit at)
     if next == xs.size { break }
     put_blank(edit writer, edit buffer, stop - at)
     last = put_runs(
@@ -333,6 +359,7 @@ pub simd fn Compressor.add_row(
   put_blank(edit writer, edit buffer, u32(@width) - at)
   @writer = writer
 
+  snippets.add_sums(placements, edit sums)
   size = 3 * @width
   weighted = up_filter * (size + 1) + size * sums.total - sums.moment / 2
   @checksum.append(Checksum { size: size + 1, sum: up_filter + sums.total, weighted })

@@ -123,21 +123,23 @@ pub inline fn exact_patch(shape: Shape) -> Patch? {
 pub const band_rows = 16
 pub const band_lines = band_rows * per_pixel
 
+type Line = i32 where 0 <= it < band_lines
+
 // A band's lines are listed with the first of every row first, so that the four lines of a row are
 // in the same place in four vectors.
-pub const line_numbers: [i32; band_lines] =
+pub const line_numbers: [Line; band_lines] =
   arrays.filled_by(i => i32(i % band_rows * per_pixel + i / band_rows))
 
 const heights: [F64; band_lines] = arrays.map(line_numbers, line => F64(line))
 
 // On each line of a band, the samples from `starts` up to but not including `ends`.
-pub data Spans { starts: [i32; band_lines], ends: [i32; band_lines] }
+pub data Spans { starts: [Sample; band_lines], ends: [Sample; band_lines] }
 
 // A band's first sample and first line, as a shape numbers them.
 pub data Origin { x: Int, y: Int }
 
 // The samples from `left` up to `right` on the lines from `top` up to `bottom`, in a band.
-pub data Frame { left: i32, right: i32, top: i32, bottom: i32 }
+pub data Frame { left: Sample, right: Sample, top: i32, bottom: i32 }
 
 // The samples of a patch that are in a frame, which has to be within its four straight sides.
 pub inline fn Spans.of(patch: Patch, origin: Origin, frame: Frame) -> Spans {
@@ -148,7 +150,7 @@ pub inline fn Spans.of(patch: Patch, origin: Origin, frame: Frame) -> Spans {
     (near(-difference - south_west), near(north_east - difference + 1))
   var spans = Spans { starts: [0; band_lines], ends: [0; band_lines] }
   for i in 0..band_lines {
-    line = line_numbers[i] & 63
+    line = line_numbers[i]
     spans.starts[i] = max(frame.left, max(low_sum - line, low_difference + line))
     end = min(frame.right, min(high_sum - line, high_difference + line))
     spans.ends[i] = if (line >= frame.top) & (line < frame.bottom) { end } else { 0 }
@@ -160,12 +162,13 @@ pub inline fn Spans.of(patch: Patch, origin: Origin, frame: Frame) -> Spans {
 // No picture reaches this far, in samples.
 const far = 1 << 29
 
-type Near = i32 where -far <= it <= far
+type Sample = i32 where -2 * far <= it <= 2 * far
+pub type Near = i32 where -far <= it <= far
 
-inline fn near(sample: Int) -> Near { i32(sample) }
+pub inline fn near(sample: Int) -> Near { i32(sample) }
 
 // The first sample at or after a position. One that's far outside any picture only has to stay so.
-inline fn sample_at(position: F64) -> i32 { i32(position.ceil().to_int_clamped(-far, far)) }
+inline fn sample_at(position: F64) -> Sample { i32(position.ceil().to_int_clamped(-far, far)) }
 
 inline fn Spans.keep_side(edit self, plane: HalfPlane, origin: Origin) {
   // The half keeps the quotient farther from a whole number than rounding could move it.
@@ -184,7 +187,13 @@ inline fn Spans.keep_side(edit self, plane: HalfPlane, origin: Origin) {
 
 // The samples in a circle. On a line that misses it, both ends are at its center.
 inline fn chords(circle: Circle, origin: Origin) -> Spans {
-  top = origin.y * step + first_y - circle.y
+  (top, center) = (origin.y * step + first_y - circle.y, circle.x - first_x - origin.x * step)
+  if Small.of(circle.radius) is some(radius)
+      and Offset.of(top) is some(y)
+      and Offset.of(center) is some(x) {
+    return small_chords(radius, x, y)
+  }
+
   var halves = [F64(0); band_lines]
   if circle.radius < 1 << 26 {
     (first, radius) = (F64(top), F64(circle.radius))
@@ -197,11 +206,43 @@ inline fn chords(circle: Circle, origin: Origin) -> Spans {
     halves = huge_halves(circle.radius, top)
   }
 
-  center = F64(circle.x - first_x - origin.x * step)
   var spans = Spans { starts: [0; band_lines], ends: [0; band_lines] }
   for i in 0..band_lines {
-    spans.starts[i] = sample_at((center - halves[i]) * (1.0 / F64(step)))
-    spans.ends[i] = sample_at((center + 1.0 + halves[i]) * (1.0 / F64(step)))
+    spans.starts[i] = sample_at((F64(center) - halves[i]) * (1.0 / F64(step)))
+    spans.ends[i] = sample_at((F64(center) + 1.0 + halves[i]) * (1.0 / F64(step)))
+  }
+
+  spans
+}
+
+// Most circles are this small, and their squares fit in twice as many lanes.
+type Small = i32 where 0 <= it < 1 << 15
+type Root = i32 where 0 <= it <= 1 << 15
+type Offset = i32 where -(1 << 30) <= it <= 1 << 30
+
+// `center` and `top` are in units, from the band's first sample to the center and back.
+inline fn small_chords(radius: Small, center: Offset, top: Offset) -> Spans {
+  var spans = Spans { starts: [0; band_lines], ends: [0; band_lines] }
+  for line in 0..per_pixel {
+    var squares = [i32(0); band_rows], roots: [Root; band_rows] = [0; band_rows]
+    var misses: [Root; band_rows] = [0; band_rows]
+    for row in 0..band_rows {
+      down = top + step * line_numbers[line * band_rows + row]
+      height = min(max(down, -down), radius)
+      squares[row] = radius * radius - height * height
+      misses[row] = if max(down, -down) > radius { 1 } else { 0 }
+    }
+
+    // A float's root is never half a unit out, so the nearest whole one is right or one too many.
+    for row in 0..band_rows {
+      roots[row] = i32((F32(squares[row]).sqrt() + 0.5).to_int_clamped(0, 1 << 15))
+    }
+
+    for row in 0..band_rows {
+      half = if roots[row] * roots[row] > squares[row] { roots[row] - 1 } else { roots[row] }
+      spans.starts[line * band_rows + row] = (center + misses[row] - half + (step - 1)) >> 6
+      spans.ends[line * band_rows + row] = (center + half + step) >> 6
+    }
   }
 
   spans

@@ -8,6 +8,7 @@
 // A tile is painted only if something in it varies both from row to row and from left to right. So
 // blank paper and the length of an upright or level ribbon cost nothing.
 import arrays
+import hint
 import masks
 import cpu/simd512
 import ./png { Changes, Color, Side }
@@ -37,13 +38,14 @@ fn Tiles.clear(edit self, width: Side) {
 
 // Calls `visit` with each word that has some of the tiles from `first` to `last`, and their bits.
 inline fn each_word(first: Int, last: Int, visit: fn(Int, u64)) {
-  var bits = ~u64(0) <<% (first & 63)
-  for word in first >> 6..last >> 6 {
+  var word = first >> 6, bits = ~u64(0) <<% (first & 63)
+  while word != last >> 6 {
+    hint.cold_path()
     visit(word, bits)
-    bits = ~u64(0)
+    (word, bits) = (word + 1, ~u64(0))
   }
 
-  visit(last >> 6, bits & (~u64(0) >> (63 - (last & 63))))
+  visit(word, bits & (~u64(0) >> (63 - (last & 63))))
 }
 
 inline fn Tiles.add(edit self, first: Int, last: Int) {
@@ -220,8 +222,7 @@ inline fn bits_from(bit: i32) -> u64 {
   if shift < 64 { ~u64(0) <<% Int(shift) } else { 0 }
 }
 
-// For each pixel of a tile, how much darker than paper its samples are in all. The pixels of the
-// even columns come first.
+// For each pixel of a tile, how much darker than paper its samples are in all.
 type Shade = [u16; tile_pixels]
 
 // Counts the bits of each four.
@@ -230,8 +231,7 @@ inline fn count_fours(bits: u64) -> u64 {
   (twos & 0x3333_3333_3333_3333) + ((twos >> 2) & 0x3333_3333_3333_3333)
 }
 
-// Counts each pixel's samples, in the order of a Shade. A word holds many counts, which never
-// carry.
+// Counts each pixel's samples. A word holds many counts, which never carry.
 inline fn count_samples(lines: Lines) -> [u8; tile_pixels] {
   low: u64 = 0x0f0f_0f0f_0f0f_0f0f
   var even = [u64(0); band_rows], odd = [u64(0); band_rows], counts = [u8(0); tile_pixels]
@@ -242,23 +242,40 @@ inline fn count_samples(lines: Lines) -> [u8; tile_pixels] {
     odd[row] = ((upper >> 4) & low) + ((lower >> 4) & low)
   }
 
-  for row in 0..band_rows { counts.store_le64(8 * row, even[row]) }
-  for row in 0..band_rows { counts.store_le64(tile_pixels / 2 + 8 * row, odd[row]) }
+  var evens = [u8(0); tile_pixels / 2], odds = [u8(0); tile_pixels / 2]
+  for row in 0..band_rows { evens.store_le64(8 * row, even[row]) }
+  for row in 0..band_rows { odds.store_le64(8 * row, odd[row]) }
+  for i in 0..tile_pixels / 2 {
+    counts.store_le16(2 * i, u16(evens[i]) | (u16(odds[i]) << 8))
+  }
+
   counts
 }
 
-inline fn add_ink(lines: Lines, ink: Color, edit shades: [Shade; 3]) {
+// Just under half a level, so that a shade is rounded.
+const blank_shade: u16 = 7
+
+// The first ink replaces what the shades held before.
+inline fn add_ink(lines: Lines, ink: Color, is_first: Bool, edit shades: [Shade; 3]) {
   counts = count_samples(lines)
-  for channel in 0..3 {
-    level = u16(u8.wrap(ink >> (16 - 8 * channel)))
-    for i in 0..tile_pixels { shades[channel][i] +%= u16(counts[i]) *% level }
+  levels = [u16((ink >> 16) & 255), u16((ink >> 8) & 255), u16(ink & 255)]
+  if is_first {
+    for channel in 0..3 {
+      for i in 0..tile_pixels {
+        shades[channel][i] = blank_shade + u16(counts[i]) * levels[channel]
+      }
+    }
+  } else {
+    for channel in 0..3 {
+      for i in 0..tile_pixels { shades[channel][i] += u16(counts[i]) * levels[channel] }
+    }
   }
 }
 
 // Paints a tile's layers, from the link to the first. Neighbors of one color are counted together.
 inline fn Band.shade(self, tile: Int, front: i32, edit shades: [Shade; 3]) {
-  x = i32(tile * tile_samples)
-  var taken = [u64(0); band_lines], link = front
+  x = samples.near(tile * tile_samples)
+  var taken = [u64(0); band_lines], link = front, is_first = true
   while link != no_index {
     ink = @layers[@links[link].layer].ink
     var fresh = copy taken
@@ -274,14 +291,15 @@ inline fn Band.shade(self, tile: Int, front: i32, edit shades: [Shade; 3]) {
       } else {
         Spans { starts, ends } = @spans[spans]
         for i in 0..band_lines {
-          taken[i] |= bits_from(starts[i] -% x) & ~bits_from(ends[i] -% x)
+          taken[i] |= bits_from(starts[i] - x) & ~bits_from(ends[i] - x)
         }
       }
     }
 
     if ink == 0 { continue }
     for i in 0..band_lines { fresh[i] ^= taken[i] }
-    add_ink(fresh, ink, edit shades)
+    add_ink(fresh, ink, is_first, edit shades)
+    is_first = false
   }
 }
 
@@ -293,17 +311,13 @@ inline fn Quad.set(edit self, place: Int, tile: Int, shades: [Shade; 3]) {
 
   var low = [u16(0); tile_pixels], high = [u16(0); tile_pixels]
   for i in 0..tile_pixels {
-    low[i] = (shades[2][i] >> 4) | ((shades[1][i] >> 4) <<% 8)
+    low[i] = (shades[2][i] >> 4) | (((shades[1][i] >> 4) & 0xff) << 8)
     high[i] = shades[0][i] >> 4
   }
 
   var darkness = [u8(0); 4 * tile_pixels]
-  for i in 0..tile_pixels / 2 {
-    odd = tile_pixels / 2 + i
-    darkness.store_le64(
-      8 * i,
-      u64(low[i]) | (u64(high[i]) << 16) | (u64(low[odd]) << 32) | (u64(high[odd]) << 48),
-    )
+  for i in 0..tile_pixels {
+    darkness.store_le32(4 * i, u32(low[i]) | (u32(high[i]) << 16))
   }
 
   for row in 0..new_rows {
@@ -324,13 +338,13 @@ pub simd fn Band.paint(edit self) {
     @quads.grow_to(count, Quad { xs: [0; quad_width], rows: [[0; 4 * quad_width]; new_rows] })
   }
 
-  var rank: Size = 0
+  var rank: Size = 0, shades = [[blank_shade; tile_pixels]; 3]
   for word in 0..@ranks.size {
     var tiles = @painted(word)
     while tiles != 0 {
       tile = 64 * word + masks.first_set_bit(tiles)
       tiles = masks.clear_first_set_bit(tiles)
-      var shades = [[u16(7); tile_pixels]; 3]  // It's just under half, for the rounding.
+      if @fronts[rank] == no_index { shades = [[blank_shade; tile_pixels]; 3] }
       @shade(tile, @fronts[rank], edit shades)
       @quads[rank / 4].set(rank % 4, tile, shades)
       rank += 1
