@@ -24,6 +24,8 @@ pub fn draw(network: Network, lanes: Lanes, style: Style) -> Picture fails TooLa
   stations = layout.hubs.map(hub => Symbol.of(hub, layout.metrics))
   font = Font(max(3 * style.width / 2 + 1, 8))
   var scene = Scene(), pen = Pen { font }
+  (places, strands) = (network.places.size, lanes.sum(routes => routes.size))
+  scene.reserve(3 * places + lanes.size + 2 * network.routes.size, 6 * strands, 2 * strands + 1000)
   if style.has_text {
     if texts(network).any(text => font.width(text) > png.max_side) { fail TooLarge {} }
     for label in labels.place_all(edit layout, stations, font) {

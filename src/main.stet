@@ -2,6 +2,7 @@
 import cli
 import cores
 import io
+import semaphore { Semaphore }
 import system
 import tasks
 import ./bundles { Width }
@@ -14,8 +15,16 @@ import ./raster { Picture }
 
 const default_width = 8
 
-// A core works on this many maps, so that it can draw one while the others wait for the disk.
-const maps_in_hand = 3
+// A core has this many maps in hand, so that it can work on one while the other waits for the disk.
+// They take turns at its easel, since a picture needs far more memory than a map.
+const maps_in_hand = 2
+shared port Easel = Semaphore
+
+fn at_easel<R: Any, E>(work: fn() -> R fails E) -> R fails E {
+  semaphore.with_permit(Easel, () => work()) catch tasks.CancelReason(_) {
+    panic("nothing cancels a map")
+  }
+}
 
 type Spacing = Int where 0 <= it <= png.max_side
 type Maps = List<cli.File> where it.size > 0
@@ -109,7 +118,7 @@ fn draw_map(map: cli.File, options: Options, edit has_folder: Bool, edit report:
   for width in widths {
     style = drawing.Style { width, spacing: options.spacing, has_text: not options.no_text }
     name = "{stem(map)}-{width}.png"
-    var picture: Picture? = drawing.draw(network, ordering.lanes, style) catch _ {
+    var picture: Picture? = at_easel(() => drawing.draw(network, ordering.lanes, style)) catch _ {
       message = "{map}: at width {width}, a side would be over {png.max_side.with_commas()} pixels"
       fail Failure { problem: :bad_map, message }
     }
@@ -126,7 +135,10 @@ fn draw_map(map: cli.File, options: Options, edit has_folder: Bool, edit report:
       io.save_with("{folder}/{name}", add => {
         drawn = picture.take() else panic("it's saved once")
         size = "{drawn.width} x {drawn.height}"
-        drawn.write_png(at_once, add)
+        at_easel(() => drawn.write_png(at_once, piece => {
+          add(piece)
+          _ = tasks.yield_now()  // The other map may be ready to finish its save.
+        }))
       })
     } catch e {
       fail Failure { problem: :not_saved, message: "{e}" }
@@ -158,7 +170,9 @@ fn main() -> u8 {
 
   with Batch = Dispatcher { reports: List.filled(options.maps.size, none) } {
     core_count = min(min(cores.count(), cores.most_threads), options.maps.size)
-    cores.each(core_count, _ => { _ = tasks.map([0; maps_in_hand], _ => draw_maps(options)) })
+    cores.each(core_count, _ => {
+      with Easel = Semaphore.new(1) { tasks.each_index(maps_in_hand, _ => draw_maps(options)) }
+    })
 
     Batch.exit_code()
   }

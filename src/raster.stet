@@ -10,7 +10,7 @@ import ./tiles { Band, Crowd, new_rows }
 // The part of a scene whose top left pixel is (left, top).
 pub data Picture { scene: Scene, left: Int, top: Int, width: Side, height: Side }
 
-const strip_bands = 32
+const strip_bands = 8
 
 // The first sample of a band, whose first row is the one above those that it adds to the picture.
 fn Picture.origin(self, band: Int) -> Origin {

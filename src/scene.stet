@@ -31,6 +31,13 @@ pub type Scene {
 
 pub fn Scene.new() -> Scene { Scene {} }
 
+// Makes room for this many more groups, parts, and parts that aren't blocks.
+pub fn Scene.reserve(edit self, groups: Size, parts: Size, figures: Size) {
+  @groups.reserve(groups)
+  @parts.reserve(parts)
+  @figures.reserve(figures)
+}
+
 // The smallest octagon that holds all the shapes.
 pub fn Scene.bounds(self) -> Octagon { @extent else panic("the scene isn't empty") }
 
