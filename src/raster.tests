@@ -77,6 +77,32 @@ test "spans give the same pixels as testing every sample" {
   }
 }
 
+test "arcs of every size have the plain painter's pixels" (seed: Int) {
+  var rng = random.new(seed), all = List<Shape>()
+  for radius in [40.0, 126.0, 127.9, 900.0, 262_143.0, 3e5, 9e6] {
+    (middle, turn) = (7.0 * rng.float(), 30.0 / radius)
+    center = vec2(30.0, 20.0) - heading(middle).scale(radius)
+    sweep = Sweep { center, radius, start: heading(middle - turn), end: heading(middle + turn) }
+    all.push(shapes.even_arc(sweep, 2.0 * rng.float(), u32(rng.below(1 << 24))))
+  }
+
+  expect painted(all, 60, 40) == plain_image(all, 60, 40)
+}
+
+test "so have shapes and long bars on either side of each 64th tile" {
+  set_time_limit(120s)
+  var rng = random.new(each(0..3)), all = List<Shape>()
+  for x in [990, 2010, 1000, 2020] {
+    all.push(moved(random_shape(edit rng), x, -10))
+    bar = Octagon.rectangle(:east, (-rng.below(300_000), rng.below(9000)), (0, rng.below(900)))
+    all.push(moved(shapes.block(bar, u32(rng.below(1 << 24))), x, rng.below(16)))
+  }
+
+  width = each(1024, 2047)
+  is_same = painted(all, width, 17) == plain_image(all, width, 17)
+  expect is_same
+}
+
 // Three long blocks side by side, which may overlap or be paper.
 fn random_corridor(edit rng: random.Rng) -> List<Shape> {
   (direction, x, y) = (Direction.all[rng.below(8)], rng.between(-20, 260), rng.between(-20, 100))

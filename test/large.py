@@ -2,9 +2,9 @@
 """Draws a large city with the built program, and reads the picture back with Python's zlib."""
 import os
 import random
-import struct
 import subprocess
-import zlib
+
+from png_file import pixel_rows, read_png
 
 SIDE, ROUTES, STOPS = 50, 150, 50
 DIRECTIONS = [(1, 0), (1, 1), (0, 1), (-1, 1), (-1, 0), (-1, -1), (0, -1), (1, -1)]
@@ -37,29 +37,16 @@ def write_city(file):
         print("route", route, f"#{color(route).hex()}", *stops, file=file)
 
 
-def read_png(data):
-    assert data[:8] == b"\x89PNG\r\n\x1a\n"
-    chunks, at = {}, 8
-    while at < len(data):
-        end = at + 8 + struct.unpack_from(">I", data, at)[0]
-        assert zlib.crc32(data[at + 4 : end]) == struct.unpack_from(">I", data, end)[0]
-        chunks.setdefault(data[at + 4 : at + 8], []).append(data[at + 8 : end])
-        at = end + 4
-
-    width, height = struct.unpack_from(">II", chunks[b"IHDR"][0])
-    return width, height, zlib.decompress(b"".join(chunks[b"IDAT"]))
-
-
 with open("city.map", "w") as file:
     write_city(file)
 
 command = [os.environ["PROGRAM"], "city.map", "-w", "3", "--no-text"]
 printed = subprocess.run(command, check=True, capture_output=True, text=True).stdout
-with open("city-3.png", "rb") as file:
-    width, height, rows = read_png(file.read())
+width, height, filtered = read_png("city-3.png")
 
 assert printed.startswith(f"city-3.png: {width} x {height}, "), printed
-assert len(rows) == height * (1 + 3 * width)
+assert len(filtered) == height * (1 + 3 * width)
+rows = b"".join(pixel_rows(width, filtered))
 for route in range(ROUTES):
     assert color(route) * 2 in rows, f"route {route} can't be seen"
 
