@@ -1,7 +1,7 @@
 // The eight directions that a corridor can take, and the octagons that they bound. As on a screen,
 // x grows to the east and y to the south, so the directions are listed clockwise.
-import arrays
 import vectors { Vec2, vec2 }
+import ./fixed
 
 // A position or an offset, in pixels.
 pub type Vector = Vec2<F64>
@@ -46,7 +46,7 @@ pub fn Direction.stretch(self) -> F64 {
 }
 
 const units: [Vector; 8] =
-  arrays.map(Direction.all, way => vec2(F64(way.dx), F64(way.dy)).scale(1.0 / way.stretch()))
+  fixed.map(Direction.all, way => vec2(F64(way.dx), F64(way.dy)).scale(1.0 / way.stretch()))
 
 pub fn Direction.unit(self) -> Vector { units[Int(self)] }
 
@@ -81,14 +81,12 @@ pub simd fn Octagon.around(points: [Vector], radius: F64) -> Octagon {
     farthest[i] = ((farthest[i] + radius * stretches[i]) * F64(pixel)).round()
   }
 
-  Octagon {
-    reaches: arrays.map(farthest, reach => reach.to_int() else panic("a length is finite")),
-  }
+  Octagon { reaches: fixed.map(farthest, reach => reach.to_int() else panic("a length is finite")) }
 }
 
-const dxs: [F64; 8] = arrays.map(Direction.all, direction => F64(direction.dx))
-const dys: [F64; 8] = arrays.map(Direction.all, direction => F64(direction.dy))
-const stretches: [F64; 8] = arrays.map(Direction.all, direction => direction.stretch())
+const dxs: [F64; 8] = fixed.map(Direction.all, direction => F64(direction.dx))
+const dys: [F64; 8] = fixed.map(Direction.all, direction => F64(direction.dy))
+const stretches: [F64; 8] = fixed.map(Direction.all, direction => direction.stretch())
 
 // The points whose measure along `direction` is in the range `along`, and whose measure to the
 // right of it is in the range `across`.

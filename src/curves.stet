@@ -6,9 +6,9 @@
 //
 // Two ribbons may touch only if the order of their lanes makes them cross. So the straightest ways
 // are planned first, and each bend then cuts its corner by as much as it takes to clear them.
-import arrays
 import ./arms { Arm, Metrics }
 import ./compass { Vector, right_of }
+import ./fixed
 import ./network { RouteId, Turn }
 import ./png { Color }
 import ./shapes { Circle, Shape, Sweep }
@@ -50,7 +50,7 @@ pub fn plan(arms: [Arm], turns: [Turn], metrics: Metrics) -> List<Way> {
 }
 
 fn way_for(arms: [Arm], turn: Turn) -> Way {
-  ports = arrays.map([turn.from, turn.to], direction => {
+  ports = fixed.map([turn.from, turn.to], direction => {
     arm = arms.find_where(each => each.direction == direction) else panic("a turn joins two arms")
     Port { arm, lane: arms[arm].routes.find(turn.route) else panic("the route uses the arm") }
   })

@@ -1,8 +1,8 @@
 // What the search for an order has to know about a network: which routes meet at each junction, and
 // how their order decides whether they cross.
-import arrays
 import ./chains { Chains }
 import ./compass { Direction }
+import ./fixed
 import ./network { Network, Place, RouteId, is_forward }
 
 // Some consecutive items of one of a Problem's lists.
@@ -83,7 +83,7 @@ fn Problem.add_junction(edit self, place: Place, chains: Chains, routes: [List<R
     chain_ids[Int(arm)] = membership.chain
   }
 
-  strands = place.turns.map(turn => arrays.map([turn.from, turn.to], arm => {
+  strands = place.turns.map(turn => fixed.map([turn.from, turn.to], arm => {
     chain = chain_ids[Int(arm)]
     @chains[chain].first + u32(routes[chain].find(turn.route) else panic("the route uses the arm"))
   }))

@@ -1,10 +1,10 @@
 // Puts each station's name beside its symbol, where it covers nothing. If some name has no room,
 // the whole map is enlarged until it has.
-import arrays
 import masks
 import vectors { vec2 }
 import ./arms { Metrics }
 import ./compass { Octagon, Vector, pixel }
+import ./fixed
 import ./font { Caption, Font }
 import ./grid { Grid }
 import ./layout { Layout }
@@ -20,7 +20,7 @@ pub data Label { place: PlaceId, spot: Spot }
 // The sixteen directions in which a name can lie from its symbol, the best first.
 const side_count = 16
 
-const sides: [Vector; side_count] = arrays.map(
+const sides: [Vector; side_count] = fixed.map(
   [0, 8, 12, 4, 14, 2, 10, 6, 15, 1, 9, 7, 13, 3, 11, 5],
   sixteenths => {
     angle = F64(sixteenths * 45).to_radians() / 2.0
@@ -32,8 +32,8 @@ const sides: [Vector; side_count] = arrays.map(
 // hold whole numbers exactly.
 type Lanes = [F64; side_count]
 
-const side_xs: Lanes = arrays.map(sides, side => side.x)
-const side_ys: Lanes = arrays.map(sides, side => side.y)
+const side_xs: Lanes = fixed.map(sides, side => side.x)
+const side_ys: Lanes = fixed.map(sides, side => side.y)
 
 // The spots at one distance from a symbol, and a bit for each that's clear of the station's
 // ribbons.
@@ -82,7 +82,7 @@ inline fn edges(symbol: Symbol, metrics: Metrics) -> (Lanes, Lanes) {
 // A bit for each spot at which a name's box overlaps a region.
 inline fn overlapping(region: Octagon, bounds: Octagon, xs: Lanes, ys: Lanes) -> u16 {
   limits: [F64; 8] =
-    arrays.filled_by(i => F64(region.reaches[i] + bounds.reaches[(i + 4) % 8]) / F64(pixel))
+    fixed.by_index(i => F64(region.reaches[i] + bounds.reaches[(i + 4) % 8]) / F64(pixel))
   [east, south_east, south, south_west, west, north_west, north, north_east] = limits
   masks.bitmask_x16(i => {
     (x, y, sum, difference) = (xs[i], ys[i], xs[i] + ys[i], xs[i] - ys[i])

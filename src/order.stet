@@ -3,10 +3,10 @@
 // Finding the fewest is NP-hard, so this searches. It takes one route, finds by dynamic programming
 // the best way to thread it among the others from end to end, and repeats that until no route can
 // do better. Several searches start from different orders, and the best one wins.
-import arrays
 import parallel
 import random
 import ./chains { Lanes }
+import ./fixed
 import ./junctions { Problem }
 import ./network { Network, RouteId }
 
@@ -27,7 +27,7 @@ const unplaced: Slot = i32.max_value()
 // The costs of this many spaces are worked out side by side. Floats hold them exactly.
 const block_size = 8
 type Block = [F64; block_size]
-const block_spaces: Block = arrays.filled_by(i => F64(i))
+const block_spaces: Block = fixed.by_index(i => F64(i))
 
 // A strand in a tree of a route's strands.
 data Node {

@@ -5,12 +5,11 @@
 //
 // Those differences are PNG's Up filter. On a map nearly all of them are zero, so the compressor is
 // only told where they change along a row, and its work doesn't depend on the picture's area.
-import arrays
 import crc
-import hint
 import cpu/simd
 import cpu/simd512
 import ./deflate { Code, Phrase, Writer, literal, no_code, repeat }
+import ./fixed
 
 // Most readers of PNG refuse a picture that's wider or taller than this.
 pub const max_side = 1_000_000
@@ -69,11 +68,11 @@ fn packed(code: Code) -> Packed { u32(code.bits << 8) | code.size }
 
 // For up to `max_match` pixels: first what follows the three bytes of a color, and then all of a
 // blank run.
-const tails: [Packed; 256] = arrays.filled_by(i => packed(tail(i % 128 + 1, is_blank: i >= 128)))
+const tails: [Packed; 256] = fixed.by_index(i => packed(tail(i % 128 + 1, is_blank: i >= 128)))
 
 // Each byte's code, with its size in the low four bits.
 const literals: [ByteCode; 256] =
-  arrays.filled_by(byte => (u32(literal(u8(byte)).bits) << 4) | literal(u8(byte)).size)
+  fixed.by_index(byte => (u32(literal(u8(byte)).bits) << 4) | literal(u8(byte)).size)
 
 type ByteCode = u32 where it < 1 << 13
 
@@ -170,7 +169,7 @@ simd fn encode_runs(changes: Changes, edit runs: List<Run>) -> Sums {
   Sums { total: whole_sum(totals), moment: whole_sum(moments) }
 }
 
-const lane_numbers: Row = arrays.filled_by(i => u32(i))
+const lane_numbers: Row = fixed.by_index(i => u32(i))
 
 inline fn whole_sum(numbers: [F64; lanes]) -> Int {
   var halves = [F64(0); lanes / 2]
@@ -194,7 +193,6 @@ inline fn put_runs(
     if ends[i] > x { return first + i }
     writer.put(edit buffer, Code { bits: run >> run_shift, size: u16.wrap(run) })
     if run & unfinished != 0 {
-      hint.cold_path()
       writer = finish_run(writer, edit buffer, ends[i] - xs[first + i])
     }
   }
@@ -203,7 +201,6 @@ inline fn put_runs(
 }
 
 fn finish_run(start: Writer, edit buffer: [u8], size: u32) -> Writer {
-  hint.no_inline()
   var writer = start
   for _ in 0..(size - 1) / max_match { writer.put(edit buffer, longest_repeat) }
   writer

@@ -1,5 +1,4 @@
 // Paints a scene into a PNG file, a band of rows at a time.
-import arrays
 import ./beams { Beam, Slant }
 import ./png { Changes, Compressor, Placement, Side, Snippets }
 import ./samples { Frame, Origin, Pixels, band_lines, per_pixel }
@@ -90,7 +89,7 @@ type Painter {
 }
 
 fn Painter.new(width: Side) -> Painter {
-  placements: [List<Placement>; new_rows] = arrays.filled_by(_ => List<Placement>())
+  placements = [List<Placement>(); new_rows]
   Painter { band: Band(), crowd: Crowd(), placements, compressor: Compressor(width) }
 }
 

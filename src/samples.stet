@@ -3,8 +3,8 @@
 // A pixel has 4 by 4 samples. Here they're numbered along `lines`, and a band's 64 lines are worked
 // on side by side. Floats are used for their speed, but only on whole numbers that they hold
 // exactly.
-import arrays
 import ./compass { Direction, Octagon, pixel }
+import ./fixed
 import ./shapes { Circle, Figure, HalfPlane, Shape }
 
 pub const per_pixel = 4
@@ -18,11 +18,11 @@ const first_y = step / 2 + 1
 // The samples in an octagon, given by their largest `measure` in each direction.
 pub data Patch { reaches: [i32; 8] }
 
-const first_measures: [Int; 8] = arrays.filled_by(i => Direction.all[i].measure(first_x, first_y))
+const first_measures: [Int; 8] = fixed.by_index(i => Direction.all[i].measure(first_x, first_y))
 
 pub inline fn Patch.of(bounds: Octagon) -> Patch {
   Patch {
-    reaches: arrays.filled_by(i => i32((bounds.reaches[i] - first_measures[i]).floor_div(step))),
+    reaches: fixed.by_index(i => i32((bounds.reaches[i] - first_measures[i]).floor_div(step))),
   }
 }
 
@@ -34,7 +34,7 @@ pub data Pixels { left: Int, top: Int, right: Int, bottom: Int }
 
 // The pixels that have its samples.
 pub inline fn Patch.pixels(self) -> Pixels {
-  [east, _, south, _, west, _, north, _] = arrays.map(@reaches, reach => Int(reach))
+  [east, _, south, _, west, _, north, _] = fixed.map(@reaches, reach => Int(reach))
   Pixels {
     left: (-west).floor_div(per_pixel),
     top: (-north).floor_div(per_pixel),
@@ -52,7 +52,7 @@ pub fn Pixels.patch(self) -> Patch {
 }
 
 pub inline fn Patch.moved(self, x: Int, y: Int) -> Patch {
-  Patch { reaches: arrays.filled_by(i => i32(@reaches[i] + Direction.all[i].measure(x, y))) }
+  Patch { reaches: fixed.by_index(i => i32(@reaches[i] + Direction.all[i].measure(x, y))) }
 }
 
 // It's false only if they have no sample in common.
@@ -81,7 +81,7 @@ pub inline fn Patch.is_upright(self, top: Int, bottom: Int) -> Bool {
 // The first and last lines between which both its sides move `slope` samples right on each line.
 pub fn Patch.straight_lines(self, slope: Int) -> (Int, Int) {
   [east, south_east, south, south_west, west, north_west, north, north_east] =
-    arrays.map(@reaches, reach => Int(reach))
+    fixed.map(@reaches, reach => Int(reach))
   (first, last) = match slope {
     0 => (max(west - north_west, east - north_east), min(south_west - west, south_east - east))
     1 => (
@@ -128,9 +128,9 @@ type Line = i32 where 0 <= it < band_lines
 // A band's lines are listed with the first of every row first, so that the four lines of a row are
 // in the same place in four vectors.
 pub const line_numbers: [Line; band_lines] =
-  arrays.filled_by(i => i32(i % band_rows * per_pixel + i / band_rows))
+  fixed.by_index(i => i32(i % band_rows * per_pixel + i / band_rows))
 
-const heights: [F64; band_lines] = arrays.map(line_numbers, line => F64(line))
+const heights: [F64; band_lines] = fixed.map(line_numbers, line => F64(line))
 
 // On each line of a band, the samples from `starts` up to but not including `ends`.
 pub data Spans { starts: [Sample; band_lines], ends: [Sample; band_lines] }
@@ -251,7 +251,7 @@ inline fn small_chords(radius: Small, center: Offset, top: Offset) -> Spans {
 // A very gentle curve can have a radius of millions of pixels, whose square is too large for a
 // float to hold exactly, or even for an Int.
 fn huge_halves(radius: Int, top: Int) -> [F64; band_lines] {
-  arrays.map(line_numbers, line => {
+  fixed.map(line_numbers, line => {
     height = (top + step * Int(line)).abs()
     if height > radius { return -0.5 }
     if radius < 1 << 31 { return F64(((radius - height) * (radius + height)).isqrt()) }

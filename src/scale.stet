@@ -1,8 +1,8 @@
 // Chooses how many pixels a step of the grid is, so that no hub touches another hub, or a corridor
 // that doesn't lead to it.
-import arrays
 import ./bundles { Bundle }
 import ./compass { Octagon, measures, pixel }
+import ./fixed
 import ./grid { Grid }
 import ./hubs { Hub }
 import ./network { Network, PlaceId }
@@ -40,7 +40,7 @@ inline fn surroundings(network: Network, item: Item, margin: Int, step: Int) -> 
   from = network.places[item.from]
   to = network.places[item.to]
   (start, end) = (measures(from.x, from.y), measures(to.x, to.y))
-  arrays.filled_by(i => fine * max(start[i], end[i]) + radius)
+  fixed.by_index(i => fine * max(start[i], end[i]) + radius)
 }
 
 pub fn least_step(network: Network, hubs: [Hub], bundles: [Bundle], margin: Int) -> Int {

@@ -1,6 +1,6 @@
 // A letter that stands on blank paper looks the same wherever it is. So each sprite is painted and
 // encoded just once, and such a letter is stamped: its rows' bits are copied into the file.
-import arrays
+import ./fixed
 import ./grid { Grid }
 import ./png { Changes, Placement, Side, Snippets }
 import ./samples { Origin, Patch, Pixels, per_pixel }
@@ -70,7 +70,7 @@ fn room_for(line: Group) -> Pixels {
   Pixels { ..pixels, top: pixels.top - 1, bottom: pixels.bottom + 1 }
 }
 
-inline fn reaches(patch: Patch) -> [Int; 8] { arrays.map(patch.reaches, reach => Int(reach)) }
+inline fn reaches(patch: Patch) -> [Int; 8] { fixed.map(patch.reaches, reach => Int(reach)) }
 
 // For each group, whether it's a line of text that's in the window and has its room to itself.
 fn clear_lines(scene: Scene, window: Pixels) -> List<Bool> {

@@ -7,10 +7,9 @@
 // A band is cut into tiles of 16 by 16 pixels, where a line's 64 samples are the bits of one word.
 // A tile is painted only if something in it varies both from row to row and from left to right. So
 // blank paper and the length of an upright or level ribbon cost nothing.
-import arrays
-import hint
 import masks
 import cpu/simd512
+import ./fixed
 import ./png { Changes, Color, Side }
 import ./samples { Frame, Origin, Patch, Spans, band_lines, band_rows, line_numbers, per_pixel }
 import ./scene { Scene }
@@ -40,7 +39,6 @@ fn Tiles.clear(edit self, width: Side) {
 inline fn each_word(first: Int, last: Int, visit: fn(Int, u64)) {
   var word = first >> 6, bits = ~u64(0) <<% (first & 63)
   while word != last >> 6 {
-    hint.cold_path()
     visit(word, bits)
     (word, bits) = (word + 1, ~u64(0))
   }
@@ -303,7 +301,7 @@ inline fn Band.shade(self, tile: Int, front: i32, edit shades: [Shade; 3]) {
   }
 }
 
-const line_bits: Lines = arrays.map(line_numbers, line => u64(1) << Int(line))
+const line_bits: Lines = fixed.map(line_numbers, line => u64(1) << Int(line))
 
 // Rounds the shades to pixels, and subtracts each row from the next.
 inline fn Quad.set(edit self, place: Int, tile: Int, shades: [Shade; 3]) {
