@@ -53,23 +53,35 @@ pub fn draw(network: Network, lanes: Lanes, style: Style) -> Picture fails TooLa
 }
 
 // Writes in one font. Each glyph that it uses becomes one of the scene's sprites.
-type Pen { font: Font, sprites: [u32?; 256] = [none; 256], letters: List<Letter> = [] }
+type Pen {
+  font: Font,
+  sprites: [u32?; 256] = [none; 256],
+  glyphs: List<GlyphId> = [],  // those of the line that's being written
+  letters: List<Letter> = [],
+}
 
 fn Pen.write(edit self, caption: Caption, edit scene: Scene) {
+  @glyphs.clear()
   @letters.clear()
   _ = @font.set(caption.text, (glyph, x, y) => {
-    sprite = @sprites[glyph] else define(@font, glyph, edit scene)
+    sprite = @sprites[glyph] else scene.add_sprite(glyph_shapes(@font, glyph, 0, 0))
     @sprites[glyph] = sprite
+    @glyphs.push(glyph)
     @letters.push(Letter { sprite, x: i32(x), y: i32(y) })
   })
 
-  scene.add_text(@letters, caption.x, caption.y)
+  (left, top) = caption.anchor
+  scene.add_text(@letters, left + caption.x, top + caption.y, index => {
+    Letter { x, y, .. } = @letters[index]
+    shapes.bounds_of(glyph_shapes(@font, @glyphs[index], caption.x + x, caption.y + y))
+      .moved(left, top)
+  })
 }
 
-fn define(font: Font, glyph: GlyphId, edit scene: Scene) -> u32 {
+fn glyph_shapes(font: Font, glyph: GlyphId, x: Int, y: Int) -> List<Shape> {
   var out = List<Shape>()
-  font.paint(glyph, 0, 0, symbols.ink, edit out)
-  scene.add_sprite(out)
+  font.paint(glyph, x, y, symbols.ink, edit out)
+  out
 }
 
 fn add_at(edit scene: Scene, layout: Layout, place: PlaceId, added: [Shape]) {

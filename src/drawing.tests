@@ -162,11 +162,18 @@ fn plain_shapes(network: Network, lanes: Lanes, width: Width) -> List<Shape> {
   all
 }
 
+// The shapes have been moved onto the picture, which has a margin of three widths around them.
+fn expect_tight_frame(picture: Picture, all: [Shape], width: Width) {
+  reaches = shapes.bounds_of(all).reaches.map(reach => reach.ceil_div(pixel) + 3 * width)
+  expect [reaches[0], reaches[2], reaches[4], reaches[6]] == [picture.width, picture.height, 0, 0]
+}
+
 fn expect_plain_pixels(text: Str, width: Width) {
   network = map_file.parse(text)
   lanes = order.choose(network).lanes
   picture = draw(network, lanes, Style { width })
   all = plain_shapes(network, lanes, width).map(shape => moved(shape, -picture.left, -picture.top))
+  expect_tight_frame(picture, all, width)
   is_same = image_of(picture) == plain_image(all, picture.width, picture.height)
   expect is_same
 }
@@ -191,4 +198,22 @@ test "so has one with accents, a blank name and a long diagonal" {
       """,
     each(2, 4, 11),
   )
+}
+
+test "a picture is just as large as its shapes, whichever letter is at its edge" {
+  set_time_limit(120s)
+  width = each(4, 6, 9)
+  for code in 33..127 {
+    name = "{Char(u8(code))}"
+    network = map_file.parse("""
+      station a 0 0 {name}
+      station b 1 1 {name}{name}
+      corridor a b
+      route {name} #000000 a b
+      """)
+    picture = draw(network, [[0]], Style { width })
+    all = plain_shapes(network, [[0]], width)
+      .map(shape => moved(shape, -picture.left, -picture.top))
+    expect_tight_frame(picture, all, width)
+  }
 }

@@ -83,8 +83,8 @@ pub fn Font.new(capital: Int) -> Font {
   font
 }
 
-// A line of text whose baseline starts at (x, y).
-pub data Caption { text: Str, x: Int, y: Int }
+// A line of text whose baseline starts at (x, y), measured from the pixel `anchor`.
+pub data Caption { text: Str, x: Int, y: Int, anchor: (Int, Int) = (0, 0) }
 
 fn Font.scaled(self, length: F64) -> Int {
   (length * F64(@capital - @thickness) / 14.0).round().to_int() else panic("a length is finite")

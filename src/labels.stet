@@ -238,6 +238,5 @@ pub fn place_all(edit layout: Layout, stations: [Symbol?], font: Font) -> List<L
 
 pub fn Label.caption(self, layout: Layout) -> Caption {
   text = layout.network.places[@place].station_name else panic("only a station has a label")
-  (x, y) = layout.position(@place)
-  Caption { text, x: x + @spot.x, y: y + @spot.y }
+  Caption { text, x: @spot.x, y: @spot.y, anchor: layout.position(@place) }
 }

@@ -57,5 +57,5 @@ pub fn text_shapes(font: Font, caption: Caption) -> List<Shape> {
     caption.text,
     (glyph, x, y) => font.paint(glyph, caption.x + x, caption.y + y, symbols.ink, edit out),
   )
-  out
+  out.map(shape => moved(shape, caption.anchor.0, caption.anchor.1))
 }

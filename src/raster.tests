@@ -154,8 +154,9 @@ test "letters have the plain painter's pixels, whatever they touch" (seed: Int) 
       y: i32(rng.below(2)),
     })
 
-    scene.add_text(letters, x, y)
-    all.append(letters.map(letter => moved(marks[letter.sprite][0], x + letter.x, y + letter.y)))
+    placed = letters.map(letter => moved(marks[letter.sprite][0], x + letter.x, y + letter.y))
+    scene.add_text(letters, x, y, index => placed[index].bounds)
+    all.append(placed)
   }
 
   expect image_of(Picture { scene, left: 0, top: 0, width: 120, height: 50 })

@@ -1,8 +1,9 @@
 // The shapes of a picture, from front to back, in the compact form that they're painted from.
 import ./compass { Direction, Octagon, pixel }
+import ./fixed
 import ./png { Color }
 import ./samples { Patch, per_pixel }
-import ./shapes { Figure, Shape }
+import ./shapes { Figure, Shape, bounds_of }
 
 // A side of the picture would be over `png.max_side`.
 pub data TooLarge {}
@@ -38,23 +39,16 @@ pub fn Scene.reserve(edit self, groups: Size, parts: Size, figures: Size) {
   @figures.reserve(figures)
 }
 
-// The smallest octagon that holds all the shapes.
+// The smallest octagon that holds all the shapes. Around text, only its four straight sides count,
+// and they may be off by less than it takes to reach the edge of a pixel.
 pub fn Scene.bounds(self) -> Octagon { @extent else panic("the scene isn't empty") }
 
 // A map's corner is near (0, 0), so no picture could hold a shape that's this many units from it.
 const too_far = 8 * png.max_side * pixel
 
-// Takes in the bounds of a new group, and returns its patch.
-inline fn Scene.enlarge(edit self, bounds: Octagon) -> Patch fails TooLarge {
+inline fn Scene.enlarge(edit self, bounds: Octagon) fails TooLarge {
   if bounds.reaches.any(reach => reach > too_far) { fail TooLarge {} }
   @extent = bounds.joined(@extent else bounds)
-  Patch.of(bounds)
-}
-
-inline fn bounds_of(all: [Shape]) -> Octagon {
-  var bounds = all[0].bounds
-  for shape in all { bounds = bounds.joined(shape.bounds) }
-  bounds
 }
 
 inline fn Scene.add_parts(edit self, added: [Shape]) {
@@ -72,8 +66,9 @@ inline fn Scene.add_parts(edit self, added: [Shape]) {
 // Adds shapes behind the others, moved by whole pixels. They're painted fastest if they're close.
 pub simd fn Scene.add(edit self, added: [Shape], x: Int, y: Int) fails TooLarge {
   if added.is_empty() { return }
-  patch = @enlarge(bounds_of(added).moved(x, y))
-  first = u32(@parts.size)
+  bounds = bounds_of(added).moved(x, y)
+  @enlarge(bounds)
+  (patch, first) = (Patch.of(bounds), u32(@parts.size))
   @add_parts(added)
   (left, top) = (i32(per_pixel * x), i32(per_pixel * y))
   @groups.push(Group { patch, x: left, y: top, first, end: u32(@parts.size), is_text: false })
@@ -87,17 +82,47 @@ pub fn Scene.add_sprite(edit self, added: [Shape]) -> u32 {
   u32(@sprites.size - 1)
 }
 
-// Adds a line of text behind the other shapes, moved by whole pixels.
-pub simd fn Scene.add_text(edit self, added: [Letter], x: Int, y: Int) fails TooLarge {
-  start = added.first() else return
-  var bounds = @sprites[start.sprite].bounds.moved(start.x, start.y)
-  for letter in added {
-    bounds = bounds.joined(@sprites[letter.sprite].bounds.moved(letter.x, letter.y))
+// A letter that's made where it stands may reach this many units more or less than its sprite,
+// since rounding can leave a line of no length between two of its arcs.
+const play = 16
+
+// Numbers the edges of pixels, and the spaces between them, in order.
+inline fn half_steps(reach: Int) -> Int { reach.floor_div(pixel) + reach.ceil_div(pixel) }
+
+// Whether something with about these bounds could change the size of the picture.
+inline fn Scene.might_grow(self, bounds: Octagon) -> Bool {
+  for side in 0..8 by 2 {
+    if half_steps(bounds.reaches[side] + play) > half_steps(@bounds().reaches[side]) { return true }
   }
 
-  patch = @enlarge(bounds.moved(x, y)).pixels().patch()
-  first = u32(@letters.size)
+  false
+}
+
+// Adds a line of text behind the other shapes, moved by whole pixels. `true_bounds` is asked about
+// the few letters that are at the very edge of the scene.
+pub simd fn Scene.add_text(
+  edit self,
+  added: [Letter],
+  x: Int,
+  y: Int,
+  true_bounds: fn(Int) -> Octagon,
+) fails TooLarge {
+  var bounds = @letter_bounds(added.first() else return)
+  for letter in added { bounds = bounds.joined(@letter_bounds(letter)) }
+  bounds = bounds.moved(x, y)
+  @enlarge(Octagon { reaches: fixed.map(bounds.reaches, reach => reach - play) })
+  if @might_grow(bounds) {
+    for index, letter in added {
+      if @might_grow(@letter_bounds(letter).moved(x, y)) { @enlarge(true_bounds(index)) }
+    }
+  }
+
+  (patch, first) = (Patch.of(bounds).pixels().patch(), u32(@letters.size))
   @letters.extend(added)
   (left, top) = (i32(per_pixel * x), i32(per_pixel * y))
   @groups.push(Group { patch, x: left, y: top, first, end: u32(@letters.size), is_text: true })
+}
+
+inline fn Scene.letter_bounds(self, letter: Letter) -> Octagon {
+  @sprites[letter.sprite].bounds.moved(letter.x, letter.y)
 }

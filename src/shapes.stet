@@ -91,3 +91,10 @@ pub fn even_arc(sweep: Sweep, radius: F64, color: Color) -> Shape {
   outer = Circle(sweep.center, sweep.radius + radius)
   arc(sweep, outer, Circle(sweep.center, sweep.radius - radius), radius, color)
 }
+
+// The smallest octagon that holds some shapes.
+pub inline fn bounds_of(all: [Shape]) -> Octagon {
+  var bounds = all[0].bounds
+  for shape in all { bounds = bounds.joined(shape.bounds) }
+  bounds
+}
