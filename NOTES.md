@@ -37,3 +37,5 @@
 - A picture replaces any file of its name. Two maps whose pictures would share a name are refused
   before anything is drawn. Otherwise a map that fails doesn't stop the rest, and the highest exit
   code wins.
+- Several maps are drawn at once, so their pictures may appear in any order. A map's lines are printed
+  together, once it and all the maps named before it are done.

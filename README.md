@@ -44,9 +44,15 @@ read, and 3 if a picture can't be saved.
 
 ## Speed
 
-On four cores, the example takes under 10 ms. A city of 625 stations and 40 routes, at 52 megapixels,
-takes 0.07 s, and one of 10,000 stations and 500 routes, at 840 megapixels, takes under 3 s and 340 MB.
-The time to order the routes grows with the cube of how many share one junction.
+On four cores with AVX-512, 50 proposals of about 560 stations and 60 routes, each at widths 4, 8 and
+16, take 0.9 s and 31 MB. That's 150 pictures, 13 gigapixels and 470 MB of files, so a slow disk adds
+to it. With only AVX2 it takes about a quarter longer. To time it:
+
+    bench/city.py tmp/city
+    time tmp/ribbons tmp/city/*.map -w 4 -w 8 -w 16 -o tmp/maps
+
+The example takes under 5 ms. A city of 10,000 stations and 500 routes, at 2,500 megapixels, takes 0.7 s
+and 72 MB. The time to order the routes grows with the cube of how many share one junction.
 
 ## What's proved
 
@@ -68,8 +74,11 @@ The time to order the routes grows with the cube of how many share one junction.
 - Ribbons that turn side by side are concentric, for each pair of directions.
 - The number of crossings is true, and on over 100 small networks it's the least possible. On a large
   one it may not be.
-- The painter gives the same pixels as a plain one that tries every sample, and its files can be read
-  by a plain reader and by zlib.
+- The order of the routes, the scale and the names' positions are those that plain versions choose.
+- The painter gives the same pixels as plain ones that try every sample, on random shapes and whole
+  maps, and its files can be read by a plain reader and by zlib.
+- Maps that are drawn at the same time are reported in order, and a map's files are the same as when
+  it's drawn alone.
 - A crash or a failing disk leaves no half-written picture.
 
 Overflows and indexes are checked at run time, where the compiler can't rule them out.

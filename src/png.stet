@@ -337,7 +337,7 @@ pub simd fn Compressor.add_row(
   var writer = @writer, next: Size = 0, placed: Size = 0, at: u32 = 0
   writer.put(edit buffer, up_code)
   loop {
-    // Between two runs of changes come the snippets, or else the whole row is one such run.
+    // Snippets lie only in blank runs, so the two take turns.
     stop = xs.get(next) else u32.max_value()
     placed = snippets.put(edit writer, edit buffer, placements, placed, stop, edit at)
     if next == xs.size { break }
