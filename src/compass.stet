@@ -30,7 +30,13 @@ pub fn Direction.turned(self, eighths: Int) -> Direction {
   Direction.all[(Int(self) + eighths).floor_mod(8)]
 }
 
-pub fn Direction.opposite(self) -> Direction { @turned(4) }
+pub fn Direction.opposite(self) -> Direction {
+  claim result.dx == -@dx and result.dy == -@dy
+  claim Int(result) == (Int(self) + 4) % 8
+
+  @turned(4)
+}
+
 pub fn Direction.right(self) -> Direction { @turned(2) }
 pub fn Direction.is_diagonal(self) -> Bool { Int(self) % 2 == 1 }
 

@@ -1,6 +1,6 @@
 // Reads a network from the text format that README.md describes.
 import ./compass { Direction, direction_of }
-import ./network { Network, Place, PlaceId, Route, RouteId }
+import ./network { Network, PlaceId, Route, RouteId }
 import ./png { Color }
 
 pub data Mistake { line: Int, message: Text }
@@ -18,7 +18,7 @@ fn Line.rest(self, count: Int) -> Str {
 }
 
 type Reader {
-  network: Network = Network {},
+  network: Network = Network(),
   place_ids: Map<Text, PlaceId> = Map(),
   route_ids: Map<Text, RouteId> = Map(),
   positions: Map<(Int, Int), PlaceId> = Map(),
@@ -81,7 +81,7 @@ fn Reader.add_place(edit self, line: Line) {
   name = if line.words.size > 4 { line.rest(4) } else { id }
   @place_ids[id] = @network.places.size
   @positions[(x, y)] = @network.places.size
-  @network.places.push(Place { id, station_name: if is_station { name } else { none }, x, y })
+  @network.add_place(id, if is_station { name } else { none }, x, y)
 }
 
 fn Reader.find_neighbors(edit self) {
@@ -173,8 +173,9 @@ fn Reader.add_route(edit self, line: Line) {
     if places.last() is some(previous) { legs.append(@legs(line, previous, id)) }
     places.push(id)
 
-    edit place = @network.places[id]
-    if passed is none and place.station_name is not none { place.stops.push_unique(route) }
+    if passed is none and @network.places[id].station_name is not none {
+      @network.add_stop(route, id)
+    }
   }
 
   for i, leg in legs {
@@ -187,7 +188,7 @@ fn Reader.add_route(edit self, line: Line) {
     @network.add_leg(route, leg.from, leg.direction, leg.to)
     next = legs[(i + 1) % legs.size]
     if next.from == leg.to {
-      @network.places[leg.to].add_turn(route, leg.direction.opposite(), next.direction)
+      @network.add_turn(route, leg.to, leg.direction.opposite(), next.direction)
     }
   }
 }

@@ -7,12 +7,41 @@ pub type PlaceId = Int
 pub type CorridorId = Int
 pub type RouteId = Int
 
-pub data Network {
-  title: Text? = none,
-  places: List<Place> = [],
-  corridors: List<Corridor> = [],  // only those that some route uses
-  routes: List<Route> = [],
+pub type Network {
+  pub title: Text? = none,
+  pub readonly places: List<Place> = [],
+  pub readonly corridors: List<Corridor> = [],  // only those that some route uses
+  pub routes: List<Route> = [],
 }
+  // Each corridor is an arm of two different places.
+  claim every id, corridor in @corridors {
+    0 <= corridor.from < @places.size
+      and 0 <= corridor.to < @places.size
+      and corridor.from != corridor.to
+      and is_forward(corridor.direction)
+      and @places[corridor.from].arm(corridor.direction) == id
+      and @places[corridor.to].arm(corridor.direction.opposite()) == id
+  }
+
+  // Each arm is a corridor that leaves its place in that direction.
+  claim every at, place in @places {
+    every direction: Direction {
+      if place.arm(direction) is some(id) {
+        0 <= id < @corridors.size and @corridors[id].leaves(at, direction)
+      }
+    }
+  }
+
+  // No corridor lists a route twice.
+  claim every corridor in @corridors { has_no_repeats(corridor.routes) }
+
+pub spec fn has_no_repeats(routes: [RouteId]) -> Bool {
+  every j in 0..routes.size {
+    every i in 0..j { routes[i] != routes[j] }
+  }
+}
+
+pub fn Network.new() -> Network { Network {} }
 
 // A station, or a point where corridors bend or meet. A corridor that ends here is one of its arms.
 pub data Place {
@@ -28,6 +57,11 @@ pub data Place {
 // A straight line with no place between its ends. Its direction is always a forward one.
 pub data Corridor { from: PlaceId, to: PlaceId, direction: Direction, routes: List<RouteId> = [] }
 
+pub spec fn Corridor.leaves(self, place: PlaceId, direction: Direction) -> Bool {
+  (@from == place and @direction == direction)
+    or (@to == place and @direction.opposite() == direction)
+}
+
 pub data Route { name: Text, color: Color }
 
 // A route's way through a place, between two different arms, even if that's straight on.
@@ -42,6 +76,14 @@ pub fn Place.arm_count(self) -> Int { @arms.count(arm => arm is not none) }
 
 pub fn Place.is_junction(self) -> Bool { @arm_count() >= 3 }
 
+pub fn Network.add_place(edit self, take id: Text, take station_name: Text?, x: Int, y: Int) {
+  @places.push(Place { id, station_name, x, y })
+}
+
+pub fn Network.add_stop(edit self, route: RouteId, at: PlaceId) {
+  @places[at].stops.push_unique(route)
+}
+
 // Runs a route from a place to the next one in that direction.
 pub fn Network.add_leg(
   edit self,
@@ -50,7 +92,25 @@ pub fn Network.add_leg(
   direction: Direction,
   to: PlaceId,
 ) {
-  if not is_forward(direction) { return @add_leg(route, to, direction.opposite(), from) }
+  if is_forward(direction) {
+    @add_forward_leg(route, from, direction, to)
+  } else {
+    @add_forward_leg(route, to, direction.opposite(), from)
+  }
+}
+
+fn Network.add_forward_leg(
+  edit self,
+  route: RouteId,
+  from: PlaceId,
+  direction: Direction,
+  to: PlaceId,
+) {
+  require is_forward(direction), from != to
+
+  // The places are neighbors, so either a corridor joins them or both of those arms are free.
+  require @places[from].arm(direction) == @places[to].arm(direction.opposite())
+
   corridor = @places[from].arm(direction) else @corridors.size
   if corridor == @corridors.size {
     @corridors.push(Corridor { from, to, direction })
@@ -63,8 +123,8 @@ pub fn Network.add_leg(
 
 // A route has one ribbon however often it goes the same way, so a repeated turn is dropped. So is
 // a U-turn, where the ribbon just ends.
-pub fn Place.add_turn(edit self, route: RouteId, one: Direction, other: Direction) {
+pub fn Network.add_turn(edit self, route: RouteId, at: PlaceId, one: Direction, other: Direction) {
   if one == other { return }
   (from, to) = if Int(one) < Int(other) { (one, other) } else { (other, one) }
-  @turns.push_unique(Turn { route, from, to })
+  @places[at].turns.push_unique(Turn { route, from, to })
 }
