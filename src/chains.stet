@@ -2,7 +2,7 @@
 // chain, and each of its corridors takes its lanes from that order, so an order can only change at
 // a junction.
 import ./compass { Direction }
-import ./network { CorridorId, Network, PlaceId, RouteId, is_forward }
+import ./network { CorridorId, Network, Place, PlaceId, RouteId, is_forward }
 
 // The routes in each corridor, from left to right as seen looking along its direction.
 pub type Lanes = List<List<RouteId>>
@@ -10,42 +10,142 @@ pub type Lanes = List<List<RouteId>>
 // A corridor's chain, and whether the two point in opposite ways.
 pub data Membership { chain: Int, is_reversed: Bool }
 
+// Whether the chain points away from the place that has this corridor as that arm.
+pub fn Membership.is_outward(self, arm: Direction) -> Bool { is_forward(arm) != @is_reversed }
+
 pub data Chains { count: Int, memberships: List<Membership> }
 
-pub fn find(network: Network) -> Chains {
-  var found: List<Membership?> = List.filled(network.corridors.size, none), count = 0
-  for id, corridor in network.corridors {
-    if found[id] is not none { continue }
-    found[id] = Membership { chain: count, is_reversed: false }
-    for (end, is_ahead) in [(corridor.to, true), (corridor.from, false)] {
-      var at = end, last = id
-      while onward(network, at, last) is some((direction, next)) and found[next] is none {
-        found[next] = Membership { chain: count, is_reversed: is_forward(direction) != is_ahead }
-        at = if is_forward(direction) {
-          network.corridors[next].to
-        } else {
-          network.corridors[next].from
-        }
+// Whether one chain arrives by one of two arms and leaves by the other.
+spec fn runs_on(first: Membership, one: Direction, second: Membership, other: Direction) -> Bool {
+  first.chain == second.chain and first.is_outward(one) != second.is_outward(other)
+}
 
-        last = next
+// Whether a chain runs through each place that has two arms, even where it closes a ring.
+pub spec fn Chains.fit(self, network: Network) -> Bool {
+  @memberships.size == network.corridors.size and every place in network.places {
+    every one: Direction {
+      every other: Direction {
+        if place.joins_only(one, other)
+            and place.arm(one) is some(a)
+            and place.arm(other) is some(b) {
+          runs_on(@memberships[a], one, @memberships[b], other)
+        }
       }
     }
+  }
+}
 
+pub fn find(network: Network) -> Chains {
+  claim result.fit(network)
+
+  var found: List<Membership?> = List.filled(network.corridors.size, none), count = 0
+  for id, corridor in network.corridors {
+    invariant is_joined_except(network, found, count, none, none)
+
+    if found[id] is not none { continue }
+    found[id] = Membership { chain: count, is_reversed: false }
+    head = End { at: corridor.to, arm: corridor.direction.opposite(), is_outward: false }
+    tail = End { at: corridor.from, arm: corridor.direction, is_outward: true }
+    extend(network, edit found, count, head, proof_only(some(tail)))
+    extend(network, edit found, count, tail, proof_only(none))
     count += 1
   }
 
   Chains { count, memberships: found.map(each => each else panic("every corridor was visited")) }
 }
 
+// Where a chain stops so far: the place, its arm that's in the chain, and which way that points.
+data End { at: PlaceId, arm: Direction, is_outward: Bool }
+
+// Adds corridors to one end of a chain, until there's a junction, a dead end or its other end.
+fn extend(
+  network: Network,
+  edit found: [Membership?],
+  chain: Int,
+  start: End,
+  far_end: ProofOnly<End?>,
+) {
+  proved require is_end(network, found, chain, start)
+  proved require if far_end is some(far) { far.is_outward != start.is_outward }
+  proved require is_joined_except(network, found, chain, start, far_end)
+  claim is_joined_except(network, found, chain, none, far_end)
+  claim every id in 0..found.size {
+    if (old found)[id] is not none { found[id] == (old found)[id] }
+  }
+
+  var end = copy start
+  while onward(network.places[end.at], end.arm) is some((direction, next)) and found[next] is none {
+    invariant end.is_outward == start.is_outward and is_end(network, found, chain, end)
+    invariant is_joined_except(network, found, chain, end, far_end)
+    invariant every id in 0..found.size {
+      if (old found)[id] is not none { found[id] == (old found)[id] }
+    }
+
+    found[next] = Membership { chain, is_reversed: is_forward(direction) == end.is_outward }
+    corridor = network.corridors[next]
+    end.at = if is_forward(direction) { corridor.to } else { corridor.from }
+    end.arm = direction.opposite()
+  }
+}
+
 // The other way out of a place that has just two.
-fn onward(network: Network, at: PlaceId, came_by: CorridorId) -> (Direction, CorridorId)? {
-  place = network.places[at]
+fn onward(place: Place, came_by: Direction) -> (Direction, CorridorId)? {
+  proved require place.arm(came_by) is not none
+  claim if result is some((direction, next)) {
+    place.joins_only(came_by, direction) and place.arm(direction) == next
+  }
+
+  claim if result is none {
+    every other: Direction { not place.joins_only(came_by, other) }
+  }
+
   if place.is_junction() { return none }
   for direction in Direction.all {
-    if place.arm(direction) is some(next) and next != came_by { return (direction, next) }
+    if place.arm(direction) is some(next) and direction != came_by { return (direction, next) }
   }
 
   none
+}
+
+spec fn is_end(network: Network, found: [Membership?], chain: Int, end: End) -> Bool {
+  0 <= end.at < network.places.size
+    and network.places[end.at].arm(end.arm) is some(id)
+    and found.get(id) is some(some(membership))
+    and membership.chain == chain
+    and membership.is_outward(end.arm) == end.is_outward
+}
+
+// Whether each chain so far runs on through every place with two arms, but for these loose ends.
+spec fn is_joined_except(
+  network: Network,
+  found: [Membership?],
+  chain: Int,
+  head: End?,
+  tail: End?,
+) -> Bool {
+  found.size == network.corridors.size and every at, place in network.places {
+    every one: Direction {
+      every other: Direction {
+        if place.joins_only(one, other)
+            and place.arm(one) is some(a)
+            and place.arm(other) is some(b)
+            and found[a] is some(first) {
+          match found[b] {
+            some(second) => runs_on(first, one, second, other)
+            none =>
+              first.chain == chain and (is_at(head, at, one, first) or is_at(tail, at, one, first))
+          }
+        }
+      }
+    }
+  }
+}
+
+spec fn is_at(loose: End?, at: PlaceId, arm: Direction, membership: Membership) -> Bool {
+  loose is some(end)
+    and end.at == at
+    and end.arm == arm
+    and end.is_outward == membership.is_outward(arm)
 }
 
 // Picks a corridor's routes out of its chain's order.

@@ -27,3 +27,19 @@ test "whatever order the chains are given, it changes only at junctions" (seed: 
   for edit order in orders { rng.shuffle(edit order) }
   sample_maps.expect_changes_only_at_junctions(network, chains.lanes(network, orders))
 }
+
+test "a ring with no junction is one chain, whichever way its corridors point" {
+  network = map_file.parse("""
+    point a 0 0
+    point b 1 0
+    point c 2 1
+    point d 0 1
+    corridor a b c d a
+    route 0 #000000 {each("a b c d a", "c b a d c", "d a b c d")}
+    route 1 #000000 a b c d a
+    """)
+
+  chains = find(network)
+  expect chains.count == 1
+  sample_maps.expect_changes_only_at_junctions(network, chains.lanes(network, [[0, 1]]))
+}

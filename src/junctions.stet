@@ -3,7 +3,7 @@
 import ./chains { Chains }
 import ./compass { Direction }
 import ./fixed
-import ./network { Network, Place, RouteId, is_forward }
+import ./network { Network, Place, RouteId }
 
 // Some consecutive items of one of a Problem's lists.
 pub data Range { first: u32, end: u32 }
@@ -79,7 +79,7 @@ fn Problem.add_junction(edit self, place: Place, chains: Chains, routes: [List<R
   var is_outward = [false; 8], chain_ids = [0; 8]  // An outward chain points away from here.
   for arm in Direction.all {
     membership = chains.memberships[place.arm(arm) else continue]
-    is_outward[Int(arm)] = is_forward(arm) != membership.is_reversed
+    is_outward[Int(arm)] = membership.is_outward(arm)
     chain_ids[Int(arm)] = membership.chain
   }
 

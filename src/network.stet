@@ -76,6 +76,13 @@ pub fn Place.arm_count(self) -> Int { @arms.count(arm => arm is not none) }
 
 pub fn Place.is_junction(self) -> Bool { @arm_count() >= 3 }
 
+// Whether it has these two arms and no others, as at a bend or a station along a line.
+pub spec fn Place.joins_only(self, one: Direction, other: Direction) -> Bool {
+  one != other and every direction: Direction {
+    (@arm(direction) is not none) == (direction == one or direction == other)
+  }
+}
+
 pub fn Network.add_place(edit self, take id: Text, take station_name: Text?, x: Int, y: Int) {
   @places.push(Place { id, station_name, x, y })
 }
