@@ -2,10 +2,51 @@
 // chain, and each of its corridors takes its lanes from that order, so an order can only change at
 // a junction.
 import ./compass { Direction }
-import ./network { CorridorId, Network, Place, PlaceId, RouteId, is_forward }
+import ./network { CorridorId, Network, Place, PlaceId, RouteId, has_no_repeats, is_forward }
 
 // The routes in each corridor, from left to right as seen looking along its direction.
 pub type Lanes = List<List<RouteId>>
+
+// A corridor's routes from left to right, looking away from the place that has it as that arm.
+pub spec fn seen_along(routes: [RouteId], arm: Direction) -> [RouteId] {
+  if is_forward(arm) { routes } else { routes.reversed() }
+}
+
+// Whether any two routes stay on the same sides of each other from one arm of a place to another.
+// Both arms are seen from the place, so that reverses their order.
+pub spec fn keep_their_sides(one: [RouteId], other: [RouteId]) -> Bool {
+  every right in 0..one.size {
+    every left in 0..right {
+      every i in 0..other.size {
+        every j in 0..other.size {
+          if other[i] == one[left] and other[j] == one[right] { i > j }
+        }
+      }
+    }
+  }
+}
+
+// Whether each route has just one lane in each of its corridors, and none in any other.
+pub spec fn has_every_route(lanes: Lanes, network: Network) -> Bool {
+  lanes.size == network.corridors.size and every id, corridor in network.corridors {
+    has_no_repeats(lanes[id])
+      and every route: RouteId { lanes[id].has(route) == corridor.routes.has(route) }
+  }
+}
+
+pub spec fn changes_only_at_junctions(lanes: Lanes, network: Network) -> Bool {
+  lanes.size == network.corridors.size and every place in network.places {
+    every one: Direction {
+      every other: Direction {
+        if place.joins_only(one, other)
+            and place.arm(one) is some(a)
+            and place.arm(other) is some(b) {
+          keep_their_sides(seen_along(lanes[a], one), seen_along(lanes[b], other))
+        }
+      }
+    }
+  }
+}
 
 // A corridor's chain, and whether the two point in opposite ways.
 pub data Membership { chain: Int, is_reversed: Bool }
@@ -148,12 +189,24 @@ spec fn is_at(loose: End?, at: PlaceId, arm: Direction, membership: Membership) 
     and end.is_outward == membership.is_outward(arm)
 }
 
+// Whether each route comes earlier in `order` than those after it.
+spec fn follows(routes: [RouteId], order: [RouteId]) -> Bool {
+  every right in 0..routes.size {
+    every left in 0..right {
+      (order.find(routes[left]) else -1) < (order.find(routes[right]) else -1)
+    }
+  }
+}
+
 // Picks a corridor's routes out of its chain's order.
 pub fn in_order(order: [RouteId], routes: [RouteId]) -> List<RouteId> {
   // No route is added or lost.
   claim every route: RouteId {
     result.has(route) == (order.has(route) and routes.has(route))
   }
+
+  // They keep their order.
+  claim if has_no_repeats(order) { follows(result, order) }
 
   order.filter(route => routes.has(route))
 }
@@ -167,6 +220,22 @@ pub proof fn corridors_agree(order: [RouteId], one: [RouteId], other: [RouteId])
 
 // `orders` has the routes of each chain, from left to right.
 pub fn Chains.lanes(self, network: Network, orders: [List<RouteId>]) -> Lanes {
+  proved require @fit(network)
+
+  // The search that proposes the orders isn't proved, so they're checked.
+  require every order in orders {
+    every j in 0..order.size {
+      every i in 0..j { order[i] != order[j] }
+    }
+  }
+
+  require every id, corridor in network.corridors {
+    every route in corridor.routes { orders[@memberships[id].chain].has(route) }
+  }
+
+  claim has_every_route(result, network)
+  claim changes_only_at_junctions(result, network)
+
   List.filled_by(network.corridors.size, id => {
     membership = @memberships[id]
     var lanes = in_order(orders[membership.chain], network.corridors[id].routes)

@@ -301,6 +301,9 @@ fn search(problem: Problem, seed: Int) -> Outcome {
 }
 
 pub fn choose(network: Network) -> Ordering {
+  claim chains.has_every_route(result.lanes, network)
+  claim chains.changes_only_at_junctions(result.lanes, network)
+
   found = chains.find(network)
   problem = Problem(network, found)
   searches = parallel.filled_by(search_count, seed => search(problem, seed))
