@@ -45,7 +45,17 @@ pub proof fn no_ribbon_hides_another(bundle: Bundle, one: Size, other: Size) {
 pub fn Bundle.edges(self) -> Edges { Edges { left: @left, right: @lane(@count - 1).right } }
 
 // The same lanes, as seen from the corridor's other end.
-pub fn Bundle.reversed(self) -> Bundle { Bundle { ..self, left: -@edges().right } }
+pub fn Bundle.reversed(self) -> Bundle {
+  claim result.mirrors(self)
+
+  Bundle { ..self, left: -@edges().right }
+}
+
+pub spec fn Bundle.mirrors(self, other: Bundle) -> Bool {
+  @gauge == other.gauge
+    and @count == other.count
+    and -@left == other.left + @count * @gauge.width + (@count - 1) * @gauge.gap
+}
 
 pub proof fn both_ends_agree(bundle: Bundle, index: Size) {
   claim bundle.reversed().lane(bundle.count - 1 - index).left == -bundle.lane(index).right
@@ -57,6 +67,11 @@ const max_drift = 12
 // Returns each corridor's bundle. Along a straight line of corridors, the bundles are moved off
 // center so that as many ribbons as possible go straight on, and the line is centered as a whole.
 pub fn arrange(network: Network, lanes: Lanes, width: Width) -> List<Bundle> {
+  claim result.size == network.corridors.size
+  claim every id, bundle in result {
+    bundle.count == lanes[id].size and bundle.gauge == Gauge(width, network.corridors[id].direction)
+  }
+
   var drifts = List.filled(network.corridors.size, 0)
   for first, corridor in network.corridors {
     if network.places[corridor.from].arm(corridor.direction.opposite()) is not none { continue }

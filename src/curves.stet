@@ -50,6 +50,10 @@ pub fn plan(arms: [Arm], turns: [Turn], metrics: Metrics) -> List<Way> {
 }
 
 fn way_for(arms: [Arm], turn: Turn) -> Way {
+  // A way joins its own route's lanes.
+  claim result.route == turn.route
+  claim every port in [result.from, result.to] { arms[port.arm].routes[port.lane] == turn.route }
+
   ports = fixed.map([turn.from, turn.to], direction => {
     arm = arms.find_where(each => each.direction == direction) else panic("a turn joins two arms")
     Port { arm, lane: arms[arm].routes.find(turn.route) else panic("the route uses the arm") }

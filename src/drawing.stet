@@ -20,6 +20,8 @@ pub data Style {
 }
 
 pub fn draw(network: Network, lanes: Lanes, style: Style) -> Picture fails TooLarge {
+  proved require chains.changes_only_at_junctions(lanes, network)
+
   var layout = Layout(network, lanes, style.width, style.spacing)
   stations = layout.hubs.map(hub => Symbol.of(hub, layout.metrics))
   font = Font(max(3 * style.width / 2 + 1, 8))

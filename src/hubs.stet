@@ -28,24 +28,121 @@ pub data Hub {
   curve_bounds: List<Octagon>,  // around each way that isn't straight
 }
 
-pub fn Hub.new(place: Place, lanes: Lanes, bundles: [Bundle], metrics: Metrics) -> Hub {
-  var arms = List<Arm>(), uses = List<Use>(), first_lanes = [u32(0); 8]
-  arms.reserve(place.arm_count())
-  uses.reserve(2 * place.turns.size + 2)
-  for direction in Direction.all {
-    id = place.arm(direction) else continue
-    arm = if is_forward(direction) {
-      Arm { direction, bundle: bundles[id], routes: lanes[id] }
+// Whether these are all of a place's corridors, clockwise, each as it's seen from there.
+pub spec fn are_arms_of(arms: [Arm], place: Place, lanes: Lanes, bundles: [Bundle]) -> Bool {
+  (every arm in arms { is_arm_of(arm, place, lanes, bundles) })
+    and is_clockwise(arms)
+    and every direction: Direction {
+      if place.arm(direction) is not none {
+        any arm in arms { arm.direction == direction }
+      }
+    }
+}
+
+pub spec fn is_clockwise(arms: [Arm]) -> Bool {
+  every j in 0..arms.size {
+    every i in 0..j { Int(arms[i].direction) < Int(arms[j].direction) }
+  }
+}
+
+spec fn is_arm_of(arm: Arm, place: Place, lanes: Lanes, bundles: [Bundle]) -> Bool {
+  place.arm(arm.direction) is some(id)
+    and 0 <= id < min(lanes.size, bundles.size)
+    and arm.routes == chains.seen_along(lanes[id], arm.direction)
+    and if is_forward(arm.direction) {
+      arm.bundle == bundles[id]
     } else {
-      Arm { direction, bundle: bundles[id].reversed(), routes: lanes[id].reversed() }
+      arm.bundle.mirrors(bundles[id])
+    }
+}
+
+pub proof fn two_arms_keep_their_sides(
+  arms: [Arm],
+  network: Network,
+  at: Int,
+  lanes: Lanes,
+  bundles: [Bundle],
+) {
+  require 0 <= at < network.places.size, are_arms_of(arms, network.places[at], lanes, bundles)
+  require chains.changes_only_at_junctions(lanes, network)
+  claim if arms.size == 2 { chains.keep_their_sides(arms[0].routes, arms[1].routes) }
+
+  if arms.size == 2 {
+    prove network.places[at].joins_only(arms[0].direction, arms[1].direction)
+  }
+}
+
+// Whether a corridor has the same route in the same lane at the two places that have these arms.
+pub spec fn ends_agree(from: [Arm], direction: Direction, to: [Arm]) -> Bool {
+  opaque
+
+  every leaving in from {
+    every arriving in to {
+      if leaving.direction == direction and arriving.direction == direction.opposite() {
+        leaving.bundle.count == leaving.routes.size
+          and arriving.routes == leaving.routes.reversed()
+          and arriving.bundle.mirrors(leaving.bundle)
+      }
+    }
+  }
+}
+
+pub proof fn both_ends_see_one_bundle(
+  from: [Arm],
+  to: [Arm],
+  network: Network,
+  id: Int,
+  lanes: Lanes,
+  bundles: [Bundle],
+) {
+  require 0 <= id < min(network.corridors.size, min(lanes.size, bundles.size)),
+    bundles[id].count == lanes[id].size
+  require are_arms_of(from, network.places[network.corridors[id].from], lanes, bundles)
+  require are_arms_of(to, network.places[network.corridors[id].to], lanes, bundles)
+  claim ends_agree(from, network.corridors[id].direction, to)
+}
+
+fn arms_of(place: Place, lanes: Lanes, bundles: [Bundle]) -> List<Arm> {
+  claim are_arms_of(result, place, lanes, bundles)
+
+  var arms = List<Arm>()
+  arms.reserve(place.arm_count())
+  for done, direction in Direction.all {
+    invariant every arm in arms {
+      is_arm_of(arm, place, lanes, bundles) and Int(arm.direction) < done
     }
 
-    first_lanes[arms.size] = u32(uses.size)
+    invariant is_clockwise(arms)
+    invariant every earlier: Direction {
+      if Int(earlier) < done and place.arm(earlier) is not none {
+        any arm in arms { arm.direction == earlier }
+      }
+    }
+
+    id = place.arm(direction) else continue
+    arms.push(
+      if is_forward(direction) {
+        Arm { direction, bundle: bundles[id], routes: lanes[id] }
+      } else {
+        Arm { direction, bundle: bundles[id].reversed(), routes: lanes[id].reversed() }
+      }
+    )
+  }
+
+  arms
+}
+
+pub fn Hub.new(place: Place, lanes: Lanes, bundles: [Bundle], metrics: Metrics) -> Hub {
+  claim are_arms_of(result.arms, place, lanes, bundles)
+
+  arms = arms_of(place, lanes, bundles)
+  var uses = List<Use>(), first_lanes = [u32(0); 8]
+  uses.reserve(2 * place.turns.size + 2)
+  for index, arm in arms {
+    first_lanes[index] = u32(uses.size)
     for route in arm.routes {
       uses.push(Use { stops: place.stops.has(route), is_end: true })
     }
-
-    arms.push(arm)
   }
 
   ways = curves.plan(arms, place.turns, metrics)

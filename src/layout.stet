@@ -2,10 +2,10 @@
 import parallel
 import ./arms { Metrics }
 import ./bundles { Bundle, Width }
-import ./chains { Lanes }
+import ./chains { Lanes, changes_only_at_junctions, keep_their_sides }
 import ./compass { Octagon, pixel }
 import ./curves { Port }
-import ./hubs { Hub }
+import ./hubs { Hub, both_ends_see_one_bundle, ends_agree, two_arms_keep_their_sides }
 import ./network { CorridorId, Network, PlaceId }
 import ./png
 import ./tiles { paper }
@@ -21,12 +21,44 @@ pub type Layout {
   corner: (Int, Int),            // the grid's position of pixel (0, 0)
   size: (Int, Int),              // the map's width and height, in steps of the grid
 }
+  claim @hubs.size == @network.places.size
+
+  // Routes change order only at junctions: not at a place with two arms,
+  claim every hub in @hubs {
+    if hub.arms.size == 2 { keep_their_sides(hub.arms[0].routes, hub.arms[1].routes) }
+  }
+
+  // and not along a corridor, whose ribbons lie in the same places as seen from either end.
+  claim every corridor in @network.corridors {
+    ends_agree(@hubs[corridor.from].arms, corridor.direction, @hubs[corridor.to].arms)
+  }
 
 // The step is the least at which everything fits, and is at least `spacing` ribbon widths.
 pub fn Layout.new(network: Network, lanes: Lanes, width: Width, spacing: Size) -> Layout {
+  proved require changes_only_at_junctions(lanes, network)
+  claim if succeeds { identical(result.network, network) }
+
   metrics = Metrics(width)
   arranged = bundles.arrange(network, lanes, width)
   hubs = parallel.map(network.places, place => Hub(place, lanes, arranged, metrics))
+  prove every at, hub in hubs {
+    if hub.arms.size == 2 { keep_their_sides(hub.arms[0].routes, hub.arms[1].routes) }
+  } by {
+    two_arms_keep_their_sides(hub.arms, network, at, lanes, arranged)
+  }
+
+  prove every id, corridor in network.corridors {
+    ends_agree(hubs[corridor.from].arms, corridor.direction, hubs[corridor.to].arms)
+  } by {
+    both_ends_see_one_bundle(
+      hubs[corridor.from].arms,
+      hubs[corridor.to].arms,
+      network,
+      id,
+      lanes,
+      arranged,
+    )
+  }
 
   ends = network.corridors.flat_map(corridor => [corridor.from, corridor.to])
   (left, right) = range_of(ends.map(end => network.places[end].x))
