@@ -13,19 +13,29 @@ import ./shapes { Shape, overlap }
 // Whether a lane's route stops at the place, and whether its ribbon goes no farther.
 pub data Use { stops: Bool, is_end: Bool }
 
-pub data Hub {
-  arms: List<Arm>,  // clockwise. There are none if no route comes here
-  ways: List<Way>,
-  stops: List<RouteId>,
+pub type Hub {
+  pub readonly arms: List<Arm>,  // clockwise. There are none if no route comes here
+  pub readonly ways: List<Way>,
+  pub readonly stops: List<RouteId>,
   uses: List<Use>,        // for each lane of each arm
   first_lanes: [u32; 8],  // where each arm's are
 
   // How far out each arm's front is. From there on its ribbons are straight, and a row of marks
   // across them touches nothing else. The hub draws up to the front, and the corridor the rest.
-  fronts: List<F64>,
+  pub readonly fronts: List<F64>,
 
-  bounds: Octagon,
+  pub readonly bounds: Octagon,
   curve_bounds: List<Octagon>,  // around each way that isn't straight
+}
+  claim know_stops(@uses, @first_lanes, @arms, @stops)
+
+// Whether each lane's use says truly if its route stops.
+spec fn know_stops(uses: [Use], first_lanes: [u32; 8], arms: [Arm], stops: [RouteId]) -> Bool {
+  arms.size <= 8 and every index, arm in arms {
+    first_lanes[index] + arm.routes.size <= uses.size and every lane, route in arm.routes {
+      uses[first_lanes[index] + lane].stops == stops.has(route)
+    }
+  }
 }
 
 // Whether these are all of a place's corridors, clockwise, each as it's seen from there.
@@ -133,14 +143,22 @@ fn arms_of(place: Place, lanes: Lanes, bundles: [Bundle]) -> List<Arm> {
 }
 
 pub fn Hub.new(place: Place, lanes: Lanes, bundles: [Bundle], metrics: Metrics) -> Hub {
-  claim are_arms_of(result.arms, place, lanes, bundles)
+  claim are_arms_of(result.arms, place, lanes, bundles) and result.stops == place.stops
 
   arms = arms_of(place, lanes, bundles)
   var uses = List<Use>(), first_lanes = [u32(0); 8]
   uses.reserve(2 * place.turns.size + 2)
   for index, arm in arms {
+    invariant know_stops(uses, first_lanes, arms[..index], place.stops)
+
     first_lanes[index] = u32(uses.size)
-    for route in arm.routes {
+    for lane, route in arm.routes {
+      invariant know_stops(uses, first_lanes, arms[..index], place.stops)
+      invariant uses.size == first_lanes[index] + lane
+      invariant every i in 0..lane {
+        uses[first_lanes[index] + i].stops == place.stops.has(arm.routes[i])
+      }
+
       uses.push(Use { stops: place.stops.has(route), is_end: true })
     }
   }
@@ -148,7 +166,14 @@ pub fn Hub.new(place: Place, lanes: Lanes, bundles: [Bundle], metrics: Metrics) 
   ways = curves.plan(arms, place.turns, metrics)
   var points = List<Vector>(), curve_bounds = List<Octagon>()
   for way in ways {
-    for port in [way.from, way.to] { uses[first_lanes[port.arm] + port.lane].is_end = false }
+    invariant know_stops(uses, first_lanes, arms, place.stops)
+
+    for port in [way.from, way.to] {
+      invariant know_stops(uses, first_lanes, arms, place.stops)
+
+      uses[first_lanes[port.arm] + port.lane].is_end = false
+    }
+
     if way.curve is :straight { continue }
     first = points.size
     way.add_points(arms, metrics.pitch / 2.0, edit points)
@@ -218,6 +243,9 @@ pub fn Hub.arm_toward(self, direction: Direction) -> Int {
 }
 
 pub inline fn Hub.uses_of(self, arm: Int) -> [Use] {
+  claim result.size == @arms[arm].routes.size
+  claim every lane, use in result { use.stops == @stops.has(@arms[arm].routes[lane]) }
+
   @uses[@first_lanes[arm]..][..@arms[arm].routes.size]
 }
 

@@ -7,6 +7,7 @@
 import ./arms { Metrics }
 import ./compass { Octagon, Vector }
 import ./hubs { Hub }
+import ./network { RouteId }
 import ./png { Color }
 import ./tiles { paper }
 import ./shapes { Shape }
@@ -44,7 +45,29 @@ pub fn runs_of(stops: [Bool]) -> List<Run> {
 }
 
 // A mark's middle line. Its ends are in the middles of the first and last lanes that it covers.
-data Mark { arm: Int, ends: [Vector; 2] }
+data Mark { arm: Int, lanes: ProofOnly<Run>, ends: [Vector; 2] }
+
+// Whether it lies across its lanes at their arm's front, and all of their routes stop.
+spec fn Mark.is_true(self, hub: Hub) -> Bool {
+  0 <= @arm < min(hub.arms.size, hub.fronts.size)
+    and 0 <= @lanes.first <= @lanes.last < hub.arms[@arm].routes.size
+    and every lane in @lanes.first..=@lanes.last { hub.stops.has(hub.arms[@arm].routes[lane]) }
+    and identical(@ends[0], hub.arms[@arm].point(@lanes.first, hub.fronts[@arm]))
+    and identical(@ends[1], hub.arms[@arm].point(@lanes.last, hub.fronts[@arm]))
+}
+
+spec fn Mark.covers(self, arm: Int, lane: Int) -> Bool {
+  @arm == arm and @lanes.first <= lane <= @lanes.last
+}
+
+// Whether each lane of an arm whose route stops has a mark.
+spec fn is_marked(hub: Hub, arm: Int, marks: [Mark]) -> Bool {
+  0 <= arm < hub.arms.size and every lane, route in hub.arms[arm].routes {
+    if hub.stops.has(route) {
+      any mark in marks { mark.covers(arm, lane) }
+    }
+  }
+}
 
 data Neck { ends: [Vector; 2], is_in_front: Bool }
 
@@ -52,30 +75,73 @@ pub type Symbol { marks: List<Mark>, necks: List<Neck> }
 
 // Returns none if no route stops at the hub.
 pub fn Symbol.of(hub: Hub, metrics: Metrics) -> Symbol? {
+  claim (result is none) == hub.stops.is_empty()
+
+  // Every route that stops has a mark on one of its lanes.
+  claim if result is some(symbol) {
+    every route in hub.stops {
+      any index, arm in hub.arms {
+        arm.routes.has(route) and is_marked(hub, index, symbol.marks)
+      }
+    }
+  }
+
+  // No mark lies on a route that passes through.
+  claim if result is some(symbol) {
+    every mark in symbol.marks { mark.is_true(hub) }
+  }
+
   if hub.stops.is_empty() { return none }
   var marks = List<Mark>()
-  for index in marked_arms(hub) {
-    arm = hub.arms[index]
-    for run in runs_of(hub.uses_of(index).map(use => use.stops)) {
-      ends = [arm.point(run.first, hub.fronts[index]), arm.point(run.last, hub.fronts[index])]
-      marks.push(Mark { arm: index, ends })
-    }
+  chosen = marked_arms(hub)
+  for done, index in chosen {
+    invariant every mark in marks { mark.is_true(hub) }
+    invariant every i in 0..done { is_marked(hub, chosen[i], marks) }
+
+    add_marks(hub, index, edit marks)
   }
 
   Symbol { marks, necks: necks(hub, marks, metrics) }
 }
 
+fn add_marks(hub: Hub, index: Int, edit marks: List<Mark>) {
+  claim is_marked(hub, index, marks)
+  claim marks.size >= (old marks).size and every i, mark in old marks { identical(marks[i], mark) }
+  claim every i in (old marks).size..marks.size { marks[i].is_true(hub) }
+
+  arm = hub.arms[index]
+  runs = runs_of(hub.uses_of(index).map(use => use.stops))
+  for done, run in runs {
+    invariant marks.size == (old marks).size + done
+    invariant every i, mark in old marks { identical(marks[i], mark) }
+    invariant every i in 0..done {
+      marks[(old marks).size + i].arm == index and marks[(old marks).size + i].lanes == runs[i]
+    }
+
+    invariant every i in (old marks).size..marks.size { marks[i].is_true(hub) }
+
+    ends = [arm.point(run.first, hub.fronts[index]), arm.point(run.last, hub.fronts[index])]
+    marks.push(Mark { arm: index, lanes: proof_only(run), ends })
+  }
+}
+
 // Chooses arms that have every stopping route between them. A ribbon that ends at the station has
 // to end in a mark, so its arm is always one.
 fn marked_arms(hub: Hub) -> List<Int> {
+  claim are_reached(hub, result, [])
+
   var chosen = List<Int>(), waiting = copy hub.stops
   for index, arm in hub.arms {
+    invariant are_reached(hub, chosen, waiting)
+
     if not hub.uses_of(index).any(use => use.stops and use.is_end) { continue }
     chosen.push(index)
     waiting.retain(route => not arm.routes.has(route))
   }
 
   while not waiting.is_empty() {
+    invariant are_reached(hub, chosen, waiting)
+
     // Take the arm that has the most, or else the one whose row would be nearest to the others.
     var best = 0, most = 0, nearest: F64 = 0.0
     for index, arm in hub.arms {
@@ -96,11 +162,17 @@ fn marked_arms(hub: Hub) -> List<Int> {
 
     if most == 0 { panic("a route that stops here is on some arm") }
     chosen.push(best)
-    if most == waiting.size { break }
     waiting.retain(route => not hub.arms[best].routes.has(route))
   }
 
   chosen
+}
+
+// Whether each route that stops is on one of the chosen arms, or else is still waiting.
+spec fn are_reached(hub: Hub, chosen: [Int], waiting: [RouteId]) -> Bool {
+  (every index in chosen { 0 <= index < hub.arms.size }) and every route in hub.stops {
+    waiting.has(route) or any index in chosen { hub.arms[index].routes.has(route) }
+  }
 }
 
 fn row_middle(hub: Hub, index: Int) -> Vector {
