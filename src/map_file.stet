@@ -1,6 +1,6 @@
 // Reads a network from the text format that README.md describes.
 import ./compass { Direction, direction_of }
-import ./network { Network, PlaceId, Route, RouteId }
+import ./network { Network, Place, PlaceId, Route, RouteId }
 import ./png { Color }
 
 pub data Mistake { line: Int, message: Text }
@@ -25,10 +25,91 @@ type Reader {
   neighbors: List<[PlaceId?; 8]> = [],  // the nearest place in each direction from each place
   has_corridor: List<[Bool; 8]> = [],   // whether a corridor leads to that neighbor
 }
+  // Each id names one place, and can't be mistaken for one in parentheses.
+  claim every id, at in @place_ids {
+    0 <= at < @network.places.size and @network.places[at].id == id
+  }
+  claim every at, place in @network.places {
+    @place_ids.get(place.id) == at and not place.id.starts_with("(")
+  }
+
+  // Each name is that of one route.
+  claim every name, id in @route_ids {
+    0 <= id < @network.routes.size and @network.routes[id].name == name
+  }
+  claim every id, route in @network.routes { @route_ids.get(route.name) == id }
+
+spec fn lines_of(file: [u8]) -> [[u8]] { (file.strip_prefix("\u{feff}") else file).parts('\n') }
+
+// Whether a line starts with this keyword and name.
+spec fn declares(line: [u8], keyword: Str, name: [u8]) -> Bool {
+  words = line.word_list()
+  words.size >= 2 and words[0] == keyword.bytes and words[1] == name
+}
+
+// Whether it's one of a route's lines, and has a place's id as a word, so not in parentheses.
+spec fn lists(line: [u8], route: Str, place: Str) -> Bool {
+  declares(line, "route", route.bytes)
+    and line.word_list().size > 3
+    and line.word_list()[3..].has(place.bytes)
+}
+
+// Whether the stations are just those that these lines declare.
+spec fn has_stations(places: [Place], lines: [[u8]]) -> Bool {
+  (every place in places {
+    (place.station_name is not none)
+      == any line in lines { declares(line, "station", place.id.bytes) }
+  })
+    and every line in lines {
+      if line.word_list().first() == "station".bytes {
+        any place in places { declares(line, "station", place.id.bytes) }
+      }
+    }
+}
+
+// Whether `routes` has all the route lines among these lines, and no others.
+spec fn are_route_lines(routes: [Line], lines: [[u8]]) -> Bool {
+  (every route in routes {
+    1 <= route.number <= lines.size
+      and route.words.map(word => word.bytes) == lines[route.number - 1].word_list()
+      and route.words.first() == "route"
+  })
+    and every i, line in lines {
+      if line.word_list().first() == "route".bytes {
+        any route in routes { route.number == i + 1 }
+      }
+    }
+}
 
 pub fn parse(file: [u8]) -> Network fails Mistake {
+  // A route stops at just those stations that one of its lines lists without parentheses.
+  claim if succeeds {
+    every place in result.places {
+      not place.id.starts_with("(") and every id, route in result.routes {
+        place.stops.has(id)
+          == (place.station_name is not none
+            and any line in lines_of(file) { lists(line, route.name, place.id) })
+      }
+    }
+  }
+
+  // No station or route is lost, and a point never becomes a station.
+  claim if succeeds { has_stations(result.places, lines_of(file)) }
+  claim if succeeds {
+    every line in lines_of(file) {
+      if line.word_list().first() == "route".bytes {
+        any route in result.routes { declares(line, "route", route.name.bytes) }
+      }
+    }
+  }
+
   var reader = Reader {}, corridors = List<Line>(), routes = List<Line>(), number = 0
   for bytes in (file.strip_prefix("\u{feff}") else file).split('\n') {
+    invariant 0 <= number <= lines_of(file).size and _rest.remaining() == lines_of(file)[number..]
+    invariant has_stations(reader.network.places, lines_of(file)[..number])
+    invariant are_route_lines(routes, lines_of(file)[..number])
+    invariant every place in reader.network.places { place.stops.is_empty() }
+
     number += 1
     text = bytes.utf8() else fail Mistake { line: number, message: "this line isn't UTF-8" }
     line = Line { number, text, words: text.words().list() }
@@ -46,7 +127,7 @@ pub fn parse(file: [u8]) -> Network fails Mistake {
   // Lines can come in any order, so the corridors wait for all the places, and the routes for them.
   reader.find_neighbors()
   for line in corridors { reader.add_corridor(line) }
-  for line in routes { reader.add_route(line) }
+  reader.add_routes(routes)
   if routes.is_empty() {
     fail Mistake { line: number, message: "the map has no routes" }
   }
@@ -160,25 +241,94 @@ fn Reader.route(edit self, line: Line) -> RouteId {
   route
 }
 
+// Whether a route's line lists a place as it is, with no parentheses.
+spec fn Line.lists(self, route: Str, place: Str) -> Bool {
+  @words.size > 3 and @words[1] == route and @words[3..].has(place)
+}
+
+// Whether each route stops at just those stations that these lines list for it.
+spec fn stops_as_listed(network: Network, lines: [Line]) -> Bool {
+  (every line in lines {
+    line.words.size > 3 and any route in network.routes { route.name == line.words[1] }
+  })
+    and every place in network.places {
+      (every id in place.stops { 0 <= id < network.routes.size })
+        and every id, route in network.routes {
+          place.stops.has(id)
+            == (place.station_name is not none
+              and any line in lines { line.lists(route.name, place.id) })
+        }
+    }
+}
+
+fn Reader.add_routes(edit self, lines: [Line]) {
+  proved require every place in @network.places { place.stops.is_empty() }
+  claim if succeeds { stops_as_listed(@network, lines) }
+  claim are_the_same_places(@network.places, old @network.places)
+
+  for done, line in lines {
+    invariant stops_as_listed(@network, lines[..done])
+    invariant are_the_same_places(@network.places, old @network.places)
+
+    @add_route(line)
+  }
+}
+
+spec fn are_the_same_places(after: [Place], before: [Place]) -> Bool {
+  after.size == before.size and every at, place in after {
+    place.id == before[at].id and place.station_name == before[at].station_name
+  }
+}
+
 fn Reader.add_route(edit self, line: Line) {
+  claim are_the_same_places(@network.places, old @network.places)
+  claim @network.routes.size >= old @network.routes.size
+    and every id, route in old @network.routes { @network.routes[id] == route }
+  claim every id in old @network.routes.size..@network.routes.size {
+    line.words.size > 3 and @network.routes[id].name == line.words[1]
+  }
+
+  claim if succeeds {
+    line.words.size > 3
+      and @route_ids.get(line.words[1]) is some(route)
+      and every at, place in @network.places {
+        every id: RouteId {
+          place.stops.has(id)
+            == ((old @network.places)[at].stops.has(id)
+              or (id == route and place.station_name is not none and line.words[3..].has(place.id)))
+        }
+      }
+  }
+
   if line.words.size < 5 {
     fail line.mistake("expected: route NAME #RRGGBB PLACE PLACE...")
   }
 
   route = @route(line)
-  var places = List<PlaceId>(), legs = List<Leg>()
-  for word in line.words[3..] {
-    passed = word.strip_prefix("(")?.strip_suffix(")")
-    id = @place(line, passed else word)
-    if places.last() is some(previous) { legs.append(@legs(line, previous, id)) }
-    places.push(id)
+  @add_legs(line, route, @route_legs(line))
+  @add_stops(route, line.words[3..])
+}
 
-    if passed is none and @network.places[id].station_name is not none {
-      @network.add_stop(route, id)
-    }
+fn Reader.route_legs(self, line: Line) -> List<Leg> {
+  var legs = List<Leg>(), last: PlaceId? = none
+  for word in line.words[3..] {
+    id = @place(line, word.strip_prefix("(")?.strip_suffix(")") else word)
+    if last is some(previous) { legs.append(@legs(line, previous, id)) }
+    last = id
   }
 
+  legs
+}
+
+fn Reader.add_legs(edit self, line: Line, route: RouteId, legs: [Leg]) {
+  claim are_the_same_places(@network.places, old @network.places)
+  claim every at, place in @network.places { place.stops == (old @network.places)[at].stops }
+  claim @network.routes == old @network.routes
+
   for i, leg in legs {
+    invariant are_the_same_places(@network.places, old @network.places)
+    invariant every at, place in @network.places { place.stops == (old @network.places)[at].stops }
+
     if not @has_corridor[leg.from][Int(leg.direction)] {
       (from, to) = (@network.places[leg.from].id, @network.places[leg.to].id)
       fail line.mistake("there's no corridor from {from} to {to}")
@@ -189,6 +339,34 @@ fn Reader.add_route(edit self, line: Line) {
     next = legs[(i + 1) % legs.size]
     if next.from == leg.to {
       @network.add_turn(route, leg.to, leg.direction.opposite(), next.direction)
+    }
+  }
+}
+
+// A word in parentheses is no place's id, so the route passes through there.
+fn Reader.add_stops(edit self, route: RouteId, words: [Str]) {
+  claim are_the_same_places(@network.places, old @network.places)
+  claim @network.routes == old @network.routes
+  claim every at, place in @network.places {
+    every id: RouteId {
+      place.stops.has(id)
+        == ((old @network.places)[at].stops.has(id)
+          or (id == route and place.station_name is not none and words.has(place.id)))
+    }
+  }
+
+  for done, word in words {
+    invariant are_the_same_places(@network.places, old @network.places)
+    invariant every at, place in @network.places {
+      every id: RouteId {
+        place.stops.has(id)
+          == ((old @network.places)[at].stops.has(id)
+            or (id == route and place.station_name is not none and words[..done].has(place.id)))
+      }
+    }
+
+    if @place_ids.get(word) is some(at) and @network.places[at].station_name is not none {
+      @network.add_stop(route, at)
     }
   }
 }

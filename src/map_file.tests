@@ -21,6 +21,18 @@ test "places keep their names, and a route stops only at the stations that it li
   expect network.routes[0] == Route { name: "1", color: 0xff_8000 }
 }
 
+test "a route that stops on any of its visits or branches stops there" {
+  network = with_streets(
+    each(
+      "route 1 #000000 a (b) c p b",
+      "route 1 #000000 b p c (b) a",
+      "route 1 #000000 a c\nroute 1 #000000 b p",
+    )
+  )
+
+  expect network.places.map(place => place.stops) == [[0], [0], [0], []]
+}
+
 test "a corridor is split at each place on it, and is dropped if no route uses it" {
   network = with_streets("route 1 #000000 c a\nroute 2 #000000 a b")
   expect network.corridors == [
