@@ -20,6 +20,7 @@ pub data Style {
 }
 
 pub fn draw(network: Network, lanes: Lanes, style: Style) -> Picture fails TooLarge {
+  proved require chains.has_every_route(lanes, network)
   proved require chains.changes_only_at_junctions(lanes, network)
 
   var layout = Layout(network, lanes, style.width, style.spacing)

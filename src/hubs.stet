@@ -238,6 +238,25 @@ fn front(arm: Arm, arms: [Arm], points: [Vector], metrics: Metrics, has_marks: B
   front
 }
 
+// Whether each route that stops has a lane here to be marked.
+pub spec fn Hub.has_lanes_for_stops(self) -> Bool {
+  every route in @stops {
+    any arm in @arms { arm.routes.has(route) }
+  }
+}
+
+pub proof fn stops_have_lanes(
+  hub: Hub,
+  network: Network,
+  at: Int,
+  lanes: Lanes,
+  bundles: [Bundle],
+) {
+  require 0 <= at < network.places.size, are_arms_of(hub.arms, network.places[at], lanes, bundles)
+  require hub.stops == network.places[at].stops, chains.has_every_route(lanes, network)
+  claim hub.has_lanes_for_stops()
+}
+
 pub fn Hub.arm_toward(self, direction: Direction) -> Int {
   @arms.find_where(arm => arm.direction == direction) else panic("the corridor ends here")
 }

@@ -2,10 +2,12 @@
 import parallel
 import ./arms { Metrics }
 import ./bundles { Bundle, Width }
-import ./chains { Lanes, changes_only_at_junctions, keep_their_sides }
+import ./chains { Lanes, changes_only_at_junctions, has_every_route, keep_their_sides }
 import ./compass { Octagon, pixel }
 import ./curves { Port }
-import ./hubs { Hub, both_ends_see_one_bundle, ends_agree, two_arms_keep_their_sides }
+import ./hubs {
+  Hub, both_ends_see_one_bundle, ends_agree, stops_have_lanes, two_arms_keep_their_sides,
+}
 import ./network { CorridorId, Network, PlaceId }
 import ./png
 import ./tiles { paper }
@@ -23,6 +25,11 @@ pub type Layout {
 }
   claim @hubs.size == @network.places.size
 
+  // The routes that stop at a hub are those that stop at its place.
+  claim every at, hub in @hubs {
+    hub.stops == @network.places[at].stops and hub.has_lanes_for_stops()
+  }
+
   // Routes change order only at junctions: not at a place with two arms,
   claim every hub in @hubs {
     if hub.arms.size == 2 { keep_their_sides(hub.arms[0].routes, hub.arms[1].routes) }
@@ -35,12 +42,16 @@ pub type Layout {
 
 // The step is the least at which everything fits, and is at least `spacing` ribbon widths.
 pub fn Layout.new(network: Network, lanes: Lanes, width: Width, spacing: Size) -> Layout {
-  proved require changes_only_at_junctions(lanes, network)
+  proved require has_every_route(lanes, network) and changes_only_at_junctions(lanes, network)
   claim if succeeds { identical(result.network, network) }
 
   metrics = Metrics(width)
   arranged = bundles.arrange(network, lanes, width)
   hubs = parallel.map(network.places, place => Hub(place, lanes, arranged, metrics))
+  prove every at, hub in hubs { hub.has_lanes_for_stops() } by {
+    stops_have_lanes(hub, network, at, lanes, arranged)
+  }
+
   prove every at, hub in hubs {
     if hub.arms.size == 2 { keep_their_sides(hub.arms[0].routes, hub.arms[1].routes) }
   } by {

@@ -192,8 +192,14 @@ fn Reader.place(self, line: Line, id: Str) -> PlaceId {
 // A step from a place to its neighbor.
 data Leg { from: PlaceId, direction: Direction, to: PlaceId }
 
+spec fn reach(legs: [Leg], at: PlaceId) -> Bool {
+  any leg in legs { leg.from == at or leg.to == at }
+}
+
 // Splits the straight line between two places at each other place that it passes.
 fn Reader.legs(self, line: Line, from: PlaceId, to: PlaceId) -> List<Leg> {
+  claim if succeeds { reach(result, from) and reach(result, to) }
+
   start = @network.places[from]
   end = @network.places[to]
   if from == to { fail line.mistake("{start.id} is listed twice in a row") }
@@ -202,6 +208,12 @@ fn Reader.legs(self, line: Line, from: PlaceId, to: PlaceId) -> List<Leg> {
 
   var legs = List<Leg>(), at = from
   while at != to {
+    invariant if legs.is_empty() {
+      at == from
+    } else {
+      legs[0].from == from and legs[legs.size - 1].to == at
+    }
+
     next = @neighbors[at][Int(direction)] else panic("the last place is still ahead")
     legs.push(Leg { from: at, direction, to: next })
     at = next
@@ -310,8 +322,22 @@ fn Reader.add_route(edit self, line: Line) {
 }
 
 fn Reader.route_legs(self, line: Line) -> List<Leg> {
+  proved require line.words.size >= 5
+  claim if succeeds {
+    every word in line.words[3..] {
+      if @place_ids.get(word) is some(at) { reach(result, at) }
+    }
+  }
+
   var legs = List<Leg>(), last: PlaceId? = none
-  for word in line.words[3..] {
+  for done, word in line.words[3..] {
+    invariant (last is none) == (done == 0)
+    invariant every i in 0..done {
+      if @place_ids.get(line.words[3 + i]) is some(at) {
+        if done == 1 { last == at } else { reach(legs, at) }
+      }
+    }
+
     id = @place(line, word.strip_prefix("(")?.strip_suffix(")") else word)
     if last is some(previous) { legs.append(@legs(line, previous, id)) }
     last = id
@@ -321,11 +347,21 @@ fn Reader.route_legs(self, line: Line) -> List<Leg> {
 }
 
 fn Reader.add_legs(edit self, line: Line, route: RouteId, legs: [Leg]) {
+  claim if succeeds {
+    every leg in legs {
+      @network.serves(route, leg.from) and @network.serves(route, leg.to)
+    }
+  }
+
   claim are_the_same_places(@network.places, old @network.places)
   claim every at, place in @network.places { place.stops == (old @network.places)[at].stops }
   claim @network.routes == old @network.routes
 
   for i, leg in legs {
+    invariant every added in legs[..i] {
+      @network.serves(route, added.from) and @network.serves(route, added.to)
+    }
+
     invariant are_the_same_places(@network.places, old @network.places)
     invariant every at, place in @network.places { place.stops == (old @network.places)[at].stops }
 
@@ -345,6 +381,10 @@ fn Reader.add_legs(edit self, line: Line, route: RouteId, legs: [Leg]) {
 
 // A word in parentheses is no place's id, so the route passes through there.
 fn Reader.add_stops(edit self, route: RouteId, words: [Str]) {
+  proved require every word in words {
+    if @place_ids.get(word) is some(at) { @network.serves(route, at) }
+  }
+
   claim are_the_same_places(@network.places, old @network.places)
   claim @network.routes == old @network.routes
   claim every at, place in @network.places {
@@ -356,6 +396,10 @@ fn Reader.add_stops(edit self, route: RouteId, words: [Str]) {
   }
 
   for done, word in words {
+    invariant every at in 0..@network.places.size {
+      if (old @network).serves(route, at) { @network.serves(route, at) }
+    }
+
     invariant are_the_same_places(@network.places, old @network.places)
     invariant every at, place in @network.places {
       every id: RouteId {

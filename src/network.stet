@@ -35,6 +35,23 @@ pub type Network {
   // No corridor lists a route twice.
   claim every corridor in @corridors { has_no_repeats(corridor.routes) }
 
+  // A route that stops at a place has a corridor there.
+  claim every place in @places {
+    every route in place.stops { comes_to(@corridors, place, route) }
+  }
+
+pub spec fn comes_to(corridors: [Corridor], place: Place, route: RouteId) -> Bool {
+  any direction: Direction {
+    place.arm(direction) is some(id)
+      and 0 <= id < corridors.size
+      and corridors[id].routes.has(route)
+  }
+}
+
+pub spec fn Network.serves(self, route: RouteId, at: PlaceId) -> Bool {
+  0 <= at < @places.size and comes_to(@corridors, @places[at], route)
+}
+
 pub spec fn has_no_repeats(routes: [RouteId]) -> Bool {
   every j in 0..routes.size {
     every i in 0..j { routes[i] != routes[j] }
@@ -88,6 +105,8 @@ pub fn Network.add_place(edit self, take id: Text, take station_name: Text?, x: 
 }
 
 pub fn Network.add_stop(edit self, route: RouteId, at: PlaceId) {
+  proved require @serves(route, at)
+
   @places[at].stops.push_unique(route)
 }
 
@@ -99,6 +118,11 @@ pub fn Network.add_leg(
   direction: Direction,
   to: PlaceId,
 ) {
+  claim @serves(route, from) and @serves(route, to)
+  claim every at in 0..@places.size {
+    if (old self).serves(route, at) { @serves(route, at) }
+  }
+
   if is_forward(direction) {
     @add_forward_leg(route, from, direction, to)
   } else {
@@ -117,6 +141,11 @@ fn Network.add_forward_leg(
 
   // The places are neighbors, so either a corridor joins them or both of those arms are free.
   require @places[from].arm(direction) == @places[to].arm(direction.opposite())
+
+  claim @serves(route, from) and @serves(route, to)
+  claim every at in 0..@places.size {
+    if (old self).serves(route, at) { @serves(route, at) }
+  }
 
   corridor = @places[from].arm(direction) else @corridors.size
   if corridor == @corridors.size {

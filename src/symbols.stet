@@ -75,6 +75,7 @@ pub type Symbol { marks: List<Mark>, necks: List<Neck> }
 
 // Returns none if no route stops at the hub.
 pub fn Symbol.of(hub: Hub, metrics: Metrics) -> Symbol? {
+  proved require hub.has_lanes_for_stops()
   claim (result is none) == hub.stops.is_empty()
 
   // Every route that stops has a mark on one of its lanes.
@@ -128,11 +129,12 @@ fn add_marks(hub: Hub, index: Int, edit marks: List<Mark>) {
 // Chooses arms that have every stopping route between them. A ribbon that ends at the station has
 // to end in a mark, so its arm is always one.
 fn marked_arms(hub: Hub) -> List<Int> {
+  proved require hub.has_lanes_for_stops()
   claim are_reached(hub, result, [])
 
   var chosen = List<Int>(), waiting = copy hub.stops
   for index, arm in hub.arms {
-    invariant are_reached(hub, chosen, waiting)
+    invariant are_reached(hub, chosen, waiting) and every route in waiting { hub.stops.has(route) }
 
     if not hub.uses_of(index).any(use => use.stops and use.is_end) { continue }
     chosen.push(index)
@@ -140,11 +142,15 @@ fn marked_arms(hub: Hub) -> List<Int> {
   }
 
   while not waiting.is_empty() {
-    invariant are_reached(hub, chosen, waiting)
+    invariant are_reached(hub, chosen, waiting) and every route in waiting { hub.stops.has(route) }
 
     // Take the arm that has the most, or else the one whose row would be nearest to the others.
     var best = 0, most = 0, nearest: F64 = 0.0
     for index, arm in hub.arms {
+      invariant 0 <= best < hub.arms.size and most >= 0
+      invariant most > 0
+        or every earlier in hub.arms[..index] { not earlier.routes.has(waiting[0]) }
+
       count = if chosen.is_empty() {
         hub.uses_of(index).count(use => use.stops)
       } else {
@@ -160,7 +166,7 @@ fn marked_arms(hub: Hub) -> List<Int> {
       if count > most or distance < nearest { (best, most, nearest) = (index, count, distance) }
     }
 
-    if most == 0 { panic("a route that stops here is on some arm") }
+    prove most > 0  // A route that stops here is on some arm.
     chosen.push(best)
     waiting.retain(route => not hub.arms[best].routes.has(route))
   }
