@@ -47,8 +47,18 @@ pub fn Arm.point(self, lane: Int, along: F64) -> Vector {
 
 // Some adjacent lanes between two distances, made wider by `extra` on each side.
 pub fn Arm.stretch(self, first: Int, last: Int, along: (F64, F64), extra: F64 = 0.0) -> Octagon {
+  claim if extra == 0.0 {
+    result.is_rectangle(
+      @direction,
+      pixel * @bundle.lane(first).left,
+      pixel * @bundle.lane(last).right,
+    )
+  }
+
   scale = @direction.stretch()
   side = to_units(extra * scale)
+  prove if extra == 0.0 { extra * scale == 0.0 }
+  prove if extra == 0.0 { side == 0 }
   Octagon.rectangle(
     @direction,
     (to_units(along.0 * scale), to_units(along.1 * scale)),

@@ -37,7 +37,12 @@ pub fn Direction.opposite(self) -> Direction {
   @turned(4)
 }
 
-pub fn Direction.right(self) -> Direction { @turned(2) }
+pub fn Direction.right(self) -> Direction {
+  claim result.dx == -@dy and result.dy == @dx
+
+  @turned(2)
+}
+
 pub fn Direction.is_diagonal(self) -> Bool { Int(self) % 2 == 1 }
 
 // How many eighths of a turn `other` is clockwise from this, from 0 to 7.
@@ -63,6 +68,8 @@ pub fn right_of(vector: Vector) -> Vector { vec2(-vector.y, vector.x) }
 pub const pixel = 256
 
 pub inline fn to_units(pixels: F64) -> Int {
+  claim if pixels == 0.0 { result == 0 }
+
   (pixels * F64(pixel)).round().to_int() else panic("a length is finite")
 }
 
@@ -70,6 +77,37 @@ pub inline fn to_units(pixels: F64) -> Int {
 pub data Octagon { reaches: [Int; 8] }
 
 pub fn Octagon.reach(self, direction: Direction) -> Int { @reaches[Int(direction)] }
+
+// Whether a point's measure in each direction is at most that direction's reach.
+pub spec fn is_within(x: Int, y: Int, reaches: [Int]) -> Bool {
+  reaches.size == 8
+    and -reaches[4] <= x <= reaches[0]
+    and -reaches[5] <= x + y <= reaches[1]
+    and -reaches[6] <= y <= reaches[2]
+    and -reaches[7] <= y - x <= reaches[3]
+}
+
+pub spec fn Octagon.has(self, x: Int, y: Int) -> Bool { is_within(x, y, @reaches) }
+
+// A point's measure along a direction, and to the right of it.
+pub spec fn Direction.along(self, x: Int, y: Int) -> Int { @dx * x + @dy * y }
+pub spec fn Direction.across(self, x: Int, y: Int) -> Int { @dx * y - @dy * x }
+
+// Whether it has just the points between its two ends whose measure across is in this range.
+pub spec fn Octagon.is_rectangle(self, direction: Direction, left: Int, right: Int) -> Bool {
+  opaque
+
+  every x: Int {
+    every y: Int {
+      @has(x, y) == (@is_beside(direction, x, y) and left <= direction.across(x, y) <= right)
+    }
+  }
+}
+
+// Whether a point is between its two ends.
+pub spec fn Octagon.is_beside(self, direction: Direction, x: Int, y: Int) -> Bool {
+  -@reach(direction.opposite()) <= direction.along(x, y) <= @reach(direction)
+}
 
 // The smallest octagon that holds a disc of this radius around each of the points.
 pub simd fn Octagon.around(points: [Vector], radius: F64) -> Octagon {
@@ -101,6 +139,9 @@ pub inline fn Octagon.rectangle(
   along: (Int, Int),
   across: (Int, Int),
 ) -> Octagon {
+  claim result.is_rectangle(direction, across.0, across.1) by { cases direction }
+  claim result.reach(direction) == along.1 and result.reach(direction.opposite()) == -along.0
+
   // These face east, south, west and north, or else an eighth of a turn clockwise from those.
   [a, b, c, d] = match Int(direction) / 2 {
     0 => [along.1, across.1, -along.0, -across.0]
@@ -131,6 +172,10 @@ pub inline fn measures(x: Int, y: Int) -> [Int; 8] { [x, x + y, y, y - x, -x, -x
 
 // Moves it by whole pixels.
 pub inline fn Octagon.moved(self, x: Int, y: Int) -> Octagon {
+  claim every direction: Direction {
+    result.reach(direction) == @reach(direction) + pixel * direction.along(x, y)
+  }
+
   var reaches = measures(x * pixel, y * pixel)
   for i in 0..8 { reaches[i] += @reaches[i] }
   Octagon { reaches }

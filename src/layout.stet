@@ -1,12 +1,13 @@
 // Where everything on a map goes, at one ribbon width.
 import parallel
-import ./arms { Metrics }
+import ./arms { Arm, Metrics }
 import ./bundles { Bundle, Width }
 import ./chains { Lanes, changes_only_at_junctions, has_every_route, keep_their_sides }
 import ./compass { Octagon, pixel }
 import ./curves { Port }
 import ./hubs {
-  Hub, both_ends_see_one_bundle, ends_agree, stops_have_lanes, two_arms_keep_their_sides,
+  Hub, both_ends_see_one_bundle, ends_agree, is_clockwise, stops_have_lanes,
+  two_arms_keep_their_sides,
 }
 import ./network { CorridorId, Network, PlaceId }
 import ./png
@@ -24,6 +25,8 @@ pub type Layout {
   size: (Int, Int),              // the map's width and height, in steps of the grid
 }
   claim @hubs.size == @network.places.size
+
+  claim every hub in @hubs { is_clockwise(hub.arms) }
 
   // The routes that stop at a hub are those that stop at its place.
   claim every at, hub in @hubs {
@@ -121,9 +124,29 @@ pub fn Layout.corridor_bounds(self, id: CorridorId) -> Octagon {
   arm.stretch(0, arm.last_lane(), (0.0, @length(id))).moved(x, y)
 }
 
+// Whether a shape fills a lane from edge to edge, between its two ends.
+spec fn is_ribbon(shape: Shape, arm: Arm, lane: Int) -> Bool {
+  left = arm.bundle.left + lane * (arm.bundle.gauge.width + arm.bundle.gauge.gap)
+  shape.figure is :block
+    and shape.bounds.is_rectangle(
+      arm.direction,
+      pixel * left,
+      pixel * (left + arm.bundle.gauge.width),
+    )
+}
+
 // Adds a corridor's ribbons, and then the casing that hides any corridor which it bridges. They're
 // measured from its first place.
 pub fn Layout.paint_corridor(self, id: CorridorId, edit out: List<Shape>) {
+  claim every arm in @hubs[@network.corridors[id].from].arms {
+    if arm.direction == @network.corridors[id].direction {
+      out.size == old out.size + arm.routes.size + 1 and every lane, route in arm.routes {
+        is_ribbon(out[old out.size + lane], arm, lane)
+          and out[old out.size + lane].color == @network.routes[route].color
+      }
+    }
+  }
+
   corridor = @network.corridors[id]
   from = @hubs[corridor.from]
   to = @hubs[corridor.to]
@@ -133,6 +156,12 @@ pub fn Layout.paint_corridor(self, id: CorridorId, edit out: List<Shape>) {
 
   arm = from.arms[leaving]
   for lane, route in arm.routes {
+    invariant out.size == old out.size + lane
+    invariant every i in 0..lane {
+      is_ribbon(out[old out.size + i], arm, i)
+        and out[old out.size + i].color == @network.routes[arm.routes[i]].color
+    }
+
     start = from.start(Port { arm: leaving, lane }, @metrics)
     end = length - to.start(Port { arm: arriving, lane: arm.last_lane() - lane }, @metrics)
     ribbon = arm.stretch(lane, lane, (start - overlap, end + overlap))
