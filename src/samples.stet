@@ -18,11 +18,58 @@ const first_y = step / 2 + 1
 // The samples in an octagon, given by their largest `measure` in each direction.
 pub data Patch { reaches: [i32; 8] }
 
+pub spec fn Patch.has(self, x: Int, y: Int) -> Bool {
+  @is_around(x, y) and @is_within_diagonals(x, y)
+}
+
+spec fn Patch.is_around(self, x: Int, y: Int) -> Bool {
+  -@reaches[4] <= x <= @reaches[0] and -@reaches[6] <= y <= @reaches[2]
+}
+
+spec fn Patch.is_within_diagonals(self, x: Int, y: Int) -> Bool {
+  -@reaches[5] <= x + y <= @reaches[1] and -@reaches[7] <= y - x <= @reaches[3]
+}
+
+// Whether it has just the samples that lie in an octagon.
+pub spec fn Patch.is_of(self, bounds: Octagon) -> Bool {
+  opaque
+
+  every x: i32 {
+    every y: i32 {
+      @has(x, y) == bounds.has(step * x + first_x, step * y + first_y)
+    }
+  }
+}
+
 const first_measures: [Int; 8] = fixed.by_index(i => Direction.all[i].measure(first_x, first_y))
 
 pub inline fn Patch.of(bounds: Octagon) -> Patch {
+  claim result.is_of(bounds)
+
   Patch {
     reaches: fixed.by_index(i => i32((bounds.reaches[i] - first_measures[i]).floor_div(step))),
+  }
+}
+
+// Numbers the samples across a corridor, from its center line. Each pixel of its measure has four.
+spec fn sample_across(direction: Direction, x: Int, y: Int) -> Int {
+  direction.across(x, y) + direction.across(first_x, first_y).floor_div(step)
+}
+
+// Between its ends, a ribbon has four samples for each pixel of its lane, and none of the gaps'.
+pub proof fn ribbons_have_exact_samples(
+  patch: Patch,
+  ribbon: Octagon,
+  direction: Direction,
+  left: Int,
+  right: Int,
+  x: i32,
+  y: i32,
+) {
+  require patch.is_of(ribbon), ribbon.is_rectangle(direction, pixel * left, pixel * right)
+  require ribbon.is_beside(direction, step * x + first_x, step * y + first_y)
+  claim patch.has(x, y) == (4 * left <= sample_across(direction, x, y) < 4 * right) by {
+    cases direction
   }
 }
 
@@ -57,6 +104,10 @@ pub inline fn Patch.moved(self, x: Int, y: Int) -> Patch {
 
 // It's false only if they have no sample in common.
 pub inline fn Patch.may_overlap(self, other: Patch) -> Bool {
+  claim result or every x: Int {
+    every y: Int { not (@has(x, y) and other.has(x, y)) }
+  }
+
   for i in 0..8 {
     if Int(@reaches[i]) + other.reaches[(i + 4) % 8] < 0 { return false }
   }
@@ -66,6 +117,12 @@ pub inline fn Patch.may_overlap(self, other: Patch) -> Bool {
 
 // The first and last samples that it may have on the lines from `top` to `bottom`.
 pub inline fn Patch.extent(self, top: Int, bottom: Int) -> (Int, Int) {
+  claim every x: Int {
+    every y in top..=bottom {
+      if @has(x, y) { result.0 <= x <= result.1 }
+    }
+  }
+
   [east, south_east, _, south_west, west, north_west, _, north_east] = @reaches
   (
     max(-Int(west), max(top - south_west, -bottom - north_west)),
@@ -80,6 +137,13 @@ pub inline fn Patch.is_upright(self, top: Int, bottom: Int) -> Bool {
 
 // The first and last lines between which both its sides move `slope` samples right on each line.
 pub fn Patch.straight_lines(self, slope: Int) -> (Int, Int) {
+  require -1 <= slope <= 1
+  claim every x: Int {
+    every y in result.0..result.1 { @has(x, y) == @has(x + slope, y + 1) }
+  } by {
+    cases slope
+  }
+
   [east, south_east, south, south_west, west, north_west, north, north_east] =
     fixed.map(@reaches, reach => Int(reach))
   (first, last) = match slope {
@@ -135,14 +199,44 @@ const heights: [F64; band_lines] = fixed.map(line_numbers, line => F64(line))
 // On each line of a band, the samples from `starts` up to but not including `ends`.
 pub data Spans { starts: [Sample; band_lines], ends: [Sample; band_lines] }
 
+pub spec fn Spans.has(self, x: Int, line: Int) -> Bool {
+  0 <= line < band_lines and @starts[position_of(line)] <= x < @ends[position_of(line)]
+}
+
+// Where a line is in `line_numbers`.
+spec fn position_of(line: Int) -> Int { line % per_pixel * band_rows + line / per_pixel }
+
+proof fn lines_are_all_listed() {
+  claim every line in 0..band_lines { line_numbers[position_of(line)] == line }
+}
+
 // A band's first sample and first line, as a shape numbers them.
 pub data Origin { x: Int, y: Int }
 
 // The samples from `left` up to `right` on the lines from `top` up to `bottom`, in a band.
 pub data Frame { left: Sample, right: Sample, top: i32, bottom: i32 }
 
-// The samples of a patch that are in a frame, which has to be within its four straight sides.
+pub spec fn Frame.has(self, x: Int, line: Int) -> Bool {
+  @left <= x < @right and @top <= line < @bottom
+}
+
+// Whether it's in the band, and within a patch's four straight sides.
+pub spec fn Frame.is_inside(self, patch: Patch, origin: Origin) -> Bool {
+  0 <= @left < @right
+    and 0 <= @top < @bottom <= band_lines
+    and patch.is_around(origin.x + @left, origin.y + @top)
+    and patch.is_around(origin.x + @right - 1, origin.y + @bottom - 1)
+}
+
+// The samples of a patch that are in a frame.
 pub inline fn Spans.of(patch: Patch, origin: Origin, frame: Frame) -> Spans {
+  proved require frame.is_inside(patch, origin)
+  claim every x: i32 {
+    every line in 0..band_lines {
+      result.has(x, line) == (frame.has(x, line) and patch.has(origin.x + x, origin.y + line))
+    }
+  }
+
   [_, south_east, _, south_west, _, north_west, _, north_east] = patch.reaches
   (sum, difference) = (origin.x + origin.y, origin.x - origin.y)
   (low_sum, high_sum) = (near(-sum - north_west), near(south_east - sum + 1))
@@ -150,12 +244,20 @@ pub inline fn Spans.of(patch: Patch, origin: Origin, frame: Frame) -> Spans {
     (near(-difference - south_west), near(north_east - difference + 1))
   var spans = Spans { starts: [0; band_lines], ends: [0; band_lines] }
   for i in 0..band_lines {
+    invariant every x: i32 {
+      every j in 0..i {
+        (spans.starts[j] <= x < spans.ends[j])
+          == (frame.has(x, line_numbers[j]) and patch.has(origin.x + x, origin.y + line_numbers[j]))
+      }
+    }
+
     line = line_numbers[i]
     spans.starts[i] = max(frame.left, max(low_sum - line, low_difference + line))
     end = min(frame.right, min(high_sum - line, high_difference + line))
     spans.ends[i] = if (line >= frame.top) & (line < frame.bottom) { end } else { 0 }
   }
 
+  proof lines_are_all_listed()
   spans
 }
 
@@ -295,8 +397,18 @@ pub inline fn Spans.each_part(self, figure: Figure, origin: Origin, paint: fn(Sp
 
 // The first of its samples on any line, and the one after the last. Without any, they're reversed.
 pub inline fn Spans.extent(self) -> (i32, i32) {
+  claim every x: i32 {
+    every line in 0..band_lines {
+      if @has(x, line) { result.0 <= x < result.1 }
+    }
+  }
+
   var left = i32(far), right = i32(0)
   for i in 0..band_lines {
+    invariant every j in 0..i {
+      if @starts[j] < @ends[j] { left <= @starts[j] and @ends[j] <= right }
+    }
+
     has_some = @starts[i] < @ends[i]
     left = min(left, if has_some { @starts[i] } else { far })
     right = max(right, if has_some { @ends[i] } else { 0 })

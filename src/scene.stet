@@ -29,6 +29,7 @@ pub type Scene {
   pub readonly letters: List<Letter> = [],
   extent: Octagon? = none,
 }
+  claim @figures.first() is some(:block)
 
 pub fn Scene.new() -> Scene { Scene {} }
 
@@ -51,8 +52,20 @@ inline fn Scene.enlarge(edit self, bounds: Octagon) fails TooLarge {
   @extent = bounds.joined(@extent else bounds)
 }
 
+// Whether a part has a shape's color, and just its samples if it's a block.
+spec fn is_part_for(part: Part, shape: Shape) -> Bool {
+  part.color == shape.color
+    and if shape.figure is :block { part.figure == 0 and part.patch.is_of(shape.bounds) }
+}
+
 inline fn Scene.add_parts(edit self, added: [Shape]) {
-  for shape in added {
+  claim @parts.size == old @parts.size + added.size
+  claim every i, shape in added { is_part_for(@parts[old @parts.size + i], shape) }
+
+  for done, shape in added {
+    invariant @parts.size == old @parts.size + done
+    invariant every i in 0..done { is_part_for(@parts[old @parts.size + i], added[i]) }
+
     if samples.exact_patch(shape) is some(patch) {
       @parts.push(Part { patch, color: shape.color, figure: 0 })
     } else {
@@ -65,6 +78,13 @@ inline fn Scene.add_parts(edit self, added: [Shape]) {
 
 // Adds shapes behind the others, moved by whole pixels. They're painted fastest if they're close.
 pub simd fn Scene.add(edit self, added: [Shape], x: Int, y: Int) fails TooLarge {
+  claim if succeeds and not added.is_empty() {
+    @groups.last() is some(group)
+      and (group.x, group.y) == (per_pixel * x, per_pixel * y)
+      and group.end - group.first == added.size
+      and every i, shape in added { is_part_for(@parts[group.first + i], shape) }
+  }
+
   if added.is_empty() { return }
   bounds = bounds_of(added).moved(x, y)
   @enlarge(bounds)

@@ -98,7 +98,7 @@ data Quad { xs: [u32; quad_width], rows: [[u8; 4 * quad_width]; new_rows] }
 
 pub type Band {
   width: Side = 1,
-  first_line: Int = 0,       // any lines above this one are left blank
+  first_line: Size = 0,      // any lines above this one are left blank
   layers: List<Layer> = [],  // from front to back
   spans: List<Spans> = [],
   vary_down: Tiles,        // where a pixel may differ from the one above it
@@ -124,6 +124,18 @@ pub fn Band.clear(edit self, width: Side, is_top: Bool = false) {
 
 // The part of the band that a patch may cover, or none if it's outside.
 pub inline fn Band.frame(self, patch: Patch, origin: Origin) -> Frame? {
+  claim if result is some(frame) {
+    frame.is_inside(patch, origin)
+      and frame.right <= per_pixel * @width
+      and frame.top >= @first_line
+  }
+
+  claim every x in 0..per_pixel * @width {
+    every line in @first_line..band_lines {
+      if patch.has(origin.x + x, origin.y + line) { result is some(frame) and frame.has(x, line) }
+    }
+  }
+
   top = max(patch.top() - origin.y, @first_line)
   bottom = min(patch.bottom() - origin.y + 1, band_lines)
   if top >= bottom { return none }
@@ -136,20 +148,34 @@ pub inline fn Band.frame(self, patch: Patch, origin: Origin) -> Frame? {
 // Adds some of a scene's parts behind the others.
 pub fn Band.add_parts(edit self, scene: Scene, first: u32, end: u32, origin: Origin) {
   for part in scene.parts[first..end] {
-    frame = @frame(part.patch, origin) else continue
-    @add(part.patch, scene.figures[part.figure], part.color, origin, frame)
+    @add(part.patch, scene.figures[part.figure], part.color, origin)
   }
 }
 
-// Adds a shape behind the others. It's what `figure` keeps of `patch`, which `frame` was found for.
-inline fn Band.add(
-  edit self,
-  patch: Patch,
-  figure: Figure,
-  color: Color,
-  origin: Origin,
-  frame: Frame,
-) {
+// Whether a sample is in one of the layers from `first` on.
+spec fn Band.has(self, first: Int, x: Int, line: Int) -> Bool {
+  first >= 0 and any index in first..@layers.size {
+    layer = @layers[index]
+    layer.frame.has(x, line)
+      and (layer.spans == no_index
+        or (0 <= layer.spans < @spans.size and @spans[layer.spans].has(x, line)))
+  }
+}
+
+// Adds a shape behind the others. It's what `figure` keeps of `patch`.
+inline fn Band.add(edit self, patch: Patch, figure: Figure, color: Color, origin: Origin) {
+  // A block, such as a straight ribbon, gets just its own samples.
+  claim if figure is :block {
+    every x in 0..per_pixel * @width {
+      every line in @first_line..band_lines {
+        @has(old @layers.size, x, line) == patch.has(origin.x + x, origin.y + line)
+      }
+    }
+  }
+
+  claim every index in old @layers.size..@layers.size { @layers[index].ink == color ^ paper }
+
+  frame = @frame(patch, origin) else return
   ink = color ^ paper
   if figure is not :block
       or not patch.is_upright(origin.y + frame.top, origin.y + frame.bottom - 1) {
@@ -172,6 +198,18 @@ simd fn Band.add_spans(
   origin: Origin,
   frame: Frame,
 ) {
+  proved require frame.is_inside(patch, origin)
+  claim if figure is :block {
+    every x: i32 {
+      every line in 0..band_lines {
+        @has(old @layers.size, x, line)
+          == (frame.has(x, line) and patch.has(origin.x + x, origin.y + line))
+      }
+    }
+  }
+
+  claim every index in old @layers.size..@layers.size { @layers[index].ink == ink }
+
   Spans.of(patch, origin, frame).each_part(figure, origin, spans => {
     (left, right) = spans.extent()
     if left >= right { return }
