@@ -10,6 +10,16 @@ fn Span.within(self, other: Span) -> Span {
   Span { left: max(@left, other.left), right: min(@right, other.right) }
 }
 
+fn root_by_halving(square: i128) -> Int {
+  var root = 0
+  for bit in reverse 0..62 {
+    tried = root + (1 << bit)
+    if i128(tried) * i128(tried) <= square { root = tried }
+  }
+
+  root
+}
+
 fn circle_span(circle: Circle, y: Int) -> Span {
   height = (y - circle.y).abs()
   if height > circle.radius { return no_span }
@@ -18,8 +28,7 @@ fn circle_span(circle: Circle, y: Int) -> Span {
   half = if circle.radius < 1 << 31 {
     ((circle.radius - height) * (circle.radius + height)).isqrt()
   } else {
-    (F64(circle.radius - height) * F64(circle.radius + height)).sqrt().to_int()
-      else panic("it's finite")
+    root_by_halving(i128(circle.radius - height) * i128(circle.radius + height))
   }
 
   Span { left: circle.x - half, right: circle.x + half }

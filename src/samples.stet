@@ -355,10 +355,21 @@ inline fn small_chords(radius: Small, center: Offset, top: Offset) -> Spans {
 fn huge_halves(radius: Int, top: Int) -> [F64; band_lines] {
   fixed.map(line_numbers, line => {
     height = (top + step * Int(line)).abs()
-    if height > radius { return -0.5 }
-    if radius < 1 << 31 { return F64(((radius - height) * (radius + height)).isqrt()) }
-    (F64(radius - height) * F64(radius + height)).sqrt().floor()
+    if height > radius { -0.5 } else { F64(half_chord(radius, height)) }
   })
+}
+
+// Starts from a float's root, which can be a unit out.
+fn half_chord(radius: Int, height: Int) -> Int {
+  require 0 <= height <= radius
+  claim result >= 0
+  claim result * result <= radius * radius - height * height < (result + 1) * (result + 1)
+
+  square = i128(radius - height) * i128(radius + height)
+  var half = (F64(radius - height) * F64(radius + height)).sqrt().to_int_clamped(0, radius)
+  while i128(half) * i128(half) > square { half -= 1 }
+  while i128(half + 1) * i128(half + 1) <= square { half += 1 }
+  half
 }
 
 inline fn Spans.keep(edit self, other: Spans) {
