@@ -113,6 +113,13 @@ inline fn row_at(numbers: [u32], at: Size) -> Row {
 
 // The codes for runs of these colors and sizes.
 inline fn codes_for(colors: Row, sizes: Row) -> [Run; lanes] {
+  // However long a run is, its size never spills into the flag or the code.
+  claim every i in 0..lanes {
+    if sizes[i] <= max_side {
+      (result[i] & unfinished != 0) == (colors[i] != 0 and sizes[i] > max_match)
+    }
+  }
+
   var reds: [ByteCode; lanes] = [0; lanes], greens = copy reds, blues = copy reds
   for i in 0..lanes { reds[i] = literals[(colors[i] >> 16) & 255] }
   for i in 0..lanes { greens[i] = literals[(colors[i] >> 8) & 255] }

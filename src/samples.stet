@@ -322,26 +322,104 @@ type Small = i32 where 0 <= it < 1 << 15
 type Root = i32 where 0 <= it <= 1 << 15
 type Offset = i32 where -(1 << 30) <= it <= 1 << 30
 
+// Whether it's the whole part of the root, or one too many.
+spec fn is_near_root(root: Int, square: Int) -> Bool {
+  root >= 0
+    and square < (root + 1) * (root + 1)
+    and (root == 0 or (root - 1) * (root - 1) <= square)
+}
+
+// A float's root is never half a unit out.
+inline fn near_root(square: i32) -> Root {
+  claim if 0 <= square < 1 << 30 { is_near_root(result, square) }
+
+  i32((F32(square).sqrt() + 0.5).to_int_clamped(0, 1 << 15))
+}
+
+// Whether these are just the samples in a circle, on a line that's `down` units below its center.
+spec fn is_chord(start: Int, end: Int, radius: Int, center: Int, down: Int) -> Bool {
+  opaque
+
+  every x: i32 {
+    (start <= x < end)
+      == ((step * x - center) * (step * x - center) + down * down <= radius * radius)
+  }
+}
+
+proof fn ends_of_chord(radius: Int, center: Int, down: Int, half: Int, miss: Int) {
+  require radius >= 0, half >= 0, miss == if down.abs() > radius { 1 } else { 0 }
+  require half * half <= max(radius * radius - down * down, 0) < (half + 1) * (half + 1)
+  claim is_chord(
+    (center + miss - half + (step - 1)) >> 6,
+    (center + half + step) >> 6,
+    radius,
+    center,
+    down,
+  )
+
+  prove every x: i32 {
+    ((step * x - center) * (step * x - center) + down * down <= radius * radius)
+      == (miss == 0 and -half <= step * x - center <= half)
+  } by {
+    is_within_root(step * x - center, half)
+  }
+}
+
+proof fn is_within_root(number: Int, root: Int) {
+  require root >= 0
+  claim if number.abs() <= root {
+    number * number <= root * root
+  } else {
+    number * number >= (root + 1) * (root + 1)
+  }
+}
+
 // `center` and `top` are in units, from the band's first sample to the center and back.
 inline fn small_chords(radius: Small, center: Offset, top: Offset) -> Spans {
+  claim every i in 0..band_lines {
+    is_chord(result.starts[i], result.ends[i], radius, center, top + step * line_numbers[i])
+  }
+
   var spans = Spans { starts: [0; band_lines], ends: [0; band_lines] }
   for line in 0..per_pixel {
+    invariant every i in 0..line * band_rows {
+      is_chord(spans.starts[i], spans.ends[i], radius, center, top + step * line_numbers[i])
+    }
+
     var squares = [i32(0); band_rows], roots: [Root; band_rows] = [0; band_rows]
     var misses: [Root; band_rows] = [0; band_rows]
     for row in 0..band_rows {
+      invariant every i in 0..row {
+        down = top + step * line_numbers[line * band_rows + i]
+        squares[i] == max(radius * radius - down * down, 0)
+          and misses[i] == if down.abs() > radius { 1 } else { 0 }
+      }
+
       down = top + step * line_numbers[line * band_rows + row]
       height = min(max(down, -down), radius)
       squares[row] = radius * radius - height * height
       misses[row] = if max(down, -down) > radius { 1 } else { 0 }
     }
 
-    // A float's root is never half a unit out, so the nearest whole one is right or one too many.
     for row in 0..band_rows {
-      roots[row] = i32((F32(squares[row]).sqrt() + 0.5).to_int_clamped(0, 1 << 15))
+      invariant every i in 0..row { is_near_root(roots[i], squares[i]) }
+
+      roots[row] = near_root(squares[row])
     }
 
     for row in 0..band_rows {
+      invariant every i in 0..line * band_rows + row {
+        is_chord(spans.starts[i], spans.ends[i], radius, center, top + step * line_numbers[i])
+      }
+
       half = if roots[row] * roots[row] > squares[row] { roots[row] - 1 } else { roots[row] }
+      proof ends_of_chord(
+        radius,
+        center,
+        top + step * line_numbers[line * band_rows + row],
+        half,
+        misses[row],
+      )
       spans.starts[line * band_rows + row] = (center + misses[row] - half + (step - 1)) >> 6
       spans.ends[line * band_rows + row] = (center + half + step) >> 6
     }

@@ -254,6 +254,8 @@ type Lines = [u64; band_lines]
 
 // The bits from this one on.
 inline fn bits_from(bit: i32) -> u64 {
+  claim every i in 0..64 { ((result >> i) & 1 == 1) == (i >= bit) }
+
   shift = u64(u32(max(bit, 0)))
   if shift < 64 { ~u64(0) <<% Int(shift) } else { 0 }
 }
@@ -261,27 +263,81 @@ inline fn bits_from(bit: i32) -> u64 {
 // For each pixel of a tile, how much darker than paper its samples are in all.
 type Shade = [u16; tile_pixels]
 
+// How many of a pixel's samples on one line are set.
+spec fn samples_along(line: u64, x: Int) -> Int {
+  require 0 <= x < tile_side
+
+  four = (line >> (4 * x)) & 15
+  Int(four & 1) + Int((four >> 1) & 1) + Int((four >> 2) & 1) + Int(four >> 3)
+}
+
+spec fn samples_in(lines: Lines, row: Int, x: Int) -> Int {
+  require 0 <= row < band_rows, 0 <= x < tile_side
+
+  samples_along(lines[row], x)
+    + samples_along(lines[band_rows + row], x)
+    + samples_along(lines[2 * band_rows + row], x)
+    + samples_along(lines[3 * band_rows + row], x)
+}
+
 // Counts the bits of each four.
 inline fn count_fours(bits: u64) -> u64 {
   twos = (bits & 0x5555_5555_5555_5555) + ((bits >> 1) & 0x5555_5555_5555_5555)
   (twos & 0x3333_3333_3333_3333) + ((twos >> 2) & 0x3333_3333_3333_3333)
 }
 
-// Counts each pixel's samples. A word holds many counts, which never carry.
-inline fn count_samples(lines: Lines) -> [u8; tile_pixels] {
+spec fn byte_of(word: u64, at: Int) -> Int {
+  require 0 <= at < 8
+
+  Int((word >> (8 * at)) & 255)
+}
+
+// Counts the samples of a row's even pixels and of its odd ones, a byte each. They never carry.
+inline fn count_row(lines: Lines, row: Int) -> (u64, u64) {
+  require 0 <= row < band_rows
+  claim every i in 0..8 { byte_of(result.0, i) == samples_in(lines, row, 2 * i) }
+  claim every i in 0..8 { byte_of(result.1, i) == samples_in(lines, row, 2 * i + 1) }
+
   low: u64 = 0x0f0f_0f0f_0f0f_0f0f
+  upper = count_fours(lines[row]) + count_fours(lines[band_rows + row])
+  lower = count_fours(lines[2 * band_rows + row]) + count_fours(lines[3 * band_rows + row])
+  ((upper & low) + (lower & low), ((upper >> 4) & low) + ((lower >> 4) & low))
+}
+
+// Counts each pixel's samples.
+inline fn count_samples(lines: Lines) -> [u8; tile_pixels] {
+  claim every row in 0..band_rows {
+    every x in 0..tile_side { result[tile_side * row + x] == samples_in(lines, row, x) }
+  }
+
   var even = [u64(0); band_rows], odd = [u64(0); band_rows], counts = [u8(0); tile_pixels]
   for row in 0..band_rows {
-    upper = count_fours(lines[row]) + count_fours(lines[band_rows + row])
-    lower = count_fours(lines[2 * band_rows + row]) + count_fours(lines[3 * band_rows + row])
-    even[row] = (upper & low) + (lower & low)
-    odd[row] = ((upper >> 4) & low) + ((lower >> 4) & low)
+    invariant every i in 0..row {
+      every x in 0..8 {
+        byte_of(even[i], x) == samples_in(lines, i, 2 * x)
+          and byte_of(odd[i], x) == samples_in(lines, i, 2 * x + 1)
+      }
+    }
+
+    (even[row], odd[row]) = count_row(lines, row)
   }
 
   var evens = [u8(0); tile_pixels / 2], odds = [u8(0); tile_pixels / 2]
-  for row in 0..band_rows { evens.store_le64(8 * row, even[row]) }
-  for row in 0..band_rows { odds.store_le64(8 * row, odd[row]) }
+  for row in 0..band_rows {
+    invariant every i in 0..8 * row { evens[i] == byte_of(even[i / 8], i % 8) }
+
+    evens.store_le64(8 * row, even[row])
+  }
+
+  for row in 0..band_rows {
+    invariant every i in 0..8 * row { odds[i] == byte_of(odd[i / 8], i % 8) }
+
+    odds.store_le64(8 * row, odd[row])
+  }
+
   for i in 0..tile_pixels / 2 {
+    invariant every j in 0..i { counts[2 * j] == evens[j] and counts[2 * j + 1] == odds[j] }
+
     counts.store_le16(2 * i, u16(evens[i]) | (u16(odds[i]) << 8))
   }
 
