@@ -52,6 +52,17 @@ type Search {
   blocks: List<Block> = [],
 }
 
+// Starts with no route on the map.
+fn Search.new(problem: Problem) -> Search {
+  Search {
+    slots: List.filled(problem.strands.size, unplaced),
+    sizes: List.filled(problem.chains.size, 0),
+    spaces: List.filled(problem.strands.size, 0),
+    visits: List.filled(problem.strands.size, 0),
+    partners: List.filled(problem.route_strands.size + 1, unplaced),
+  }
+}
+
 // A link's crossings with its two ends in these spaces, and how many of them are swaps.
 inline fn Search.crossings(self, problem: Problem, id: u32, spaces: [Slot; 2]) -> (Int, Int) {
   link = problem.links[id]
@@ -269,14 +280,7 @@ fn Search.move(edit self, problem: Problem, route: RouteId) {
 data Outcome { slots: List<Slot>, cost: Int, crossings: Int }
 
 fn search(problem: Problem, seed: Int) -> Outcome {
-  var state = Search {
-    slots: List.filled(problem.strands.size, unplaced),
-    sizes: List.filled(problem.chains.size, 0),
-    spaces: List.filled(problem.strands.size, 0),
-    visits: List.filled(problem.strands.size, 0),
-    partners: List.filled(problem.route_strands.size + 1, unplaced),
-  }
-
+  var state = Search(problem)
   var rng = random.new(seed), routes = List.filled_by(problem.route_strands.size, route => route)
   if seed > 0 { rng.shuffle(edit routes) }
   for route in routes {

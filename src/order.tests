@@ -111,3 +111,39 @@ test "on small maps, no other order has fewer crossings" {
 
   expect tried >= 100
 }
+
+test "at a junction with all eight arms, it chooses as the plain search does, and counts truly" {
+  set_time_limit(120s)
+  network = map_file.parse(sample_maps.star_text(each(0..2), 120))
+  ordering = choose(network)
+  expect ordering == plain_order.choose(network)
+  expect ordering.crossings == plain_count(network, ordering.lanes)
+}
+
+// A whole search is too slow at this size, so this threads one route among others that lie at
+// random. Its costs run to hundreds of millions, and the choice turns on differences of one.
+test "among thousands of routes, one is threaded where whole numbers say" {
+  set_time_limit(120s)
+  seed = each(0..2)
+  var rng = random.new(seed), text = "{avenue}\n"
+  ways = ["nw w e ne", "nw w e se", "sw w e ne", "sw w e se"]
+  for route in 0..2200 { text.add("route {route} #000000 {ways[rng.below(4)]}\n") }
+  network = map_file.parse(text)
+  problem = Problem(network, chains.find(network))
+  last = network.routes.size - 1
+
+  var state = Search(problem), orders = List<List<RouteId>>()
+  for id, chain in problem.chains {
+    var strands = List.filled_by(chain.end - chain.first, i => chain.first + i)
+    strands.retain(strand => problem.strands[strand].route != last)
+    rng.shuffle(edit strands)
+    for slot, strand in strands { state.slots[strand] = i32(slot) }
+    state.sizes[id] = i32(strands.size)
+    orders.push(strands.map(strand => Int(problem.strands[strand].route)))
+  }
+
+  var same_rng = copy rng
+  _ = state.thread(problem, last, edit rng)
+  expect problem.route_strands[last].map(strand => Int(state.spaces[strand]))
+    == plain_order.thread_last(network, orders, edit same_rng)
+}

@@ -317,3 +317,22 @@ pub fn choose(network: Network) -> Ordering {
   orders = best.orders.map(order => order.map(strand => problem.strands[strand].route))
   Ordering { lanes: found.lanes(network, orders), crossings }
 }
+
+// Where the plain search would put each of the last route's strands, among the others in these
+// `orders`, which have the routes of each chain.
+pub fn thread_last(network: Network, orders: [List<RouteId>], edit rng: random.Rng) -> List<Int> {
+  problem = Problem(network, chains.find(network))
+  last = network.routes.size - 1
+  var state = Search {
+    orders: orders.map(order => List.filled(order.size, 0)),
+    slots: List.filled(problem.strands.size, 0),
+    is_placed: List.filled_by(last + 1, route => route != last),
+  }
+
+  for id, strand in problem.strands {
+    slot = orders[strand.chain].find(strand.route) else continue
+    (state.orders[strand.chain][slot], state.slots[id]) = (id, slot)
+  }
+
+  state.best_slots(problem, last, edit rng).sorted().map(choice => choice.1)
+}

@@ -143,6 +143,9 @@ inline fn codes_for(colors: Row, sizes: Row) -> [Run; lanes] {
   runs
 }
 
+// A row's moment is greatest if all its bytes are 255, and even then floats hold it exactly.
+expect 255 * (3 * max_side) * (3 * max_side - 1) < 1 << 53
+
 // Sets `runs` to those between the changes, and returns their sums.
 simd fn encode_runs(changes: Changes, edit runs: List<Run>) -> Sums {
   simd.enable_gathers()

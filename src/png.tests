@@ -70,3 +70,56 @@ test "upright lines compress well" {
   image = stripes(2, 500, 64, 0)
   expect encode(image, 64).size < image.pixels.size * 3 / 30
 }
+
+// The widest row, in runs of up to `longest` pixels. Its bytes are nearly as large as they can be,
+// and have the longest codes.
+fn heavy_row(longest: Int) -> List<Color> {
+  var rng = random.new(longest), row = List<Color>()
+  while row.size < max_side {
+    size = min(longest - rng.below(min(longest, 200)), max_side - row.size)
+    row.grow_by(size, if row.last() == 0xff_ffff { 0xfd_fffe } else { 0xff_ffff })
+  }
+
+  row
+}
+
+test "the widest row's sums are those of adding up its bytes in whole numbers" {
+  set_time_limit(120s)
+  row = heavy_row(each(1, 300, 400_000, 2 * max_side))
+  var changes = Changes {}, runs = List<Run>(), plain = Sums {}
+  for x, color in row {
+    if x == 0 or color != row[x - 1] { changes.push(u32(x), color) }
+    for i, byte in color.be_bytes()[1..] {
+      plain.total += byte
+      plain.moment += 2 * (3 * x + i) * byte
+    }
+  }
+
+  changes.push(max_side, 0)
+  expect encode_runs(changes, edit runs) == plain
+}
+
+test "the widest picture reads back the same, with the most changes or the longest runs" {
+  set_time_limit(120s)
+  (first, second) = (heavy_row(each(1, 2 * max_side)), heavy_row(400_000))
+  image = Image { width: max_side, height: 3, pixels: first + first + second }
+  is_same = decode(encode(image, 2)) == image
+  expect is_same
+}
+
+test "a run of each length up to three matches reads back the same, blank or not" {
+  var pixels = List<Color>()
+  for size in 1..=3 * max_match + 1 {
+    pixels.grow_by(size, 0xff_ffff)
+    pixels.grow_by(size, 0x80_40c0)
+  }
+
+  image = Image {
+    width: pixels.size,
+    height: 2,
+    pixels: List.filled(pixels.size, u32(0xff_ffff)) + pixels,
+  }
+
+  is_same = decode(encode(image, 2)) == image
+  expect is_same
+}

@@ -44,6 +44,22 @@ pub fn random_network(seed: Int, side: Int, route_count: Int) -> Network {
   map_file.parse(random_text(seed, side, route_count))
 }
 
+// Every route goes through one station that has all eight arms, and about half of them stop there.
+pub fn star_text(seed: Int, route_count: Int) -> Text {
+  var rng = random.new(seed), text = "station hub 0 0\n"
+  for way in Direction.all {
+    text.add("station {way.name} {way.dx} {way.dy}\ncorridor hub {way.name}\n")
+  }
+
+  for route in 0..route_count {
+    from = Direction.all[rng.below(8)]
+    (hub, to) = (if rng.chance(0.5) { "hub" } else { "(hub)" }, from.turned(rng.between(1, 7)))
+    text.add("route {route} #{(route + 1).hex(6)} {from.name} {hub} {to.name}\n")
+  }
+
+  text
+}
+
 // The routes on an arm from left to right, as seen from the place.
 pub fn seen_from(
   network: Network,
