@@ -1,14 +1,18 @@
-// The area that some shapes cover, whatever lies in front of them, on two rows in each pixel.
+// The area that some shapes cover, whatever lies in front of them, on evenly spaced rows.
 import ./plain_spans { Span, each_span }
 import ./shapes { Shape }
 
 pub data Ink { rows: Map<Int, List<Span>> }
 
-pub fn ink_of(shapes: [Shape]) -> Ink {
+// The units between rows, for a map of this width. That's half a pixel unless its ribbons are wide.
+pub fn spacing_for(width: Int) -> Int { 128 * max(width / 8, 1) }
+
+pub fn ink_of(shapes: [Shape], spacing: Int = 128) -> Ink {
   var rows = Map<Int, List<Span>>()
   for shape in shapes {
-    for row in -shape.bounds.reach(:north) / 128 - 1..=shape.bounds.reach(:south) / 128 + 1 {
-      each_span(shape, 128 * row + 33, span => {
+    for row in -shape.bounds.reach(:north) / spacing - 1
+        ..=shape.bounds.reach(:south) / spacing + 1 {
+      each_span(shape, spacing * row + 33, span => {
         if span.left <= span.right { rows.get_or_insert(row, []).push(span) }
       })
     }
@@ -17,8 +21,8 @@ pub fn ink_of(shapes: [Shape]) -> Ink {
   Ink { rows }
 }
 
-pub fn ink_in(shapes: [Shape], color: u32) -> Ink {
-  ink_of(shapes.filter(shape => shape.color == color))
+pub fn ink_in(shapes: [Shape], color: u32, spacing: Int = 128) -> Ink {
+  ink_of(shapes.filter(shape => shape.color == color), spacing)
 }
 
 pub fn Ink.touches(self, other: Ink) -> Bool {

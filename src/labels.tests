@@ -1,16 +1,18 @@
-import ./coverage { ink_of }
+import ./bundles { Width }
+import ./coverage { ink_of, spacing_for }
 import ./hubs { Hub }
 import ./map_file
 import ./order
 import ./placing { painted_at, ribbons_of, text_shapes }
-import ./sample_maps { random_text }
+import ./sample_maps { random_text, star_text }
 import ./tiles
+import ./png
 
-fn expect_every_name_in_the_clear(text: Str) {
+fn expect_every_name_in_the_clear(text: Str, width: Width = 4) {
   network = map_file.parse(text)
-  var layout = Layout(network, order.choose(network).lanes, 4, 0)
+  var layout = Layout(network, order.choose(network).lanes, width, 0)
   stations = layout.hubs.map(hub => Symbol.of(hub, layout.metrics))
-  font = Font(8)
+  (font, spacing) = (Font(max(3 * width / 2 + 1, 8)), spacing_for(width))
   labels = place_all(edit layout, stations, font)
   expect labels.map(label => label.place).sorted()
     == List
@@ -26,9 +28,9 @@ fn expect_every_name_in_the_clear(text: Str) {
     )
   }
 
-  var inks = [ink_of(drawn)].list()
+  var inks = [ink_of(drawn, spacing)].list()
   for label in labels {
-    name = ink_of(text_shapes(font, label.caption(layout)))
+    name = ink_of(text_shapes(font, label.caption(layout)), spacing)
     expect not inks.any(other => name.touches(other))
     inks.push(name)
   }
@@ -36,6 +38,10 @@ fn expect_every_name_in_the_clear(text: Str) {
 
 test "every station is named, and no name touches anything else" (seed: Int) {
   expect_every_name_in_the_clear(random_text(seed, 4, 7))
+}
+
+test "so it is at any width" (seed: Int, width: Width) {
+  expect_every_name_in_the_clear(random_text(seed, 3, 7), width)
 }
 
 test "long names have room, even at a station with all eight arms" {
@@ -147,6 +153,17 @@ fn plain_place_all(edit layout: Layout, stations: [Symbol?], font: Font) -> List
   }
 }
 
+// Expects both versions to do the same, and returns whether the names fit in a picture.
+fn fit_as_plain(text: Str, width: Width, font: Font, spacing: Size = 0) -> Bool {
+  network = map_file.parse(text)
+  var layout = Layout(network, order.choose(network).lanes, width, spacing), other = copy layout
+  stations = layout.hubs.map(hub => Symbol.of(hub, layout.metrics))
+  placed = some(place_all(edit layout, stations, font)) catch _ { none }
+  plain = some(plain_place_all(edit other, stations, font)) catch _ { none }
+  expect placed == plain and layout.step == other.step
+  placed is not none
+}
+
 type TestWidth = Int where 2 <= it <= 40
 
 test "names go where the plain version puts them" (
@@ -154,10 +171,39 @@ test "names go where the plain version puts them" (
   width: TestWidth,
   capital: TestWidth,
 ) {
-  network = map_file.parse(random_text(seed, 4, 7))
-  var layout = Layout(network, order.choose(network).lanes, width, 0), other = copy layout
-  stations = layout.hubs.map(hub => Symbol.of(hub, layout.metrics))
-  font = Font(4 + 4 * capital)
-  expect place_all(edit layout, stations, font) == plain_place_all(edit other, stations, font)
-  expect layout.step == other.step
+  expect fit_as_plain(random_text(seed, 4, 7), width, Font(4 + 4 * capital))
+}
+
+test "so they do at the greatest width, on a map as large as a picture can be" (seed: Int) {
+  expect fit_as_plain(random_text(seed, 4, 7), 1000, Font(1501), spacing: each(0, 333))
+}
+
+test "so they do around a crowded junction, and if one is nearly as wide as a picture" {
+  set_time_limit(120s)
+  (seed, letters) = (each(0..3), each(1, 100, 250, 500))
+  name = "W".repeat(letters)
+  text = star_text(seed, 200).replace("station hub 0 0", "station hub 0 0 {name}")
+
+  // On one map the name has to end before the next station, which no picture has room for.
+  is_too_large = seed == 1 and letters >= 250
+  expect fit_as_plain(text, 1000, Font(1501)) != is_too_large
+}
+
+type Reach = Int where -png.max_side <= it <= png.max_side
+
+test "a box that's one unit into a region overlaps it, however far out" (x: Reach, y: Reach) {
+  bounds = Octagon.rectangle(:east, (-pixel, png.max_side * pixel), (-1501 * pixel, 0))
+  (xs, ys): (Lanes, Lanes) =
+    (fixed.by_index(i => F64(x + i % 4 - 1)), fixed.by_index(i => F64(y + i / 4 - 1)))
+  for side in 0..8 {
+    for depth in [0, 1] {
+      var region = Octagon { reaches: [8 * png.max_side * pixel; 8] }
+      region.reaches[side] = depth - bounds.moved(x, y).reaches[(side + 4) % 8]
+      found = overlapping(region, bounds, xs, ys)
+      for i in 0..side_count {
+        expect ((found >> i) & 1 == 1)
+          == region.overlaps(bounds.moved(x + i % 4 - 1, y + i / 4 - 1))
+      }
+    }
+  }
 }

@@ -1,7 +1,8 @@
-import ./coverage { ink_in, ink_of }
+import ./coverage { ink_in, ink_of, spacing_for }
+import ./map_file
 import ./order
 import ./placing { painted_at, ribbons_of }
-import ./sample_maps { crossings_at, random_network }
+import ./sample_maps { crossings_at, random_network, star_text }
 
 type TestWidth = Int where 2 <= it <= 9
 
@@ -32,7 +33,7 @@ fn expect_only_needed_crossings(network: Network, lanes: Lanes, width: Width) {
   layout = Layout(network, lanes, width, 0)
   for place in 0..network.places.size {
     near = shapes_around(layout, place)
-    inks = network.routes.map(route => ink_in(near, route.color))
+    inks = network.routes.map(route => ink_in(near, route.color, spacing_for(width)))
     crossings = crossings_at(network, lanes, place)
     for other in 0..inks.size {
       for one in 0..other {
@@ -54,6 +55,17 @@ test "so they do in wide bundles, and in a poor order" {
   poor = network.corridors.map(corridor => corridor.routes)
   expect_only_needed_crossings(network, order.choose(network).lanes, 3)
   expect_only_needed_crossings(network, poor, 3)
+}
+
+test "so they do at any width" (seed: Int, width: Width) {
+  network = random_network(seed, 3, 7)
+  expect_only_needed_crossings(network, order.choose(network).lanes, width)
+}
+
+test "so they do where a hundred routes meet from all sides" {
+  set_time_limit(120s)
+  network = map_file.parse(star_text(each(0..3), 100))
+  expect_only_needed_crossings(network, order.choose(network).lanes, each(2, 1000))
 }
 
 test "a route's ribbon has no breaks" (seed: Int, width: TestWidth) {

@@ -1,19 +1,22 @@
-import ./coverage { ink_in, ink_of }
+import ./bundles { Width }
+import ./coverage { ink_in, ink_of, spacing_for }
 import ./layout { Layout }
+import ./map_file
+import ./network { Network }
 import ./order
 import ./placing { painted_at, ribbons_of }
-import ./sample_maps { random_network }
+import ./sample_maps { random_network, star_text }
 
 expect runs_of([true, true, false, true]) == [Run { first: 0, last: 1 }, Run { first: 3, last: 3 }]
 expect runs_of([false]).is_empty()
 
 type TestWidth = Int where 2 <= it <= 9
 
-fn expect_right_marks(seed: Int, route_count: Int, width: TestWidth) {
-  network = random_network(seed, 3, route_count)
+fn expect_right_marks(network: Network, width: Width) {
+  spacing = spacing_for(width)
   layout = Layout(network, order.choose(network).lanes, width, 0)
   ribbons = ribbons_of(layout)
-  routes = network.routes.map(route => ink_in(ribbons, route.color))
+  routes = network.routes.map(route => ink_in(ribbons, route.color, spacing))
   for place, hub in layout.hubs {
     marks = painted_at(layout, place, (edit out) => {
       if Symbol.of(hub, layout.metrics) is some(symbol) {
@@ -21,7 +24,7 @@ fn expect_right_marks(seed: Int, route_count: Int, width: TestWidth) {
       }
     })
 
-    (white, whole) = (ink_in(marks, paper), ink_of(marks))
+    (white, whole) = (ink_in(marks, paper, spacing), ink_of(marks, spacing))
     for route, ribbon in routes {
       stops = network.places[place].stops.has(route)
       expect (place, route, white.touches(ribbon), whole.touches(ribbon))
@@ -31,7 +34,18 @@ fn expect_right_marks(seed: Int, route_count: Int, width: TestWidth) {
 }
 
 test "a symbol lies on each route that stops, and touches no other" (seed: Int, width: TestWidth) {
-  expect_right_marks(seed, 7, width)
+  expect_right_marks(random_network(seed, 3, 7), width)
 }
 
-test "so it does in wide bundles" { expect_right_marks(each(0..12), 24, each(3, 4)) }
+test "so it does in wide bundles" {
+  expect_right_marks(random_network(each(0..12), 3, 24), each(3, 4))
+}
+
+test "so it does at any width" (seed: Int, width: Width) {
+  expect_right_marks(random_network(seed, 3, 7), width)
+}
+
+test "so it does where a hundred routes meet from all sides" {
+  set_time_limit(120s)
+  expect_right_marks(map_file.parse(star_text(each(0..3), 100)), each(2, 1000))
+}
