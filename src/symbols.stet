@@ -190,6 +190,14 @@ fn row_middle(hub: Hub, index: Int) -> Vector {
 fn necks(hub: Hub, marks: [Mark], metrics: Metrics) -> List<Neck> {
   var necks = List<Neck>(), earlier = List<Vector>()
   if marks[0].arm == marks[marks.size - 1].arm { return necks }
+
+  var curves = List<Vector>()
+  for way in hub.ways {
+    if not hub.stops.has(way.route) {
+      way.add_points(hub.arms, point_spacing(metrics), edit curves)
+    }
+  }
+
   for row in marks.chunks_by(mark => mark.arm) {
     ends = row.flat_map(mark => mark.ends.list())
     var pairs = earlier.flat_map(from => ends.map(to => [from, to]))
@@ -199,7 +207,7 @@ fn necks(hub: Hub, marks: [Mark], metrics: Metrics) -> List<Neck> {
     shortest = pairs.first() else continue
     limit = (shortest[1] - shortest[0]).length() + 2.0 * metrics.pitch
     clear = pairs.first_where(
-      pair => (pair[1] - pair[0]).length() <= limit and is_clear(hub, pair, metrics)
+      pair => (pair[1] - pair[0]).length() <= limit and is_clear(hub, curves, pair, metrics)
     )
     necks.push(Neck { ends: clear else shortest, is_in_front: clear is not none })
   }
@@ -207,27 +215,25 @@ fn necks(hub: Hub, marks: [Mark], metrics: Metrics) -> List<Neck> {
   necks
 }
 
-// Whether a neck keeps as far from each passing ribbon as another ribbon would.
-fn is_clear(hub: Hub, neck: [Vector; 2], metrics: Metrics) -> Bool {
-  [from, to] = neck
-  spacing = metrics.pitch / 4.0
-  var passing = List<Vector>()
-  for way in hub.ways {
-    if not hub.stops.has(way.route) { way.add_points(hub.arms, spacing, edit passing) }
-  }
+// The distance between the points of a passing ribbon that a neck is tried against.
+fn point_spacing(metrics: Metrics) -> F64 { metrics.pitch / 4.0 }
 
-  for arm in hub.arms {
+// Whether a neck keeps as far from each passing ribbon as another ribbon would. `curves` has the
+// points of their curves.
+fn is_clear(hub: Hub, curves: [Vector], neck: [Vector; 2], metrics: Metrics) -> Bool {
+  [from, to] = neck
+  for index, arm in hub.arms {
     farthest = max(from.dot(arm.direction.unit()), to.dot(arm.direction.unit())) + metrics.pitch
-    for lane, route in arm.routes {
+    for lane, use in hub.uses_of(index) {
       var along: F64 = 0.0
-      while along < farthest and not hub.stops.has(route) {
-        passing.push(arm.point(lane, along))
-        along += spacing
+      while along < farthest and not use.stops {
+        if distance_to_line(arm.point(lane, along), from, to) < metrics.clearance { return false }
+        along += point_spacing(metrics)
       }
     }
   }
 
-  passing.all(point => distance_to_line(point, from, to) >= metrics.clearance)
+  curves.all(point => distance_to_line(point, from, to) >= metrics.clearance)
 }
 
 fn distance_to_line(point: Vector, from: Vector, to: Vector) -> F64 {
