@@ -1,7 +1,9 @@
+import random
 import ./map_file
 import ./order
 import ./placing { moved, painted_at, ribbons_of, text_shapes }
 import ./plain_painter { plain_image }
+import ./plain_spans
 import ./png_reader { Image, image_of }
 import ./sample_maps
 import ./tiles
@@ -131,8 +133,8 @@ test "a name that's far wider than any picture is refused" {
 }
 
 // The plain version lists every shape of a map with text, where it stands.
-fn plain_shapes(network: Network, lanes: Lanes, width: Width) -> List<Shape> {
-  var layout = Layout(network, lanes, width, 0)
+fn plain_shapes(network: Network, lanes: Lanes, width: Width, spacing: Size = 0) -> List<Shape> {
+  var layout = Layout(network, lanes, width, spacing)
   stations = layout.hubs.map(hub => Symbol.of(hub, layout.metrics))
   font = Font(max(3 * width / 2 + 1, 8))
   placed = labels.place_all(edit layout, stations, font)
@@ -198,6 +200,48 @@ test "so has one with accents, a blank name and a long diagonal" {
       """,
     each(2, 4, 11),
   )
+}
+
+// A point on the edge of a shape's span, on one of its rows.
+fn edge_of(shape: Shape, edit rng: random.Rng) -> (Int, Int)? {
+  y = rng.between(-shape.bounds.reach(:north), shape.bounds.reach(:south))
+  var edges = List<Int>()
+  plain_spans.each_span(shape, y, span => {
+    if span.left <= span.right { edges.extend([span.left, span.right]) }
+  })
+
+  ((try rng.choice(edges)).floor_div(pixel), y.floor_div(pixel))
+}
+
+// No test could hold all of such a picture, so this paints small parts of it, each across an edge.
+test "the largest pictures have the plain version's pixels" {
+  set_time_limit(120s)
+  (text, width, spacing) = each(
+    (sample_maps.star_text(1, 100), 1000, 450),
+    (sample_maps.star_text(2, 200), 1000, 0),
+    (sample_maps.star_text(3, 100), 2, 249_900),
+    (sample_maps.random_text(4, 3, 24), 999, 450),
+  )
+
+  network = map_file.parse(text)
+  lanes = order.choose(network).lanes
+  var picture = draw(network, lanes, Style { width, spacing }), rng = random.new(width)
+  all = plain_shapes(network, lanes, width, spacing)
+  expect_tight_frame(picture, all.map(shape => moved(shape, -picture.left, -picture.top)), width)
+  expect min(picture.width, picture.height) > if spacing == 0 { 200_000 } else { 900_000 }
+
+  // Some edges are hidden, so it goes on until it has seen enough of ribbons, and of marks or text.
+  for (is_ink, wanted) in [(false, 10), (true, 5)] {
+    pool = all.filter(shape => (shape.color == symbols.ink) == is_ink)
+    var seen = 0
+    while seen < wanted {
+      (x, y) = edge_of(pool[rng.below(pool.size)], edit rng) else continue
+      (picture.left, picture.top, picture.width, picture.height) = (x - 20, y - 10, 40, 20)
+      image = image_of(picture)
+      expect image == plain_image(all.map(each => moved(each, 20 - x, 10 - y)), 40, 20)
+      seen += Int(image.pixels.any(color => color != image.pixels[0]))
+    }
+  }
 }
 
 test "a picture is just as large as its shapes, whichever letter is at its edge" {
