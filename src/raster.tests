@@ -6,6 +6,7 @@ import ./plain_painter { plain_image }
 import ./png_reader { Image, image_of }
 import ./shapes { Circle, HalfPlane, Shape, Sweep }
 import ./tiles { paper }
+import ./font
 
 fn circle_has(circle: Circle, x: Int, y: Int) -> Bool {
   (x - circle.x).pow(2) + (y - circle.y).pow(2) <= circle.radius.pow(2)
@@ -192,6 +193,31 @@ test "diagonals on either side of the longest distance read back the same" {
   for y in 0..18 {
     expect image.pixels[y * width..][..500] == plain.pixels[y * 500..][..500]
   }
+}
+
+test "so do diagonals at the far side of the widest picture" {
+  set_time_limit(120s)
+  (direction, width) = (each(Direction.south_east, :south_west), png.max_side)
+  image = image_of(picture_of(avenue(direction, width - 250), width, 32))
+  plain = plain_image(avenue(direction, 250), 500, 32)
+  for y in 0..32 {
+    row = image.pixels[y * width..][..width]
+    expect row[width - 500..] == plain.pixels[y * 500..][..500]
+    expect row[..width - 500].all(color => color == paper)
+  }
+}
+
+test "the largest letter has the same pixels, whether it's stamped or painted" {
+  set_time_limit(120s)
+  (large, char) = (font.Font(1501), each("@", "W"))
+  strokes = placing.text_shapes(large, font.Caption { text: char, x: 10, y: 1700 })
+  var scene = Scene()
+  sprite = scene.add_sprite(strokes)
+  scene.add_text([Letter { sprite, x: 0, y: 0 }], 0, 0, _ => shapes.bounds_of(strokes))
+  picture = Picture { scene, left: 0, top: 0, width: 2000, height: 2200 }
+  expect Plan(picture).stamps.is_stamped == [true]
+  is_same = image_of(picture) == image_of(picture_of(strokes, 2000, 2200))
+  expect is_same
 }
 
 // How many pixels a black shape covers.
