@@ -57,8 +57,6 @@ pub fn Arm.stretch(self, first: Int, last: Int, along: (F64, F64), extra: F64 = 
 
   scale = @direction.stretch()
   side = to_units(extra * scale)
-  prove if extra == 0.0 { extra * scale == 0.0 }
-  prove if extra == 0.0 { side == 0 }
   Octagon.rectangle(
     @direction,
     (to_units(along.0 * scale), to_units(along.1 * scale)),

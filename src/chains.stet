@@ -118,9 +118,6 @@ fn extend(
   while onward(network.places[end.at], end.arm) is some((direction, next)) and found[next] is none {
     invariant end.is_outward == start.is_outward and is_end(network, found, chain, end)
     invariant is_joined_except(network, found, chain, end, far_end)
-    invariant every id in 0..found.size {
-      if (old found)[id] is not none { found[id] == (old found)[id] }
-    }
 
     found[next] = Membership { chain, is_reversed: is_forward(direction) == end.is_outward }
     corridor = network.corridors[next]
@@ -236,10 +233,68 @@ pub fn Chains.lanes(self, network: Network, orders: [List<RouteId>]) -> Lanes {
   claim has_every_route(result, network)
   claim changes_only_at_junctions(result, network)
 
-  List.filled_by(network.corridors.size, id => {
+  all = List.filled_by(network.corridors.size, id => {
     membership = @memberships[id]
     var lanes = in_order(orders[membership.chain], network.corridors[id].routes)
     if membership.is_reversed { lanes.reverse() }
     lanes
   })
+
+  // Each corridor is taken the right way round, and a chain runs on through a place with two arms.
+  prove every id, membership in @memberships {
+    0 <= membership.chain < orders.size
+      and is_taken_from(all[id], orders[membership.chain], membership)
+  }
+
+  proof chains_keep_their_sides(self, network, orders, all)
+  all
+}
+
+spec fn is_taken_from(lanes: [RouteId], order: [RouteId], membership: Membership) -> Bool {
+  opaque
+
+  follows(if membership.is_reversed { lanes.reversed() } else { lanes }, order)
+}
+
+proof fn chains_keep_their_sides(
+  chains: Chains,
+  network: Network,
+  orders: [List<RouteId>],
+  lanes: Lanes,
+) {
+  require chains.fit(network), lanes.size == network.corridors.size
+  require every id, membership in chains.memberships {
+    0 <= membership.chain < orders.size
+      and is_taken_from(lanes[id], orders[membership.chain], membership)
+  }
+
+  claim changes_only_at_junctions(lanes, network)
+
+  prove every a, first in chains.memberships {
+    every b, second in chains.memberships {
+      every one: Direction {
+        every other: Direction {
+          if runs_on(first, one, second, other) {
+            keep_their_sides(seen_along(lanes[a], one), seen_along(lanes[b], other))
+          }
+        }
+      }
+    }
+  } by {
+    arms_keep_their_sides(orders[first.chain], lanes[a], first, one, lanes[b], second, other)
+  }
+}
+
+proof fn arms_keep_their_sides(
+  order: [RouteId],
+  a: [RouteId],
+  first: Membership,
+  one: Direction,
+  b: [RouteId],
+  second: Membership,
+  other: Direction,
+) {
+  require is_taken_from(a, order, first), is_taken_from(b, order, second)
+  require runs_on(first, one, second, other)
+  claim keep_their_sides(seen_along(a, one), seen_along(b, other))
 }

@@ -139,7 +139,7 @@ pub inline fn Octagon.rectangle(
   along: (Int, Int),
   across: (Int, Int),
 ) -> Octagon {
-  claim result.is_rectangle(direction, across.0, across.1) by { cases direction }
+  claim result.is_rectangle(direction, across.0, across.1)
   claim result.reach(direction) == along.1 and result.reach(direction.opposite()) == -along.0
 
   // These face east, south, west and north, or else an eighth of a turn clockwise from those.

@@ -76,10 +76,6 @@ pub proof fn two_arms_keep_their_sides(
   require 0 <= at < network.places.size, are_arms_of(arms, network.places[at], lanes, bundles)
   require chains.changes_only_at_junctions(lanes, network)
   claim if arms.size == 2 { chains.keep_their_sides(arms[0].routes, arms[1].routes) }
-
-  if arms.size == 2 {
-    prove network.places[at].joins_only(arms[0].direction, arms[1].direction)
-  }
 }
 
 // Whether a corridor has the same route in the same lane at the two places that have these arms.
@@ -122,13 +118,6 @@ fn arms_of(place: Place, lanes: Lanes, bundles: [Bundle]) -> List<Arm> {
       is_arm_of(arm, place, lanes, bundles) and Int(arm.direction) < done
     }
 
-    invariant is_clockwise(arms)
-    invariant every earlier: Direction {
-      if Int(earlier) < done and place.arm(earlier) is not none {
-        any arm in arms { arm.direction == earlier }
-      }
-    }
-
     id = place.arm(direction) else continue
     arms.push(
       if is_forward(direction) {
@@ -149,8 +138,6 @@ pub fn Hub.new(place: Place, lanes: Lanes, bundles: [Bundle], metrics: Metrics) 
   var uses = List<Use>(), first_lanes = [u32(0); 8]
   uses.reserve(2 * place.turns.size + 2)
   for index, arm in arms {
-    invariant know_stops(uses, first_lanes, arms[..index], place.stops)
-
     first_lanes[index] = u32(uses.size)
     for lane, route in arm.routes {
       invariant know_stops(uses, first_lanes, arms[..index], place.stops)
@@ -166,13 +153,7 @@ pub fn Hub.new(place: Place, lanes: Lanes, bundles: [Bundle], metrics: Metrics) 
   ways = curves.plan(arms, place.turns, metrics)
   var points = List<Vector>(), curve_bounds = List<Octagon>()
   for way in ways {
-    invariant know_stops(uses, first_lanes, arms, place.stops)
-
-    for port in [way.from, way.to] {
-      invariant know_stops(uses, first_lanes, arms, place.stops)
-
-      uses[first_lanes[port.arm] + port.lane].is_end = false
-    }
+    for port in [way.from, way.to] { uses[first_lanes[port.arm] + port.lane].is_end = false }
 
     if way.curve is :straight { continue }
     first = points.size

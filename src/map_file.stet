@@ -280,7 +280,6 @@ fn Reader.add_routes(edit self, lines: [Line]) {
 
   for done, line in lines {
     invariant stops_as_listed(@network, lines[..done])
-    invariant are_the_same_places(@network.places, old @network.places)
 
     @add_route(line)
   }
@@ -358,13 +357,6 @@ fn Reader.add_legs(edit self, line: Line, route: RouteId, legs: [Leg]) {
   claim @network.routes == old @network.routes
 
   for i, leg in legs {
-    invariant every added in legs[..i] {
-      @network.serves(route, added.from) and @network.serves(route, added.to)
-    }
-
-    invariant are_the_same_places(@network.places, old @network.places)
-    invariant every at, place in @network.places { place.stops == (old @network.places)[at].stops }
-
     if not @has_corridor[leg.from][Int(leg.direction)] {
       (from, to) = (@network.places[leg.from].id, @network.places[leg.to].id)
       fail line.mistake("there's no corridor from {from} to {to}")
@@ -396,11 +388,6 @@ fn Reader.add_stops(edit self, route: RouteId, words: [Str]) {
   }
 
   for done, word in words {
-    invariant every at in 0..@network.places.size {
-      if (old @network).serves(route, at) { @network.serves(route, at) }
-    }
-
-    invariant are_the_same_places(@network.places, old @network.places)
     invariant every at, place in @network.places {
       every id: RouteId {
         place.stops.has(id)

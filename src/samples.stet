@@ -68,9 +68,7 @@ pub proof fn ribbons_have_exact_samples(
 ) {
   require patch.is_of(ribbon), ribbon.is_rectangle(direction, pixel * left, pixel * right)
   require ribbon.is_beside(direction, step * x + first_x, step * y + first_y)
-  claim patch.has(x, y) == (4 * left <= sample_across(direction, x, y) < 4 * right) by {
-    cases direction
-  }
+  claim patch.has(x, y) == (4 * left <= sample_across(direction, x, y) < 4 * right)
 }
 
 pub inline fn Patch.top(self) -> Int { -Int(@reaches[Int(Direction.north)]) }
@@ -140,8 +138,6 @@ pub fn Patch.straight_lines(self, slope: Int) -> (Int, Int) {
   require -1 <= slope <= 1
   claim every x: Int {
     every y in result.0..result.1 { @has(x, y) == @has(x + slope, y + 1) }
-  } by {
-    cases slope
   }
 
   [east, south_east, south, south_west, west, north_west, north, north_east] =
@@ -244,13 +240,6 @@ pub inline fn Spans.of(patch: Patch, origin: Origin, frame: Frame) -> Spans {
     (near(-difference - south_west), near(north_east - difference + 1))
   var spans = Spans { starts: [0; band_lines], ends: [0; band_lines] }
   for i in 0..band_lines {
-    invariant every x: i32 {
-      every j in 0..i {
-        (spans.starts[j] <= x < spans.ends[j])
-          == (frame.has(x, line_numbers[j]) and patch.has(origin.x + x, origin.y + line_numbers[j]))
-      }
-    }
-
     line = line_numbers[i]
     spans.starts[i] = max(frame.left, max(low_sum - line, low_difference + line))
     end = min(frame.right, min(high_sum - line, high_difference + line))
@@ -360,17 +349,6 @@ proof fn ends_of_chord(radius: Int, center: Int, down: Int, half: Int, miss: Int
   prove every x: i32 {
     ((step * x - center) * (step * x - center) + down * down <= radius * radius)
       == (miss == 0 and -half <= step * x - center <= half)
-  } by {
-    is_within_root(step * x - center, half)
-  }
-}
-
-proof fn is_within_root(number: Int, root: Int) {
-  require root >= 0
-  claim if number.abs() <= root {
-    number * number <= root * root
-  } else {
-    number * number >= (root + 1) * (root + 1)
   }
 }
 
@@ -382,10 +360,6 @@ inline fn small_chords(radius: Small, center: Offset, top: Offset) -> Spans {
 
   var spans = Spans { starts: [0; band_lines], ends: [0; band_lines] }
   for line in 0..per_pixel {
-    invariant every i in 0..line * band_rows {
-      is_chord(spans.starts[i], spans.ends[i], radius, center, top + step * line_numbers[i])
-    }
-
     var squares = [i32(0); band_rows], roots: [Root; band_rows] = [0; band_rows]
     var misses: [Root; band_rows] = [0; band_rows]
     for row in 0..band_rows {
@@ -401,11 +375,7 @@ inline fn small_chords(radius: Small, center: Offset, top: Offset) -> Spans {
       misses[row] = if max(down, -down) > radius { 1 } else { 0 }
     }
 
-    for row in 0..band_rows {
-      invariant every i in 0..row { is_near_root(roots[i], squares[i]) }
-
-      roots[row] = near_root(squares[row])
-    }
+    for row in 0..band_rows { roots[row] = near_root(squares[row]) }
 
     for row in 0..band_rows {
       invariant every i in 0..line * band_rows + row {

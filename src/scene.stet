@@ -62,10 +62,7 @@ inline fn Scene.add_parts(edit self, added: [Shape]) {
   claim @parts.size == old @parts.size + added.size
   claim every i, shape in added { is_part_for(@parts[old @parts.size + i], shape) }
 
-  for done, shape in added {
-    invariant @parts.size == old @parts.size + done
-    invariant every i in 0..done { is_part_for(@parts[old @parts.size + i], added[i]) }
-
+  for shape in added {
     if samples.exact_patch(shape) is some(patch) {
       @parts.push(Part { patch, color: shape.color, figure: 0 })
     } else {

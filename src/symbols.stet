@@ -96,7 +96,6 @@ pub fn Symbol.of(hub: Hub, metrics: Metrics) -> Symbol? {
   var marks = List<Mark>()
   chosen = marked_arms(hub)
   for done, index in chosen {
-    invariant every mark in marks { mark.is_true(hub) }
     invariant every i in 0..done { is_marked(hub, chosen[i], marks) }
 
     add_marks(hub, index, edit marks)
@@ -114,12 +113,9 @@ fn add_marks(hub: Hub, index: Int, edit marks: List<Mark>) {
   runs = runs_of(hub.uses_of(index).map(use => use.stops))
   for done, run in runs {
     invariant marks.size == (old marks).size + done
-    invariant every i, mark in old marks { identical(marks[i], mark) }
     invariant every i in 0..done {
       marks[(old marks).size + i].arm == index and marks[(old marks).size + i].lanes == runs[i]
     }
-
-    invariant every i in (old marks).size..marks.size { marks[i].is_true(hub) }
 
     ends = [arm.point(run.first, hub.fronts[index]), arm.point(run.last, hub.fronts[index])]
     marks.push(Mark { arm: index, lanes: proof_only(run), ends })
@@ -134,8 +130,6 @@ fn marked_arms(hub: Hub) -> List<Int> {
 
   var chosen = List<Int>(), waiting = copy hub.stops
   for index, arm in hub.arms {
-    invariant are_reached(hub, chosen, waiting) and every route in waiting { hub.stops.has(route) }
-
     if not hub.uses_of(index).any(use => use.stops and use.is_end) { continue }
     chosen.push(index)
     waiting.retain(route => not arm.routes.has(route))
@@ -147,7 +141,6 @@ fn marked_arms(hub: Hub) -> List<Int> {
     // Take the arm that has the most, or else the one whose row would be nearest to the others.
     var best = 0, most = 0, nearest: F64 = 0.0
     for index, arm in hub.arms {
-      invariant 0 <= best < hub.arms.size and most >= 0
       invariant most > 0
         or every earlier in hub.arms[..index] { not earlier.routes.has(waiting[0]) }
 
