@@ -120,18 +120,9 @@ test "at a junction with all eight arms, it chooses as the plain search does, an
   expect ordering.crossings == plain_count(network, ordering.lanes)
 }
 
-// A whole search is too slow at this size, so this threads one route among others that lie at
-// random. Its costs run to hundreds of millions, and the choice turns on differences of one.
-test "among thousands of routes, one is threaded where whole numbers say" {
-  set_time_limit(120s)
-  seed = each(0..2)
-  var rng = random.new(seed), text = "{avenue}\n"
-  ways = ["nw w e ne", "nw w e se", "sw w e ne", "sw w e se"]
-  for route in 0..2200 { text.add("route {route} #000000 {ways[rng.below(4)]}\n") }
-  network = map_file.parse(text)
-  problem = Problem(network, chains.find(network))
+// Puts all but the last route in a random order, and threads that one among them.
+fn expect_plain_thread(network: Network, problem: Problem, edit rng: random.Rng) {
   last = network.routes.size - 1
-
   var state = Search(problem), orders = List<List<RouteId>>()
   for id, chain in problem.chains {
     var strands = List.filled_by(chain.end - chain.first, i => chain.first + i)
@@ -146,4 +137,17 @@ test "among thousands of routes, one is threaded where whole numbers say" {
   _ = state.thread(problem, last, edit rng)
   expect problem.route_strands[last].map(strand => Int(state.spaces[strand]))
     == plain_order.thread_last(network, orders, edit same_rng)
+}
+
+// A whole search is too slow at this size, so this threads one route among others that lie at
+// random. Its costs run to hundreds of millions, and the choice turns on differences of one.
+test "among thousands of routes, one is threaded where whole numbers say" {
+  set_time_limit(120s)
+  var rng = random.new(1), text = "{avenue}\n"
+  ways = ["nw w e ne", "nw w e se", "sw w e ne", "sw w e se"]
+  for route in 0..2200 { text.add("route {route} #000000 {ways[rng.below(4)]}\n") }
+  network =
+    map_file.parse(each(text, sample_maps.star_text(1, 2200), sample_maps.random_text(1, 2, 2200)))
+  problem = Problem(network, chains.find(network))
+  for _ in 0..10 { expect_plain_thread(network, problem, edit rng) }
 }
