@@ -56,29 +56,69 @@ and 72 MB. The time to order the routes grows with the cube of how many share on
 
 ## What's proved
 
-- The lanes that are worked out for a corridor all have one width and one gap, never overlap, and are
-  the same when seen from either end. Painting them is only tested.
-- Any two corridors that take their lanes from one order have the routes that they share in the same
-  order. That every corridor between two junctions takes them from one order, the right way round, is
+These hold for every map and every width. Each says where its proof stops.
+
+**Routes change order only at junctions.**
+- In the layout that a picture is drawn from, any two routes stay on the same sides of each other at a
+  place with two corridors, even around a ring. A corridor has the same routes in the same lanes at
+  both of its ends. Each of its routes gets just one lane, and no other route gets any.
+- The curves that join those lanes at a place are only tested, and so is finding which corridors a
+  route's line follows.
+
+**A symbol marks every route that stops, and none that passes through.**
+- A route stops at a place just when the file declares it a station, and one of the route's lines lists
+  it without parentheses. No station or route in the file is lost.
+- A place has a symbol just when some route stops there. Each route that stops has a mark across its
+  lane in at least one corridor, and no mark spans the lane of a route that doesn't stop.
+- Turning lanes into a mark's position, its size, the necks, and painting them at the right place are
   only tested.
-- Across one corridor, the runs of lanes that get a station's mark include every lane that stops, and
-  none that passes through. Choosing the corridors and drawing the marks are only tested.
+
+**Ribbons in a straight corridor have equal widths and gaps.**
+- A corridor's lanes all have one width and one gap, and never overlap. Between its ends, each ribbon's
+  shape fills just its lane, in its route's color.
+- A pixel has 4 by 4 samples. Such a shape has exactly four samples across for each pixel of its lane,
+  and none in a gap. The spans that the painter makes for it have exactly those samples. Where the
+  painter reuses a corridor's rows, each line of a ribbon's samples is a copy of the one above.
+- Passing the shapes and their positions from each of those steps to the next is only tested. So are
+  choosing the bands and tiles to paint, layering and averaging the spans into pixels, and the PNG file.
+
+**Some of the tuned code's narrow numbers are wide enough.**
+- A circle with a radius of under 128 pixels has exactly the right samples, though its roots are taken
+  in 32-bit floats. From 262,144 pixels up, the length of each chord is exact. The sizes in between are
+  only tested.
+- A pixel's samples are counted exactly, many to a word.
+- In a row of up to 1,000,000 pixels, the size of a run's code never spills into the flag beside it.
+
+## What's checked on every run
+
+If one of these failed, the command would stop with an error, and not save that picture.
+
+- The search for an order isn't proved. Each order that it proposes is checked to have every route that
+  it should, and none twice.
+- A new corridor never takes the place of another at either of its ends.
+- Overflows and indexes are checked, where the compiler can't rule them out.
 
 ## What's only tested
 
 - In the pixels of a straight corridor, in each direction, the ribbons are exact copies at equal
-  distances.
-- On random networks: order changes only at junctions; a ribbon has no breaks; at a place, ribbons
-  touch only if their order makes them cross; a symbol lies on each route that stops and touches no
-  other; and every station's name is drawn and touches nothing.
-- Ribbons that turn side by side are concentric, for each pair of directions.
-- The number of crossings is true, and on over 100 small networks it's the least possible. On a large
-  one it may not be.
-- The order of the routes, the scale and the names' positions are those that plain versions choose.
+  distances. That's tried at four small widths, and at 1,000.
+- On random networks: a ribbon has no breaks, at widths up to 9. At any width, ribbons at a place touch
+  only if their order makes them cross; a symbol lies on each route that stops and touches no other; and
+  every station's name is drawn and touches nothing. The crossings and symbols are also tried where 100
+  routes meet.
+- Ribbons that turn side by side are concentric, for each pair of directions and every width.
+- The number of crossings is true, and on over 100 small networks it's the least possible, as it is at
+  one junction of 1,000 routes. On a large network it may not be.
+- The order of the routes, the scale and the names' positions are those that plain versions choose. A
+  whole search is compared with up to 120 routes, and one step of it with 2,200. Names are compared up
+  to the greatest width, on maps and with names that nearly fill the largest picture.
 - The painter gives the same pixels as plain ones that try every sample, on random shapes and whole
   maps, and its files can be read by a plain reader and by zlib.
+- The floats that hold whole numbers give exact answers at their limits: for a sample on the very edge
+  of a line or a circle of any size, for a name's box that just touches something, and for the checksum
+  of the widest and heaviest row.
+- Pictures that are 1,000,000 pixels wide, or as tall, are read back whole. Of those that are nearly
+  that large both ways, only small parts are compared.
 - Maps that are drawn at the same time are reported in order, and a map's files are the same as when
   it's drawn alone.
 - A crash or a failing disk leaves no half-written picture.
-
-Overflows and indexes are checked at run time, where the compiler can't rule them out.

@@ -24,7 +24,8 @@ const swap_cost = crossing_cost + 1
 type Slot = i32
 const unplaced: Slot = i32.max_value()
 
-// The costs of this many spaces are worked out side by side. Floats hold them exactly.
+// The costs of this many spaces are worked out side by side. Floats hold them exactly, and
+// the half that breaks a tie, as long as one route has fewer than 2^30 crossings.
 const block_size = 8
 type Block = [F64; block_size]
 const block_spaces: Block = fixed.by_index(i => F64(i))
