@@ -77,15 +77,15 @@ These hold for every map and every width. Each says where its proof stops.
 - A corridor's lanes all have one width and one gap, and never overlap. Between its ends, each ribbon's
   shape fills just its lane, in its route's color.
 - A pixel has 4 by 4 samples. Such a shape has exactly four samples across for each pixel of its lane,
-  and none in a gap. The spans that the painter makes for it have exactly those samples. Where the
-  painter reuses a corridor's rows, each line of a ribbon's samples is a copy of the one above.
+  and none in a gap. The spans that the painter makes for it have exactly those samples. On the lines
+  where it finds a ribbon to be straight, so that its rows can be reused, each is a copy of the one above.
 - Passing the shapes and their positions from each of those steps to the next is only tested. So are
   choosing the bands and tiles to paint, layering and averaging the spans into pixels, and the PNG file.
 
 **Some of the tuned code's narrow numbers are wide enough.**
-- A circle with a radius of under 128 pixels has exactly the right samples, though its roots are taken
-  in 32-bit floats. From 262,144 pixels up, the length of each chord is exact. The sizes in between are
-  only tested.
+- The routine for circles with a radius of under 128 pixels finds exactly the right samples, though it
+  takes roots in 32-bit floats. The one for 262,144 pixels and up finds the exact length of a chord.
+  The sizes in between, and working out where a circle lies in a band, are only tested.
 - A pixel's samples are counted exactly, many to a word.
 - In a row of up to 1,000,000 pixels, the size of a run's code never spills into the flag beside it.
 

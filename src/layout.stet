@@ -48,6 +48,16 @@ pub fn Layout.new(network: Network, lanes: Lanes, width: Width, spacing: Size) -
   proved require has_every_route(lanes, network) and changes_only_at_junctions(lanes, network)
   claim if succeeds { identical(result.network, network) }
 
+  // Each hub's arms have the lanes that were chosen for its place's corridors.
+  claim if succeeds {
+    every at, hub in result.hubs {
+      every arm in hub.arms {
+        network.places[at].arm(arm.direction) is some(id)
+          and arm.routes == chains.seen_along(lanes[id], arm.direction)
+      }
+    }
+  }
+
   metrics = Metrics(width)
   arranged = bundles.arrange(network, lanes, width)
   hubs = parallel.map(network.places, place => Hub(place, lanes, arranged, metrics))
