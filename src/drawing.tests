@@ -126,6 +126,29 @@ test "an express that passes between two locals shows through their station's sy
   expect patches(image, symbols.ink) == 2
 }
 
+test "a main line that stops where its branch does is marked too" {
+  branch = each("s end", "w s end", "e s end")
+  image = image_for(
+    """
+      point w -2 0
+      station s 0 0
+      point e 2 0
+      point end 0 1
+      corridor w e
+      corridor s end
+      route 1 #ff0000 w s e
+      route 1 #ff0000 {branch}
+      route 2 #0000ff s end
+      """,
+    8,
+  )
+
+  // The main line is at the top, and a mark cuts its middle row in two.
+  top = (image.pixels.find(0xff_0000) else panic("the route is drawn")) / image.width
+  middle = List.filled_by(image.width, x => image.at(x, top + 4))
+  expect middle.chunks_by(color => color).filter(run => run[0] == 0xff_0000).size == 2
+}
+
 test "a name that's far wider than any picture is refused" {
   name = "W".repeat(2_000_000)
   network = map_file.parse("station a 0 0 {name}\npoint b 1 0\ncorridor a b\nroute 1 #000000 a b")
