@@ -22,6 +22,13 @@ pub type Curve = straight | bend(Sweep) | shift(Sweep, Sweep)
 // most half a turn, so the inside of a bend is toward the high lanes of `from`.
 pub data Way { route: RouteId, from: Port, to: Port, curve: Curve = :straight }
 
+// Whether a route has a way from this arm to another.
+pub spec fn goes_on(ways: [Way], route: RouteId, arm: Int) -> Bool {
+  any way in ways {
+    way.route == route and (way.from.arm == arm or way.to.arm == arm)
+  }
+}
+
 // Returns the ways through a place, the straightest first.
 pub fn plan(arms: [Arm], turns: [Turn], metrics: Metrics) -> List<Way> {
   var unplanned = turns.map(turn => way_for(arms, turn)), ways = List<Way>()

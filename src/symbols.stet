@@ -6,6 +6,7 @@
 // that would lie on a passing ribbon goes behind the ribbons.
 import ./arms { Metrics }
 import ./compass { Octagon, Vector }
+import ./curves { goes_on }
 import ./hubs { Hub }
 import ./network { RouteId }
 import ./png { Color }
@@ -83,6 +84,25 @@ pub fn Symbol.of(hub: Hub, metrics: Metrics) -> Symbol? {
     every route in hub.stops {
       any index, arm in hub.arms {
         arm.routes.has(route) and is_marked(hub, index, symbol.marks)
+      }
+    }
+  }
+
+  // None of its ribbons gets through the station without meeting a mark, or ends there without one.
+  claim if result is some(symbol) {
+    every way in hub.ways {
+      if hub.stops.has(way.route) {
+        is_marked(hub, way.from.arm, symbol.marks) or is_marked(hub, way.to.arm, symbol.marks)
+      }
+    }
+  }
+
+  claim if result is some(symbol) {
+    every index, arm in hub.arms {
+      every route in arm.routes {
+        if hub.stops.has(route) and not goes_on(hub.ways, route, index) {
+          is_marked(hub, index, symbol.marks)
+        }
       }
     }
   }
