@@ -21,7 +21,7 @@
 ## Other rules
 - The count of crossings covers junctions. It leaves out bridges, which no order could avoid.
 - A route has one ribbon in a corridor, even if it comes back the same way or has branches there. If
-  it stops at a station on any of its visits, the station's symbol marks it.
+  it stops at a station on any of its visits, the station's symbol marks it on all of them.
 - A corridor that no route uses isn't drawn, and nor is a station where none stops. A station with no
   name is labeled with its id.
 - A gap is about a third of a ribbon's width. Along a straight line of corridors, a bundle may be up

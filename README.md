@@ -69,7 +69,8 @@ These hold for every map and every width. Each says where its proof stops.
 - A route stops at a place just when the file declares it a station, and one of the route's lines lists
   it without parentheses. No station or route in the file is lost.
 - A place has a symbol just when some route stops there. Each route that stops has a mark across its
-  lane in at least one corridor, and no mark spans the lane of a route that doesn't stop.
+  lane on every way that's drawn for it through the place, so on each branch, and wherever it ends there.
+  No mark spans the lane of a route that doesn't stop.
 - Turning lanes into a mark's position, its size, the necks, and painting them at the right place are
   only tested.
 

@@ -22,22 +22,40 @@ pub type Curve = straight | bend(Sweep) | shift(Sweep, Sweep)
 // most half a turn, so the inside of a bend is toward the high lanes of `from`.
 pub data Way { route: RouteId, from: Port, to: Port, curve: Curve = :straight }
 
+pub fn Way.has_arm(self, arm: Int) -> Bool { @from.arm == arm or @to.arm == arm }
+
+pub spec fn join_own_lanes(ways: [Way], arms: [Arm]) -> Bool {
+  every way in ways {
+    is_lane_of(way.route, way.from, arms) and is_lane_of(way.route, way.to, arms)
+  }
+}
+
+spec fn is_lane_of(route: RouteId, port: Port, arms: [Arm]) -> Bool {
+  0 <= port.arm < arms.size and arms[port.arm].routes.get(port.lane) == route
+}
+
 // Whether a route has a way from this arm to another.
 pub spec fn goes_on(ways: [Way], route: RouteId, arm: Int) -> Bool {
-  any way in ways {
-    way.route == route and (way.from.arm == arm or way.to.arm == arm)
-  }
+  any way in ways { way.route == route and way.has_arm(arm) }
 }
 
 // Returns the ways through a place, the straightest first.
 pub fn plan(arms: [Arm], turns: [Turn], metrics: Metrics) -> List<Way> {
+  claim join_own_lanes(result, arms)
+
   var unplanned = turns.map(turn => way_for(arms, turn)), ways = List<Way>()
   ways.reserve(unplanned.size)
   unplanned.sort_by(way => (-angle(arms, way), way.from.arm, way.from.lane))
   for family in unplanned.chunks_by(way => (way.from.arm, way.to.arm)) {
+    invariant join_own_lanes(ways, arms)
+
+    prove join_own_lanes(family, arms)
+
     // Lanes are seen from opposite sides on the two arms, so a group's two lanes have one sum.
     var groups = List<[Way]>(), first = 0
-    for i in 1..=family.size {
+    for i in 1..family.size + 1 {
+      invariant every group in groups { join_own_lanes(group, arms) }
+
       is_beside = i < family.size
         and family[i].from.lane == family[i - 1].from.lane + 1
         and family[i].to.lane == family[i - 1].to.lane - 1
@@ -106,6 +124,9 @@ fn bend(arms: [Arm], way: Way, radius: F64) -> Sweep {
 
 // `family` is all the ways between the group's two arms. Both lists start with the outermost.
 fn add_bend(arms: [Arm], family: [Way], group: [Way], metrics: Metrics, edit ways: List<Way>) {
+  proved require join_own_lanes(group, arms) and join_own_lanes(ways, arms)
+  claim join_own_lanes(ways, arms)
+
   inner = group[group.size - 1]
   pitch = ruling_arm(arms, inner).pitch()
   lanes_inside = min(
@@ -203,6 +224,10 @@ fn half_length(slides: [Slide], metrics: Metrics) -> F64 {
 }
 
 fn add_shifts(arms: [Arm], groups: [[Way]], metrics: Metrics, edit ways: List<Way>) {
+  proved require every group in groups { join_own_lanes(group, arms) }
+  proved require join_own_lanes(ways, arms)
+  claim join_own_lanes(ways, arms)
+
   slides = groups.map(group => Slide(arms, group))
   half = half_length(slides, metrics)
   for i, slide in slides {

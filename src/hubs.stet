@@ -4,7 +4,7 @@ import ./arms { Arm, Metrics }
 import ./bundles { Bundle }
 import ./chains { Lanes }
 import ./compass { Direction, Octagon, Vector, right_of, root_two }
-import ./curves { Port, Way }
+import ./curves { Port, Way, goes_on, join_own_lanes }
 import ./network { Network, Place, Route, RouteId, is_forward }
 import ./png { Color }
 import ./tiles { paper }
@@ -27,13 +27,24 @@ pub type Hub {
   pub readonly bounds: Octagon,
   curve_bounds: List<Octagon>,  // around each way that isn't straight
 }
-  claim know_stops(@uses, @first_lanes, @arms, @stops)
+  claim join_own_lanes(@ways, @arms)
+  claim are_uses_of(@uses, @first_lanes, @arms, @ways, @stops)
 
-// Whether each lane's use says truly if its route stops.
-spec fn know_stops(uses: [Use], first_lanes: [u32; 8], arms: [Arm], stops: [RouteId]) -> Bool {
+// Whether it says truly if its lane's route stops, and is an end unless a way leads on from there.
+spec fn Use.is_true(self, route: RouteId, arm: Int, ways: [Way], stops: [RouteId]) -> Bool {
+  @stops == stops.has(route) and (@is_end or goes_on(ways, route, arm))
+}
+
+spec fn are_uses_of(
+  uses: [Use],
+  first_lanes: [u32; 8],
+  arms: [Arm],
+  ways: [Way],
+  stops: [RouteId],
+) -> Bool {
   arms.size <= 8 and every index, arm in arms {
     first_lanes[index] + arm.routes.size <= uses.size and every lane, route in arm.routes {
-      uses[first_lanes[index] + lane].stops == stops.has(route)
+      uses[first_lanes[index] + lane].is_true(route, index, ways, stops)
     }
   }
 }
@@ -131,30 +142,43 @@ fn arms_of(place: Place, lanes: Lanes, bundles: [Bundle]) -> List<Arm> {
   arms
 }
 
+// Adds the uses of one arm's lanes.
+fn add_uses(arms: [Arm], index: Int, ways: [Way], stops: [RouteId], edit uses: List<Use>) {
+  proved require join_own_lanes(ways, arms)
+  claim uses.size == (old uses).size + arms[index].routes.size
+  claim every i, use in old uses { uses[i] == use }
+  claim every lane, route in arms[index].routes {
+    uses[(old uses).size + lane].is_true(route, index, ways, stops)
+  }
+
+  first = uses.size
+  for route in arms[index].routes { uses.push(Use { stops: stops.has(route), is_end: true }) }
+  for way in ways {
+    invariant every lane, route in arms[index].routes {
+      uses[first + lane].is_true(route, index, ways, stops)
+    }
+
+    if way.from.arm == index { uses[first + way.from.lane].is_end = false }
+    if way.to.arm == index { uses[first + way.to.lane].is_end = false }
+  }
+}
+
 pub fn Hub.new(place: Place, lanes: Lanes, bundles: [Bundle], metrics: Metrics) -> Hub {
   claim are_arms_of(result.arms, place, lanes, bundles) and result.stops == place.stops
 
   arms = arms_of(place, lanes, bundles)
+  ways = curves.plan(arms, place.turns, metrics)
   var uses = List<Use>(), first_lanes = [u32(0); 8]
   uses.reserve(2 * place.turns.size + 2)
-  for index, arm in arms {
-    first_lanes[index] = u32(uses.size)
-    for lane, route in arm.routes {
-      invariant know_stops(uses, first_lanes, arms[..index], place.stops)
-      invariant uses.size == first_lanes[index] + lane
-      invariant every i in 0..lane {
-        uses[first_lanes[index] + i].stops == place.stops.has(arm.routes[i])
-      }
+  for index in 0..arms.size {
+    invariant are_uses_of(uses, first_lanes, arms[..index], ways, place.stops)
 
-      uses.push(Use { stops: place.stops.has(route), is_end: true })
-    }
+    first_lanes[index] = u32(uses.size)
+    add_uses(arms, index, ways, place.stops, edit uses)
   }
 
-  ways = curves.plan(arms, place.turns, metrics)
   var points = List<Vector>(), curve_bounds = List<Octagon>()
   for way in ways {
-    for port in [way.from, way.to] { uses[first_lanes[port.arm] + port.lane].is_end = false }
-
     if way.curve is :straight { continue }
     first = points.size
     way.add_points(arms, metrics.pitch / 2.0, edit points)
@@ -244,7 +268,7 @@ pub fn Hub.arm_toward(self, direction: Direction) -> Int {
 
 pub inline fn Hub.uses_of(self, arm: Int) -> [Use] {
   claim result.size == @arms[arm].routes.size
-  claim every lane, use in result { use.stops == @stops.has(@arms[arm].routes[lane]) }
+  claim every lane, use in result { use.is_true(@arms[arm].routes[lane], arm, @ways, @stops) }
 
   @uses[@first_lanes[arm]..][..@arms[arm].routes.size]
 }

@@ -2,13 +2,12 @@
 // stop there. It breaks off for a ribbon that only passes through.
 //
 // The marks stand in a row at an arm's front, where nothing curves or crosses. If one arm doesn't
-// have all the routes that stop, other arms get rows too, and narrow necks join the rows. A neck
+// have all the ribbons that stop, other arms get rows too, and narrow necks join the rows. A neck
 // that would lie on a passing ribbon goes behind the ribbons.
 import ./arms { Metrics }
 import ./compass { Octagon, Vector }
-import ./curves { goes_on }
+import ./curves { Way, goes_on, join_own_lanes }
 import ./hubs { Hub }
-import ./network { RouteId }
 import ./png { Color }
 import ./tiles { paper }
 import ./shapes { Shape }
@@ -142,34 +141,28 @@ fn add_marks(hub: Hub, index: Int, edit marks: List<Mark>) {
   }
 }
 
-// Chooses arms that have every stopping route between them. A ribbon that ends at the station has
-// to end in a mark, so its arm is always one.
+// Chooses an arm for each way whose route stops, since a branch with no mark would seem to pass
+// through. A ribbon that ends at the station has to end in a mark, so its arm is always one.
 fn marked_arms(hub: Hub) -> List<Int> {
-  proved require hub.has_lanes_for_stops()
   claim are_reached(hub, result, [])
 
-  var chosen = List<Int>(), waiting = copy hub.stops
-  for index, arm in hub.arms {
+  var chosen = List<Int>(), waiting = hub.ways.filter(way => hub.stops.has(way.route))
+  for index in 0..hub.arms.size {
     if not hub.uses_of(index).any(use => use.stops and use.is_end) { continue }
     chosen.push(index)
-    waiting.retain(route => not arm.routes.has(route))
+    waiting.retain(way => not way.has_arm(index))
   }
 
   while not waiting.is_empty() {
-    invariant are_reached(hub, chosen, waiting) and every route in waiting { hub.stops.has(route) }
+    invariant are_reached(hub, chosen, waiting)
+    invariant join_own_lanes(waiting, hub.arms)
 
     // Take the arm that has the most, or else the one whose row would be nearest to the others.
     var best = 0, most = 0, nearest: F64 = 0.0
-    for index, arm in hub.arms {
-      invariant most > 0
-        or every earlier in hub.arms[..index] { not earlier.routes.has(waiting[0]) }
+    for index in 0..hub.arms.size {
+      invariant most > 0 or waiting[0].from.arm >= index
 
-      count = if chosen.is_empty() {
-        hub.uses_of(index).count(use => use.stops)
-      } else {
-        waiting.count(route => arm.routes.has(route))
-      }
-
+      count = waiting.count(way => way.has_arm(index))
       if count < max(most, 1) { continue }
       var distance = if chosen.is_empty() { hub.fronts[index] } else { F64.infinity() }
       for other in chosen {
@@ -179,19 +172,29 @@ fn marked_arms(hub: Hub) -> List<Int> {
       if count > most or distance < nearest { (best, most, nearest) = (index, count, distance) }
     }
 
-    prove most > 0  // A route that stops here is on some arm.
+    prove most > 0  // A way is on some arm.
     chosen.push(best)
-    waiting.retain(route => not hub.arms[best].routes.has(route))
+    waiting.retain(way => not way.has_arm(best))
   }
 
   chosen
 }
 
-// Whether each route that stops is on one of the chosen arms, or else is still waiting.
-spec fn are_reached(hub: Hub, chosen: [Int], waiting: [RouteId]) -> Bool {
-  (every index in chosen { 0 <= index < hub.arms.size }) and every route in hub.stops {
-    waiting.has(route) or any index in chosen { hub.arms[index].routes.has(route) }
-  }
+// Whether each ribbon of a route that stops is on one of the chosen arms, or else is still waiting.
+spec fn are_reached(hub: Hub, chosen: [Int], waiting: [Way]) -> Bool {
+  (every index in chosen { 0 <= index < hub.arms.size })
+    and (every index, arm in hub.arms {
+      every route in arm.routes {
+        if hub.stops.has(route) { chosen.has(index) or goes_on(hub.ways, route, index) }
+      }
+    })
+    and every way in hub.ways {
+      if hub.stops.has(way.route) {
+        chosen.has(way.from.arm)
+          or chosen.has(way.to.arm)
+          or any other in waiting { other.from == way.from and other.to == way.to }
+      }
+    }
 }
 
 fn row_middle(hub: Hub, index: Int) -> Vector {
