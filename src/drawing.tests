@@ -84,6 +84,24 @@ test "a route that nothing crosses is one unbroken ribbon" {
   for color in [0xff_0000, 0x00_ff00, 0x00_00ff] { expect patches(image, u32(color)) == 1 }
 }
 
+test "so is a route whose lines only meet at their ends" {
+  (first, second) = each(("a p", "p b"), ("a p", "c p"), ("a b", "p c"), ("a b", "c p"))
+  image = image_for(
+    """
+      point a 0 0
+      point p 2 0
+      point b 4 0
+      point c 3 1
+      corridor a b
+      corridor p c
+      route 1 #ff0000 {first}
+      route 1 #ff0000 {second}
+      """,
+    6,
+  )
+  expect patches(image, 0xff_0000) == 1
+}
+
 test "where corridors cross with no place, one is a bridge with a white edge" {
   image = image_for(
     """
