@@ -1,5 +1,6 @@
 import ./coverage { ink_in, ink_of, spacing_for }
 import ./map_file
+import ./network { Route }
 import ./order
 import ./placing { painted_at, ribbons_of }
 import ./sample_maps { crossings_at, random_network, star_text }
@@ -73,8 +74,29 @@ test "a route's ribbon has no breaks" (seed: Int, width: TestWidth) {
   layout = Layout(network, order.choose(network).lanes, width, 0)
   all = ribbons_of(layout)
 
-  // Route 0 may have a branch that doesn't join it.
+  // Route 0 may have a second line that doesn't meet its first. The next test covers those that do.
   for route in network.routes[1..] { expect ink_in(all, route.color).patches() == 1 }
+}
+
+test "a ribbon never stops short of the rest of its route" (seed: Int, width: Width) {
+  network = random_network(seed, 3, 3)
+  layout = Layout(network, order.choose(network).lanes, width, 0)
+  for at, place in network.places {
+    for route, Route { color, .. } in network.routes {
+      arms = place.arms.filter_map(arm => arm).filter(id => network.corridors[id].routes.has(route))
+
+      // A branch can end in a mark of its own, beside the main line's.
+      if arms.size == 1 or (arms.size > 2 and place.stops.has(route)) { continue }
+      for id in arms {
+        others = arms.filter(other => other != id).flat_map(other => corridor_shapes(layout, other))
+        own = ink_in(corridor_shapes(layout, id), color, spacing_for(width))
+        rest = ink_in(hub_shapes(layout, at) + others, color, spacing_for(width))
+        both = ink_in(shapes_around(layout, at), color, spacing_for(width))
+        expect (at, route, id, both.patches() < own.patches() + rest.patches())
+          == (at, route, id, true)
+      }
+    }
+  }
 }
 
 test "a hub touches nothing but its own corridors" (seed: Int) {
