@@ -7,6 +7,9 @@
   since its pitch would have to be √2 times a whole number. Equal widths win: a diagonal's widths and
   gaps are whole pixels along a row. So right-angle bends are exactly concentric, while in a bend of
   45 or 135 degrees the centers drift by up to half a pixel from one ribbon to the next.
+- **Which way does a branch go on, if its line stops just at the fork?** The map doesn't say, so it gets
+  the straightest turn, and in a tie the corridor that a route line uses first. Such a map could be
+  refused instead. So could a route whose lines never meet, which is drawn in separate pieces.
 
 ## Rules that must always hold
 1. Ribbons in a straight corridor have exactly equal widths and gaps, and none hides another.
@@ -29,7 +32,8 @@
 - One scale serves the whole map, so its most crowded spot or its most awkward name decides the size.
 - A station's marks stand just outside any curves or crossings at its place. If they're on several
   corridors, necks join them, and a neck goes beneath a ribbon that passes through.
-- A ribbon that ends where it doesn't stop has a round end, a little short of the place.
+- A ribbon that ends where it doesn't stop has a round end, a little short of the place, if its route
+  has no other corridor there.
 - The font has ASCII and most accented Latin letters. Any other character is drawn as a box, or left
   off if it's an accent, with a warning.
 - A coordinate has to fit in 32 bits. A picture with a side of over 1,000,000 pixels is refused, since

@@ -40,7 +40,9 @@ read, and 3 if a picture can't be saved.
 - `route NAME #RRGGBB PLACE PLACE...` follows corridors in a straight line from each place to the
   next. It stops at the stations that it lists, and passes through any that are left out or are in
   parentheses. To make a loop, end where it began. To add a branch, write another line with the same
-  name and color, starting at least one place before the fork.
+  name and color, starting at least one place before the fork. A line that just starts or ends on its
+  own route is joined to it by the straightest turn, except at a fork where the route stops. There it
+  ends in a mark.
 
 ## Speed
 
@@ -103,10 +105,10 @@ If one of these failed, the command would stop with an error, and not save that 
 
 - In the pixels of a straight corridor, in each direction, the ribbons are exact copies at equal
   distances. That's tried at four small widths, and at 1,000.
-- On random networks: a ribbon has no breaks, at widths up to 9. At any width, ribbons at a place touch
-  only if their order makes them cross; a symbol lies on each route that stops and touches no other; and
-  every station's name is drawn and touches nothing. The crossings and symbols are also tried where 100
-  routes meet.
+- On random networks: a ribbon has no breaks, at widths up to 9. At any width, none stops short of the
+  rest of its route; ribbons at a place touch only if their order makes them cross; a symbol lies on each
+  route that stops and touches no other; and every station's name is drawn and touches nothing. The
+  crossings and symbols are also tried where 100 routes meet.
 - Ribbons that turn side by side are concentric, for each pair of directions and every width.
 - The number of crossings is true, and on over 100 small networks it's the least possible, as it is at
   one junction of 1,000 routes. On a large network it may not be.

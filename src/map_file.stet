@@ -132,7 +132,9 @@ pub fn parse(file: [u8]) -> Network fails Mistake {
     fail Mistake { line: number, message: "the map has no routes" }
   }
 
-  take reader.network
+  var network = take reader.network
+  network.join_loose_ends()
+  network
 }
 
 fn Reader.add_title(edit self, line: Line) {

@@ -55,6 +55,20 @@ test "a route that comes back the same way, or has a branch, still has one ribbo
   expect network.places[0].turns.is_empty() and network.places[1].turns.size == 2
 }
 
+test "a line that ends on its own route is joined to it, except at a fork where it stops" {
+  (lines, turns) = each(
+    ("a b|b p", "south/west"),
+    ("a c|(b) p", "east/west south/west"),
+    ("c a|(b) p", "east/west east/south"),
+    ("a c p (b)", "east/west south/west"),
+    ("p (b) c|a (b)", "east/south east/west"),
+    ("a c|b p", "east/west"),
+  )
+
+  network = with_streets(lines.split('|').map(line => "route 1 #000000 {line}").join("\n"))
+  expect network.places[1].turns.map(turn => "{turn.from.name}/{turn.to.name}").join(" ") == turns
+}
+
 test "lines can be in any order, and can come from Windows" {
   network =
     parse("\u{feff}route 1 #000000 a b\r\ncorridor a b\r\nstation a 0 0 A\r\npoint b -1 1\r\n")

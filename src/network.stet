@@ -164,3 +164,35 @@ pub fn Network.add_turn(edit self, route: RouteId, at: PlaceId, one: Direction, 
   (from, to) = if Int(one) < Int(other) { (one, other) } else { (other, one) }
   @places[at].turns.push_unique(Turn { route, from, to })
 }
+
+// Joins each ribbon that ends at a place to the rest of its route there, by the straightest turn.
+// Only at a fork where the route stops is it left to end, in a mark.
+pub fn Network.join_loose_ends(edit self) {
+  claim @places.size == old @places.size
+    and every at, place in @places { place == Place { ..(old @places)[at], turns: place.turns } }
+
+  for at in 0..@places.size {
+    for arm in Direction.all {
+      for route in copy @corridors[@places[at].arm(arm) else continue].routes {
+        if @way_on(@places[at], route, arm) is some(onward) { @add_turn(route, at, arm, onward) }
+      }
+    }
+  }
+}
+
+// The arm to join a route's ribbon to, if it has a loose end on this one. A tie goes to the
+// corridor that was used first.
+fn Network.way_on(self, place: Place, route: RouteId, arm: Direction) -> Direction? {
+  if place.turns.any(turn => turn.route == route and (turn.from == arm or turn.to == arm)) {
+    return none
+  }
+
+  others = Direction.all.filter(other => {
+    other != arm and place.arm(other) is some(id) and @corridors[id].routes.has(route)
+  })
+
+  if others.size > 1 and place.stops.has(route) { return none }
+  others.min_by(
+    other => ((arm.eighths_to(other) - 4).abs(), place.arm(other) else panic("it's an arm"))
+  )
+}
