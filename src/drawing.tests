@@ -167,6 +167,28 @@ test "a main line that stops where its branch does is marked too" {
   expect middle.chunks_by(color => color).filter(run => run[0] == 0xff_0000).size == 2
 }
 
+test "a neck can be seen between the ribbons that it goes beneath" {
+  network = map_file.parse("""
+    station s 0 0
+    point w -1 0
+    point e 1 0
+    point n 0 -1
+    point z 0 1
+    corridor w e
+    corridor n z
+    route 0 #0000ff w e
+    route 1 #ff0000 w s e
+    route 2 #0000ff w e
+    route 3 #0000ff n z
+    route 4 #00ff00 n s z
+    route 5 #0000ff n z
+    """)
+
+  lanes: Lanes = [[0, 1, 2], [0, 1, 2], [3, 4, 5], [3, 4, 5]]
+  image = image_of(draw(network, lanes, Style { width: 16, has_text: false }))
+  expect patches(image, symbols.ink) > 2  // Two of them are the marks.
+}
+
 test "a name that's far wider than any picture is refused" {
   name = "W".repeat(2_000_000)
   network = map_file.parse("station a 0 0 {name}\npoint b 1 0\ncorridor a b\nroute 1 #000000 a b")
