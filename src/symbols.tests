@@ -1,11 +1,15 @@
 import ./bundles { Width }
 import ./coverage { ink_in, ink_of, spacing_for }
+import ./drawing { Style, draw }
 import ./layout { Layout }
 import ./map_file
 import ./network { Network }
 import ./order
-import ./placing { painted_at, ribbons_of }
+import ./placing { moved, painted_at, ribbons_of }
+import ./plain_painter { plain_image }
+import ./png_reader { image_of }
 import ./sample_maps { random_network, star_text }
+import ./samples { Patch }
 
 expect runs_of([true, true, false, true]) == [Run { first: 0, last: 1 }, Run { first: 3, last: 3 }]
 expect runs_of([false]).is_empty()
@@ -48,4 +52,42 @@ test "so it does at any width" (seed: Int, width: Width) {
 test "so it does where a hundred routes meet from all sides" {
   set_time_limit(120s)
   expect_right_marks(map_file.parse(star_text(each(0..3), 100)), each(2, 1000))
+}
+
+type NeckWidth = Int where 2 <= it <= 16
+
+test "a neck beneath the ribbons shows wherever they don't" (seed: Int, width: NeckWidth) {
+  network = map_file.parse(star_text(seed, 12))
+  lanes = order.choose(network).lanes
+  layout = Layout(network, lanes, width, 0)
+  symbol = Symbol.of(layout.hubs[0], layout.metrics) else return
+  painted = [true, false].map(is_in_front => {
+    painted_at(layout, 0, (edit out) => symbol.paint(is_in_front, layout.metrics, edit out))
+  })
+
+  var picture = draw(network, lanes, Style { width, has_text: false })
+  for neck in painted[1] {
+    box = Patch.of(neck.bounds).pixels()
+    (picture.left, picture.top) = (box.left, box.top)
+    (picture.width, picture.height) = (box.right + 1 - box.left, box.bottom + 1 - box.top)
+    layers: List<List<Shape>> = [
+      painted[0].map(shape => Shape { ..shape, color: ink }),
+      ribbons_of(layout),
+      [neck],
+    ]
+    [marks, ribbons, line] = layers.map(all => {
+      plain_image(
+        all.map(shape => moved(shape, -box.left, -box.top)),
+        picture.width,
+        picture.height,
+      ).pixels
+    }) else panic("there are three layers")
+
+    // A route's color has no red or green, so a pixel with neither is all ribbon.
+    for i, color in image_of(picture).pixels {
+      if marks[i] != paper { continue }
+      if ribbons[i] < 256 { expect color == ribbons[i] }
+      if ribbons[i] == paper and line[i] == ink { expect color == ink }
+    }
+  }
 }
