@@ -31,7 +31,8 @@
   to three lanes off center, so that its ribbons can go straight on.
 - One scale serves the whole map, so its most crowded spot or its most awkward name decides the size.
 - A station's marks stand just outside any curves or crossings at its place. If they're on several
-  corridors, necks join them, and a neck goes beneath a ribbon that passes through.
+  corridors, necks join them, and a neck goes beneath a ribbon that passes through, and shows in the
+  gaps.
 - A ribbon that ends where it doesn't stop has a round end, a little short of the place, if its route
   has no other corridor there.
 - The font has ASCII and most accented Latin letters. Any other character is drawn as a box, or left

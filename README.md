@@ -109,6 +109,7 @@ If one of these failed, the command would stop with an error, and not save that 
   rest of its route; ribbons at a place touch only if their order makes them cross; a symbol lies on each
   route that stops and touches no other; and every station's name is drawn and touches nothing. The
   crossings and symbols are also tried where 100 routes meet.
+- A neck that goes beneath the ribbons shows between them and covers none, at widths up to 16.
 - Ribbons that turn side by side are concentric, for each pair of directions and every width.
 - The number of crossings is true, and on over 100 small networks it's the least possible, as it is at
   one junction of 1,000 routes. On a large network it may not be.

@@ -45,6 +45,16 @@ pub fn Arm.point(self, lane: Int, along: F64) -> Vector {
   outward.scale(along) + right_of(outward).scale(@offset(lane))
 }
 
+// The gap on the left of a lane, between two distances. There's one after the last lane too.
+pub fn Arm.gap(self, lane: Int, along: (F64, F64)) -> Octagon {
+  scale = @direction.stretch()
+  Octagon.rectangle(
+    @direction,
+    (to_units(along.0 * scale), to_units(along.1 * scale)),
+    (@bundle.lane(lane - 1).right * pixel, @bundle.lane(lane).left * pixel),
+  )
+}
+
 // Some adjacent lanes between two distances, made wider by `extra` on each side.
 pub fn Arm.stretch(self, first: Int, last: Int, along: (F64, F64), extra: F64 = 0.0) -> Octagon {
   claim if extra == 0.0 {

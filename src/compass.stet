@@ -167,6 +167,11 @@ pub fn Octagon.joined(self, other: Octagon) -> Octagon {
   Octagon { reaches }
 }
 
+// The region that's in both.
+pub fn Octagon.within(self, other: Octagon) -> Octagon {
+  Octagon { reaches: fixed.by_index(i => min(@reaches[i], other.reaches[i])) }
+}
+
 // Each direction's measure of a point.
 pub inline fn measures(x: Int, y: Int) -> [Int; 8] { [x, x + y, y, y - x, -x, -x - y, -y, x - y] }
 

@@ -37,7 +37,7 @@ pub fn draw(network: Network, lanes: Lanes, style: Style) -> Picture fails TooLa
   }
 
   paint_symbols(layout, stations, is_in_front: true, edit scene)
-  layout.paint_ribbons((ribbons, place) => add_at(edit scene, layout, place, ribbons))
+  layout.paint_ribbons(stations, (ribbons, place) => add_at(edit scene, layout, place, ribbons))
   paint_symbols(layout, stations, is_in_front: false, edit scene)
   if style.has_text {
     map = scene.bounds()

@@ -1,7 +1,7 @@
 import random
 import ./map_file
 import ./order
-import ./placing { moved, painted_at, ribbons_of, text_shapes }
+import ./placing { moved, painted_at, ribbons_over, text_shapes }
 import ./plain_painter { plain_image }
 import ./plain_spans
 import ./png_reader { Image, image_of }
@@ -210,7 +210,7 @@ fn plain_shapes(network: Network, lanes: Lanes, width: Width, spacing: Size = 0)
       )
     }
 
-    if is_in_front { all.append(ribbons_of(layout)) }
+    if is_in_front { all.append(ribbons_over(layout, stations)) }
   }
 
   var map = all[0].bounds

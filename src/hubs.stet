@@ -283,12 +283,13 @@ pub fn Hub.start(self, port: Port, metrics: Metrics) -> F64 {
   front + if stops { 2.0 * overlap } else { 1.25 * metrics.pitch }
 }
 
+// No picture goes on this far.
+const far_out: F64 = 2.0 * F64(png.max_side)
+
 // Adds regions that hold all the hub's ribbons, with each arm going on for as far as any picture
 // could.
 pub fn Hub.add_regions(self, edit out: List<Octagon>) {
-  for arm in @arms {
-    out.push(arm.stretch(0, arm.last_lane(), (0.0, 2.0 * F64(png.max_side))))
-  }
+  for arm in @arms { out.push(arm.stretch(0, arm.last_lane(), (0.0, far_out))) }
 
   out.extend(@curve_bounds)
 }
@@ -311,8 +312,9 @@ fn Hub.paint_way(self, way: Way, extra: F64, color: Color, edit out: List<Shape>
   }
 }
 
-// Adds the hub's ribbons, from front to back.
-pub fn Hub.paint(self, routes: [Route], metrics: Metrics, edit out: List<Shape>) {
+// Adds the hub's ribbons, from front to back. Their white edges would hide the lines that go
+// `beneath` them, so those parts of the lines are painted here.
+pub fn Hub.paint(self, routes: [Route], metrics: Metrics, beneath: [Shape], edit out: List<Shape>) {
   for index, arm in @arms {
     for lane, use in @uses_of(index) {
       if use.stops or not use.is_end { continue }
@@ -331,8 +333,36 @@ pub fn Hub.paint(self, routes: [Route], metrics: Metrics, edit out: List<Shape>)
     }
 
     if @arms.size < 3 { continue }
+    start = out.size
     for way in @ways[i..] {
       if way.route == first.route { @paint_way(way, metrics.casing, paper, edit out) }
     }
+
+    if beneath.is_empty() { continue }
+    casings = out.split_off(start)
+    for casing in casings { add_parts_on(beneath, casing, edit out) }
+    out.append(casings)
+  }
+
+  if not beneath.is_empty() { @paint_between_lanes(beneath, metrics, edit out) }
+}
+
+// From the fronts on, a corridor's casing fills its gaps, and any lane whose ribbon ends short.
+fn Hub.paint_between_lanes(self, lines: [Shape], metrics: Metrics, edit out: List<Shape>) {
+  for index, arm in @arms {
+    front = @fronts[index]
+    var spaces = List.filled_by(arm.routes.size + 1, lane => arm.gap(lane, (front, far_out)))
+    for lane in 0..arm.routes.size {
+      start = @start(Port { arm: index, lane }, metrics) - overlap
+      if start > front { spaces.push(arm.stretch(lane, lane, (front, start))) }
+    }
+
+    for space in spaces { add_parts_on(lines, shapes.block(space, paper), edit out) }
+  }
+}
+
+fn add_parts_on(lines: [Shape], under: Shape, edit out: List<Shape>) {
+  for line in lines {
+    if shapes.part_on(line, under) is some(part) { out.push(part) }
   }
 }

@@ -15,6 +15,7 @@ import ./tiles { paper }
 import ./scale
 import ./scene { TooLarge }
 import ./shapes { Shape, overlap }
+import ./symbols { Symbol }
 
 pub type Layout {
   pub readonly network: read Network,
@@ -183,12 +184,14 @@ pub fn Layout.paint_corridor(self, id: CorridorId, edit out: List<Shape>) {
 }
 
 // Passes `add` all the ribbons from front to back, a few at a time, with the place that they're
-// measured from.
-pub fn Layout.paint_ribbons<E>(self, add: fn([Shape], PlaceId) fails E) {
-  var out = List<Shape>()
+// measured from. `stations` has each place's symbol, whose necks may show between them.
+pub fn Layout.paint_ribbons<E>(self, stations: [Symbol?], add: fn([Shape], PlaceId) fails E) {
+  var out = List<Shape>(), necks = List<Shape>()
   for place, hub in @hubs {
     out.clear()
-    hub.paint(@network.routes, @metrics, edit out)
+    necks.clear()
+    if stations[place] is some(symbol) { symbol.paint(is_in_front: false, @metrics, edit necks) }
+    hub.paint(@network.routes, @metrics, necks, edit out)
     add(out, place)
   }
 

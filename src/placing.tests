@@ -4,7 +4,7 @@ import ./font { Caption, Font }
 import ./layout { Layout }
 import ./network { PlaceId }
 import ./shapes { Circle, Figure, HalfPlane, Shape }
-import ./symbols
+import ./symbols { Symbol }
 
 fn move_circle(circle: Circle, x: Int, y: Int) -> Circle {
   Circle { ..circle, x: circle.x + x * pixel, y: circle.y + y * pixel }
@@ -42,8 +42,13 @@ pub fn painted_at(layout: Layout, place: PlaceId, paint: fn(edit List<Shape>)) -
 }
 
 pub fn ribbons_of(layout: Layout) -> List<Shape> {
+  ribbons_over(layout, List.filled(layout.hubs.size, none))
+}
+
+// The ribbons, and what shows of the stations' necks between them.
+pub fn ribbons_over(layout: Layout, stations: [Symbol?]) -> List<Shape> {
   var all = List<Shape>()
-  layout.paint_ribbons((ribbons, place) => {
+  layout.paint_ribbons(stations, (ribbons, place) => {
     all.append(painted_at(layout, place, (edit out) => out.extend(ribbons)))
   })
 

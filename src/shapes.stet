@@ -1,5 +1,6 @@
 // Everything on a map is made of these shapes. They're planned in floating point, but stored in
 // whole units, and their spans on each row are found with integers.
+import vectors { vec2 }
 import ./compass { Direction, Octagon, Vector, pixel, right_of, to_units }
 import ./png { Color }
 
@@ -25,10 +26,22 @@ pub fn Circle.new(center: Vector, radius: F64) -> Circle {
   Circle { x: to_units(center.x), y: to_units(center.y), radius: to_units(radius) }
 }
 
+fn Circle.point(self, toward: Vector) -> Vector {
+  (vec2(F64(@x), F64(@y)) + toward.scale(F64(@radius))).scale(1.0 / F64(pixel))
+}
+
 // The side that the unit vector `normal` points to, of a line through `point`.
 fn HalfPlane.new(point: Vector, normal: Vector) -> HalfPlane {
   (a, b) = (to_units(normal.x * 65_536.0), to_units(normal.y * 65_536.0))
   HalfPlane { a, b, least: a * to_units(point.x) + b * to_units(point.y) }
+}
+
+fn HalfPlane.normal(self) -> Vector { vec2(F64(@a), F64(@b)).normalize_or_zero() }
+
+// The point on its edge that's nearest to this one.
+fn HalfPlane.nearest(self, point: Vector) -> Vector {
+  edge = F64(@least) / F64(pixel) / vec2(F64(@a), F64(@b)).length()
+  point + @normal().scale(edge - point.dot(@normal()))
 }
 
 pub fn block(bounds: Octagon, color: Color) -> Shape { Shape { bounds, figure: :block, color } }
@@ -90,6 +103,30 @@ pub fn arc(sweep: Sweep, outer: Circle, inner: Circle, reach: F64, color: Color)
 pub fn even_arc(sweep: Sweep, radius: F64, color: Color) -> Shape {
   outer = Circle(sweep.center, sweep.radius + radius)
   arc(sweep, outer, Circle(sweep.center, sweep.radius - radius), radius, color)
+}
+
+// The part of a line that lies on a block or an arc, or none if they're apart. At an end of an arc
+// that doesn't follow the compass, it may go on a little, but no farther than a round end would.
+pub fn part_on(line: Shape, under: Shape) -> Shape? {
+  if not line.bounds.overlaps(under.bounds) { return none }
+  :strip(left, right) = line.figure else panic("it's a line")
+  bounds = line.bounds.within(under.bounds)
+  if under.figure is :block { return Shape { ..line, bounds } }
+
+  // The line's sides take the place of the arc's ends, so closer bounds have to stand in for those.
+  :arc(outer, inner, after_start, before_end) = under.figure else panic("it's an arc")
+  (start, end) = (-right_of(after_start.normal()), right_of(before_end.normal()))
+  corners = [
+    after_start.nearest(inner.point(start)),
+    after_start.nearest(outer.point(start)),
+    outer.point((start + end).scale(1.0 / (1.0 + start.dot(end)))),  // Its tangents meet here.
+    before_end.nearest(outer.point(end)),
+    before_end.nearest(inner.point(end)),
+  ]
+
+  around = Octagon.around(corners, overlap)
+  if not bounds.overlaps(around) { return none }
+  Shape { ..line, bounds: bounds.within(around), figure: :arc(outer, inner, left, right) }
 }
 
 // The smallest octagon that holds some shapes.

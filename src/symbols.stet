@@ -3,7 +3,7 @@
 //
 // The marks stand in a row at an arm's front, where nothing curves or crosses. If one arm doesn't
 // have all the ribbons that stop, other arms get rows too, and narrow necks join the rows. A neck
-// that would lie on a passing ribbon goes behind the ribbons.
+// that would lie on a passing ribbon goes behind the ribbons, and shows in their gaps.
 import ./arms { Metrics }
 import ./compass { Octagon, Vector }
 import ./curves { Way, goes_on, join_own_lanes }

@@ -1,4 +1,5 @@
 import ./bundles { Width }
+import ./compass { Direction }
 import ./coverage { ink_in, ink_of, spacing_for }
 import ./drawing { Style, draw }
 import ./layout { Layout }
@@ -8,6 +9,7 @@ import ./order
 import ./placing { moved, painted_at, ribbons_of }
 import ./plain_painter { plain_image }
 import ./png_reader { image_of }
+import ./raster { Picture }
 import ./sample_maps { random_network, star_text }
 import ./samples { Patch }
 
@@ -16,18 +18,19 @@ expect runs_of([false]).is_empty()
 
 type TestWidth = Int where 2 <= it <= 9
 
+// The parts of a place's symbol that are in front of the ribbons.
+fn front_of(layout: Layout, place: Int) -> List<Shape> {
+  symbol = Symbol.of(layout.hubs[place], layout.metrics) else return []
+  painted_at(layout, place, (edit out) => symbol.paint(true, layout.metrics, edit out))
+}
+
 fn expect_right_marks(network: Network, width: Width) {
   spacing = spacing_for(width)
   layout = Layout(network, order.choose(network).lanes, width, 0)
   ribbons = ribbons_of(layout)
   routes = network.routes.map(route => ink_in(ribbons, route.color, spacing))
-  for place, hub in layout.hubs {
-    marks = painted_at(layout, place, (edit out) => {
-      if Symbol.of(hub, layout.metrics) is some(symbol) {
-        symbol.paint(true, layout.metrics, edit out)
-      }
-    })
-
+  for place in 0..layout.hubs.size {
+    marks = front_of(layout, place)
     (white, whole) = (ink_in(marks, paper, spacing), ink_of(marks, spacing))
     for route, ribbon in routes {
       stops = network.places[place].stops.has(route)
@@ -54,34 +57,35 @@ test "so it does where a hundred routes meet from all sides" {
   expect_right_marks(map_file.parse(star_text(each(0..3), 100)), each(2, 1000))
 }
 
+// What some shapes alone would paint in a picture's part of the scene.
+fn plain_pixels(all: [Shape], picture: Picture) -> List<u32> {
+  Picture { left, top, width, height, .. } = picture
+  plain_image(all.map(shape => moved(shape, -left, -top)), width, height).pixels
+}
+
 type NeckWidth = Int where 2 <= it <= 16
 
 test "a neck beneath the ribbons shows wherever they don't" (seed: Int, width: NeckWidth) {
-  network = map_file.parse(star_text(seed, 12))
+  // Some more routes end short of the station, and leave their lanes empty.
+  var text = star_text(seed, 12)
+  for way in Direction.all[..seed.floor_mod(9)] {
+    text.add("route {way.name} #0000ff {way.name} (hub)\n")
+  }
+
+  network = map_file.parse(text)
   lanes = order.choose(network).lanes
   layout = Layout(network, lanes, width, 0)
   symbol = Symbol.of(layout.hubs[0], layout.metrics) else return
-  painted = [true, false].map(is_in_front => {
-    painted_at(layout, 0, (edit out) => symbol.paint(is_in_front, layout.metrics, edit out))
-  })
+  fronts = List.filled_by(layout.hubs.size, place => front_of(layout, place)).flatten()
+  behind = painted_at(layout, 0, (edit out) => symbol.paint(false, layout.metrics, edit out))
 
   var picture = draw(network, lanes, Style { width, has_text: false })
-  for neck in painted[1] {
+  for neck in behind {
     box = Patch.of(neck.bounds).pixels()
     (picture.left, picture.top) = (box.left, box.top)
     (picture.width, picture.height) = (box.right + 1 - box.left, box.bottom + 1 - box.top)
-    layers: List<List<Shape>> = [
-      painted[0].map(shape => Shape { ..shape, color: ink }),
-      ribbons_of(layout),
-      [neck],
-    ]
-    [marks, ribbons, line] = layers.map(all => {
-      plain_image(
-        all.map(shape => moved(shape, -box.left, -box.top)),
-        picture.width,
-        picture.height,
-      ).pixels
-    }) else panic("there are three layers")
+    marks = plain_pixels(fronts.map(shape => Shape { ..shape, color: ink }), picture)
+    (ribbons, line) = (plain_pixels(ribbons_of(layout), picture), plain_pixels([neck], picture))
 
     // A route's color has no red or green, so a pixel with neither is all ribbon.
     for i, color in image_of(picture).pixels {

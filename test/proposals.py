@@ -9,14 +9,14 @@ import zlib
 
 from png_file import pixel_rows, read_png
 
-# The CRC-32 of each picture's pixels, as the program drew them before it was tuned.
+# The CRC-32 of each picture's pixels.
 EXPECTED = {
     "riverton-4.png": 0x2F77EC06,
     "riverton-8.png": 0x022B7B3D,
     "riverton-16.png": 0x2BBFBF6D,
-    "proposal01-4.png": 0xCC380BB6,
-    "proposal05-8.png": 0xB0E299B3,
-    "proposal10-16.png": 0xF73D5E35,
+    "proposal01-4.png": 0xCADCCA88,
+    "proposal05-8.png": 0xCB520E99,
+    "proposal10-16.png": 0x652E05F0,
 }
 
 top = os.path.join(os.path.dirname(os.path.abspath(__file__)), "..")
