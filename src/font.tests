@@ -38,3 +38,8 @@ test "a letter is in one piece at every size, and its dot or accent in another" 
 
   expect ink_of(painted(font, "i é")).patches() == 4 and ink_of(painted(font, "í")).patches() == 2
 }
+
+test "an i keeps its dot if its accent goes below, and two accents are both seen" {
+  (text, pieces) = each(("į", 3), ("ị", 2), ("ế", 3))  // The dot below is left off.
+  expect ink_of(painted(Font(25), text)).patches() == pieces
+}
