@@ -1,5 +1,5 @@
 import ./compass { Octagon, pixel }
-import ./coverage { ink_of }
+import ./coverage { Ink, ink_of }
 import ./placing
 
 fn painted(font: Font, text: Str) -> List<Shape> {
@@ -42,4 +42,28 @@ test "a letter is in one piece at every size, and its dot or accent in another" 
 test "an i keeps its dot if its accent goes below, and two accents are both seen" {
   (text, pieces) = each(("į", 3), ("ị", 2), ("ế", 3))  // The dot below is left off.
   expect ink_of(painted(Font(25), text)).patches() == pieces
+}
+
+test "every accented Latin letter shows all its upper parts, inside its box" {
+  font = Font(each(8, 13, 25, 40))
+  for code in 0xc0..0x1f00 {
+    letter = "{Char.of(u32(code)) else panic("it's below the surrogates")}"
+    parts = unicode.nfd(letter).char_list()
+    if parts[0] is not 'a'..='z' | 'A'..='Z' { continue }
+
+    var base = unknown, above = List<Ink>()
+    _ = font.set(letter, (id, x, y) => {
+      var out = List<Shape>()
+      font.paint(id, x, y, 0, edit out)
+      expect shapes.bounds_of(out).reach(:north) <= (font.ascent(letter) + 1) * pixel
+      if not is_accent(glyphs[id].char) { base = glyphs[id].char }
+      if y < 0 { above.push(ink_of(out)) }
+    })
+
+    expect (letter, base)
+      == (letter, if parts[0] == 'i' and above.size > 0 { 'ı' } else { parts[0] })
+    for i in 1..above.size {
+      expect (letter, above[i].touches(above[i - 1])) == (letter, false)
+    }
+  }
 }
