@@ -36,7 +36,7 @@
 - A ribbon that ends where it doesn't stop has a round end, a little short of the place, if its route
   has no other corridor there.
 - The font has ASCII and most accented Latin letters. Any other character is drawn as a box, or left
-  off if it's an accent, with a warning.
+  off if it's an accent, with a warning. Accents above one letter are stacked.
 - A coordinate has to fit in 32 bits. A picture with a side of over 1,000,000 pixels is refused, since
   most programs couldn't open it, and that map's later widths are skipped.
 - A picture replaces any file of its name. Two maps whose pictures would share a name are refused

@@ -30,7 +30,10 @@ pub fn draw(network: Network, lanes: Lanes, style: Style) -> Picture fails TooLa
   (places, strands) = (network.places.size, lanes.sum(routes => routes.size))
   scene.reserve(3 * places + lanes.size + 2 * network.routes.size, 6 * strands, 2 * strands + 1000)
   if style.has_text {
-    if texts(network).any(text => font.width(text) > png.max_side) { fail TooLarge {} }
+    if texts(network).any(text => max(font.width(text), font.ascent(text)) > png.max_side) {
+      fail TooLarge {}
+    }
+
     for label in labels.place_all(edit layout, stations, font) {
       pen.write(label.caption(layout), edit scene)
     }

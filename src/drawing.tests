@@ -189,8 +189,8 @@ test "a neck can be seen between the ribbons that it goes beneath" {
   expect patches(image, symbols.ink) > 2  // Two of them are the marks.
 }
 
-test "a name that's far wider than any picture is refused" {
-  name = "W".repeat(2_000_000)
+test "a name that's far wider or taller than any picture is refused" {
+  name = if each(true, false) { "W".repeat(2_000_000) } else { "e" + "\u{301}".repeat(20_000) }
   network = map_file.parse("station a 0 0 {name}\npoint b 1 0\ncorridor a b\nroute 1 #000000 a b")
   expect draw(network, [[0]], Style { width: 1000 }) fails TooLarge {}
 }

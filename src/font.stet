@@ -57,6 +57,11 @@ fn read_corner(word: Str) -> Corner {
 
 fn is_accent(char: Char) -> Bool { char is '\u{300}'..='\u{36f}' }
 
+// Whether it's an accent that the font draws above its letter.
+fn goes_above(char: Char) -> Bool {
+  is_accent(char) and glyph_ids.get(char) is some(id) and glyphs[id].top > 0.0
+}
+
 // Whether each byte is a space or has a glyph.
 fn is_plain(text: Str) -> Bool { text.bytes.all(byte => byte is ' '..='~') }
 
@@ -95,7 +100,12 @@ fn Font.accent_lift(self) -> Int { max(@thickness + 1 - @scaled(3.0), 0) }
 
 // How far a text can reach above the baseline, and below it.
 pub fn Font.ascent(self, text: Str) -> Int {
-  @capital + if text.is_ascii() { @scaled(1.0) } else { @scaled(5.5) + @accent_lift() }
+  if text.is_ascii() { return @capital + @scaled(1.0) }
+
+  // There's room for an accent on a capital, or on whatever stands higher.
+  var highest = @capital + @accent_lift()
+  _ = @set(text, (_, _, y) => { highest = max(highest, @thickness - y) })
+  highest + @scaled(5.5)
 }
 
 pub fn Font.descent(self) -> Int { @scaled(4.0) }
@@ -120,10 +130,18 @@ fn Font.set_any(self, text: Str, visit: fn(GlyphId, Int, Int)) -> Int {
       x += @blank
     } else if is_accent(char) {
       id = glyph_ids.get(char) else continue
-      visit(id, middle, if glyphs[id].top > 0.0 { -top - @accent_lift() } else { 0 })
+      if goes_above(char) {
+        visit(id, middle, -top - @accent_lift())
+        top += @accent_lift() + @scaled(glyphs[id].top)  // Another would stand on this one.
+      } else {
+        visit(id, middle, 0)
+      }
     } else {
-      // An accent takes the place of the dot on an i.
-      is_dotless = char == 'i' and chars.get(i + 1) is some(next) and is_accent(next)
+      // An accent above an i takes the place of its dot.
+      is_dotless = char == 'i'
+        and chars[i + 1..].first_where(next => goes_above(next) or not is_accent(next))
+          is some(found)
+        and goes_above(found)
       id = id_of(if is_dotless { 'ı' } else { char })
       visit(id, x, 0)
       (middle, top) = (x + @scaled(glyphs[id].width / 2.0), @scaled(min(glyphs[id].top, 14.0)))
