@@ -44,3 +44,5 @@
   code wins.
 - Several maps are drawn at once, so their pictures may appear in any order. A map's lines are printed
   together, once it and all the maps named before it are done.
+- Ctrl-C or a closed pipe stops the whole run, within 5 s, and keeps the pictures that are finished. A
+  crash or a second Ctrl-C can leave a hidden file, which goes when that picture is next saved.

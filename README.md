@@ -125,4 +125,5 @@ If one of these failed, the command would stop with an error, and not save that 
   that large both ways, only small parts are compared.
 - Maps that are drawn at the same time are reported in order, and a map's files are the same as when
   it's drawn alone.
-- A crash or a failing disk leaves no half-written picture.
+- A crash or a failing disk leaves nothing half-written under a picture's name. Ctrl-C, SIGTERM, SIGHUP
+  and a closed pipe leave no unfinished file at all.

@@ -3,6 +3,7 @@ import cli
 import cores
 import io
 import semaphore { Semaphore }
+import sockets
 import system
 import tasks
 import ./bundles { Width }
@@ -12,6 +13,7 @@ import ./network { Network }
 import ./order
 import ./png
 import ./raster { Picture }
+import ./scene { TooLarge }
 
 const default_width = 8
 
@@ -20,10 +22,12 @@ const default_width = 8
 const maps_in_hand = 2
 shared port Easel = Semaphore
 
-fn at_easel<R: Any, E>(work: fn() -> R fails E) -> R fails E {
-  semaphore.with_permit(Easel, () => work()) catch tasks.CancelReason(_) {
-    panic("nothing cancels a map")
-  }
+fn at_easel<R: Any, E>(work: fn() -> R fails E) -> R fails E | tasks.CancelReason {
+  semaphore.with_permit(Easel, () => work())
+}
+
+fn stop_if_canceled() {
+  if tasks.is_canceled() { fail tasks.CancelReason.shutdown }
 }
 
 type Spacing = Int where 0 <= it <= png.max_side
@@ -118,18 +122,22 @@ fn draw_map(map: cli.File, options: Options, edit has_folder: Bool, edit report:
   for width in widths {
     style = drawing.Style { width, spacing: options.spacing, has_text: not options.no_text }
     name = "{stem(map)}-{width}.png"
-    var picture: Picture? = at_easel(() => drawing.draw(network, ordering.lanes, style)) catch _ {
+    var picture: Picture? = at_easel(
+      () => drawing.draw(network, ordering.lanes, style)
+    ) catch TooLarge(_) {
       message = "{map}: at width {width}, a side would be over {png.max_side.with_commas()} pixels"
       fail Failure { problem: :bad_map, message }
     }
 
     var size = ""
     {
+      stop_if_canceled()
       if not has_folder { io.make_folders(folder) }
       has_folder = true
 
       // Only the last few maps leave any core idle, to help with their strips.
       at_once = if Batch.unfinished() < cores.count() { 2 * cores.count() } else { 1 }
+      stop_if_canceled()
 
       // The picture is dropped before the file is synced, when the core goes on to another map.
       io.save_with("{folder}/{name}", add => {
@@ -138,9 +146,10 @@ fn draw_map(map: cli.File, options: Options, edit has_folder: Bool, edit report:
         at_easel(() => drawn.write_png(at_once, piece => {
           add(piece)
           _ = tasks.yield_now()  // The other map may be ready to finish its save.
+          stop_if_canceled()
         }))
       })
-    } catch e {
+    } catch io.Error(e) {
       fail Failure { problem: :not_saved, message: "{e}" }
     }
 
@@ -149,17 +158,25 @@ fn draw_map(map: cli.File, options: Options, edit has_folder: Bool, edit report:
   }
 }
 
-// Draws maps until there are none left. One bad proposal doesn't stop the others.
+// Draws maps until there are none left, or it's canceled. One bad proposal doesn't stop the others.
 fn draw_maps(options: Options) {
   var has_folder = false
   while Batch.next_map() is some(index) {
     var report = Report {}
     draw_map(options.maps[index], options, edit has_folder, edit report) catch e {
-      report.failure = e
+      if e is Failure(failure) { report.failure = failure }
     }
 
+    if tasks.is_canceled() { return }
     Batch.finish(index, report)
   }
+}
+
+fn draw_on_all_cores(options: Options) {
+  core_count = min(min(cores.count(), cores.most_threads), options.maps.size)
+  cores.each(core_count, _ => {
+    with Easel = Semaphore.new(1) { tasks.each_index(maps_in_hand, _ => draw_maps(options)) }
+  })
 }
 
 fn main() -> u8 {
@@ -169,11 +186,9 @@ fn main() -> u8 {
   }
 
   with Batch = Dispatcher { reports: List.filled(options.maps.size, none) } {
-    core_count = min(min(cores.count(), cores.most_threads), options.maps.size)
-    cores.each(core_count, _ => {
-      with Easel = Semaphore.new(1) { tasks.each_index(maps_in_hand, _ => draw_maps(options)) }
-    })
-
+    // A signal or a closed pipe cancels the saves, which then remove their unfinished files.
+    (_, received) = sockets.until_signal([:int, :term, :hup], 5s, () => draw_on_all_cores(options))
+    if received is some(signal) { Signals.exit_with_signal(signal) }
     Batch.exit_code()
   }
 }
