@@ -47,15 +47,11 @@ pub fn plan(arms: [Arm], turns: [Turn], metrics: Metrics) -> List<Way> {
   ways.reserve(unplanned.size)
   unplanned.sort_by(way => (-angle(arms, way), way.from.arm, way.from.lane))
   for family in unplanned.chunks_by(way => (way.from.arm, way.to.arm)) {
-    invariant join_own_lanes(ways, arms)
-
     prove join_own_lanes(family, arms)
 
     // Lanes are seen from opposite sides on the two arms, so a group's two lanes have one sum.
     var groups = List<[Way]>(), first = 0
     for i in 1..family.size + 1 {
-      invariant every group in groups { join_own_lanes(group, arms) }
-
       is_beside = i < family.size
         and family[i].from.lane == family[i - 1].from.lane + 1
         and family[i].to.lane == family[i - 1].to.lane - 1

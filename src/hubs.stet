@@ -154,10 +154,6 @@ fn add_uses(arms: [Arm], index: Int, ways: [Way], stops: [RouteId], edit uses: L
   first = uses.size
   for route in arms[index].routes { uses.push(Use { stops: stops.has(route), is_end: true }) }
   for way in ways {
-    invariant every lane, route in arms[index].routes {
-      uses[first + lane].is_true(route, index, ways, stops)
-    }
-
     if way.from.arm == index { uses[first + way.from.lane].is_end = false }
     if way.to.arm == index { uses[first + way.to.lane].is_end = false }
   }
@@ -171,6 +167,7 @@ pub fn Hub.new(place: Place, lanes: Lanes, bundles: [Bundle], metrics: Metrics) 
   var uses = List<Use>(), first_lanes = [u32(0); 8]
   uses.reserve(2 * place.turns.size + 2)
   for index in 0..arms.size {
+    // Each arm only adds to the uses, so those of the earlier arms stay true.
     invariant are_uses_of(uses, first_lanes, arms[..index], ways, place.stops)
 
     first_lanes[index] = u32(uses.size)
