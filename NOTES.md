@@ -6,10 +6,18 @@
 - **Exactly equal widths, or exactly concentric bends?** On a pixel grid a diagonal can't have both,
   since its pitch would have to be √2 times a whole number. Equal widths win: a diagonal's widths and
   gaps are whole pixels along a row. So right-angle bends are exactly concentric, while in a bend of
-  45 or 135 degrees the centers drift by up to half a pixel from one ribbon to the next.
+  45 or 135 degrees the centers drift by up to half a pixel from one ribbon to the next, which adds up
+  across a bundle.
 - **Which way does a branch go on, if its line stops just at the fork?** The map doesn't say, so it gets
   the straightest turn, and in a tie the corridor that a route line uses first. Such a map could be
   refused instead. So could a route whose lines never meet, which is drawn in separate pieces.
+- **Can a route stop on one branch and pass on another?** SPEC.md speaks only of routes, so one that stops
+  on any visit is marked on all of them. Stops could be kept for each visit instead.
+- **Should one long name enlarge the whole map?** It does, since names are never wrapped, turned or left
+  out. In a dense grid, one of 29 letters made the picture 3.5 times as wide.
+- **Should a white route be refused, or outlined?** It's drawn as given, so it can't be seen on the paper.
+- **Should a width that's too large stop a map's later ones?** It does, so `-w 1000 -w 4` can give no
+  picture where `-w 4 -w 1000` gives one.
 
 ## Rules that must always hold
 1. Ribbons in a straight corridor have exactly equal widths and gaps, and none hides another.
@@ -23,8 +31,7 @@
 
 ## Other rules
 - The count of crossings covers junctions. It leaves out bridges, which no order could avoid.
-- A route has one ribbon in a corridor, even if it comes back the same way or has branches there. If
-  it stops at a station on any of its visits, the station's symbol marks it on all of them.
+- A route has one ribbon in a corridor, even if it comes back the same way or has branches there.
 - A corridor that no route uses isn't drawn, and nor is a station where none stops. A station with no
   name is labeled with its id.
 - A gap is about a third of a ribbon's width. Along a straight line of corridors, a bundle may be up

@@ -18,7 +18,7 @@ proposals, name several maps at once.
 | `--no-text` | Leaves out the names, the title and the key. |
 
 It exits with 1 if a map has a mistake or is too large, 2 for a wrong option or a map that can't be
-read, and 3 if a picture can't be saved.
+read, 3 if a picture can't be saved, and 101 if its printed lines can't be written.
 
 ## A map
 
@@ -73,12 +73,12 @@ These hold for every map and every width. Each says where its proof stops.
 - A place has a symbol just when some route stops there. Each route that stops has a mark across its
   lane on every way that's drawn for it through the place, so on each branch, and wherever it ends there.
   No mark spans the lane of a route that doesn't stop.
-- Turning lanes into a mark's position, its size, the necks, and painting them at the right place are
-  only tested.
+- That a route gets all its ways through a place is only tested. So are turning lanes into a mark's
+  position, its size, the necks, and that they're painted at all, and at the right place.
 
 **Ribbons in a straight corridor have equal widths and gaps.**
 - A corridor's lanes all have one width and one gap, and never overlap. Between its ends, each ribbon's
-  shape fills just its lane, in its route's color.
+  shape fills just its lane, in its route's color. Where those ends are is only tested.
 - A pixel has 4 by 4 samples. Such a shape has exactly four samples across for each pixel of its lane,
   and none in a gap. The spans that the painter makes for it have exactly those samples. On the lines
   where it finds a ribbon to be straight, so that its rows can be reused, each is a copy of the one above.
