@@ -144,17 +144,25 @@ fn add_marks(hub: Hub, index: Int, edit marks: List<Mark>) {
 // Chooses an arm for each way whose route stops, since a branch with no mark would seem to pass
 // through. A ribbon that ends at the station has to end in a mark, so its arm is always one.
 fn marked_arms(hub: Hub) -> List<Int> {
-  claim are_reached(hub, result, [])
+  claim reach_ends(hub, result) and reach_ways(hub, result, [])
 
   var chosen = List<Int>(), waiting = hub.ways.filter(way => hub.stops.has(way.route))
   for index in 0..hub.arms.size {
+    // An arm is only passed over if all that stop on it go on.
+    invariant every i in 0..index {
+      every route in hub.arms[i].routes {
+        if hub.stops.has(route) { chosen.has(i) or goes_on(hub.ways, route, i) }
+      }
+    }
+
     if not hub.uses_of(index).any(use => use.stops and use.is_end) { continue }
     chosen.push(index)
     waiting.retain(way => not way.has_arm(index))
   }
 
   while not waiting.is_empty() {
-    invariant are_reached(hub, chosen, waiting)
+    invariant reach_ends(hub, chosen)
+    invariant reach_ways(hub, chosen, waiting)
     invariant join_own_lanes(waiting, hub.arms)
 
     // Take the arm that has the most, or else the one whose row would be nearest to the others.
@@ -180,21 +188,24 @@ fn marked_arms(hub: Hub) -> List<Int> {
   chosen
 }
 
-// Whether each ribbon of a route that stops is on one of the chosen arms, or else is still waiting.
-spec fn are_reached(hub: Hub, chosen: [Int], waiting: [Way]) -> Bool {
-  (every index in chosen { 0 <= index < hub.arms.size })
-    and (every index, arm in hub.arms {
-      every route in arm.routes {
-        if hub.stops.has(route) { chosen.has(index) or goes_on(hub.ways, route, index) }
-      }
-    })
-    and every way in hub.ways {
-      if hub.stops.has(way.route) {
-        chosen.has(way.from.arm)
-          or chosen.has(way.to.arm)
-          or any other in waiting { other.from == way.from and other.to == way.to }
-      }
+// Whether these are arms of the hub, and include each one where a ribbon ends at its stop.
+spec fn reach_ends(hub: Hub, chosen: [Int]) -> Bool {
+  (every index in chosen { 0 <= index < hub.arms.size }) and every index, arm in hub.arms {
+    every route in arm.routes {
+      if hub.stops.has(route) { chosen.has(index) or goes_on(hub.ways, route, index) }
     }
+  }
+}
+
+// Whether each way whose route stops is on one of the chosen arms, or else is still waiting.
+spec fn reach_ways(hub: Hub, chosen: [Int], waiting: [Way]) -> Bool {
+  every way in hub.ways {
+    if hub.stops.has(way.route) {
+      chosen.has(way.from.arm)
+        or chosen.has(way.to.arm)
+        or any other in waiting { identical(other, way) }
+    }
+  }
 }
 
 fn row_middle(hub: Hub, index: Int) -> Vector {
