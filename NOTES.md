@@ -1,18 +1,6 @@
 # Notes
 
 ## Open questions
-- **What is a junction?** SPEC.md doesn't say. Here it's a place where three or more corridors that
-  carry routes meet. A bend isn't one, and nor is a station where a route merely ends.
-- **Exactly equal widths, or exactly concentric bends?** On a pixel grid a diagonal can't have both,
-  since its pitch would have to be √2 times a whole number. Equal widths win: a diagonal's widths and
-  gaps are whole pixels along a row. So right-angle bends are exactly concentric, while in a bend of
-  45 or 135 degrees the centers drift by up to half a pixel from one ribbon to the next, which adds up
-  across a bundle.
-- **Which way does a branch go on, if its line stops just at the fork?** The map doesn't say, so it gets
-  the straightest turn, and in a tie the corridor that a route line uses first. Such a map could be
-  refused instead. So could a route whose lines never meet, which is drawn in separate pieces.
-- **Can a route stop on one branch and pass on another?** SPEC.md speaks only of routes, so one that stops
-  on any visit is marked on all of them. Stops could be kept for each visit instead.
 - **Should one long name enlarge the whole map?** It does, since names are never wrapped, turned or left
   out. In a dense grid, one of 29 letters made the picture 3.5 times as wide.
 - **Should a white route be refused, or outlined?** It's drawn as given, so it can't be seen on the paper.
@@ -30,6 +18,15 @@
    no picture.
 
 ## Other rules
+- A junction is a place where three or more corridors that carry routes meet. A bend isn't one, and nor
+  is a station where a route merely ends.
+- On diagonals, equal widths win over exact concentricity, since a pixel grid can't have both. So
+  right-angle bends are exactly concentric, while in a bend of 45 or 135 degrees the centers drift by up
+  to half a pixel from one ribbon to the next, which adds up across a bundle.
+- A branch whose line stops just at its fork gets the straightest turn, and in a tie the corridor that a
+  route line uses first.
+- A route that stops at a station on any visit is marked on all of them.
+- The time to order the routes may grow with the cube of how many share one junction.
 - The count of crossings covers junctions. It leaves out bridges, which no order could avoid.
 - A route has one ribbon in a corridor, even if it comes back the same way or has branches there.
 - A corridor that no route uses isn't drawn, and nor is a station where none stops. A station with no
