@@ -15,6 +15,9 @@ fn with_tool(scene: fn()) {
       ("tall.map", line.replace("1 0", "0 2")),
       ("tokyo.map", "title 東京 東\n{line}"),
       ("bad.map", "\nroad a b\n"),
+      ("white.map", "{line}route 2 #ffffff a b\n"),
+      ("pale.map", "{line}route 2 #F0f0F0 a b\n"),
+      ("ice.map", "{line.replace("1 0", "2 0")}route 2 #efffff a b\n"),
       (
         "far.map",
         "point a -2147483648 0\npoint b 2147483647 0\npoint c 0 0\npoint d 1 0\ncorridor a b\nroute 1 #ff0000 a b\n",
@@ -49,6 +52,23 @@ test "a map with a mistake gets no picture, and doesn't stop the others" with sc
     }
 
     expect read_file_bytes("bad-8.png") is none
+  })
+}
+
+test "a route that's too pale to see is a mistake" with scenarios {
+  with_tool(() => {
+    expect run_command("white.map") == CommandResult {
+      exit_code: 1,
+      stderr: "ribbons: white.map:5: #ffffff is too pale to see\n",
+    }
+
+    expect run_command("pale.map ice.map --no-text") == CommandResult {
+      exit_code: 1,
+      stdout: "ice-8.png: 92 x 73, 0 crossings\n",
+      stderr: "ribbons: pale.map:5: #F0f0F0 is too pale to see\n",
+    }
+
+    expect read_file_bytes("white-8.png") is none and read_file_bytes("pale-8.png") is none
   })
 }
 
