@@ -103,6 +103,15 @@ pub fn parse(file: [u8]) -> Network fails Mistake {
     }
   }
 
+  // Every route can be told from the white paper: its red, green or blue is below f0.
+  claim if succeeds {
+    every route in result.routes {
+      route.color / 0x1_0000 < 0xf0
+        or route.color / 0x100 % 0x100 < 0xf0
+        or route.color % 0x100 < 0xf0
+    }
+  }
+
   var reader = Reader {}, corridors = List<Line>(), routes = List<Line>(), number = 0
   for bytes in (file.strip_prefix("\u{feff}") else file).split('\n') {
     invariant 0 <= number <= lines_of(file).size and _rest.remaining() == lines_of(file)[number..]

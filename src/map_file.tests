@@ -100,6 +100,16 @@ test "each mistake is explained, with its line" {
   expect with_streets(text) fails Mistake(mistake) and mistake == Mistake { line: 9, message }
 }
 
+test "a color is only refused if its red, green and blue are all f0 or more" {
+  parts = List.filled_by(3, _ => each("00", "0f", "ef", "f0", "FF"))
+  line = "route 1 #{parts.join("")} a b"
+  if parts.all(part => part == "f0" or part == "FF") {
+    expect with_streets(line) fails Mistake { line: 9, .. }
+  } else {
+    expect with_streets(line).routes[0].color.hex(6) == parts.join("").lower_ascii()
+  }
+}
+
 test "mistakes that take more than one line" {
   expect with_streets("point d 1 2\ncorridor a d") fails Mistake {
     line: 10,
