@@ -3,7 +3,6 @@
 ## Open questions
 - **Should one long name enlarge the whole map?** It does, since names are never wrapped, turned or left
   out. In a dense grid, one of 29 letters made the picture 3.5 times as wide.
-- **Should a white route be refused, or outlined?** It's drawn as given, so it can't be seen on the paper.
 - **Should a width that's too large stop a map's later ones?** It does, so `-w 1000 -w 4` can give no
   picture where `-w 4 -w 1000` gives one.
 

@@ -42,7 +42,8 @@ read, 3 if a picture can't be saved, and 101 if its printed lines can't be writt
   parentheses. To make a loop, end where it began. To add a branch, write another line with the same
   name and color, starting at least one place before the fork. A line that just starts or ends on its
   own route is joined to it by the straightest turn, except at a fork where the route stops. There it
-  ends in a mark.
+  ends in a mark. A color whose red, green and blue are all f0 or more is a mistake, since it's too pale
+  to see.
 
 ## Speed
 
@@ -75,6 +76,9 @@ These hold for every map and every width. Each says where its proof stops.
   No mark spans the lane of a route that doesn't stop.
 - That a route gets all its ways through a place is only tested. So are turning lanes into a mark's
   position, its size, the necks, and that they're painted at all, and at the right place.
+
+**No route is too pale to see.** In a map that's accepted, each route's red, green or blue is below f0.
+That every other color is accepted is only tested.
 
 **Ribbons in a straight corridor have equal widths and gaps.**
 - A corridor's lanes all have one width and one gap, and never overlap. Between its ends, each ribbon's

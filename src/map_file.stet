@@ -39,6 +39,13 @@ type Reader {
   }
   claim every id, route in @network.routes { @route_ids.get(route.name) == id }
 
+  claim every route in @network.routes { can_be_seen(route.color) }
+
+// Whether its red, green or blue is below f0.
+spec fn can_be_seen(color: Color) -> Bool {
+  color / 0x1_0000 % 0x100 < 0xf0 or color / 0x100 % 0x100 < 0xf0 or color % 0x100 < 0xf0
+}
+
 spec fn lines_of(file: [u8]) -> [[u8]] { (file.strip_prefix("\u{feff}") else file).parts('\n') }
 
 // Whether a line starts with this keyword and name.
@@ -103,13 +110,9 @@ pub fn parse(file: [u8]) -> Network fails Mistake {
     }
   }
 
-  // Every route can be told from the white paper: its red, green or blue is below f0.
+  // Every route can be told from the white paper.
   claim if succeeds {
-    every route in result.routes {
-      route.color / 0x1_0000 < 0xf0
-        or route.color / 0x100 % 0x100 < 0xf0
-        or route.color % 0x100 < 0xf0
-    }
+    every route in result.routes { can_be_seen(route.color) }
   }
 
   var reader = Reader {}, corridors = List<Line>(), routes = List<Line>(), number = 0
@@ -250,11 +253,15 @@ fn parse_color(word: Str) -> Color? {
   u32(try digits.parse_digits(16))
 }
 
+// Whether it's too near to the white of the paper.
+fn is_too_pale(color: Color) -> Bool { color.be_bytes()[1..].all(part => part >= 0xf0) }
+
 // Finds the route that a line names, or else adds it. A second line for a route is a branch.
 fn Reader.route(edit self, line: Line) -> RouteId {
   name = line.words[1]
   color = parse_color(line.words[2])
     else fail line.mistake("expected a color such as #e4002b, not {line.words[2]}")
+  if is_too_pale(color) { fail line.mistake("{line.words[2]} is too pale to see") }
   route = copy @route_ids.get_or_insert(name, @network.routes.size)
   if route == @network.routes.size { @network.routes.push(Route { name, color }) }
   if @network.routes[route].color != color {
