@@ -1,5 +1,7 @@
 // These tests run the real main on a simulated machine.
-import server/scenarios { CommandResult, check_all_or_nothing, read_file_bytes, run_command }
+import server/scenarios {
+  CommandResult, check_all_or_nothing, read_file_bytes, run_command, write_file,
+}
 import ./png_reader
 
 const line = "station a 0 0\nstation b 1 0\ncorridor a b\nroute 1 #ff0000 a b\n"
@@ -69,6 +71,44 @@ test "a route that's too pale to see is a mistake" with scenarios {
     }
 
     expect read_file_bytes("white-8.png") is none and read_file_bytes("pale-8.png") is none
+  })
+}
+
+test "a long name wraps to fit in its block" with scenarios {
+  with_tool(() => {
+    write_file(
+      "block.map",
+      """
+        point nw 0 0
+        point n 1 0
+        point ne 2 0
+        point w 0 1
+        station c 1 1 University Hospital and Medical Center
+        point e 2 1
+        point sw 0 2
+        point s 1 2
+        point se 2 2
+        corridor nw ne se sw nw
+        corridor w e
+        corridor n s
+        route Ring #f2a900 nw ne se sw nw
+        route 1 #e4002b w c e
+        route 2 #0072ce n c s
+        """,
+    )
+    expect run_command("block.map --spacing 28")
+      == CommandResult { stdout: "block-8.png: 510 x 552, 1 crossing\n" }
+  })
+}
+
+test "sixteen characters and an accent stay on one line, and so does one long word" with scenarios {
+  with_tool(() => {
+    rest = "station b 0 2 Birch\ncorridor a b\nroute 1 #e4002b a b\n"
+    write_file("sixteen.map", "station a 0 0 Ope\u{301}ra and Market\n{rest}")
+    write_file("word.map", "station a 0 0 Saint-Germain-des-Pres\n{rest}")
+    expect run_command("sixteen.map word.map") == CommandResult {
+      stdout: "sixteen-8.png: 210 x 132, 0 crossings\nword-8.png: 264 x 131, 0 crossings\n",
+    }
   })
 }
 
