@@ -4,6 +4,7 @@ import ./order
 import ./placing { moved, painted_at, ribbons_over, text_shapes }
 import ./plain_painter { plain_image }
 import ./plain_spans
+import ./plain_wrapping { plain_lines }
 import ./png_reader { Image, image_of }
 import ./sample_maps
 import ./tiles
@@ -187,6 +188,18 @@ test "a neck can be seen between the ribbons that it goes beneath" {
   lanes: Lanes = [[0, 1, 2], [0, 1, 2], [3, 4, 5], [3, 4, 5]]
   image = image_of(draw(network, lanes, Style { width: 16, has_text: false }))
   expect patches(image, symbols.ink) > 2  // Two of them are the marks.
+}
+
+fn picture_of_name(name: Str, width: Width) -> Picture {
+  network = map_file.parse("station a 0 0 {name}\npoint b 0 1\ncorridor a b\nroute 1 #000000 a b")
+  draw(network, [[0]], Style { width })
+}
+
+test "a name makes a picture just as wide as its widest line would" (seed: Int, width: Width) {
+  var rng = random.new(seed)
+  name = sample_maps.random_name(edit rng)
+  expect plain_lines(name).map(line => picture_of_name(line, width).width).max()
+    == picture_of_name(name, width).width
 }
 
 test "a name that's far wider or taller than any picture is refused" {

@@ -44,6 +44,21 @@ pub fn random_network(seed: Int, side: Int, route_count: Int) -> Network {
   map_file.parse(random_text(seed, side, route_count))
 }
 
+// A few words, of letters that reach high and low, with uneven spaces between them.
+pub fn random_name(edit rng: random.Rng) -> Text {
+  letters = ["a", "i", "W", "g", "j", "|", "(", "é", "e\u{301}", "Å", "Ế", "ą", "東"]
+  var name = ""
+  for word in 0..rng.between(1, 6) {
+    if word > 0 { name.add([" ", " ", " ", "  ", "\t", "\u{a0}"][rng.below(6)]) }
+    choices = if rng.chance(0.5) { letters.size } else { letters.count(each => each.is_ascii()) }
+    for _ in 0..rng.between(1, if rng.chance(0.1) { 20 } else { 9 }) {
+      name.add(letters[rng.below(choices)])
+    }
+  }
+
+  name
+}
+
 // Every route goes through one station that has all eight arms, and about half of them stop there.
 pub fn star_text(seed: Int, route_count: Int) -> Text {
   var rng = random.new(seed), text = "station hub 0 0\n"
