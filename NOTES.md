@@ -1,8 +1,6 @@
 # Notes
 
 ## Open questions
-- **Should one long name enlarge the whole map?** It does, since names are never wrapped, turned or left
-  out. In a dense grid, one of 29 letters made the picture 3.5 times as wide.
 - **Should a width that's too large stop a map's later ones?** It does, so `-w 1000 -w 4` can give no
   picture where `-w 4 -w 1000` gives one.
 
@@ -15,6 +13,7 @@
 5. Ribbons that go around a bend side by side are concentric.
 6. The same map always gives the same picture, and a map with a mistake gives the line's number and
    no picture.
+7. Every station's name is drawn whole, with its words in order, and touches nothing.
 
 ## Other rules
 - A junction is a place where three or more corridors that carry routes meet. A bend isn't one, and nor
@@ -33,6 +32,10 @@
 - A gap is about a third of a ribbon's width. Along a straight line of corridors, a bundle may be up
   to three lanes off center, so that its ribbons can go straight on.
 - One scale serves the whole map, so its most crowded spot or its most awkward name decides the size.
+- A wrapped name's lines are evenly spaced. They're flush with the edge that faces the station, or are
+  centered if the name is straight above or below it.
+- A name's words are split at plain spaces and tabs, like the rest of the file, so a no-break space keeps
+  two together. Every space that's written counts toward whether a name is over 16 characters.
 - A station's marks stand just outside any curves or crossings at its place. If they're on several
   corridors, necks join them, and a neck goes beneath a ribbon that passes through, and shows in the
   gaps.

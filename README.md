@@ -33,7 +33,9 @@ read, 3 if a picture can't be saved, and 101 if its printed lines can't be writt
     route X #0072ce mill (market) corner pier
 
 - `station ID X Y [NAME]` and `point ID X Y` are places on a schematic grid of whole numbers, where x
-  grows to the east and y to the south. A point is a bend or a junction with no station.
+  grows to the east and y to the south. A point is a bend or a junction with no station. A name of more
+  than 16 characters, not counting accents, wraps: each line takes as many whole words as fit in 16, and
+  a longer word has a line to itself.
 - `corridor PLACE PLACE...` joins each place to the next by a horizontal, vertical or diagonal line,
   along with any places that lie on that line. Corridors that cross where there's no place don't
   meet, and one is drawn as a bridge.
@@ -113,6 +115,8 @@ If one of these failed, the command would stop with an error, and not save that 
   rest of its route; ribbons at a place touch only if their order makes them cross; a symbol lies on each
   route that stops and touches no other; and every station's name is drawn and touches nothing. The
   crossings and symbols are also tried where 100 routes meet.
+- Names wrap as a plain version does, and keep their words in order. Their lines touch nothing, not even
+  each other, and line up toward their station.
 - A neck that goes beneath the ribbons shows between them and covers none, at widths up to 16.
 - Ribbons that turn side by side are concentric, for each pair of directions and every width.
 - The number of crossings is true, and on over 100 small networks it's the least possible, as it is at

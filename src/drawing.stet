@@ -30,12 +30,12 @@ pub fn draw(network: Network, lanes: Lanes, style: Style) -> Picture fails TooLa
   (places, strands) = (network.places.size, lanes.sum(routes => routes.size))
   scene.reserve(3 * places + lanes.size + 2 * network.routes.size, 6 * strands, 2 * strands + 1000)
   if style.has_text {
-    if texts(network).any(text => max(font.width(text), font.ascent(text)) > png.max_side) {
+    if legend_texts(network).any(text => max(font.width(text), font.ascent(text)) > png.max_side) {
       fail TooLarge {}
     }
 
     for label in labels.place_all(edit layout, stations, font) {
-      pen.write(label.caption(layout), edit scene)
+      label.each_line(layout, font, line => pen.write(line, edit scene))
     }
   }
 
@@ -104,10 +104,16 @@ fn paint_symbols(layout: Layout, stations: [Symbol?], is_in_front: Bool, edit sc
   }
 }
 
-// All the text that's drawn.
-fn texts(network: Network) -> List<Str> {
+// The text of the key and the title, which never wraps.
+fn legend_texts(network: Network) -> List<Str> {
   var all = network.routes.map(route => route.name[..])
   if network.title is some(title) { all.push(title) }
+  all
+}
+
+// All the text that's drawn.
+fn texts(network: Network) -> List<Str> {
+  var all = legend_texts(network)
   for place in network.places {
     if place.station_name is some(name) and not place.stops.is_empty() { all.push(name) }
   }

@@ -1,7 +1,7 @@
 import random
 import ./map_file
 import ./order
-import ./placing { moved, painted_at, ribbons_over, text_shapes }
+import ./placing { label_shapes, moved, painted_at, ribbons_over, text_shapes }
 import ./plain_painter { plain_image }
 import ./plain_spans
 import ./plain_wrapping { plain_lines }
@@ -190,9 +190,10 @@ test "a neck can be seen between the ribbons that it goes beneath" {
   expect patches(image, symbols.ink) > 2  // Two of them are the marks.
 }
 
+// The corridor is long enough for a name of several lines to stand east of its station too.
 fn picture_of_name(name: Str, width: Width) -> Picture {
   network = map_file.parse("station a 0 0 {name}\npoint b 0 1\ncorridor a b\nroute 1 #000000 a b")
-  draw(network, [[0]], Style { width })
+  draw(network, [[0]], Style { width, spacing: 50 })
 }
 
 test "a name makes a picture just as wide as its widest line would" (seed: Int, width: Width) {
@@ -202,8 +203,17 @@ test "a name makes a picture just as wide as its widest line would" (seed: Int, 
     == picture_of_name(name, width).width
 }
 
+test "a name that's too wide for any picture is drawn if it can wrap" {
+  expect picture_of_name("Wide Way ".repeat(400), 1000).width < 30_000
+}
+
 test "a name that's far wider or taller than any picture is refused" {
-  name = if each(true, false) { "W".repeat(2_000_000) } else { "e" + "\u{301}".repeat(20_000) }
+  name = match each(0..3) {
+    0 => "W".repeat(2_000_000)
+    1 => "e" + "\u{301}".repeat(20_000)
+    else => "Wide Way ".repeat(20_000)
+  }
+
   network = map_file.parse("station a 0 0 {name}\npoint b 1 0\ncorridor a b\nroute 1 #000000 a b")
   expect draw(network, [[0]], Style { width: 1000 }) fails TooLarge {}
 }
@@ -214,7 +224,7 @@ fn plain_shapes(network: Network, lanes: Lanes, width: Width, spacing: Size = 0)
   stations = layout.hubs.map(hub => Symbol.of(hub, layout.metrics))
   font = Font(max(3 * width / 2 + 1, 8))
   placed = labels.place_all(edit layout, stations, font)
-  var all = placed.flat_map(label => text_shapes(font, label.caption(layout)))
+  var all = placed.flat_map(label => label_shapes(layout, font, label).flatten())
   for is_in_front in [true, false] {
     for place, station in stations {
       symbol = station else continue
@@ -275,6 +285,20 @@ test "so has one with accents, a blank name and a long diagonal" {
       route 2 #2040c0 a b
       """,
     each(2, 4, 11),
+  )
+}
+
+test "so has one with names that wrap" {
+  set_time_limit(120s)
+  expect_plain_pixels(
+    """
+      station a 0 0 University Hospital and Medical Center
+      station b 1 0 (gypsy jig) |Quay| (by the jetty)
+      station c 2 1 Église Saint-Éloi and Åby
+      corridor a b c
+      route 1 #ff0000 a b c
+      """,
+    each(2, 7),
   )
 }
 

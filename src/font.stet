@@ -55,7 +55,7 @@ fn read_corner(word: Str) -> Corner {
   Corner { x: numbers[0], y: numbers[1], radius: numbers.get(2) else 0.0 }
 }
 
-fn is_accent(char: Char) -> Bool { char is '\u{300}'..='\u{36f}' }
+pub fn is_accent(char: Char) -> Bool { char is '\u{300}'..='\u{36f}' }
 
 // Whether it's an accent that the font draws above its letter.
 fn goes_above(char: Char) -> Bool {

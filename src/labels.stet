@@ -8,12 +8,17 @@ import ./fixed
 import ./font { Caption, Font }
 import ./grid { Grid }
 import ./layout { Layout }
+import ./names { Name }
 import ./network { PlaceId }
+import ./png
 import ./scene { TooLarge }
 import ./symbols { Symbol }
 
-// Where a name's baseline starts, in pixels from its station.
-pub data Spot { x: Int, y: Int }
+// A name's lines are flush with the edge that faces its symbol, or centered above or below it.
+pub type Alignment = left | center | right
+
+// Where a name's first baseline meets its left edge, in pixels from its station.
+pub data Spot { x: Int, y: Int, alignment: Alignment }
 
 pub data Label { place: PlaceId, spot: Spot }
 
@@ -34,6 +39,10 @@ type Lanes = [F64; side_count]
 
 const side_xs: Lanes = fixed.map(sides, side => side.x)
 const side_ys: Lanes = fixed.map(sides, side => side.y)
+
+const alignments: [Alignment; side_count] = fixed.map(sides, side => {
+  if side.x > 0.1 { Alignment.left } else if side.x < -0.1 { :right } else { :center }
+})
 
 // The spots at one distance from a symbol, and a bit for each that's clear of the station's
 // ribbons.
@@ -97,10 +106,15 @@ inline fn overlapping(region: Octagon, bounds: Octagon, xs: Lanes, ys: Lanes) ->
   })
 }
 
+fn name_at(layout: Layout, place: PlaceId, font: Font) -> Name {
+  Name(layout.network.places[place].station_name else panic("only a station has a symbol"), font)
+}
+
 // Finds the spots for a name that are clear of its own station's ribbons.
 simd fn Request.new(layout: Layout, place: PlaceId, symbol: Symbol, font: Font) -> Request {
-  name = layout.network.places[place].station_name else panic("only a station has a symbol")
-  (width, above, below) = (font.width(name), font.ascent(name), font.descent())
+  name = name_at(layout, place, font)
+  (width, above, below) = (name.width, name.ascent, name.depth() + font.descent())
+  if max(width, above + below) > png.max_side { fail TooLarge {} }
   margin = font.capital / 6
   bounds = Octagon.rectangle(
     :east,
@@ -108,10 +122,10 @@ simd fn Request.new(layout: Layout, place: PlaceId, symbol: Symbol, font: Font) 
     ((-above - margin) * pixel, (below + margin) * pixel),
   )
 
-  // From the point that's beside the symbol to the start of the name's baseline.
+  // From the point that's beside the symbol to the start of the name's first baseline.
   var rights = [F64(0); side_count], downs = copy rights
   (left, middle, top, bottom, level) =
-    (F64(-width), F64(-width / 2), F64(above), F64(-below), F64(font.capital / 2))
+    (F64(-width), F64(-width / 2), F64(above), F64(-below), F64((font.capital - name.depth()) / 2))
   for i in 0..side_count {
     rights[i] = if side_xs[i] > 0.1 { 0.0 } else if side_xs[i] < -0.1 { left } else { middle }
     downs[i] = if side_ys[i] > 0.1 { top } else if side_ys[i] < -0.1 { bottom } else { level }
@@ -176,7 +190,9 @@ inline fn Obstacles.first_free(self, request: Request, x: Int, y: Int) -> Spot? 
         owners.0 != request.place and owners.1 != request.place and region.overlaps(bounds)
       })
 
-      if not is_taken { return Spot { x: ring.xs[side], y: ring.ys[side] } }
+      if not is_taken {
+        return Spot { x: ring.xs[side], y: ring.ys[side], alignment: alignments[side] }
+      }
     }
   }
 
@@ -236,7 +252,16 @@ pub fn place_all(edit layout: Layout, stations: [Symbol?], font: Font) -> List<L
   }
 }
 
-pub fn Label.caption(self, layout: Layout) -> Caption {
-  text = layout.network.places[@place].station_name else panic("only a station has a label")
-  Caption { text, x: @spot.x, y: @spot.y, anchor: layout.position(@place) }
+// Calls `visit` with the name's lines, from the top down.
+pub fn Label.each_line<E>(self, layout: Layout, font: Font, visit: fn(Caption) fails E) {
+  (name, anchor) = (name_at(layout, @place, font), layout.position(@place))
+  for row, text in name.lines {
+    indent = match @spot.alignment {
+      :left => 0
+      :center => (name.width - font.width(text)) / 2
+      :right => name.width - font.width(text)
+    }
+
+    visit(Caption { text, x: @spot.x + indent, y: @spot.y + row * name.pitch, anchor })
+  }
 }

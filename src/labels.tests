@@ -3,10 +3,11 @@ import ./coverage { ink_of, spacing_for }
 import ./hubs { Hub }
 import ./map_file
 import ./order
-import ./placing { painted_at, ribbons_of, text_shapes }
-import ./sample_maps { random_text, star_text }
+import ./placing { label_shapes, painted_at, ribbons_of }
+import ./plain_wrapping { plain_lines }
+import ./sample_maps { random_text, star_text, with_names }
 import ./tiles
-import ./png
+import ./shapes
 
 fn expect_every_name_in_the_clear(text: Str, width: Width = 4) {
   network = map_file.parse(text)
@@ -30,9 +31,15 @@ fn expect_every_name_in_the_clear(text: Str, width: Width = 4) {
 
   var inks = [ink_of(drawn, spacing)].list()
   for label in labels {
-    name = ink_of(text_shapes(font, label.caption(layout)), spacing)
-    expect not inks.any(other => name.touches(other))
-    inks.push(name)
+    var written = List<Text>()
+    label.each_line(layout, font, line => written.push(line.text))
+    expect written == plain_lines(network.places[label.place].station_name else panic("it's named"))
+
+    for line in label_shapes(layout, font, label) {
+      ink = ink_of(line, spacing)
+      expect not inks.any(other => ink.touches(other))
+      inks.push(ink)
+    }
   }
 }
 
@@ -42,6 +49,31 @@ test "every station is named, and no name touches anything else" (seed: Int) {
 
 test "so it is at any width" (seed: Int, width: Width) {
   expect_every_name_in_the_clear(random_text(seed, 3, 7), width)
+}
+
+test "so it is for each line of a name that wraps" (seed: Int, width: Width) {
+  expect_every_name_in_the_clear(with_names(random_text(seed, 3, 4), seed), width)
+}
+
+test "a name's lines go down in order, a little apart, and line up toward its station" {
+  font = Font(each(8, 9, 13, 25, 1501))
+  (alignment, left_share) = each((Alignment.left, 0), (:center, 1), (:right, 2))
+  name = each("|gypsy|jetty| |Quay| |Lodge|Hill|", "|Jąsy|jetty| |ẾÅ|Way| |Lodge|Hill|")
+  network = map_file.parse("station a 0 0 {name}\npoint b 1 0\ncorridor a b\nroute 1 #000000 a b")
+  layout = Layout(network, [[0]], 4, 0)
+  lines = label_shapes(layout, font, Label { place: 0, spot: Spot { x: 0, y: 0, alignment } })
+    .map(line => shapes.bounds_of(line))
+  expect lines.size == 3
+  for i in 1..lines.size {
+    gap = -lines[i].reach(:north) - lines[i - 1].reach(:south)
+    expect pixel <= gap < font.capital * pixel
+
+    // Twice the position of the edge, or the middle, that they share.
+    [one, other] = lines[i - 1..=i].map(
+      line => left_share * line.reach(:east) - (2 - left_share) * line.reach(:west)
+    ) else panic("it's two")
+    expect (one - other).abs() <= pixel + 2
+  }
 }
 
 test "long names have room, even at a station with all eight arms" {
@@ -79,24 +111,44 @@ fn plain_spots(
   var blocked = List<Octagon>()
   hub.add_regions(edit blocked)
   symbol.add_bounds(metrics, edit blocked)
-  (width, above, below) = (font.width(name), font.ascent(name), font.descent())
+  lines = plain_lines(name)
+  width = lines.map(line => font.width(line)).max() else panic("a name has a line")
+  above = font.ascent(name)
+  depth = (lines.size - 1) * (above + font.descent() + font.capital / 4)
+  below = depth + font.descent()
   margin = font.capital / 6
 
   var spots = List<(Spot, Octagon)>(), distance = F64(margin + 2), tries_left = 3
   while tries_left > 0 {
     for side in sides {
       point = plain_edge(symbol, side, metrics) + side.scale(distance)
-      x = nearest(point.x)
-        + if side.x > 0.1 { 0 } else if side.x < -0.1 { -width } else { -width / 2 }
+      (alignment, shift): (Alignment, Int) = if side.x > 0.1 {
+        (:left, 0)
+      } else if side.x < -0.1 {
+        (:right, width)
+      } else {
+        (:center, width / 2)
+      }
+
+      x = nearest(point.x) - shift
       y = nearest(point.y)
-        + if side.y > 0.1 { above } else if side.y < -0.1 { -below } else { font.capital / 2 }
+        + if side.y > 0.1 {
+          above
+        } else if side.y < -0.1 {
+          -below
+        } else {
+          (font.capital - depth) / 2
+        }
+
       bounds = Octagon.rectangle(
         :east,
         ((x - margin) * pixel, (x + width + margin) * pixel),
         ((y - above - margin) * pixel, (y + below + margin) * pixel),
       )
 
-      if not blocked.any(region => region.overlaps(bounds)) { spots.push((Spot { x, y }, bounds)) }
+      if not blocked.any(region => region.overlaps(bounds)) {
+        spots.push((Spot { x, y, alignment }, bounds))
+      }
     }
 
     distance += F64(font.capital) / 3.0
@@ -172,6 +224,10 @@ test "names go where the plain version puts them" (
   capital: TestWidth,
 ) {
   expect fit_as_plain(random_text(seed, 4, 7), width, Font(4 + 4 * capital))
+}
+
+test "so they do if some of them wrap" (seed: Int, width: TestWidth, capital: TestWidth) {
+  expect fit_as_plain(with_names(random_text(seed, 4, 7), seed), width, Font(4 + 4 * capital))
 }
 
 test "so they do at the greatest width, on a map as large as a picture can be" (seed: Int) {

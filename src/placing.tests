@@ -1,6 +1,7 @@
 // Shapes at their own positions on a map, for tests that look at several places together.
 import ./compass { pixel }
 import ./font { Caption, Font }
+import ./labels { Label }
 import ./layout { Layout }
 import ./network { PlaceId }
 import ./shapes { Circle, Figure, HalfPlane, Shape }
@@ -63,4 +64,11 @@ pub fn text_shapes(font: Font, caption: Caption) -> List<Shape> {
     (glyph, x, y) => font.paint(glyph, caption.x + x, caption.y + y, symbols.ink, edit out),
   )
   out.map(shape => moved(shape, caption.anchor.0, caption.anchor.1))
+}
+
+// The shapes of each of a name's lines.
+pub fn label_shapes(layout: Layout, font: Font, label: Label) -> List<List<Shape>> {
+  var lines = List<List<Shape>>()
+  label.each_line(layout, font, line => lines.push(text_shapes(font, line)))
+  lines
 }

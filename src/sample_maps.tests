@@ -49,7 +49,10 @@ pub fn random_name(edit rng: random.Rng) -> Text {
   letters = ["a", "i", "W", "g", "j", "|", "(", "é", "e\u{301}", "Å", "Ế", "ą", "東"]
   var name = ""
   for word in 0..rng.between(1, 6) {
-    if word > 0 { name.add([" ", " ", " ", "  ", "\t", "\u{a0}"][rng.below(6)]) }
+    if word > 0 {
+      name.add([" ", " ", " ", "  ", "\t", "\u{a0}"][rng.below(6)])
+    }
+
     choices = if rng.chance(0.5) { letters.size } else { letters.count(each => each.is_ascii()) }
     for _ in 0..rng.between(1, if rng.chance(0.1) { 20 } else { 9 }) {
       name.add(letters[rng.below(choices)])
@@ -57,6 +60,17 @@ pub fn random_name(edit rng: random.Rng) -> Text {
   }
 
   name
+}
+
+// Gives about half of a random map's stations a random name, which is often long enough to wrap.
+pub fn with_names(text: Str, seed: Int) -> Text {
+  var rng = random.new(seed), named = ""
+  for line in text.lines() {
+    is_named = line.starts_with("station") and rng.chance(0.5)
+    named.add(if is_named { "{line} {random_name(edit rng)}\n" } else { "{line}\n" })
+  }
+
+  named
 }
 
 // Every route goes through one station that has all eight arms, and about half of them stop there.
