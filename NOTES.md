@@ -33,7 +33,8 @@
   to three lanes off center, so that its ribbons can go straight on.
 - One scale serves the whole map, so its most crowded spot or its most awkward name decides the size.
 - A wrapped name's lines are evenly spaced. They're flush with the edge that faces the station, or are
-  centered if the name is straight above or below it.
+  centered if the name is straight above or below it. It keeps at least a capital's height away from
+  other names and stations, even if the map has to grow for that.
 - A name's words are split at plain spaces and tabs, like the rest of the file, so a no-break space keeps
   two together. Every space that's written counts toward whether a name is over 16 characters.
 - A station's marks stand just outside any curves or crossings at its place. If they're on several

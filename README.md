@@ -116,7 +116,7 @@ If one of these failed, the command would stop with an error, and not save that 
   route that stops and touches no other; and every station's name is drawn and touches nothing. The
   crossings and symbols are also tried where 100 routes meet.
 - Names wrap as a plain version does, and keep their words in order. Their lines touch nothing, not even
-  each other, and line up toward their station.
+  each other, and line up toward their station. Other names and stations are kept away from them.
 - A neck that goes beneath the ribbons shows between them and covers none, at widths up to 16.
 - Ribbons that turn side by side are concentric, for each pair of directions and every width.
 - The number of crossings is true, and on over 100 small networks it's the least possible, as it is at

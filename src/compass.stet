@@ -186,6 +186,12 @@ pub inline fn Octagon.moved(self, x: Int, y: Int) -> Octagon {
   Octagon { reaches }
 }
 
+// The region that it sweeps out as it moves by up to this many pixels across, and up or down.
+pub inline fn Octagon.widened(self, x: Int, y: Int) -> Octagon {
+  extra = [x, x + y, y, x + y]
+  Octagon { reaches: fixed.by_index(i => @reaches[i] + pixel * extra[i % 4]) }
+}
+
 pub inline fn Octagon.overlaps(self, other: Octagon) -> Bool {
   for i in 0..8 {
     if @reaches[i] + other.reaches[(i + 4) % 8] <= 0 { return false }

@@ -48,8 +48,9 @@ const alignments: [Alignment; side_count] = fixed.map(sides, side => {
 // ribbons.
 data Ring { xs: [i32; side_count], ys: [i32; side_count], clear: u16 }
 
-// A name's spots, the nearest first. `bounds` is its box when it starts at (0, 0).
-data Request { place: PlaceId, bounds: Octagon, rings: [Ring; 3] }
+// A name's spots, the nearest first. `bounds` is its box when it starts at (0, 0), and it keeps
+// `berth` more pixels away from other names and stations.
+data Request { place: PlaceId, bounds: Octagon, berth: Int, rings: [Ring; 3] }
 
 fn Request.choices(self) -> Int { @rings.sum(ring => ring.clear.count_ones()) }
 
@@ -154,7 +155,8 @@ simd fn Request.new(layout: Layout, place: PlaceId, symbol: Symbol, font: Font) 
     found += 1
   }
 
-  Request { place, bounds, rings }
+  // Next to another name or station, one line of a wrapped name would seem to belong to that.
+  Request { place, bounds, berth: if name.lines.size > 1 { font.capital } else { 0 }, rings }
 }
 
 // A spot beyond these limits is too far out for any picture, and stays so.
@@ -168,13 +170,19 @@ inline fn whole(lengths: Lanes) -> [i32; side_count] {
 }
 
 // Something that a name mustn't cover. The names of `owners` have already allowed for it.
-data Obstacle { bounds: Octagon, owners: (u32, u32) }
+data Obstacle { bounds: Octagon, owners: (u32, u32), is_name_or_station: Bool }
 
 type Obstacles { all: List<Obstacle> = [], grid: Grid }
 
-inline fn Obstacles.add(edit self, bounds: Octagon, owner: PlaceId, other_owner: PlaceId) {
+inline fn Obstacles.add(
+  edit self,
+  bounds: Octagon,
+  owner: PlaceId,
+  other_owner: PlaceId,
+  is_name_or_station: Bool,
+) {
   @grid.add(@all.size, bounds.reaches)
-  @all.push(Obstacle { bounds, owners: (u32(owner), u32(other_owner)) })
+  @all.push(Obstacle { bounds, owners: (u32(owner), u32(other_owner)), is_name_or_station })
 }
 
 // The first of a name's spots that covers nothing, if its station is at (x, y).
@@ -185,9 +193,13 @@ inline fn Obstacles.first_free(self, request: Request, x: Int, y: Int) -> Spot? 
       side = masks.first_set_bit(clear)
       clear = masks.clear_first_set_bit(clear)
       bounds = request.bounds.moved(x + ring.xs[side], y + ring.ys[side])
-      is_taken = @grid.any_near(bounds.reaches, index => {
-        Obstacle { bounds: region, owners } = @all[index]
-        owners.0 != request.place and owners.1 != request.place and region.overlaps(bounds)
+      room = bounds.widened(request.berth, request.berth)
+      is_taken = @grid.any_near(room.reaches, index => {
+        Obstacle { bounds: region, owners, is_name_or_station } = @all[index]
+        owners.0 != request.place
+          and owners.1 != request.place
+          and region.overlaps(room)
+          and (is_name_or_station or region.overlaps(bounds))
       })
 
       if not is_taken {
@@ -212,22 +224,22 @@ simd fn try_to_place(
   for place, hub in layout.hubs {
     if hub.arms.is_empty() { continue }
     (x, y) = layout.position(place)
-    obstacles.add(hub.bounds.moved(x, y), place, place)
+    obstacles.add(hub.bounds.moved(x, y), place, place, not hub.stops.is_empty())
   }
 
   for id, corridor in layout.network.corridors {
-    obstacles.add(layout.corridor_bounds(id), corridor.from, corridor.to)
+    obstacles.add(layout.corridor_bounds(id), corridor.from, corridor.to, is_name_or_station: false)
   }
 
   var labels = List<Label>()
   for index in order {
-    Request { place, bounds, .. } = requests[index]
+    Request { place, bounds, berth, .. } = requests[index]
     (x, y) = layout.position(place)
     spot = try obstacles.first_free(requests[index], x, y)
 
     // A wide space on each side keeps two names from reading as one.
-    name = bounds.moved(x + spot.x, y + spot.y)
-    obstacles.add(name.moved(-font.capital, 0).joined(name.moved(font.capital, 0)), place, place)
+    room = bounds.moved(x + spot.x, y + spot.y).widened(font.capital, berth)
+    obstacles.add(room, place, place, is_name_or_station: true)
     labels.push(Label { place, spot })
   }
 

@@ -76,6 +76,47 @@ test "a name's lines go down in order, a little apart, and line up toward its st
   }
 }
 
+// Nothing that could be taken for one of its lines, or for its station, is within a capital's
+// height.
+fn expect_wrapped_names_apart(text: Str, width: Width) {
+  network = map_file.parse(text)
+  var layout = Layout(network, order.choose(network).lanes, width, 0)
+  stations = layout.hubs.map(hub => Symbol.of(hub, layout.metrics))
+  font = Font(max(3 * width / 2 + 1, 8))
+  labels = place_all(edit layout, stations, font)
+  names = labels.map(label => label_shapes(layout, font, label))
+  for index, lines in names {
+    if lines.size == 1 { continue }
+    block = shapes.bounds_of(lines.flatten())
+    near = [(0, -1), (0, 1), (-1, 0), (1, 0)].map(
+      ((x, y)) => block.moved(x * font.capital, y * font.capital)
+    )
+    for other, Label { place, .. } in labels {
+      if other == index { continue }
+      symbol = stations[place] else panic("it has a label")
+      marks = painted_at(layout, place, (edit out) => symbol.paint(true, layout.metrics, edit out))
+      for shape in marks + names[other].flatten() {
+        expect not near.any(region => region.overlaps(shape.bounds))
+      }
+    }
+  }
+}
+
+test "a wrapped name stands apart from other names and stations" (seed: Int, width: Width) {
+  expect_wrapped_names_apart(with_names(random_text(seed, 4, 5), seed), width)
+}
+
+test "so it does along a line of close stations, whichever way that runs" {
+  (way, long) = (each(compass.Direction.all[..4]), each(0..4))
+  var text = "corridor s0 s3\nroute 1 #000000 s0 s1 s2 s3\n"
+  for i in 0..4 {
+    name = if i == long or i == 2 { "Royal Botanic Gardens East" } else { "Cedar" }
+    text.add("station s{i} {i * way.dx} {i * way.dy} {name}\n")
+  }
+
+  expect_wrapped_names_apart(text, 8)
+}
+
 test "long names have room, even at a station with all eight arms" {
   var text = "station hub 0 0 Central Station of Everything\n"
   for way in compass.Direction.all {
@@ -158,32 +199,42 @@ fn plain_spots(
   spots
 }
 
+fn plain_widened(bounds: Octagon, x: Int, y: Int) -> Octagon {
+  bounds.moved(-x, -y)
+    .joined(bounds.moved(x, -y))
+    .joined(bounds.moved(-x, y))
+    .joined(bounds.moved(x, y))
+}
+
 fn plain_try(
   layout: Layout,
   requests: [(PlaceId, List<(Spot, Octagon)>)],
   font: Font,
 ) -> List<Label>? {
-  var obstacles = List<(Octagon, [PlaceId; 2])>(), labels = List<Label>()
+  var ribbons = List<(Octagon, [PlaceId; 2])>(), names_and_stations = List<(Octagon, PlaceId)>()
   for place, hub in layout.hubs {
     (x, y) = layout.position(place)
-    if not hub.arms.is_empty() { obstacles.push((hub.bounds.moved(x, y), [place, place])) }
+    if not hub.arms.is_empty() { ribbons.push((hub.bounds.moved(x, y), [place, place])) }
+    if not hub.stops.is_empty() { names_and_stations.push((hub.bounds.moved(x, y), place)) }
   }
 
   for id, corridor in layout.network.corridors {
-    obstacles.push((layout.corridor_bounds(id), [corridor.from, corridor.to]))
+    ribbons.push((layout.corridor_bounds(id), [corridor.from, corridor.to]))
   }
 
+  var labels = List<Label>()
   for (place, spots) in requests {
     (x, y) = layout.position(place)
+    name = layout.network.places[place].station_name else panic("it's a station")
+    berth = if plain_lines(name).size > 1 { font.capital } else { 0 }
     (spot, bounds) = try spots.first_where(each => {
-      obstacles.all(
-        ((region, owners)) => owners.has(place) or not region.overlaps(each.1.moved(x, y))
-      )
+      box = each.1.moved(x, y)
+      room = plain_widened(box, berth, berth)
+      ribbons.all(((region, owners)) => owners.has(place) or not region.overlaps(box))
+        and names_and_stations.all(((region, owner)) => owner == place or not region.overlaps(room))
     })
 
-    obstacles.push(
-      (bounds.moved(x - font.capital, y).joined(bounds.moved(x + font.capital, y)), [place, place])
-    )
+    names_and_stations.push((plain_widened(bounds.moved(x, y), font.capital, berth), place))
     labels.push(Label { place, spot })
   }
 
