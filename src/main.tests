@@ -36,6 +36,10 @@ fn summary(folder: Str, name: Str) -> Text {
   "{name}: {image.width} x {image.height}, 0 crossings\n"
 }
 
+fn too_large(map: Str, width: Int) -> Text {
+  "ribbons: {map}: at width {width}, a side would be over 1,000,000 pixels\n"
+}
+
 test "it saves a picture for each width, and describes it" with scenarios {
   with_tool(() => {
     expect run_command("line.map") == CommandResult { stdout: summary("", "line-8.png") }
@@ -131,6 +135,26 @@ test "it warns of characters that it can't draw" with scenarios {
 
     expect run_command("tokyo.map --no-text")
       == CommandResult { stdout: summary("", "tokyo-8.png") }
+  })
+}
+
+test "a width that's too large doesn't lose the later ones" with scenarios {
+  with_tool(() => {
+    write_file(
+      "wide.map",
+      """
+        station a 0 0
+        station b 1 0
+        station c 500 0
+        corridor a c
+        route 1 #e4002b a b c
+        """,
+    )
+    expect run_command("wide.map -w 1000 -w 4 -w 900 -w 2 --no-text") == CommandResult {
+      exit_code: 1,
+      stdout: "wide-4.png: 7030 x 30, 0 crossings\nwide-2.png: 4016 x 16, 0 crossings\n",
+      stderr: too_large("wide.map", 1000) + too_large("wide.map", 900),
+    }
   })
 }
 
