@@ -158,6 +158,34 @@ test "a width that's too large doesn't lose the later ones" with scenarios {
   })
 }
 
+// At the widths 2 and 3 it's saved, at 4 a folder is in the way, and at 1,000 it's too large.
+test "whatever the order of the widths, each does what it would do alone" with scenarios {
+  widths = List.filled_by(3, _ => each(2, 3, 4, 1000))
+  if Set.of(widths).size < widths.size { return }
+  with_tool(() => {
+    command = "line.map --spacing 1000 --no-text -o"
+    for folder in ["alone", "together"] { write_file("{folder}/line-4.png/kept", "") }
+    alone = widths.map(width => run_command("{command} alone -w {width}"))
+    expect alone.map(run => run.exit_code) == widths.map(width => match width {
+      4 => 3
+      1000 => 1
+      else => 0
+    })
+
+    expect run_command("{command} together -w {widths.map(width => "{width}").join(" -w ")}")
+      == CommandResult {
+        exit_code: alone.map(run => run.exit_code).max() else panic("there are three"),
+        stdout: alone.map(run => run.stdout).join(""),
+        stderr: alone.map(run => run.stderr.replace("alone", "together")).join(""),
+      }
+
+    for width in widths.filter(width => width < 4) {
+      saved = read_file_bytes("together/line-{width}.png")
+      expect saved is not none and saved == read_file_bytes("alone/line-{width}.png")
+    }
+  })
+}
+
 test "each other failure has its exit code" with scenarios {
   with_tool(() => {
     expect run_command("far.map") == CommandResult {
