@@ -1,8 +1,7 @@
 # Notes
 
 ## Open questions
-- **Should a width that's too large stop a map's later ones?** It does, so `-w 1000 -w 4` can give no
-  picture where `-w 4 -w 1000` gives one.
+None.
 
 ## Rules that must always hold
 1. Ribbons in a straight corridor have exactly equal widths and gaps, and none hides another.
@@ -14,6 +13,7 @@
 6. The same map always gives the same picture, and a map with a mistake gives the line's number and
    no picture.
 7. Every station's name is drawn whole, with its words in order, and touches nothing.
+8. The order of the widths never changes which pictures fit and are saved.
 
 ## Other rules
 - A junction is a place where three or more corridors that carry routes meet. A bend isn't one, and nor
@@ -45,7 +45,9 @@
 - The font has ASCII and most accented Latin letters. Any other character is drawn as a box, or left
   off if it's an accent, with a warning. Accents above one letter are stacked.
 - A coordinate has to fit in 32 bits. A picture with a side of over 1,000,000 pixels is refused, since
-  most programs couldn't open it, and that map's later widths are skipped.
+  most programs couldn't open it.
+- A picture that can't be saved doesn't stop a map's other widths. A map's errors are printed after its
+  pictures' lines, in the order of the widths, and a folder that can't be made is reported once for it.
 - A picture replaces any file of its name. Two maps whose pictures would share a name are refused
   before anything is drawn. Otherwise a map that fails doesn't stop the rest, and the highest exit
   code wins.

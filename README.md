@@ -18,7 +18,8 @@ proposals, name several maps at once.
 | `--no-text` | Leaves out the names, the title and the key. |
 
 It exits with 1 if a map has a mistake or is too large, 2 for a wrong option or a map that can't be
-read, 3 if a picture can't be saved, and 101 if its printed lines can't be written.
+read, 3 if a picture can't be saved, and 101 if its printed lines can't be written. Each width that's too
+large gets its own message, and the others are still drawn.
 
 ## A map
 
@@ -133,5 +134,7 @@ If one of these failed, the command would stop with an error, and not save that 
   that large both ways, only small parts are compared.
 - Maps that are drawn at the same time are reported in order, and a map's files are the same as when
   it's drawn alone.
+- In any order, each width saves and prints what it would alone, even if others are too large or can't
+  be saved.
 - A crash or a failing disk leaves nothing half-written under a picture's name. Ctrl-C, SIGTERM, SIGHUP
   and a closed pipe leave no unfinished file at all.

@@ -63,7 +63,7 @@ fn stem(map: cli.File) -> Text {
 }
 
 // What there is to say about a map.
-data Report { warning: Text? = none, pictures: List<Text> = [], failure: Failure? = none }
+data Report { warning: Text? = none, pictures: List<Text> = [], failures: List<Failure> = [] }
 
 // Hands out the maps, which are drawn side by side, and prints their reports in order.
 type Dispatcher {
@@ -92,7 +92,7 @@ fn Dispatcher.finish(edit self, map: Int, take drawn: Report) {
     if report.warning is some(warning) { io.print_error(warning) }
     for line in report.pictures { Console.print(line) }
     _ = Stdout.flush()  // Each core has its own buffer. Lost output is reported at the exit.
-    if report.failure is some(e) {
+    for e in report.failures {
       code = io.report(e.problem.exit_code, "ribbons: {system.unquoted_line(e.message)}")
       @worst = max(@worst, code)
     }
@@ -126,7 +126,8 @@ fn draw_map(map: cli.File, options: Options, edit has_folder: Bool, edit report:
       () => drawing.draw(network, ordering.lanes, style)
     ) catch TooLarge(_) {
       message = "{map}: at width {width}, a side would be over {png.max_side.with_commas()} pixels"
-      fail Failure { problem: :bad_map, message }
+      report.failures.push(Failure { problem: :bad_map, message })
+      continue
     }
 
     var size = ""
@@ -150,7 +151,9 @@ fn draw_map(map: cli.File, options: Options, edit has_folder: Bool, edit report:
         }))
       })
     } catch io.Error(e) {
-      fail Failure { problem: :not_saved, message: "{e}" }
+      // A folder that can't be made fails in the same way for every width.
+      report.failures.push_unique(Failure { problem: :not_saved, message: "{e}" })
+      continue
     }
 
     crossings = ordering.crossings.with_noun("crossing", "crossings")
@@ -164,7 +167,7 @@ fn draw_maps(options: Options) {
   while Batch.next_map() is some(index) {
     var report = Report {}
     draw_map(options.maps[index], options, edit has_folder, edit report) catch e {
-      if e is Failure(failure) { report.failure = failure }
+      if e is Failure(failure) { report.failures.push(failure) }
     }
 
     if tasks.is_canceled() { return }

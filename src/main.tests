@@ -200,6 +200,7 @@ test "each other failure has its exit code" with scenarios {
     }
 
     expect run_command("line.map -o line.txt").exit_code == 3
+    expect run_command("line.map -o line.txt -w 2 -w 3") == run_command("line.map -o line.txt")
   })
 }
 
