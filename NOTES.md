@@ -27,6 +27,8 @@ None.
 - The time to order the routes may grow with the cube of how many share one junction.
 - The count of crossings covers junctions. It leaves out bridges, which no order could avoid.
 - A route has one ribbon in a corridor, even if it comes back the same way or has branches there.
+- A route's lines are joined at any place that both reach, even where their ribbons only cross. A map's
+  warnings of routes in pieces come after the one about the font, even if it's too large to draw.
 - A corridor that no route uses isn't drawn, and nor is a station where none stops. A station with no
   name is labeled with its id.
 - A gap is about a third of a ribbon's width. Along a straight line of corridors, a bundle may be up

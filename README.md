@@ -48,6 +48,10 @@ large gets its own message, and the others are still drawn.
   ends in a mark. A color whose red, green and blue are all f0 or more is a mistake, since it's too pale
   to see.
 
+Two of a route's lines are joined if they reach a common place, listed or not, or are both joined to a
+third. A bridge joins nothing. A route that falls into several pieces is still drawn, with a warning on
+standard error, such as `ribbons: city.map: warning: route 7 is in 2 pieces`.
+
 ## Speed
 
 On four cores with AVX-512, 50 proposals of about 560 stations and 60 routes, each at widths 4, 8 and
@@ -118,6 +122,7 @@ If one of these failed, the command would stop with an error, and not save that 
   crossings and symbols are also tried where 100 routes meet.
 - Names wrap as a plain version does, and keep their words in order. Their lines touch nothing, not even
   each other, and line up toward their station. Other names and stations are kept away from them.
+- The pieces of a route are as many as joining its lines, two at a time, would leave.
 - A neck that goes beneath the ribbons shows between them and covers none, at widths up to 16.
 - Ribbons that turn side by side are concentric, for each pair of directions and every width.
 - The number of crossings is true, and on over 100 small networks it's the least possible, as it is at

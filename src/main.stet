@@ -63,7 +63,7 @@ fn stem(map: cli.File) -> Text {
 }
 
 // What there is to say about a map.
-data Report { warning: Text? = none, pictures: List<Text> = [], failures: List<Failure> = [] }
+data Report { warnings: List<Text> = [], pictures: List<Text> = [], failures: List<Failure> = [] }
 
 // Hands out the maps, which are drawn side by side, and prints their reports in order.
 type Dispatcher {
@@ -89,7 +89,7 @@ fn Dispatcher.finish(edit self, map: Int, take drawn: Report) {
   @finished += 1
   while @printed < @reports.size and @reports[@printed].take() is some(report) {
     @printed += 1
-    if report.warning is some(warning) { io.print_error(warning) }
+    for warning in report.warnings { io.print_error(warning) }
     for line in report.pictures { Console.print(line) }
     _ = Stdout.flush()  // Each core has its own buffer. Lost output is reported at the exit.
     for e in report.failures {
@@ -113,7 +113,13 @@ fn draw_map(map: cli.File, options: Options, edit has_folder: Bool, edit report:
   missing = drawing.missing_characters(network)
   if not options.no_text and not missing.is_empty() {
     listed = missing.map(char => "{char}").join(" ")
-    report.warning = "ribbons: {map}: warning: the font lacks these characters: {listed}"
+    report.warnings.push("ribbons: {map}: warning: the font lacks these characters: {listed}")
+  }
+
+  for route, pieces in network.piece_counts() {
+    if pieces == 1 { continue }
+    name = network.routes[route].name
+    report.warnings.push("ribbons: {map}: warning: route {name} is in {pieces} pieces")
   }
 
   ordering = order.choose(network)

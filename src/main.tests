@@ -138,6 +138,66 @@ test "it warns of characters that it can't draw" with scenarios {
   })
 }
 
+test "it warns of a route in pieces, which a bridge doesn't join" with scenarios {
+  with_tool(() => {
+    write_file(
+      "apart.map",
+      """
+        station a 0 0
+        station b 2 0
+        station c 4 0
+        station d 6 0
+        corridor a d
+        route 7 #e4002b a b
+        route 7 #e4002b c d
+        """,
+    )
+    expect run_command("apart.map --no-text") == CommandResult {
+      stdout: "apart-8.png: 152 x 62, 0 crossings\n",
+      stderr: "ribbons: apart.map: warning: route 7 is in 2 pieces\n",
+    }
+
+    write_file(
+      "bridge.map",
+      """
+        station w 0 1
+        station e 2 1
+        station n 1 0
+        station s 1 2
+        corridor w e
+        corridor n s
+        route X #0072ce w e
+        route X #0072ce n s
+        """,
+    )
+    expect run_command("bridge.map") == CommandResult {
+      stdout: "bridge-8.png: 134 x 146, 0 crossings\n",
+      stderr: "ribbons: bridge.map: warning: route X is in 2 pieces\n",
+    }
+  })
+}
+
+test "each warning comes once for the map, and the routes' in order" with scenarios {
+  with_tool(() => {
+    var text = "title 東\ncorridor p0 p5\n"
+    for x in 0..6 { text.add("point p{x} {x} 0\n") }
+    for (name, x) in [("Z", 0), ("M", 0), ("A", 0), ("A", 4), ("M", 1), ("Z", 4), ("Z", 2)] {
+      text.add("route {name} #ff0000 p{x} p{x + 1}\n")
+    }
+
+    write_file("bits.map", text)
+    expect run_command("bits.map -w 2 -w 3") == CommandResult {
+      stdout: summary("", "bits-2.png") + summary("", "bits-3.png"),
+      stderr: """
+        ribbons: bits.map: warning: the font lacks these characters: 東
+        ribbons: bits.map: warning: route Z is in 3 pieces
+        ribbons: bits.map: warning: route A is in 2 pieces
+
+        """,
+    }
+  })
+}
+
 test "a width that's too large doesn't lose the later ones" with scenarios {
   with_tool(() => {
     write_file(

@@ -1,4 +1,5 @@
 // A transit network: places on a grid, the corridors between them, and the routes that use those.
+import graph
 import ./compass { Direction }
 import ./png { Color }
 
@@ -195,4 +196,22 @@ fn Network.way_on(self, place: Place, route: RouteId, arm: Direction) -> Directi
   others.min_by(
     other => ((arm.eighths_to(other) - 4).abs(), place.arm(other) else panic("it's an arm"))
   )
+}
+
+// For each route, how many pieces it falls into. Its corridors are joined at any place that they
+// share, whether or not it turns from one to the other.
+pub fn Network.piece_counts(self) -> List<Int> {
+  var counts = List.filled(@routes.size, 0), pieces = graph.UnionFind()
+  var visits = Map<(RouteId, PlaceId), Size>()
+  for corridor in @corridors {
+    for route in corridor.routes {
+      // Each new place starts a piece, and the corridor may then make two pieces one.
+      known = visits.size
+      from = copy visits.get_or_insert((route, corridor.from), visits.size)
+      to = copy visits.get_or_insert((route, corridor.to), visits.size)
+      counts[route] += visits.size - known - Int(pieces.union(from, to))
+    }
+  }
+
+  counts
 }
