@@ -67,3 +67,15 @@ test "every accented Latin letter shows all its upper parts, inside its box" {
     }
   }
 }
+
+fn reach_of(font: Font, text: Str, way: compass.Direction) -> Int {
+  shapes.bounds_of(painted(font, text)).reach(way)
+}
+
+test "the mark of ģ stands above it, and that of Ģ hangs below" {
+  font = Font(each(8..30))
+  expect reach_of(font, "ģ", :north) > reach_of(font, "g", :north)
+  expect ink_of(painted(font, "ģ")).patches() == 2
+  expect reach_of(font, "Ģ", :north) == reach_of(font, "G", :north)
+  expect reach_of(font, "Ģ", :south) > reach_of(font, "G", :south)
+}
