@@ -79,3 +79,26 @@ test "the mark of ģ stands above it, and that of Ģ hangs below" {
   expect reach_of(font, "Ģ", :north) == reach_of(font, "G", :north)
   expect reach_of(font, "Ģ", :south) > reach_of(font, "G", :south)
 }
+
+test "each accent of a Latin letter stands out at least a pixel above or below it" {
+  font = Font(each(8, 13, 25, 40))
+  for code in 0xc0..0x1f00 {
+    letter = "{Char.of(u32(code)) else panic("it's below the surrogates")}"
+    if unicode.nfd(letter).char_list()[0] is not 'a'..='z' | 'A'..='Z' { continue }
+
+    var parts = List<Octagon>()
+    _ = font.set(letter, (id, x, y) => {
+      var out = List<Shape>()
+      font.paint(id, x, y, 0, edit out)
+      parts.push(shapes.bounds_of(out))
+    })
+
+    for accent in parts[1..] {
+      beyond = max(
+        accent.reach(:north) - parts[0].reach(:north),
+        accent.reach(:south) - parts[0].reach(:south),
+      )
+      expect (letter, beyond >= pixel) == (letter, true)
+    }
+  }
+}
