@@ -45,7 +45,8 @@ None.
 - A ribbon that ends where it doesn't stop has a round end, a little short of the place, if its route
   has no other corridor there.
 - The font has ASCII and most accented Latin letters. Any other character is drawn as a box, or left
-  off if it's an accent, with a warning. Accents above one letter are stacked.
+  off if it's an accent, with a warning. Accents above one letter are stacked. A cedilla or a comma
+  under a small g is drawn above it, as a turned comma.
 - A coordinate has to fit in 32 bits. A picture with a side of over 1,000,000 pixels is refused, since
   most programs couldn't open it.
 - A picture that can't be saved doesn't stop a map's other widths. A map's errors are printed after its

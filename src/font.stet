@@ -62,6 +62,12 @@ fn goes_above(char: Char) -> Bool {
   is_accent(char) and glyph_ids.get(char) is some(id) and glyphs[id].top > 0.0
 }
 
+// Below a g, a cedilla or a comma would be lost in the tail. Latvian turns it over and puts it
+// above. That glyph has the code of an accent that `unicode.nfd` replaces, so only a g can get it.
+fn accent_on(letter: Char, accent: Char) -> Char {
+  if letter == 'g' and accent is '\u{326}' | '\u{327}' { '\u{343}' } else { accent }
+}
+
 // Whether each byte is a space or has a glyph.
 fn is_plain(text: Str) -> Bool { text.bytes.all(byte => byte is ' '..='~') }
 
@@ -124,13 +130,14 @@ pub fn Font.set(self, text: Str, visit: fn(GlyphId, Int, Int)) -> Int {
 
 fn Font.set_any(self, text: Str, visit: fn(GlyphId, Int, Int)) -> Int {
   chars = unicode.nfd(text).char_list()
-  var x = 0, middle = 0, top = 0
+  var x = 0, letter: Char = ' ', middle = 0, top = 0
   for i, char in chars {
     if char.is_space() {
       x += @blank
     } else if is_accent(char) {
-      id = glyph_ids.get(char) else continue
-      if goes_above(char) {
+      accent = accent_on(letter, char)
+      id = glyph_ids.get(accent) else continue
+      if goes_above(accent) {
         visit(id, middle, -top - @accent_lift())
         top += @accent_lift() + @scaled(glyphs[id].top)  // Another would stand on this one.
       } else {
@@ -144,6 +151,7 @@ fn Font.set_any(self, text: Str, visit: fn(GlyphId, Int, Int)) -> Int {
         and goes_above(found)
       id = id_of(if is_dotless { 'ı' } else { char })
       visit(id, x, 0)
+      letter = char
       (middle, top) = (x + @scaled(glyphs[id].width / 2.0), @scaled(min(glyphs[id].top, 14.0)))
       x += @advances[id]
     }

@@ -75,7 +75,8 @@ fn reach_of(font: Font, text: Str, way: compass.Direction) -> Int {
 test "the mark of ģ stands above it, and that of Ģ hangs below" {
   font = Font(each(8..30))
   expect reach_of(font, "ģ", :north) > reach_of(font, "g", :north)
-  expect ink_of(painted(font, "ģ")).patches() == 2
+  expect ink_of(painted(font, "ģ")).patches() == 2 and painted(font, "ģ") != painted(font, "ǵ")
+  for spelling in ["g\u{326}", "g\u{327}"] { expect painted(font, spelling) == painted(font, "ģ") }
   expect reach_of(font, "Ģ", :north) == reach_of(font, "G", :north)
   expect reach_of(font, "Ģ", :south) > reach_of(font, "G", :south)
 }

@@ -121,4 +121,5 @@ U+30C -2.5,5 0,3 2.5,5
 U+326 0.5,-2.5 -0.5,-4
 U+327 0,0 1.5,-2.5 -1,-4
 U+328 2.5,0 1,-4,1.5 3.5,-4
+U+343 0.7,5.5 -0.5,4,1 -0.5,3
 U+FFFD 0,0 0,14 8,14 8,0 0,0
