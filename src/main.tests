@@ -61,6 +61,14 @@ test "a map with a mistake gets no picture, and doesn't stop the others" with sc
   })
 }
 
+test "a map with no routes names its last line" with scenarios {
+  with_tool(() => {
+    write_file("bare.map", "station a 0 0\nstation b 2 0\ncorridor a b\n")
+    expect run_command("bare.map")
+      == CommandResult { exit_code: 1, stderr: "ribbons: bare.map:3: the map has no routes\n" }
+  })
+}
+
 test "a route that's too pale to see is a mistake" with scenarios {
   with_tool(() => {
     expect run_command("white.map") == CommandResult {
