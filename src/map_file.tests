@@ -123,3 +123,30 @@ test "mistakes that take more than one line" {
 
   expect parse(['\n', 0xff]) fails Mistake { line: 2, message: "this line isn't UTF-8" }
 }
+
+type Piece = newline | windows_newline | space | comment | place | corridor | route | nonsense
+
+test "a mistake names a line of the file, and the last if there are no routes" (
+  has_order_mark: Bool,
+  pieces: List<Piece>,
+) {
+  var text = ""
+  for i, piece in pieces {
+    text.add(match piece {
+      :newline => "\n"
+      :windows_newline => "\r\n"
+      :space => " "
+      :comment => "# "
+      :place => "point p{i} {i} 0\n"
+      :corridor => "corridor p0 p1"
+      :route => "route 1 #000000 p0 p1"
+      :nonsense => "road"
+    })
+  }
+
+  last = max(text.lines().size, 1)
+  _ = parse(if has_order_mark { "\u{feff}{text}" } else { text }) catch mistake {
+    expect 1 <= mistake.line <= last
+    if mistake.message == "the map has no routes" { expect mistake.line == last }
+  }
+}
