@@ -141,7 +141,9 @@ pub fn parse(file: [u8]) -> Network fails Mistake {
   for line in corridors { reader.add_corridor(line) }
   reader.add_routes(routes)
   if routes.is_empty() {
-    fail Mistake { line: number, message: "the map has no routes" }
+    // A newline at the very end doesn't start another line.
+    last = if file.ends_with("\n") { number - 1 } else { number }
+    fail Mistake { line: last, message: "the map has no routes" }
   }
 
   var network = take reader.network

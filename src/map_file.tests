@@ -94,7 +94,7 @@ test "each mistake is explained, with its line" {
     ("route 1 red a b", "expected a color such as #e4002b, not red"),
     ("route 1 #000000 a (b", "there's no station or point called (b"),
     ("route 1 #000000 a p", "there's no corridor from a to p"),
-    ("", "the map has no routes"),
+    ("\n", "the map has no routes"),
   )
 
   expect with_streets(text) fails Mistake(mistake) and mistake == Mistake { line: 9, message }
@@ -108,6 +108,12 @@ test "a color is only refused if its red, green and blue are all f0 or more" {
   } else {
     expect with_streets(line).routes[0].color.hex(6) == parts.join("").lower_ascii()
   }
+}
+
+test "a map with no routes names its last line, or line 1 if it's empty" {
+  (text, last) = each(("", 1), ("\u{feff}", 1), ("\n", 1), ("#\n#", 2), ("#\n#\n", 2), ("#\n\n", 2))
+  expect parse(text) fails Mistake(mistake)
+    and mistake == Mistake { line: last, message: "the map has no routes" }
 }
 
 test "mistakes that take more than one line" {
