@@ -1,0 +1,40 @@
+#!/usr/bin/env python3
+"""Checks that a mistyped coordinate is refused in about the time that the map takes to draw."""
+import os
+import resource
+import subprocess
+
+SIDE = 200
+LAST = SIDE - 1
+
+
+def grid():
+    text = "".join(f"station s{x}_{y} {x} {y}\n" for y in range(SIDE) for x in range(SIDE))
+    for i in range(SIDE):
+        row, column = [f"s{j}_{i}" for j in range(SIDE)], [f"s{i}_{j}" for j in range(SIDE)]
+        for name, stops in [(f"r{i}", row), (f"c{i}", column)]:
+            text += f"corridor {stops[0]} {stops[-1]}\nroute {name} #e4002b {' '.join(stops)}\n"
+    return text
+
+
+def run(text):
+    """Also returns the processor time, which other scripts beside this one don't add to."""
+    with open("grid.map", "w") as file:
+        file.write(text)
+    before = resource.getrusage(resource.RUSAGE_CHILDREN).ru_utime
+    command = [os.environ["PROGRAM"], "grid.map", "-w", "2"]
+    result = subprocess.run(command, capture_output=True, text=True)
+    return result, resource.getrusage(resource.RUSAGE_CHILDREN).ru_utime - before
+
+
+def check_refusal(start, x, y):
+    far = f"station far {x} {y}\ncorridor {start} far\nroute far #000000 {start} far\n"
+    refused, seconds = run(GRID + far)
+    assert refused.returncode == 1 and "1,000,000 pixels" in refused.stderr, refused
+    assert seconds < 2 * drawing_seconds, (x, y, seconds, drawing_seconds)
+
+
+GRID = grid()
+drawn, drawing_seconds = run(GRID)
+drawn.check_returncode()
+check_refusal(f"s{LAST}_0", 2_000_000_000, 0)
