@@ -38,3 +38,9 @@ GRID = grid()
 drawn, drawing_seconds = run(GRID)
 drawn.check_returncode()
 check_refusal(f"s{LAST}_0", 2_000_000_000, 0)
+
+# In any direction, and also where the map is only too large once it has room for its names.
+for dx, dy in [(1, 0), (1, 1), (0, 1), (-1, 1), (-1, 0), (-1, -1), (0, -1), (1, -1)]:
+    x, y = LAST * (dx > 0), LAST * (dy > 0)
+    for steps in [30_000, 100_000, 2_000_000_000]:
+        check_refusal(f"s{x}_{y}", x + steps * dx, y + steps * dy)
