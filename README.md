@@ -137,6 +137,8 @@ If one of these failed, the command would stop with an error, and not save that 
   of the widest and heaviest row.
 - Pictures that are 1,000,000 pixels wide, or as tall, are read back whole. Of those that are nearly
   that large both ways, only small parts are compared.
+- A grid of 40,000 stations, with one more that makes it too large, is refused in less than twice the
+  processor time that the grid takes to draw, whichever way that station lies.
 - Maps that are drawn at the same time are reported in order, and a map's files are the same as when
   it's drawn alone.
 - In any order, each width saves and prints what it would alone, even if others are too large or can't

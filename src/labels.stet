@@ -219,7 +219,7 @@ simd fn try_to_place(
   font: Font,
 ) -> List<Label>? {
   count = layout.hubs.size + layout.network.corridors.size + requests.size
-  var obstacles = Obstacles { grid: Grid(layout.bounds().reaches, count) }
+  var obstacles = Obstacles { grid: Grid(layout.bulk_region().reaches, count) }
   obstacles.all.reserve(count)
   for place, hub in layout.hubs {
     if hub.arms.is_empty() { continue }

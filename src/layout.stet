@@ -9,7 +9,7 @@ import ./hubs {
   Hub, both_ends_see_one_bundle, ends_agree, is_clockwise, stops_have_lanes,
   two_arms_keep_their_sides,
 }
-import ./network { CorridorId, Network, PlaceId }
+import ./network { Bulk, CorridorId, Network, PlaceId }
 import ./png
 import ./tiles { paper }
 import ./scale
@@ -24,6 +24,7 @@ pub type Layout {
   pub readonly step: Int,        // the pixels in one step of the grid
   corner: (Int, Int),            // the grid's position of pixel (0, 0)
   size: (Int, Int),              // the map's width and height, in steps of the grid
+  bulk: Bulk,
 }
   claim @hubs.size == @network.places.size
 
@@ -88,9 +89,10 @@ pub fn Layout.new(network: Network, lanes: Lanes, width: Width, spacing: Size) -
   ends = network.corridors.flat_map(corridor => [corridor.from, corridor.to])
   (left, right) = range_of(ends.map(end => network.places[end].x))
   (top, bottom) = range_of(ends.map(end => network.places[end].y))
-  step = max(scale.least_step(network, hubs, arranged, margin: width), spacing * width)
+  bulk = network.bulk()
+  step = max(scale.least_step(network, bulk, hubs, arranged, margin: width), spacing * width)
   size = (right - left, bottom - top)
-  var layout = Layout { network, metrics, hubs, step: 0, corner: (left, top), size }
+  var layout = Layout { network, metrics, hubs, step: 0, corner: (left, top), size, bulk }
   layout.enlarge(step)
   layout
 }
@@ -114,9 +116,15 @@ pub fn Layout.position(self, place: PlaceId) -> (Int, Int) {
   ((@network.places[place].x - @corner.0) * @step, (@network.places[place].y - @corner.1) * @step)
 }
 
-// The region that the corridors' center lines lie in.
-pub fn Layout.bounds(self) -> Octagon {
-  Octagon.rectangle(:east, (0, @size.0 * @step * pixel), (0, @size.1 * @step * pixel))
+// The region that nearly all the places lie in.
+pub fn Layout.bulk_region(self) -> Octagon {
+  Bulk { xs, ys } = @bulk
+  ((x, y), unit) = (@corner, @step * pixel)
+  Octagon.rectangle(
+    :east,
+    ((xs.0 - x) * unit, (xs.1 - x) * unit),
+    ((ys.0 - y) * unit, (ys.1 - y) * unit),
+  )
 }
 
 // A corridor's length in pixels.

@@ -198,6 +198,27 @@ fn Network.way_on(self, place: Place, route: RouteId, arm: Direction) -> Directi
   )
 }
 
+// The ranges of x and y that hold nearly all the places in use. A few distant ones don't stretch
+// them, and so few are left out that there's time to compare those in pairs.
+pub data Bulk { xs: (Int, Int), ys: (Int, Int) }
+
+pub fn Network.bulk(self) -> Bulk {
+  var xs = List<Int>(), ys = List<Int>()
+  for place in @places {
+    if place.arm_count() == 0 { continue }
+    xs.push(place.x)
+    ys.push(place.y)
+  }
+
+  Bulk { xs: inner_range(xs), ys: inner_range(ys) }
+}
+
+fn inner_range(take numbers: List<Int>) -> (Int, Int) {
+  numbers.sort_by_int(number => number)
+  left_out = numbers.size.isqrt() / 2
+  (numbers[left_out], numbers[numbers.size - 1 - left_out])
+}
+
 // For each route, how many pieces it falls into. Its corridors are joined at any place that they
 // share, whether or not it turns from one to the other.
 pub fn Network.piece_counts(self) -> List<Int> {

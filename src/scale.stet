@@ -5,7 +5,7 @@ import ./compass { Octagon, measures, pixel }
 import ./fixed
 import ./grid { Grid }
 import ./hubs { Hub }
-import ./network { Network, PlaceId }
+import ./network { Bulk, Network, PlaceId }
 
 // The region that `bounds` sweeps out as it moves from one place to another. For a hub, they're the
 // same place.
@@ -43,7 +43,13 @@ inline fn surroundings(network: Network, item: Item, margin: Int, step: Int) -> 
   fixed.by_index(i => fine * max(start[i], end[i]) + radius)
 }
 
-pub fn least_step(network: Network, hubs: [Hub], bundles: [Bundle], margin: Int) -> Int {
+pub fn least_step(
+  network: Network,
+  bulk: Bulk,
+  hubs: [Hub],
+  bundles: [Bundle],
+  margin: Int,
+) -> Int {
   // The two ends of a corridor usually decide the step, and a larger step shortens the search.
   var step = 1
   for corridor in network.corridors {
@@ -57,9 +63,9 @@ pub fn least_step(network: Network, hubs: [Hub], bundles: [Bundle], margin: Int)
     regions.push((id, Octagon { reaches: surroundings(network, spot(hubs, id), margin, step) }))
   }
 
-  var all = regions[0].1
-  for (_, region) in regions { all = all.joined(region) }
-  var grid = Grid(all.reaches, 4 * regions.size)
+  Bulk { xs, ys } = bulk
+  area = Octagon.rectangle(:east, (fine * xs.0, fine * xs.1), (fine * ys.0, fine * ys.1))
+  var grid = Grid(area.reaches, 4 * regions.size)
   for index, (_, region) in regions { grid.add(index, region.reaches) }
 
   each_item(network, hubs, bundles, item => {

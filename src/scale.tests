@@ -32,7 +32,8 @@ fn expect_plain_step(text: Str, width: bundles.Width) {
   lanes = order.choose(network).lanes
   arranged = bundles.arrange(network, lanes, width)
   hubs = network.places.map(place => Hub(place, lanes, arranged, Metrics(width)))
-  expect least_step(network, hubs, arranged, width) == plain_step(network, hubs, arranged, width)
+  expect least_step(network, network.bulk(), hubs, arranged, width)
+    == plain_step(network, hubs, arranged, width)
 }
 
 test "the step is the one that trying every pair gives" (seed: Int, width: bundles.Width) {
