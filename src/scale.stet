@@ -43,6 +43,11 @@ inline fn surroundings(network: Network, item: Item, margin: Int, step: Int) -> 
   fixed.by_index(i => fine * max(start[i], end[i]) + radius)
 }
 
+// Half a step more at each end keeps a grid's lines off the hubs, which would be filed twice.
+fn around(steps: (Int, Int)) -> (Int, Int) {
+  (fine * steps.0 - fine / 2, fine * steps.1 + fine / 2)
+}
+
 pub fn least_step(
   network: Network,
   bulk: Bulk,
@@ -63,8 +68,7 @@ pub fn least_step(
     regions.push((id, Octagon { reaches: surroundings(network, spot(hubs, id), margin, step) }))
   }
 
-  Bulk { xs, ys } = bulk
-  area = Octagon.rectangle(:east, (fine * xs.0, fine * xs.1), (fine * ys.0, fine * ys.1))
+  area = Octagon.rectangle(:east, around(bulk.xs), around(bulk.ys))
   var grid = Grid(area.reaches, 4 * regions.size)
   for index, (_, region) in regions { grid.add(index, region.reaches) }
 
