@@ -1,7 +1,10 @@
 # Notes
 
 ## Open questions
-None.
+- Should a comparison's scale also grow to keep dashes in view? The ticket lets it grow only for names,
+  so a wide bundle that runs close beside withdrawn ground can hide its dashes.
+- If the base fails, should the proposals' own mistakes still be reported? For now they are, and the
+  highest exit code wins, since failures are to keep their messages and codes. Warnings are left out.
 
 ## Rules that must always hold
 1. Ribbons in a straight corridor have exactly equal widths and gaps, and none hides another.
@@ -10,10 +13,15 @@ None.
 4. I can follow a route from end to end: its ribbon has no breaks, and at a junction it touches
    another only where the two have to cross.
 5. Ribbons that go around a bend side by side are concentric.
-6. The same map always gives the same picture, and a map with a mistake gives the line's number and
-   no picture.
+6. The same map, or the same comparison, always gives the same pictures, and a map with a mistake gives
+   the line's number and no picture.
 7. Every station's name is drawn whole, with its words in order, and touches nothing.
 8. The order of the widths never changes which pictures fit and are saved.
+9. At one width, each position of the grid falls on the same pixel in all of a comparison's pictures,
+   whatever the order of the proposals.
+10. Every change in a route's ground or stops is reported, and a map that's only written differently
+    has none.
+11. Dashes lie on just the ground that lost all its routes.
 
 ## Other rules
 - A junction is a place where three or more corridors that carry routes meet. A bend isn't one, and nor
@@ -44,17 +52,24 @@ None.
   gaps.
 - A ribbon that ends where it doesn't stop has a round end, a little short of the place, if its route
   has no other corridor there.
+- Each straight run of withdrawn ground begins and ends with a dash, however the base divides it, so the
+  length of the dashes varies a little. They're half a ribbon wide, rounded up to whole pixels. They go
+  beneath everything else, with a white edge beside each ribbon, and don't show in a bend's gaps either.
+- A comparison's frame holds its dashes too. If a name has no room, the shared scale grows by about a
+  twelfth at a time, until every map's names fit at once.
 - The font has ASCII and most accented Latin letters. Any other character is drawn as a box, or left
   off if it's an accent, with a warning. Accents above one letter are stacked. A cedilla or a comma
   under a small g is drawn above it, as a turned comma.
 - A coordinate has to fit in 32 bits. A picture with a side of over 1,000,000 pixels is refused, since
   most programs couldn't open it.
 - A picture that can't be saved doesn't stop a map's other widths. A map's errors are printed after its
-  pictures' lines, in the order of the widths, and a folder that can't be made is reported once for it.
+  pictures' lines and its changes, in the order of the widths, and a folder that can't be made is
+  reported once for it. A proposal's changes are printed even if none of its pictures is saved.
 - A picture replaces any file of its name. Two maps whose pictures would share a name are refused
   before anything is drawn. Otherwise a map that fails doesn't stop the rest, and the highest exit
   code wins.
 - Several maps are drawn at once, so their pictures may appear in any order. A map's lines are printed
-  together, once it and all the maps named before it are done.
+  together, once it and all the maps named before it are done. A comparison reads all its maps, and
+  finds the frame for every width, before it saves or prints anything.
 - Ctrl-C or a closed pipe stops the whole run, within 5 s, and keeps the pictures that are finished. A
   crash or a second Ctrl-C can leave a hidden file, which goes when that picture is next saved.
