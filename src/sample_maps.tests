@@ -44,6 +44,65 @@ pub fn random_network(seed: Int, side: Int, route_count: Int) -> Network {
   map_file.parse(random_text(seed, side, route_count))
 }
 
+const city_side = 6
+
+// The cells that a route of a city could pass, and whether it would stop at each.
+fn city_path(edit rng: random.Rng) -> List<(Int, Bool)> {
+  var path: List<(Int, Bool)> = [(rng.below(city_side * city_side), true)]
+  var direction = Direction.all[rng.below(8)]
+  while path.size < 7 {
+    if rng.chance(0.3) { direction = direction.turned(rng.between(-3, 3)) }
+    at = path[path.size - 1].0
+    (x, y) = (at % city_side + direction.dx, at / city_side + direction.dy)
+    if 0 <= x < city_side and 0 <= y < city_side { path.push((y * city_side + x, rng.chance(0.5))) }
+  }
+
+  path
+}
+
+// One of a city's plans. From one to the next, routes come and go, are cut short and change their
+// stops, and stations trade places. `wording` only changes how it's written: its colors, the order
+// of its lines, their directions, where they're split, and which other places are on them.
+pub fn plan_text(city: Int, plan: Int, wording: Int = 0) -> Text {
+  var shared = random.new(city), rng = random.new(plan), words = random.new(wording)
+  var ids = List.filled_by(city_side * city_side, cell => "p{cell}")
+  for _ in 0..rng.below(6) { ids.swap(rng.below(ids.size), rng.below(ids.size)) }
+
+  var lines = List<Text>(), stations = Set<Int>(), listed = Set<Int>()
+  for route in 0..5 {
+    var path = city_path(edit shared)
+    if route > 0 and rng.chance(0.2) { continue }
+    if rng.chance(0.4) { path = copy path[rng.below(3)..path.size - rng.below(3)] }
+    if rng.chance(0.3) { path[rng.below(path.size)].1 = rng.chance(0.5) }
+    if words.chance(0.5) { path.reverse() }
+
+    (color, split) = (words.between(1, 99).hex(6), words.below(path.size))
+    for part in [path[..=split], path[split..]] {
+      if part.size < 2 { continue }
+      var kept = List<(Int, Bool)>()
+      for i, (cell, stops) in part {
+        is_straight = 0 < i < part.size - 1 and part[i - 1].0 + part[i + 1].0 == 2 * cell
+        if stops { _ = stations.add(cell) }
+        if stops or not is_straight or words.chance(0.3) { kept.push((cell, stops)) }
+      }
+
+      listed.extend(kept.map(each => each.0))
+      named = kept.map(((cell, stops)) => if stops { ids[cell] } else { "({ids[cell]})" })
+      lines.push("corridor {kept.map(each => ids[each.0]).join(" ")}")
+      lines.push("route {route} #{color} {named.join(" ")}")
+    }
+  }
+
+  for cell, id in ids {
+    if not listed.has(cell) and words.chance(0.7) { continue }
+    kind = if stations.has(cell) or words.chance(0.5) { "station" } else { "point" }
+    lines.push("{kind} {id} {cell % city_side - 3} {cell / city_side - 2}")
+  }
+
+  words.shuffle(edit lines)
+  lines.join("\n") + "\n"
+}
+
 // A few words, of letters that reach high and low, with uneven spaces between them.
 pub fn random_name(edit rng: random.Rng) -> Text {
   letters = ["a", "i", "W", "g", "j", "|", "(", "é", "e\u{301}", "Å", "Ế", "ą", "東"]
