@@ -74,7 +74,14 @@ pub fn Ground.new(take pieces: List<Stretch>) -> Ground {
   Ground { stretches }
 }
 
-pub fn Ground.is_empty(self) -> Bool { @stretches.is_empty() }
+pub fn Ground.is_empty(self) -> Bool {
+  claim result == every line: Line {
+    every at: Int { not @covers(line, at) }
+  }
+
+  prove every stretch in @stretches { @covers(stretch.line, stretch.from) }
+  @stretches.is_empty()
+}
 
 // How many stretches are over by this point of a line.
 fn Ground.count_before(self, line: Line, at: Int) -> Int {
@@ -137,6 +144,14 @@ pub fn Ground.without(self, other: Ground) -> Ground {
   }
 
   Ground(parts)
+}
+
+pub fn Ground.differs_from(self, other: Ground) -> Bool {
+  claim result == any line: Line {
+    any at: Int { @covers(line, at) != other.covers(line, at) }
+  }
+
+  not @without(other).is_empty() or not other.without(self).is_empty()
 }
 
 // Whether that piece of a line is between a corridor's two places.
