@@ -1,9 +1,9 @@
 // Turns an ordered network into a picture.
 import ./bundles { Width }
 import ./chains { Lanes }
-import ./compass { pixel }
+import ./compass { Octagon, pixel }
 import ./font { Caption, Font, GlyphId }
-import ./labels
+import ./labels { Label }
 import ./layout { Layout }
 import ./legend
 import ./network { Network, PlaceId }
@@ -23,39 +23,76 @@ pub fn draw(network: Network, lanes: Lanes, style: Style) -> Picture fails TooLa
   proved require chains.has_every_route(lanes, network)
   proved require chains.changes_only_at_junctions(lanes, network)
 
-  var layout = Layout(network, lanes, style.width, style.spacing)
+  var draft = Draft(network, lanes, style)
+  draft.place_names()
+  draft.draw_alone()
+}
+
+// A map that's laid out, but not yet painted.
+pub type Draft {
+  pub readonly layout: Layout,
+  pub readonly labels: List<Label> = [],
+  stations: List<Symbol?>,
+  font: Font,
+  style: Style,
+}
+
+pub fn Draft.new(network: Network, lanes: Lanes, style: Style) -> Draft fails TooLarge {
+  proved require chains.has_every_route(lanes, network)
+  proved require chains.changes_only_at_junctions(lanes, network)
+
+  layout = Layout(network, lanes, style.width, style.spacing)
   stations = layout.hubs.map(hub => Symbol.of(hub, layout.metrics))
   font = Font(max(3 * style.width / 2 + 1, 8))
-  var scene = Scene(), pen = Pen { font }
-  (places, strands) = (network.places.size, lanes.sum(routes => routes.size))
-  scene.reserve(3 * places + lanes.size + 2 * network.routes.size, 6 * strands, 2 * strands + 1000)
-  if style.has_text {
-    if legend_texts(network).any(text => max(font.width(text), font.ascent(text)) > png.max_side) {
-      fail TooLarge {}
-    }
-
-    for label in labels.place_all(edit layout, stations, font) {
-      label.each_line(layout, font, line => pen.write(line, edit scene))
-    }
+  if style.has_text
+      and legend_texts(network)
+        .any(text => max(font.width(text), font.ascent(text)) > png.max_side) {
+    fail TooLarge {}
   }
 
-  paint_symbols(layout, stations, is_in_front: true, edit scene)
-  layout.paint_ribbons(stations, (ribbons, place) => add_at(edit scene, layout, place, ribbons))
-  paint_symbols(layout, stations, is_in_front: false, edit scene)
-  if style.has_text {
-    map = scene.bounds()
-    if network.title is some(title) {
-      var large = Pen { font: legend.title_font(font) }
-      large.write(legend.title(title, map, large.font), edit scene)
-    }
+  Draft { layout, stations, font, style }
+}
 
-    for entry in legend.key(network.routes, map, style.width, font) {
-      scene.add(entry.ribbon, 0, 0)
-      pen.write(entry.name, edit scene)
-    }
+// The scale grows if some name has no room.
+pub fn Draft.place_names(edit self) fails TooLarge {
+  if @style.has_text { @labels = labels.place_all(edit @layout, @stations, @font) }
+}
+
+pub fn Draft.draw_alone(self) -> Picture fails TooLarge {
+  var pen = Pen { font: @font }, scene = @paint_map(edit pen)
+  @paint_legend(scene.bounds(), edit pen, edit scene)
+  sheet = Sheet.around(scene.bounds(), @style.width)
+  sheet.showing(scene)
+}
+
+fn Draft.paint_map(self, edit pen: Pen) -> Scene fails TooLarge {
+  layout = @layout
+  Network { places, corridors, routes, .. } = layout.network
+  strands = corridors.sum(corridor => corridor.routes.size)
+  var scene = Scene()
+  scene.reserve(3 * places.size + corridors.size + 2 * routes.size, 6 * strands, 2 * strands + 1000)
+  for label in @labels {
+    label.each_line(layout, @font, line => pen.write(line, edit scene))
   }
 
-  framed(scene, 3 * style.width)
+  paint_symbols(layout, @stations, is_in_front: true, edit scene)
+  layout.paint_ribbons(@stations, (ribbons, place) => add_at(edit scene, layout, place, ribbons))
+  paint_symbols(layout, @stations, is_in_front: false, edit scene)
+  scene
+}
+
+// Adds the title above the region `map`, and the key below it.
+fn Draft.paint_legend(self, map: Octagon, edit pen: Pen, edit scene: Scene) fails TooLarge {
+  if not @style.has_text { return }
+  if @layout.network.title is some(title) {
+    var large = Pen { font: legend.title_font(@font) }
+    large.write(legend.title(title, map, large.font), edit scene)
+  }
+
+  for entry in legend.key(@layout.network.routes, map, @style.width, @font) {
+    scene.add(entry.ribbon, 0, 0)
+    pen.write(entry.name, edit scene)
+  }
 }
 
 // Writes in one font. Each glyph that it uses becomes one of the scene's sprites.
@@ -126,12 +163,19 @@ pub fn missing_characters(network: Network) -> List<Char> {
   Set.of(texts(network).flat_map(text => font.missing(text))).keys()
 }
 
-// Puts the scene on a sheet that just holds it and a margin.
-fn framed(take scene: Scene, margin: Int) -> Picture fails TooLarge {
-  bounds = scene.bounds()
+// The pixels of a scene that a picture shows.
+data Sheet { left: Int, top: Int, width: Side, height: Side }
+
+// It just holds a region, and a margin of three ribbons.
+fn Sheet.around(bounds: Octagon, ribbon: Width) -> Sheet fails TooLarge {
+  margin = 3 * ribbon
   left = bounds.reach(:west).ceil_div(pixel) + margin
   top = bounds.reach(:north).ceil_div(pixel) + margin
   width = Side.of(left + bounds.reach(:east).ceil_div(pixel) + margin) else fail TooLarge {}
   height = Side.of(top + bounds.reach(:south).ceil_div(pixel) + margin) else fail TooLarge {}
-  Picture { scene, left: -left, top: -top, width, height }
+  Sheet { left: -left, top: -top, width, height }
+}
+
+fn Sheet.showing(self, take scene: Scene) -> Picture {
+  Picture { scene, left: @left, top: @top, width: @width, height: @height }
 }
