@@ -4,7 +4,7 @@ import ./chains { Lanes }
 import ./compass { Octagon, pixel }
 import ./font { Caption, Font, GlyphId }
 import ./labels { Label }
-import ./layout { Layout }
+import ./layout { Extent, Layout }
 import ./legend
 import ./network { Network, PlaceId }
 import ./png { Side }
@@ -12,6 +12,7 @@ import ./raster { Picture }
 import ./scene { Letter, Scene, TooLarge }
 import ./shapes { Shape }
 import ./symbols { Symbol }
+import ./tiles { paper }
 
 pub data Style {
   width: Width,
@@ -26,6 +27,14 @@ pub fn draw(network: Network, lanes: Lanes, style: Style) -> Picture fails TooLa
   var draft = Draft(network, lanes, style)
   draft.place_names()
   draft.draw_alone()
+}
+
+// What the pictures of a comparison have in common. `maps` is the region that all their maps fill.
+pub data Frame { extent: Extent, step: Int, maps: Octagon, sheet: Sheet }
+
+// The pixel of each picture that a position of the grid falls on.
+pub spec fn Frame.pixel_of(self, x: Int, y: Int) -> (Int, Int) {
+  ((x - @extent.left) * @step - @sheet.left, (y - @extent.top) * @step - @sheet.top)
 }
 
 // A map that's laid out, but not yet painted.
@@ -58,11 +67,48 @@ pub fn Draft.place_names(edit self) fails TooLarge {
   if @style.has_text { @labels = labels.place_all(edit @layout, @stations, @font) }
 }
 
+pub fn Draft.share(edit self, extent: Extent, step: Int) fails TooLarge {
+  @layout.share(extent, step)
+}
+
 pub fn Draft.draw_alone(self) -> Picture fails TooLarge {
   var pen = Pen { font: @font }, scene = @paint_map(edit pen)
   @paint_legend(scene.bounds(), edit pen, edit scene)
   sheet = Sheet.around(scene.bounds(), @style.width)
   sheet.showing(scene)
+}
+
+// `labels` are the names' places in this frame.
+pub fn Draft.draw_in(edit self, frame: Frame, take labels: List<Label>) -> Picture fails TooLarge {
+  claim if succeeds { (result.width, result.height) == (frame.sheet.width, frame.sheet.height) }
+
+  // Each place is on the pixel that the frame has for its position.
+  claim if succeeds {
+    every id, place in @layout.network.places {
+      (@layout.position(id).0 - result.left, @layout.position(id).1 - result.top)
+        == frame.pixel_of(place.x, place.y)
+    }
+  }
+
+  @share(frame.extent, frame.step)
+  @labels = labels
+  var pen = Pen { font: @font }, scene = @paint_map(edit pen)
+  @paint_legend(frame.maps, edit pen, edit scene)
+  frame.sheet.showing(scene)
+}
+
+// The region of everything but the title and the key.
+pub fn Draft.map_bounds(self) -> Octagon fails TooLarge {
+  var pen = Pen { font: @font }
+  @paint_map(edit pen).bounds()
+}
+
+// The region `maps`, along with this one's title above it and its key below.
+pub fn Draft.with_legend(self, maps: Octagon) -> Octagon fails TooLarge {
+  var pen = Pen { font: @font }, scene = Scene()
+  scene.add([shapes.block(maps, paper)], 0, 0)
+  @paint_legend(maps, edit pen, edit scene)
+  scene.bounds()
 }
 
 fn Draft.paint_map(self, edit pen: Pen) -> Scene fails TooLarge {
@@ -164,10 +210,10 @@ pub fn missing_characters(network: Network) -> List<Char> {
 }
 
 // The pixels of a scene that a picture shows.
-data Sheet { left: Int, top: Int, width: Side, height: Side }
+pub data Sheet { left: Int, top: Int, width: Side, height: Side }
 
 // It just holds a region, and a margin of three ribbons.
-fn Sheet.around(bounds: Octagon, ribbon: Width) -> Sheet fails TooLarge {
+pub fn Sheet.around(bounds: Octagon, ribbon: Width) -> Sheet fails TooLarge {
   margin = 3 * ribbon
   left = bounds.reach(:west).ceil_div(pixel) + margin
   top = bounds.reach(:north).ceil_div(pixel) + margin

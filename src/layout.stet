@@ -17,13 +17,24 @@ import ./scene { TooLarge }
 import ./shapes { Shape, overlap }
 import ./symbols { Symbol }
 
+// The part of the grid that some corridors lie in. Its top left corner is at pixel (0, 0).
+pub data Extent { left: Int, top: Int, right: Int, bottom: Int }
+
+pub fn Extent.joined(self, other: Extent) -> Extent {
+  Extent {
+    left: min(@left, other.left),
+    top: min(@top, other.top),
+    right: max(@right, other.right),
+    bottom: max(@bottom, other.bottom),
+  }
+}
+
 pub type Layout {
   pub readonly network: read Network,
   pub readonly metrics: Metrics,
   pub readonly hubs: List<Hub>,  // one for each place
   pub readonly step: Int,        // the pixels in one step of the grid
-  corner: (Int, Int),            // the grid's position of pixel (0, 0)
-  size: (Int, Int),              // the map's width and height, in steps of the grid
+  pub readonly extent: Extent,
   bulk: Bulk,
 }
   claim @hubs.size == @network.places.size
@@ -91,8 +102,8 @@ pub fn Layout.new(network: Network, lanes: Lanes, width: Width, spacing: Size) -
   (top, bottom) = range_of(ends.map(end => network.places[end].y))
   bulk = network.bulk()
   step = max(scale.least_step(network, bulk, hubs, arranged, margin: width), spacing * width)
-  size = (right - left, bottom - top)
-  var layout = Layout { network, metrics, hubs, step: 0, corner: (left, top), size, bulk }
+  extent = Extent { left, top, right, bottom }
+  var layout = Layout { network, metrics, hubs, step: 0, extent, bulk }
   layout.enlarge(step)
   layout
 }
@@ -107,19 +118,26 @@ fn range_of(numbers: [Int]) -> (Int, Int) {
 pub fn Layout.enlarge(edit self, step: Int) fails TooLarge {
   require step >= @step
 
-  if step > png.max_side / max(@size.0, @size.1) { fail TooLarge {} }
+  Extent { left, top, right, bottom } = @extent
+  if step > png.max_side / max(right - left, bottom - top) { fail TooLarge {} }
   @step = step
+}
+
+// Takes on the extent and the step that it shares with other maps.
+pub fn Layout.share(edit self, extent: Extent, step: Int) fails TooLarge {
+  @extent = extent
+  @enlarge(step)
 }
 
 // A place's position in pixels.
 pub fn Layout.position(self, place: PlaceId) -> (Int, Int) {
-  ((@network.places[place].x - @corner.0) * @step, (@network.places[place].y - @corner.1) * @step)
+  ((@network.places[place].x - @extent.left) * @step, (@network.places[place].y - @extent.top) * @step)
 }
 
 // The region that nearly all the places lie in.
 pub fn Layout.bulk_region(self) -> Octagon {
   Bulk { xs, ys } = @bulk
-  ((x, y), unit) = (@corner, @step * pixel)
+  ((x, y), unit) = ((@extent.left, @extent.top), @step * pixel)
   Octagon.rectangle(
     :east,
     ((xs.0 - x) * unit, (xs.1 - x) * unit),
