@@ -80,7 +80,9 @@ pub fn Draft.draw_alone(self) -> Picture fails TooLarge {
 
 // `labels` are the names' places in this frame.
 pub fn Draft.draw_in(edit self, frame: Frame, take labels: List<Label>) -> Picture fails TooLarge {
-  claim if succeeds { (result.width, result.height) == (frame.sheet.width, frame.sheet.height) }
+  claim if succeeds {
+    (result.width, result.height) == (frame.sheet.width, frame.sheet.height)
+  }
 
   // Each place is on the pixel that the frame has for its position.
   claim if succeeds {
@@ -92,7 +94,7 @@ pub fn Draft.draw_in(edit self, frame: Frame, take labels: List<Label>) -> Pictu
 
   @share(frame.extent, frame.step)
   @labels = labels
-  var pen = Pen { font: @font }, scene = @paint_map(edit pen)
+  var pen = Pen { font: copy @font }, scene = @paint_map(edit pen)
   @paint_legend(frame.maps, edit pen, edit scene)
   frame.sheet.showing(scene)
 }

@@ -131,7 +131,10 @@ pub fn Layout.share(edit self, extent: Extent, step: Int) fails TooLarge {
 
 // A place's position in pixels.
 pub fn Layout.position(self, place: PlaceId) -> (Int, Int) {
-  ((@network.places[place].x - @extent.left) * @step, (@network.places[place].y - @extent.top) * @step)
+  (
+    (@network.places[place].x - @extent.left) * @step,
+    (@network.places[place].y - @extent.top) * @step,
+  )
 }
 
 // The region that nearly all the places lie in.

@@ -1,4 +1,5 @@
-// The command: it reads each map, orders its routes once, and saves a picture at each width.
+// The command: it reads each map, orders its routes once, and saves a picture at each width. To
+// compare maps, it first reads them all and finds their frames.
 import cli
 import cores
 import io
@@ -7,7 +8,9 @@ import sockets
 import system
 import tasks
 import ./bundles { Width }
-import ./drawing
+import ./changes
+import ./comparison { Comparison }
+import ./drawing { Style }
 import ./map_file
 import ./network { Network }
 import ./order
@@ -41,10 +44,17 @@ data Options {
   widths: List<Width>,   // a ribbon's width (default: 8)
   spacing: Spacing = 0,  // make a step of the grid at least this many ribbons wide
   no_text: Bool,         // leave out all text
-}
+  compare: Bool,         // draw all the maps in one frame, and say how each differs from the first
+} where not compare or maps.size > 1, "--compare needs a base map and at least one proposal"
 
 Options is cli.Cli {
   maps as "MAP", out as "-o --out FOLDER", widths as "-w --width PIXELS"
+}
+
+// One for each width.
+fn Options.styles(self) -> List<Style> {
+  widths: List<Width> = if @widths.is_empty() { [default_width] } else { @widths }
+  widths.map(width => Style { width, spacing: @spacing, has_text: not @no_text })
 }
 
 table Problem | exit_code: u8 {
@@ -55,6 +65,11 @@ table Problem | exit_code: u8 {
 
 data Failure { problem: Problem, message: Text }
 
+// Prints it, and returns its exit code.
+fn Failure.report(self) -> u8 {
+  io.report(@problem.exit_code, "ribbons: {system.unquoted_line(@message)}")
+}
+
 // The name of a map's file, without its folder or its extension.
 fn stem(map: cli.File) -> Text {
   path = "{map}"
@@ -63,7 +78,7 @@ fn stem(map: cli.File) -> Text {
 }
 
 // What there is to say about a map.
-data Report { warnings: List<Text> = [], pictures: List<Text> = [], failures: List<Failure> = [] }
+data Report { warnings: List<Text> = [], lines: List<Text> = [], failures: List<Failure> = [] }
 
 // Hands out the maps, which are drawn side by side, and prints their reports in order.
 type Dispatcher {
@@ -90,12 +105,9 @@ fn Dispatcher.finish(edit self, map: Int, take drawn: Report) {
   while @printed < @reports.size and @reports[@printed].take() is some(report) {
     @printed += 1
     for warning in report.warnings { io.print_error(warning) }
-    for line in report.pictures { Console.print(line) }
+    for line in report.lines { Console.print(line) }
     _ = Stdout.flush()  // Each core has its own buffer. Lost output is reported at the exit.
-    for e in report.failures {
-      code = io.report(e.problem.exit_code, "ribbons: {system.unquoted_line(e.message)}")
-      @worst = max(@worst, code)
-    }
+    for failure in report.failures { @worst = max(@worst, failure.report()) }
   }
 }
 
@@ -108,8 +120,38 @@ fn read_map(map: cli.File) -> Network {
   }
 }
 
-fn draw_map(map: cli.File, options: Options, edit has_folder: Bool, edit report: Report) {
-  network = read_map(map)
+type Outcome<T> = refused(Failure) | accepted(T)
+
+// For each map that was named and accepted, `members` has its position in the comparison.
+data Compared { members: List<Outcome<Int>>, comparison: Comparison }
+
+// The base failed, and so perhaps did some proposals.
+data NoBase { failures: List<Failure> }
+
+fn try_to_read(map: cli.File) -> Outcome<Network> {
+  :accepted(read_map(map) catch failure { return :refused(failure) })
+}
+
+fn compare(options: Options) -> Compared fails NoBase {
+  var members = List<Outcome<Int>>(), networks = List<Network>(), failures = List<Failure>()
+  for outcome in take cores.map(options.maps, map => try_to_read(map)) {
+    match take outcome {
+      :refused(failure) => {
+        members.push(:refused(failure))
+        failures.push(failure)
+      }
+      :accepted(network) => {
+        members.push(:accepted(networks.size))
+        networks.push(network)
+      }
+    }
+  }
+
+  if members[0] is :refused(_) { fail NoBase { failures } }
+  Compared { members, comparison: Comparison(networks, options.styles()) }
+}
+
+fn add_warnings(map: cli.File, network: Network, options: Options, edit report: Report) {
   missing = drawing.missing_characters(network)
   if not options.no_text and not missing.is_empty() {
     listed = missing.map(char => "{char}").join(" ")
@@ -121,16 +163,21 @@ fn draw_map(map: cli.File, options: Options, edit has_folder: Bool, edit report:
     name = network.routes[route].name
     report.warnings.push("ribbons: {map}: warning: route {name} is in {pieces} pieces")
   }
+}
 
-  ordering = order.choose(network)
-  widths: List<Width> = if options.widths.is_empty() { [default_width] } else { options.widths }
+fn save_pictures(
+  map: cli.File,
+  crossings: Int,
+  options: Options,
+  edit has_folder: Bool,
+  edit report: Report,
+  draw: fn(Style) -> Picture fails TooLarge,
+) {
   folder: Path = options.out?.path() else "."
-  for width in widths {
-    style = drawing.Style { width, spacing: options.spacing, has_text: not options.no_text }
+  for style in options.styles() {
+    width = style.width
     name = "{stem(map)}-{width}.png"
-    var picture: Picture? = at_easel(
-      () => drawing.draw(network, ordering.lanes, style)
-    ) catch TooLarge(_) {
+    var picture: Picture? = at_easel(() => draw(style)) catch TooLarge(_) {
       message = "{map}: at width {width}, a side would be over {png.max_side.with_commas()} pixels"
       report.failures.push(Failure { problem: :bad_map, message })
       continue
@@ -162,17 +209,49 @@ fn draw_map(map: cli.File, options: Options, edit has_folder: Bool, edit report:
       continue
     }
 
-    crossings = ordering.crossings.with_noun("crossing", "crossings")
-    report.pictures.push("{name}: {size}, {crossings}")
+    report.lines.push("{name}: {size}, {crossings.with_noun("crossing", "crossings")}")
+  }
+}
+
+fn draw_alone(map: cli.File, options: Options, edit has_folder: Bool, edit report: Report) {
+  network = read_map(map)
+  add_warnings(map, network, options, edit report)
+  ordering = order.choose(network)
+  save_pictures(map, ordering.crossings, options, edit has_folder, edit report, style => {
+    drawing.draw(network, ordering.lanes, style)
+  })
+}
+
+fn Compared.draw(self, index: Int, options: Options, edit has_folder: Bool, edit report: Report) {
+  member = match @members[index] {
+    :refused(failure) => fail failure
+    :accepted(position) => position
+  }
+
+  map = options.maps[index]
+  Comparison { networks, orderings, .. } = @comparison
+  add_warnings(map, networks[member], options, edit report)
+  save_pictures(map, orderings[member].crossings, options, edit has_folder, edit report, style => {
+    @comparison.draw(member, style)
+  })
+
+  if member == 0 { return }
+  for change in changes.describe(networks[0], networks[member]) {
+    report.lines.push("{map}: {change}")
   }
 }
 
 // Draws maps until there are none left, or it's canceled. One bad proposal doesn't stop the others.
-fn draw_maps(options: Options) {
+fn draw_maps(options: Options, compared: Compared?) {
   var has_folder = false
   while Batch.next_map() is some(index) {
     var report = Report {}
-    draw_map(options.maps[index], options, edit has_folder, edit report) catch e {
+    {
+      match compared {
+        some(all) => all.draw(index, options, edit has_folder, edit report)
+        none => draw_alone(options.maps[index], options, edit has_folder, edit report)
+      }
+    } catch e {
       if e is Failure(failure) { report.failures.push(failure) }
     }
 
@@ -181,10 +260,12 @@ fn draw_maps(options: Options) {
   }
 }
 
-fn draw_on_all_cores(options: Options) {
+fn draw_on_all_cores(options: Options, compared: Compared?) {
   core_count = min(min(cores.count(), cores.most_threads), options.maps.size)
   cores.each(core_count, _ => {
-    with Easel = Semaphore.new(1) { tasks.each_index(maps_in_hand, _ => draw_maps(options)) }
+    with Easel = Semaphore.new(1) {
+      tasks.each_index(maps_in_hand, _ => draw_maps(options, compared))
+    }
   })
 }
 
@@ -194,9 +275,18 @@ fn main() -> u8 {
     return cli.report(cli.invalid("ribbons", "two maps have one name, so their pictures would too"))
   }
 
+  // Nothing is being saved yet, so a signal may simply end this part.
+  var compared: Compared? = none
+  if options.compare {
+    compared = compare(options) catch NoBase { failures } {
+      return failures.map(failure => failure.report()).max() else panic("the base failed")
+    }
+  }
+
   with Batch = Dispatcher { reports: List.filled(options.maps.size, none) } {
     // A signal or a closed pipe cancels the saves, which then remove their unfinished files.
-    (_, received) = sockets.until_signal([:int, :term, :hup], 5s, () => draw_on_all_cores(options))
+    (_, received) =
+      sockets.until_signal([:int, :term, :hup], 5s, () => draw_on_all_cores(options, compared))
     if received is some(signal) { Signals.exit_with_signal(signal) }
     Batch.exit_code()
   }
