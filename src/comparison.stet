@@ -4,6 +4,7 @@ import parallel
 import ./chains { changes_only_at_junctions, has_every_route }
 import ./compass { Octagon }
 import ./drawing { Draft, Frame, Sheet, Style }
+import ./ground { Ground, Line, is_served }
 import ./labels { Label }
 import ./network { Network }
 import ./order { Ordering }
@@ -16,6 +17,7 @@ data Fitting { frame: Frame, labels: List<List<Label>?> }
 pub type Comparison {
   pub readonly networks: List<Network>,  // the base first
   pub readonly orderings: List<Ordering>,
+  withdrawn: List<Ground>,
   fittings: Map<Style, Fitting?> = Map(),  // none if the base or the frame is too large
 }
   claim @orderings.size == @networks.size
@@ -24,11 +26,23 @@ pub type Comparison {
       and changes_only_at_junctions(@orderings[map].lanes, network)
   }
 
+  // A map's dashes are for just the ground that the base serves and it doesn't.
+  claim @withdrawn.size == @networks.size
+  claim every map, network in @networks {
+    every line: Line {
+      every at: Int {
+        @withdrawn[map].covers(line, at)
+          == (is_served(@networks[0], line, at) and not is_served(network, line, at))
+      }
+    }
+  }
+
 pub fn Comparison.new(take networks: List<Network>, styles: [Style]) -> Comparison {
   require not networks.is_empty()
 
   orderings = parallel.map(networks, network => order.choose(network))
-  var comparison = Comparison { networks, orderings }
+  withdrawn = parallel.map(networks, network => ground.withdrawn(networks[0], network))
+  var comparison = Comparison { networks, orderings, withdrawn }
   for style in styles {
     fitting = some(comparison.fit(style)) catch TooLarge(_) { none }
     comparison.fittings[style] = fitting
@@ -58,9 +72,9 @@ fn Comparison.fit(self, style: Style) -> Fitting fails TooLarge {
   var step = 0
   while largest_step(drafts) > step {
     step = largest_step(drafts)
-    drafts.parallel_each((_, edit each) => {
+    drafts.parallel_each((map, edit each) => {
       edit draft = each else return
-      draft.share(extent, step)
+      draft.share(extent, step, @withdrawn[map])
       draft.place_names()
     })
   }
@@ -88,5 +102,5 @@ pub fn Comparison.draw(self, map: Int, style: Style) -> Picture fails TooLarge {
   fitting = found else fail TooLarge {}
   labels = fitting.labels[map] else fail TooLarge {}
   var draft = Draft(@networks[map], @orderings[map].lanes, style)
-  draft.draw_in(fitting.frame, labels)
+  draft.draw_in(fitting.frame, @withdrawn[map], labels)
 }

@@ -1,8 +1,16 @@
+import ./bundles { Gauge }
+import ./compass { Direction, direction_of }
+import ./dashes { gray }
 import ./font { Font }
 import ./map_file
+import ./placing { moved, painted_at }
+import ./plain_ground { Step, plain_withdrawn }
+import ./plain_painter { plain_image }
 import ./png_reader { Image, image_of }
-import ./sample_maps { plan_text, with_names }
-import ./symbols
+import ./sample_maps { plan_text, random_text, with_names }
+import ./shapes { Shape }
+import ./symbols { Symbol }
+import ./tiles { paper }
 
 type TestWidth = Int where 2 <= it <= 5
 
@@ -51,7 +59,7 @@ fn plain_step(comparison: Comparison, style: Style) -> Int {
   loop {
     grown = List.filled_by(count, map => {
       var draft = comparison.alone(map, style)
-      draft.share(draft.layout.extent, step)
+      draft.share(comparison.frame(style).extent, step, comparison.withdrawn[map])
       draft.place_names()
       draft.layout.step
     })
@@ -124,4 +132,115 @@ test "a proposal that only its title makes too large is left out of the frame" {
     compare([base, "title {"W".repeat(1_000_000 / advance)}\n{base.replace("1 0", "9 0")}"], style)
   expect comparison.draw(1, style) fails TooLarge {}
   expect comparison.frame(style) == compare([base], style).frame(style)
+}
+
+// Where the tests expect a position of the grid to be.
+fn Frame.point(self, at: (Int, Int)) -> (Int, Int) {
+  ((at.0 - @extent.left) * @step - @sheet.left, (at.1 - @extent.top) * @step - @sheet.top)
+}
+
+// Whether a pixel is beside a step of the grid, and within a quarter of a ribbon and a pixel of it.
+fn Frame.is_on(self, step: Step, x: Int, y: Int, width: Int) -> Bool {
+  (from, to) = (@point(step.0), @point(step.1))
+  way = direction_of(to.0 - from.0, to.1 - from.1) else panic("it's a step")
+  (dx, dy) = (2 * (x - from.0) + 1, 2 * (y - from.1) + 1)  // to its middle, in half pixels
+  0 <= way.measure(dx, dy) <= 2 * way.measure(to.0 - from.0, to.1 - from.1)
+    and way.right().measure(dx, dy).abs() <= Gauge(width, way).width / 2 + 3
+}
+
+test "dashes lie on just the ground that lost all its routes, and cover nothing" (
+  city: Int,
+  plan: Int,
+  width: TestWidth,
+) {
+  (base, proposal) = (plan_text(city, 0, 1), plan_text(city, plan, 2))
+  style = Style { width, spacing: 20, has_text: false }
+  var comparison = compare([base, proposal], style)
+  (frame, dashed) = (comparison.frame(style), image_of(comparison.draw(1, style)))
+  comparison.withdrawn[1] = Ground([])
+  bare = image_of(comparison.draw(1, style))
+
+  var marked = Set<Step>()
+  lost = plain_withdrawn(base, proposal).keys()
+  for i, color in dashed.pixels {
+    if color == bare.pixels[i] { continue }
+    (x, y) = (i % dashed.width, i / dashed.width)
+    steps = lost.filter(step => frame.is_on(step, x, y, width))
+    expect not steps.is_empty()
+
+    // Ribbons and outlines have less red than a dash, so one that covered them would add some.
+    expect bare.pixels[i] >> 16 > color >> 16
+    if color == gray and bare.pixels[i] == paper { marked.extend(steps) }
+  }
+
+  expect marked == Set.of(lost)
+}
+
+// The avenue runs through the origin. The lost street crosses it there, at a place or between two.
+test "no dash shows in an avenue's gaps" {
+  (avenue, turn) = (each(Direction.all[..4]), each(1..4))
+  middle = each("", "point m 0 0\n", "station m 0 0\n")
+  street = avenue.turned(turn)
+  var proposal = "{middle}corridor a b\n"
+  proposal.add("point a {-avenue.dx} {-avenue.dy}\npoint b {avenue.dx} {avenue.dy}\n")
+  for route in 0..4 {
+    proposal.add("route {route} #0000ff a {if route == 0 and middle != "" { "m" } else { "" }} b\n")
+  }
+
+  base = proposal
+    + "point c {-street.dx} {-street.dy}\npoint d {street.dx} {street.dy}\n"
+    + "corridor c d\nroute lost #0000ff c d\n"
+  width = each(2, 3, 7)
+  style = Style { width, spacing: 14, has_text: false }
+  var comparison = compare([base, proposal], style)
+  (frame, dashed) = (comparison.frame(style), image_of(comparison.draw(1, style)))
+  comparison.withdrawn[1] = Ground([])
+  bare = image_of(comparison.draw(1, style))
+
+  (center, gauge) = (frame.point((0, 0)), Gauge(width, avenue))
+  expect dashed.pixels.has(gray)
+  for i, color in dashed.pixels {
+    if color == bare.pixels[i] { continue }
+    (dx, dy) = (2 * (i % dashed.width - center.0) + 1, 2 * (i / dashed.width - center.1) + 1)
+    expect avenue.right().measure(dx, dy).abs() >= 4 * gauge.width + 3 * gauge.gap - 1
+  }
+}
+
+// Two unrelated maps on one small grid, so that dashes meet wide bundles at every angle.
+test "nor does one show on a symbol, or in the gaps at a bend or a junction" (
+  seed: Int,
+  width: TestWidth,
+) {
+  style = Style { width, has_text: false }
+  comparison = compare([random_text(0, 3, 24), random_text(seed, 3, 5)], style)
+  (frame, image) = (comparison.frame(style), image_of(comparison.draw(1, style)))
+  var draft = comparison.alone(1, style), covered = List<Shape>()
+  draft.share(frame.extent, frame.step, Ground([]))
+  layout = draft.layout
+  half_gap = (layout.metrics.pitch - layout.metrics.width) / 2.0
+  for place, hub in layout.hubs {
+    covered.append(painted_at(layout, place, (edit out) => {
+      if Symbol.of(hub, layout.metrics) is some(symbol) {
+        symbol.paint(true, layout.metrics, edit out)
+      }
+
+      for way in hub.ways {
+        way.paint(hub.arms, half_gap, 0, edit out)
+        for (port, start) in way.ends(hub.arms) {
+          arm = hub.arms[port.arm]
+          along = (start, hub.fronts[port.arm] + 2.0)
+          out.push(shapes.block(arm.stretch(port.lane, port.lane, along, half_gap), 0))
+        }
+      }
+    }))
+  }
+
+  var bare = copy comparison
+  bare.withdrawn[1] = Ground([])
+  black =
+    covered.map(shape => Shape { ..moved(shape, -frame.sheet.left, -frame.sheet.top), color: 0 })
+  (mask, without) = (plain_image(black, image.width, image.height), image_of(bare.draw(1, style)))
+  for i, color in mask.pixels {
+    if color == 0 { expect image.pixels[i] == without.pixels[i] }
+  }
 }

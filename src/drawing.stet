@@ -2,7 +2,9 @@
 import ./bundles { Width }
 import ./chains { Lanes }
 import ./compass { Octagon, pixel }
+import ./dashes
 import ./font { Caption, Font, GlyphId }
+import ./ground { Ground }
 import ./labels { Label }
 import ./layout { Extent, Layout }
 import ./legend
@@ -67,8 +69,8 @@ pub fn Draft.place_names(edit self) fails TooLarge {
   if @style.has_text { @labels = labels.place_all(edit @layout, @stations, @font) }
 }
 
-pub fn Draft.share(edit self, extent: Extent, step: Int) fails TooLarge {
-  @layout.share(extent, step)
+pub fn Draft.share(edit self, extent: Extent, step: Int, withdrawn: Ground) fails TooLarge {
+  @layout.share(extent, step, withdrawn)
 }
 
 pub fn Draft.draw_alone(self) -> Picture fails TooLarge {
@@ -79,7 +81,12 @@ pub fn Draft.draw_alone(self) -> Picture fails TooLarge {
 }
 
 // `labels` are the names' places in this frame.
-pub fn Draft.draw_in(edit self, frame: Frame, take labels: List<Label>) -> Picture fails TooLarge {
+pub fn Draft.draw_in(
+  edit self,
+  frame: Frame,
+  withdrawn: Ground,
+  take labels: List<Label>,
+) -> Picture fails TooLarge {
   claim if succeeds {
     (result.width, result.height) == (frame.sheet.width, frame.sheet.height)
   }
@@ -92,9 +99,10 @@ pub fn Draft.draw_in(edit self, frame: Frame, take labels: List<Label>) -> Pictu
     }
   }
 
-  @share(frame.extent, frame.step)
+  @share(frame.extent, frame.step, withdrawn)
   @labels = labels
   var pen = Pen { font: copy @font }, scene = @paint_map(edit pen)
+  @paint_dashes(edit scene)
   @paint_legend(frame.maps, edit pen, edit scene)
   frame.sheet.showing(scene)
 }
@@ -102,7 +110,9 @@ pub fn Draft.draw_in(edit self, frame: Frame, take labels: List<Label>) -> Pictu
 // The region of everything but the title and the key.
 pub fn Draft.map_bounds(self) -> Octagon fails TooLarge {
   var pen = Pen { font: @font }
-  @paint_map(edit pen).bounds()
+  var bounds = @paint_map(edit pen).bounds()
+  for region in @layout.withdrawn_bounds() { bounds = bounds.joined(region) }
+  bounds
 }
 
 // The region `maps`, along with this one's title above it and its key below.
@@ -127,6 +137,19 @@ fn Draft.paint_map(self, edit pen: Pen) -> Scene fails TooLarge {
   layout.paint_ribbons(@stations, (ribbons, place) => add_at(edit scene, layout, place, ribbons))
   paint_symbols(layout, @stations, is_in_front: false, edit scene)
   scene
+}
+
+// A band of rows goes through all of each group that it meets, so a long line needs many groups.
+const dashes_in_group = 8
+
+// Adds them behind the map.
+fn Draft.paint_dashes(self, edit scene: Scene) fails TooLarge {
+  layout = @layout
+  layout.paint_backings((backing, place) => add_at(edit scene, layout, place, backing))
+  for stretch in layout.withdrawn.stretches {
+    line = dashes.along(layout.scaled(stretch), @style.width)
+    for group in line.chunks(dashes_in_group) { scene.add(group, 0, 0) }
+  }
 }
 
 // Adds the title above the region `map`, and the key below it.

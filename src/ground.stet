@@ -20,6 +20,17 @@ pub fn Stretch.direction(self) -> Direction { Direction.all[@line.floor_mod(4)] 
 // Its measure to the right of its direction.
 pub fn Stretch.across(self) -> Int { @line.floor_div(4) }
 
+// Measures it from (x, y), in units of which `step` make one of its own.
+pub fn Stretch.scaled(self, x: Int, y: Int, step: Int) -> Stretch {
+  direction = @direction()
+  (along, across) = (direction.measure(x, y), direction.right().measure(x, y))
+  Stretch {
+    line: 4 * (@across() - across) * step + Int(direction),
+    from: (@from - along) * step,
+    to: (@to - along) * step,
+  }
+}
+
 // Whether it has the piece of a line from the measure `at` to the next.
 pub spec fn Stretch.covers(self, line: Line, at: Int) -> Bool {
   @line == line and @from <= at < @to

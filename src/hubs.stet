@@ -344,6 +344,17 @@ pub fn Hub.paint(self, routes: [Route], metrics: Metrics, beneath: [Shape], edit
   if not beneath.is_empty() { @paint_between_lanes(beneath, metrics, edit out) }
 }
 
+// Adds paper beneath the ribbons and their gaps, and beneath the whole of a bundle that has another
+// straight ahead. That goes on a little past the place, so as not to split a dash down its middle.
+pub fn Hub.paint_backing(self, metrics: Metrics, edit out: List<Shape>) {
+  for way in @ways { @paint_way(way, metrics.casing, paper, edit out) }
+  for index, arm in @arms {
+    if not @arms.any(other => other.direction == arm.direction.opposite()) { continue }
+    along = (-metrics.width / 2.0, @fronts[index] + 2.0 * overlap)
+    out.push(shapes.block(arm.stretch(0, arm.last_lane(), along, metrics.casing), paper))
+  }
+}
+
 // From the fronts on, a corridor's casing fills its gaps, and any lane whose ribbon ends short.
 fn Hub.paint_between_lanes(self, lines: [Shape], metrics: Metrics, edit out: List<Shape>) {
   for index, arm in @arms {

@@ -5,6 +5,9 @@ import ./bundles { Bundle, Width }
 import ./chains { Lanes, changes_only_at_junctions, has_every_route, keep_their_sides }
 import ./compass { Octagon, pixel }
 import ./curves { Port }
+import ./dashes
+import ./grid { Grid }
+import ./ground { Ground, Stretch }
 import ./hubs {
   Hub, both_ends_see_one_bundle, ends_agree, is_clockwise, stops_have_lanes,
   two_arms_keep_their_sides,
@@ -31,10 +34,12 @@ pub fn Extent.joined(self, other: Extent) -> Extent {
 
 pub type Layout {
   pub readonly network: read Network,
+  width: Width,
   pub readonly metrics: Metrics,
   pub readonly hubs: List<Hub>,  // one for each place
   pub readonly step: Int,        // the pixels in one step of the grid
   pub readonly extent: Extent,
+  pub readonly withdrawn: Ground = Ground([]),
   bulk: Bulk,
 }
   claim @hubs.size == @network.places.size
@@ -103,7 +108,7 @@ pub fn Layout.new(network: Network, lanes: Lanes, width: Width, spacing: Size) -
   bulk = network.bulk()
   step = max(scale.least_step(network, bulk, hubs, arranged, margin: width), spacing * width)
   extent = Extent { left, top, right, bottom }
-  var layout = Layout { network, metrics, hubs, step: 0, extent, bulk }
+  var layout = Layout { network, width, metrics, hubs, step: 0, extent, bulk }
   layout.enlarge(step)
   layout
 }
@@ -123,9 +128,10 @@ pub fn Layout.enlarge(edit self, step: Int) fails TooLarge {
   @step = step
 }
 
-// Takes on the extent and the step that it shares with other maps.
-pub fn Layout.share(edit self, extent: Extent, step: Int) fails TooLarge {
+// Joins a comparison, whose maps share an extent and a step.
+pub fn Layout.share(edit self, extent: Extent, step: Int, take withdrawn: Ground) fails TooLarge {
   @extent = extent
+  @withdrawn = withdrawn
   @enlarge(step)
 }
 
@@ -135,6 +141,16 @@ pub fn Layout.position(self, place: PlaceId) -> (Int, Int) {
     (@network.places[place].x - @extent.left) * @step,
     (@network.places[place].y - @extent.top) * @step,
   )
+}
+
+// A stretch of the grid, in pixels.
+pub fn Layout.scaled(self, stretch: Stretch) -> Stretch {
+  stretch.scaled(@extent.left, @extent.top, @step)
+}
+
+// The regions of the dashed lines.
+pub fn Layout.withdrawn_bounds(self) -> List<Octagon> {
+  @withdrawn.stretches.map(stretch => dashes.region(@scaled(stretch), @width))
 }
 
 // The region that nearly all the places lie in.
@@ -228,5 +244,22 @@ pub fn Layout.paint_ribbons<E>(self, stations: [Symbol?], add: fn([Shape], Place
     out.clear()
     @paint_corridor(id, edit out)
     add(out, corridor.from)
+  }
+}
+
+// Passes `add` the paper that keeps dashes out of the gaps at each hub that they come near. Between
+// the hubs, the corridors' casings do that.
+pub fn Layout.paint_backings<E>(self, add: fn([Shape], PlaceId) fails E) {
+  regions = @withdrawn_bounds()
+  var grid = Grid(@bulk_region().reaches, @hubs.size), out = List<Shape>()
+  for index, region in regions { grid.add(index, region.reaches) }
+  for place, hub in @hubs {
+    if hub.arms.is_empty() { continue }
+    (x, y) = @position(place)
+    bounds = hub.bounds.moved(x, y)
+    if not grid.any_near(bounds.reaches, index => regions[index].overlaps(bounds)) { continue }
+    out.clear()
+    hub.paint_backing(@metrics, edit out)
+    add(out, place)
   }
 }
