@@ -104,6 +104,12 @@ fn Ground.count_before(self, line: Line, at: Int) -> Int {
   @stretches.partition_point(stretch => (stretch.line, stretch.to) <= (line, at))
 }
 
+pub fn Ground.has(self, line: Line, at: Int) -> Bool {
+  claim result == @covers(line, at)
+
+  @stretches.get(@count_before(line, at)) is some(next) and next.line == line and next.from <= at
+}
+
 // Adds the parts of a stretch that are off this ground.
 fn Ground.add_parts_off(self, stretch: Stretch, edit parts: List<Stretch>) {
   claim every line: Line {

@@ -111,7 +111,7 @@ fn name_at(layout: Layout, place: PlaceId, font: Font) -> Name {
   Name(layout.network.places[place].station_name else panic("only a station has a symbol"), font)
 }
 
-// Finds the spots for a name that are clear of its own station's ribbons.
+// Finds the spots for a name that are clear of its own station's ribbons and dashes.
 simd fn Request.new(layout: Layout, place: PlaceId, symbol: Symbol, font: Font) -> Request {
   name = name_at(layout, place, font)
   (width, above, below) = (name.width, name.ascent, name.depth() + font.descent())
@@ -135,6 +135,7 @@ simd fn Request.new(layout: Layout, place: PlaceId, symbol: Symbol, font: Font) 
   var blocked = List<Octagon>()
   blocked.reserve(16)
   layout.hubs[place].add_regions(edit blocked)
+  layout.add_withdrawn_arms(place, edit blocked)
   symbol.add_bounds(layout.metrics, edit blocked)
   (edge_xs, edge_ys) = edges(symbol, layout.metrics)
 
@@ -218,7 +219,8 @@ simd fn try_to_place(
   order: [Int],
   font: Font,
 ) -> List<Label>? {
-  count = layout.hubs.size + layout.network.corridors.size + requests.size
+  lines = layout.network.corridors.size + layout.withdrawn.stretches.size
+  count = layout.hubs.size + lines + requests.size
   var obstacles = Obstacles { grid: Grid(layout.bulk_region().reaches, count) }
   obstacles.all.reserve(count)
   for place, hub in layout.hubs {
@@ -229,6 +231,11 @@ simd fn try_to_place(
 
   for id, corridor in layout.network.corridors {
     obstacles.add(layout.corridor_bounds(id), corridor.from, corridor.to, is_name_or_station: false)
+  }
+
+  nobody = layout.hubs.size
+  for bounds in layout.withdrawn_bounds() {
+    obstacles.add(bounds, nobody, nobody, is_name_or_station: false)
   }
 
   var labels = List<Label>()

@@ -1,17 +1,26 @@
 import ./bundles { Width }
 import ./coverage { ink_of, spacing_for }
+import ./dashes
+import ./ground
 import ./hubs { Hub }
 import ./map_file
 import ./order
 import ./placing { label_shapes, painted_at, ribbons_of }
 import ./plain_wrapping { plain_lines }
-import ./sample_maps { random_text, star_text, with_names }
+import ./sample_maps { plan_text, random_text, star_text, with_names }
 import ./tiles
 import ./shapes
 
-fn expect_every_name_in_the_clear(text: Str, width: Width = 4) {
+// Gives a map the dashes that it would have as a proposal.
+fn withdraw(edit layout: Layout, base: Str?) {
+  before = map_file.parse(base else return)
+  layout.share(layout.extent, layout.step, ground.withdrawn(before, layout.network))
+}
+
+fn expect_every_name_in_the_clear(text: Str, width: Width = 4, base: Str? = none) {
   network = map_file.parse(text)
   var layout = Layout(network, order.choose(network).lanes, width, 0)
+  withdraw(edit layout, base)
   stations = layout.hubs.map(hub => Symbol.of(hub, layout.metrics))
   (font, spacing) = (Font(max(3 * width / 2 + 1, 8)), spacing_for(width))
   labels = place_all(edit layout, stations, font)
@@ -22,6 +31,7 @@ fn expect_every_name_in_the_clear(text: Str, width: Width = 4) {
 
   var drawn = ribbons_of(layout)
   drawn.retain(shape => shape.color != tiles.paper)
+  drawn.append(layout.withdrawn_bounds().map(region => shapes.block(region, dashes.gray)))
   for place, station in stations {
     symbol = station else continue
     drawn.append(
@@ -53,6 +63,25 @@ test "so it is at any width" (seed: Int, width: Width) {
 
 test "so it is for each line of a name that wraps" (seed: Int, width: Width) {
   expect_every_name_in_the_clear(with_names(random_text(seed, 3, 4), seed), width)
+}
+
+test "so it is among dashes" (city: Int, width: Width) {
+  expect_every_name_in_the_clear(with_names(plan_text(city, 1), city), width, plan_text(city, 0))
+  expect_every_name_in_the_clear(
+    with_names(random_text(city, 3, 2), 1),
+    width,
+    random_text(0, 3, 24),
+  )
+}
+
+test "so it is where dashes leave a station in all the other directions" {
+  var base = "station hub 0 0 Central Station of Everything\n"
+  for way in compass.Direction.all {
+    base.add("point {way.name} {way.dx} {way.dy}\ncorridor hub {way.name}\n")
+  }
+
+  routes = compass.Direction.all.map(way => "route {way.name} #ff0000 hub {way.name}\n")
+  expect_every_name_in_the_clear(base + routes[each(0..8)], each(2, 9), base + routes.join(""))
 }
 
 test "a name's lines go down in order, a little apart, and line up toward its station" {
@@ -145,11 +174,12 @@ fn nearest(length: F64) -> Int { length.round().to_int() else panic("a length is
 fn plain_spots(
   name: Str,
   hub: Hub,
+  dashed: [Octagon],
   symbol: Symbol,
   metrics: Metrics,
   font: Font,
 ) -> List<(Spot, Octagon)> {
-  var blocked = List<Octagon>()
+  var blocked = copy dashed
   hub.add_regions(edit blocked)
   symbol.add_bounds(metrics, edit blocked)
   lines = plain_lines(name)
@@ -222,6 +252,7 @@ fn plain_try(
     ribbons.push((layout.corridor_bounds(id), [corridor.from, corridor.to]))
   }
 
+  dashed = layout.withdrawn_bounds()
   var labels = List<Label>()
   for (place, spots) in requests {
     (x, y) = layout.position(place)
@@ -231,6 +262,7 @@ fn plain_try(
       box = each.1.moved(x, y)
       room = plain_widened(box, berth, berth)
       ribbons.all(((region, owners)) => owners.has(place) or not region.overlaps(box))
+        and dashed.all(region => not region.overlaps(box))
         and names_and_stations.all(((region, owner)) => owner == place or not region.overlaps(room))
     })
 
@@ -241,12 +273,25 @@ fn plain_try(
   labels
 }
 
+// The dashed lines that touch a place, measured from there and drawn out far beyond their ends.
+fn plain_dashed_arms(layout: Layout, place: PlaceId) -> List<Octagon> {
+  at = layout.network.places[place]
+  layout.withdrawn.stretches.filter_map(stretch => {
+    far = stretch.scaled(at.x, at.y, 4 * png.max_side)
+    if far.across() != 0 or far.from > 0 or far.to < 0 { return none }
+    dashes.region(far, nearest(layout.metrics.width))
+  })
+}
+
 fn plain_place_all(edit layout: Layout, stations: [Symbol?], font: Font) -> List<Label> {
   var requests = List<(PlaceId, List<(Spot, Octagon)>)>()
   for place, station in stations {
     symbol = station else continue
     name = layout.network.places[place].station_name else panic("it's a station")
-    requests.push((place, plain_spots(name, layout.hubs[place], symbol, layout.metrics, font)))
+    dashed = plain_dashed_arms(layout, place)
+    requests.push(
+      (place, plain_spots(name, layout.hubs[place], dashed, symbol, layout.metrics, font))
+    )
   }
 
   requests.sort_by_int(request => request.1.size)
@@ -257,9 +302,11 @@ fn plain_place_all(edit layout: Layout, stations: [Symbol?], font: Font) -> List
 }
 
 // Expects both versions to do the same, and returns whether the names fit in a picture.
-fn fit_as_plain(text: Str, width: Width, font: Font, spacing: Size = 0) -> Bool {
+fn fit_as_plain(text: Str, width: Width, font: Font, spacing: Size = 0, base: Str? = none) -> Bool {
   network = map_file.parse(text)
-  var layout = Layout(network, order.choose(network).lanes, width, spacing), other = copy layout
+  var layout = Layout(network, order.choose(network).lanes, width, spacing)
+  withdraw(edit layout, base)
+  var other = copy layout
   stations = layout.hubs.map(hub => Symbol.of(hub, layout.metrics))
   placed = some(place_all(edit layout, stations, font)) catch _ { none }
   plain = some(plain_place_all(edit other, stations, font)) catch _ { none }
@@ -279,6 +326,12 @@ test "names go where the plain version puts them" (
 
 test "so they do if some of them wrap" (seed: Int, width: TestWidth, capital: TestWidth) {
   expect fit_as_plain(with_names(random_text(seed, 4, 7), seed), width, Font(4 + 4 * capital))
+}
+
+test "so they do among dashes" (city: Int, width: TestWidth, capital: TestWidth) {
+  text = with_names(plan_text(city, 1), city)
+  expect fit_as_plain(text, width, Font(4 + 4 * capital), base: plan_text(city, 0))
+  expect fit_as_plain(text, width, Font(4 + 4 * capital), base: random_text(city, 4, 7))
 }
 
 test "so they do at the greatest width, on a map as large as a picture can be" (seed: Int) {

@@ -3,7 +3,7 @@ import parallel
 import ./arms { Arm, Metrics }
 import ./bundles { Bundle, Width }
 import ./chains { Lanes, changes_only_at_junctions, has_every_route, keep_their_sides }
-import ./compass { Octagon, pixel }
+import ./compass { Direction, Octagon, pixel }
 import ./curves { Port }
 import ./dashes
 import ./grid { Grid }
@@ -12,7 +12,7 @@ import ./hubs {
   Hub, both_ends_see_one_bundle, ends_agree, is_clockwise, stops_have_lanes,
   two_arms_keep_their_sides,
 }
-import ./network { Bulk, CorridorId, Network, PlaceId }
+import ./network { Bulk, CorridorId, Network, Place, PlaceId }
 import ./png
 import ./tiles { paper }
 import ./scale
@@ -151,6 +151,23 @@ pub fn Layout.scaled(self, stretch: Stretch) -> Stretch {
 // The regions of the dashed lines.
 pub fn Layout.withdrawn_bounds(self) -> List<Octagon> {
   @withdrawn.stretches.map(stretch => dashes.region(@scaled(stretch), @width))
+}
+
+// Adds the regions of the dashed lines that leave a place, measured from there. Like its arms, each
+// goes on for as far as any picture could.
+pub fn Layout.add_withdrawn_arms(self, place: PlaceId, edit out: List<Octagon>) {
+  if @withdrawn.is_empty() { return }
+  Place { x, y, .. } = @network.places[place]
+  far = 4 * png.max_side
+  for direction in Direction.all[..4] {
+    (line, at) = (ground.line_through(x, y, direction), direction.measure(x, y))
+    for (side, from, to) in [(-1, -far, 0), (0, 0, far)] {
+      if not @withdrawn.has(line, at + side) { continue }
+      out.push(
+        dashes.region(Stretch { line: ground.line_through(0, 0, direction), from, to }, @width)
+      )
+    }
+  }
 }
 
 // The region that nearly all the places lie in.
