@@ -108,9 +108,11 @@ test "a shared street is on the same pixels, whichever way the proposals reach" 
 }
 
 test "titles start at one spot above all the maps, and keys at one spot below them all" {
-  rest = "point a 0 0\ncorridor a b\nroute 1 #ff0000 a b\n"
+  // They all keep the base's street, so that their keys are alike.
+  base = "title Plan\npoint a 0 0\npoint c 1 0\ncorridor a c\nroute 1 #ff0000 a c\n"
+  branch = "corridor a b\nroute 1 #ff0000 a b\n"
+  texts: List<Text> = [base, "{base}point b -2 -2\n{branch}", "{base}point b 0 3\n{branch}"]
   style = Style { width: 4, spacing: 10 }
-  texts = [(1, 0), (-2, -2), (0, 3)].map(((x, y)) => "title Plan\npoint b {x} {y}\n{rest}")
   Frame { maps, sheet, .. } = compare(texts, style).frame(style)
   (top, bottom) = (-maps.reach(:north) / 256 - sheet.top, maps.reach(:south) / 256 - sheet.top + 1)
   expect bottom - top > 180

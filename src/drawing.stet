@@ -160,8 +160,9 @@ fn Draft.paint_legend(self, map: Octagon, edit pen: Pen, edit scene: Scene) fail
     large.write(legend.title(title, map, large.font), edit scene)
   }
 
-  for entry in legend.key(@layout.network.routes, map, @style.width, @font) {
-    scene.add(entry.ribbon, 0, 0)
+  has_dashes = not @layout.withdrawn.is_empty()
+  for entry in legend.key(@layout.network.routes, map, @style.width, @font, has_dashes) {
+    scene.add(entry.sample, 0, 0)
     pen.write(entry.name, edit scene)
   }
 }

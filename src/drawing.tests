@@ -244,7 +244,7 @@ fn plain_shapes(network: Network, lanes: Lanes, width: Width, spacing: Size = 0)
   }
 
   for entry in legend.key(network.routes, map, width, font) {
-    all.append(entry.ribbon.list() + text_shapes(font, entry.name))
+    all.append(entry.sample + text_shapes(font, entry.name))
   }
 
   all

@@ -276,6 +276,22 @@ test "whatever fails, no half-written picture is left" with scenarios {
   with_tool(() => check_all_or_nothing("line.map -w 2"))
 }
 
+// Each run of rows that have a dash, from its first up to its last. A dash is at least three pixels
+// of gray, unlike the edge of a letter.
+fn dashed_rows(name: Str) -> List<(Int, Int)> {
+  image = png_reader.decode(read_file_bytes(name) else panic("{name} wasn't saved"))
+  var runs = List<(Int, Int)>()
+  for y, row in image.pixels.chunks(image.width).list() {
+    if not row.chunks_by(color => color).any(run => run[0] == 0x99_9999 and run.size >= 3) {
+      continue
+    }
+
+    if edit runs.last() is some(run) and run.1 == y - 1 { run.1 = y } else { runs.push((y, y)) }
+  }
+
+  runs
+}
+
 const today = "station a 0 0\nstation b 2 0\ncorridor a b\nroute 1 #e4002b a b\n"
 const west = "station a 0 0\nstation b 2 0\nstation w -3 0\ncorridor w b\nroute 1 #e4002b w a b\n"
 const south = "station a 0 0\nstation b 2 0\nstation s 4 2\ncorridor a b s\nroute 1 #e4002b a b s\n"
@@ -333,6 +349,59 @@ test "a map that's only written differently has no changes, and a new stop sets 
 
         """,
     }
+  })
+}
+
+test "a street that loses its route is dashed, and the key says so" with scenarios {
+  with_tool(() => {
+    write_file(
+      "today.map",
+      """
+        title Today
+        station h 0 -2 Hill
+        station i 4 -2 Inn
+        station a 0 0 Alder
+        station b 2 0 Birch
+        station c 4 0 Cedar
+        station d 2 2 Docks
+        corridor h i
+        corridor a c
+        corridor b d
+        route 1 #e4002b a b c
+        route 2 #0072ce b d
+        route 3 #00965e h i
+        """,
+    )
+    write_file(
+      "cut.map",
+      """
+        station h 0 -2 Hill
+        station i 4 -2 Inn
+        station a 0 0 Alder
+        station b 2 0 Birch
+        station c 4 0 Cedar
+        corridor h i
+        corridor a c
+        route 1 #e4002b a b c
+        route 3 #00965e h i
+        """,
+    )
+    command = "--compare today.map cut.map --spacing 5"
+    expect run_command(command) == CommandResult {
+      stdout: """
+        today-8.png: 319 x 340, 0 crossings
+        cut-8.png: 319 x 340, 0 crossings
+        cut.map: route 2 removed
+        cut.map: stations closed: d
+
+        """,
+    }
+
+    expect dashed_rows("today-8.png").is_empty()
+
+    // Birch is above row 164, and Docks was 80 rows below it. The last dashes are the key's.
+    expect dashed_rows("cut-8.png")
+      == [(171, 173), (181, 190), (198, 208), (216, 225), (233, 243), (307, 310)]
   })
 }
 
@@ -466,6 +535,8 @@ test "a frame that's too large loses that width for every map" with scenarios {
         """,
       stderr: too_large("here.map", 100) + too_large("there.map", 100),
     }
+
+    expect dashed_rows("here-2.png").is_empty() and dashed_rows("there-2.png") == [(7, 7)]
   })
 }
 
