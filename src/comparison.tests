@@ -2,6 +2,7 @@ import ./bundles { Gauge }
 import ./compass { Direction, direction_of }
 import ./dashes { gray }
 import ./font { Font }
+import ./layout { Extent }
 import ./map_file
 import ./placing { moved, painted_at }
 import ./plain_ground { Step, plain_withdrawn }
@@ -78,6 +79,14 @@ test "the scale is the first from the largest at which all names fit" (
   expect comparison.frame(style).step == plain_step(comparison, style)
 }
 
+// In the last city, one map's growth takes away the room that another's name had.
+test "so it is where the scale has to grow" {
+  (city, step) = each((45, 102), (57, 97), (74, 82), (3000, 63))
+  style = Style { width: 2 }
+  comparison = compare(named_plans(city, 3), style)
+  expect comparison.frame(style).step == step and plain_step(comparison, style) == step
+}
+
 // The left, top, right and bottom of the pixels of a color, in some of the rows.
 fn box_of(image: Image, color: u32, rows: (Int, Int) = (0, 1 << 20)) -> (Int, Int, Int, Int) {
   var box = (image.width, image.height, -1, -1)
@@ -124,6 +133,33 @@ test "titles start at one spot above all the maps, and keys at one spot below th
     expect box_of(image, symbols.ink, (0, top)).2 > 0
     expect box_of(image, 0xff_0000, (bottom, image.height)).2 > 0
   }
+}
+
+// A picture's left, top, right and bottom, in pixels from the grid's position (0, 0).
+fn edges_of(picture: Picture, extent: Extent, step: Int) -> [Int; 4] {
+  (left, top) = (picture.left + extent.left * step, picture.top + extent.top * step)
+  [-left, -top, left + picture.width, top + picture.height]
+}
+
+// They all keep the base's street and have one scale, so each map is just as it would be alone.
+test "the frame is the smallest that holds each map's own" (city: Int, width: TestWidth) {
+  base = "point a 9 9\npoint b 9 10\ncorridor a b\nroute base #000000 a b\n"
+  style = Style { width, spacing: 100, has_text: false }
+  comparison = compare([base, base + plan_text(city, 1), base + plan_text(city, 2)], style)
+  own = List.filled_by(3, map => {
+    draft = comparison.alone(map, style)
+    edges_of(draft.draw_alone(), draft.layout.extent, draft.layout.step)
+  })
+
+  edges = edges_of(comparison.draw(0, style), comparison.frame(style).extent, 100 * width)
+  for side, edge in edges { expect own.map(each => each[side]).max() == edge }
+}
+
+test "it also holds dashes that go farther than the base's ribbon did" {
+  rest = "point a 0 0\ncorridor a b\nroute 1 #000000 a b\n"
+  style = Style { width: 4, spacing: 10, has_text: false }
+  image = images(["point b 2 0\n{rest}", "point b 1 0\n{rest}"], style)[1]
+  expect image.width - 1 - box_of(image, gray).2 == 12
 }
 
 test "a proposal that only its title makes too large is left out of the frame" {
