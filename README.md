@@ -7,15 +7,16 @@ chooses a scale at which everything fits, and saves a PNG file for each size.
     stet build -o tmp/ribbons
     tmp/ribbons examples/riverton.map -w 4 -w 8 -w 16 -o tmp/maps
 
-That prints a line for each picture, such as `riverton-8.png: 1534 x 1075, 22 crossings`. To compare
-proposals, name several maps at once.
+That prints a line for each picture, such as `riverton-8.png: 1534 x 1075, 22 crossings`. It draws
+several maps at once if you name them.
 
 | Option | What it does |
 |-|-|
 | `-w PIXELS` | Sets a ribbon's width, from 2 to 1,000, and everything else follows. The default is 8. Repeat it for several sizes. |
 | `-o FOLDER` | Says where the pictures go. The default is the current folder. |
-| `--spacing N` | Makes a step of the grid at least N ribbons wide. A large enough one gives proposals the same scale. |
+| `--spacing N` | Makes a step of the grid at least N ribbons wide. |
 | `--no-text` | Leaves out the names, the title and the key. |
+| `--compare` | Takes the first map as the base, and the rest as proposals. It needs at least two. |
 
 It exits with 1 if a map has a mistake or is too large, 2 for a wrong option or a map that can't be
 read, 3 if a picture can't be saved, and 101 if its printed lines can't be written. Each width that's too
@@ -52,6 +53,39 @@ Two of a route's lines are joined if they reach a common place, listed or not, o
 third. A bridge joins nothing. A route that falls into several pieces is still drawn, with a warning on
 standard error, such as `ribbons: city.map: warning: route 7 is in 2 pieces`.
 
+## Comparing proposals
+
+    tmp/ribbons --compare today.map plans/*.map
+
+**One frame.** At each width, all the pictures have one size and scale, so you can flip between them or
+overlay them. The scale is the largest that any map takes alone, and grows only if some name then has no
+room. Titles start at one spot above all the maps, and keys at one spot below them all. Routes are ordered
+as they'd be alone.
+
+**Withdrawn service.** A route's ground is the stretches of grid that it covers, in either direction,
+however its lines and places divide them. Ground that some route covers in the base, and none in a
+proposal, is a gray dashed line in that proposal, beneath the ribbons and clear of the names. Its key then
+ends with `Withdrawn`. `--no-text` keeps the map's dashes.
+
+**What changed.** A proposal's changes follow its pictures' lines, or else `no changes` does:
+
+    plan.map: route 9 removed
+    plan.map: route 3 rerouted
+    plan.map: route 3 gains stops: mill pier
+    plan.map: route 3 loses stops: market
+    plan.map: route X added
+    plan.map: stations opened: pier
+    plan.map: stations closed: market
+    plan.map: stations moved: mill
+
+Routes are matched by name, and the base's come first. One is rerouted if its ground differs. Stations are
+matched by id, and are open if some route stops there. Ids come as the proposal declares them, or as the
+base does for lost stops and closed stations. Colors, titles and stations' names aren't compared.
+
+**Failures.** If the base can't be read or has a mistake, nothing is drawn or compared. Such a proposal is
+left out, and so is one that's too large alone, from just that width. If the base or the shared frame is
+too large, no map is drawn at that width, and each gets the message. The changes are still printed.
+
 ## Speed
 
 On four cores with AVX-512, 50 proposals of about 560 stations and 60 routes, each at widths 4, 8 and
@@ -60,6 +94,9 @@ to it. With only AVX2 it takes about a quarter longer. To time it:
 
     bench/city.py tmp/city
     time tmp/ribbons tmp/city/*.map -w 4 -w 8 -w 16 -o tmp/maps
+
+With `--compare`, those take about 1.7 times the processor time, and 72 MB, since all the maps are held at
+once. Dashes cost more to paint than straight ribbons, so with `--spacing 100` it's about twice the time.
 
 The example takes under 5 ms. A city of 10,000 stations and 500 routes, at 2,500 megapixels, takes 0.7 s
 and 72 MB. The time to order the routes grows with the cube of how many share one junction.
@@ -95,6 +132,25 @@ That every other color is accepted is only tested.
   where it finds a ribbon to be straight, so that its rows can be reused, each is a copy of the one above.
 - Passing the shapes and their positions from each of those steps to the next is only tested. So are
   choosing the bands and tiles to paint, layering and averaging the spans into pixels, and the PNG file.
+
+**A position of the grid falls on the same pixel in all of a comparison's pictures.**
+- A picture that's drawn in a frame has the frame's size, and the layout that it's drawn from has each
+  place on the pixel that the frame gives for that position.
+- That a width's pictures all get one frame, and that it doesn't depend on the order of the proposals,
+  are only tested. So is painting the shapes where the layout has them.
+
+**Every change in a route's ground or stops is found, and no other.**
+- A route of the base is found to be removed just when the proposal has none of its name. Otherwise it's
+  found to be rerouted just when some piece of the grid is under its corridors in one map and not the
+  other. The stops that it gains or loses are just the ids where it stops in only one.
+- Finding which corridors a route's line follows is only tested. So are the added routes, the stations'
+  changes, and the wording and order of the printed lines.
+
+**Dashes lie on just the ground that lost all its routes.**
+- The ground that a comparison keeps for a map's dashes is just what's under one of the base's corridors,
+  and none of that map's. When a line is cut into dashes, none goes beyond its ends.
+- That those corridors are just the ones in use is only tested. So are turning the ground into pixels,
+  and that the dashes are painted at all.
 
 **Some of the tuned code's narrow numbers are wide enough.**
 - The routine for circles with a radius of under 128 pixels finds exactly the right samples, though it
@@ -139,8 +195,15 @@ If one of these failed, the command would stop with an error, and not save that 
   that large both ways, only small parts are compared.
 - A grid of 40,000 stations, with one more that makes it too large, is refused in less than twice the
   processor time that the grid takes to draw, whichever way that station lies.
-- Maps that are drawn at the same time are reported in order, and a map's files are the same as when
-  it's drawn alone.
+- On random plans, the printed changes are those that a plain version finds in the maps' text, and a map
+  that's only written differently has none.
+- A comparison's scale is the one that a plain version chooses, its frame is the smallest, and its titles
+  and keys start at the same spots. Shuffling 50 proposals changes no file, and comparing them takes less
+  than 2.25 times the processor time of drawing them alone.
+- At widths up to 5, each step of withdrawn ground has a dash if there's room, and no other pixel
+  changes. No dash shows on a ribbon or a symbol, or in a gap. At any width, no name touches one.
+- Maps that are drawn at the same time are reported in order, and without `--compare` a map's files are
+  the same as when it's drawn alone.
 - In any order, each width saves and prints what it would alone, even if others are too large or can't
   be saved.
 - A crash or a failing disk leaves nothing half-written under a picture's name. Ctrl-C, SIGTERM, SIGHUP
