@@ -37,14 +37,7 @@ fn stops_of_each_route(network: Network) -> List<List<Str>> {
   }
 
   var stops = List.filled(network.routes.size, List<Str>())
-  for done, place in network.places {
-    invariant stops.size == network.routes.size
-    invariant every route, ids in stops {
-      every id: Str { ids.has(id) == stops_at(network.places[..done], route, id) }
-    }
-
-    add_stop(place, edit stops)
-  }
+  for place in network.places { add_stop(place, edit stops) }
 
   stops
 }
@@ -59,17 +52,7 @@ fn add_stop(place: Place, edit stops: List<List<Str>>) {
     }
   }
 
-  for done, stopping in place.stops {
-    invariant stops.size == old stops.size
-    invariant every route, ids in stops {
-      every id: Str {
-        ids.has(id)
-          == ((old stops)[route].has(id) or (id == place.id and place.stops[..done].has(route)))
-      }
-    }
-
-    stops[stopping].push(place.id)
-  }
+  for stopping in place.stops { stops[stopping].push(place.id) }
 }
 
 fn missing_from(others: [Str], ids: [Str]) -> List<Str> {

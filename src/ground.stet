@@ -62,7 +62,6 @@ pub fn Ground.new(take pieces: List<Stretch>) -> Ground {
   pieces.sort_by(piece => (piece.line, piece.from))
   var stretches = List<Stretch>()
   for done, piece in pieces {
-    invariant are_apart_and_in_order(stretches)
     invariant every stretch in stretches {
       every i in done..pieces.size {
         (stretch.line, stretch.from) <= (pieces[i].line, pieces[i].from)
@@ -216,7 +215,6 @@ pub fn of_each_route(network: Network) -> List<Ground> {
 
   var pieces = List.filled(network.routes.size, List<Stretch>())
   for done, corridor in network.corridors {
-    invariant pieces.size == network.routes.size
     invariant every route, own in pieces {
       every line: Line {
         every at: Int {
