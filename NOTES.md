@@ -1,10 +1,10 @@
 # Notes
 
 ## Open questions
-- Should a comparison's scale also grow to keep dashes in view? The ticket lets it grow only for names,
-  so a wide bundle that runs close beside withdrawn ground can hide its dashes.
-- If the base fails, should the proposals' own mistakes still be reported? For now they are, and the
-  highest exit code wins, since failures are to keep their messages and codes. Warnings are left out.
+- What should happen when order lines can only all be obeyed by changing order away from a junction, as
+  with `order a b 1 2` and `order b c 2 1` where b is a bend or a plain station? The ticket doesn't list
+  that as a mistake, but no picture could keep both rule 2 and rule 12. For now it's a mistake, at the
+  first line that can't be obeyed along with those before it. It's checked after the ticket's five.
 
 ## Rules that must always hold
 1. Ribbons in a straight corridor have exactly equal widths and gaps, and none hides another.
@@ -22,10 +22,14 @@
 10. Every change in a route's ground or stops is reported, and a map that's only written differently
     has none.
 11. Dashes lie on just the ground that lost all its routes.
+12. In every picture, an order line's routes lie in its order, in each corridor that it covers.
+13. A map without order lines pays nothing for them: it keeps its pixels and its speed.
 
 ## Other rules
 - A junction is a place where three or more corridors that carry routes meet. A bend isn't one, and nor
   is a station where a route merely ends.
+- Two routes only have to keep their sides for as long as they run together. If one ends, or leaves a gap,
+  order lines may put them the other way round where they meet again, even with no junction in between.
 - On diagonals, equal widths win over exact concentricity, since a pixel grid can't have both. So
   right-angle bends are exactly concentric, while in a bend of 45 or 135 degrees the centers drift by up
   to half a pixel from one ribbon to the next, which adds up across a bundle.
@@ -57,6 +61,7 @@
   beneath everything else, with a white edge beside each ribbon, and don't show in a bend's gaps either.
 - A comparison's frame holds its dashes too. If a name has no room, the shared scale grows by about a
   twelfth at a time, until every map's names fit at once.
+- If a comparison's base fails, the highest exit code among the maps wins, and warnings are left out.
 - The font has ASCII and most accented Latin letters. Any other character is drawn as a box, or left
   off if it's an accent, with a warning. Accents above one letter are stacked. A cedilla or a comma
   under a small g is drawn above it, as a turned comma.

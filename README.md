@@ -65,7 +65,8 @@ as they'd be alone.
 **Withdrawn service.** A route's ground is the stretches of grid that it covers, in either direction,
 however its lines and places divide them. Ground that some route covers in the base, and none in a
 proposal, is a gray dashed line in that proposal, beneath the ribbons and clear of the names. Its key then
-ends with `Withdrawn`. `--no-text` keeps the map's dashes.
+ends with `Withdrawn`. `--no-text` keeps the map's dashes. The scale doesn't grow for dashes, so on a tight
+map, ribbons and symbols can hide them. `--spacing` brings them out.
 
 **What changed.** A proposal's changes follow its pictures' lines, or else `no changes` does:
 
@@ -82,9 +83,10 @@ Routes are matched by name, and the base's come first. One is rerouted if its gr
 matched by id, and are open if some route stops there. Ids come as the proposal declares them, or as the
 base does for lost stops and closed stations. Colors, titles and stations' names aren't compared.
 
-**Failures.** If the base can't be read or has a mistake, nothing is drawn or compared. Such a proposal is
-left out, and so is one that's too large alone, from just that width. If the base or the shared frame is
-too large, no map is drawn at that width, and each gets the message. The changes are still printed.
+**Failures.** If the base can't be read or has a mistake, nothing is drawn or compared, though the
+proposals' own mistakes are still reported. A proposal that can't be read or has a mistake is left out,
+and so is one that's too large alone, from just that width. If the base or the shared frame is too large,
+no map is drawn at that width, and each gets the message. The changes are still printed.
 
 ## Speed
 
