@@ -54,7 +54,7 @@ test "a map with a mistake gets no picture, and doesn't stop the others" with sc
     expect run_command("bad.map line.map") == CommandResult {
       exit_code: 1,
       stdout: summary("", "line-8.png"),
-      stderr: "ribbons: bad.map:2: expected title, station, point, corridor or route, not road\n",
+      stderr: "ribbons: bad.map:2: expected title, station, point, corridor, route or order, not road\n",
     }
 
     expect read_file_bytes("bad-8.png") is none

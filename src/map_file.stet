@@ -1,6 +1,6 @@
 // Reads a network from the text format that README.md describes.
 import ./compass { Direction, direction_of }
-import ./network { Network, Place, PlaceId, Route, RouteId }
+import ./network { Network, Pin, Place, PlaceId, Route, RouteId, is_forward }
 import ./png { Color }
 
 pub data Mistake { line: Int, message: Text }
@@ -115,7 +115,8 @@ pub fn parse(file: [u8]) -> Network fails Mistake {
     every route in result.routes { can_be_seen(route.color) }
   }
 
-  var reader = Reader {}, corridors = List<Line>(), routes = List<Line>(), number = 0
+  var reader = Reader {}, corridors = List<Line>(), routes = List<Line>(), orders = List<Line>()
+  var number = 0
   for bytes in (file.strip_prefix("\u{feff}") else file).split('\n') {
     invariant 0 <= number <= lines_of(file).size and _rest.remaining() == lines_of(file)[number..]
     invariant has_stations(reader.network.places, lines_of(file)[..number])
@@ -131,8 +132,10 @@ pub fn parse(file: [u8]) -> Network fails Mistake {
       "station" | "point" => reader.add_place(line)
       "corridor" => corridors.push(line)
       "route" => routes.push(line)
+      "order" => orders.push(line)
       _ if keyword.starts_with("#") => {}
-      else => fail line.mistake("expected title, station, point, corridor or route, not {keyword}")
+      else =>
+        fail line.mistake("expected title, station, point, corridor, route or order, not {keyword}")
     }
   }
 
@@ -145,6 +148,8 @@ pub fn parse(file: [u8]) -> Network fails Mistake {
     last = if file.ends_with("\n") { number - 1 } else { number }
     fail Mistake { line: last, message: "the map has no routes" }
   }
+
+  for line in orders { reader.add_order(line) }
 
   var network = take reader.network
   network.join_loose_ends()
@@ -246,6 +251,16 @@ fn Reader.add_corridor(edit self, line: Line) {
       @has_corridor[leg.from][Int(leg.direction)] = true
       @has_corridor[leg.to][Int(leg.direction.opposite())] = true
     }
+  }
+}
+
+fn Reader.describe(self, leg: Leg) -> Text {
+  "corridor from {@network.places[leg.from].id} to {@network.places[leg.to].id}"
+}
+
+fn Reader.check_corridor(self, line: Line, leg: Leg) {
+  if not @has_corridor[leg.from][Int(leg.direction)] {
+    fail line.mistake("there's no {@describe(leg)}")
   }
 }
 
@@ -377,10 +392,7 @@ fn Reader.add_legs(edit self, line: Line, route: RouteId, legs: [Leg]) {
   claim @network.routes == old @network.routes
 
   for i, leg in legs {
-    if not @has_corridor[leg.from][Int(leg.direction)] {
-      (from, to) = (@network.places[leg.from].id, @network.places[leg.to].id)
-      fail line.mistake("there's no corridor from {from} to {to}")
-    }
+    @check_corridor(line, leg)
 
     // The last leg leads on to the first if the route is a loop.
     @network.add_leg(route, leg.from, leg.direction, leg.to)
@@ -420,4 +432,43 @@ fn Reader.add_stops(edit self, route: RouteId, words: [Str]) {
       @network.add_stop(route, at)
     }
   }
+}
+
+fn Reader.add_order(edit self, line: Line) {
+  if line.words.size < 5 {
+    fail line.mistake("expected: order PLACE PLACE ROUTE ROUTE...")
+  }
+
+  var names = Set<Text>()
+  for name in line.words[3..] {
+    if not names.add(name) { fail line.mistake("route {name} is listed twice") }
+  }
+
+  (from, to) = (@place(line, line.words[1]), @place(line, line.words[2]))
+  routes = line.words[3..].map(name => {
+    @route_ids.get(name) else fail line.mistake("there's no route called {name}")
+  })
+
+  legs = @legs(line, from, to)
+  for leg in legs { @check_corridor(line, leg) }
+  for leg in legs { @pin(line, leg, routes) }
+}
+
+// `routes` go from left to right, looking along the leg.
+fn Reader.pin(edit self, line: Line, leg: Leg, routes: [RouteId]) {
+  id = @network.places[leg.from].arm(leg.direction)
+    else fail line.mistake("no route uses the {@describe(leg)}")
+  for route in routes {
+    if not @network.corridors[id].routes.has(route) {
+      fail line.mistake("route {@network.routes[route].name} doesn't use the {@describe(leg)}")
+    }
+  }
+
+  if @network.corridors[id].pin is some(earlier) {
+    fail line.mistake("line {earlier.line} already orders the {@describe(leg)}")
+  }
+
+  var pin = Pin { line: line.number, routes }
+  if not is_forward(leg.direction) { pin.routes.reverse() }
+  @network.pin(id, pin)
 }

@@ -77,7 +77,7 @@ test "lines can be in any order, and can come from Windows" {
 
 test "each mistake is explained, with its line" {
   (text, message) = each(
-    ("stop d 1 1", "expected title, station, point, corridor or route, not stop"),
+    ("stop d 1 1", "expected title, station, point, corridor, route or order, not stop"),
     ("title", "expected: title TEXT"),
     ("title Again", "the map already has a title"),
     ("station d 1", "expected: station ID X Y [NAME]"),
@@ -128,6 +128,42 @@ test "mistakes that take more than one line" {
   }
 
   expect parse(['\n', 0xff]) fails Mistake { line: 2, message: "this line isn't UTF-8" }
+}
+
+const three_routes = "route 1 #000000 a c\nroute 2 #000000 c a\nroute 3 #000000 a b p"
+
+test "an order line, anywhere in the file, pins each corridor between its places" {
+  (line, routes) = each(("order a c 1 2", [0, 1]), ("order c a 1 2", [1, 0]))
+  network = parse("{line}\n{streets}\n{three_routes}")
+  pin = Pin { line: 1, routes }
+  expect network.corridors.map(corridor => corridor.pin) == [pin, pin, none]
+}
+
+test "each mistake in an order line is explained, and the first in the file wins" {
+  (text, message) = each(
+    ("order", "expected: order PLACE PLACE ROUTE ROUTE..."),
+    ("order a b 1", "expected: order PLACE PLACE ROUTE ROUTE..."),
+    ("order a b 1 2 1", "route 1 is listed twice"),
+    ("order a z 1 2", "there's no station or point called z"),
+    ("order (a) b 1 2", "there's no station or point called (a)"),
+    ("order a b 1 9", "there's no route called 9"),
+    ("order a a 1 2", "a is listed twice in a row"),
+    ("order a q 1 2", "a to q isn't horizontal, vertical or diagonal"),
+    ("order a p 1 2", "there's no corridor from a to p"),
+    ("order c p 1 2", "no route uses the corridor from c to p"),
+    ("order a c 1 3", "route 3 doesn't use the corridor from b to c"),
+    ("order a c 1 2", "line 13 already orders the corridor from b to c"),
+    ("order c b 2 1", "line 13 already orders the corridor from c to b"),
+  )
+
+  expect with_streets("{three_routes}\npoint q 1 2\norder b c 1 2\n{text}\norder a") fails Mistake(
+    mistake
+  ) and mistake == Mistake { line: 14, message }
+}
+
+test "order lines are checked after everything else" {
+  expect with_streets("order\nroute 1 #000000 a p") fails Mistake { line: 10, .. }
+  expect with_streets("order\n#") fails Mistake { line: 10, message: "the map has no routes" }
 }
 
 type Piece = newline | windows_newline | space | comment | place | corridor | route | nonsense

@@ -73,7 +73,17 @@ pub data Place {
 }
 
 // A straight line with no place between its ends. Its direction is always a forward one.
-pub data Corridor { from: PlaceId, to: PlaceId, direction: Direction, routes: List<RouteId> = [] }
+pub data Corridor {
+  from: PlaceId,
+  to: PlaceId,
+  direction: Direction,
+  routes: List<RouteId> = [],
+  pin: Pin? = none,
+}
+
+// What an order line asks of a corridor: these routes lie from left to right, looking along the
+// corridor's direction. `line` is its number in the file.
+pub data Pin { line: Int, routes: List<RouteId> }
 
 pub spec fn Corridor.leaves(self, place: PlaceId, direction: Direction) -> Bool {
   (@from == place and @direction == direction)
@@ -110,6 +120,8 @@ pub fn Network.add_stop(edit self, route: RouteId, at: PlaceId) {
 
   @places[at].stops.push_unique(route)
 }
+
+pub fn Network.pin(edit self, id: CorridorId, take pin: Pin) { @corridors[id].pin = pin }
 
 // Runs a route from a place to the next one in that direction.
 pub fn Network.add_leg(
