@@ -145,6 +145,32 @@ fn onward(place: Place, came_by: Direction) -> (Direction, CorridorId)? {
   none
 }
 
+// Lists the corridors of this one's chain from its start to its end, and says whether they close a
+// ring with no junction.
+pub fn Chains.walk(self, network: Network, member: CorridorId) -> (List<CorridorId>, Bool) {
+  var first = member
+  while @neighbor(network, first, is_ahead: false) is some(behind) and behind != member {
+    first = behind
+  }
+
+  var corridors: List<CorridorId> = [first]
+  while @neighbor(network, corridors[corridors.size - 1], is_ahead: true) is some(ahead) {
+    if ahead == first { return (corridors, true) }
+    corridors.push(ahead)
+  }
+
+  (corridors, false)
+}
+
+fn Chains.neighbor(self, network: Network, id: CorridorId, is_ahead: Bool) -> CorridorId? {
+  corridor = network.corridors[id]
+  if is_ahead == @memberships[id].is_reversed {
+    onward(network.places[corridor.from], corridor.direction)?.1
+  } else {
+    onward(network.places[corridor.to], corridor.direction.opposite())?.1
+  }
+}
+
 spec fn is_end(network: Network, found: [Membership?], chain: Int, end: End) -> Bool {
   0 <= end.at < network.places.size
     and network.places[end.at].arm(end.arm) is some(id)

@@ -1,6 +1,8 @@
 // Reads a network from the text format that README.md describes.
+import ./chains
 import ./compass { Direction, direction_of }
 import ./network { Network, Pin, Place, PlaceId, Route, RouteId, is_forward }
+import ./pins
 import ./png { Color }
 
 pub data Mistake { line: Int, message: Text }
@@ -150,6 +152,7 @@ pub fn parse(file: [u8]) -> Network fails Mistake {
   }
 
   for line in orders { reader.add_order(line) }
+  if not orders.is_empty() { check_for_clashes(reader.network) }
 
   var network = take reader.network
   network.join_loose_ends()
@@ -471,4 +474,13 @@ fn Reader.pin(edit self, line: Line, leg: Leg, routes: [RouteId]) {
   var pin = Pin { line: line.number, routes }
   if not is_forward(leg.direction) { pin.routes.reverse() }
   @network.pin(id, pin)
+}
+
+// Routes change order only at junctions, whatever the order lines ask.
+fn check_for_clashes(network: Network) {
+  _ = pins.find(network, chains.find(network)) catch pins.Clash { line } {
+    message =
+      "with the earlier order lines, this makes routes change order where there's no junction"
+    fail Mistake { line, message }
+  }
 }

@@ -44,6 +44,52 @@ pub fn random_network(seed: Int, side: Int, route_count: Int) -> Network {
   map_file.parse(random_text(seed, side, route_count))
 }
 
+// Routes run along parts of the eight corridors around a block, often in two pieces. So they make a
+// ring or some streets, and spurs at up to two of its corners may add junctions.
+pub fn block_text(seed: Int, route_count: Int) -> Text {
+  var rng = random.new(seed), text = "point s1 2 2\npoint s5 -2 -2\n"
+  for i, way in Direction.all { text.add("station p{i} {way.dx} {way.dy}\n") }
+  text.add("corridor s1 p1 p3 p5 p7 p1\ncorridor s5 p5\n")
+
+  spurs = [1, 5][..rng.below(3)]
+  for line in 0..rng.between(route_count, 2 * route_count) {
+    (first, length) = (rng.below(8), rng.between(1, 8))
+    var path = List.filled_by(length + 1, i => "p{(first + i) % 8}")
+    last = (first + length) % 8
+    if spurs.has(first) { path.insert(0, "s{first}") }
+    if spurs.has(last) { path.push("s{last}") }
+    route = line % route_count
+    text.add("route {route} #{(route + 1).hex(6)} {path.join(" ")}\n")
+  }
+
+  text
+}
+
+// Up to this many order lines. They may clash, but have no other mistake.
+pub fn order_lines(network: Network, seed: Int, most: Int) -> List<Text> {
+  var rng = random.new(seed), lines = List<Text>(), covered = Set<Int>()
+  for _ in 0..most {
+    id = rng.below(network.corridors.size)
+    first = network.corridors[id]
+    if first.routes.size < 2 or not covered.add(id) { continue }
+    var routes = copy first.routes, ends = [first.from, first.to]
+    rng.shuffle(edit routes)
+    routes.truncate(rng.between(2, routes.size))
+    while network.places[ends[1]].arm(first.direction) is some(next)
+        and routes.all(route => network.corridors[next].routes.has(route))
+        and rng.chance(0.5)
+        and covered.add(next) {
+      ends[1] = network.corridors[next].to
+    }
+
+    rng.shuffle(edit ends)
+    names = ends.map(at => network.places[at].id) + routes.map(route => network.routes[route].name)
+    lines.push("order {names.join(" ")}")
+  }
+
+  lines
+}
+
 const city_side = 6
 
 // The cells that a route of a city could pass, and whether it would stop at each.

@@ -1,0 +1,100 @@
+// What a map's order lines ask of each chain, and whether they can all be obeyed.
+//
+// Within a chain, two routes keep their sides for as long as they run together, so a pin reaches
+// beyond its own corridor. It doesn't reach across a gap in a route, so here each unbroken run of a
+// route is a strand of its own.
+import graph { Graph }
+import ./chains { Chains }
+import ./network { CorridorId, Network, RouteId }
+import ./rings { Seam }
+
+// A chain that has a pin on some corridor. Its strands are numbered from 0.
+pub data PinnedChain {
+  strands: Strands,
+  lefts: Graph,  // leads from each strand to those that have to be on its left
+  rights: Graph,
+}
+
+pub type Pins = Map<Int, PinnedChain>  // by the chain's number
+
+// Along with those before it, this line would make routes change order away from a junction.
+pub data Clash { line: Int }
+
+pub fn find(network: Network, chains: Chains) -> Pins fails Clash {
+  var pins = Pins(), clashes = Map<Int, Int>()
+  for id, corridor in network.corridors {
+    chain = chains.memberships[id].chain
+    if corridor.pin is none or pins.has(chain) or clashes.has(chain) { continue }
+    strands = Strands(network, chains, id)
+    match strands.rights(strands.pairs) {
+      some(rights) => pins[chain] = PinnedChain { strands, lefts: rights.reversed(), rights }
+      none => clashes[chain] = strands.first_clash()
+    }
+  }
+
+  if clashes.values().min() is some(line) { fail Clash { line } }
+  pins
+}
+
+// Two strands whose routes a line lists next to each other, as seen looking along the chain.
+data Pair { line: Int, left: Int, right: Int }
+
+pub type Strands {
+  pub readonly routes: List<RouteId> = [],  // for each strand
+  numbers: Map<(CorridorId, RouteId), Int> = Map(),
+  pairs: List<Pair> = [],  // in the file's order
+  seams: List<Seam> = [],
+}
+
+// Those of the chain that has this corridor.
+fn Strands.new(network: Network, chains: Chains, member: CorridorId) -> Strands {
+  (corridors, is_ring) = chains.walk(network, member)
+  var strands = Strands {}, pairs = Set<Pair>()
+  for i, id in corridors {
+    for route in network.corridors[id].routes {
+      earlier = if i == 0 { none } else { copy strands.numbers.get((corridors[i - 1], route)) }
+      strands.numbers[(id, route)] = earlier else strands.routes.size
+      if earlier is none { strands.routes.push(route) }
+    }
+
+    pin = network.corridors[id].pin else continue
+    var listed = pin.routes.map(route => strands.at(id, route))
+    if chains.memberships[id].is_reversed { listed.reverse() }
+    for j in 1..listed.size {
+      _ = pairs.add(Pair { line: pin.line, left: listed[j - 1], right: listed[j] })
+    }
+  }
+
+  strands.pairs = pairs.keys().sorted_by(pair => pair.line)
+  if is_ring {
+    (first, last) = (corridors[0], corridors[corridors.size - 1])
+    strands.seams = network.corridors[last].routes.filter_map(route => {
+      Seam { before: strands.at(last, route), after: try strands.numbers.get((first, route)) }
+    })
+  }
+
+  strands
+}
+
+pub fn Strands.at(self, corridor: CorridorId, route: RouteId) -> Int {
+  @numbers.get((corridor, route)) else panic("the route uses the corridor")
+}
+
+// Leads from each strand to those that have to be on its right, or is none if the pairs clash.
+fn Strands.rights(self, pairs: [Pair]) -> Graph? {
+  var edges = pairs.map(pair => (pair.left, pair.right))
+  if not @seams.is_empty() {
+    // A ring has no crossings to reduce, so its whole order is settled here.
+    order = try rings.order(@routes, edges, @seams)
+    edges = List.filled_by(order.size - 1, i => (order[i], order[i + 1]))
+  }
+
+  rights = Graph.from_edges(@routes.size, edges) else panic("the edges join strands")
+  _ = rights.reverse_toposort() catch graph.Cycle(_) { return none }
+  rights
+}
+
+fn Strands.first_clash(self) -> Int {
+  lasts = List.filled_by(@pairs.size, last => last)
+  @pairs[lasts.partition_point(last => @rights(@pairs[..=last]) is not none)].line
+}
