@@ -276,6 +276,27 @@ pub fn Chains.lanes(self, network: Network, orders: [List<RouteId>]) -> Lanes {
   all
 }
 
+// Checks lanes that weren't taken from one order for each chain.
+pub fn check_sides(lanes: Lanes, network: Network) {
+  require lanes.size == network.corridors.size
+  require every place in network.places {
+    every one in Direction.all {
+      if place.arm(one) is some(a) and onward(place, one) is some((other, b)) {
+        sides_are_kept(lanes[a], one, lanes[b], other)
+      }
+    }
+  }
+
+  claim changes_only_at_junctions(lanes, network)
+}
+
+fn sides_are_kept(a: [RouteId], one: Direction, b: [RouteId], other: Direction) -> Bool {
+  var leaving = copy a, arriving = copy b
+  if not is_forward(one) { leaving.reverse() }
+  if is_forward(other) { arriving.reverse() }
+  in_order(leaving, arriving) == in_order(arriving, leaving)
+}
+
 spec fn is_taken_from(lanes: [RouteId], order: [RouteId], membership: Membership) -> Bool {
   opaque
 

@@ -4,11 +4,13 @@ import ./chains { Chains }
 import ./compass { Direction }
 import ./fixed
 import ./network { Network, Place, RouteId }
+import ./pins { Pins }
 
 // Some consecutive items of one of a Problem's lists.
 pub data Range { first: u32, end: u32 }
 
-// One route in one chain. A chain's strands have consecutive numbers.
+// One route in one chain, or one unbroken run of it if the chain is pinned. A chain's strands have
+// consecutive numbers.
 pub data Strand { chain: u32, route: u32, ends: Range }
 
 // A link is a turn at a junction, which joins two strands of a route. Link i has ends 2 * i and
@@ -34,15 +36,30 @@ pub type Problem {
   pub readonly sides: List<Side> = [],
   pub readonly links: List<Link> = [],
   pub readonly twins: List<[u32; 2]> = [],
+  pub readonly pins: Pins,
 }
 
 pub fn Problem.new(network: Network, chains: Chains) -> Problem {
-  var problem = Problem { route_strands: List.filled(network.routes.size, List<u32>()) }
+  var problem = Problem {
+    route_strands: List.filled(network.routes.size, List<u32>()),
+    pins: pins.find(network, chains) catch pins.Clash(_) { panic("a map with a clash is refused") },
+  }
 
   // A route lists its strands in the order of the corridors that first have them.
   var routes = List.filled(chains.count, List<RouteId>()), found = List<(Int, Int)>()
+  var seen = Set<(Int, Int)>()
+  for chain, pinned in problem.pins { routes[chain] = pinned.strands.routes }
   for id, corridor in network.corridors {
     chain = chains.memberships[id].chain
+    if problem.pins.get(chain) is some(pinned) {
+      for route in corridor.routes {
+        strand = (chain, pinned.strands.at(id, route))
+        if seen.add(strand) { found.push(strand) }
+      }
+
+      continue
+    }
+
     for route in corridor.routes {
       if routes[chain].has(route) { continue }
       found.push((chain, routes[chain].size))
@@ -85,7 +102,12 @@ fn Problem.add_junction(edit self, place: Place, chains: Chains, routes: [List<R
 
   strands = place.turns.map(turn => fixed.map([turn.from, turn.to], arm => {
     chain = chain_ids[Int(arm)]
-    @chains[chain].first + u32(routes[chain].find(turn.route) else panic("the route uses the arm"))
+    index = match @pins.get(chain) {
+      some(pinned) => pinned.strands.at(place.arm(arm) else panic("it's an arm"), turn.route)
+      none => routes[chain].find(turn.route) else panic("the route uses the arm")
+    }
+
+    @chains[chain].first + u32(index)
   }))
 
   var beside = [List<Side>(), List<Side>()]
@@ -106,8 +128,11 @@ fn Problem.add_junction(edit self, place: Place, chains: Chains, routes: [List<R
         swaps += u32(crosses)
 
         // Two routes in a chain that comes back to its junction pass each other at both ends at
-        // once.
-        if strands[index][0] != strands[index][1] { @twins.push(strands[i]) }
+        // once, unless one of them has a strand for each end.
+        if strands[index][0] != strands[index][1] or strands[i][0] != strands[i][1] {
+          @twins.push(strands[i])
+        }
+
         continue
       }
 

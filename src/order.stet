@@ -2,13 +2,15 @@
 //
 // Finding the fewest is NP-hard, so this searches. It takes one route, finds by dynamic programming
 // the best way to thread it among the others from end to end, and repeats that until no route can
-// do better. Several searches start from different orders, and the best one wins.
+// do better. Several searches start from different orders, and the best one wins. A route is only
+// ever offered the spaces that the map's order lines allow.
 import parallel
 import random
-import ./chains { Lanes }
+import ./chains { Chains, Lanes, Membership }
 import ./fixed
-import ./junctions { Problem }
+import ./junctions { Problem, Range }
 import ./network { Network, RouteId }
+import ./pins
 
 pub data Ordering { lanes: Lanes, crossings: Int }
 
@@ -55,12 +57,14 @@ type Search {
 
 // Starts with no route on the map.
 fn Search.new(problem: Problem) -> Search {
+  widest =
+    problem.chains.map(chain => chain.end - chain.first).max() else panic("a map has a chain")
   Search {
     slots: List.filled(problem.strands.size, unplaced),
     sizes: List.filled(problem.chains.size, 0),
     spaces: List.filled(problem.strands.size, 0),
     visits: List.filled(problem.strands.size, 0),
-    partners: List.filled(problem.route_strands.size + 1, unplaced),
+    partners: List.filled(widest + 1, unplaced),
   }
 }
 
@@ -138,6 +142,37 @@ inline fn Search.visit(
   blocks = choices + if parent == no_parent { 0 } else { blocks_for(@nodes[parent].last) }
 }
 
+// The first and last spaces that the order lines leave for a strand. A strand that isn't placed yet
+// still passes on its neighbors' limits, so there will be a space for it too.
+fn Search.allowed(self, problem: Problem, strand: u32) -> (Slot, Slot) {
+  chain = problem.strands[strand].chain
+  var low: Slot = 0, high = @sizes[chain]
+  pinned = problem.pins.get(chain) else return (low, high)
+  Range { first, end } = problem.chains[chain]
+  own = Int(strand - first)
+
+  // allow(slow-guard): the list that's checked has one item
+  (is_left, is_right) = (pinned.lefts.reached([own]), pinned.rights.reached([own]))
+  for other, slot in @slots[first..end] {
+    if other == own or slot == unplaced { continue }
+    if is_left[other] { low = max(low, slot + 1) }
+    if is_right[other] { high = min(high, slot) }
+  }
+
+  (low, high)
+}
+
+// Puts the other spaces of each node out of reach.
+fn Search.price_pins(edit self, problem: Problem) {
+  for node in @nodes {
+    (low, high) = @allowed(problem, node.strand)
+    for space in 0..=node.last {
+      if low <= space <= high { continue }
+      @blocks[node.costs + u32(space) / block_size][u32(space) % block_size] = F64.infinity()
+    }
+  }
+}
+
 // Adds to a node's costs what it takes to pass the sides of one of its ends.
 inline fn Search.price_sides(edit self, problem: Problem, node: Node, end: u32) {
   sides = problem.sides_of(end)
@@ -213,6 +248,7 @@ inline fn Search.cheapest(self, node: Node, prefers_right: Bool) -> Slot {
 simd fn Search.thread(edit self, problem: Problem, route: RouteId, edit rng: random.Rng) -> Bool {
   strands = problem.route_strands[route]
   @grow_tree(problem, strands, rng.below(strands.size))
+  if not problem.pins.is_empty() { @price_pins(problem) }
   prefers_right = rng.chance(0.5)
   for i in reverse 0..@nodes.size {
     node = @nodes[i]
@@ -266,9 +302,10 @@ fn Search.change(self, problem: Problem, route: RouteId) -> Int {
 // Puts a route in its `spaces`, whether or not it was on the map.
 fn Search.move(edit self, problem: Problem, route: RouteId) {
   for strand in problem.route_strands[route] {
-    (from, space) = (@slots[strand], @spaces[strand])
-    if from == space { continue }
+    if @slots[strand] == @spaces[strand] { continue }
     id = problem.strands[strand].chain
+    if problem.pins.has(id) { @make_way(problem, strand) }
+    (from, space) = (@slots[strand], @spaces[strand])
     for edit slot in @slots[problem.chains[id].first..problem.chains[id].end] {
       slot += i32((slot >= space) & (slot != unplaced)) - i32(slot > from)
     }
@@ -276,6 +313,20 @@ fn Search.move(edit self, problem: Problem, route: RouteId) {
     @slots[strand] = space - i32(space > from)
     @sizes[id] += i32(from == unplaced)
   }
+}
+
+// A route may have several strands in a pinned chain, whose spaces were chosen unaware of each
+// other. So before one moves, it gives way to those that have, and the rest allow for its move.
+fn Search.make_way(edit self, problem: Problem, strand: u32) {
+  (low, high) = @allowed(problem, strand)
+  (from, space) = (@slots[strand], @spaces[strand].clamp(low, high))
+  moving = problem.strands[strand]
+  for other in problem.route_strands[moving.route] {
+    if problem.strands[other].chain != moving.chain { continue }
+    @spaces[other] += i32(@spaces[other] >= space) - i32(@spaces[other] > from)
+  }
+
+  @spaces[strand] = space
 }
 
 data Outcome { slots: List<Slot>, cost: Int, crossings: Int }
@@ -308,13 +359,38 @@ fn search(problem: Problem, seed: Int) -> Outcome {
 pub fn choose(network: Network) -> Ordering {
   claim chains.has_every_route(result.lanes, network)
   claim chains.changes_only_at_junctions(result.lanes, network)
+  claim pins.are_obeyed(result.lanes, network)
 
   found = chains.find(network)
   problem = Problem(network, found)
   searches = parallel.filled_by(search_count, seed => search(problem, seed))
   best = searches.min_by(each => each.cost) else panic("there's at least one search")
 
+  lanes = lanes_for(network, found, problem, best.slots)
+  pins.check(lanes, network)
+  Ordering { lanes, crossings: best.crossings }
+}
+
+fn lanes_for(network: Network, found: Chains, problem: Problem, slots: [Slot]) -> Lanes {
+  proved require found.fit(network)
+  claim chains.has_every_route(result, network)
+  claim chains.changes_only_at_junctions(result, network)
+
   var orders = problem.chains.map(chain => List.filled(chain.end - chain.first, 0))
-  for id, strand in problem.strands { orders[strand.chain][best.slots[id]] = strand.route }
-  Ordering { lanes: found.lanes(network, orders), crossings: best.crossings }
+  for id, strand in problem.strands { orders[strand.chain][slots[id]] = strand.route }
+  if not problem.pins.any((_, pinned) => pinned.strands.repeat_a_route()) {
+    return found.lanes(network, orders)
+  }
+
+  // Where a route has several strands, no one order of routes need suit the whole chain. So each
+  // corridor of a pinned chain is sorted by its own strands.
+  var lanes = found.lanes(network, orders.map(order => Set.of(order).keys()))
+  for id, Membership { chain, is_reversed } in found.memberships {
+    pinned = problem.pins.get(chain) else continue
+    (first, sign) = (problem.chains[chain].first, if is_reversed { -1 } else { 1 })
+    lanes[id].sort_by_int(route => sign * slots[first + pinned.strands.at(id, route)])
+  }
+
+  chains.check_sides(lanes, network)
+  lanes
 }

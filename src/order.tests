@@ -1,6 +1,7 @@
 import ./map_file
 import ./plain_order
-import ./sample_maps { crossings_at, random_network }
+import ./plain_pins
+import ./sample_maps { block_text, crossings_at, random_network, random_text, with_orders }
 
 fn plain_count(network: Network, lanes: Lanes) -> Int {
   var count = 0
@@ -150,4 +151,36 @@ test "among thousands of routes, one is threaded where whole numbers say" {
     map_file.parse(each(text, sample_maps.star_text(1, 2200), sample_maps.random_text(1, 2, 2200)))
   problem = Problem(network, chains.find(network))
   for _ in 0..10 { expect_plain_thread(network, problem, edit rng) }
+}
+
+fn expect_obeyed(text: Str, seed: Int) {
+  (network, lines) = with_orders(text, seed, 12)
+  ordering = choose(network)
+  expect plain_pins.are_obeyed(network, lines, ordering.lanes)
+  sample_maps.expect_changes_only_at_junctions(network, ordering.lanes)
+  expect (seed, ordering.crossings) == (seed, plain_count(network, ordering.lanes))
+}
+
+test "order lines are obeyed, and the count of crossings is still true" (seed: Int, routes: u8) {
+  expect_obeyed(random_text(seed, 2 + routes % 3, 2 + routes % 19), seed)
+}
+
+test "so they are on rings, on chains that come back to their junction, and across gaps" {
+  set_time_limit(120s)
+  for seed in 0..1000 { expect_obeyed(block_text(seed, 2 + seed % 9), seed) }
+}
+
+test "on small maps with order lines, no other order that obeys them has fewer crossings" {
+  set_time_limit(120s)
+  var tried = 0
+  for seed in 0..500 {
+    for text in [random_text(seed, 3, 3), block_text(seed, 3)] {
+      (network, lines) = with_orders(text, seed, 6)
+      if lines.is_empty() { continue }
+      tried += 1
+      expect (seed, some(choose(network).crossings)) == (seed, plain_pins.fewest(network, lines))
+    }
+  }
+
+  expect tried >= 800
 }

@@ -4,9 +4,28 @@
 // beyond its own corridor. It doesn't reach across a gap in a route, so here each unbroken run of a
 // route is a strand of its own.
 import graph { Graph }
-import ./chains { Chains }
+import ./chains { Chains, Lanes }
 import ./network { CorridorId, Network, RouteId }
 import ./rings { Seam }
+
+// Whether each corridor has its pin's routes in the pin's order, whatever lies between them.
+pub spec fn are_obeyed(lanes: Lanes, network: Network) -> Bool {
+  lanes.size == network.corridors.size and every id, corridor in network.corridors {
+    if corridor.pin is some(pin) {
+      lanes[id].filter(route => pin.routes.has(route)) == pin.routes
+    }
+  }
+}
+
+// The search that proposes the lanes isn't proved, so they're checked.
+pub fn check(lanes: Lanes, network: Network) {
+  require lanes.size == network.corridors.size
+  require every id, corridor in network.corridors {
+    if corridor.pin is some(pin) { chains.in_order(lanes[id], pin.routes) == pin.routes }
+  }
+
+  claim are_obeyed(lanes, network)
+}
 
 // A chain that has a pin on some corridor. Its strands are numbered from 0.
 pub data PinnedChain {
@@ -79,6 +98,8 @@ fn Strands.new(network: Network, chains: Chains, member: CorridorId) -> Strands 
 pub fn Strands.at(self, corridor: CorridorId, route: RouteId) -> Int {
   @numbers.get((corridor, route)) else panic("the route uses the corridor")
 }
+
+pub fn Strands.repeat_a_route(self) -> Bool { Set.of(@routes).size < @routes.size }
 
 // Leads from each strand to those that have to be on its right, or is none if the pairs clash.
 fn Strands.rights(self, pairs: [Pair]) -> Graph? {

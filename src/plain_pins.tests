@@ -42,6 +42,10 @@ fn View.is_met(self, network: Network, lanes: [List<RouteId>]) -> Bool {
   seen_from(network, lanes, @at, @direction).filter(route => @routes.has(route)) == @routes
 }
 
+pub fn are_obeyed(network: Network, lines: [Text], lanes: [List<RouteId>]) -> Bool {
+  views(network, lines).flatten().all(view => view.is_met(network, lanes))
+}
+
 fn permutations(routes: [RouteId]) -> List<List<RouteId>> {
   if routes.is_empty() { return [[]] }
   routes.flat_map(first => {

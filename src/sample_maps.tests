@@ -90,6 +90,20 @@ pub fn order_lines(network: Network, seed: Int, most: Int) -> List<Text> {
   lines
 }
 
+// A map with some order lines that don't clash, and those lines.
+pub fn with_orders(text: Str, seed: Int, most: Int) -> (Network, List<Text>) {
+  var lines = order_lines(map_file.parse(text), seed, most)
+  loop {
+    network = map_file.parse("{lines.join("\n")}\n{text}") catch mistake {
+      expect mistake.message.ends_with("where there's no junction")
+      _ = lines.remove(mistake.line - 1)
+      continue
+    }
+
+    return (network, lines)
+  }
+}
+
 const city_side = 6
 
 // The cells that a route of a city could pass, and whether it would stop at each.
