@@ -3,7 +3,7 @@ import ./map_file
 import ./network { Route }
 import ./order
 import ./placing { painted_at, ribbons_of }
-import ./sample_maps { crossings_at, random_network, star_text }
+import ./sample_maps { crossings_at, random_network, random_text, star_text, with_orders }
 
 type TestWidth = Int where 2 <= it <= 9
 
@@ -63,19 +63,31 @@ test "so they do at any width" (seed: Int, width: Width) {
   expect_only_needed_crossings(network, order.choose(network).lanes, width)
 }
 
+test "so they do where order lines force a poor order" (seed: Int, width: Width) {
+  (network, _) = with_orders(random_text(seed, 3, 7), seed, 12)
+  expect_only_needed_crossings(network, order.choose(network).lanes, width)
+}
+
 test "so they do where a hundred routes meet from all sides" {
   set_time_limit(120s)
   network = map_file.parse(star_text(each(0..3), 100))
   expect_only_needed_crossings(network, order.choose(network).lanes, each(2, 1000))
 }
 
-test "a route's ribbon has no breaks" (seed: Int, width: TestWidth) {
-  network = random_network(seed, 3, 5)
+fn expect_no_breaks(network: Network, width: Width) {
   layout = Layout(network, order.choose(network).lanes, width, 0)
   all = ribbons_of(layout)
 
   // Route 0 may have a second line that doesn't meet its first. The next test covers those that do.
   for route in network.routes[1..] { expect ink_in(all, route.color).patches() == 1 }
+}
+
+test "a route's ribbon has no breaks" (seed: Int, width: TestWidth) {
+  expect_no_breaks(random_network(seed, 3, 5), width)
+}
+
+test "nor has it where order lines force a poor order" (seed: Int, width: TestWidth) {
+  expect_no_breaks(with_orders(random_text(seed, 3, 5), seed, 12).0, width)
 }
 
 test "a ribbon never stops short of the rest of its route" (seed: Int, width: Width) {

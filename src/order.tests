@@ -184,3 +184,17 @@ test "on small maps with order lines, no other order that obeys them has fewer c
 
   expect tried >= 800
 }
+
+test "with order lines, it still chooses just what the plain search does" {
+  set_time_limit(120s)
+  var tried = 0
+  for seed in 0..100 {
+    (network, _) = with_orders(random_text(seed, 2 + seed % 3, 2 + seed % 13), seed, 12)
+    pinned = pins.find(network, chains.find(network))
+    if pinned.any((_, chain) => chain.strands.repeat_a_route()) { continue }
+    tried += 1
+    expect (seed, choose(network)) == (seed, plain_order.choose(network))
+  }
+
+  expect tried >= 80
+}

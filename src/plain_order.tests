@@ -1,8 +1,9 @@
 // The plain version of order.stet's search. It really takes each route off the map, and prices each
-// of its slots against every other link at the junction. The two have to make the same choices.
+// of its slots against every other link at the junction. The two have to make the same choices,
+// unless a route has several strands in a pinned chain. plain_pins covers that.
 import random
 import ./order { Ordering }
-import ./chains { Chains }
+import ./chains { Chains, Membership }
 import ./compass { Direction }
 import ./network { Network, Place, RouteId, is_forward }
 
@@ -12,6 +13,7 @@ const search_count = 8
 // than crossing where they part.
 const crossing_cost = 1 << 20
 const swap_cost = crossing_cost + 1
+const disobeying_cost = 1 << 50
 
 // One route in one chain.
 data Strand { chain: Int, route: RouteId, links: List<Int> = [] }
@@ -28,6 +30,7 @@ type Problem {
   route_strands: List<List<Int>>,
   links: List<Link> = [],
   junction_starts: List<Int> = [0],  // Each junction's links lie between two of these.
+  pinned: Set<(Int, Int)> = Set(),   // each strand that has to be left of another, and that other
 }
 
 fn Problem.new(network: Network, chains: Chains) -> Problem {
@@ -51,7 +54,24 @@ fn Problem.new(network: Network, chains: Chains) -> Problem {
     if place.is_junction() { problem.add_junction(place, chains, strand_ids) }
   }
 
+  for id, corridor in network.corridors {
+    Membership { chain, is_reversed } = chains.memberships[id]
+    var listed =
+      (corridor.pin else continue).routes.filter_map(route => strand_ids.get((chain, route)))
+    if is_reversed { listed.reverse() }
+    for i in 1..listed.size { problem.pin(listed[i - 1], listed[i]) }
+  }
+
   problem
+}
+
+// Adds a pair, and all those that follow from it.
+fn Problem.pin(edit self, left: Int, right: Int) {
+  if not @pinned.add((left, right)) { return }
+  for (one, other) in @pinned.keys() {
+    if other == left { @pin(one, right) }
+    if one == right { @pin(left, other) }
+  }
 }
 
 fn Problem.add_junction(edit self, place: Place, chains: Chains, ids: Map<(Int, RouteId), Int>) {
@@ -219,6 +239,11 @@ fn Search.node(self, problem: Problem, strand: Int, parent: (Int, Int)?) -> Node
       @price(problem, link, 0, slot, edit prices)
       costs[slot] += prices[slot]
     }
+  }
+
+  for i, other in @orders[problem.strands[strand].chain] {
+    if problem.pinned.has((other, strand)) { costs[..=i].fill(disobeying_cost) }
+    if problem.pinned.has((strand, other)) { costs[i + 1..].fill(disobeying_cost) }
   }
 
   Node { strand, parent, costs }

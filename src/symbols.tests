@@ -10,7 +10,7 @@ import ./placing { moved, painted_at, ribbons_of }
 import ./plain_painter { plain_image }
 import ./png_reader { image_of }
 import ./raster { Picture }
-import ./sample_maps { random_network, star_text }
+import ./sample_maps { random_network, random_text, star_text, with_orders }
 import ./samples { Patch }
 
 expect runs_of([true, true, false, true]) == [Run { first: 0, last: 1 }, Run { first: 3, last: 3 }]
@@ -50,6 +50,10 @@ test "so it does in wide bundles" {
 
 test "so it does at any width" (seed: Int, width: Width) {
   expect_right_marks(random_network(seed, 3, 7), width)
+}
+
+test "so it does where order lines force a poor order" (seed: Int, width: Width) {
+  expect_right_marks(with_orders(random_text(seed, 3, 7), seed, 12).0, width)
 }
 
 test "so it does where a hundred routes meet from all sides" {
