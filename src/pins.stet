@@ -56,6 +56,7 @@ pub fn find(network: Network, chains: Chains) -> Pins fails Clash {
 }
 
 // Two strands whose routes a line lists next to each other, as seen looking along the chain.
+// `line` is the first that does.
 data Pair { line: Int, left: Int, right: Int }
 
 pub type Strands {
@@ -68,7 +69,7 @@ pub type Strands {
 // Those of the chain that has this corridor.
 fn Strands.new(network: Network, chains: Chains, member: CorridorId) -> Strands {
   (corridors, is_ring) = chains.walk(network, member)
-  var strands = Strands {}, pairs = Set<Pair>()
+  var strands = Strands {}, first_lines = Map<(Int, Int), Int>()
   for i, id in corridors {
     for route in network.corridors[id].routes {
       earlier = if i == 0 { none } else { copy strands.numbers.get((corridors[i - 1], route)) }
@@ -80,11 +81,13 @@ fn Strands.new(network: Network, chains: Chains, member: CorridorId) -> Strands 
     var listed = pin.routes.map(route => strands.at(id, route))
     if chains.memberships[id].is_reversed { listed.reverse() }
     for j in 1..listed.size {
-      _ = pairs.add(Pair { line: pin.line, left: listed[j - 1], right: listed[j] })
+      edit first = first_lines.get_or_insert((listed[j - 1], listed[j]), pin.line)
+      first = min(first, pin.line)
     }
   }
 
-  strands.pairs = pairs.keys().sorted_by(pair => pair.line)
+  strands.pairs = first_lines.map(((left, right), line) => Pair { line, left, right })
+  strands.pairs.sort_by(pair => pair.line)
   if is_ring {
     (first, last) = (corridors[0], corridors[corridors.size - 1])
     strands.seams = network.corridors[last].routes.filter_map(route => {
