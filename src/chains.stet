@@ -278,11 +278,11 @@ pub fn Chains.lanes(self, network: Network, orders: [List<RouteId>]) -> Lanes {
 
 // Checks lanes that weren't taken from one order for each chain.
 pub fn check_sides(lanes: Lanes, network: Network) {
-  require lanes.size == network.corridors.size
+  proved require has_every_route(lanes, network)
   require every place in network.places {
     every one in Direction.all {
       if place.arm(one) is some(a) and onward(place, one) is some((other, b)) {
-        sides_are_kept(lanes[a], one, lanes[b], other)
+        are_mirrored(looking_along(lanes[a], one), looking_along(lanes[b], other))
       }
     }
   }
@@ -290,11 +290,32 @@ pub fn check_sides(lanes: Lanes, network: Network) {
   claim changes_only_at_junctions(lanes, network)
 }
 
-fn sides_are_kept(a: [RouteId], one: Direction, b: [RouteId], other: Direction) -> Bool {
-  var leaving = copy a, arriving = copy b
-  if not is_forward(one) { leaving.reverse() }
-  if is_forward(other) { arriving.reverse() }
-  in_order(leaving, arriving) == in_order(arriving, leaving)
+fn looking_along(routes: [RouteId], arm: Direction) -> List<RouteId> {
+  claim result == seen_along(routes, arm)
+
+  if is_forward(arm) { routes } else { routes.reversed() }
+}
+
+// Whether the routes that two lists share come in opposite orders.
+fn are_mirrored(one: [RouteId], other: [RouteId]) -> Bool {
+  claim if result and has_no_repeats(other) { keep_their_sides(one, other) }
+
+  var last = other.size
+  for done, route in one {
+    invariant if has_no_repeats(other) {
+      keep_their_sides(one[..done], other) and every left in 0..done {
+        every i in 0..other.size {
+          if other[i] == one[left] { i >= last }
+        }
+      }
+    }
+
+    at = other.find(route) else continue
+    if at >= last { return false }
+    last = at
+  }
+
+  true
 }
 
 spec fn is_taken_from(lanes: [RouteId], order: [RouteId], membership: Membership) -> Bool {

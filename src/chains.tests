@@ -43,3 +43,6 @@ test "a ring with no junction is one chain, whichever way its corridors point" {
   expect chains.count == 1
   sample_maps.expect_changes_only_at_junctions(network, chains.lanes(network, [[0, 1]]))
 }
+
+expect are_mirrored([1, 2, 3], [3, 4, 1])
+expect not are_mirrored([1, 2, 3], [1, 4, 3])

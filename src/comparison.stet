@@ -8,6 +8,7 @@ import ./ground { Ground, Line, is_served }
 import ./labels { Label }
 import ./network { Network }
 import ./order { Ordering }
+import ./pins
 import ./raster { Picture }
 import ./scene { TooLarge }
 
@@ -24,6 +25,7 @@ pub type Comparison {
   claim every map, network in @networks {
     has_every_route(@orderings[map].lanes, network)
       and changes_only_at_junctions(@orderings[map].lanes, network)
+      and pins.are_obeyed(@orderings[map].lanes, network)
   }
 
   // A map's dashes are for just the ground that the base serves and it doesn't.

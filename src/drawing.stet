@@ -9,6 +9,7 @@ import ./labels { Label }
 import ./layout { Extent, Layout }
 import ./legend
 import ./network { Network, PlaceId }
+import ./pins
 import ./png { Side }
 import ./raster { Picture }
 import ./scene { Letter, Scene, TooLarge }
@@ -25,6 +26,7 @@ pub data Style {
 pub fn draw(network: Network, lanes: Lanes, style: Style) -> Picture fails TooLarge {
   proved require chains.has_every_route(lanes, network)
   proved require chains.changes_only_at_junctions(lanes, network)
+  proved require pins.are_obeyed(lanes, network)
 
   var draft = Draft(network, lanes, style)
   draft.place_names()
@@ -51,6 +53,7 @@ pub type Draft {
 pub fn Draft.new(network: Network, lanes: Lanes, style: Style) -> Draft fails TooLarge {
   proved require chains.has_every_route(lanes, network)
   proved require chains.changes_only_at_junctions(lanes, network)
+  proved require pins.are_obeyed(lanes, network)
 
   layout = Layout(network, lanes, style.width, style.spacing)
   stations = layout.hubs.map(hub => Symbol.of(hub, layout.metrics))

@@ -13,6 +13,7 @@ import ./hubs {
   two_arms_keep_their_sides,
 }
 import ./network { Bulk, CorridorId, Network, Place, PlaceId }
+import ./pins
 import ./png
 import ./tiles { paper }
 import ./scale
@@ -64,6 +65,7 @@ pub type Layout {
 // The step is the least at which everything fits, and is at least `spacing` ribbon widths.
 pub fn Layout.new(network: Network, lanes: Lanes, width: Width, spacing: Size) -> Layout {
   proved require has_every_route(lanes, network) and changes_only_at_junctions(lanes, network)
+  proved require pins.are_obeyed(lanes, network)
   claim if succeeds { identical(result.network, network) }
 
   // Each hub's arms have the lanes that were chosen for its place's corridors.
