@@ -1,3 +1,4 @@
+import ./compass { Direction }
 import ./map_file
 import ./plain_order
 import ./plain_pins
@@ -197,4 +198,21 @@ test "with order lines, it still chooses just what the plain search does" {
   }
 
   expect tried >= 80
+}
+
+test "two routes that could trade places in a ring's fan keep their sides all the way round" {
+  var paths: List<Text> = ["e g a c", "a c d", "c e f", "d e g a b"]
+  if each(true, false) {
+    paths = paths.map(path => path.words().list().reversed().join(" "))
+  }
+
+  var text = "corridor a c e g a\n"
+  for i, way in Direction.all { text.add("point {"habcdefg"[i..=i]} {way.dx} {way.dy}\n") }
+
+  for route, path in paths { text.add("route {route} #000000 {path}\n") }
+  lines = ["a b 3 1", "b c 0 1", "c d 1 2", "d e 2 3", "e f 2 0"].map(words => "order {words}")
+  network = map_file.parse(text + lines.join("\n"))
+  lanes = choose(network).lanes
+  expect plain_pins.are_obeyed(network, lines, lanes)
+  sample_maps.expect_changes_only_at_junctions(network, lanes)
 }

@@ -36,6 +36,7 @@ pub fn order(routes: [RouteId], pairs: [(Int, Int)], seams: [Seam]) -> List<Int>
     if not [0, size, -size].any(shift => settle(edit offsets, own, size, shift)) { return none }
   }
 
+  // A tie goes by the route, so that it comes out the same on both sides of the cut.
   List
     .filled_by(routes.size, strand => strand)
     .sorted_by(strand => (fans.labels[strand], offsets[strand], routes[strand]))
