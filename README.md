@@ -48,10 +48,32 @@ large gets its own message, and the others are still drawn.
   own route is joined to it by the straightest turn, except at a fork where the route stops. There it
   ends in a mark. A color whose red, green and blue are all f0 or more is a mistake, since it's too pale
   to see.
+- `order PLACE PLACE ROUTE ROUTE...` sets the order of some ribbons on a street. See below.
 
 Two of a route's lines are joined if they reach a common place, listed or not, or are both joined to a
 third. A bridge joins nothing. A route that falls into several pieces is still drawn, with a warning on
 standard error, such as `ribbons: city.map: warning: route 7 is in 2 pieces`.
+
+## Setting the order on a street
+
+    order mill corner X 1
+
+This covers each corridor on the straight line between the two places, through any places on the way.
+There, the listed routes lie in that order from left to right, looking from the first place toward the
+second. So looking east, the first is the northernmost. Routes that it leaves out may go beside or between
+them. A map may have many such lines, anywhere in the file. They're obeyed even if that costs crossings.
+The rest of the order is still chosen to reduce those, and the printed count is the true one.
+
+Order lines are checked after all the others, in the file's order. It's a mistake if:
+- It lists fewer than two routes, or one route twice.
+- A place or route is unknown.
+- The places are the same, or no straight run of corridors joins them.
+- A listed route doesn't use every corridor that the line covers.
+- It covers a corridor that an earlier order line covers, in either direction.
+
+Routes still change order only at junctions, where three or more corridors that carry routes meet. So
+`order corner pier 1 X` can't be added to the line above, since `corner` is only a bend. Such a clash is
+checked last, and is a mistake in the first line that can't be obeyed along with those before it.
 
 ## Comparing proposals
 
@@ -60,7 +82,7 @@ standard error, such as `ribbons: city.map: warning: route 7 is in 2 pieces`.
 **One frame.** At each width, all the pictures have one size and scale, so you can flip between them or
 overlay them. The scale is the largest that any map takes alone, and grows only if some name then has no
 room. Titles start at one spot above all the maps, and keys at one spot below them all. Routes are ordered
-as they'd be alone.
+as they'd be alone, with each map's own order lines.
 
 **Withdrawn service.** A route's ground is the stretches of grid that it covers, in either direction,
 however its lines and places divide them. Ground that some route covers in the base, and none in a
@@ -81,7 +103,7 @@ map, ribbons and symbols can hide them. `--spacing` brings them out.
 
 Routes are matched by name, and the base's come first. One is rerouted if its ground differs. Stations are
 matched by id, and are open if some route stops there. Ids come as the proposal declares them, or as the
-base does for lost stops and closed stations. Colors, titles and stations' names aren't compared.
+base does for lost stops and closed stations. Colors, titles, stations' names and order lines aren't compared.
 
 **Failures.** If the base can't be read or has a mistake, nothing is drawn or compared, though the
 proposals' own mistakes are still reported. A proposal that can't be read or has a mistake is left out,
@@ -113,6 +135,8 @@ These hold for every map and every width. Each says where its proof stops.
   both of its ends. Each of its routes gets just one lane, and no other route gets any.
 - The curves that join those lanes at a place are only tested, and so is finding which corridors a
   route's line follows.
+- Where an order line lies on a ring with no junction, or on a street between junctions where some route
+  has a gap, keeping sides is checked on every run instead.
 
 **A symbol marks every route that stops, and none that passes through.**
 - A route stops at a place just when the file declares it a station, and one of the route's lines lists
@@ -167,6 +191,9 @@ If one of these failed, the command would stop with an error, and not save that 
 
 - The search for an order isn't proved. Each order that it proposes is checked to have every route that
   it should, and none twice.
+- The lanes are checked to have each order line's routes in its order, in each corridor that it was found
+  to cover. It's proved that every picture's layout has lanes that passed. Reading the line, which finds
+  its corridors and which way it looks, is only tested.
 - A new corridor never takes the place of another at either of its ends.
 - Overflows and indexes are checked, where the compiler can't rule them out.
 
@@ -185,6 +212,10 @@ If one of these failed, the command would stop with an error, and not save that 
 - Ribbons that turn side by side are concentric, for each pair of directions and every width.
 - The number of crossings is true, and on over 100 small networks it's the least possible, as it is at
   one junction of 1,000 routes. On a large network it may not be.
+- On random networks, the lanes obey order lines as a plain version reads them, and the count of crossings
+  is true. On over 800 small ones it's the least that obeys them, though even on a small one it may not be.
+  The order is also read back from the pixels, with up to 400 routes.
+- On 600 small rings and streets, order lines are refused as a clash just when no lanes could obey them.
 - The order of the routes, the scale and the names' positions are those that plain versions choose. A
   whole search is compared with up to 120 routes, and one step of it with 2,200. Names are compared up
   to the greatest width, on maps and with names that nearly fill the largest picture.
