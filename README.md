@@ -127,70 +127,67 @@ and 72 MB. The time to order the routes grows with the cube of how many share on
 
 ## What's proved
 
-These hold for every map and every width. Each says where its proof stops.
+These hold at every width, for every map that's accepted. They're about the layout that a picture is drawn
+from, and not about its pixels. Two jobs that they rely on are only tested:
+- Reading the map: that a correct one is accepted, that its positions and colors are the ones written,
+  and which corridors each route follows.
+- Making the picture: that each shape is painted, where the layout has it and in the right layer, and
+  that the PNG file has those pixels. Only the steps of painting that are named below are proved.
 
 **Routes change order only at junctions.**
-- In the layout that a picture is drawn from, any two routes stay on the same sides of each other at a
-  place with two corridors, even around a ring. A corridor has the same routes in the same lanes at
-  both of its ends. Each of its routes gets just one lane, and no other route gets any.
-- The curves that join those lanes at a place are only tested, and so is finding which corridors a
-  route's line follows.
+- Any two routes stay on the same sides of each other at a place with two corridors, even around a ring.
+  A corridor has the same routes in the same lanes at both of its ends.
+- The curves that join those lanes at a place are only tested.
 - Where an order line lies on a ring with no junction, or on a street between junctions where some route
   has a gap, keeping sides is checked on every run instead.
 
 **A symbol marks every route that stops, and none that passes through.**
 - A route stops at a place just when the file declares it a station, and one of the route's lines lists
   it without parentheses. No station or route in the file is lost.
-- A place has a symbol just when some route stops there. Each route that stops has a mark across its
-  lane on every way that's drawn for it through the place, so on each branch, and wherever it ends there.
-  No mark spans the lane of a route that doesn't stop.
-- That a route gets all its ways through a place is only tested. So are turning lanes into a mark's
-  position, its size, the necks, and that they're painted at all, and at the right place.
+- A place has a symbol just when some route stops there. A route that stops has a mark on each of its
+  ribbons that goes through the place or ends there. No mark spans the lane of a route that doesn't stop.
+- Which of a route's ribbons are joined at a place is only tested. So are a mark's exact position and
+  size, and the necks, which are the lines that join a station's marks.
 
-**No route is too pale to see.** In a map that's accepted, each route's red, green or blue is below f0.
-That every other color is accepted is only tested.
+**No route is too pale to see.** Each route's red, green or blue is below f0.
 
 **Ribbons in a straight corridor have equal widths and gaps.**
 - A corridor's lanes all have one width and one gap, and never overlap. Between its ends, each ribbon's
   shape fills just its lane, in its route's color. Where those ends are is only tested.
-- A pixel has 4 by 4 samples. Such a shape has exactly four samples across for each pixel of its lane,
-  and none in a gap. The spans that the painter makes for it have exactly those samples. On the lines
-  where it finds a ribbon to be straight, so that its rows can be reused, each is a copy of the one above.
-- Passing the shapes and their positions from each of those steps to the next is only tested. So are
-  choosing the bands and tiles to paint, layering and averaging the spans into pixels, and the PNG file.
+- A pixel's color comes from 4 by 4 samples. Given such a shape, the painter finds all the samples in its
+  lane, and none in a gap. Averaging them into pixels, and reusing a corridor's rows, are only tested.
 
 **A position of the grid falls on the same pixel in all of a comparison's pictures.**
-- A picture that's drawn in a frame has the frame's size, and the layout that it's drawn from has each
-  place on the pixel that the frame gives for that position.
+- A picture that's drawn in a frame has the frame's size, and its layout has each place on the pixel that
+  the frame gives for that position.
 - That a width's pictures all get one frame, and that it doesn't depend on the order of the proposals,
-  are only tested. So is painting the shapes where the layout has them.
+  are only tested.
 
 **Every change in a route's ground or stops is found, and no other.**
 - A route of the base is found to be removed just when the proposal has none of its name. Otherwise it's
   found to be rerouted just when some piece of the grid is under its corridors in one map and not the
   other. The stops that it gains or loses are just the ids where it stops in only one.
-- Finding which corridors a route's line follows is only tested. So are the added routes, the stations'
-  changes, and the wording and order of the printed lines.
+- Finding added routes, finding stations that opened, closed or moved, and printing the changes are only
+  tested.
 
 **Dashes lie on just the ground that lost all its routes.**
 - The ground that a comparison keeps for a map's dashes is just what's under one of the base's corridors,
   and none of that map's. When a line is cut into dashes, none goes beyond its ends.
-- That those corridors are just the ones in use is only tested. So are turning the ground into pixels,
-  and that the dashes are painted at all.
+- That those corridors are just the ones in use is only tested, and so is scaling the ground to pixels.
 
-**Some of the tuned code's narrow numbers are wide enough.**
-- The routine for circles with a radius of under 128 pixels finds exactly the right samples, though it
-  takes roots in 32-bit floats. The one for 262,144 pixels and up finds the exact length of a chord.
-  The sizes in between, and working out where a circle lies in a band, are only tested.
-- A pixel's samples are counted exactly, many to a word.
-- In a row of up to 1,000,000 pixels, the size of a run's code never spills into the flag beside it.
+**Some of the shortcuts that make painting fast are exact.**
+- A circle with a radius of under 128 pixels gets exactly the right samples. For a radius of 262,144
+  pixels and up, its width on each line is exact. The sizes in between, and placing any circle, are only
+  tested.
+- The samples that a shape covers in a pixel are counted exactly.
+- When a row of up to 1,000,000 pixels is compressed, the length of a run's code never overflows.
 
 ## What's checked on every run
 
 If one of these failed, the command would stop with an error, and not save that picture.
 
-- The search for an order isn't proved. Each order that it proposes is checked to have every route that
-  it should, and none twice.
+- The search for an order isn't proved. Its answer is checked, so that each of a corridor's routes gets
+  just one lane, and no other route gets any.
 - The lanes are checked to have each order line's routes in its order, in each corridor that it was found
   to cover. It's proved that every picture's layout has lanes that passed. Reading the line, which finds
   its corridors and which way it looks, is only tested.
