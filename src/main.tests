@@ -722,3 +722,43 @@ test "a mistake in an order line gives its number, and no picture" with scenario
     }
   })
 }
+
+fn image_at(name: Str) -> png_reader.Image {
+  png_reader.decode(read_file_bytes(name) else panic("{name} wasn't saved"))
+}
+
+test "two branches at one fork are drawn as if their turns were written out" with scenarios {
+  (other, crossings) =
+    each(("", "0 crossings"), ("station g 0 0\ncorridor g p\nroute 2 #0072ce g p e", "1 crossing"))
+
+  fork = """
+    station w 0 1
+    station e 2 1
+    station n 1 0
+    station f 2 2
+    point p 1 1
+    corridor w e
+    corridor n p f
+    route 1 #e4002b w p
+    route 1 #e4002b e p n
+    route 1 #e4002b f p
+    {other}
+    """
+  mirror = fork.replace("w 0", "w 2").replace("e 2", "e 0").replace("f 2", "f 0")
+  with_tool(() => {
+    write_file("fork.map", fork)
+    write_file("mirror.map", mirror.replace("g 0", "g 2"))
+    write_file("written.map", fork.replace("w p\n", "w p e\n").replace("b f p", "b f p w"))
+    expect run_command("fork.map mirror.map written.map --no-text --spacing 14") == CommandResult {
+      stdout: """
+        fork-8.png: 286 x 285, {crossings}
+        mirror-8.png: 286 x 286, {crossings}
+        written-8.png: 286 x 285, {crossings}
+
+        """,
+    }
+
+    is_same = image_at("fork-8.png") == image_at("written-8.png")
+    expect is_same
+  })
+}
