@@ -38,3 +38,51 @@ test "a route has the pieces that joining its lines would leave" (seed: Int) {
 
   expect map_file.parse(text).piece_counts() == lines.map(own => plain_piece_count(own))
 }
+
+// A turn, whichever way it's taken.
+fn way_between(route: Int, one: Direction, other: Direction) -> (Int, Int, Int) {
+  (route, min(Int(one), Int(other)), max(Int(one), Int(other)))
+}
+
+// Two routes have lines that go through a station, and lines that just start or end there. Only the
+// second route may stop.
+test "each branch gets its own straightest turn, whichever others end there" (seed: Int) {
+  var rng = random.new(seed), text = "station hub 0 0\n"
+  for way in Direction.all {
+    text.add("point {way.name} {way.dx} {way.dy}\ncorridor hub {way.name}\n")
+  }
+
+  var used = List<Direction>(), lines = List<(Int, List<Direction>)>()
+  hubs = ["(hub)", if rng.chance(0.5) { "hub" } else { "(hub)" }]
+  for line in 0..rng.between(2, 10) {
+    (route, from) = (line % 2, Direction.all[rng.below(8)])
+    var arms: List<Direction> = [from], words: List<Str> = [from.name, hubs[route]]
+    if rng.chance(0.3) {
+      arms.push(from.turned(rng.between(1, 7)))
+      words.push(arms[1].name)
+    } else if rng.chance(0.5) {
+      words.reverse()
+    }
+
+    text.add("route {route} #000000 {words.join(" ")}\n")
+    for arm in arms { used.push_unique(arm) }
+    lines.push((route, arms))
+  }
+
+  var expected = Set<(Int, Int, Int)>()
+  for (route, arms) in lines {
+    if arms.size == 2 { _ = expected.add(way_between(route, arms[0], arms[1])) }
+    (end, own) = (arms[0], lines.filter(line => line.0 == route).map(line => line.1))
+    if own.any(line => line.size == 2 and line.has(end)) { continue }
+
+    // These are in the order that they were first used, which settles a tie.
+    others = used.filter(arm => arm != end and own.any(line => line.has(arm)))
+    if others.size > 1 and hubs[route] == "hub" { continue }
+    straightest = others.min_by(arm => arm.unit().dot(end.unit())) else continue
+    _ = expected.add(way_between(route, end, straightest))
+  }
+
+  turns = map_file.parse(text).places[0].turns
+  expect turns.map(turn => way_between(turn.route, turn.from, turn.to)).sorted()
+    == expected.keys().sorted()
+}
