@@ -24,6 +24,7 @@
 11. Dashes lie on just the ground that lost all its routes.
 12. In every picture, an order line's routes lie in its order, in each corridor that it covers.
 13. A map without order lines pays nothing for them: it keeps its pixels and its speed.
+14. Every branch gets its straightest turn.
 
 ## Other rules
 - A junction is a place where three or more corridors that carry routes meet. A bend isn't one, and nor
@@ -33,8 +34,9 @@
 - On diagonals, equal widths win over exact concentricity, since a pixel grid can't have both. So
   right-angle bends are exactly concentric, while in a bend of 45 or 135 degrees the centers drift by up
   to half a pixel from one ribbon to the next, which adds up across a bundle.
-- A branch whose line stops just at its fork gets the straightest turn, and in a tie the corridor that a
-  route line uses first.
+- A branch whose line stops just at its fork gets the straightest turn, whichever other lines end there,
+  and in a tie the corridor that a route line uses first. A line that ends along another, which goes on
+  through that place, just follows it.
 - A route that stops at a station on any visit is marked on all of them.
 - The time to order the routes may grow with the cube of how many share one junction.
 - The count of crossings covers junctions. It leaves out bridges, which no order could avoid.

@@ -204,6 +204,8 @@ If one of these failed, the command would stop with an error, and not save that 
   crossings and symbols are also tried where 100 routes meet.
 - Names wrap as a plain version does, and keep their words in order. Their lines touch nothing, not even
   each other, and line up toward their station. Other names and stations are kept away from them.
+- Each line that just starts or ends on its own route gets its own straightest turn, whichever others end
+  there.
 - The pieces of a route are as many as joining its lines, two at a time, would leave.
 - A neck that goes beneath the ribbons shows between them and covers none, at widths up to 16.
 - Ribbons that turn side by side are concentric, for each pair of directions and every width.

@@ -185,11 +185,16 @@ pub fn Network.join_loose_ends(edit self) {
     and every at, place in @places { place == Place { ..(old @places)[at], turns: place.turns } }
 
   for at in 0..@places.size {
-    for arm in Direction.all {
-      for route in copy @corridors[@places[at].arm(arm) else continue].routes {
-        if @way_on(@places[at], route, arm) is some(onward) { @add_turn(route, at, arm, onward) }
+    // They're all chosen before any is added, since an end that another is joined to would no
+    // longer seem loose.
+    var joins = List<Turn>()
+    for from in Direction.all {
+      for route in @corridors[@places[at].arm(from) else continue].routes {
+        if @way_on(@places[at], route, from) is some(to) { joins.push(Turn { route, from, to }) }
       }
     }
+
+    for join in joins { @add_turn(join.route, at, join.from, join.to) }
   }
 }
 
