@@ -762,3 +762,59 @@ test "two branches at one fork are drawn as if their turns were written out" wit
     expect is_same
   })
 }
+
+// Whether a color goes along a row or a column in one piece.
+fn is_whole(pixels: [u32], color: u32) -> Bool {
+  pixels.chunks_by(each => each).filter(run => run[0] == color).size == 1
+}
+
+test "the ribbon on top at a crossing isn't cut by the one beneath" with scenarios {
+  (width, printed) = each((8, ["286 x 286", "289 x 289"]), (32, ["1138 x 1138", "1152 x 1153"]))
+  places = """
+    point p 0 0
+    station w -1 0
+    station e 1 0
+    station n 0 -1
+    station s 0 1
+    station nw -1 -1
+    station sw -1 1
+    """
+  with_tool(() => {
+    write_file(
+      "cut.map",
+      """
+        {places}
+        corridor w e
+        corridor n s
+        corridor nw p sw
+        route 1 #e4002b w e
+        route 2 #0072ce n s
+        route 3 #f2a900 nw p sw
+        """,
+    )
+    write_file(
+      "bite.map",
+      """
+        {places}
+        station ne 1 -1
+        station se 1 1
+        corridor w e
+        corridor n s
+        corridor nw se
+        corridor ne sw
+        route 1 #e4002b e p se
+        route 2 #0072ce e p s
+        route 3 #00965e se p n
+        route 4 #f2a900 nw p ne
+        """,
+    )
+    expect run_command("cut.map bite.map -w {width} --no-text --spacing 14") == CommandResult {
+      stdout: "cut-{width}.png: {printed[0]}, 2 crossings\n"
+        + "bite-{width}.png: {printed[1]}, 2 crossings\n",
+    }
+
+    (cut, bite) = (image_at("cut-{width}.png"), image_at("bite-{width}.png"))
+    expect is_whole(List.filled_by(cut.width, x => cut.at(x, cut.height / 2)), red)
+    expect is_whole(List.filled_by(bite.height, y => bite.at(cut.width / 2, y)), green)
+  })
+}
