@@ -1,4 +1,5 @@
 // The area that some shapes cover, whatever lies in front of them, on evenly spaced rows.
+import ./compass { Octagon }
 import ./plain_spans { Span, each_span }
 import ./shapes { Shape }
 
@@ -53,4 +54,17 @@ pub fn Ink.patches(self) -> Int {
   }
 
   count
+}
+
+// Calls `visit` with the column and row of each point that a shape covers, on a square grid whose
+// points are `spacing` units apart. It only goes through the part that's in a window.
+pub fn each_point(shape: Shape, window: Octagon, spacing: Int, visit: fn(Int, Int)) {
+  bounds = shape.bounds.within(window)
+  for row in -bounds.reach(:north) / spacing - 1..=bounds.reach(:south) / spacing + 1 {
+    each_span(Shape { ..shape, bounds }, spacing * row + 33, span => {
+      for column in (span.left - 32).ceil_div(spacing)..=(span.right - 32).floor_div(spacing) {
+        visit(column, row)
+      }
+    })
+  }
 }

@@ -1,4 +1,4 @@
-import ./coverage { ink_in, ink_of, spacing_for }
+import ./coverage { each_point, ink_in, ink_of, spacing_for }
 import ./map_file
 import ./network { Route }
 import ./order
@@ -72,6 +72,54 @@ test "so they do where a hundred routes meet from all sides" {
   set_time_limit(120s)
   network = map_file.parse(star_text(each(0..3), 100))
   expect_only_needed_crossings(network, order.choose(network).lanes, each(2, 1000))
+}
+
+// A route is over another wherever its ribbon or its white edge is what shows on the other's
+// ribbon. At one place, two routes must never each be over the other.
+fn expect_whole_crossings(network: Network, width: Width) {
+  layout = Layout(network, order.choose(network).lanes, width, 0)
+  for place, hub in layout.hubs {
+    if hub.arms.size < 3 { continue }
+    (x, y) = layout.position(place)
+    window = hub.bounds.moved(x, y).widened(width, width)
+    var shown = Map<(Int, Int), u32>(), overs = Set<(u32, u32)>(), owner = paper
+    for shape in shapes_around(layout, place) {
+      if shape.color != paper { owner = shape.color }  // A white edge comes after its ribbon.
+      each_point(shape, window, max(width * pixel / 8, 64), (column, row) => {
+        top = copy shown.get_or_insert((column, row), owner)
+        if top != owner and shape.color != paper { _ = overs.add((top, owner)) }
+      })
+    }
+
+    expect (place, overs.filter(((top, beneath)) => overs.has((beneath, top))).size) == (place, 0)
+  }
+}
+
+test "where two ribbons cross, one is wholly on top, however three routes go through a point" {
+  set_time_limit(120s)
+  var text = "point hub 0 0\n", ways = List<Text>()
+  for i, way in Direction.all {
+    text.add("point {way.name} {way.dx} {way.dy}\ncorridor hub {way.name}\n")
+    for other in Direction.all[..i] { ways.push("{way.name} hub {other.name}") }
+  }
+
+  first = each(0..ways.size)
+  for second in 0..=first {
+    for third in 0..=second {
+      routes = [first, second, third].map(way => ways[way])
+      lines = List.filled_by(3, i => "route {i} #00000{i} {routes[i]}")
+      expect_whole_crossings(map_file.parse(text + lines.join("\n")), 8)
+    }
+  }
+}
+
+test "one is on top at any width, with branches and stations" (seed: Int, width: Width) {
+  expect_whole_crossings(random_network(seed, 3, 7), width)
+}
+
+test "one is on top where order lines force a poor order" (seed: Int, width: Width) {
+  text = star_text(seed, 10).replace("station", "point")
+  expect_whole_crossings(with_orders(text, seed, 12).0, width)
 }
 
 fn expect_no_breaks(network: Network, width: Width) {
