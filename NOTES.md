@@ -25,6 +25,7 @@
 12. In every picture, an order line's routes lie in its order, in each corridor that it covers.
 13. A map without order lines pays nothing for them: it keeps its pixels and its speed.
 14. Every branch gets its straightest turn.
+15. Where two ribbons cross, one of them is whole, and the other goes beneath it.
 
 ## Other rules
 - A junction is a place where three or more corridors that carry routes meet. A bend isn't one, and nor

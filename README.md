@@ -202,6 +202,8 @@ If one of these failed, the command would stop with an error, and not save that 
   rest of its route; ribbons at a place touch only if their order makes them cross; a symbol lies on each
   route that stops and touches no other; and every station's name is drawn and touches nothing. The
   crossings and symbols are also tried where 100 routes meet.
+- Where two routes cross at a junction, one is wholly on top. That's tried for every way that three routes
+  can go through a point, and on random networks at any width.
 - Names wrap as a plain version does, and keep their words in order. Their lines touch nothing, not even
   each other, and line up toward their station. Other names and stations are kept away from them.
 - Each line that just starts or ends on its own route gets its own straightest turn, whichever others end

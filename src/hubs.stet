@@ -20,9 +20,14 @@ pub type Hub {
   uses: List<Use>,        // for each lane of each arm
   first_lanes: [u32; 8],  // where each arm's are
 
-  // How far out each arm's front is. From there on its ribbons are straight, and a row of marks
-  // across them touches nothing else. The hub draws up to the front, and the corridor the rest.
+  // How far out each arm's front is. From there on its ribbons are straight and its corridor draws
+  // them, and a row of marks across them touches nothing else.
   pub readonly fronts: List<F64>,
+
+  // How far past the fronts it draws its ways. Unless marks push a front out, it only clears the
+  // middles of the curves. A corridor lies beneath all of a hub, so the hub has to draw both
+  // ribbons for the whole of a crossing.
+  overhang: F64,
 
   pub readonly bounds: Octagon,
   curve_bounds: List<Octagon>,  // around each way that isn't straight
@@ -190,6 +195,7 @@ pub fn Hub.new(place: Place, lanes: Lanes, bundles: [Bundle], metrics: Metrics) 
     uses,
     first_lanes,
     fronts,
+    overhang: if place.is_junction() and place.stops.is_empty() { metrics.clearance } else { 0.0 },
     bounds: Octagon { reaches: [0; 8] },
     curve_bounds,
   }
@@ -291,13 +297,14 @@ pub fn Hub.add_regions(self, edit out: List<Octagon>) {
   out.extend(@curve_bounds)
 }
 
-// Adds a way from front to front, made wider by `extra` on each side.
+// Adds a way from front to front, with any overhang, made wider by `extra` on each side.
 fn Hub.paint_way(self, way: Way, extra: F64, color: Color, edit out: List<Shape>) {
   way.paint(@arms, extra, color, edit out)
   first = out.size
   for (port, start) in way.ends(@arms) {
-    if start >= @fronts[port.arm] { continue }
-    along = (start - overlap, @fronts[port.arm])
+    end = @fronts[port.arm] + @overhang
+    if start >= end { continue }
+    along = (start - overlap, end)
     bounds = @arms[port.arm].stretch(port.lane, port.lane, along, extra)
 
     // The two halves of a straight way make one block.
