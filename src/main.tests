@@ -3,6 +3,7 @@ import server/scenarios {
   CommandResult, check_all_or_nothing, read_file_bytes, run_command, write_file,
 }
 import ./png_reader
+import ./symbols
 
 const line = "station a 0 0\nstation b 1 0\ncorridor a b\nroute 1 #ff0000 a b\n"
 
@@ -816,5 +817,36 @@ test "the ribbon on top at a crossing isn't cut by the one beneath" with scenari
     (cut, bite) = (image_at("cut-{width}.png"), image_at("bite-{width}.png"))
     expect is_whole(List.filled_by(cut.width, x => cut.at(x, cut.height / 2)), red)
     expect is_whole(List.filled_by(bite.height, y => bite.at(cut.width / 2, y)), green)
+  })
+}
+
+test "a station's neck is seen, whatever the order of the route lines" with scenarios {
+  var routes: List<Str> = [
+    "1 #e4002b w hub e", "2 #0072ce w hub", "3 #00965e hub e", "X #f2a900 n s",
+  ]
+  var text = """
+    station hub 0 0 Central
+    station w -1 0 West
+    station e 1 0 East
+    station n 0 -1 North
+    station s 0 1 South
+    corridor w e
+    corridor n s
+    """
+  while not routes.is_empty() { text.add("\nroute {routes.remove(each(0..routes.size))}") }
+  with_tool(() => {
+    write_file("neck.map", text)
+    expect run_command("neck.map -w 8 -w 16 --no-text --spacing 14") == CommandResult {
+      stdout: "neck-8.png: 286 x 286, 1 crossing\nneck-16.png: 568 x 568, 1 crossing\n",
+    }
+
+    // Each of these columns is between route X and one of Central's marks.
+    for width in [8, 16] {
+      image = image_at("neck-{width}.png")
+      for x in [image.width / 2 - width / 2 - 2, image.width / 2 + width / 2 + 1] {
+        column = List.filled_by(6 * width, y => image.at(x, image.height / 2 - 3 * width + y))
+        expect column.has(symbols.ink)
+      }
+    }
   })
 }
