@@ -1,12 +1,13 @@
+import random
 import ./bundles { Width }
-import ./compass { Direction }
-import ./coverage { ink_in, ink_of, spacing_for }
+import ./compass { Direction, pixel }
+import ./coverage { each_point, ink_in, ink_of, spacing_for }
 import ./drawing { Style, draw }
 import ./layout { Layout }
 import ./map_file
 import ./network { Network }
 import ./order
-import ./placing { moved, painted_at, ribbons_of }
+import ./placing { moved, painted_at, ribbons_of, ribbons_over }
 import ./plain_painter { plain_image }
 import ./png_reader { image_of }
 import ./raster { Picture }
@@ -98,4 +99,77 @@ test "a neck beneath the ribbons shows wherever they don't" (seed: Int, width: N
       if ribbons[i] == paper and line[i] == ink { expect color == ink }
     }
   }
+}
+
+// How many points of a neck show as ink outside the marks, on a grid of 32 to a ribbon's width.
+fn points_seen(layout: Layout, place: Int, symbol: Symbol, neck: Neck) -> Int {
+  (metrics, alone) = (layout.metrics, Symbol { marks: [], necks: [neck] })
+  own = painted_at(layout, place, (edit out) => alone.paint(neck.is_in_front, metrics, edit out))
+  marks = Symbol { ..symbol, necks: [] }
+  var all = painted_at(layout, place, (edit out) => marks.paint(true, metrics, edit out))
+    .map(shape => Shape { ..shape, color: paper })
+  all.append(front_of(layout, place))
+  all.append(ribbons_over(layout, layout.hubs.map(hub => Symbol.of(hub, metrics))))
+  all.append(own)
+
+  (window, spacing) = (own.last()?.bounds else return 0, compass.to_units(metrics.width) / 32)
+  var left = Set<(Int, Int)>(), seen = 0
+  for shape in own {
+    each_point(shape, window, spacing, (x, y) => { _ = left.add((x, y)) })
+  }
+
+  for shape in all {
+    each_point(shape, window, spacing, (x, y) => {
+      if not left.has((x, y)) { return }
+      _ = left.swap_remove((x, y))
+      seen += Int(shape.color == ink)
+    })
+  }
+
+  seen
+}
+
+fn expect_necks_seen(network: Network, width: Width) {
+  layout = Layout(network, order.choose(network).lanes, width, 0)
+  for place, hub in layout.hubs {
+    symbol = Symbol.of(hub, layout.metrics) else continue
+    expect symbol.necks.size == Set.of(symbol.marks.map(mark => mark.arm)).size - 1
+
+    // Along a straight street, the marks of two arms can stand in one row.
+    if hub.fronts == [0.0, 0.0] { continue }
+    for neck in symbol.necks { expect points_seen(layout, place, symbol, neck) >= 64 }
+  }
+}
+
+test "some of every neck is seen" (seed: Int, width: Width) {
+  expect_necks_seen(random_network(seed, 3, 5), width)
+}
+
+// A few routes with branches go through a station or end there, mostly along one street.
+test "so it is where routes end from both sides, or have branches" (seed: Int, width: Width) {
+  var rng = random.new(seed), text = star_text(seed, rng.below(3))
+  street = Direction.all[rng.below(8)]
+  for _ in 0..rng.between(2, 6) {
+    route = rng.below(4)
+    arms = List.filled_by(2, side => street.turned(4 * side + [0, 0, 0, 0, 1, -1, 2][rng.below(7)]))
+    words = [arms[0].name, if route == 0 { "(hub)" } else { "hub" }, arms[1].name]
+    (first, end) = [(0, 3), (0, 3), (0, 2), (1, 3)][rng.below(4)]
+    text.add("route r{route} #0000ff {words[first..end].join(" ")}\n")
+  }
+
+  expect_necks_seen(map_file.parse(text), width)
+}
+
+// The route forks on both sides of the station, so its marks are on the west and the east. It goes
+// straight between them, or else by two gentle bends that overlap.
+test "so it is where each mark is on just one ribbon of the same route" {
+  forks = "west north_west|west south_west|east north_east|east south_east"
+  middle = each("west east", "west north_east|east north_west")
+  var text = star_text(0, 0)
+  for ends in "{forks}|{middle}".split('|') {
+    text.add("route 1 #0000ff {ends.replace(" ", " hub ")}\n")
+  }
+
+  text.add("route X #00ff00 north (hub) {each("south", "south_east")}")
+  expect_necks_seen(map_file.parse(text), each(2, 8, 1000))
 }
