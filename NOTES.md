@@ -26,6 +26,7 @@
 13. A map without order lines pays nothing for them: it keeps its pixels and its speed.
 14. Every branch gets its straightest turn.
 15. Where two ribbons cross, one of them is whole, and the other goes beneath it.
+16. Some of every neck can be seen, and it covers no route that passes through.
 
 ## Other rules
 - A junction is a place where three or more corridors that carry routes meet. A bend isn't one, and nor
@@ -56,7 +57,8 @@
   two together. Every space that's written counts toward whether a name is over 16 characters.
 - A station's marks stand just outside any curves or crossings at its place. If they're on several
   corridors, necks join them, and a neck goes beneath a ribbon that passes through, and shows in the
-  gaps.
+  gaps. If the shortest neck would follow one ribbon all the way, it joins other ends of the marks, or
+  else runs beside that ribbon. Marks in one row across a street need no neck.
 - A ribbon that ends where it doesn't stop has a round end, a little short of the place, if its route
   has no other corridor there.
 - Each straight run of withdrawn ground begins and ends with a dash, however the base divides it, so the

@@ -209,7 +209,8 @@ If one of these failed, the command would stop with an error, and not save that 
 - Each line that just starts or ends on its own route gets its own straightest turn, whichever others end
   there.
 - The pieces of a route are as many as joining its lines, two at a time, would leave.
-- A neck that goes beneath the ribbons shows between them and covers none, at widths up to 16.
+- A neck that goes beneath the ribbons shows between them and covers none, at widths up to 16. At any
+  width, some of every neck is seen, unless its marks are in one row.
 - Ribbons that turn side by side are concentric, for each pair of directions and every width.
 - The number of crossings is true, and on over 100 small networks it's the least possible, as it is at
   one junction of 1,000 routes. On a large network it may not be.

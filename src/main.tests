@@ -843,10 +843,11 @@ test "a station's neck is seen, whatever the order of the route lines" with scen
     // Each of these columns is between route X and one of Central's marks.
     for width in [8, 16] {
       image = image_at("neck-{width}.png")
-      for x in [image.width / 2 - width / 2 - 2, image.width / 2 + width / 2 + 1] {
-        column = List.filled_by(6 * width, y => image.at(x, image.height / 2 - 3 * width + y))
-        expect column.has(symbols.ink)
-      }
+      columns = [image.width / 2 - width / 2 - 2, image.width / 2 + width / 2 + 1].map(x => {
+        List.filled_by(6 * width, y => image.at(x, image.height / 2 - 3 * width + y))
+      })
+
+      expect columns.flatten().has(symbols.ink)
     }
   })
 }

@@ -3,11 +3,13 @@
 //
 // The marks stand in a row at an arm's front, where nothing curves or crosses. If one arm doesn't
 // have all the ribbons that stop, other arms get rows too, and narrow necks join the rows. A neck
-// that would lie on a passing ribbon goes behind the ribbons, and shows in their gaps.
+// that would lie on a passing ribbon goes behind the ribbons, and shows in their gaps. So it
+// mustn't follow one ribbon all the way.
 import ./arms { Metrics }
-import ./compass { Octagon, Vector }
+import ./compass { Octagon, Vector, right_of }
 import ./curves { Way, goes_on, join_own_lanes }
 import ./hubs { Hub }
+import ./network { RouteId }
 import ./png { Color }
 import ./tiles { paper }
 import ./shapes { Shape }
@@ -45,7 +47,7 @@ pub fn runs_of(stops: [Bool]) -> List<Run> {
 }
 
 // A mark's middle line. Its ends are in the middles of the first and last lanes that it covers.
-data Mark { arm: Int, lanes: ProofOnly<Run>, ends: [Vector; 2] }
+data Mark { arm: Int, lanes: Run, ends: [Vector; 2] }
 
 // Whether it lies across its lanes at their arm's front, and all of their routes stop.
 spec fn Mark.is_true(self, hub: Hub) -> Bool {
@@ -137,7 +139,7 @@ fn add_marks(hub: Hub, index: Int, edit marks: List<Mark>) {
     }
 
     ends = [arm.point(run.first, hub.fronts[index]), arm.point(run.last, hub.fronts[index])]
-    marks.push(Mark { arm: index, lanes: proof_only(run), ends })
+    marks.push(Mark { arm: index, lanes: run, ends })
   }
 }
 
@@ -213,9 +215,21 @@ fn row_middle(hub: Hub, index: Int) -> Vector {
   arm.point(0, hub.fronts[index]).mix(arm.point(arm.last_lane(), hub.fronts[index]), 0.5)
 }
 
-// Joins each row to one before it, by the shortest neck that can be in front, or else the shortest.
+// An end of a mark, and the ribbon that it's on.
+data End { point: Vector, arm: Int, route: RouteId }
+
+fn Mark.end(self, hub: Hub, side: Int) -> End {
+  lane = [@lanes.first, @lanes.last][side]
+  End { point: @ends[side], arm: @arm, route: hub.arms[@arm].routes[lane] }
+}
+
+fn line_between(pair: [End; 2]) -> [Vector; 2] { [pair[0].point, pair[1].point] }
+
+fn distance_between(pair: [End; 2]) -> F64 { (pair[1].point - pair[0].point).length() }
+
+// Joins each row to one before it.
 fn necks(hub: Hub, marks: [Mark], metrics: Metrics) -> List<Neck> {
-  var necks = List<Neck>(), earlier = List<Vector>()
+  var necks = List<Neck>(), earlier = List<End>()
   if marks[0].arm == marks[marks.size - 1].arm { return necks }
 
   var curves = List<Vector>()
@@ -226,23 +240,65 @@ fn necks(hub: Hub, marks: [Mark], metrics: Metrics) -> List<Neck> {
   }
 
   for row in marks.chunks_by(mark => mark.arm) {
-    ends = row.flat_map(mark => mark.ends.list())
+    ends = row.flat_map(mark => [mark.end(hub, 0), mark.end(hub, 1)].list())
     var pairs = earlier.flat_map(from => ends.map(to => [from, to]))
-    pairs.sort_by(pair => (pair[1] - pair[0]).length())
+    pairs.sort_by(pair => distance_between(pair))
     earlier.extend(ends)
 
-    shortest = pairs.first() else continue
-    limit = (shortest[1] - shortest[0]).length() + 2.0 * metrics.pitch
-    clear = pairs.first_where(
-      pair => (pair[1] - pair[0]).length() <= limit and is_clear(hub, curves, pair, metrics)
-    )
-    necks.push(Neck { ends: clear else shortest, is_in_front: clear is not none })
+    limit = distance_between(pairs.first() else continue) + 2.0 * metrics.pitch
+    pairs.retain(pair => distance_between(pair) <= limit)
+    necks.push(best_neck(hub, curves, pairs, metrics))
   }
 
   necks
 }
 
-// The distance between the points of a passing ribbon that a neck is tried against.
+// The first of these that can be in front, or else the first that shows from behind. Failing that,
+// the first goes beside the ribbon that would hide it.
+fn best_neck(hub: Hub, curves: [Vector], pairs: [[End; 2]], metrics: Metrics) -> Neck {
+  if pairs.first_where(pair => is_clear(hub, curves, line_between(pair), metrics)) is some(pair) {
+    return Neck { ends: line_between(pair), is_in_front: true }
+  }
+
+  if pairs.first_where(pair => not follows_a_ribbon(hub, pair, metrics)) is some(pair) {
+    return Neck { ends: line_between(pair), is_in_front: false }
+  }
+
+  // It moves to the edge of the marks, on the side that it already leans to.
+  [from, to] = line_between(pairs[0])
+  right = right_of((to - from).normalize_or_zero())
+  side = if right.dot(hub.arms[pairs[0][0].arm].direction.unit()) < 0.0 { -right } else { right }
+  shift = side.scale(metrics.mark_radius - thin_radius(metrics))
+  Neck { ends: [from + shift, to + shift], is_in_front: false }
+}
+
+// Whether a neck never comes wholly out from beneath one route's ribbon. Any other has to cross a
+// gap or a white edge, where it shows.
+fn follows_a_ribbon(hub: Hub, pair: [End; 2], metrics: Metrics) -> Bool {
+  [from, to] = pair
+  if from.route != to.route { return false }
+  var ribbon = List<Vector>()
+  for way in hub.ways {
+    if way.route != from.route { continue }
+    way.add_points(hub.arms, point_spacing(metrics), edit ribbon)
+    for (port, start) in way.ends(hub.arms) {
+      arm = hub.arms[port.arm]
+      front = arm.point(port.lane, hub.fronts[port.arm])
+      ribbon.extend(points_along(arm.point(port.lane, start), front, metrics))
+    }
+  }
+
+  points_along(from.point, to.point, metrics).all(point => {
+    ribbon.any(middle => (middle - point).length() < metrics.width / 2.0 + thin_radius(metrics))
+  })
+}
+
+fn points_along(from: Vector, to: Vector, metrics: Metrics) -> List<Vector> {
+  steps = ((to - from).length() / point_spacing(metrics)).to_int() else panic("a length is finite")
+  List.filled_by(steps + 2, i => from.mix(to, F64(i) / F64(steps + 1)))
+}
+
+// The distance between the points of a ribbon that a neck is tried against.
 fn point_spacing(metrics: Metrics) -> F64 { metrics.pitch / 4.0 }
 
 // Whether a neck keeps as far from each passing ribbon as another ribbon would. `curves` has the
@@ -275,8 +331,10 @@ fn outline_width(metrics: Metrics) -> F64 { max(metrics.width / 4.0, 0.75) }
 // line.
 fn Neck.radius(self, metrics: Metrics) -> F64 {
   is_hollow = @is_in_front and (@ends[1] - @ends[0]).length() < 2.5 * metrics.pitch
-  outline_width(metrics) * if is_hollow { 1.7 } else { 0.65 }
+  if is_hollow { outline_width(metrics) * 1.7 } else { thin_radius(metrics) }
 }
+
+fn thin_radius(metrics: Metrics) -> F64 { outline_width(metrics) * 0.65 }
 
 // Adds the regions that the symbol covers.
 pub fn Symbol.add_bounds(self, metrics: Metrics, edit out: List<Octagon>) {

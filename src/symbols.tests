@@ -145,6 +145,10 @@ test "some of every neck is seen" (seed: Int, width: Width) {
   expect_necks_seen(random_network(seed, 3, 5), width)
 }
 
+test "so it is in a crowd that order lines force into a poor order" (seed: Int, width: Width) {
+  expect_necks_seen(with_orders(star_text(seed, 16), seed, 12).0, width)
+}
+
 // A few routes with branches go through a station or end there, mostly along one street.
 test "so it is where routes end from both sides, or have branches" (seed: Int, width: Width) {
   var rng = random.new(seed), text = star_text(seed, rng.below(3))
