@@ -4,6 +4,7 @@ import ./dashes { gray }
 import ./font { Font }
 import ./layout { Extent }
 import ./map_file
+import ./name_distances { expect_names_by_their_stations }
 import ./placing { moved, painted_at }
 import ./plain_ground { Step, plain_withdrawn }
 import ./plain_painter { plain_image }
@@ -50,6 +51,20 @@ test "the order of the proposals changes no frame and no name's place" (
   some(some(fitting)) = one.fittings.get(style) else panic("it fits")
   labels = fitting.labels[..1] + fitting.labels[1..].reversed()
   expect other.fittings.get(style) == some(some(Fitting { ..fitting, labels }))
+}
+
+test "in the frame, a name is twice as far from other stations as from its own" (
+  city: Int,
+  width: TestWidth,
+) {
+  style = Style { width }
+  comparison = compare(named_plans(city, 2) + [random_text(city, 5, 9)], style)
+  some(some(Fitting { frame, labels })) = comparison.fittings.get(style) else panic("it fits")
+  for map, placed in labels {
+    var draft = comparison.alone(map, style)
+    draft.share(frame.extent, frame.step, comparison.withdrawn[map])
+    expect_names_by_their_stations(draft.layout, Font(8), placed else panic("it fits"))
+  }
 }
 
 // The plain version tries every map afresh at each step.

@@ -4,6 +4,7 @@ import ./dashes
 import ./ground
 import ./hubs { Hub }
 import ./map_file
+import ./name_distances { expect_names_by_their_stations }
 import ./order
 import ./placing { label_shapes, painted_at, ribbons_of }
 import ./plain_wrapping { plain_lines }
@@ -144,6 +145,37 @@ test "so it does along a line of close stations, whichever way that runs" {
   }
 
   expect_wrapped_names_apart(text, 8)
+}
+
+fn expect_unmistakable(text: Str, width: Width) {
+  network = map_file.parse(text)
+  var layout = Layout(network, order.choose(network).lanes, width, 0)
+  stations = layout.hubs.map(hub => Symbol.of(hub, layout.metrics))
+  font = Font(max(3 * width / 2 + 1, 8))
+  labels = place_all(edit layout, stations, font)
+  expect_names_by_their_stations(layout, font, labels)
+}
+
+test "a name is twice as far from other stations as from its own" (seed: Int, width: Width) {
+  expect_unmistakable(random_text(seed, 4, 5), width)
+  expect_unmistakable(with_names(random_text(seed, 3, 4), seed), width)
+}
+
+test "so it is on parallel streets, however little of its box the letters fill" {
+  name = each("Eastgate", ".", "'T'", "_ -", "\u{a0}\u{a0}\u{a0}Elm", "L Saint-Germain-des-Pres J")
+  way = each(compass.Direction.all[..4])
+  var text = ""
+  for street in 0..3 {
+    for i in 0..3 {
+      (x, y) = (i * way.dx + street * way.dy, i * way.dy + street * Int(way.dy == 0))
+      text.add("station s{street}{i} {x} {y} {name}\n")
+    }
+
+    text.add("corridor s{street}0 s{street}2\n")
+    text.add("route {street} #000000 s{street}0 s{street}1 s{street}2\n")
+  }
+
+  expect_unmistakable(text, each(2, 8, 16))
 }
 
 test "long names have room, even at a station with all eight arms" {
