@@ -27,6 +27,8 @@
 14. Every branch gets its straightest turn.
 15. Where two ribbons cross, one of them is whole, and the other goes beneath it.
 16. Some of every neck can be seen, and it covers no route that passes through.
+17. Every name is at least twice as far from any other station's marks as from the nearest of its own,
+    measured from its letters.
 
 ## Other rules
 - A junction is a place where three or more corridors that carry routes meet. A bend isn't one, and nor
@@ -50,6 +52,9 @@
 - A gap is about a third of a ribbon's width. Along a straight line of corridors, a bundle may be up
   to three lanes off center, so that its ribbons can go straight on.
 - One scale serves the whole map, so its most crowded spot or its most awkward name decides the size.
+- A name keeps about three pixels farther from other stations than rule 17 asks, so that blurred edges
+  can't break it. A long name that runs along a street may have to end before the next station, even if
+  the map is then too large.
 - A wrapped name's lines are evenly spaced. They're flush with the edge that faces the station, or are
   centered if the name is straight above or below it. It keeps at least a capital's height away from
   other names and stations, even if the map has to grow for that.

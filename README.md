@@ -37,7 +37,8 @@ large gets its own message, and the others are still drawn.
 - `station ID X Y [NAME]` and `point ID X Y` are places on a schematic grid of whole numbers, where x
   grows to the east and y to the south. A point is a bend or a junction with no station. A name of more
   than 16 characters, not counting accents, wraps: each line takes as many whole words as fit in 16, and
-  a longer word has a line to itself.
+  a longer word has a line to itself. A name stands at least twice as far from any other station as from
+  its own, and the scale grows if it has to.
 - `corridor PLACE PLACE...` joins each place to the next by a horizontal, vertical or diagonal line,
   along with any places that lie on that line. Corridors that cross where there's no place don't
   meet, and one is drawn as a bridge.
@@ -206,6 +207,8 @@ If one of these failed, the command would stop with an error, and not save that 
   can go through a point, and on random networks at any width.
 - Names wrap as a plain version does, and keep their words in order. Their lines touch nothing, not even
   each other, and line up toward their station. Other names and stations are kept away from them.
+- A name's letters are at least twice as far from any other station's marks as from its own, at any width,
+  and in a comparison at widths up to 5.
 - Each line that just starts or ends on its own route gets its own straightest turn, whichever others end
   there.
 - The pieces of a route are as many as joining its lines, two at a time, would leave.

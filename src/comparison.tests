@@ -96,7 +96,7 @@ test "the scale is the first from the largest at which all names fit" (
 
 // In the last city, one map's growth takes away the room that another's name had.
 test "so it is where the scale has to grow" {
-  (city, step) = each((45, 102), (57, 97), (74, 82), (3000, 63))
+  (city, step) = each((45, 102), (57, 97), (74, 89), (3000, 63), (3297, 111))
   style = Style { width: 2 }
   comparison = compare(named_plans(city, 3), style)
   expect comparison.frame(style).step == step and plain_step(comparison, style) == step

@@ -164,31 +164,62 @@ pub fn Font.width(self, text: Str) -> Int {
   @set(text, (_, _, _) => {})
 }
 
+pub fn Font.pen_radius(self) -> F64 { F64(@thickness) / 2.0 }
+
+// A part of the pen's path. A dot is a stroke by itself.
+type Piece = dot(Vector) | corner(Vector) | line(Vector, Vector) | arc(Sweep)
+
 // Adds a glyph whose origin is (x, y).
 pub fn Font.paint(self, glyph: GlyphId, x: Int, y: Int, color: Color, edit out: List<Shape>) {
-  radius = F64(@thickness) / 2.0
+  pen = @pen_radius()
+  @trace(glyph, x, y, piece => match piece {
+    :dot(at) => out.push(shapes.disc(at, 1.2 * pen, color))
+    :corner(at) => out.push(shapes.disc(at, pen, color))
+    :line(from, to) => if shapes.line(from, to, pen, color) is some(line) { out.push(line) }
+    :arc(sweep) => out.push(shapes.even_arc(sweep, pen, color))
+  })
+}
+
+// For each glyph, points along the middles of its strokes, at most a seventh of a capital apart.
+pub fn Font.skeletons(self) -> List<List<Vector>> {
+  spacing = F64(@capital) / 7.0
+  List.filled_by(glyphs.size, glyph => {
+    var points = List<Vector>()
+    @trace(u8(glyph), 0, 0, piece => match piece {
+      :dot(at) => points.push(at)
+      :corner(_) => {}
+      :line(from, to) => shapes.add_points_between(from, to, spacing, edit points)
+      :arc(sweep) => sweep.add_points(spacing, edit points)
+    })
+
+    points
+  })
+}
+
+fn Font.trace(self, glyph: GlyphId, x: Int, y: Int, visit: fn(Piece)) {
+  radius = @pen_radius()
   for stroke in glyphs[glyph].strokes {
     points = stroke.map(corner => {
       vec2(F64(x + @scaled(corner.x)) + radius, F64(y - @scaled(corner.y)) - radius)
     })
 
     roundings = stroke.map(corner => corner.radius * F64(@capital - @thickness) / 14.0)
-    paint_stroke(points, roundings, radius, color, edit out)
+    trace_stroke(points, roundings, visit)
   }
 }
 
-// Follows the points with a round pen, and turns at each along an arc of its rounding.
-fn paint_stroke(points: [Vector], roundings: [F64], pen: F64, color: Color, edit out: List<Shape>) {
+// Follows the points, and turns at each along an arc of its rounding.
+fn trace_stroke(points: [Vector], roundings: [F64], visit: fn(Piece)) {
   var at = points[0]
-  out.push(shapes.disc(at, if points.size == 1 { 1.2 * pen } else { pen }, color))
+  visit(if points.size == 1 { :dot(at) } else { :corner(at) })
   for i in 1..points.size {
     if roundings[i] > 0.0 and rounded(at, points[i], points[i + 1], roundings[i..]) is some(sweep) {
-      if shapes.line(at, sweep.point(sweep.start), pen, color) is some(line) { out.push(line) }
-      out.push(shapes.even_arc(sweep, pen, color))
+      visit(:line(at, sweep.point(sweep.start)))
+      visit(:arc(sweep))
       at = sweep.point(sweep.end)
     } else {
-      if shapes.line(at, points[i], pen, color) is some(line) { out.push(line) }
-      out.push(shapes.disc(points[i], pen, color))
+      visit(:line(at, points[i]))
+      visit(:corner(points[i]))
       at = points[i]
     }
   }

@@ -1,5 +1,5 @@
-// Puts each station's name beside its symbol, where it covers nothing. If some name has no room,
-// the whole map is enlarged until it has.
+// Puts each station's name beside its symbol, where it covers nothing and can't be taken for
+// another station's. If some name has no room, the whole map is enlarged until it has.
 import masks
 import vectors { vec2 }
 import ./arms { Metrics }
@@ -11,6 +11,7 @@ import ./layout { Layout }
 import ./names { Name }
 import ./network { PlaceId }
 import ./png
+import ./ruler { Letter, Ruler, Station }
 import ./scene { TooLarge }
 import ./symbols { Symbol }
 
@@ -50,7 +51,7 @@ data Ring { xs: [i32; side_count], ys: [i32; side_count], clear: u16 }
 
 // A name's spots, the nearest first. `bounds` is its box when it starts at (0, 0), and it keeps
 // `berth` more pixels away from other names and stations.
-data Request { place: PlaceId, bounds: Octagon, berth: Int, rings: [Ring; 3] }
+data Request { place: PlaceId, name: Name, bounds: Octagon, berth: Int, rings: [Ring; 3] }
 
 fn Request.choices(self) -> Int { @rings.sum(ring => ring.clear.count_ones()) }
 
@@ -157,7 +158,8 @@ simd fn Request.new(layout: Layout, place: PlaceId, symbol: Symbol, font: Font) 
   }
 
   // Next to another name or station, one line of a wrapped name would seem to belong to that.
-  Request { place, bounds, berth: if name.lines.size > 1 { font.capital } else { 0 }, rings }
+  berth = if name.lines.size > 1 { font.capital } else { 0 }
+  Request { place, name, bounds, berth, rings }
 }
 
 // A spot beyond these limits is too far out for any picture, and stays so.
@@ -170,8 +172,10 @@ inline fn whole(lengths: Lanes) -> [i32; side_count] {
   numbers
 }
 
+type Kind = street | station | name
+
 // Something that a name mustn't cover. The names of `owners` have already allowed for it.
-data Obstacle { bounds: Octagon, owners: (u32, u32), is_name_or_station: Bool }
+data Obstacle { bounds: Octagon, owners: (u32, u32), kind: Kind }
 
 type Obstacles { all: List<Obstacle> = [], grid: Grid }
 
@@ -180,14 +184,20 @@ inline fn Obstacles.add(
   bounds: Octagon,
   owner: PlaceId,
   other_owner: PlaceId,
-  is_name_or_station: Bool,
+  kind: Kind,
 ) {
   @grid.add(@all.size, bounds.reaches)
-  @all.push(Obstacle { bounds, owners: (u32(owner), u32(other_owner)), is_name_or_station })
+  @all.push(Obstacle { bounds, owners: (u32(owner), u32(other_owner)), kind })
 }
 
-// The first of a name's spots that covers nothing, if its station is at (x, y).
-inline fn Obstacles.first_free(self, request: Request, x: Int, y: Int) -> Spot? {
+// The first of a name's spots that covers nothing and passes a test, if its station is at (x, y).
+inline fn Obstacles.first_free(
+  self,
+  request: Request,
+  x: Int,
+  y: Int,
+  test: fn(Spot) -> Bool,
+) -> Spot? {
   for ring in request.rings {
     var clear = u64(ring.clear)
     while clear != 0 {
@@ -196,28 +206,60 @@ inline fn Obstacles.first_free(self, request: Request, x: Int, y: Int) -> Spot? 
       bounds = request.bounds.moved(x + ring.xs[side], y + ring.ys[side])
       room = bounds.widened(request.berth, request.berth)
       is_taken = @grid.any_near(room.reaches, index => {
-        Obstacle { bounds: region, owners, is_name_or_station } = @all[index]
+        Obstacle { bounds: region, owners, kind } = @all[index]
         owners.0 != request.place
           and owners.1 != request.place
           and region.overlaps(room)
-          and (is_name_or_station or region.overlaps(bounds))
+          and (kind != :street or region.overlaps(bounds))
       })
 
-      if not is_taken {
-        return Spot { x: ring.xs[side], y: ring.ys[side], alignment: alignments[side] }
-      }
+      spot = Spot { x: ring.xs[side], y: ring.ys[side], alignment: alignments[side] }
+      if not is_taken and test(spot) { return spot }
     }
   }
 
   none
 }
 
+// Whether a name's letters, which lie within `bounds`, are far enough from all other stations.
+fn Obstacles.leave_no_doubt(
+  self,
+  place: PlaceId,
+  letters: [Letter],
+  bounds: Octagon,
+  layout: Layout,
+  stations: [Symbol?],
+  ruler: Ruler,
+) -> Bool {
+  if letters.is_empty() { return true }
+  own = station_at(layout, stations, place)
+  rough = ruler.rough_distance(letters, own)
+  reach = ruler.berth(rough).ceil().to_int() else panic("a length is finite")
+  near = bounds.widened(reach, reach)
+
+  // Usually no station is near enough to need the true distances.
+  var known: F64? = none
+  not @grid.any_near(near.reaches, index => {
+    Obstacle { bounds: region, owners: (other, _), kind } = @all[index]
+    if kind != :station or other == place or not region.overlaps(near) { return false }
+    berth = known else ruler.berth(ruler.distance(letters, own, limit: rough))
+    known = berth
+    ruler.distance(letters, station_at(layout, stations, other), limit: berth) < berth
+  })
+}
+
+inline fn station_at(layout: Layout, stations: [Symbol?], place: PlaceId) -> Station {
+  Station { symbol: stations[place] else panic("a route stops there"), at: layout.position(place) }
+}
+
 // Gives each name its first free spot, in this order, or returns none if some name has none.
 simd fn try_to_place(
   layout: Layout,
+  stations: [Symbol?],
   requests: [Request],
   order: [Int],
   font: Font,
+  ruler: Ruler,
 ) -> List<Label>? {
   lines = layout.network.corridors.size + layout.withdrawn.stretches.size
   count = layout.hubs.size + lines + requests.size
@@ -226,27 +268,35 @@ simd fn try_to_place(
   for place, hub in layout.hubs {
     if hub.arms.is_empty() { continue }
     (x, y) = layout.position(place)
-    obstacles.add(hub.bounds.moved(x, y), place, place, not hub.stops.is_empty())
+    obstacles.add(
+      hub.bounds.moved(x, y),
+      place,
+      place,
+      if hub.stops.is_empty() { :street } else { :station },
+    )
   }
 
   for id, corridor in layout.network.corridors {
-    obstacles.add(layout.corridor_bounds(id), corridor.from, corridor.to, is_name_or_station: false)
+    obstacles.add(layout.corridor_bounds(id), corridor.from, corridor.to, :street)
   }
 
   nobody = layout.hubs.size
-  for bounds in layout.withdrawn_bounds() {
-    obstacles.add(bounds, nobody, nobody, is_name_or_station: false)
-  }
+  for bounds in layout.withdrawn_bounds() { obstacles.add(bounds, nobody, nobody, :street) }
 
-  var labels = List<Label>()
+  var labels = List<Label>(), letters = List<Letter>()
   for index in order {
-    Request { place, bounds, berth, .. } = requests[index]
+    Request { place, name, bounds, berth, .. } = requests[index]
     (x, y) = layout.position(place)
-    spot = try obstacles.first_free(requests[index], x, y)
+    spot = try obstacles.first_free(requests[index], x, y, tried => {
+      letters.clear()
+      tried.each_line(name, font, (x, y), line => ruler.add_letters(line, edit letters))
+      box = bounds.moved(x + tried.x, y + tried.y)
+      obstacles.leave_no_doubt(place, letters, box, layout, stations, ruler)
+    })
 
     // A wide space on each side keeps two names from reading as one.
     room = bounds.moved(x + spot.x, y + spot.y).widened(font.capital, berth)
-    obstacles.add(room, place, place, is_name_or_station: true)
+    obstacles.add(room, place, place, :name)
     labels.push(Label { place, spot })
   }
 
@@ -265,22 +315,29 @@ pub fn place_all(edit layout: Layout, stations: [Symbol?], font: Font) -> List<L
   // The names with the fewest choices go first.
   var order = List.filled_by(requests.size, index => index)
   order.sort_by_int(index => requests[index].choices())
+  ruler = Ruler(font, layout.metrics)
   loop {
-    if try_to_place(layout, requests, order, font) is some(labels) { return labels }
+    if try_to_place(layout, stations, requests, order, font, ruler) is some(labels) {
+      return labels
+    }
+
     layout.enlarge(layout.step + layout.step / 12 + 1)
   }
 }
 
 // Calls `visit` with the name's lines, from the top down.
 pub fn Label.each_line<E>(self, layout: Layout, font: Font, visit: fn(Caption) fails E) {
-  (name, anchor) = (name_at(layout, @place, font), layout.position(@place))
+  @spot.each_line(name_at(layout, @place, font), font, layout.position(@place), visit)
+}
+
+fn Spot.each_line<E>(self, name: Name, font: Font, anchor: (Int, Int), visit: fn(Caption) fails E) {
   for row, text in name.lines {
-    indent = match @spot.alignment {
+    indent = match @alignment {
       :left => 0
       :center => (name.width - font.width(text)) / 2
       :right => name.width - font.width(text)
     }
 
-    visit(Caption { text, x: @spot.x + indent, y: @spot.y + row * name.pitch, anchor })
+    visit(Caption { text, x: @x + indent, y: @y + row * name.pitch, anchor })
   }
 }

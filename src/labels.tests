@@ -268,8 +268,48 @@ fn plain_widened(bounds: Octagon, x: Int, y: Int) -> Octagon {
     .joined(bounds.moved(x, y))
 }
 
+// Tries every point of every letter.
+fn plain_distance(
+  layout: Layout,
+  label: Label,
+  place: PlaceId,
+  symbol: Symbol,
+  font: Font,
+  skeletons: [List<Vector>],
+) -> F64 {
+  var least = F64.infinity()
+  (left, top) = layout.position(place)
+  label.each_line(layout, font, line => {
+    _ = font.set(line.text, (glyph, x, y) => {
+      origin = vec2(F64(line.anchor.0 + line.x + x - left), F64(line.anchor.1 + line.y + y - top))
+      least = min(least, symbol.distance_to(skeletons[glyph], origin, layout.metrics))
+    })
+  })
+
+  least - font.pen_radius()
+}
+
+fn plain_is_unmistakable(
+  layout: Layout,
+  stations: [Symbol?],
+  label: Label,
+  font: Font,
+  skeletons: [List<Vector>],
+) -> Bool {
+  symbol = stations[label.place] else panic("it has a name")
+  own = plain_distance(layout, label, label.place, symbol, font, skeletons)
+  for place, station in stations {
+    if place == label.place { continue }
+    other = plain_distance(layout, label, place, station else continue, font, skeletons)
+    if other < 2.0 * own + F64(font.capital) / 32.0 + 3.0 { return false }
+  }
+
+  true
+}
+
 fn plain_try(
   layout: Layout,
+  stations: [Symbol?],
   requests: [(PlaceId, List<(Spot, Octagon)>)],
   font: Font,
 ) -> List<Label>? {
@@ -284,7 +324,7 @@ fn plain_try(
     ribbons.push((layout.corridor_bounds(id), [corridor.from, corridor.to]))
   }
 
-  dashed = layout.withdrawn_bounds()
+  (dashed, skeletons) = (layout.withdrawn_bounds(), font.skeletons())
   var labels = List<Label>()
   for (place, spots) in requests {
     (x, y) = layout.position(place)
@@ -296,6 +336,7 @@ fn plain_try(
       ribbons.all(((region, owners)) => owners.has(place) or not region.overlaps(box))
         and dashed.all(region => not region.overlaps(box))
         and names_and_stations.all(((region, owner)) => owner == place or not region.overlaps(room))
+        and plain_is_unmistakable(layout, stations, Label { place, spot: each.0 }, font, skeletons)
     })
 
     names_and_stations.push((plain_widened(bounds.moved(x, y), font.capital, berth), place))
@@ -328,7 +369,7 @@ fn plain_place_all(edit layout: Layout, stations: [Symbol?], font: Font) -> List
 
   requests.sort_by_int(request => request.1.size)
   loop {
-    if plain_try(layout, requests, font) is some(labels) { return labels }
+    if plain_try(layout, stations, requests, font) is some(labels) { return labels }
     layout.enlarge(layout.step + layout.step / 12 + 1)
   }
 }
@@ -372,12 +413,15 @@ test "so they do at the greatest width, on a map as large as a picture can be" (
 
 test "so they do around a crowded junction, and if one is nearly as wide as a picture" {
   set_time_limit(120s)
-  (seed, letters) = (each(0..3), each(1, 100, 250, 500))
+  (seed, letters, others) = (each(0..3), each(1, 100, 250, 500), each("station", "point"))
   name = "W".repeat(letters)
-  text = star_text(seed, 200).replace("station hub 0 0", "station hub 0 0 {name}")
+  text = star_text(seed, 200)
+    .replace("station", others)
+    .replace("{others} hub 0 0", "station hub 0 0 {name}")
 
-  // On one map the name has to end before the next station, which no picture has room for.
-  is_too_large = seed == 1 and letters >= 250
+  // The name runs along a corridor. It has to end before the next place if that's a station, and on
+  // one map even if it isn't. No picture has room for that.
+  is_too_large = letters >= 250 and (others == "station" or seed == 1)
   expect fit_as_plain(text, 1000, Font(1501)) != is_too_large
 }
 

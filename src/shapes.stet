@@ -62,6 +62,12 @@ pub fn line(from: Vector, to: Vector, radius: F64, color: Color) -> Shape? {
   }
 }
 
+// Adds evenly spaced points from one end of a line to the other, at most `spacing` apart.
+pub fn add_points_between(from: Vector, to: Vector, spacing: F64, edit points: List<Vector>) {
+  steps = 1 + (((to - from).length() / spacing).floor().to_int() else panic("a length is finite"))
+  for i in 0..=steps { points.push(from.mix(to, F64(i) / F64(steps))) }
+}
+
 // Less than half of a circle. `start` and `end` are unit vectors from its center, in either order.
 pub data Sweep { center: Vector, radius: F64, start: Vector, end: Vector }
 

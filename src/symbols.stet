@@ -277,25 +277,21 @@ fn best_neck(hub: Hub, curves: [Vector], pairs: [[End; 2]], metrics: Metrics) ->
 fn follows_a_ribbon(hub: Hub, pair: [End; 2], metrics: Metrics) -> Bool {
   [from, to] = pair
   if from.route != to.route { return false }
-  var ribbon = List<Vector>()
+  var ribbon = List<Vector>(), neck = List<Vector>()
+  spacing = point_spacing(metrics)
   for way in hub.ways {
     if way.route != from.route { continue }
-    way.add_points(hub.arms, point_spacing(metrics), edit ribbon)
+    way.add_points(hub.arms, spacing, edit ribbon)
     for (port, start) in way.ends(hub.arms) {
       arm = hub.arms[port.arm]
       front = arm.point(port.lane, hub.fronts[port.arm])
-      ribbon.extend(points_along(arm.point(port.lane, start), front, metrics))
+      shapes.add_points_between(arm.point(port.lane, start), front, spacing, edit ribbon)
     }
   }
 
-  points_along(from.point, to.point, metrics).all(point => {
-    ribbon.any(middle => (middle - point).length() < metrics.width / 2.0 + thin_radius(metrics))
-  })
-}
-
-fn points_along(from: Vector, to: Vector, metrics: Metrics) -> List<Vector> {
-  steps = ((to - from).length() / point_spacing(metrics)).to_int() else panic("a length is finite")
-  List.filled_by(steps + 2, i => from.mix(to, F64(i) / F64(steps + 1)))
+  shapes.add_points_between(from.point, to.point, spacing, edit neck)
+  reach = metrics.width / 2.0 + thin_radius(metrics)
+  neck.all(point => ribbon.any(middle => (middle - point).length() < reach))
 }
 
 // The distance between the points of a ribbon that a neck is tried against.
@@ -340,6 +336,22 @@ fn thin_radius(metrics: Metrics) -> F64 { outline_width(metrics) * 0.65 }
 pub fn Symbol.add_bounds(self, metrics: Metrics, edit out: List<Octagon>) {
   for mark in @marks { out.push(Octagon.around(mark.ends, metrics.mark_radius)) }
   for neck in @necks { out.push(Octagon.around(neck.ends, neck.radius(metrics))) }
+}
+
+// The least distance from its marks to any of some points, which are measured from `origin`.
+pub inline fn Symbol.distance_to(self, points: [Vector], origin: Vector, metrics: Metrics) -> F64 {
+  var least = F64.infinity()
+  for mark in @marks {
+    (start, line) = (mark.ends[0] - origin, mark.ends[1] - mark.ends[0])
+    per_length = if line == Vector.zero() { line } else { line.scale(1.0 / line.length_squared()) }
+    for point in points {
+      share = (point - start).dot(per_length).clamp(0.0, 1.0)
+      square = (point - start - line.scale(share)).length_squared()
+      if square < least { least = square }
+    }
+  }
+
+  least.sqrt() - metrics.mark_radius
 }
 
 // Calls `visit` with the center of each round end of its marks.
