@@ -675,7 +675,7 @@ test "two order lines can swap routes at a junction, and nowhere else" with scen
   with_tool(() => {
     expect draw_plan("{avenue}\n{lines}") == CommandResult {
       exit_code: 1,
-      stderr: "ribbons: plan.map:14: with the earlier order lines, this makes routes change order "
+      stderr: "ribbons: plan.map:14: with line 13, this makes routes change order "
         + "where there's no junction\n",
     }
 
@@ -895,5 +895,61 @@ test "a name between two streets stands by its own station" with scenarios {
     }
 
     expect 2.0 * own <= hospital < F64(step)
+  })
+}
+
+fn clash(map: Str, refused: Int, earlier: Int) -> Text {
+  "ribbons: {map}:{refused}: with line {earlier}, this makes routes change order where there's no "
+    + "junction\n"
+}
+
+test "a clash of order lines names the line that it clashes with" with scenarios {
+  plan = """
+    station w 0 1
+    station m 2 1 Market
+    station e 4 1
+    station n 2 0
+    corridor w e
+    corridor m n
+    route 1 #e4002b w m e
+    route 2 #0072ce w m e
+    order w m 1 2
+    order m e 2 1
+    """
+  with_tool(() => {
+    write_file("today.map", "{plan}\nroute 3 #00965e n m\n")
+    write_file("plan.map", plan)
+    expect run_command("--compare today.map plan.map --no-text --spacing 14") == CommandResult {
+      exit_code: 1,
+      stdout: "today-8.png: 510 x 185, 1 crossing\n",
+      stderr: clash("plan.map", 10, 9),
+    }
+
+    write_file(
+      "chain.map",
+      """
+        station a 0 0
+        station b 2 0
+        station c 4 0
+        station d 6 0
+        station e 8 0
+        station f 10 0
+        corridor a f
+        route 1 #e4002b a b c d e f
+        route 2 #0072ce a b c d e f
+        route 3 #00965e a b c d e f
+        order a b 1 2
+        order b c 2 3
+        order c d 1 2
+        order d e 3 1
+        order e f 2 1
+        """,
+    )
+    expect run_command("chain.map")
+      == CommandResult { exit_code: 1, stderr: clash("chain.map", 14, 12) }
+
+    write_file("late.map", "{plan}\norder m n 1 9\n")
+    expect run_command("late.map")
+      == CommandResult { exit_code: 1, stderr: "ribbons: late.map:11: there's no route called 9\n" }
   })
 }
