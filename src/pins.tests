@@ -62,3 +62,43 @@ test "a map is refused at just the first line that no lanes can obey" {
 
   expect 150 <= refused <= 450
 }
+
+// Which of the order lines a refused one is said to clash with, counting from 0.
+fn blamed(text: Str, lines: [Text]) -> Int? {
+  _ = map_file.parse("{lines.join("\n")}\n{text}") catch mistake {
+    return (try (try mistake.message.strip_prefix("with line ")).cut(',').0.to_int()) - 1
+  }
+
+  none
+}
+
+test "a clash names the earliest line by which the refused one can't be obeyed" {
+  set_time_limit(120s)
+  var blames = Set<Int>()
+  for seed in 0..600 {
+    text = block_text(seed, 2 + seed % 3)
+    network = map_file.parse(text)
+    lines = order_lines(network, seed, 12)
+    refused = refused_at(text, lines) else continue
+    earliest = List.filled_by(refused, last => last).first_where(last => {
+      plain_pins.fewest(network, lines[..=last] + [lines[refused]]) is none
+    })
+
+    expect (seed, blamed(text, lines)) == (seed, earliest)
+    _ = blames.add(earliest else panic("no line clashes by itself"))
+  }
+
+  expect blames.size >= 4
+}
+
+test "so it does if a later line has already ordered some of the same routes" {
+  lines: List<Text> = ["order a m C A", "order m b A B", "order b c A B C"]
+  expect blamed(square("A a b c|B a b c|C a b c"), lines) == 0
+}
+
+test "so it does if the refused line clashes on both sides of a junction" {
+  var lines: List<Text> = ["order d a A B", "order b c A B"]
+  if each(false, true) { lines.reverse() }
+  streets = square("A d a b c|B d a b c|C m n")
+  expect blamed(streets, lines + ["order a b B A"]) == 0
+}
