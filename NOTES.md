@@ -1,10 +1,7 @@
 # Notes
 
 ## Open questions
-- What should happen when order lines can only all be obeyed by changing order away from a junction, as
-  with `order a b 1 2` and `order b c 2 1` where b is a bend or a plain station? The ticket doesn't list
-  that as a mistake, but no picture could keep both rule 2 and rule 12. For now it's a mistake, at the
-  first line that can't be obeyed along with those before it. It's checked after the ticket's five.
+None.
 
 ## Rules that must always hold
 1. Ribbons in a straight corridor have exactly equal widths and gaps, and none hides another.

@@ -74,7 +74,10 @@ Order lines are checked after all the others, in the file's order. It's a mistak
 
 Routes still change order only at junctions, where three or more corridors that carry routes meet. So
 `order corner pier 1 X` can't be added to the line above, since `corner` is only a bend. Such a clash is
-checked last, and is a mistake in the first line that can't be obeyed along with those before it.
+checked last, and is a mistake in the first line that can't be obeyed along with those before it. The
+message names the earliest order line N for which it can't be obeyed along with those up to and including N:
+
+    ribbons: plan.map:10: with line 9, this makes routes change order where there's no junction
 
 ## Comparing proposals
 
@@ -220,7 +223,8 @@ If one of these failed, the command would stop with an error, and not save that 
 - On random networks, the lanes obey order lines as a plain version reads them, and the count of crossings
   is true. On over 800 small ones it's the least that obeys them, though even on a small one it may not be.
   The order is also read back from the pixels, with up to 400 routes.
-- On 600 small rings and streets, order lines are refused as a clash just when no lanes could obey them.
+- On 600 small rings and streets, order lines are refused as a clash just when no lanes could obey them,
+  and the message names the right earlier line.
 - The order of the routes, the scale and the names' positions are those that plain versions choose. A
   whole search is compared with up to 120 routes, and one step of it with 2,200. Names are compared up
   to the greatest width, on maps and with names that nearly fill the largest picture.

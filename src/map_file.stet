@@ -478,9 +478,8 @@ fn Reader.pin(edit self, line: Line, leg: Leg, routes: [RouteId]) {
 
 // Routes change order only at junctions, whatever the order lines ask.
 fn check_for_clashes(network: Network) {
-  _ = pins.find(network, chains.find(network)) catch pins.Clash { line } {
-    message =
-      "with the earlier order lines, this makes routes change order where there's no junction"
+  _ = pins.find(network, chains.find(network)) catch pins.Clash { line, earlier } {
+    message = "with line {earlier}, this makes routes change order where there's no junction"
     fail Mistake { line, message }
   }
 }

@@ -36,33 +36,33 @@ pub data PinnedChain {
 
 pub type Pins = Map<Int, PinnedChain>  // by the chain's number
 
-// Along with those before it, this line would make routes change order away from a junction.
-pub data Clash { line: Int }
+// `line` is the first that would make routes change order away from a junction. It only takes the
+// lines up to `earlier` to make it do so, and no fewer.
+pub data Clash { line: Int, earlier: Int }
 
 pub fn find(network: Network, chains: Chains) -> Pins fails Clash {
-  var pins = Pins(), clashes = Map<Int, Int>()
+  var pins = Pins(), clashes = Map<Int, Clash>()
   for id, corridor in network.corridors {
     chain = chains.memberships[id].chain
     if corridor.pin is none or pins.has(chain) or clashes.has(chain) { continue }
     strands = Strands(network, chains, id)
     match strands.rights(strands.pairs) {
       some(rights) => pins[chain] = PinnedChain { strands, lefts: rights.reversed(), rights }
-      none => clashes[chain] = strands.first_clash()
+      none => clashes[chain] = strands.first_clash(network, chains, id)
     }
   }
 
-  if clashes.values().min() is some(line) { fail Clash { line } }
+  if clashes.values().min_by(clash => (clash.line, clash.earlier)) is some(clash) { fail clash }
   pins
 }
 
 // Two strands whose routes a line lists next to each other, as seen looking along the chain.
-// `line` is the first that does.
 data Pair { line: Int, left: Int, right: Int }
 
 pub type Strands {
   pub readonly routes: List<RouteId> = [],  // for each strand
   numbers: Map<(CorridorId, RouteId), Int> = Map(),
-  pairs: List<Pair> = [],  // in the file's order
+  pairs: List<Pair> = [],  // in the file's order, each with just the first line that has it
   seams: List<Seam> = [],
 }
 
@@ -77,12 +77,9 @@ fn Strands.new(network: Network, chains: Chains, member: CorridorId) -> Strands 
       if earlier is none { strands.routes.push(route) }
     }
 
-    pin = network.corridors[id].pin else continue
-    var listed = pin.routes.map(route => strands.at(id, route))
-    if chains.memberships[id].is_reversed { listed.reverse() }
-    for j in 1..listed.size {
-      edit first = first_lines.get_or_insert((listed[j - 1], listed[j]), pin.line)
-      first = min(first, pin.line)
+    for Pair { line, left, right } in strands.pairs_in(network, chains, id) {
+      edit first = first_lines.get_or_insert((left, right), line)
+      first = min(first, line)
     }
   }
 
@@ -102,6 +99,18 @@ pub fn Strands.at(self, corridor: CorridorId, route: RouteId) -> Int {
   @numbers.get((corridor, route)) else panic("the route uses the corridor")
 }
 
+// Those that a corridor's own pin asks for.
+fn Strands.pairs_in(self, network: Network, chains: Chains, id: CorridorId) -> List<Pair> {
+  pin = network.corridors[id].pin else return []
+  var listed = pin.routes.map(route => @at(id, route))
+  if chains.memberships[id].is_reversed { listed.reverse() }
+  List.filled_by(listed.size - 1, i => Pair {
+    line: pin.line,
+    left: listed[i],
+    right: listed[i + 1],
+  })
+}
+
 pub fn Strands.repeat_a_route(self) -> Bool { Set.of(@routes).size < @routes.size }
 
 // Leads from each strand to those that have to be on its right, or is none if the pairs clash.
@@ -118,7 +127,20 @@ fn Strands.rights(self, pairs: [Pair]) -> Graph? {
   rights
 }
 
-fn Strands.first_clash(self) -> Int {
+fn Strands.first_clash(self, network: Network, chains: Chains, member: CorridorId) -> Clash {
+  line = @first_to_clash_with([])
+
+  // Some of that line's pairs may be listed under earlier lines, so they're all found again.
+  var own = Set<Pair>()
+  for id in chains.walk(network, member).0 {
+    if network.corridors[id].pin?.line == line { own.extend(@pairs_in(network, chains, id)) }
+  }
+
+  Clash { line, earlier: @first_to_clash_with(own.keys()) }
+}
+
+// The first line that can't be obeyed along with those before it and these pairs.
+fn Strands.first_to_clash_with(self, given: [Pair]) -> Int {
   lasts = List.filled_by(@pairs.size, last => last)
-  @pairs[lasts.partition_point(last => @rights(@pairs[..=last]) is not none)].line
+  @pairs[lasts.partition_point(last => @rights(@pairs[..=last] + given) is not none)].line
 }
