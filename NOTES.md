@@ -40,10 +40,13 @@ None.
   through that place, just follows it.
 - A route that stops at a station on any visit is marked on all of them.
 - The time to order the routes may grow with the cube of how many share one junction.
-- The count of crossings covers junctions. It leaves out bridges, which no order could avoid.
+- The count of crossings covers junctions. It leaves out bridges, which no order could avoid. Crossing a
+  route at its fork counts once for each branch, and the order of the route lines can change the count.
+- At a junction, a ribbon may run along beneath the one that it crosses for some way.
 - A route has one ribbon in a corridor, even if it comes back the same way or has branches there.
-- A route's lines are joined at any place that both reach, even where their ribbons only cross. A map's
-  warnings of routes in pieces come after the one about the font, even if it's too large to draw.
+- A route's lines are joined at any place that both reach, even where their ribbons only cross, or
+  turn away without touching. A map's warnings of routes in pieces come after the one about the font, even
+  if it's too large to draw.
 - A corridor that no route uses isn't drawn, and nor is a station where none stops. A station with no
   name is labeled with its id.
 - A gap is about a third of a ribbon's width. Along a straight line of corridors, a bundle may be up
@@ -78,8 +81,8 @@ None.
   pictures' lines and its changes, in the order of the widths, and a folder that can't be made is
   reported once for it. A proposal's changes are printed even if none of its pictures is saved.
 - A picture replaces any file of its name. Two maps whose pictures would share a name are refused
-  before anything is drawn. Otherwise a map that fails doesn't stop the rest, and the highest exit
-  code wins.
+  before anything is drawn. Otherwise a map that fails doesn't stop the rest, any old picture of it
+  stays, and the highest exit code wins.
 - Several maps are drawn at once, so their pictures may appear in any order. A map's lines are printed
   together, once it and all the maps named before it are done. A comparison reads all its maps, and
   finds the frame for every width, before it saves or prints anything.
