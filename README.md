@@ -117,7 +117,7 @@ no map is drawn at that width, and each gets the message. The changes are still 
 ## Speed
 
 On four cores with AVX-512, 50 proposals of about 560 stations and 60 routes, each at widths 4, 8 and
-16, take about 1 s and 31 MB. That's 150 pictures, 13 gigapixels and 470 MB of files, so a slow disk adds
+16, take about 1 s and 31 MB. That's 150 pictures, 15 gigapixels and 470 MB of files, so a slow disk adds
 to it. With only AVX2 it takes about a quarter longer. To time it:
 
     bench/city.py tmp/city

@@ -234,7 +234,7 @@ fn Obstacles.leave_no_doubt(
   if letters.is_empty() { return true }
   own = station_at(layout, stations, place)
   rough = ruler.rough_distance(letters, own)
-  reach = ruler.berth(rough).ceil().to_int() else panic("a length is finite")
+  reach = ruler.safe_distance(rough).ceil().to_int() else panic("a length is finite")
   near = bounds.widened(reach, reach)
 
   // Usually no station is near enough to need the true distances.
@@ -242,9 +242,9 @@ fn Obstacles.leave_no_doubt(
   not @grid.any_near(near.reaches, index => {
     Obstacle { bounds: region, owners: (other, _), kind } = @all[index]
     if kind != :station or other == place or not region.overlaps(near) { return false }
-    berth = known else ruler.berth(ruler.distance(letters, own, limit: rough))
-    known = berth
-    ruler.distance(letters, station_at(layout, stations, other), limit: berth) < berth
+    safe = known else ruler.safe_distance(ruler.distance(letters, own, limit: rough))
+    known = safe
+    ruler.distance(letters, station_at(layout, stations, other), limit: safe) < safe
   })
 }
 

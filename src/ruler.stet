@@ -36,7 +36,7 @@ pub fn Ruler.add_letters(self, line: Caption, edit letters: List<Letter>) {
 
 // How far other stations have to be from a name that's this far from its own. The rest allows for
 // the ink between a skeleton's points, and for a pixel of blur in each of the two distances.
-pub fn Ruler.berth(self, own_distance: F64) -> F64 {
+pub fn Ruler.safe_distance(self, own_distance: F64) -> F64 {
   2.0 * own_distance + F64(@font.capital) / 32.0 + 3.0
 }
 
