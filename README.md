@@ -19,8 +19,8 @@ several maps at once if you name them.
 | `--compare` | Takes the first map as the base, and the rest as proposals. It needs at least two. |
 
 It exits with 1 if a map has a mistake or is too large, 2 for a wrong option or a map that can't be
-read, 3 if a picture can't be saved, and 101 if its printed lines can't be written. Each width that's too
-large gets its own message, and the others are still drawn.
+read, 3 if a picture can't be saved, and 101 if its printed lines can't be written. A map or a width that
+fails gets its own message and doesn't stop the others, and the highest code wins.
 
 ## A map
 
@@ -114,6 +114,20 @@ proposals' own mistakes are still reported. A proposal that can't be read or has
 and so is one that's too large alone, from just that width. If the base or the shared frame is too large,
 no map is drawn at that width, and each gets the message. The changes are still printed.
 
+## Limits
+
+- If a route has two ways through one point, they're drawn as written. There's no warning, even if they
+  don't touch.
+- Crossing a route at its fork counts once for each branch, and reordering the route lines can change the
+  count.
+- At a wide junction, a ribbon can run beneath the one that it crosses for a dozen ribbon widths.
+- A station's marks have no neck between them if they're in one row across a corridor, and they share one
+  name.
+- One scale serves the whole map, so one crowded spot or one awkward name can enlarge all of it, even until
+  it's refused. That happens when a side of the picture would be over 1,000,000 pixels.
+- A map that fails leaves its old picture in place.
+- Colors such as #ffffe0 are accepted, though they're hard to see.
+
 ## Speed
 
 On four cores with AVX-512, 50 proposals of about 560 stations and 60 routes, each at widths 4, 8 and
@@ -153,7 +167,7 @@ from, and not about its pixels. Two jobs that they rely on are only tested:
 - Which of a route's ribbons are joined at a place is only tested. So are a mark's exact position and
   size, and the necks, which are the lines that join a station's marks.
 
-**No route is too pale to see.** Each route's red, green or blue is below f0.
+**No route is white or nearly so.** Each route's red, green or blue is below f0.
 
 **Ribbons in a straight corridor have equal widths and gaps.**
 - A corridor's lanes all have one width and one gap, and never overlap. Between its ends, each ribbon's
