@@ -50,6 +50,29 @@ test "it saves a picture for each width, and describes it" with scenarios {
   })
 }
 
+test "a map from Windows, with its lines in another order, has the same pixels" with scenarios {
+  places = """
+    title Harbor Lines
+    station mill 0 0 Old Mill
+    station market 2 0 Market
+    point corner 4 0
+    station pier 6 2 The Pier
+    """
+  corridor = "corridor mill corner pier"
+  routes = "route 1 #e4002b mill market corner pier\nroute X #0072ce mill (market) corner pier"
+  windows = "\u{feff}# From Windows, with the routes first.\n\n{routes}\n{corridor}\n{places}\n"
+  with_tool(() => {
+    write_file("harbor.map", "{places}\n{corridor}\n{routes}\n")
+    write_file("windows.map", windows.replace("\n", "\r\n"))
+    expect run_command("harbor.map windows.map -o new/maps") == CommandResult {
+      stdout: "harbor-8.png: 338 x 231, 0 crossings\nwindows-8.png: 338 x 231, 0 crossings\n",
+    }
+
+    is_same = image_at("new/maps/harbor-8.png") == image_at("new/maps/windows-8.png")
+    expect is_same
+  })
+}
+
 test "a map with a mistake gets no picture, and doesn't stop the others" with scenarios {
   with_tool(() => {
     expect run_command("bad.map line.map") == CommandResult {
@@ -59,6 +82,19 @@ test "a map with a mistake gets no picture, and doesn't stop the others" with sc
     }
 
     expect read_file_bytes("bad-8.png") is none
+  })
+}
+
+test "the highest exit code among the maps wins, and the good one is still drawn" with scenarios {
+  with_tool(() => {
+    write_file("two.map", "{today}route 1 #0072ce b a\n")
+    write_file("line.map", today)
+    expect run_command("two.map gone.map line.map --no-text --spacing 10") == CommandResult {
+      exit_code: 2,
+      stdout: "line-8.png: 222 x 62, 0 crossings\n",
+      stderr: "ribbons: two.map:5: route 1 already has another color\n"
+        + "ribbons: \"gone.map\": no such file or folder\n",
+    }
   })
 }
 
@@ -147,6 +183,16 @@ test "it warns of characters that it can't draw" with scenarios {
   })
 }
 
+test "it doesn't warn of the characters of a station that isn't drawn" with scenarios {
+  with_tool(() => {
+    write_file("tokyo.map", "title 東京 東\n{today}station z 5 5 西\n")
+    expect run_command("tokyo.map") == CommandResult {
+      stdout: "tokyo-8.png: 116 x 153, 0 crossings\n",
+      stderr: "ribbons: tokyo.map: warning: the font lacks these characters: 東 京\n",
+    }
+  })
+}
+
 test "it warns of a route in pieces, which a bridge doesn't join" with scenarios {
   with_tool(() => {
     write_file(
@@ -227,6 +273,16 @@ test "a width that's too large doesn't lose the later ones" with scenarios {
   })
 }
 
+test "a picture that can't be saved doesn't lose the later widths" with scenarios {
+  with_tool(() => {
+    write_file("line.map", today)
+    write_file("line-4.png/kept", "in the way\n")
+    result = run_command("line.map -w 4 -w 8 --no-text --spacing 10")
+    expect (result.exit_code, result.stdout) == (3, "line-8.png: 222 x 62, 0 crossings\n")
+    expect result.stderr.contains("line-4.png")
+  })
+}
+
 // At the widths 2 and 3 it's saved, at 4 a folder is in the way, and at 1,000 it's too large.
 test "whatever the order of the widths, each does what it would do alone" with scenarios {
   widths = List.filled_by(3, _ => each(2, 3, 4, 1000))
@@ -252,6 +308,19 @@ test "whatever the order of the widths, each does what it would do alone" with s
       saved = read_file_bytes("together/line-{width}.png")
       expect saved is not none and saved == read_file_bytes("alone/line-{width}.png")
     }
+  })
+}
+
+test "nothing is saved if two maps have one name, or if any width is out of range" with scenarios {
+  with_tool(() => {
+    for folder in ["today", "plan"] { write_file("{folder}/city.map", today) }
+    twins = run_command("today/city.map plan/city.map")
+    expect (twins.exit_code, twins.stdout) == (2, "")
+    expect twins.stderr.contains("two maps have one name")
+
+    narrow = run_command("line.map -w 8 -w 1")
+    expect (narrow.exit_code, narrow.stdout) == (2, "")
+    expect read_file_bytes("city-8.png") is none and read_file_bytes("line-8.png") is none
   })
 }
 
@@ -760,6 +829,59 @@ test "two branches at one fork are drawn as if their turns were written out" wit
     }
 
     is_same = image_at("fork-8.png") == image_at("written-8.png")
+    expect is_same
+  })
+}
+
+test "a crossing at a fork counts for each branch, and a route's two ways get no warning"
+    with scenarios {
+  street = "point p 1 1\nstation w 0 1\nstation e 2 1\ncorridor w e"
+  fork = """
+    {street}
+    station se 2 2
+    station nw 0 0
+    station sw 0 2
+    corridor nw se
+    corridor p sw
+    route 1 #e4002b w p e
+    route 1 #e4002b w p se
+    route 2 #0072ce nw p sw
+    """
+  ways = """
+    {street}
+    station n 1 0
+    station s 1 2
+    corridor n s
+    route 1 #e4002b w p n
+    route 1 #e4002b e p s
+    """
+  with_tool(() => {
+    write_file("fork.map", fork)
+    write_file("ways.map", ways)
+    expect run_command("fork.map ways.map --no-text --spacing 10") == CommandResult {
+      stdout: "fork-8.png: 222 x 222, 2 crossings\nways-8.png: 222 x 222, 0 crossings\n",
+    }
+  })
+}
+
+test "a station and a corridor that no route uses change no pixel" with scenarios {
+  ring = """
+    station a 0 0
+    station b 2 0
+    station c 2 2
+    station d 0 2
+    corridor a b c d a
+    route In #e4002b a b c d a
+    route Out #0072ce a d (c) b a
+    """
+  with_tool(() => {
+    write_file("loop.map", ring)
+    write_file("spare.map", "{ring}\nstation z 9 0 Unserved\ncorridor b z\n")
+    expect run_command("loop.map spare.map --no-text --spacing 10") == CommandResult {
+      stdout: "loop-8.png: 233 x 233, 0 crossings\nspare-8.png: 233 x 233, 0 crossings\n",
+    }
+
+    is_same = image_at("loop-8.png") == image_at("spare-8.png")
     expect is_same
   })
 }
