@@ -1,6 +1,5 @@
 // A chain is the corridors from one junction to the next. Routes are ordered once for a whole
-// chain, and each of its corridors takes its lanes from that order, so an order can only change at
-// a junction.
+// chain, so two that run together can only change sides at a junction.
 import ./compass { Direction }
 import ./network { CorridorId, Network, Place, PlaceId, RouteId, has_no_repeats, is_forward }
 
@@ -232,13 +231,6 @@ pub fn in_order(order: [RouteId], routes: [RouteId]) -> List<RouteId> {
   claim if has_no_repeats(order) { follows(result, order) }
 
   order.filter(route => routes.has(route))
-}
-
-// Any two corridors of a chain have the routes that they share in the same order.
-pub proof fn corridors_agree(order: [RouteId], one: [RouteId], other: [RouteId]) {
-  claim in_order(in_order(order, one), other) == in_order(in_order(order, other), one)
-
-  if not order.is_empty() { corridors_agree(order[..order.size - 1], one, other) }
 }
 
 // `orders` has the routes of each chain, from left to right.
