@@ -144,9 +144,26 @@ fn onward(place: Place, came_by: Direction) -> (Direction, CorridorId)? {
   none
 }
 
-// Lists the corridors of this one's chain from its start to its end, and says whether they close a
-// ring with no junction.
-pub fn Chains.walk(self, network: Network, member: CorridorId) -> (List<CorridorId>, Bool) {
+// A chain's corridors from its start to its end, whether they close a ring with no junction, and
+// whether any has a pin.
+pub data Walk { corridors: List<CorridorId>, is_ring: Bool, is_pinned: Bool }
+
+// One for each chain. A ring ends at its first corridor that has a pin, or else at its first.
+pub fn Chains.walks(self, network: Network) -> List<Walk> {
+  var members = List.filled(@count, 0)
+  for id, membership in reverse @memberships { members[membership.chain] = id }
+  for id, membership in reverse @memberships {
+    if network.corridors[id].pin is not none { members[membership.chain] = id }
+  }
+
+  members.map(member => {
+    (corridors, is_ring) = @walk(network, member)
+    Walk { corridors, is_ring, is_pinned: network.corridors[member].pin is not none }
+  })
+}
+
+// Lists the corridors of this one's chain, and says whether they close a ring.
+fn Chains.walk(self, network: Network, member: CorridorId) -> (List<CorridorId>, Bool) {
   var first = member
   while @neighbor(network, first, is_ahead: false) is some(behind) and behind != member {
     first = behind

@@ -5,13 +5,7 @@ import ./compass { Direction }
 import ./fixed
 import ./network { Network, Place, RouteId }
 import ./pins { Pins }
-
-// Some consecutive items of one of a Problem's lists.
-pub data Range { first: u32, end: u32 }
-
-// One route in one chain, or one unbroken run of it if the chain is pinned. A chain's strands have
-// consecutive numbers.
-pub data Strand { chain: u32, route: u32, ends: Range }
+import ./strands { Range, Strands }
 
 // A link is a turn at a junction, which joins two strands of a route. Link i has ends 2 * i and
 // 2 * i + 1, in clockwise order. `sides` are the other routes' links that share only this end's
@@ -28,10 +22,9 @@ pub data Side { strand: u32, change: i8 }
 pub data Link { twins: Range, change: i8, crossings: u32, swaps: u32 }
 
 pub type Problem {
-  pub readonly chains: List<Range> = [],  // of strands
-  pub readonly strands: List<Strand> = [],
-  pub readonly route_strands: List<List<u32>>,
-  pub readonly strand_ends: List<u32> = [],
+  pub readonly strands: Strands,
+  end_ranges: List<Range> = [],  // each strand's part of `strand_ends`
+  strand_ends: List<u32> = [],
   pub readonly ends: List<End> = [],
   pub readonly sides: List<Side> = [],
   pub readonly links: List<Link> = [],
@@ -41,73 +34,26 @@ pub type Problem {
 
 pub fn Problem.new(network: Network, chains: Chains) -> Problem {
   var problem = Problem {
-    route_strands: List.filled(network.routes.size, List<u32>()),
+    strands: Strands(network, chains.walks(network)),
     pins: pins.find(network, chains) catch pins.Clash(_) { panic("a map with a clash is refused") },
   }
 
-  // A route lists its strands in the order of the corridors that first have them.
-  var routes = List.filled(chains.count, List<RouteId>()), found = List<(Int, Int)>()
-  var seen = Set<(Int, Int)>()
-  for chain, pinned in problem.pins { routes[chain] = pinned.strands.routes }
-  for id, corridor in network.corridors {
-    chain = chains.memberships[id].chain
-    if problem.pins.get(chain) is some(pinned) {
-      for route in corridor.routes {
-        strand = (chain, pinned.strands.at(id, route))
-        if seen.add(strand) { found.push(strand) }
-      }
-
-      continue
-    }
-
-    for route in corridor.routes {
-      if routes[chain].has(route) { continue }
-      found.push((chain, routes[chain].size))
-      routes[chain].push(route)
-    }
-  }
-
-  for chain, users in routes {
-    first = u32(problem.strands.size)
-    problem.chains.push(Range { first, end: first + u32(users.size) })
-    for route in users {
-      problem.strands.push(Strand {
-        chain: u32(chain),
-        route: u32(route),
-        ends: Range { first: 0, end: 0 },
-      })
-    }
-  }
-
-  for (chain, index) in found {
-    problem.route_strands[routes[chain][index]].push(problem.chains[chain].first + u32(index))
-  }
-
   for place in network.places {
-    if place.is_junction() { problem.add_junction(place, chains, routes) }
+    if place.is_junction() { problem.add_junction(place, chains) }
   }
 
   problem.list_ends()
   problem
 }
 
-// `routes` has those of each chain, in the order of their strands.
-fn Problem.add_junction(edit self, place: Place, chains: Chains, routes: [List<RouteId>]) {
-  var is_outward = [false; 8], chain_ids = [0; 8]  // An outward chain points away from here.
+fn Problem.add_junction(edit self, place: Place, chains: Chains) {
+  var is_outward = [false; 8]  // An outward chain points away from here.
   for arm in Direction.all {
-    membership = chains.memberships[place.arm(arm) else continue]
-    is_outward[Int(arm)] = membership.is_outward(arm)
-    chain_ids[Int(arm)] = membership.chain
+    is_outward[Int(arm)] = chains.memberships[place.arm(arm) else continue].is_outward(arm)
   }
 
   strands = place.turns.map(turn => fixed.map([turn.from, turn.to], arm => {
-    chain = chain_ids[Int(arm)]
-    index = match @pins.get(chain) {
-      some(pinned) => pinned.strands.at(place.arm(arm) else panic("it's an arm"), turn.route)
-      none => routes[chain].find(turn.route) else panic("the route uses the arm")
-    }
-
-    @chains[chain].first + u32(index)
+    @strands.at(place.arm(arm) else panic("it's an arm"), turn.route)
   }))
 
   var beside = [List<Side>(), List<Side>()]
@@ -164,24 +110,23 @@ fn Problem.add_junction(edit self, place: Place, chains: Chains, routes: [List<R
 
 // Lists the ends on each strand, in order.
 fn Problem.list_ends(edit self) {
-  for end in @ends { @strands[end.strand].ends.end += 1 }
-  var first: u32 = 0
-  for edit strand in @strands {
-    count = strand.ends.end
-    strand.ends = Range { first, end: first }
+  var counts = List.filled(@strands.all.size, u32(0)), first: u32 = 0
+  for end in @ends { counts[end.strand] += 1 }
+  for count in counts {
+    @end_ranges.push(Range { first, end: first })
     first += count
   }
 
   @strand_ends = List.filled(@ends.size, 0)
   for id, end in @ends {
-    edit listed = @strands[end.strand].ends
+    edit listed = @end_ranges[end.strand]
     @strand_ends[listed.end] = u32(id)
     listed.end += 1
   }
 }
 
 pub inline fn Problem.ends_on(self, strand: u32) -> [u32] {
-  @strand_ends[@strands[strand].ends.first..@strands[strand].ends.end]
+  @strand_ends[@end_ranges[strand].first..@end_ranges[strand].end]
 }
 
 pub inline fn Problem.sides_of(self, end: u32) -> [Side] {

@@ -8,9 +8,10 @@ import parallel
 import random
 import ./chains { Chains, Lanes, Membership }
 import ./fixed
-import ./junctions { Problem, Range }
+import ./junctions { Problem }
 import ./network { Network, RouteId }
 import ./pins
+import ./strands { Range }
 
 pub data Ordering { lanes: Lanes, crossings: Int }
 
@@ -57,13 +58,13 @@ type Search {
 
 // Starts with no route on the map.
 fn Search.new(problem: Problem) -> Search {
-  widest =
-    problem.chains.map(chain => chain.end - chain.first).max() else panic("a map has a chain")
+  widest = problem.strands.by_chain.map(chain => chain.end - chain.first).max()
+    else panic("a map has a chain")
   Search {
-    slots: List.filled(problem.strands.size, unplaced),
-    sizes: List.filled(problem.chains.size, 0),
-    spaces: List.filled(problem.strands.size, 0),
-    visits: List.filled(problem.strands.size, 0),
+    slots: List.filled(problem.strands.all.size, unplaced),
+    sizes: List.filled(problem.strands.by_chain.size, 0),
+    spaces: List.filled(problem.strands.all.size, 0),
+    visits: List.filled(problem.strands.all.size, 0),
     partners: List.filled(widest + 1, unplaced),
   }
 }
@@ -136,7 +137,7 @@ inline fn Search.visit(
 ) {
   if @visits[strand] == @trees { return }
   @visits[strand] = @trees
-  last = @sizes[problem.strands[strand].chain]
+  last = @sizes[problem.strands.all[strand].chain]
   choices = blocks + blocks_for(last)
   @nodes.push(Node { strand, parent, end, last, costs: blocks, choices })
   blocks = choices + if parent == no_parent { 0 } else { blocks_for(@nodes[parent].last) }
@@ -145,10 +146,10 @@ inline fn Search.visit(
 // The first and last spaces that the order lines leave for a strand. A strand that isn't placed yet
 // still passes on its neighbors' limits, so there will be a space for it too.
 fn Search.allowed(self, problem: Problem, strand: u32) -> (Slot, Slot) {
-  chain = problem.strands[strand].chain
+  chain = problem.strands.all[strand].chain
   var low: Slot = 0, high = @sizes[chain]
   pinned = problem.pins.get(chain) else return (low, high)
-  Range { first, end } = problem.chains[chain]
+  Range { first, end } = problem.strands.by_chain[chain]
   own = Int(strand - first)
 
   // allow(slow-guard): the list that's checked has one item
@@ -246,7 +247,7 @@ inline fn Search.cheapest(self, node: Node, prefers_right: Bool) -> Slot {
 // exactly the best unless it has a loop. Ties go to the left or the right at random, which lets the
 // search wander among equals.
 simd fn Search.thread(edit self, problem: Problem, route: RouteId, edit rng: random.Rng) -> Bool {
-  strands = problem.route_strands[route]
+  strands = problem.strands.by_route[route]
   @grow_tree(problem, strands, rng.below(strands.size))
   if not problem.pins.is_empty() { @price_pins(problem) }
   prefers_right = rng.chance(0.5)
@@ -284,7 +285,7 @@ simd fn Search.thread(edit self, problem: Problem, route: RouteId, edit rng: ran
 // How much the cost would change if a route moved to its `spaces`.
 fn Search.change(self, problem: Problem, route: RouteId) -> Int {
   var change = 0
-  for strand in problem.route_strands[route] {
+  for strand in problem.strands.by_route[route] {
     if @spaces[strand] == @slots[strand] { continue }
     for end in problem.ends_on(strand) {
       // A link that moves at both ends is counted at its first.
@@ -301,12 +302,12 @@ fn Search.change(self, problem: Problem, route: RouteId) -> Int {
 
 // Puts a route in its `spaces`, whether or not it was on the map.
 fn Search.move(edit self, problem: Problem, route: RouteId) {
-  for strand in problem.route_strands[route] {
+  for strand in problem.strands.by_route[route] {
     if @slots[strand] == @spaces[strand] { continue }
-    id = problem.strands[strand].chain
+    id = problem.strands.all[strand].chain
     if problem.pins.has(id) { @make_way(problem, strand) }
     (from, space) = (@slots[strand], @spaces[strand])
-    for edit slot in @slots[problem.chains[id].first..problem.chains[id].end] {
+    for edit slot in @slots[problem.strands.by_chain[id].first..problem.strands.by_chain[id].end] {
       slot += i32((slot >= space) & (slot != unplaced)) - i32(slot > from)
     }
 
@@ -320,9 +321,9 @@ fn Search.move(edit self, problem: Problem, route: RouteId) {
 fn Search.make_way(edit self, problem: Problem, strand: u32) {
   (low, high) = @allowed(problem, strand)
   (from, space) = (@slots[strand], @spaces[strand].clamp(low, high))
-  moving = problem.strands[strand]
-  for other in problem.route_strands[moving.route] {
-    if problem.strands[other].chain != moving.chain { continue }
+  moving = problem.strands.all[strand]
+  for other in problem.strands.by_route[moving.route] {
+    if problem.strands.all[other].chain != moving.chain { continue }
     @spaces[other] += i32(@spaces[other] >= space) - i32(@spaces[other] > from)
   }
 
@@ -333,7 +334,7 @@ data Outcome { slots: List<Slot>, cost: Int, crossings: Int }
 
 fn search(problem: Problem, seed: Int) -> Outcome {
   var state = Search(problem)
-  var rng = random.new(seed), routes = List.filled_by(problem.route_strands.size, route => route)
+  var rng = random.new(seed), routes = List.filled_by(problem.strands.by_route.size, route => route)
   if seed > 0 { rng.shuffle(edit routes) }
   for route in routes {
     _ = state.thread(problem, route, edit rng)
@@ -376,9 +377,9 @@ fn lanes_for(network: Network, found: Chains, problem: Problem, slots: [Slot]) -
   claim chains.has_every_route(result, network)
   claim chains.changes_only_at_junctions(result, network)
 
-  var orders = problem.chains.map(chain => List.filled(chain.end - chain.first, 0))
-  for id, strand in problem.strands { orders[strand.chain][slots[id]] = strand.route }
-  if not problem.pins.any((_, pinned) => pinned.strands.repeat_a_route()) {
+  var orders = problem.strands.by_chain.map(chain => List.filled(chain.end - chain.first, 0))
+  for id, strand in problem.strands.all { orders[strand.chain][slots[id]] = strand.route }
+  if not problem.pins.any((chain, _) => problem.strands.repeat_a_route(chain)) {
     return found.lanes(network, orders)
   }
 
@@ -386,9 +387,9 @@ fn lanes_for(network: Network, found: Chains, problem: Problem, slots: [Slot]) -
   // corridor of a pinned chain is sorted by its own strands.
   var lanes = found.lanes(network, orders.map(order => Set.of(order).keys()))
   for id, Membership { chain, is_reversed } in found.memberships {
-    pinned = problem.pins.get(chain) else continue
-    (first, sign) = (problem.chains[chain].first, if is_reversed { -1 } else { 1 })
-    lanes[id].sort_by_int(route => sign * slots[first + pinned.strands.at(id, route)])
+    if not problem.pins.has(chain) { continue }
+    sign = if is_reversed { -1 } else { 1 }
+    lanes[id].sort_by_int(route => sign * slots[problem.strands.at(id, route)])
   }
 
   chains.check_sides(lanes, network)

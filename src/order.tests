@@ -126,18 +126,18 @@ test "at a junction with all eight arms, it chooses as the plain search does, an
 fn expect_plain_thread(network: Network, problem: Problem, edit rng: random.Rng) {
   last = network.routes.size - 1
   var state = Search(problem), orders = List<List<RouteId>>()
-  for id, chain in problem.chains {
+  for id, chain in problem.strands.by_chain {
     var strands = List.filled_by(chain.end - chain.first, i => chain.first + i)
-    strands.retain(strand => problem.strands[strand].route != last)
+    strands.retain(strand => problem.strands.all[strand].route != last)
     rng.shuffle(edit strands)
     for slot, strand in strands { state.slots[strand] = i32(slot) }
     state.sizes[id] = i32(strands.size)
-    orders.push(strands.map(strand => Int(problem.strands[strand].route)))
+    orders.push(strands.map(strand => Int(problem.strands.all[strand].route)))
   }
 
   var same_rng = copy rng
   _ = state.thread(problem, last, edit rng)
-  expect problem.route_strands[last].map(strand => Int(state.spaces[strand]))
+  expect problem.strands.by_route[last].map(strand => Int(state.spaces[strand]))
     == plain_order.thread_last(network, orders, edit same_rng)
 }
 
@@ -191,8 +191,8 @@ test "with order lines, it still chooses just what the plain search does" {
   var tried = 0
   for seed in 0..100 {
     (network, _) = with_orders(random_text(seed, 2 + seed % 3, 2 + seed % 13), seed, 12)
-    pinned = pins.find(network, chains.find(network))
-    if pinned.any((_, chain) => chain.strands.repeat_a_route()) { continue }
+    problem = Problem(network, chains.find(network))
+    if problem.pins.any((chain, _) => problem.strands.repeat_a_route(chain)) { continue }
     tried += 1
     expect (seed, choose(network)) == (seed, plain_order.choose(network))
   }

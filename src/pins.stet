@@ -1,12 +1,12 @@
 // What a map's order lines ask of each chain, and whether they can all be obeyed.
 //
 // Within a chain, two routes keep their sides for as long as they run together, so a pin reaches
-// beyond its own corridor. It doesn't reach across a gap in a route, so here each unbroken run of a
-// route is a strand of its own.
+// beyond its own corridor, to the whole of its routes' strands.
 import graph { Graph }
-import ./chains { Chains, Lanes }
+import ./chains { Chains, Lanes, Walk }
 import ./network { CorridorId, Network, RouteId }
 import ./rings { Seam }
+import ./strands { Strands }
 
 // Whether each corridor has its pin's routes in the pin's order, whatever lies between them.
 pub spec fn are_obeyed(lanes: Lanes, network: Network) -> Bool {
@@ -27,9 +27,8 @@ pub fn check(lanes: Lanes, network: Network) {
   claim are_obeyed(lanes, network)
 }
 
-// A chain that has a pin on some corridor. Its strands are numbered from 0.
+// A chain that has a pin on some corridor. Here its strands are numbered from 0.
 pub data PinnedChain {
-  strands: Strands,
   lefts: Graph,  // leads from each strand to those that have to be on its left
   rights: Graph,
 }
@@ -41,68 +40,34 @@ pub type Pins = Map<Int, PinnedChain>  // by the chain's number
 pub data Clash { line: Int, earlier: Int }
 
 pub fn find(network: Network, chains: Chains) -> Pins fails Clash {
-  var pins = Pins(), clashes = Map<Int, Clash>()
-  for id, corridor in network.corridors {
-    chain = chains.memberships[id].chain
-    if corridor.pin is none or pins.has(chain) or clashes.has(chain) { continue }
-    strands = Strands(network, chains, id)
-    match strands.rights(strands.pairs) {
-      some(rights) => pins[chain] = PinnedChain { strands, lefts: rights.reversed(), rights }
-      none => clashes[chain] = strands.first_clash(network, chains, id)
+  walks = chains.walks(network)
+  strands = Strands(network, walks)
+  var pins = Pins(), clashes = List<Clash>()
+  for chain, walk in walks {
+    if not walk.is_pinned { continue }
+    demands = Demands {
+      routes: strands.routes_in(chain),
+      pairs: walk.corridors.flat_map(id => pairs_in(network, chains, strands, id)),
+      seams: seams_of(network, strands, walk),
+    }
+
+    match demands.rights(demands.first_pairs()) {
+      some(rights) => pins[chain] = PinnedChain { lefts: rights.reversed(), rights }
+      none => clashes.push(demands.first_clash())
     }
   }
 
-  if clashes.values().min_by(clash => (clash.line, clash.earlier)) is some(clash) { fail clash }
+  if clashes.min_by(clash => (clash.line, clash.earlier)) is some(clash) { fail clash }
   pins
 }
 
 // Two strands whose routes a line lists next to each other, as seen looking along the chain.
 data Pair { line: Int, left: Int, right: Int }
 
-pub type Strands {
-  pub readonly routes: List<RouteId> = [],  // for each strand
-  numbers: Map<(CorridorId, RouteId), Int> = Map(),
-  pairs: List<Pair> = [],  // in the file's order, each with just the first line that has it
-  seams: List<Seam> = [],
-}
-
-// Those of the chain that has this corridor.
-fn Strands.new(network: Network, chains: Chains, member: CorridorId) -> Strands {
-  (corridors, is_ring) = chains.walk(network, member)
-  var strands = Strands {}, first_lines = Map<(Int, Int), Int>()
-  for i, id in corridors {
-    for route in network.corridors[id].routes {
-      earlier = if i == 0 { none } else { copy strands.numbers.get((corridors[i - 1], route)) }
-      strands.numbers[(id, route)] = earlier else strands.routes.size
-      if earlier is none { strands.routes.push(route) }
-    }
-
-    for Pair { line, left, right } in strands.pairs_in(network, chains, id) {
-      edit first = first_lines.get_or_insert((left, right), line)
-      first = min(first, line)
-    }
-  }
-
-  strands.pairs = first_lines.map(((left, right), line) => Pair { line, left, right })
-  strands.pairs.sort_by(pair => pair.line)
-  if is_ring {
-    (first, last) = (corridors[0], corridors[corridors.size - 1])
-    strands.seams = network.corridors[last].routes.filter_map(route => {
-      Seam { before: strands.at(last, route), after: try strands.numbers.get((first, route)) }
-    })
-  }
-
-  strands
-}
-
-pub fn Strands.at(self, corridor: CorridorId, route: RouteId) -> Int {
-  @numbers.get((corridor, route)) else panic("the route uses the corridor")
-}
-
 // Those that a corridor's own pin asks for.
-fn Strands.pairs_in(self, network: Network, chains: Chains, id: CorridorId) -> List<Pair> {
+fn pairs_in(network: Network, chains: Chains, strands: Strands, id: CorridorId) -> List<Pair> {
   pin = network.corridors[id].pin else return []
-  var listed = pin.routes.map(route => @at(id, route))
+  var listed = pin.routes.map(route => strands.within_chain(id, route))
   if chains.memberships[id].is_reversed { listed.reverse() }
   List.filled_by(listed.size - 1, i => Pair {
     line: pin.line,
@@ -111,10 +76,30 @@ fn Strands.pairs_in(self, network: Network, chains: Chains, id: CorridorId) -> L
   })
 }
 
-pub fn Strands.repeat_a_route(self) -> Bool { Set.of(@routes).size < @routes.size }
+fn seams_of(network: Network, strands: Strands, walk: Walk) -> List<Seam> {
+  if not walk.is_ring { return [] }
+  (first, last) = (walk.corridors[0], walk.corridors[walk.corridors.size - 1])
+  chains.in_order(network.corridors[last].routes, network.corridors[first].routes).map(route => {
+    Seam { before: strands.within_chain(last, route), after: strands.within_chain(first, route) }
+  })
+}
+
+// All that one chain's order has to meet. `routes` has each strand's.
+data Demands { routes: List<RouteId>, pairs: List<Pair>, seams: List<Seam> }
+
+// The pairs in the file's order, each with just the first line that has it.
+fn Demands.first_pairs(self) -> List<Pair> {
+  var first_lines = Map<(Int, Int), Int>()
+  for Pair { line, left, right } in @pairs {
+    edit first = first_lines.get_or_insert((left, right), line)
+    first = min(first, line)
+  }
+
+  first_lines.map(((left, right), line) => Pair { line, left, right }).sorted_by(pair => pair.line)
+}
 
 // Leads from each strand to those that have to be on its right, or is none if the pairs clash.
-fn Strands.rights(self, pairs: [Pair]) -> Graph? {
+fn Demands.rights(self, pairs: [Pair]) -> Graph? {
   var edges = pairs.map(pair => (pair.left, pair.right))
   if not @seams.is_empty() {
     // A ring has no crossings to reduce, so its whole order is settled here.
@@ -127,20 +112,15 @@ fn Strands.rights(self, pairs: [Pair]) -> Graph? {
   rights
 }
 
-fn Strands.first_clash(self, network: Network, chains: Chains, member: CorridorId) -> Clash {
-  line = @first_to_clash_with([])
-
-  // Some of that line's pairs may be listed under earlier lines, so they're all found again.
-  var own = Set<Pair>()
-  for id in chains.walk(network, member).0 {
-    if network.corridors[id].pin?.line == line { own.extend(@pairs_in(network, chains, id)) }
-  }
-
-  Clash { line, earlier: @first_to_clash_with(own.keys()) }
+fn Demands.first_clash(self) -> Clash {
+  firsts = @first_pairs()
+  line = @first_to_clash(firsts, given: [])
+  own = Set.of(@pairs.filter(pair => pair.line == line)).keys()
+  Clash { line, earlier: @first_to_clash(firsts, given: own) }
 }
 
-// The first line that can't be obeyed along with those before it and these pairs.
-fn Strands.first_to_clash_with(self, given: [Pair]) -> Int {
-  lasts = List.filled_by(@pairs.size, last => last)
-  @pairs[lasts.partition_point(last => @rights(@pairs[..=last] + given) is not none)].line
+// The first line of `pairs` that can't be obeyed along with those before it and the `given` ones.
+fn Demands.first_to_clash(self, pairs: [Pair], given: [Pair]) -> Int {
+  lasts = List.filled_by(pairs.size, last => last)
+  pairs[lasts.partition_point(last => @rights(pairs[..=last] + given) is not none)].line
 }
