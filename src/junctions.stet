@@ -29,14 +29,11 @@ pub type Problem {
   pub readonly sides: List<Side> = [],
   pub readonly links: List<Link> = [],
   pub readonly twins: List<[u32; 2]> = [],
-  pub readonly pins: Pins,
+  pub readonly pins: read Pins,
 }
 
 pub fn Problem.new(network: Network, chains: Chains) -> Problem {
-  var problem = Problem {
-    strands: Strands(network, chains.walks(network)),
-    pins: pins.find(network, chains) catch pins.Clash(_) { panic("a map with a clash is refused") },
-  }
+  var problem = Problem { strands: Strands(network, chains.walks(network)), pins: network.pins }
 
   for place in network.places {
     if place.is_junction() { problem.add_junction(place, chains) }

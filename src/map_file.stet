@@ -2,7 +2,7 @@
 import ./chains
 import ./compass { Direction, direction_of }
 import ./network { Network, Pin, Place, PlaceId, Route, RouteId, is_forward }
-import ./pins
+import ./pins { Pins }
 import ./png { Color }
 
 pub data Mistake { line: Int, message: Text }
@@ -152,7 +152,7 @@ pub fn parse(file: [u8]) -> Network fails Mistake {
   }
 
   for line in orders { reader.add_order(line) }
-  if not orders.is_empty() { check_for_clashes(reader.network) }
+  if not orders.is_empty() { reader.network.pins = find_pins(reader.network) }
 
   var network = take reader.network
   network.join_loose_ends()
@@ -477,8 +477,8 @@ fn Reader.pin(edit self, line: Line, leg: Leg, routes: [RouteId]) {
 }
 
 // Routes change order only at junctions, whatever the order lines ask.
-fn check_for_clashes(network: Network) {
-  _ = pins.find(network, chains.find(network)) catch pins.Clash { line, earlier } {
+fn find_pins(network: Network) -> Pins {
+  pins.find(network, chains.find(network)) catch pins.Clash { line, earlier } {
     message = "with line {earlier}, this makes routes change order where there's no junction"
     fail Mistake { line, message }
   }

@@ -1,6 +1,7 @@
 // A transit network: places on a grid, the corridors between them, and the routes that use those.
 import graph
 import ./compass { Direction }
+import ./pins { Pins }
 import ./png { Color }
 
 // Positions in a Network's lists.
@@ -13,6 +14,7 @@ pub type Network {
   pub readonly places: List<Place> = [],
   pub readonly corridors: List<Corridor> = [],  // only those that some route uses
   pub routes: List<Route> = [],
+  pub pins: Pins = Map(),  // what the corridors' pins ask of their chains
 }
   // Each corridor is an arm of two different places.
   claim every id, corridor in @corridors {
