@@ -3,7 +3,7 @@
 import ./chains { Chains }
 import ./compass { Direction }
 import ./fixed
-import ./network { Network, Place, RouteId }
+import ./network { Network, Place, Turn }
 import ./pins { Pins }
 import ./strands { Range, Strands }
 
@@ -34,75 +34,93 @@ pub type Problem {
 
 pub fn Problem.new(network: Network, chains: Chains) -> Problem {
   var problem = Problem { strands: Strands(network, chains.walks(network)), pins: network.pins }
-
   for place in network.places {
-    if place.is_junction() { problem.add_junction(place, chains) }
+    if place.is_junction() {
+      problem.add_junction(Junction(place, chains, problem.strands))
+    }
   }
 
   problem.list_ends()
   problem
 }
 
-fn Problem.add_junction(edit self, place: Place, chains: Chains) {
-  var is_outward = [false; 8]  // An outward chain points away from here.
+// A junction's turns, the strands at the two ends of each, and which arms' chains point away.
+data Junction { turns: [Turn], strands: List<[u32; 2]>, is_outward: [Bool; 8] }
+
+fn Junction.new(place: Place, chains: Chains, all: Strands) -> Junction {
+  from place
+
+  var is_outward = [false; 8]
   for arm in Direction.all {
     is_outward[Int(arm)] = chains.memberships[place.arm(arm) else continue].is_outward(arm)
   }
 
   strands = place.turns.map(turn => fixed.map([turn.from, turn.to], arm => {
-    @strands.at(place.arm(arm) else panic("it's an arm"), turn.route)
+    all.at(place.arm(arm) else panic("it's an arm"), turn.route)
   }))
 
+  Junction { turns: place.turns, strands, is_outward }
+}
+
+fn Problem.add_junction(edit self, junction: Junction) {
   var beside = [List<Side>(), List<Side>()]
-  for index, turn in place.turns {
-    // Another link crosses this one if just one of its ends is between this one's, going clockwise.
-    (from, to) = (Int(turn.from), Int(turn.to))
-    var is_between = [false; 8]
-    for arm in from + 1..to { is_between[arm] = true }
-    (is_between[from], is_between[to]) = (is_outward[from], not is_outward[to])
-
-    first_twin = u32(@twins.size)
-    var crossings: u32 = 0, swaps: u32 = 0
-    for i, other in place.turns {
-      if other.route == turn.route { continue }
-      crosses = is_between[Int(other.from)] != is_between[Int(other.to)]
-      crossings += u32(crosses)
-      if other.from == turn.from and other.to == turn.to {
-        swaps += u32(crosses)
-
-        // Two routes in a chain that comes back to its junction pass each other at both ends at
-        // once, unless one of them has a strand for each end.
-        if strands[index][0] != strands[index][1] or strands[i][0] != strands[i][1] {
-          @twins.push(strands[i])
-        }
-
-        continue
-      }
-
-      for end, arm in [turn.from, turn.to] {
-        if other.from != arm and other.to != arm { continue }
-        beside[end].push(Side {
-          strand: strands[i][Int(other.to == arm)],
-          change: if crosses { -1 } else { 1 },
-        })
-      }
-    }
-
-    change: i8 = if is_between[from] != is_between[to] { -1 } else { 1 }
-    @links.push(Link {
-      twins: Range { first: first_twin, end: u32(@twins.size) },
-      change,
-      crossings,
-      swaps,
-    })
-
-    for end in 0..2 {
+  for index, ends in junction.strands {
+    @add_link(junction, index, edit beside)
+    for end, strand in ends {
       first = u32(@sides.size)
       @sides.extend(beside[end])
       beside[end].clear()
-      @ends.push(End { strand: strands[index][end], sides: Range { first, end: u32(@sides.size) } })
+      @ends.push(End { strand, sides: Range { first, end: u32(@sides.size) } })
     }
   }
+}
+
+// Adds one turn's link and its twins, and lists in `beside` the sides at each of its ends.
+inline fn Problem.add_link(
+  edit self,
+  junction: Junction,
+  index: Int,
+  edit beside: [List<Side>; 2],
+) {
+  Junction { turns, strands, is_outward } = junction
+  turn = turns[index]
+
+  // Another link crosses this one if just one of its ends is between this one's, going clockwise.
+  (from, to) = (Int(turn.from), Int(turn.to))
+  var is_between = [false; 8]
+  for arm in from + 1..to { is_between[arm] = true }
+  (is_between[from], is_between[to]) = (is_outward[from], not is_outward[to])
+
+  first_twin = u32(@twins.size)
+  var crossings: u32 = 0, swaps: u32 = 0
+  for i, other in turns {
+    if other.route == turn.route { continue }
+    crosses = is_between[Int(other.from)] != is_between[Int(other.to)]
+    crossings += u32(crosses)
+    if other.from == turn.from and other.to == turn.to {
+      swaps += u32(crosses)
+
+      // Two routes in a chain that comes back to its junction pass each other at both ends at once,
+      // unless one of them has a strand for each end.
+      if strands[index][0] != strands[index][1] or strands[i][0] != strands[i][1] {
+        @twins.push(strands[i])
+      }
+
+      continue
+    }
+
+    for end, arm in [turn.from, turn.to] {
+      if other.from != arm and other.to != arm { continue }
+      beside[end].push(Side {
+        strand: strands[i][Int(other.to == arm)],
+        change: if crosses { -1 } else { 1 },
+      })
+    }
+  }
+
+  twins = Range { first: first_twin, end: u32(@twins.size) }
+  change: i8 = if is_between[from] != is_between[to] { -1 } else { 1 }
+  @links.push(Link { twins, change, crossings, swaps })
 }
 
 // Lists the ends on each strand, in order.
