@@ -2,7 +2,7 @@
 import server/scenarios {
   CommandResult, check_all_or_nothing, read_file_bytes, run_command, write_file,
 }
-import ./png_reader
+import ./png_reader { Image }
 import ./symbols
 
 const line = "station a 0 0\nstation b 1 0\ncorridor a b\nroute 1 #ff0000 a b\n"
@@ -30,9 +30,13 @@ fn with_tool(scene: fn()) {
   )
 }
 
+fn image_at(name: Str) -> Image {
+  png_reader.decode(read_file_bytes(name) else panic("{name} wasn't saved"))
+}
+
 // What the command should print about a picture that it saved.
 fn summary(folder: Str, name: Str) -> Text {
-  image = png_reader.decode(read_file_bytes(folder + name) else panic("{name} wasn't saved"))
+  image = image_at(folder + name)
   expect image.pixels.has(0xff_0000)
   "{name}: {image.width} x {image.height}, 0 crossings\n"
 }
@@ -349,7 +353,7 @@ test "whatever fails, no half-written picture is left" with scenarios {
 // Each run of rows that have a dash, from its first up to its last. A dash is at least three pixels
 // of gray, unlike the edge of a letter.
 fn dashed_rows(name: Str) -> List<(Int, Int)> {
-  image = png_reader.decode(read_file_bytes(name) else panic("{name} wasn't saved"))
+  image = image_at(name)
   var runs = List<(Int, Int)>()
   for y, row in image.pixels.chunks(image.width).list() {
     if not row.chunks_by(color => color).any(run => run[0] == 0x99_9999 and run.size >= 3) {
@@ -679,7 +683,7 @@ const green: u32 = 0x00_965e
 
 // The routes' colors in one column of a picture, from north to south.
 fn ribbons_at(name: Str, x: Int) -> List<u32> {
-  image = png_reader.decode(read_file_bytes(name) else panic("{name} wasn't saved"))
+  image = image_at(name)
   var column = List.filled_by(image.height, y => image.at(x, y))
   column.dedup()
   column.filter(color => [red, blue, green].has(color))
@@ -793,32 +797,20 @@ test "a mistake in an order line gives its number, and no picture" with scenario
   })
 }
 
-fn image_at(name: Str) -> png_reader.Image {
-  png_reader.decode(read_file_bytes(name) else panic("{name} wasn't saved"))
-}
-
 test "two branches at one fork are drawn as if their turns were written out" with scenarios {
   (other, crossings) =
     each(("", "0 crossings"), ("station g 0 0\ncorridor g p\nroute 2 #0072ce g p e", "1 crossing"))
 
-  fork = """
-    station w 0 1
-    station e 2 1
-    station n 1 0
-    station f 2 2
-    point p 1 1
-    corridor w e
-    corridor n p f
-    route 1 #e4002b w p
-    route 1 #e4002b e p n
-    route 1 #e4002b f p
-    {other}
-    """
+  places = "station w 0 1\nstation e 2 1\nstation n 1 0\nstation f 2 2\npoint p 1 1"
+  junction = "{places}\ncorridor w e\ncorridor n p f"
+  route = "route 1 #e4002b"
+  fork = "{junction}\n{route} w p\n{route} e p n\n{route} f p\n{other}"
+  written = "{junction}\n{route} w p e\n{route} e p n\n{route} f p w\n{other}"
   mirror = fork.replace("w 0", "w 2").replace("e 2", "e 0").replace("f 2", "f 0")
   with_tool(() => {
     write_file("fork.map", fork)
     write_file("mirror.map", mirror.replace("g 0", "g 2"))
-    write_file("written.map", fork.replace("w p\n", "w p e\n").replace("b f p", "b f p w"))
+    write_file("written.map", written)
     expect run_command("fork.map mirror.map written.map --no-text --spacing 14") == CommandResult {
       stdout: """
         fork-8.png: 286 x 285, {crossings}
