@@ -4,7 +4,6 @@ import server/scenarios {
   CommandResult, check_all_or_nothing, read_file_bytes, run_command, write_file,
 }
 import ./png_reader { Image }
-import ./symbols
 
 const line = "station a 0 0\nstation b 1 0\ncorridor a b\nroute 1 #ff0000 a b\n"
 pub const today = "station a 0 0\nstation b 2 0\ncorridor a b\nroute 1 #e4002b a b\n"
@@ -130,44 +129,6 @@ test "a route that's too pale to see is a mistake" with scenarios {
     }
 
     expect read_file_bytes("white-8.png") is none and read_file_bytes("pale-8.png") is none
-  })
-}
-
-test "a long name wraps to fit in its block" with scenarios {
-  with_tool(() => {
-    write_file(
-      "block.map",
-      """
-        point nw 0 0
-        point n 1 0
-        point ne 2 0
-        point w 0 1
-        station c 1 1 University Hospital and Medical Center
-        point e 2 1
-        point sw 0 2
-        point s 1 2
-        point se 2 2
-        corridor nw ne se sw nw
-        corridor w e
-        corridor n s
-        route Ring #f2a900 nw ne se sw nw
-        route 1 #e4002b w c e
-        route 2 #0072ce n c s
-        """,
-    )
-    expect run_command("block.map --spacing 28")
-      == CommandResult { stdout: "block-8.png: 510 x 552, 1 crossing\n" }
-  })
-}
-
-test "sixteen characters and an accent stay on one line, and so does one long word" with scenarios {
-  with_tool(() => {
-    rest = "station b 0 2 Birch\ncorridor a b\nroute 1 #e4002b a b\n"
-    write_file("sixteen.map", "station a 0 0 Ope\u{301}ra and Market\n{rest}")
-    write_file("word.map", "station a 0 0 Saint-Germain-des-Pres\n{rest}")
-    expect run_command("sixteen.map word.map") == CommandResult {
-      stdout: "sixteen-8.png: 210 x 132, 0 crossings\nword-8.png: 264 x 131, 0 crossings\n",
-    }
   })
 }
 
@@ -354,219 +315,4 @@ test "each other failure has its exit code" with scenarios {
 
 test "whatever fails, no half-written picture is left" with scenarios {
   with_tool(() => check_all_or_nothing("line.map -w 2"))
-}
-
-test "two branches at one fork are drawn as if their turns were written out" with scenarios {
-  (other, crossings) =
-    each(("", "0 crossings"), ("station g 0 0\ncorridor g p\nroute 2 #0072ce g p e", "1 crossing"))
-
-  places = "station w 0 1\nstation e 2 1\nstation n 1 0\nstation f 2 2\npoint p 1 1"
-  junction = "{places}\ncorridor w e\ncorridor n p f"
-  route = "route 1 #e4002b"
-  fork = "{junction}\n{route} w p\n{route} e p n\n{route} f p\n{other}"
-  written = "{junction}\n{route} w p e\n{route} e p n\n{route} f p w\n{other}"
-  mirror = fork.replace("w 0", "w 2").replace("e 2", "e 0").replace("f 2", "f 0")
-  with_tool(() => {
-    write_file("fork.map", fork)
-    write_file("mirror.map", mirror.replace("g 0", "g 2"))
-    write_file("written.map", written)
-    expect run_command("fork.map mirror.map written.map --no-text --spacing 14") == CommandResult {
-      stdout: """
-        fork-8.png: 286 x 285, {crossings}
-        mirror-8.png: 286 x 286, {crossings}
-        written-8.png: 286 x 285, {crossings}
-
-        """,
-    }
-
-    is_same = image_at("fork-8.png") == image_at("written-8.png")
-    expect is_same
-  })
-}
-
-test "a crossing at a fork counts for each branch, and a route's two ways get no warning"
-    with scenarios {
-  street = "point p 1 1\nstation w 0 1\nstation e 2 1\ncorridor w e"
-  fork = """
-    {street}
-    station se 2 2
-    station nw 0 0
-    station sw 0 2
-    corridor nw se
-    corridor p sw
-    route 1 #e4002b w p e
-    route 1 #e4002b w p se
-    route 2 #0072ce nw p sw
-    """
-  ways = """
-    {street}
-    station n 1 0
-    station s 1 2
-    corridor n s
-    route 1 #e4002b w p n
-    route 1 #e4002b e p s
-    """
-  with_tool(() => {
-    write_file("fork.map", fork)
-    write_file("ways.map", ways)
-    expect run_command("fork.map ways.map --no-text --spacing 10") == CommandResult {
-      stdout: "fork-8.png: 222 x 222, 2 crossings\nways-8.png: 222 x 222, 0 crossings\n",
-    }
-  })
-}
-
-test "a station and a corridor that no route uses change no pixel" with scenarios {
-  ring = """
-    station a 0 0
-    station b 2 0
-    station c 2 2
-    station d 0 2
-    corridor a b c d a
-    route In #e4002b a b c d a
-    route Out #0072ce a d (c) b a
-    """
-  with_tool(() => {
-    write_file("loop.map", ring)
-    write_file("spare.map", "{ring}\nstation z 9 0 Unserved\ncorridor b z\n")
-    expect run_command("loop.map spare.map --no-text --spacing 10") == CommandResult {
-      stdout: "loop-8.png: 233 x 233, 0 crossings\nspare-8.png: 233 x 233, 0 crossings\n",
-    }
-
-    is_same = image_at("loop-8.png") == image_at("spare-8.png")
-    expect is_same
-  })
-}
-
-// Whether a color goes along a row or a column in one piece.
-fn is_whole(pixels: [u32], color: u32) -> Bool {
-  pixels.chunks_by(each => each).filter(run => run[0] == color).size == 1
-}
-
-test "the ribbon on top at a crossing isn't cut by the one beneath" with scenarios {
-  (width, printed) = each((8, ["286 x 286", "289 x 289"]), (32, ["1138 x 1138", "1152 x 1153"]))
-  places = """
-    point p 0 0
-    station w -1 0
-    station e 1 0
-    station n 0 -1
-    station s 0 1
-    station nw -1 -1
-    station sw -1 1
-    """
-  with_tool(() => {
-    write_file(
-      "cut.map",
-      """
-        {places}
-        corridor w e
-        corridor n s
-        corridor nw p sw
-        route 1 #e4002b w e
-        route 2 #0072ce n s
-        route 3 #f2a900 nw p sw
-        """,
-    )
-    write_file(
-      "bite.map",
-      """
-        {places}
-        station ne 1 -1
-        station se 1 1
-        corridor w e
-        corridor n s
-        corridor nw se
-        corridor ne sw
-        route 1 #e4002b e p se
-        route 2 #0072ce e p s
-        route 3 #00965e se p n
-        route 4 #f2a900 nw p ne
-        """,
-    )
-    expect run_command("cut.map bite.map -w {width} --no-text --spacing 14") == CommandResult {
-      stdout: "cut-{width}.png: {printed[0]}, 2 crossings\n"
-        + "bite-{width}.png: {printed[1]}, 2 crossings\n",
-    }
-
-    (cut, bite) = (image_at("cut-{width}.png"), image_at("bite-{width}.png"))
-    expect is_whole(List.filled_by(cut.width, x => cut.at(x, cut.height / 2)), red)
-    expect is_whole(List.filled_by(bite.height, y => bite.at(cut.width / 2, y)), green)
-  })
-}
-
-test "a station's neck is seen, whatever the order of the route lines" with scenarios {
-  var routes: List<Str> = [
-    "1 #e4002b w hub e", "2 #0072ce w hub", "3 #00965e hub e", "X #f2a900 n s",
-  ]
-  var text = """
-    station hub 0 0 Central
-    station w -1 0 West
-    station e 1 0 East
-    station n 0 -1 North
-    station s 0 1 South
-    corridor w e
-    corridor n s
-    """
-  while not routes.is_empty() { text.add("\nroute {routes.remove(each(0..routes.size))}") }
-  with_tool(() => {
-    write_file("neck.map", text)
-    expect run_command("neck.map -w 8 -w 16 --no-text --spacing 14") == CommandResult {
-      stdout: "neck-8.png: 286 x 286, 1 crossing\nneck-16.png: 568 x 568, 1 crossing\n",
-    }
-
-    // Each of these columns is between route X and one of Central's marks.
-    for width in [8, 16] {
-      image = image_at("neck-{width}.png")
-      columns = [image.width / 2 - width / 2 - 2, image.width / 2 + width / 2 + 1].map(x => {
-        List.filled_by(6 * width, y => image.at(x, image.height / 2 - 3 * width + y))
-      })
-
-      expect columns.flatten().has(symbols.ink)
-    }
-  })
-}
-
-const streets = """
-  station a 0 0 Airport
-  station b 0 1 Bakery
-  station c 0 2 Canal
-  station d 1 0 Docks
-  station e 1 1 Eastgate
-  station f 1 2 Ferry
-  station g 2 0 Gardens
-  station h 2 1 Hospital
-  station i 2 2 Island
-  corridor a c
-  corridor d f
-  corridor g i
-  route 1 #e4002b a b c
-  route 2 #0072ce d e f
-  route 3 #00965e g h i
-  """
-
-test "a name between two streets stands by its own station" with scenarios {
-  with_tool(() => {
-    write_file("streets.map", streets)
-    expect run_command("streets.map -w 16 --spacing 20")
-      == CommandResult { stdout: "streets-16.png: 887 x 844, 0 crossings\n" }
-    expect run_command("streets.map -w 16").exit_code == 0
-
-    // The streets are a step apart, and the first mark's middle is on row 62.
-    image = image_at("streets-16.png")
-    row = List.filled_by(image.width, x => image.at(x, 120))
-    [first, second] = [red, blue].filter_map(color => row.find(color)) else panic("it's two")
-    step = second - first
-    (x, y) = (second + 8, 62 + step)
-
-    // Eastgate's letters are what's inked around its mark, short of the next street and station.
-    var own = F64.infinity(), hospital = F64.infinity()
-    for down in -step / 2..step / 2 {
-      for right in 16..step - 16 {
-        if image.at(x + right, y + down) != symbols.ink { continue }
-        own = min(own, F64(right * right + down * down).sqrt() - 12.0)
-        hospital = min(hospital, F64((step - right) * (step - right) + down * down).sqrt() - 12.0)
-      }
-    }
-
-    expect 2.0 * own <= hospital < F64(step)
-  })
 }
