@@ -5,6 +5,7 @@ import ./ground
 import ./hubs { Hub }
 import ./map_file
 import ./name_distances { expect_names_by_their_stations }
+import ./network { Network }
 import ./order
 import ./placing { label_shapes, painted_at, ribbons_of }
 import ./plain_wrapping { plain_lines }
@@ -12,29 +13,45 @@ import ./sample_maps { plan_text, random_text, star_text, with_names }
 import ./tiles
 import ./shapes
 
-// Gives a map the dashes that it would have as a proposal.
-fn withdraw(edit layout: Layout, base: Str?) {
-  before = map_file.parse(base else return)
-  layout.share(layout.extent, layout.step, ground.withdrawn(before, layout.network))
+// With a base, the map has the dashes that it would have as a proposal.
+fn layout_of(network: Network, width: Width, spacing: Size, base: Str?) -> Layout {
+  from network
+
+  var layout = Layout(network, order.choose(network).lanes, width, spacing)
+  if base is some(text) {
+    layout.share(layout.extent, layout.step, ground.withdrawn(map_file.parse(text), network))
+  }
+
+  layout
+}
+
+fn symbols_of(layout: Layout) -> List<Symbol?> {
+  layout.hubs.map(hub => Symbol.of(hub, layout.metrics))
+}
+
+// A map whose names have been placed, in the font that goes with its width.
+data Named { layout: Layout, symbols: List<Symbol?>, font: Font, labels: List<Label> }
+
+fn Named.new(network: Network, width: Width, base: Str? = none) -> Named {
+  var layout = layout_of(network, width, 0, base)
+  (symbols, font) = (symbols_of(layout), Font(max(3 * width / 2 + 1, 8)))
+  labels = place_all(edit layout, symbols, font)
+  Named { layout, symbols, font, labels }
 }
 
 fn expect_every_name_in_the_clear(text: Str, width: Width = 4, base: Str? = none) {
-  network = map_file.parse(text)
-  var layout = Layout(network, order.choose(network).lanes, width, 0)
-  withdraw(edit layout, base)
-  stations = layout.hubs.map(hub => Symbol.of(hub, layout.metrics))
-  (font, spacing) = (Font(max(3 * width / 2 + 1, 8)), spacing_for(width))
-  labels = place_all(edit layout, stations, font)
+  (network, spacing) = (map_file.parse(text), spacing_for(width))
+  Named { layout, symbols, font, labels } = Named(network, width, base)
   expect labels.map(label => label.place).sorted()
     == List
-      .filled_by(stations.size, place => place)
+      .filled_by(symbols.size, place => place)
       .filter(place => network.places[place].stops.size > 0)
 
   var drawn = ribbons_of(layout)
   drawn.retain(shape => shape.color != tiles.paper)
   drawn.append(layout.withdrawn_bounds().map(region => shapes.block(region, dashes.gray)))
-  for place, station in stations {
-    symbol = station else continue
+  for place, found in symbols {
+    symbol = found else continue
     drawn.append(
       painted_at(layout, place, (edit out) => symbol.paint(true, layout.metrics, edit out))
     )
@@ -110,10 +127,7 @@ test "a name's lines go down in order, a little apart, and line up toward its st
 // height.
 fn expect_wrapped_names_apart(text: Str, width: Width) {
   network = map_file.parse(text)
-  var layout = Layout(network, order.choose(network).lanes, width, 0)
-  stations = layout.hubs.map(hub => Symbol.of(hub, layout.metrics))
-  font = Font(max(3 * width / 2 + 1, 8))
-  labels = place_all(edit layout, stations, font)
+  Named { layout, symbols, font, labels } = Named(network, width)
   names = labels.map(label => label_shapes(layout, font, label))
   for index, lines in names {
     if lines.size == 1 { continue }
@@ -123,7 +137,7 @@ fn expect_wrapped_names_apart(text: Str, width: Width) {
     )
     for other, Label { place, .. } in labels {
       if other == index { continue }
-      symbol = stations[place] else panic("it has a label")
+      symbol = symbols[place] else panic("it has a label")
       marks = painted_at(layout, place, (edit out) => symbol.paint(true, layout.metrics, edit out))
       for shape in marks + names[other].flatten() {
         expect not near.any(region => region.overlaps(shape.bounds))
@@ -136,7 +150,7 @@ test "a wrapped name stands apart from other names and stations" (seed: Int, wid
   expect_wrapped_names_apart(with_names(random_text(seed, 4, 5), seed), width)
 }
 
-test "so it does along a line of close stations, whichever way that runs" {
+test "so it does along a line of close symbols, whichever way that runs" {
   (way, long) = (each(compass.Direction.all[..4]), each(0..4))
   var text = "corridor s0 s3\nroute 1 #000000 s0 s1 s2 s3\n"
   for i in 0..4 {
@@ -149,10 +163,7 @@ test "so it does along a line of close stations, whichever way that runs" {
 
 fn expect_unmistakable(text: Str, width: Width) {
   network = map_file.parse(text)
-  var layout = Layout(network, order.choose(network).lanes, width, 0)
-  stations = layout.hubs.map(hub => Symbol.of(hub, layout.metrics))
-  font = Font(max(3 * width / 2 + 1, 8))
-  labels = place_all(edit layout, stations, font)
+  Named { layout, font, labels, .. } = Named(network, width)
   expect_names_by_their_stations(layout, font, labels)
 }
 
@@ -291,16 +302,16 @@ fn plain_distance(
 
 fn plain_is_unmistakable(
   layout: Layout,
-  stations: [Symbol?],
+  symbols: [Symbol?],
   label: Label,
   font: Font,
   skeletons: [List<Vector>],
 ) -> Bool {
-  symbol = stations[label.place] else panic("it has a name")
+  symbol = symbols[label.place] else panic("it has a name")
   own = plain_distance(layout, label, label.place, symbol, font, skeletons)
-  for place, station in stations {
+  for place, found in symbols {
     if place == label.place { continue }
-    other = plain_distance(layout, label, place, station else continue, font, skeletons)
+    other = plain_distance(layout, label, place, found else continue, font, skeletons)
     if other < 2.0 * own + F64(font.capital) / 32.0 + 3.0 { return false }
   }
 
@@ -309,7 +320,7 @@ fn plain_is_unmistakable(
 
 fn plain_try(
   layout: Layout,
-  stations: [Symbol?],
+  symbols: [Symbol?],
   requests: [(PlaceId, List<(Spot, Octagon)>)],
   font: Font,
 ) -> List<Label>? {
@@ -336,7 +347,7 @@ fn plain_try(
       ribbons.all(((region, owners)) => owners.has(place) or not region.overlaps(box))
         and dashed.all(region => not region.overlaps(box))
         and names_and_stations.all(((region, owner)) => owner == place or not region.overlaps(room))
-        and plain_is_unmistakable(layout, stations, Label { place, spot: each.0 }, font, skeletons)
+        and plain_is_unmistakable(layout, symbols, Label { place, spot: each.0 }, font, skeletons)
     })
 
     names_and_stations.push((plain_widened(bounds.moved(x, y), font.capital, berth), place))
@@ -356,10 +367,10 @@ fn plain_dashed_arms(layout: Layout, place: PlaceId) -> List<Octagon> {
   })
 }
 
-fn plain_place_all(edit layout: Layout, stations: [Symbol?], font: Font) -> List<Label> {
+fn plain_place_all(edit layout: Layout, symbols: [Symbol?], font: Font) -> List<Label> {
   var requests = List<(PlaceId, List<(Spot, Octagon)>)>()
-  for place, station in stations {
-    symbol = station else continue
+  for place, found in symbols {
+    symbol = found else continue
     name = layout.network.places[place].station_name else panic("it's a station")
     dashed = plain_dashed_arms(layout, place)
     requests.push(
@@ -369,7 +380,7 @@ fn plain_place_all(edit layout: Layout, stations: [Symbol?], font: Font) -> List
 
   requests.sort_by_int(request => request.1.size)
   loop {
-    if plain_try(layout, stations, requests, font) is some(labels) { return labels }
+    if plain_try(layout, symbols, requests, font) is some(labels) { return labels }
     layout.enlarge(layout.step + layout.step / 12 + 1)
   }
 }
@@ -377,12 +388,10 @@ fn plain_place_all(edit layout: Layout, stations: [Symbol?], font: Font) -> List
 // Expects both versions to do the same, and returns whether the names fit in a picture.
 fn fit_as_plain(text: Str, width: Width, font: Font, spacing: Size = 0, base: Str? = none) -> Bool {
   network = map_file.parse(text)
-  var layout = Layout(network, order.choose(network).lanes, width, spacing)
-  withdraw(edit layout, base)
-  var other = copy layout
-  stations = layout.hubs.map(hub => Symbol.of(hub, layout.metrics))
-  placed = some(place_all(edit layout, stations, font)) catch _ { none }
-  plain = some(plain_place_all(edit other, stations, font)) catch _ { none }
+  var layout = layout_of(network, width, spacing, base), other = copy layout
+  symbols = symbols_of(layout)
+  placed = some(place_all(edit layout, symbols, font)) catch _ { none }
+  plain = some(plain_place_all(edit other, symbols, font)) catch _ { none }
   expect placed == plain and layout.step == other.step
   placed is not none
 }
