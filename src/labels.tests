@@ -9,7 +9,7 @@ import ./network { Network }
 import ./order
 import ./placing { label_shapes, painted_at, ribbons_of }
 import ./plain_wrapping { plain_lines }
-import ./sample_maps { plan_text, random_text, star_text, with_names }
+import ./sample_maps { bare_star, plan_text, random_text, star_text, with_names }
 import ./tiles
 import ./shapes
 
@@ -93,11 +93,7 @@ test "so it is among dashes" (city: Int, width: Width) {
 }
 
 test "so it is where dashes leave a station in all the other directions" {
-  var base = "station hub 0 0 Central Station of Everything\n"
-  for way in compass.Direction.all {
-    base.add("point {way.name} {way.dx} {way.dy}\ncorridor hub {way.name}\n")
-  }
-
+  base = bare_star(ends: "point", hub_name: "Central Station of Everything")
   routes = compass.Direction.all.map(way => "route {way.name} #ff0000 hub {way.name}\n")
   expect_every_name_in_the_clear(base + routes[each(0..8)], each(2, 9), base + routes.join(""))
 }
@@ -190,10 +186,9 @@ test "so it is on parallel streets, however little of its box the letters fill" 
 }
 
 test "long names have room, even at a station with all eight arms" {
-  var text = "station hub 0 0 Central Station of Everything\n"
+  var text =
+    bare_star(hub_name: "Central Station of Everything", end_prefix: "The Long Road to the")
   for way in compass.Direction.all {
-    text.add("station {way.name} {way.dx} {way.dy} The Long Road to the {way.name}\n")
-    text.add("corridor hub {way.name}\n")
     text.add("route {way.name} #ff0000 {way.name} hub {way.turned(3).name}\n")
   }
 

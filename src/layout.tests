@@ -3,7 +3,9 @@ import ./map_file
 import ./network { Route }
 import ./order
 import ./placing { painted_at, ribbons_of }
-import ./sample_maps { crossings_at, random_network, random_text, star_text, with_orders }
+import ./sample_maps {
+  bare_star, crossings_at, random_network, random_text, star_text, with_orders,
+}
 
 type TestWidth = Int where 2 <= it <= 9
 
@@ -97,9 +99,9 @@ fn expect_whole_crossings(network: Network, width: Width) {
 
 test "where two ribbons cross, one is wholly on top, however three routes go through a point" {
   set_time_limit(120s)
-  var text = "point hub 0 0\n", ways = List<Text>()
+  text = bare_star(hub: "point", ends: "point")
+  var ways = List<Text>()
   for i, way in Direction.all {
-    text.add("point {way.name} {way.dx} {way.dy}\ncorridor hub {way.name}\n")
     for other in Direction.all[..i] { ways.push("{way.name} hub {other.name}") }
   }
 

@@ -1,6 +1,7 @@
 import random
 import ./compass { Direction }
 import ./map_file
+import ./sample_maps { bare_star }
 
 const side = 5
 
@@ -47,11 +48,7 @@ fn way_between(route: Int, one: Direction, other: Direction) -> (Int, Int, Int) 
 // Two routes have lines that go through a station, and lines that just start or end there. Only the
 // second route may stop.
 test "each branch gets its own straightest turn, whichever others end there" (seed: Int) {
-  var rng = random.new(seed), text = "station hub 0 0\n"
-  for way in Direction.all {
-    text.add("point {way.name} {way.dx} {way.dy}\ncorridor hub {way.name}\n")
-  }
-
+  var rng = random.new(seed), text = bare_star(ends: "point")
   var used = List<Direction>(), lines = List<(Int, List<Direction>)>()
   hubs = ["(hub)", if rng.chance(0.5) { "hub" } else { "(hub)" }]
   for line in 0..rng.between(2, 10) {

@@ -192,13 +192,26 @@ pub fn with_names(text: Str, seed: Int) -> Text {
   named
 }
 
-// Every route goes through one station that has all eight arms, and about half of them stop there.
-pub fn star_text(seed: Int, route_count: Int) -> Text {
-  var rng = random.new(seed), text = "station hub 0 0\n"
+// A map with no routes. A corridor leaves the place `hub` in each direction, to an end whose id is
+// that direction. The hub and the ends are each a "station" or a "point".
+pub fn bare_star(
+  hub: Str = "station",
+  ends: Str = "station",
+  hub_name: Str = "",
+  end_prefix: Str? = none,
+) -> Text {
+  var text = "{hub} hub 0 0 {hub_name}\n"
   for way in Direction.all {
-    text.add("station {way.name} {way.dx} {way.dy}\ncorridor hub {way.name}\n")
+    name = end_prefix.map(prefix => "{prefix} {way.name}") else ""
+    text.add("{ends} {way.name} {way.dx} {way.dy} {name}\ncorridor hub {way.name}\n")
   }
 
+  text
+}
+
+// Every route goes through one station that has all eight arms, and about half of them stop there.
+pub fn star_text(seed: Int, route_count: Int) -> Text {
+  var rng = random.new(seed), text = bare_star()
   for route in 0..route_count {
     from = Direction.all[rng.below(8)]
     (hub, to) = (if rng.chance(0.5) { "hub" } else { "(hub)" }, from.turned(rng.between(1, 7)))

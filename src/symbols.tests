@@ -11,7 +11,7 @@ import ./placing { moved, painted_at, ribbons_of, ribbons_over }
 import ./plain_painter { plain_image }
 import ./png_reader { image_of }
 import ./raster { Picture }
-import ./sample_maps { random_network, random_text, star_text, with_orders }
+import ./sample_maps { bare_star, random_network, random_text, star_text, with_orders }
 import ./samples { Patch }
 
 expect runs_of([true, true, false, true]) == [Run { first: 0, last: 1 }, Run { first: 3, last: 3 }]
@@ -169,7 +169,7 @@ test "so it is where routes end from both sides, or have branches" (seed: Int, w
 test "so it is where each mark is on just one ribbon of the same route" {
   forks = "west north_west|west south_west|east north_east|east south_east"
   middle = each("west east", "west north_east|east north_west")
-  var text = star_text(0, 0)
+  var text = bare_star()
   for ends in "{forks}|{middle}".split('|') {
     text.add("route 1 #0000ff {ends.replace(" ", " hub ")}\n")
   }
