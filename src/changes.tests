@@ -49,7 +49,7 @@ test "the changes are those that the plain version finds" (city: Int, one: Int, 
   expect changes(base, proposal) == plain_changes(base, proposal)
 }
 
-test "a map that's only written differently has none" (city: Int, plan: Int, wording: Int) {
+test "a map that's only written differently has no changes" (city: Int, plan: Int, wording: Int) {
   expect changes(plan_text(city, plan), "title New\n" + plan_text(city, plan, wording))
     == ["no changes"]
 }

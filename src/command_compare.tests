@@ -299,7 +299,7 @@ test "a base that's too large loses that width for every map, but no changes" wi
   })
 }
 
-test "a comparison's other failures and warnings are as they'd be alone" with scenarios {
+test "a comparison reports bad maps, failed saves and warnings as they'd be alone" with scenarios {
   with_tool(() => {
     for maps in ["x line.map", "bad.map line.map x"] {
       expect run_command("--compare {maps}") == CommandResult { ..run_command(maps), stdout: "" }

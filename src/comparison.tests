@@ -95,7 +95,7 @@ test "the scale is the first from the largest at which all names fit" (
 }
 
 // In the last city, one map's growth takes away the room that another's name had.
-test "so it is where the scale has to grow" {
+test "a shared scale that has to grow stops at the first step where all names fit" {
   (city, step) = each((45, 102), (57, 97), (74, 89), (3000, 63), (3297, 111))
   style = Style { width: 2 }
   comparison = compare(named_plans(city, 3), style)
@@ -170,7 +170,7 @@ test "the frame is the smallest that holds each map's own" (city: Int, width: Te
   for side, edge in edges { expect own.map(each => each[side]).max() == edge }
 }
 
-test "it also holds dashes that go farther than the base's ribbon did" {
+test "the frame holds dashes that go farther than the base's ribbon did" {
   rest = "point a 0 0\ncorridor a b\nroute 1 #000000 a b\n"
   style = Style { width: 4, spacing: 10, has_text: false }
   image = images(["point b 2 0\n{rest}", "point b 1 0\n{rest}"], style)[1]
@@ -260,7 +260,7 @@ test "no dash shows in an avenue's gaps" {
 }
 
 // Two unrelated maps on one small grid, so that dashes meet wide bundles at every angle.
-test "nor does one show on a symbol, or in the gaps at a bend or a junction" (
+test "no dash shows on a symbol, or in the gaps at a bend or a junction" (
   seed: Int,
   width: TestWidth,
 ) {

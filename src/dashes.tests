@@ -14,7 +14,7 @@ test "a line begins and ends with a dash, and has gaps" (length: TestLength, wid
   for direction in Direction.all[..4] { expect_dashed(length, width, direction) }
 }
 
-test "so it does however short and thin it is" {
+test "even the shortest and thinnest line begins and ends with a dash" {
   for length in 1..100 {
     for width in 2..10 {
       for direction in Direction.all[..4] { expect_dashed(length, width, direction) }

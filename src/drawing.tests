@@ -85,7 +85,7 @@ test "a route that nothing crosses is one unbroken ribbon" {
   for color in [0xff_0000, 0x00_ff00, 0x00_00ff] { expect patches(image, u32(color)) == 1 }
 }
 
-test "so is a route whose lines only meet at their ends" {
+test "a route whose lines only meet at their ends is one unbroken ribbon" {
   (first, second) = each(("a p", "p b"), ("a p", "c p"), ("a b", "p c"), ("a b", "c p"))
   image = image_for(
     """
@@ -272,7 +272,7 @@ test "a random map has the plain version's pixels" (seed: Int, width: TestWidth)
   expect_plain_pixels("title Map {seed}\n" + sample_maps.random_text(seed, 3, 4), width)
 }
 
-test "so has one with accents, a blank name and a long diagonal" {
+test "accents, a blank name and a long diagonal have the plain version's pixels" {
   set_time_limit(120s)
   expect_plain_pixels(
     """
@@ -288,7 +288,7 @@ test "so has one with accents, a blank name and a long diagonal" {
   )
 }
 
-test "so has one with names that wrap" {
+test "names that wrap have the plain version's pixels" {
   set_time_limit(120s)
   expect_plain_pixels(
     """

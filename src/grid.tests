@@ -10,10 +10,7 @@ fn random_region(edit rng: random.Rng) -> Octagon {
   )
 }
 
-test "it finds every region that overlaps another, inside the grid or outside" (
-  seed: Int,
-  most: u8,
-) {
+test "a grid finds every region that overlaps another, inside it or outside" (seed: Int, most: u8) {
   var rng = random.new(seed), grid = Grid([500; 8], Int(most) + 1)
   regions = List.filled_by(20, _ => random_region(edit rng))
   for id, region in regions { grid.add(id, region.reaches) }

@@ -75,15 +75,15 @@ test "every station is named, and no name touches anything else" (seed: Int) {
   expect_every_name_in_the_clear(random_text(seed, 4, 7))
 }
 
-test "so it is at any width" (seed: Int, width: Width) {
+test "no name touches anything else, at any width" (seed: Int, width: Width) {
   expect_every_name_in_the_clear(random_text(seed, 3, 7), width)
 }
 
-test "so it is for each line of a name that wraps" (seed: Int, width: Width) {
+test "no line of a wrapped name touches anything else" (seed: Int, width: Width) {
   expect_every_name_in_the_clear(with_names(random_text(seed, 3, 4), seed), width)
 }
 
-test "so it is among dashes" (city: Int, width: Width) {
+test "no name touches a dash, or anything else in a proposal" (city: Int, width: Width) {
   expect_every_name_in_the_clear(with_names(plan_text(city, 1), city), width, plan_text(city, 0))
   expect_every_name_in_the_clear(
     with_names(random_text(city, 3, 2), 1),
@@ -92,7 +92,7 @@ test "so it is among dashes" (city: Int, width: Width) {
   )
 }
 
-test "so it is where dashes leave a station in all the other directions" {
+test "a name has room where dashes leave its station in all the other directions" {
   base = bare_star(ends: "point", hub_name: "Central Station of Everything")
   routes = compass.Direction.all.map(way => "route {way.name} #ff0000 hub {way.name}\n")
   expect_every_name_in_the_clear(base + routes[each(0..8)], each(2, 9), base + routes.join(""))
@@ -146,7 +146,7 @@ test "a wrapped name stands apart from other names and stations" (seed: Int, wid
   expect_wrapped_names_apart(with_names(random_text(seed, 4, 5), seed), width)
 }
 
-test "so it does along a line of close symbols, whichever way that runs" {
+test "a wrapped name stands apart along a line of close stations, whichever way that runs" {
   (way, long) = (each(compass.Direction.all[..4]), each(0..4))
   var text = "corridor s0 s3\nroute 1 #000000 s0 s1 s2 s3\n"
   for i in 0..4 {
@@ -168,7 +168,7 @@ test "a name is twice as far from other stations as from its own" (seed: Int, wi
   expect_unmistakable(with_names(random_text(seed, 3, 4), seed), width)
 }
 
-test "so it is on parallel streets, however little of its box the letters fill" {
+test "on parallel streets, a name is twice as far from other stations, however little ink it has" {
   name = each("Eastgate", ".", "'T'", "_ -", "\u{a0}\u{a0}\u{a0}Elm", "L Saint-Germain-des-Pres J")
   way = each(compass.Direction.all[..4])
   var text = ""
@@ -401,21 +401,29 @@ test "names go where the plain version puts them" (
   expect fit_as_plain(random_text(seed, 4, 7), width, Font(4 + 4 * capital))
 }
 
-test "so they do if some of them wrap" (seed: Int, width: TestWidth, capital: TestWidth) {
+test "names that wrap go where the plain version puts them" (
+  seed: Int,
+  width: TestWidth,
+  capital: TestWidth,
+) {
   expect fit_as_plain(with_names(random_text(seed, 4, 7), seed), width, Font(4 + 4 * capital))
 }
 
-test "so they do among dashes" (city: Int, width: TestWidth, capital: TestWidth) {
+test "among dashes, names go where the plain version puts them" (
+  city: Int,
+  width: TestWidth,
+  capital: TestWidth,
+) {
   text = with_names(plan_text(city, 1), city)
   expect fit_as_plain(text, width, Font(4 + 4 * capital), base: plan_text(city, 0))
   expect fit_as_plain(text, width, Font(4 + 4 * capital), base: random_text(city, 4, 7))
 }
 
-test "so they do at the greatest width, on a map as large as a picture can be" (seed: Int) {
+test "at the greatest width and size, names go where the plain version puts them" (seed: Int) {
   expect fit_as_plain(random_text(seed, 4, 7), 1000, Font(1501), spacing: each(0, 333))
 }
 
-test "so they do around a crowded junction, and if one is nearly as wide as a picture" {
+test "at a crowded junction, even the widest names go where the plain version puts them" {
   set_time_limit(120s)
   (seed, letters, others) = (each(0..3), each(1, 100, 250, 500), each("station", "point"))
   name = "W".repeat(letters)

@@ -52,7 +52,7 @@ test "at a place, two ribbons touch only if they have to cross" (seed: Int, widt
   expect_only_needed_crossings(network, order.choose(network).lanes, width)
 }
 
-test "so they do in wide bundles, and in a poor order" {
+test "ribbons touch only if they cross, in wide bundles and in a poor order" {
   set_time_limit(120s)
   network = random_network(each(0..12), 3, 24)
   poor = network.corridors.map(corridor => corridor.routes)
@@ -60,17 +60,20 @@ test "so they do in wide bundles, and in a poor order" {
   expect_only_needed_crossings(network, poor, 3)
 }
 
-test "so they do at any width" (seed: Int, width: Width) {
+test "ribbons touch only if they cross, at any width" (seed: Int, width: Width) {
   network = random_network(seed, 3, 7)
   expect_only_needed_crossings(network, order.choose(network).lanes, width)
 }
 
-test "so they do where order lines force a poor order" (seed: Int, width: Width) {
+test "ribbons touch only if they cross, where order lines force a poor order" (
+  seed: Int,
+  width: Width,
+) {
   (network, _) = with_orders(random_text(seed, 3, 7), seed, 12)
   expect_only_needed_crossings(network, order.choose(network).lanes, width)
 }
 
-test "so they do where a hundred routes meet from all sides" {
+test "ribbons touch only if they cross, where a hundred routes meet from all sides" {
   set_time_limit(120s)
   network = map_file.parse(star_text(each(0..3), 100))
   expect_only_needed_crossings(network, order.choose(network).lanes, each(2, 1000))
@@ -115,11 +118,17 @@ test "where two ribbons cross, one is wholly on top, however three routes go thr
   }
 }
 
-test "one is on top at any width, with branches and stations" (seed: Int, width: Width) {
+test "a crossing has one ribbon on top at any width, with branches and stations" (
+  seed: Int,
+  width: Width,
+) {
   expect_whole_crossings(random_network(seed, 3, 7), width)
 }
 
-test "one is on top where order lines force a poor order" (seed: Int, width: Width) {
+test "a crossing has one ribbon on top where order lines force a poor order" (
+  seed: Int,
+  width: Width,
+) {
   text = star_text(seed, 10).replace("station", "point")
   expect_whole_crossings(with_orders(text, seed, 12).0, width)
 }
@@ -136,7 +145,7 @@ test "a route's ribbon has no breaks" (seed: Int, width: TestWidth) {
   expect_no_breaks(random_network(seed, 3, 5), width)
 }
 
-test "nor has it where order lines force a poor order" (seed: Int, width: TestWidth) {
+test "a ribbon has no breaks where order lines force a poor order" (seed: Int, width: TestWidth) {
   expect_no_breaks(with_orders(random_text(seed, 3, 5), seed, 12).0, width)
 }
 

@@ -50,7 +50,7 @@ pub fn too_large(map: Str, width: Int) -> Text {
   "ribbons: {map}: at width {width}, a side would be over 1,000,000 pixels\n"
 }
 
-test "it saves a picture for each width, and describes it" with scenarios {
+test "the command saves a picture for each width, and describes it" with scenarios {
   with_tool(() => {
     expect run_command("line.map") == CommandResult { stdout: summary("", "line-8.png") }
     expect run_command("./line.map -o new/maps -w 2 -w 5") == CommandResult {
@@ -142,7 +142,7 @@ test "maps that are drawn at the same time are reported in order" with scenarios
   })
 }
 
-test "it warns of characters that it can't draw" with scenarios {
+test "the command warns of characters that it can't draw" with scenarios {
   with_tool(() => {
     expect run_command("tokyo.map") == CommandResult {
       stdout: summary("", "tokyo-8.png"),
@@ -154,7 +154,7 @@ test "it warns of characters that it can't draw" with scenarios {
   })
 }
 
-test "it doesn't warn of the characters of a station that isn't drawn" with scenarios {
+test "the characters of a station that isn't drawn get no warning" with scenarios {
   with_tool(() => {
     write_file("tokyo.map", "title 東京 東\n{today}station z 5 5 西\n")
     expect run_command("tokyo.map") == CommandResult {
@@ -164,7 +164,7 @@ test "it doesn't warn of the characters of a station that isn't drawn" with scen
   })
 }
 
-test "it warns of a route in pieces, which a bridge doesn't join" with scenarios {
+test "the command warns of a route in pieces, which a bridge doesn't join" with scenarios {
   with_tool(() => {
     write_file(
       "apart.map",
@@ -295,7 +295,7 @@ test "nothing is saved if two maps have one name, or if any width is out of rang
   })
 }
 
-test "each other failure has its exit code" with scenarios {
+test "a huge map, a wrong argument and a failed save each have their exit code" with scenarios {
   with_tool(() => {
     expect run_command("far.map") == CommandResult {
       exit_code: 1,

@@ -41,12 +41,12 @@ test "the order changes only at junctions, and the count of crossings is true" (
   expect choose(network) == ordering
 }
 
-test "it chooses just what the plain search does" (seed: Int, routes: u8) {
+test "the search chooses just what the plain one does" (seed: Int, routes: u8) {
   network = random_network(seed, 3 + routes % 3, 1 + routes % 13)
   expect choose(network) == plain_order.choose(network)
 }
 
-test "so it does in wide bundles, and on chains that come back to their junction" {
+test "the search matches the plain one in wide bundles, and on chains that loop back" {
   set_time_limit(120s)
   for seed in 0..3 {
     network = random_network(seed, 2, 40)
@@ -114,7 +114,7 @@ test "on small maps, no other order has fewer crossings" {
   expect tried >= 100
 }
 
-test "at a junction with all eight arms, it chooses as the plain search does, and counts truly" {
+test "at a junction with all eight arms, the search matches the plain one, and counts truly" {
   set_time_limit(120s)
   network = map_file.parse(sample_maps.star_text(each(0..2), 120))
   ordering = choose(network)
@@ -166,7 +166,7 @@ test "order lines are obeyed, and the count of crossings is still true" (seed: I
   expect_obeyed(random_text(seed, 2 + routes % 3, 2 + routes % 19), seed)
 }
 
-test "so they are on rings, on chains that come back to their junction, and across gaps" {
+test "order lines are obeyed on rings, on chains that loop back, and across gaps" {
   set_time_limit(120s)
   for seed in 0..1000 { expect_obeyed(block_text(seed, 2 + seed % 9), seed) }
 }
@@ -186,7 +186,7 @@ test "on small maps with order lines, no other order that obeys them has fewer c
   expect tried >= 800
 }
 
-test "with order lines, it still chooses just what the plain search does" {
+test "with order lines, the search chooses just what the plain one does" {
   set_time_limit(120s)
   var tried = 0
   for seed in 0..100 {

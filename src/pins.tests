@@ -91,12 +91,12 @@ test "a clash names the earliest line by which the refused one can't be obeyed" 
   expect blames.size >= 4
 }
 
-test "so it does if a later line has already ordered some of the same routes" {
+test "a clash names the earliest line, even if a later one orders some of the same routes" {
   lines: List<Text> = ["order a m C A", "order m b A B", "order b c A B C"]
   expect blamed(square("A a b c|B a b c|C a b c"), lines) == 0
 }
 
-test "so it does if the refused line clashes on both sides of a junction" {
+test "a line that clashes on both sides of a junction names the earlier of the two others" {
   var lines: List<Text> = ["order d a A B", "order b c A B"]
   if each(false, true) { lines.reverse() }
   streets = square("A d a b c|B d a b c|C m n")

@@ -90,7 +90,7 @@ test "arcs of every size have the plain painter's pixels" (seed: Int) {
   expect painted(all, 60, 40) == plain_image(all, 60, 40)
 }
 
-test "so have shapes and long bars on either side of each 64th tile" {
+test "shapes and long bars on either side of each 64th tile have the plain painter's pixels" {
   set_time_limit(120s)
   var rng = random.new(each(0..3)), all = List<Shape>()
   for x in [990, 2010, 1000, 2020] {
@@ -195,7 +195,7 @@ test "diagonals on either side of the longest distance read back the same" {
   }
 }
 
-test "so do diagonals at the far side of the widest picture" {
+test "diagonals at the far side of the widest picture read back the same" {
   set_time_limit(120s)
   (direction, width) = (each(Direction.south_east, :south_west), png.max_side)
   image = image_of(picture_of(avenue(direction, width - 250), width, 32))

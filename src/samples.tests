@@ -54,7 +54,9 @@ test "a sample that's on a circle, or misses it by the least amount, is on the r
   }
 }
 
-test "so is one that's on a line or next to it, anywhere in the largest picture" (seed: Int) {
+test "a sample on a line or next to it is on the right side, anywhere in the largest picture" (
+  seed: Int,
+) {
   var rng = random.new(seed)
   longest = 65_536 * pixel  // of a half-plane's normal
   for _ in 0..20 {

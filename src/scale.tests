@@ -40,7 +40,7 @@ test "the step is the one that trying every pair gives" (seed: Int, width: bundl
   expect_plain_step(random_text(seed, 6, 6), width)
 }
 
-test "so it is where a hub is nearer to another corridor than to its own neighbors" {
+test "the step allows for a hub that's nearer to another corridor than to its own neighbors" {
   (x, y) = each((9, 10), (11, 9), (20, 22), (30, 3))
   var text =
     "point a 0 0\npoint b 20 20\npoint c {x} {y}\npoint d {x} 90\ncorridor a b\ncorridor c d\n"

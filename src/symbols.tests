@@ -45,19 +45,22 @@ test "a symbol lies on each route that stops, and touches no other" (seed: Int, 
   expect_right_marks(random_network(seed, 3, 7), width)
 }
 
-test "so it does in wide bundles" {
+test "a symbol marks just the routes that stop, in wide bundles" {
   expect_right_marks(random_network(each(0..12), 3, 24), each(3, 4))
 }
 
-test "so it does at any width" (seed: Int, width: Width) {
+test "a symbol marks just the routes that stop, at any width" (seed: Int, width: Width) {
   expect_right_marks(random_network(seed, 3, 7), width)
 }
 
-test "so it does where order lines force a poor order" (seed: Int, width: Width) {
+test "a symbol marks just the routes that stop, where order lines force a poor order" (
+  seed: Int,
+  width: Width,
+) {
   expect_right_marks(with_orders(random_text(seed, 3, 7), seed, 12).0, width)
 }
 
-test "so it does where a hundred routes meet from all sides" {
+test "a symbol marks just the routes that stop, where a hundred meet from all sides" {
   set_time_limit(120s)
   expect_right_marks(map_file.parse(star_text(each(0..3), 100)), each(2, 1000))
 }
@@ -145,12 +148,15 @@ test "some of every neck is seen" (seed: Int, width: Width) {
   expect_necks_seen(random_network(seed, 3, 5), width)
 }
 
-test "so it is in a crowd that order lines force into a poor order" (seed: Int, width: Width) {
+test "necks are seen in a crowd that order lines force into a poor order" (
+  seed: Int,
+  width: Width,
+) {
   expect_necks_seen(with_orders(star_text(seed, 16), seed, 12).0, width)
 }
 
 // A few routes with branches go through a station or end there, mostly along one street.
-test "so it is where routes end from both sides, or have branches" (seed: Int, width: Width) {
+test "necks are seen where routes end from both sides, or have branches" (seed: Int, width: Width) {
   var rng = random.new(seed), text = star_text(seed, rng.below(3))
   street = Direction.all[rng.below(8)]
   for _ in 0..rng.between(2, 6) {
@@ -166,7 +172,7 @@ test "so it is where routes end from both sides, or have branches" (seed: Int, w
 
 // The route forks on both sides of the station, so its marks are on the west and the east. It goes
 // straight between them, or else by two gentle bends that overlap.
-test "so it is where each mark is on just one ribbon of the same route" {
+test "a neck is seen where each mark is on just one ribbon of the same route" {
   forks = "west north_west|west south_west|east north_east|east south_east"
   middle = each("west east", "west north_east|east north_west")
   var text = bare_star()
