@@ -4,11 +4,11 @@ import filecmp
 import glob
 import os
 import random
-import resource
 import subprocess
 import sys
 
 from png_file import pixel_rows, read_png
+from timer import run_timed
 
 top = os.path.join(os.path.dirname(os.path.abspath(__file__)), "..")
 subprocess.run([sys.executable, f"{top}/bench/city.py", "maps", "51"], check=True)
@@ -16,11 +16,9 @@ base, *proposals = sorted(glob.glob("maps/*.map"))
 
 
 def run(*arguments):
-    """Also returns the processor time, which other scripts beside this one don't add to."""
-    before = resource.getrusage(resource.RUSAGE_CHILDREN).ru_utime
-    command = [os.environ["PROGRAM"], "-w", "4", "-w", "8", *arguments]
-    printed = subprocess.run(command, check=True, capture_output=True, text=True).stdout
-    return printed.splitlines(), resource.getrusage(resource.RUSAGE_CHILDREN).ru_utime - before
+    result, seconds = run_timed("-w", "4", "-w", "8", *arguments)
+    result.check_returncode()
+    return result.stdout.splitlines(), seconds
 
 
 def pictures(lines):

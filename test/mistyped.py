@@ -1,8 +1,6 @@
 #!/usr/bin/env python3
 """Checks that a mistyped coordinate is refused in about the time that the map takes to draw."""
-import os
-import resource
-import subprocess
+from timer import run_timed
 
 SIDE = 200
 LAST = SIDE - 1
@@ -18,13 +16,9 @@ def grid():
 
 
 def run(text):
-    """Also returns the processor time, which other scripts beside this one don't add to."""
     with open("grid.map", "w") as file:
         file.write(text)
-    before = resource.getrusage(resource.RUSAGE_CHILDREN).ru_utime
-    command = [os.environ["PROGRAM"], "grid.map", "-w", "2"]
-    result = subprocess.run(command, capture_output=True, text=True)
-    return result, resource.getrusage(resource.RUSAGE_CHILDREN).ru_utime - before
+    return run_timed("grid.map", "-w", "2")
 
 
 def check_refusal(start, x, y):
