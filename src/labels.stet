@@ -6,12 +6,12 @@ import ./arms { Metrics }
 import ./compass { Octagon, Vector, pixel }
 import ./fixed
 import ./font { Caption, Font }
-import ./grid { Grid }
 import ./layout { Layout }
 import ./names { Name }
 import ./network { PlaceId }
+import ./obstacles { Obstacles }
 import ./png
-import ./ruler { Letter, Ruler, Station }
+import ./ruler { Letter, Ruler }
 import ./scene { TooLarge }
 import ./symbols { Symbol }
 
@@ -172,131 +172,42 @@ inline fn whole(lengths: Lanes) -> [i32; side_count] {
   numbers
 }
 
-type Kind = street | station | name
-
-// Something that a name mustn't cover. The names of `owners` have already allowed for it.
-data Obstacle { bounds: Octagon, owners: (u32, u32), kind: Kind }
-
-type Obstacles { all: List<Obstacle> = [], grid: Grid }
-
-inline fn Obstacles.add(
-  edit self,
-  bounds: Octagon,
-  owner: PlaceId,
-  other_owner: PlaceId,
-  kind: Kind,
-) {
-  @grid.add(@all.size, bounds.reaches)
-  @all.push(Obstacle { bounds, owners: (u32(owner), u32(other_owner)), kind })
-}
-
-// The first of a name's spots that covers nothing and passes a test, if its station is at (x, y).
-inline fn Obstacles.first_free(
-  self,
-  request: Request,
-  x: Int,
-  y: Int,
-  test: fn(Spot) -> Bool,
-) -> Spot? {
-  for ring in request.rings {
+// The first of its spots that passes a test.
+inline fn Request.first_spot(self, test: fn(Spot) -> Bool) -> Spot? {
+  for ring in @rings {
     var clear = u64(ring.clear)
     while clear != 0 {
       side = masks.first_set_bit(clear)
       clear = masks.clear_first_set_bit(clear)
-      bounds = request.bounds.moved(x + ring.xs[side], y + ring.ys[side])
-      room = bounds.widened(request.berth, request.berth)
-      is_taken = @grid.any_near(room.reaches, index => {
-        Obstacle { bounds: region, owners, kind } = @all[index]
-        owners.0 != request.place
-          and owners.1 != request.place
-          and region.overlaps(room)
-          and (kind != :street or region.overlaps(bounds))
-      })
-
       spot = Spot { x: ring.xs[side], y: ring.ys[side], alignment: alignments[side] }
-      if not is_taken and test(spot) { return spot }
+      if test(spot) { return spot }
     }
   }
 
   none
 }
 
-// Whether a name's letters, which lie within `bounds`, are far enough from all other stations.
-fn Obstacles.leave_no_doubt(
-  self,
-  place: PlaceId,
-  letters: [Letter],
-  bounds: Octagon,
-  layout: Layout,
-  stations: [Symbol?],
-  ruler: Ruler,
-) -> Bool {
-  if letters.is_empty() { return true }
-  own = station_at(layout, stations, place)
-  rough = ruler.rough_distance(letters, own)
-  reach = ruler.safe_distance(rough).ceil().to_int() else panic("a length is finite")
-  near = bounds.widened(reach, reach)
-
-  // Usually no station is near enough to need the true distances.
-  var known: F64? = none
-  not @grid.any_near(near.reaches, index => {
-    Obstacle { bounds: region, owners: (other, _), kind } = @all[index]
-    if kind != :station or other == place or not region.overlaps(near) { return false }
-    safe = known else ruler.safe_distance(ruler.distance(letters, own, limit: rough))
-    known = safe
-    ruler.distance(letters, station_at(layout, stations, other), limit: safe) < safe
-  })
-}
-
-inline fn station_at(layout: Layout, stations: [Symbol?], place: PlaceId) -> Station {
-  Station { symbol: stations[place] else panic("a route stops there"), at: layout.position(place) }
-}
-
 // Gives each name its first free spot, in this order, or returns none if some name has none.
 simd fn try_to_place(
-  layout: Layout,
-  stations: [Symbol?],
   requests: [Request],
   order: [Int],
-  font: Font,
+  take obstacles: Obstacles,
   ruler: Ruler,
 ) -> List<Label>? {
-  lines = layout.network.corridors.size + layout.withdrawn.stretches.size
-  count = layout.hubs.size + lines + requests.size
-  var obstacles = Obstacles { grid: Grid(layout.bulk_region().reaches, count) }
-  obstacles.all.reserve(count)
-  for place, hub in layout.hubs {
-    if hub.arms.is_empty() { continue }
-    (x, y) = layout.position(place)
-    obstacles.add(
-      hub.bounds.moved(x, y),
-      place,
-      place,
-      if hub.stops.is_empty() { :street } else { :station },
-    )
-  }
-
-  for id, corridor in layout.network.corridors {
-    obstacles.add(layout.corridor_bounds(id), corridor.from, corridor.to, :street)
-  }
-
-  nobody = layout.hubs.size
-  for bounds in layout.withdrawn_bounds() { obstacles.add(bounds, nobody, nobody, :street) }
-
   var labels = List<Label>(), letters = List<Letter>()
   for index in order {
     Request { place, name, bounds, berth, .. } = requests[index]
-    (x, y) = layout.position(place)
-    spot = try obstacles.first_free(requests[index], x, y, tried => {
-      letters.clear()
-      tried.each_line(name, font, (x, y), line => ruler.add_letters(line, edit letters))
+    (x, y) = obstacles.layout.position(place)
+    spot = try requests[index].first_spot(tried => {
       box = bounds.moved(x + tried.x, y + tried.y)
-      obstacles.leave_no_doubt(place, letters, box, layout, stations, ruler)
+      if not obstacles.leave_room(place, box, berth) { return false }
+      letters.clear()
+      tried.each_line(name, ruler.font, (x, y), line => ruler.add_letters(line, edit letters))
+      obstacles.leave_no_doubt(place, box, letters, ruler)
     })
 
     // A wide space on each side keeps two names from reading as one.
-    room = bounds.moved(x + spot.x, y + spot.y).widened(font.capital, berth)
-    obstacles.add(room, place, place, :name)
+    obstacles.add_name(bounds.moved(x + spot.x, y + spot.y).widened(ruler.font.capital, berth))
     labels.push(Label { place, spot })
   }
 
@@ -317,7 +228,7 @@ pub fn place_all(edit layout: Layout, stations: [Symbol?], font: Font) -> List<L
   order.sort_by_int(index => requests[index].choices())
   ruler = Ruler(font, layout.metrics)
   loop {
-    if try_to_place(layout, stations, requests, order, font, ruler) is some(labels) {
+    if try_to_place(requests, order, Obstacles(layout, stations), ruler) is some(labels) {
       return labels
     }
 

@@ -14,7 +14,7 @@ pub data Station { symbol: read Symbol, at: (Int, Int) }
 // Points along the middles of a glyph's strokes. None is farther than `reach` from the first.
 data Skeleton { points: List<Vector>, reach: F64 }
 
-pub type Ruler { skeletons: List<Skeleton>, font: read Font, metrics: Metrics }
+pub type Ruler { skeletons: List<Skeleton>, pub readonly font: read Font, metrics: Metrics }
 
 pub fn Ruler.new(font: Font, metrics: Metrics) -> Ruler {
   skeletons = font.skeletons().map(points => {
@@ -32,12 +32,6 @@ pub fn Ruler.add_letters(self, line: Caption, edit letters: List<Letter>) {
     x: left + x,
     y: baseline + y,
   }))
-}
-
-// How far other stations have to be from a name that's this far from its own. The rest allows for
-// the ink between a skeleton's points, and for a pixel of blur in each of the two distances.
-pub fn Ruler.safe_distance(self, own_distance: F64) -> F64 {
-  2.0 * own_distance + F64(@font.capital) / 32.0 + 3.0
 }
 
 inline fn Ruler.measure(self, letter: Letter, points: [Vector], station: Station) -> F64 {
