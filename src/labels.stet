@@ -18,6 +18,15 @@ import ./symbols { Symbol }
 // A name's lines are flush with the edge that faces its symbol, or centered above or below it.
 pub type Alignment = left | center | right
 
+// How much of a spare width goes on the left.
+inline fn Alignment.indent(self, spare: Int) -> Int {
+  match self {
+    :left => 0
+    :center => spare / 2
+    :right => spare
+  }
+}
+
 // Where a name's first baseline meets its left edge, in pixels from its station.
 pub data Spot { x: Int, y: Int, alignment: Alignment }
 
@@ -115,6 +124,29 @@ fn name_at(layout: Layout, place: PlaceId, font: Font) -> Name {
 // Finds the spots for a name that are clear of its own station's ribbons and dashes.
 simd fn Request.new(layout: Layout, place: PlaceId, symbol: Symbol, font: Font) -> Request {
   name = name_at(layout, place, font)
+  box = NameBox(name, font)
+  rings = box.rings(edges(symbol, layout.metrics), own_regions(layout, place, symbol), font)
+
+  // Next to another name or station, one line of a wrapped name would seem to belong to that.
+  berth = if name.lines.size > 1 { font.capital } else { 0 }
+  Request { place, name, bounds: box.bounds, berth, rings }
+}
+
+// The regions of a station's ribbons, dashes and symbol, measured from its place.
+inline fn own_regions(layout: Layout, place: PlaceId, symbol: Symbol) -> List<Octagon> {
+  var regions = List<Octagon>()
+  regions.reserve(16)
+  layout.hubs[place].add_regions(edit regions)
+  layout.add_withdrawn_arms(place, edit regions)
+  symbol.add_bounds(layout.metrics, edit regions)
+  regions
+}
+
+// A name's box, which includes a margin. For each side, `rights` and `downs` lead from the point
+// that's beside the symbol to the start of the first baseline.
+data NameBox { bounds: Octagon, margin: Int, rights: Lanes, downs: Lanes }
+
+inline fn NameBox.new(name: Name, font: Font) -> NameBox {
   (width, above, below) = (name.width, name.ascent, name.depth() + font.descent())
   if max(width, above + below) > png.max_side { fail TooLarge {} }
   margin = font.capital / 6
@@ -124,42 +156,38 @@ simd fn Request.new(layout: Layout, place: PlaceId, symbol: Symbol, font: Font) 
     ((-above - margin) * pixel, (below + margin) * pixel),
   )
 
-  // From the point that's beside the symbol to the start of the name's first baseline.
   var rights = [F64(0); side_count], downs = copy rights
-  (left, middle, top, bottom, level) =
-    (F64(-width), F64(-width / 2), F64(above), F64(-below), F64((font.capital - name.depth()) / 2))
+  (top, bottom, level) = (F64(above), F64(-below), F64((font.capital - name.depth()) / 2))
   for i in 0..side_count {
-    rights[i] = if side_xs[i] > 0.1 { 0.0 } else if side_xs[i] < -0.1 { left } else { middle }
+    rights[i] = -F64(alignments[i].indent(width))
     downs[i] = if side_ys[i] > 0.1 { top } else if side_ys[i] < -0.1 { bottom } else { level }
   }
 
-  var blocked = List<Octagon>()
-  blocked.reserve(16)
-  layout.hubs[place].add_regions(edit blocked)
-  layout.add_withdrawn_arms(place, edit blocked)
-  symbol.add_bounds(layout.metrics, edit blocked)
-  (edge_xs, edge_ys) = edges(symbol, layout.metrics)
+  NameBox { bounds, margin, rights, downs }
+}
+
+// The nearest ring around a symbol's edges that has a spot clear of `blocked`, and the next two.
+inline fn NameBox.rings(self, around: (Lanes, Lanes), blocked: [Octagon], font: Font) -> [Ring; 3] {
+  (edge_xs, edge_ys) = around
 
   // Some spot is always found, since any two arms draw apart as they go out.
   var rings = [Ring { xs: [0; side_count], ys: [0; side_count], clear: 0 }; 3]
-  var distance = F64(margin + 2), found = 0
+  var distance = F64(@margin + 2), found = 0
   while found < rings.size {
     var xs = [F64(0); side_count], ys = copy xs, clear = ~u16(0)
     for i in 0..side_count {
-      xs[i] = (edge_xs[i] + side_xs[i] * distance).round() + rights[i]
-      ys[i] = (edge_ys[i] + side_ys[i] * distance).round() + downs[i]
+      xs[i] = (edge_xs[i] + side_xs[i] * distance).round() + @rights[i]
+      ys[i] = (edge_ys[i] + side_ys[i] * distance).round() + @downs[i]
     }
 
-    for region in blocked { clear &= ~overlapping(region, bounds, xs, ys) }
+    for region in blocked { clear &= ~overlapping(region, @bounds, xs, ys) }
     distance += F64(font.capital) / 3.0
     if clear == 0 and found == 0 { continue }
     rings[found] = Ring { xs: whole(xs), ys: whole(ys), clear }
     found += 1
   }
 
-  // Next to another name or station, one line of a wrapped name would seem to belong to that.
-  berth = if name.lines.size > 1 { font.capital } else { 0 }
-  Request { place, name, bounds, berth, rings }
+  rings
 }
 
 // A spot beyond these limits is too far out for any picture, and stays so.
@@ -243,12 +271,8 @@ pub fn Label.each_line<E>(self, layout: Layout, font: Font, visit: fn(Caption) f
 
 fn Spot.each_line<E>(self, name: Name, font: Font, anchor: (Int, Int), visit: fn(Caption) fails E) {
   for row, text in name.lines {
-    indent = match @alignment {
-      :left => 0
-      :center => (name.width - font.width(text)) / 2
-      :right => name.width - font.width(text)
-    }
-
+    // A name of one line has no width to spare, which saves measuring it again.
+    indent = if name.lines.size == 1 { 0 } else { @alignment.indent(name.width - font.width(text)) }
     visit(Caption { text, x: @x + indent, y: @y + row * name.pitch, anchor })
   }
 }
