@@ -13,7 +13,7 @@ import ./comparison { Comparison }
 import ./drawing { Style }
 import ./map_file
 import ./network { Network }
-import ./order
+import ./order { Ordering }
 import ./png
 import ./raster { Picture }
 import ./scene { TooLarge }
@@ -79,6 +79,12 @@ fn stem(map: cli.File) -> Text {
 
 // What there is to say about a map.
 data Report { warnings: List<Text> = [], lines: List<Text> = [], failures: List<Failure> = [] }
+
+// A folder that can't be made fails in the same way for every width, so that's only said once.
+fn Report.add_failure(edit self, take failure: Failure) {
+  if failure.problem == :not_saved and @failures.has(failure) { return }
+  @failures.push(failure)
+}
 
 // Hands out the maps, which are drawn side by side, and prints their reports in order.
 type Dispatcher {
@@ -151,108 +157,128 @@ fn compare(options: Options) -> Compared fails NoBase {
   Compared { members, comparison: Comparison(networks, options.styles()) }
 }
 
-fn add_warnings(map: cli.File, network: Network, options: Options, edit report: Report) {
+fn warnings_about(map: cli.File, network: Network, options: Options) -> List<Text> {
+  var warnings = List<Text>()
   missing = drawing.missing_characters(network)
   if not options.no_text and not missing.is_empty() {
     listed = missing.map(char => "{char}").join(" ")
-    report.warnings.push("ribbons: {map}: warning: the font lacks these characters: {listed}")
+    warnings.push("ribbons: {map}: warning: the font lacks these characters: {listed}")
   }
 
   for route, pieces in network.piece_counts() {
     if pieces == 1 { continue }
     name = network.routes[route].name
-    report.warnings.push("ribbons: {map}: warning: route {name} is in {pieces} pieces")
+    warnings.push("ribbons: {map}: warning: route {name} is in {pieces} pieces")
   }
+
+  warnings
 }
 
-fn save_pictures(
-  map: cli.File,
-  crossings: Int,
-  options: Options,
-  edit has_folder: Bool,
-  edit report: Report,
-  draw: fn(Style) -> Picture fails TooLarge,
-) {
-  folder: Path = options.out?.path() else "."
-  for style in options.styles() {
-    width = style.width
-    name = "{stem(map)}-{width}.png"
-    var picture: Picture? = at_easel(() => draw(style)) catch TooLarge(_) {
-      message = "{map}: at width {width}, a side would be over {png.max_side.with_commas()} pixels"
-      report.failures.push(Failure { problem: :bad_map, message })
-      continue
-    }
+fn save_png(path: Path, take picture: Picture) {
+  // Only the last few maps leave any core idle, to help with their strips.
+  at_once = if Batch.unfinished() < cores.count() { 2 * cores.count() } else { 1 }
+  stop_if_canceled()
 
-    var size = ""
-    {
+  // The picture is dropped before the file is synced, when the core goes on to another map.
+  var unsaved: Picture? = picture
+  io.save_with(path, add => {
+    drawn = unsaved.take() else panic("it's saved once")
+    at_easel(() => drawn.write_png(at_once, piece => {
+      add(piece)
+      _ = tasks.yield_now()  // The other map may be ready to finish its save.
       stop_if_canceled()
-      if not has_folder { io.make_folders(folder) }
-      has_folder = true
-
-      // Only the last few maps leave any core idle, to help with their strips.
-      at_once = if Batch.unfinished() < cores.count() { 2 * cores.count() } else { 1 }
-      stop_if_canceled()
-
-      // The picture is dropped before the file is synced, when the core goes on to another map.
-      io.save_with("{folder}/{name}", add => {
-        drawn = picture.take() else panic("it's saved once")
-        size = "{drawn.width} x {drawn.height}"
-        at_easel(() => drawn.write_png(at_once, piece => {
-          add(piece)
-          _ = tasks.yield_now()  // The other map may be ready to finish its save.
-          stop_if_canceled()
-        }))
-      })
-    } catch io.Error(e) {
-      // A folder that can't be made fails in the same way for every width.
-      report.failures.push_unique(Failure { problem: :not_saved, message: "{e}" })
-      continue
-    }
-
-    report.lines.push("{name}: {size}, {crossings.with_noun("crossing", "crossings")}")
-  }
-}
-
-fn draw_alone(map: cli.File, options: Options, edit has_folder: Bool, edit report: Report) {
-  network = read_map(map)
-  add_warnings(map, network, options, edit report)
-  ordering = order.choose(network)
-  save_pictures(map, ordering.crossings, options, edit has_folder, edit report, style => {
-    drawing.draw(network, ordering.lanes, style)
+    }))
   })
 }
 
-fn Compared.draw(self, index: Int, options: Options, edit has_folder: Bool, edit report: Report) {
-  member = match @members[index] {
-    :refused(failure) => fail failure
+// One of the tasks that draw the maps. It only makes the folder once it has a picture to save.
+type Worker { options: read Options, has_folder: Bool = false }
+
+fn Worker.save(edit self, name: Str, take picture: Picture) {
+  folder: Path = @options.out?.path() else "."
+  stop_if_canceled()
+  if not @has_folder { io.make_folders(folder) }
+  @has_folder = true
+  save_png("{folder}/{name}", picture)
+}
+
+// Draws and saves a map at one width, and returns the line to print about it.
+fn Worker.make_picture(
+  edit self,
+  map: cli.File,
+  crossings: Int,
+  style: Style,
+  draw: fn(Style) -> Picture fails TooLarge,
+) -> Text {
+  width = style.width
+  picture = at_easel(() => draw(style)) catch TooLarge(_) {
+    message = "{map}: at width {width}, a side would be over {png.max_side.with_commas()} pixels"
+    fail Failure { problem: :bad_map, message }
+  }
+
+  (name, size) = ("{stem(map)}-{width}.png", "{picture.width} x {picture.height}")
+  @save(name, picture) catch io.Error(e) { fail Failure { problem: :not_saved, message: "{e}" } }
+  "{name}: {size}, {crossings.with_noun("crossing", "crossings")}"
+}
+
+// One width that fails doesn't stop the others.
+fn Worker.draw_map(
+  edit self,
+  map: cli.File,
+  network: Network,
+  crossings: Int,
+  draw: fn(Style) -> Picture fails TooLarge,
+) -> Report {
+  var report = Report { warnings: warnings_about(map, network, @options) }
+  for style in @options.styles() {
+    report.lines.push(@make_picture(map, crossings, style, draw)) catch Failure(failure) {
+      report.add_failure(failure)
+    }
+  }
+
+  report
+}
+
+fn Worker.draw_alone(edit self, map: cli.File) -> Report {
+  network = read_map(map) catch failure { return Report { failures: [failure] } }
+  Ordering { lanes, crossings } = order.choose(network)
+  @draw_map(map, network, crossings, style => drawing.draw(network, lanes, style))
+}
+
+fn Worker.draw_compared(
+  edit self,
+  map: cli.File,
+  comparison: Comparison,
+  outcome: Outcome<Int>,
+) -> Report {
+  member = match outcome {
+    :refused(failure) => return Report { failures: [failure] }
     :accepted(position) => position
   }
 
-  map = options.maps[index]
-  Comparison { networks, orderings, .. } = @comparison
-  add_warnings(map, networks[member], options, edit report)
-  save_pictures(map, orderings[member].crossings, options, edit has_folder, edit report, style => {
-    @comparison.draw(member, style)
+  Comparison { networks, orderings, .. } = comparison
+  var report = @draw_map(map, networks[member], orderings[member].crossings, style => {
+    comparison.draw(member, style)
   })
 
-  if member == 0 { return }
+  if member == 0 { return report }
   for change in changes.describe(networks[0], networks[member]) {
     report.lines.push("{map}: {change}")
   }
+
+  report
 }
 
 // Draws maps until there are none left, or it's canceled. One bad proposal doesn't stop the others.
 fn draw_maps(options: Options, compared: Compared?) {
-  var has_folder = false
+  var worker = Worker { options }
   while Batch.next_map() is some(index) {
-    var report = Report {}
-    {
-      match compared {
-        some(all) => all.draw(index, options, edit has_folder, edit report)
-        none => draw_alone(options.maps[index], options, edit has_folder, edit report)
-      }
-    } catch e {
-      if e is Failure(failure) { report.failures.push(failure) }
+    map = options.maps[index]
+    report = match compared {
+      some(all) => worker.draw_compared(map, all.comparison, all.members[index])
+      none => worker.draw_alone(map)
+    } catch tasks.CancelReason(_) {
+      return
     }
 
     if tasks.is_canceled() { return }
