@@ -128,6 +128,10 @@ fn read_map(map: cli.File) -> Network {
 
 type Outcome<T> = refused(Failure) | accepted(T)
 
+fn Outcome.failure(self) -> Failure? {
+  if self is :refused(failure) { failure } else { none }
+}
+
 // For each map that was named and accepted, `members` has its position in the comparison.
 data Compared { members: List<Outcome<Int>>, comparison: Comparison }
 
@@ -139,13 +143,10 @@ fn try_to_read(map: cli.File) -> Outcome<Network> {
 }
 
 fn compare(options: Options) -> Compared fails NoBase {
-  var members = List<Outcome<Int>>(), networks = List<Network>(), failures = List<Failure>()
+  var members = List<Outcome<Int>>(), networks = List<Network>()
   for outcome in take cores.map(options.maps, map => try_to_read(map)) {
     match take outcome {
-      :refused(failure) => {
-        members.push(:refused(failure))
-        failures.push(failure)
-      }
+      :refused(failure) => members.push(:refused(failure))
       :accepted(network) => {
         members.push(:accepted(networks.size))
         networks.push(network)
@@ -153,7 +154,10 @@ fn compare(options: Options) -> Compared fails NoBase {
     }
   }
 
-  if members[0] is :refused(_) { fail NoBase { failures } }
+  if members[0] is :refused(_) {
+    fail NoBase { failures: members.filter_map(member => member.failure()) }
+  }
+
   Compared { members, comparison: Comparison(networks, options.styles()) }
 }
 
