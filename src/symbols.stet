@@ -11,6 +11,7 @@ import ./curves { Way, goes_on, join_own_lanes }
 import ./hubs { Hub }
 import ./network { RouteId }
 import ./png { Color }
+import ./segments { Segment }
 import ./tiles { paper }
 import ./shapes { Shape }
 
@@ -300,25 +301,19 @@ fn point_spacing(metrics: Metrics) -> F64 { metrics.pitch / 4.0 }
 // Whether a neck keeps as far from each passing ribbon as another ribbon would. `curves` has the
 // points of their curves.
 fn is_clear(hub: Hub, curves: [Vector], neck: [Vector; 2], metrics: Metrics) -> Bool {
-  [from, to] = neck
+  ([from, to], line) = (neck, Segment(neck))
   for index, arm in hub.arms {
     farthest = max(from.dot(arm.direction.unit()), to.dot(arm.direction.unit())) + metrics.pitch
     for lane, use in hub.uses_of(index) {
       var along: F64 = 0.0
       while along < farthest and not use.stops {
-        if distance_to_line(arm.point(lane, along), from, to) < metrics.clearance { return false }
+        if line.distance(arm.point(lane, along)) < metrics.clearance { return false }
         along += point_spacing(metrics)
       }
     }
   }
 
-  curves.all(point => distance_to_line(point, from, to) >= metrics.clearance)
-}
-
-fn distance_to_line(point: Vector, from: Vector, to: Vector) -> F64 {
-  toward = (to - from).normalize_or_zero()
-  along = (point - from).dot(toward).clamp(0.0, (to - from).length())
-  (from + toward.scale(along) - point).length()
+  curves.all(point => line.distance(point) >= metrics.clearance)
 }
 
 fn outline_width(metrics: Metrics) -> F64 { max(metrics.width / 4.0, 0.75) }
@@ -342,11 +337,9 @@ pub fn Symbol.add_bounds(self, metrics: Metrics, edit out: List<Octagon>) {
 pub inline fn Symbol.distance_to(self, points: [Vector], origin: Vector, metrics: Metrics) -> F64 {
   var least = F64.infinity()
   for mark in @marks {
-    (start, line) = (mark.ends[0] - origin, mark.ends[1] - mark.ends[0])
-    per_length = if line == Vector.zero() { line } else { line.scale(1.0 / line.length_squared()) }
+    line = Segment(mark.ends, origin)
     for point in points {
-      share = (point - start).dot(per_length).clamp(0.0, 1.0)
-      square = (point - start - line.scale(share)).length_squared()
+      square = line.distance_squared(point)
       if square < least { least = square }
     }
   }
