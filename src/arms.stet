@@ -25,6 +25,9 @@ pub fn Metrics.new(width: Width) -> Metrics {
   }
 }
 
+// The dark line around a station's symbol.
+pub fn Metrics.outline_width(self) -> F64 { max(@width / 4.0, 0.75) }
+
 // Lanes are numbered from left to right, looking away from the place.
 pub data Arm { direction: Direction, bundle: Bundle, routes: List<RouteId> }
 

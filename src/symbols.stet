@@ -2,13 +2,12 @@
 // stop there. It breaks off for a ribbon that only passes through.
 //
 // The marks stand in a row at an arm's front, where nothing curves or crosses. If one arm doesn't
-// have all the ribbons that stop, other arms get rows too, and narrow necks join the rows. A neck
-// that would lie on a passing ribbon goes behind the ribbons, and shows in their gaps. So it
-// mustn't follow one ribbon all the way.
+// have all the ribbons that stop, other arms get rows too, and narrow necks join the rows.
 import ./arms { Metrics }
 import ./compass { Octagon, Vector, right_of }
 import ./curves { Way, goes_on, join_own_lanes }
 import ./hubs { Hub }
+import ./necks { MarkEnd, Neck }
 import ./network { RouteId }
 import ./png { Color }
 import ./segments { Segment }
@@ -72,8 +71,6 @@ spec fn is_marked(hub: Hub, arm: Int, marks: [Mark]) -> Bool {
   }
 }
 
-data Neck { ends: [Vector; 2], is_in_front: Bool }
-
 pub type Symbol { marks: List<Mark>, necks: List<Neck> }
 
 // Returns none if no route stops at the hub.
@@ -123,7 +120,7 @@ pub fn Symbol.of(hub: Hub, metrics: Metrics) -> Symbol? {
     add_marks(hub, index, edit marks)
   }
 
-  Symbol { marks, necks: necks(hub, marks, metrics) }
+  Symbol { marks, necks: necks_between(hub, marks, metrics) }
 }
 
 fn add_marks(hub: Hub, index: Int, edit marks: List<Mark>) {
@@ -216,121 +213,21 @@ fn row_middle(hub: Hub, index: Int) -> Vector {
   arm.point(0, hub.fronts[index]).mix(arm.point(arm.last_lane(), hub.fronts[index]), 0.5)
 }
 
-// An end of a mark, and the ribbon that it's on.
-data End { point: Vector, arm: Int, route: RouteId }
-
-fn Mark.end(self, hub: Hub, side: Int) -> End {
+fn Mark.end(self, hub: Hub, side: Int) -> MarkEnd {
   lane = [@lanes.first, @lanes.last][side]
-  End { point: @ends[side], arm: @arm, route: hub.arms[@arm].routes[lane] }
+  MarkEnd { point: @ends[side], arm: @arm, route: hub.arms[@arm].routes[lane] }
 }
 
-fn line_between(pair: [End; 2]) -> [Vector; 2] { [pair[0].point, pair[1].point] }
-
-fn distance_between(pair: [End; 2]) -> F64 { (pair[1].point - pair[0].point).length() }
-
-// Joins each row to one before it.
-fn necks(hub: Hub, marks: [Mark], metrics: Metrics) -> List<Neck> {
-  var necks = List<Neck>(), earlier = List<End>()
-  if marks[0].arm == marks[marks.size - 1].arm { return necks }
-
-  var curves = List<Vector>()
-  for way in hub.ways {
-    if not hub.stops.has(way.route) {
-      way.add_points(hub.arms, point_spacing(metrics), edit curves)
-    }
-  }
-
-  for row in marks.chunks_by(mark => mark.arm) {
-    ends = row.flat_map(mark => [mark.end(hub, 0), mark.end(hub, 1)].list())
-    var pairs = earlier.flat_map(from => ends.map(to => [from, to]))
-    pairs.sort_by(pair => distance_between(pair))
-    earlier.extend(ends)
-
-    limit = distance_between(pairs.first() else continue) + 2.0 * metrics.pitch
-    pairs.retain(pair => distance_between(pair) <= limit)
-    necks.push(best_neck(hub, curves, pairs, metrics))
-  }
-
-  necks
+// Marks in one row need none.
+fn necks_between(hub: Hub, marks: [Mark], metrics: Metrics) -> List<Neck> {
+  if marks[0].arm == marks[marks.size - 1].arm { return [] }
+  necks.join_rows(hub, marks.flat_map(mark => [mark.end(hub, 0), mark.end(hub, 1)].list()), metrics)
 }
-
-// The first of these that can be in front, or else the first that shows from behind. Failing that,
-// the first goes beside the ribbon that would hide it.
-fn best_neck(hub: Hub, curves: [Vector], pairs: [[End; 2]], metrics: Metrics) -> Neck {
-  if pairs.first_where(pair => is_clear(hub, curves, line_between(pair), metrics)) is some(pair) {
-    return Neck { ends: line_between(pair), is_in_front: true }
-  }
-
-  if pairs.first_where(pair => not follows_a_ribbon(hub, pair, metrics)) is some(pair) {
-    return Neck { ends: line_between(pair), is_in_front: false }
-  }
-
-  // It moves to the edge of the marks, on the side that it already leans to.
-  [from, to] = line_between(pairs[0])
-  right = right_of((to - from).normalize_or_zero())
-  side = if right.dot(hub.arms[pairs[0][0].arm].direction.unit()) < 0.0 { -right } else { right }
-  shift = side.scale(metrics.mark_radius - thin_radius(metrics))
-  Neck { ends: [from + shift, to + shift], is_in_front: false }
-}
-
-// Whether a neck never comes wholly out from beneath one route's ribbon. Any other has to cross a
-// gap or a white edge, where it shows.
-fn follows_a_ribbon(hub: Hub, pair: [End; 2], metrics: Metrics) -> Bool {
-  [from, to] = pair
-  if from.route != to.route { return false }
-  var ribbon = List<Vector>(), neck = List<Vector>()
-  spacing = point_spacing(metrics)
-  for way in hub.ways {
-    if way.route != from.route { continue }
-    way.add_points(hub.arms, spacing, edit ribbon)
-    for (port, start) in way.ends(hub.arms) {
-      arm = hub.arms[port.arm]
-      front = arm.point(port.lane, hub.fronts[port.arm])
-      shapes.add_points_between(arm.point(port.lane, start), front, spacing, edit ribbon)
-    }
-  }
-
-  shapes.add_points_between(from.point, to.point, spacing, edit neck)
-  reach = metrics.width / 2.0 + thin_radius(metrics)
-  neck.all(point => ribbon.any(middle => (middle - point).length() < reach))
-}
-
-// The distance between the points of a ribbon that a neck is tried against.
-fn point_spacing(metrics: Metrics) -> F64 { metrics.pitch / 4.0 }
-
-// Whether a neck keeps as far from each passing ribbon as another ribbon would. `curves` has the
-// points of their curves.
-fn is_clear(hub: Hub, curves: [Vector], neck: [Vector; 2], metrics: Metrics) -> Bool {
-  ([from, to], line) = (neck, Segment(neck))
-  for index, arm in hub.arms {
-    farthest = max(from.dot(arm.direction.unit()), to.dot(arm.direction.unit())) + metrics.pitch
-    for lane, use in hub.uses_of(index) {
-      var along: F64 = 0.0
-      while along < farthest and not use.stops {
-        if line.distance(arm.point(lane, along)) < metrics.clearance { return false }
-        along += point_spacing(metrics)
-      }
-    }
-  }
-
-  curves.all(point => line.distance(point) >= metrics.clearance)
-}
-
-fn outline_width(metrics: Metrics) -> F64 { max(metrics.width / 4.0, 0.75) }
-
-// A short neck is hollow, like the marks. A long one may run along a ribbon, so it's only a thin
-// line.
-fn Neck.radius(self, metrics: Metrics) -> F64 {
-  is_hollow = @is_in_front and (@ends[1] - @ends[0]).length() < 2.5 * metrics.pitch
-  if is_hollow { outline_width(metrics) * 1.7 } else { thin_radius(metrics) }
-}
-
-fn thin_radius(metrics: Metrics) -> F64 { outline_width(metrics) * 0.65 }
 
 // Adds the regions that the symbol covers.
 pub fn Symbol.add_bounds(self, metrics: Metrics, edit out: List<Octagon>) {
   for mark in @marks { out.push(Octagon.around(mark.ends, metrics.mark_radius)) }
-  for neck in @necks { out.push(Octagon.around(neck.ends, neck.radius(metrics))) }
+  for neck in @necks { out.push(neck.bounds(metrics)) }
 }
 
 // The least distance from its marks to any of some points, which are measured from `origin`.
@@ -357,11 +254,9 @@ pub inline fn Symbol.each_end(self, visit: fn(Vector)) {
 // Adds the parts that go in front of the ribbons, or else those that go behind. All the white comes
 // before any outline, so parts that overlap become one.
 pub fn Symbol.paint(self, is_in_front: Bool, metrics: Metrics, edit out: List<Shape>) {
-  for (inset, color) in [(outline_width(metrics), paper), (0.0, ink)] {
+  for (inset, color) in [(metrics.outline_width(), paper), (0.0, ink)] {
     for neck in @necks {
-      radius = neck.radius(metrics) - inset
-      if neck.is_in_front != is_in_front or radius <= 0.0 { continue }
-      if shapes.line(neck.ends[0], neck.ends[1], radius, color) is some(line) { out.push(line) }
+      if neck.is_in_front == is_in_front { neck.paint(inset, color, metrics, edit out) }
     }
 
     if not is_in_front { continue }
