@@ -17,6 +17,7 @@ pub type Hub {
   pub readonly arms: List<Arm>,  // clockwise. There are none if no route comes here
   pub readonly ways: List<Way>,
   pub readonly stops: List<RouteId>,
+  is_junction: Bool,
   uses: List<Use>,        // for each lane of each arm
   first_lanes: [u32; 8],  // where each arm's are
 
@@ -188,14 +189,16 @@ pub fn Hub.new(place: Place, lanes: Lanes, bundles: [Bundle], metrics: Metrics) 
   }
 
   fronts = arms.map(arm => front(arm, arms, points, metrics, has_marks: not place.stops.is_empty()))
+  is_junction = place.is_junction()
   var hub = Hub {
     arms,
     ways,
     stops: place.stops,
+    is_junction,
     uses,
     first_lanes,
     fronts,
-    overhang: if place.is_junction() and place.stops.is_empty() { metrics.clearance } else { 0.0 },
+    overhang: if is_junction and place.stops.is_empty() { metrics.clearance } else { 0.0 },
     bounds: Octagon { reaches: [0; 8] },
     curve_bounds,
   }
@@ -316,39 +319,34 @@ fn Hub.paint_way(self, way: Way, extra: F64, color: Color, edit out: List<Shape>
   }
 }
 
-// Adds the hub's ribbons, from front to back. Their white edges would hide the lines that go
-// `beneath` them, so those parts of the lines are painted here.
-pub fn Hub.paint(self, routes: [Route], metrics: Metrics, beneath: [Shape], edit out: List<Shape>) {
-  for index, arm in @arms {
-    for lane, use in @uses_of(index) {
-      if use.stops or not use.is_end { continue }
-      (port, route) = (Port { arm: index, lane }, arm.routes[lane])
-      out.push(
-        shapes.disc(arm.point(lane, @start(port, metrics)), arm.half_width(), routes[route].color)
-      )
-    }
-  }
+// Adds the hub's ribbons, from front to back. At a junction, each route's casing comes behind it.
+pub fn Hub.paint(self, routes: [Route], metrics: Metrics, edit out: List<Shape>) {
+  @paint_round_ends(routes, metrics, edit out)
 
   // A route's ways are painted together, so that the casing of one branch doesn't cut the other.
   for i, first in @ways {
     if @ways[..i].any(way => way.route == first.route) { continue }
-    for way in @ways[i..] {
-      if way.route == first.route { @paint_way(way, 0.0, routes[way.route].color, edit out) }
-    }
-
-    if @arms.size < 3 { continue }
-    start = out.size
-    for way in @ways[i..] {
-      if way.route == first.route { @paint_way(way, metrics.casing, paper, edit out) }
-    }
-
-    if beneath.is_empty() { continue }
-    casings = out.split_off(start)
-    for casing in casings { add_parts_on(beneath, casing, edit out) }
-    out.append(casings)
+    @paint_route(i, 0.0, routes[first.route].color, edit out)
+    if @is_junction { @paint_route(i, metrics.casing, paper, edit out) }
   }
+}
 
-  if not beneath.is_empty() { @paint_between_lanes(beneath, metrics, edit out) }
+// Those of the ribbons that end here without stopping.
+inline fn Hub.paint_round_ends(self, routes: [Route], metrics: Metrics, edit out: List<Shape>) {
+  for index, arm in @arms {
+    for lane, use in @uses_of(index) {
+      if use.stops or not use.is_end { continue }
+      center = arm.point(lane, @start(Port { arm: index, lane }, metrics))
+      out.push(shapes.disc(center, arm.half_width(), routes[arm.routes[lane]].color))
+    }
+  }
+}
+
+// Adds a route's ways, given the position of its first.
+inline fn Hub.paint_route(self, first: Int, extra: F64, color: Color, edit out: List<Shape>) {
+  for way in @ways[first..] {
+    if way.route == @ways[first].route { @paint_way(way, extra, color, edit out) }
+  }
 }
 
 // Adds paper beneath the ribbons and their gaps, and beneath the whole of a bundle that has another
@@ -362,22 +360,18 @@ pub fn Hub.paint_backing(self, metrics: Metrics, edit out: List<Shape>) {
   }
 }
 
-// From the fronts on, a corridor's casing fills its gaps, and any lane whose ribbon ends short.
-fn Hub.paint_between_lanes(self, lines: [Shape], metrics: Metrics, edit out: List<Shape>) {
+// What the corridors' casings fill, from the fronts on: their gaps, and any lane whose ribbon ends
+// short.
+pub fn Hub.spaces(self, metrics: Metrics) -> List<Octagon> {
+  var spaces = List<Octagon>()
   for index, arm in @arms {
     front = @fronts[index]
-    var spaces = List.filled_by(arm.routes.size + 1, lane => arm.gap(lane, (front, far_out)))
+    for lane in 0..=arm.routes.size { spaces.push(arm.gap(lane, (front, far_out))) }
     for lane in 0..arm.routes.size {
       start = @start(Port { arm: index, lane }, metrics) - overlap
       if start > front { spaces.push(arm.stretch(lane, lane, (front, start))) }
     }
-
-    for space in spaces { add_parts_on(lines, shapes.block(space, paper), edit out) }
   }
-}
 
-fn add_parts_on(lines: [Shape], under: Shape, edit out: List<Shape>) {
-  for line in lines {
-    if shapes.part_on(line, under) is some(part) { out.push(part) }
-  }
+  spaces
 }

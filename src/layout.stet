@@ -12,6 +12,7 @@ import ./hubs {
   Hub, both_ends_see_one_bundle, ends_agree, is_clockwise, stops_have_lanes,
   two_arms_keep_their_sides,
 }
+import ./necks
 import ./network { Bulk, CorridorId, Network, Place, PlaceId }
 import ./pins
 import ./png
@@ -250,12 +251,13 @@ pub fn Layout.paint_corridor(self, id: CorridorId, edit out: List<Shape>) {
 // Passes `add` all the ribbons from front to back, a few at a time, with the place that they're
 // measured from. `stations` has each place's symbol, whose necks may show between them.
 pub fn Layout.paint_ribbons<E>(self, stations: [Symbol?], add: fn([Shape], PlaceId) fails E) {
-  var out = List<Shape>(), necks = List<Shape>()
+  var out = List<Shape>(), behind = List<Shape>()
   for place, hub in @hubs {
     out.clear()
-    necks.clear()
-    if stations[place] is some(symbol) { symbol.paint(is_in_front: false, @metrics, edit necks) }
-    hub.paint(@network.routes, @metrics, necks, edit out)
+    behind.clear()
+    hub.paint(@network.routes, @metrics, edit out)
+    if stations[place] is some(symbol) { symbol.paint(is_in_front: false, @metrics, edit behind) }
+    if not behind.is_empty() { out = necks.show_through(behind, hub, out, @metrics) }
     add(out, place)
   }
 

@@ -14,7 +14,7 @@ fn hub_shapes(layout: Layout, place: PlaceId) -> List<Shape> {
   painted_at(
     layout,
     place,
-    (edit out) => hub.paint(layout.network.routes, layout.metrics, [], edit out),
+    (edit out) => hub.paint(layout.network.routes, layout.metrics, edit out),
   )
 }
 

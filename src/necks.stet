@@ -8,6 +8,7 @@ import ./network { RouteId }
 import ./png { Color }
 import ./segments { Segment }
 import ./shapes { Shape }
+import ./tiles { paper }
 
 pub type Neck { ends: [Vector; 2], pub readonly is_in_front: Bool }
 
@@ -118,5 +119,29 @@ pub fn Neck.paint(self, inset: F64, color: Color, metrics: Metrics, edit out: Li
   radius = @radius(metrics) - inset
   if radius > 0.0 and shapes.line(@ends[0], @ends[1], radius, color) is some(line) {
     out.push(line)
+  }
+}
+
+// White casings would hide the `lines` of necks that go behind the ribbons. So this returns the
+// shapes that a hub has `painted`, with the hidden parts in front of the casings that hide them.
+pub fn show_through(lines: [Shape], hub: Hub, painted: [Shape], metrics: Metrics) -> List<Shape> {
+  var all = List<Shape>()
+  all.reserve(painted.size)
+  for run in painted.chunks_by(shape => shape.color == paper) {
+    // A route can't be white, so any white shape is a casing.
+    if run[0].color == paper {
+      for casing in run { add_parts_on(lines, casing, edit all) }
+    }
+
+    all.extend(run)
+  }
+
+  for space in hub.spaces(metrics) { add_parts_on(lines, shapes.block(space, paper), edit all) }
+  all
+}
+
+fn add_parts_on(lines: [Shape], under: Shape, edit out: List<Shape>) {
+  for line in lines {
+    if shapes.part_on(line, under) is some(part) { out.push(part) }
   }
 }
