@@ -1,5 +1,5 @@
 // What a proposal changes. Routes are matched by name, and stations by id.
-import ./ground { Line, is_served_by }
+import ./ground { GridLine, is_served_by }
 import ./network { Network, Place, RouteId }
 
 // How a route that's in both maps differs. The stops are ids.
@@ -16,7 +16,7 @@ spec fn Difference.is_true(
   proposal: Network,
   after: RouteId,
 ) -> Bool {
-  @is_rerouted == (any line: Line {
+  @is_rerouted == (any line: GridLine {
     any at: Int {
       is_served_by(base, before, line, at) != is_served_by(proposal, after, line, at)
     }

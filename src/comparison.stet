@@ -4,7 +4,7 @@ import parallel
 import ./chains { changes_only_at_junctions, has_every_route }
 import ./compass { Octagon }
 import ./drawing { Draft, Frame, Sheet, Style }
-import ./ground { Ground, Line, is_served }
+import ./ground { Ground, GridLine, is_served }
 import ./labels { Label }
 import ./network { Network }
 import ./order { Ordering }
@@ -31,7 +31,7 @@ pub type Comparison {
   // A map's dashes are for just the ground that the base serves and it doesn't.
   claim @withdrawn.size == @networks.size
   claim every map, network in @networks {
-    every line: Line {
+    every line: GridLine {
       every at: Int {
         @withdrawn[map].covers(line, at)
           == (is_served(@networks[0], line, at) and not is_served(network, line, at))

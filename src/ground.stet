@@ -3,9 +3,9 @@ import ./compass { Direction }
 import ./network { Corridor, Network, RouteId, has_no_repeats, is_forward }
 
 // Numbers the horizontal, vertical and diagonal lines of the grid.
-pub type Line = Int
+pub type GridLine = Int
 
-pub fn line_through(x: Int, y: Int, direction: Direction) -> Line {
+pub fn line_through(x: Int, y: Int, direction: Direction) -> GridLine {
   require is_forward(direction)
   claim result == 4 * direction.across(x, y) + Int(direction)
 
@@ -13,7 +13,7 @@ pub fn line_through(x: Int, y: Int, direction: Direction) -> Line {
 }
 
 // A part of a line, between two measures along its forward direction.
-pub data Stretch { line: Line, from: Int, to: Int } where from < to
+pub data Stretch { line: GridLine, from: Int, to: Int } where from < to
 
 pub fn Stretch.direction(self) -> Direction { Direction.all[@line.floor_mod(4)] }
 
@@ -32,11 +32,11 @@ pub fn Stretch.scaled(self, x: Int, y: Int, step: Int) -> Stretch {
 }
 
 // Whether it has the piece of a line from the measure `at` to the next.
-pub spec fn Stretch.covers(self, line: Line, at: Int) -> Bool {
+pub spec fn Stretch.covers(self, line: GridLine, at: Int) -> Bool {
   @line == line and @from <= at < @to
 }
 
-spec fn any_covers(stretches: [Stretch], line: Line, at: Int) -> Bool {
+spec fn any_covers(stretches: [Stretch], line: GridLine, at: Int) -> Bool {
   any stretch in stretches { stretch.covers(line, at) }
 }
 
@@ -52,10 +52,12 @@ spec fn are_apart_and_in_order(stretches: [Stretch]) -> Bool {
 pub type Ground { pub readonly stretches: List<Stretch> }
   claim are_apart_and_in_order(@stretches)
 
-pub spec fn Ground.covers(self, line: Line, at: Int) -> Bool { any_covers(@stretches, line, at) }
+pub spec fn Ground.covers(self, line: GridLine, at: Int) -> Bool {
+  any_covers(@stretches, line, at)
+}
 
 pub fn Ground.new(take pieces: List<Stretch>) -> Ground {
-  claim every line: Line {
+  claim every line: GridLine {
     every at: Int { result.covers(line, at) == any_covers(old pieces, line, at) }
   }
 
@@ -68,7 +70,7 @@ pub fn Ground.new(take pieces: List<Stretch>) -> Ground {
       }
     }
 
-    invariant every line: Line {
+    invariant every line: GridLine {
       every at: Int {
         any_covers(stretches, line, at) == any_covers(pieces[..done], line, at)
       }
@@ -85,7 +87,7 @@ pub fn Ground.new(take pieces: List<Stretch>) -> Ground {
 }
 
 pub fn Ground.is_empty(self) -> Bool {
-  claim result == every line: Line {
+  claim result == every line: GridLine {
     every at: Int { not @covers(line, at) }
   }
 
@@ -94,7 +96,7 @@ pub fn Ground.is_empty(self) -> Bool {
 }
 
 // How many stretches are over by this point of a line.
-fn Ground.count_before(self, line: Line, at: Int) -> Int {
+fn Ground.count_before(self, line: GridLine, at: Int) -> Int {
   claim 0 <= result <= @stretches.size
   claim every i, stretch in @stretches {
     (i < result) == ((stretch.line, stretch.to) <= (line, at))
@@ -103,7 +105,7 @@ fn Ground.count_before(self, line: Line, at: Int) -> Int {
   @stretches.partition_point(stretch => (stretch.line, stretch.to) <= (line, at))
 }
 
-pub fn Ground.has(self, line: Line, at: Int) -> Bool {
+pub fn Ground.has(self, line: GridLine, at: Int) -> Bool {
   claim result == @covers(line, at)
 
   @stretches.get(@count_before(line, at)) is some(next) and next.line == line and next.from <= at
@@ -111,7 +113,7 @@ pub fn Ground.has(self, line: Line, at: Int) -> Bool {
 
 // Adds the parts of a stretch that are off this ground.
 fn Ground.add_parts_off(self, stretch: Stretch, edit parts: List<Stretch>) {
-  claim every line: Line {
+  claim every line: GridLine {
     every at: Int {
       any_covers(parts, line, at)
         == (any_covers(old parts, line, at) or (stretch.covers(line, at) and not @covers(line, at)))
@@ -125,7 +127,7 @@ fn Ground.add_parts_off(self, stretch: Stretch, edit parts: List<Stretch>) {
       (i < next) == ((other.line, other.to) <= (stretch.line, from))
     }
 
-    invariant every line: Line {
+    invariant every line: GridLine {
       every at: Int {
         any_covers(parts, line, at)
           == (any_covers(old parts, line, at)
@@ -141,7 +143,7 @@ fn Ground.add_parts_off(self, stretch: Stretch, edit parts: List<Stretch>) {
 }
 
 pub fn Ground.without(self, other: Ground) -> Ground {
-  claim every line: Line {
+  claim every line: GridLine {
     every at: Int {
       result.covers(line, at) == (@covers(line, at) and not other.covers(line, at))
     }
@@ -149,7 +151,7 @@ pub fn Ground.without(self, other: Ground) -> Ground {
 
   var parts = List<Stretch>()
   for done, stretch in @stretches {
-    invariant every line: Line {
+    invariant every line: GridLine {
       every at: Int {
         any_covers(parts, line, at)
           == (any_covers(@stretches[..done], line, at) and not other.covers(line, at))
@@ -163,7 +165,7 @@ pub fn Ground.without(self, other: Ground) -> Ground {
 }
 
 pub fn Ground.differs_from(self, other: Ground) -> Bool {
-  claim result == any line: Line {
+  claim result == any line: GridLine {
     any at: Int { @covers(line, at) != other.covers(line, at) }
   }
 
@@ -171,14 +173,14 @@ pub fn Ground.differs_from(self, other: Ground) -> Bool {
 }
 
 // Whether that piece of a line is between a corridor's two places.
-pub spec fn runs_over(network: Network, corridor: Corridor, line: Line, at: Int) -> Bool {
+pub spec fn runs_over(network: Network, corridor: Corridor, line: GridLine, at: Int) -> Bool {
   (from, to, way) = (network.places[corridor.from], network.places[corridor.to], corridor.direction)
   line == 4 * way.across(from.x, from.y) + Int(way)
     and way.along(from.x, from.y) <= at < way.along(to.x, to.y)
 }
 
 fn stretch_of(network: Network, corridor: Corridor) -> Stretch {
-  claim every line: Line {
+  claim every line: GridLine {
     every at: Int {
       result.covers(line, at) == runs_over(network, corridor, line, at)
     }
@@ -193,20 +195,20 @@ fn stretch_of(network: Network, corridor: Corridor) -> Stretch {
   }
 }
 
-pub spec fn is_served_by(network: Network, route: RouteId, line: Line, at: Int) -> Bool {
+pub spec fn is_served_by(network: Network, route: RouteId, line: GridLine, at: Int) -> Bool {
   any corridor in network.corridors {
     corridor.routes.has(route) and runs_over(network, corridor, line, at)
   }
 }
 
-pub spec fn is_served(network: Network, line: Line, at: Int) -> Bool {
+pub spec fn is_served(network: Network, line: GridLine, at: Int) -> Bool {
   any corridor in network.corridors { runs_over(network, corridor, line, at) }
 }
 
 pub fn of_each_route(network: Network) -> List<Ground> {
   claim result.size == network.routes.size
   claim every route, ground in result {
-    every line: Line {
+    every line: GridLine {
       every at: Int {
         ground.covers(line, at) == is_served_by(network, route, line, at)
       }
@@ -216,7 +218,7 @@ pub fn of_each_route(network: Network) -> List<Ground> {
   var pieces = List.filled(network.routes.size, List<Stretch>())
   for done, corridor in network.corridors {
     invariant every route, own in pieces {
-      every line: Line {
+      every line: GridLine {
         every at: Int {
           any_covers(own, line, at) == any each in network.corridors[..done] {
             each.routes.has(route) and runs_over(network, each, line, at)
@@ -242,7 +244,7 @@ fn add_to_each(routes: [RouteId], stretch: Stretch, edit pieces: List<List<Stret
 }
 
 fn of_all_routes(network: Network) -> Ground {
-  claim every line: Line {
+  claim every line: GridLine {
     every at: Int { result.covers(line, at) == is_served(network, line, at) }
   }
 
@@ -251,7 +253,7 @@ fn of_all_routes(network: Network) -> Ground {
 
 // The ground that some route covers in the base, and none in the proposal.
 pub fn withdrawn(base: Network, proposal: Network) -> Ground {
-  claim every line: Line {
+  claim every line: GridLine {
     every at: Int {
       result.covers(line, at) == (is_served(base, line, at) and not is_served(proposal, line, at))
     }

@@ -11,7 +11,7 @@ import ./names { Name }
 import ./network { PlaceId }
 import ./obstacles { Obstacles }
 import ./png
-import ./ruler { Letter, Ruler }
+import ./ruler { PlacedGlyph, Ruler }
 import ./scene { TooLarge }
 import ./symbols { Symbol }
 
@@ -45,10 +45,10 @@ const sides: [Vector; side_count] = fixed.map(
 
 // Each side's place in a ring of spots. A ring's spots are worked out side by side, in floats that
 // hold whole numbers exactly.
-type Lanes = [F64; side_count]
+type BySide = [F64; side_count]
 
-const side_xs: Lanes = fixed.map(sides, side => side.x)
-const side_ys: Lanes = fixed.map(sides, side => side.y)
+const side_xs: BySide = fixed.map(sides, side => side.x)
+const side_ys: BySide = fixed.map(sides, side => side.y)
 
 const alignments: [Alignment; side_count] = fixed.map(sides, side => {
   if side.x > 0.1 { Alignment.left } else if side.x < -0.1 { :right } else { :center }
@@ -66,7 +66,7 @@ fn Request.choices(self) -> Int { @rings.sum(ring => ring.clear.count_ones()) }
 
 // For each side, the point on the marks' outline that's farthest that way, or the middle of those
 // that tie.
-inline fn edges(symbol: Symbol, metrics: Metrics) -> (Lanes, Lanes) {
+inline fn edges(symbol: Symbol, metrics: Metrics) -> (BySide, BySide) {
   var reach = [-F64.infinity(); side_count], far_xs = [F64(0); side_count], far_ys = copy far_xs
   symbol.each_end(end => {
     for i in 0..side_count {
@@ -100,7 +100,7 @@ inline fn edges(symbol: Symbol, metrics: Metrics) -> (Lanes, Lanes) {
 }
 
 // A bit for each spot at which a name's box overlaps a region.
-inline fn overlapping(region: Octagon, bounds: Octagon, xs: Lanes, ys: Lanes) -> u16 {
+inline fn overlapping(region: Octagon, bounds: Octagon, xs: BySide, ys: BySide) -> u16 {
   limits: [F64; 8] =
     fixed.by_index(i => F64(region.reaches[i] + bounds.reaches[(i + 4) % 8]) / F64(pixel))
   [east, south_east, south, south_west, west, north_west, north, north_east] = limits
@@ -144,7 +144,7 @@ inline fn own_regions(layout: Layout, place: PlaceId, symbol: Symbol) -> List<Oc
 
 // A name's box, which includes a margin. For each side, `rights` and `downs` lead from the point
 // that's beside the symbol to the start of the first baseline.
-data NameBox { bounds: Octagon, margin: Int, rights: Lanes, downs: Lanes }
+data NameBox { bounds: Octagon, margin: Int, rights: BySide, downs: BySide }
 
 inline fn NameBox.new(name: Name, font: Font) -> NameBox {
   (width, above, below) = (name.width, name.ascent, name.depth() + font.descent())
@@ -167,7 +167,12 @@ inline fn NameBox.new(name: Name, font: Font) -> NameBox {
 }
 
 // The nearest ring around a symbol's edges that has a spot clear of `blocked`, and the next two.
-inline fn NameBox.rings(self, around: (Lanes, Lanes), blocked: [Octagon], font: Font) -> [Ring; 3] {
+inline fn NameBox.rings(
+  self,
+  around: (BySide, BySide),
+  blocked: [Octagon],
+  font: Font,
+) -> [Ring; 3] {
   (edge_xs, edge_ys) = around
 
   // Some spot is always found, since any two arms draw apart as they go out.
@@ -191,7 +196,7 @@ inline fn NameBox.rings(self, around: (Lanes, Lanes), blocked: [Octagon], font: 
 }
 
 // A spot beyond these limits is too far out for any picture, and stays so.
-inline fn whole(lengths: Lanes) -> [i32; side_count] {
+inline fn whole(lengths: BySide) -> [i32; side_count] {
   var numbers = [i32(0); side_count]
   for i in 0..side_count {
     numbers[i] = i32(lengths[i].to_int_clamped(-(1 << 30), 1 << 30))
@@ -222,7 +227,7 @@ simd fn try_to_place(
   take obstacles: Obstacles,
   ruler: Ruler,
 ) -> List<Label>? {
-  var labels = List<Label>(), letters = List<Letter>()
+  var labels = List<Label>(), letters = List<PlacedGlyph>()
   for index in order {
     Request { place, name, bounds, berth, .. } = requests[index]
     (x, y) = obstacles.layout.position(place)

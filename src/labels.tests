@@ -441,7 +441,7 @@ type Reach = Int where -png.max_side <= it <= png.max_side
 
 test "a box that's one unit into a region overlaps it, however far out" (x: Reach, y: Reach) {
   bounds = Octagon.rectangle(:east, (-pixel, png.max_side * pixel), (-1501 * pixel, 0))
-  (xs, ys): (Lanes, Lanes) =
+  (xs, ys): (BySide, BySide) =
     (fixed.by_index(i => F64(x + i % 4 - 1)), fixed.by_index(i => F64(y + i / 4 - 1)))
   for side in 0..8 {
     for depth in [0, 1] {

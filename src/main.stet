@@ -57,17 +57,17 @@ fn Options.styles(self) -> List<Style> {
   widths.map(width => Style { width, spacing: @spacing, has_text: not @no_text })
 }
 
-table Problem | exit_code: u8 {
-  bad_map     | 1
-  bad_input   | 2
-  not_saved   | 3
+table Cause | exit_code: u8 {
+  bad_map   | 1
+  bad_input | 2
+  not_saved | 3
 }
 
-data Failure { problem: Problem, message: Text }
+data Failure { cause: Cause, message: Text }
 
 // Prints it, and returns its exit code.
 fn Failure.report(self) -> u8 {
-  io.report(@problem.exit_code, "ribbons: {system.unquoted_line(@message)}")
+  io.report(@cause.exit_code, "ribbons: {system.unquoted_line(@message)}")
 }
 
 // The name of a map's file, without its folder or its extension.
@@ -82,7 +82,7 @@ data Report { warnings: List<Text> = [], lines: List<Text> = [], failures: List<
 
 // A folder that can't be made fails in the same way for every width, so that's only said once.
 fn Report.add_failure(edit self, take failure: Failure) {
-  if failure.problem == :not_saved and @failures.has(failure) { return }
+  if failure.cause == :not_saved and @failures.has(failure) { return }
   @failures.push(failure)
 }
 
@@ -120,9 +120,9 @@ fn Dispatcher.finish(edit self, map: Int, take drawn: Report) {
 fn Dispatcher.exit_code(self) -> u8 { @worst }
 
 fn read_map(map: cli.File) -> Network {
-  file = io.read(map.path()) catch e { fail Failure { problem: :bad_input, message: "{e}" } }
+  file = io.read(map.path()) catch e { fail Failure { cause: :bad_input, message: "{e}" } }
   map_file.parse(file) catch e {
-    fail Failure { problem: :bad_map, message: "{map}:{e.line}: {e.message}" }
+    fail Failure { cause: :bad_map, message: "{map}:{e.line}: {e.message}" }
   }
 }
 
@@ -217,11 +217,11 @@ fn Worker.make_picture(
   width = style.width
   picture = at_easel(() => draw(style)) catch TooLarge(_) {
     message = "{map}: at width {width}, a side would be over {png.max_side.with_commas()} pixels"
-    fail Failure { problem: :bad_map, message }
+    fail Failure { cause: :bad_map, message }
   }
 
   (name, size) = ("{stem(map)}-{width}.png", "{picture.width} x {picture.height}")
-  @save(name, picture) catch io.Error(e) { fail Failure { problem: :not_saved, message: "{e}" } }
+  @save(name, picture) catch io.Error(e) { fail Failure { cause: :not_saved, message: "{e}" } }
   "{name}: {size}, {crossings.with_noun("crossing", "crossings")}"
 }
 

@@ -8,12 +8,12 @@ import ./png { Color }
 pub data Mistake { line: Int, message: Text }
 
 // A line of the file that isn't blank or a comment. Its first word is the keyword.
-data Line { number: Int, text: Str, words: List<Str> }
+data FileLine { number: Int, text: Str, words: List<Str> }
 
-fn Line.mistake(self, take message: Text) -> Mistake { Mistake { line: @number, message } }
+fn FileLine.mistake(self, take message: Text) -> Mistake { Mistake { line: @number, message } }
 
 // Returns the text after the first `count` words, with its spaces as they were written.
-fn Line.rest(self, count: Int) -> Str {
+fn FileLine.rest(self, count: Int) -> Str {
   var rest = @text.trim()
   for word in @words[..count] { rest = rest[word.size..].trim_start() }
   rest
@@ -77,7 +77,7 @@ spec fn has_stations(places: [Place], lines: [[u8]]) -> Bool {
 }
 
 // Whether `routes` has all the route lines among these lines, and no others.
-spec fn are_route_lines(routes: [Line], lines: [[u8]]) -> Bool {
+spec fn are_route_lines(routes: [FileLine], lines: [[u8]]) -> Bool {
   (every route in routes {
     1 <= route.number <= lines.size
       and route.words.map(word => word.bytes) == lines[route.number - 1].word_list()
@@ -117,7 +117,10 @@ pub fn parse(file: [u8]) -> Network fails Mistake {
     every route in result.routes { can_be_seen(route.color) }
   }
 
-  var reader = Reader {}, corridors = List<Line>(), routes = List<Line>(), orders = List<Line>()
+  var reader = Reader {}
+  var corridors = List<FileLine>()
+  var routes = List<FileLine>()
+  var orders = List<FileLine>()
   var number = 0
   for bytes in (file.strip_prefix("\u{feff}") else file).split('\n') {
     invariant 0 <= number <= lines_of(file).size and _rest.remaining() == lines_of(file)[number..]
@@ -127,7 +130,7 @@ pub fn parse(file: [u8]) -> Network fails Mistake {
 
     number += 1
     text = bytes.utf8() else fail Mistake { line: number, message: "this line isn't UTF-8" }
-    line = Line { number, text, words: text.words().list() }
+    line = FileLine { number, text, words: text.words().list() }
     keyword = line.words.first() else continue
     match keyword {
       "title" => reader.add_title(line)
@@ -159,18 +162,18 @@ pub fn parse(file: [u8]) -> Network fails Mistake {
   network
 }
 
-fn Reader.add_title(edit self, line: Line) {
+fn Reader.add_title(edit self, line: FileLine) {
   if line.words.size < 2 { fail line.mistake("expected: title TEXT") }
   if @network.title is not none { fail line.mistake("the map already has a title") }
   @network.title = line.rest(1)
 }
 
-fn coordinate(line: Line, word: Str) -> Int {
+fn coordinate(line: FileLine, word: Str) -> Int {
   number = word.to_int() else fail line.mistake("{word} isn't a whole number")
   i32.of(number) else fail line.mistake("{word} is too far from 0 to be a coordinate")
 }
 
-fn Reader.add_place(edit self, line: Line) {
+fn Reader.add_place(edit self, line: FileLine) {
   is_station = line.words[0] == "station"
   if is_station and line.words.size < 4 { fail line.mistake("expected: station ID X Y [NAME]") }
   if not is_station and line.words.size != 4 { fail line.mistake("expected: point ID X Y") }
@@ -209,7 +212,7 @@ fn Reader.find_neighbors(edit self) {
   }
 }
 
-fn Reader.place(self, line: Line, id: Str) -> PlaceId {
+fn Reader.place(self, line: FileLine, id: Str) -> PlaceId {
   @place_ids.get(id) else fail line.mistake("there's no station or point called {id}")
 }
 
@@ -221,7 +224,7 @@ spec fn reach(legs: [Leg], at: PlaceId) -> Bool {
 }
 
 // Splits the straight line between two places at each other place that it passes.
-fn Reader.legs(self, line: Line, from: PlaceId, to: PlaceId) -> List<Leg> {
+fn Reader.legs(self, line: FileLine, from: PlaceId, to: PlaceId) -> List<Leg> {
   claim if succeeds { reach(result, from) and reach(result, to) }
 
   start = @network.places[from]
@@ -246,7 +249,7 @@ fn Reader.legs(self, line: Line, from: PlaceId, to: PlaceId) -> List<Leg> {
   legs
 }
 
-fn Reader.add_corridor(edit self, line: Line) {
+fn Reader.add_corridor(edit self, line: FileLine) {
   if line.words.size < 3 { fail line.mistake("expected: corridor PLACE PLACE...") }
   places = line.words[1..].map(id => @place(line, id))
   for i in 1..places.size {
@@ -261,7 +264,7 @@ fn Reader.describe(self, leg: Leg) -> Text {
   "corridor from {@network.places[leg.from].id} to {@network.places[leg.to].id}"
 }
 
-fn Reader.check_corridor(self, line: Line, leg: Leg) {
+fn Reader.check_corridor(self, line: FileLine, leg: Leg) {
   if not @has_corridor[leg.from][Int(leg.direction)] {
     fail line.mistake("there's no {@describe(leg)}")
   }
@@ -277,7 +280,7 @@ fn parse_color(word: Str) -> Color? {
 fn is_too_pale(color: Color) -> Bool { color.be_bytes()[1..].all(part => part >= 0xf0) }
 
 // Finds the route that a line names, or else adds it. A second line for a route is a branch.
-fn Reader.route(edit self, line: Line) -> RouteId {
+fn Reader.route(edit self, line: FileLine) -> RouteId {
   name = line.words[1]
   color = parse_color(line.words[2])
     else fail line.mistake("expected a color such as #e4002b, not {line.words[2]}")
@@ -292,12 +295,12 @@ fn Reader.route(edit self, line: Line) -> RouteId {
 }
 
 // Whether a route's line lists a place as it is, with no parentheses.
-spec fn Line.lists(self, route: Str, place: Str) -> Bool {
+spec fn FileLine.lists(self, route: Str, place: Str) -> Bool {
   @words.size > 3 and @words[1] == route and @words[3..].has(place)
 }
 
 // Whether each route stops at just those stations that these lines list for it.
-spec fn stops_as_listed(network: Network, lines: [Line]) -> Bool {
+spec fn stops_as_listed(network: Network, lines: [FileLine]) -> Bool {
   (every line in lines {
     line.words.size > 3 and any route in network.routes { route.name == line.words[1] }
   })
@@ -311,7 +314,7 @@ spec fn stops_as_listed(network: Network, lines: [Line]) -> Bool {
     }
 }
 
-fn Reader.add_routes(edit self, lines: [Line]) {
+fn Reader.add_routes(edit self, lines: [FileLine]) {
   proved require every place in @network.places { place.stops.is_empty() }
   claim if succeeds { stops_as_listed(@network, lines) }
   claim are_the_same_places(@network.places, old @network.places)
@@ -329,7 +332,7 @@ spec fn are_the_same_places(after: [Place], before: [Place]) -> Bool {
   }
 }
 
-fn Reader.add_route(edit self, line: Line) {
+fn Reader.add_route(edit self, line: FileLine) {
   claim are_the_same_places(@network.places, old @network.places)
   claim @network.routes.size >= old @network.routes.size
     and every id, route in old @network.routes { @network.routes[id] == route }
@@ -358,7 +361,7 @@ fn Reader.add_route(edit self, line: Line) {
   @add_stops(route, line.words[3..])
 }
 
-fn Reader.route_legs(self, line: Line) -> List<Leg> {
+fn Reader.route_legs(self, line: FileLine) -> List<Leg> {
   proved require line.words.size >= 5
   claim if succeeds {
     every word in line.words[3..] {
@@ -383,7 +386,7 @@ fn Reader.route_legs(self, line: Line) -> List<Leg> {
   legs
 }
 
-fn Reader.add_legs(edit self, line: Line, route: RouteId, legs: [Leg]) {
+fn Reader.add_legs(edit self, line: FileLine, route: RouteId, legs: [Leg]) {
   claim if succeeds {
     every leg in legs {
       @network.serves(route, leg.from) and @network.serves(route, leg.to)
@@ -437,7 +440,7 @@ fn Reader.add_stops(edit self, route: RouteId, words: [Str]) {
   }
 }
 
-fn Reader.add_order(edit self, line: Line) {
+fn Reader.add_order(edit self, line: FileLine) {
   if line.words.size < 5 {
     fail line.mistake("expected: order PLACE PLACE ROUTE ROUTE...")
   }
@@ -458,7 +461,7 @@ fn Reader.add_order(edit self, line: Line) {
 }
 
 // `routes` go from left to right, looking along the leg.
-fn Reader.pin(edit self, line: Line, leg: Leg, routes: [RouteId]) {
+fn Reader.pin(edit self, line: FileLine, leg: Leg, routes: [RouteId]) {
   id = @network.places[leg.from].arm(leg.direction)
     else fail line.mistake("no route uses the {@describe(leg)}")
   for route in routes {

@@ -8,16 +8,16 @@ import ./layout { Layout }
 import ./placing { label_shapes }
 import ./symbols { Symbol }
 
-type Line = [Vector; 2]
+type Ends = [Vector; 2]
 
-fn to_line(point: Vector, line: Line) -> F64 {
+fn to_line(point: Vector, line: Ends) -> F64 {
   along = line[1] - line[0]
   share = if along == Vector.zero() { 0.0 } else { (point - line[0]).dot(along) / along.dot(along) }
   (line[0].mix(line[1], share.clamp(0.0, 1.0)) - point).length()
 }
 
 // The middle lines of a place's marks, where they are on the map.
-fn marks_at(layout: Layout, place: Int) -> List<Line> {
+fn marks_at(layout: Layout, place: Int) -> List<Ends> {
   var ends = List<Vector>()
   (x, y) = layout.position(place)
   symbol = Symbol.of(layout.hubs[place], layout.metrics) else return []
@@ -26,7 +26,7 @@ fn marks_at(layout: Layout, place: Int) -> List<Line> {
 }
 
 // Lines that don't cross are nearest at an end of one of them.
-fn between(ones: [Line], others: [Line]) -> F64 {
+fn between(ones: [Ends], others: [Ends]) -> F64 {
   var least = F64.infinity()
   for one in ones {
     for other in others {
@@ -44,7 +44,7 @@ pub fn expect_names_by_their_stations(layout: Layout, font: Font, labels: [Label
   (radius, spacing) = (layout.metrics.mark_radius, max(font.capital * pixel / 80, 64))
   for label in labels {
     ink = ink_of(label_shapes(layout, font, label).flatten(), spacing)
-    var letters = List<Line>()
+    var letters = List<Ends>()
     for row, spans in ink.rows {
       y = F64(spacing * row + 33) / F64(pixel)
       for span in spans {

@@ -3,7 +3,7 @@ import ./compass { Octagon }
 import ./grid { Grid }
 import ./layout { Layout }
 import ./network { PlaceId }
-import ./ruler { Letter, Ruler, Station }
+import ./ruler { PlacedGlyph, Ruler, Station }
 import ./symbols { Symbol }
 
 type Kind =
@@ -72,7 +72,7 @@ pub fn Obstacles.leave_no_doubt(
   self,
   place: PlaceId,
   box: Octagon,
-  letters: [Letter],
+  letters: [PlacedGlyph],
   ruler: Ruler,
 ) -> Bool {
   if letters.is_empty() { return true }

@@ -330,9 +330,9 @@ fn Search.make_way(edit self, problem: Problem, strand: u32) {
   @spaces[strand] = space
 }
 
-data Outcome { slots: List<Slot>, cost: Int, crossings: Int }
+data Solution { slots: List<Slot>, cost: Int, crossings: Int }
 
-fn search(problem: Problem, seed: Int) -> Outcome {
+fn search(problem: Problem, seed: Int) -> Solution {
   var state = Search(problem)
   var rng = random.new(seed), routes = List.filled_by(problem.strands.by_route.size, route => route)
   if seed > 0 { rng.shuffle(edit routes) }
@@ -354,7 +354,7 @@ fn search(problem: Problem, seed: Int) -> Outcome {
     }
   }
 
-  Outcome { crossings: state.total(problem).0, slots: state.slots, cost }
+  Solution { crossings: state.total(problem).0, slots: state.slots, cost }
 }
 
 pub fn choose(network: Network) -> Ordering {

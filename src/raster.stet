@@ -1,7 +1,7 @@
 // Paints a scene into a PNG file, a band of rows at a time.
 import ./beams { Beam, Slant }
 import ./png { Changes, Compressor, Placement, Side, Snippets }
-import ./samples { Frame, Origin, Pixels, band_lines, per_pixel }
+import ./samples { Clip, Origin, Pixels, band_lines, per_pixel }
 import ./scene { Group, Letter, Scene }
 import ./stamps { Stamps }
 import ./tiles { Band, Crowd, new_rows }
@@ -81,7 +81,7 @@ fn Plan.new(picture: Picture) -> Plan {
 type Painter {
   band: Band,
   crowd: Crowd,
-  frames: List<(u32, Frame)> = [],  // each group's in the band
+  clips: List<(u32, Clip)> = [],    // each group's in the band
   slants: List<(i32, Slant)> = [],  // the beams that are alone in it, and where they start
   placements: [List<Placement>; new_rows],
   changes: Changes = Changes {},
@@ -94,31 +94,31 @@ fn Painter.new(width: Side) -> Painter {
 }
 
 // Whether a beam fills a band from top to bottom, and isn't cut off by the picture's sides.
-fn fills_band(beam: Beam, frame: Frame, origin: Origin, width: Side) -> Bool {
+fn fills_band(beam: Beam, clip: Clip, origin: Origin, width: Side) -> Bool {
   beam.top <= origin.y
     and origin.y + band_lines <= beam.bottom
-    and frame.top == 0
-    and frame.left > 0
-    and frame.right < per_pixel * width
+    and clip.top == 0
+    and clip.left > 0
+    and clip.right < per_pixel * width
 }
 
 fn Painter.paint(edit self, picture: Picture, plan: Plan, index: Int) {
   (scene, origin) = (picture.scene, picture.origin(index))
   @band.clear(picture.width, is_top: index == 0)
   @crowd.clear(picture.width)
-  @frames.clear()
+  @clips.clear()
   for id in plan.groups.at(index) {
-    frame = @band.frame(scene.groups[id].patch, origin) else continue
-    @crowd.add(frame)
-    @frames.push((id, frame))
+    clip = @band.clip(scene.groups[id].patch, origin) else continue
+    @crowd.add(clip)
+    @clips.push((id, clip))
   }
 
   @slants.clear()
-  for (id, frame) in @frames {
+  for (id, clip) in @clips {
     if plan.beams[id] is some(beam)
-        and fills_band(beam, frame, origin, picture.width)
-        and @crowd.is_alone(frame) {
-      if beam.slant is some(slant) { @slants.push((frame.left, slant)) }
+        and fills_band(beam, clip, origin, picture.width)
+        and @crowd.is_alone(clip) {
+      if beam.slant is some(slant) { @slants.push((clip.left, slant)) }
     } else {
       add_group(edit @band, scene, plan.stamps, scene.groups[id], origin)
     }

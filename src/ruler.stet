@@ -6,7 +6,7 @@ import ./font { Caption, Font, GlyphId }
 import ./symbols { Symbol }
 
 // A glyph, and where its origin is on the map.
-pub data Letter { glyph: GlyphId, x: Int, y: Int }
+pub data PlacedGlyph { glyph: GlyphId, x: Int, y: Int }
 
 // A symbol, and where its place is on the map.
 pub data Station { symbol: read Symbol, at: (Int, Int) }
@@ -25,23 +25,23 @@ pub fn Ruler.new(font: Font, metrics: Metrics) -> Ruler {
   Ruler { skeletons, font, metrics }
 }
 
-pub fn Ruler.add_letters(self, line: Caption, edit letters: List<Letter>) {
+pub fn Ruler.add_letters(self, line: Caption, edit letters: List<PlacedGlyph>) {
   (left, baseline) = (line.anchor.0 + line.x, line.anchor.1 + line.y)
-  _ = @font.set(line.text, (glyph, x, y) => letters.push(Letter {
+  _ = @font.set(line.text, (glyph, x, y) => letters.push(PlacedGlyph {
     glyph,
     x: left + x,
     y: baseline + y,
   }))
 }
 
-inline fn Ruler.measure(self, letter: Letter, points: [Vector], station: Station) -> F64 {
+inline fn Ruler.measure(self, letter: PlacedGlyph, points: [Vector], station: Station) -> F64 {
   origin = vec2(F64(letter.x - station.at.0), F64(letter.y - station.at.1))
   station.symbol.distance_to(points, origin, @metrics) - @font.pen_radius()
 }
 
 // The distance from some letters to a station's marks is at most this. It's quick to find, from the
 // letters that are likeliest to be near.
-pub fn Ruler.rough_distance(self, letters: [Letter], station: Station) -> F64 {
+pub fn Ruler.rough_distance(self, letters: [PlacedGlyph], station: Station) -> F64 {
   require not letters.is_empty()
 
   var least = F64.infinity()
@@ -53,7 +53,7 @@ pub fn Ruler.rough_distance(self, letters: [Letter], station: Station) -> F64 {
 }
 
 // The distance itself, or `limit` if that's less.
-pub fn Ruler.distance(self, letters: [Letter], station: Station, limit: F64) -> F64 {
+pub fn Ruler.distance(self, letters: [PlacedGlyph], station: Station, limit: F64) -> F64 {
   var least = limit
   for letter in letters {
     Skeleton { points, reach } = @skeletons[letter.glyph]

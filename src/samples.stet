@@ -183,11 +183,11 @@ pub inline fn exact_patch(shape: Shape) -> Patch? {
 pub const band_rows = 16
 pub const band_lines = band_rows * per_pixel
 
-type Line = i32 where 0 <= it < band_lines
+type SampleLine = i32 where 0 <= it < band_lines
 
 // A band's lines are listed with the first of every row first, so that the four lines of a row are
 // in the same place in four vectors.
-pub const line_numbers: [Line; band_lines] =
+pub const line_numbers: [SampleLine; band_lines] =
   fixed.by_index(i => i32(i % band_rows * per_pixel + i / band_rows))
 
 const heights: [F64; band_lines] = fixed.map(line_numbers, line => F64(line))
@@ -210,26 +210,26 @@ proof fn lines_are_all_listed() {
 pub data Origin { x: Int, y: Int }
 
 // The samples from `left` up to `right` on the lines from `top` up to `bottom`, in a band.
-pub data Frame { left: Sample, right: Sample, top: i32, bottom: i32 }
+pub data Clip { left: Sample, right: Sample, top: i32, bottom: i32 }
 
-pub spec fn Frame.has(self, x: Int, line: Int) -> Bool {
+pub spec fn Clip.has(self, x: Int, line: Int) -> Bool {
   @left <= x < @right and @top <= line < @bottom
 }
 
 // Whether it's in the band, and within a patch's four straight sides.
-pub spec fn Frame.is_inside(self, patch: Patch, origin: Origin) -> Bool {
+pub spec fn Clip.is_inside(self, patch: Patch, origin: Origin) -> Bool {
   0 <= @left < @right
     and 0 <= @top < @bottom <= band_lines
     and patch.is_around(origin.x + @left, origin.y + @top)
     and patch.is_around(origin.x + @right - 1, origin.y + @bottom - 1)
 }
 
-// The samples of a patch that are in a frame.
-pub inline fn Spans.of(patch: Patch, origin: Origin, frame: Frame) -> Spans {
-  proved require frame.is_inside(patch, origin)
+// The samples of a patch that are in a clip.
+pub inline fn Spans.of(patch: Patch, origin: Origin, clip: Clip) -> Spans {
+  proved require clip.is_inside(patch, origin)
   claim every x: i32 {
     every line in 0..band_lines {
-      result.has(x, line) == (frame.has(x, line) and patch.has(origin.x + x, origin.y + line))
+      result.has(x, line) == (clip.has(x, line) and patch.has(origin.x + x, origin.y + line))
     }
   }
 
@@ -241,9 +241,9 @@ pub inline fn Spans.of(patch: Patch, origin: Origin, frame: Frame) -> Spans {
   var spans = Spans { starts: [0; band_lines], ends: [0; band_lines] }
   for i in 0..band_lines {
     line = line_numbers[i]
-    spans.starts[i] = max(frame.left, max(low_sum - line, low_difference + line))
-    end = min(frame.right, min(high_sum - line, high_difference + line))
-    spans.ends[i] = if (line >= frame.top) & (line < frame.bottom) { end } else { 0 }
+    spans.starts[i] = max(clip.left, max(low_sum - line, low_difference + line))
+    end = min(clip.right, min(high_sum - line, high_difference + line))
+    spans.ends[i] = if (line >= clip.top) & (line < clip.bottom) { end } else { 0 }
   }
 
   proof lines_are_all_listed()

@@ -11,7 +11,7 @@ import masks
 import cpu/simd512
 import ./fixed
 import ./png { Changes, Color, Side }
-import ./samples { Frame, Origin, Patch, Spans, band_lines, band_rows, line_numbers, per_pixel }
+import ./samples { Clip, Origin, Patch, Spans, band_lines, band_rows, line_numbers, per_pixel }
 import ./scene { Scene }
 import ./shapes { Figure }
 
@@ -66,24 +66,24 @@ pub fn Crowd.clear(edit self, width: Side) {
   @twice.clear(width)
 }
 
-pub inline fn Crowd.add(edit self, frame: Frame) {
-  each_word(tile_of(frame.left), tile_of(frame.right - 1), (word, bits) => {
+pub inline fn Crowd.add(edit self, clip: Clip) {
+  each_word(tile_of(clip.left), tile_of(clip.right - 1), (word, bits) => {
     @twice.words[word] |= @once.words[word] & bits
     @once.words[word] |= bits
   })
 }
 
-pub inline fn Crowd.is_alone(self, frame: Frame) -> Bool {
+pub inline fn Crowd.is_alone(self, clip: Clip) -> Bool {
   var shared = u64(0)
-  each_word(tile_of(frame.left), tile_of(frame.right - 1), (word, bits) => {
+  each_word(tile_of(clip.left), tile_of(clip.right - 1), (word, bits) => {
     shared |= @twice.words[word] & bits
   })
 
   shared == 0
 }
 
-// What one shape has in the band. It's all of `frame`, unless it has spans.
-data Layer { frame: Frame, spans: i32, ink: Color }
+// What one shape has in the band. It's all of `clip`, unless it has spans.
+data Layer { clip: Clip, spans: i32, ink: Color }
 
 // A layer in a tile, and the link to the next one behind it.
 data Link { layer: u32, next: i32 }
@@ -123,16 +123,14 @@ pub fn Band.clear(edit self, width: Side, is_top: Bool = false) {
 }
 
 // The part of the band that a patch may cover, or none if it's outside.
-pub inline fn Band.frame(self, patch: Patch, origin: Origin) -> Frame? {
-  claim if result is some(frame) {
-    frame.is_inside(patch, origin)
-      and frame.right <= per_pixel * @width
-      and frame.top >= @first_line
+pub inline fn Band.clip(self, patch: Patch, origin: Origin) -> Clip? {
+  claim if result is some(clip) {
+    clip.is_inside(patch, origin) and clip.right <= per_pixel * @width and clip.top >= @first_line
   }
 
   claim every x in 0..per_pixel * @width {
     every line in @first_line..band_lines {
-      if patch.has(origin.x + x, origin.y + line) { result is some(frame) and frame.has(x, line) }
+      if patch.has(origin.x + x, origin.y + line) { result is some(clip) and clip.has(x, line) }
     }
   }
 
@@ -142,7 +140,7 @@ pub inline fn Band.frame(self, patch: Patch, origin: Origin) -> Frame? {
   (first, last) = patch.extent(origin.y + top, origin.y + bottom - 1)
   (left, right) = (max(first - origin.x, 0), min(last - origin.x + 1, per_pixel * @width))
   if left >= right { return none }
-  Frame { left: i32(left), right: i32(right), top: i32(top), bottom: i32(bottom) }
+  Clip { left: i32(left), right: i32(right), top: i32(top), bottom: i32(bottom) }
 }
 
 // Adds some of a scene's parts behind the others.
@@ -156,7 +154,7 @@ pub fn Band.add_parts(edit self, scene: Scene, first: u32, end: u32, origin: Ori
 spec fn Band.has(self, first: Int, x: Int, line: Int) -> Bool {
   first >= 0 and any index in first..@layers.size {
     layer = @layers[index]
-    layer.frame.has(x, line)
+    layer.clip.has(x, line)
       and (layer.spans == no_index
         or (0 <= layer.spans < @spans.size and @spans[layer.spans].has(x, line)))
   }
@@ -175,18 +173,17 @@ inline fn Band.add(edit self, patch: Patch, figure: Figure, color: Color, origin
 
   claim every index in old @layers.size..@layers.size { @layers[index].ink == color ^ paper }
 
-  frame = @frame(patch, origin) else return
+  clip = @clip(patch, origin) else return
   ink = color ^ paper
-  if figure is not :block
-      or not patch.is_upright(origin.y + frame.top, origin.y + frame.bottom - 1) {
-    return @add_spans(patch, figure, ink, origin, frame)
+  if figure is not :block or not patch.is_upright(origin.y + clip.top, origin.y + clip.bottom - 1) {
+    return @add_spans(patch, figure, ink, origin, clip)
   }
 
-  @layers.push(Layer { frame, spans: no_index, ink })
-  @vary_across.add(tile_of(frame.left), tile_after(frame.left))
-  @vary_across.add(tile_of(frame.right), tile_after(frame.right))
-  if frame.top > 0 or frame.bottom < band_lines {
-    @vary_down.add(tile_of(frame.left), tile_after(frame.right))
+  @layers.push(Layer { clip, spans: no_index, ink })
+  @vary_across.add(tile_of(clip.left), tile_after(clip.left))
+  @vary_across.add(tile_of(clip.right), tile_after(clip.right))
+  if clip.top > 0 or clip.bottom < band_lines {
+    @vary_down.add(tile_of(clip.left), tile_after(clip.right))
   }
 }
 
@@ -196,24 +193,24 @@ simd fn Band.add_spans(
   figure: Figure,
   ink: Color,
   origin: Origin,
-  frame: Frame,
+  clip: Clip,
 ) {
-  proved require frame.is_inside(patch, origin)
+  proved require clip.is_inside(patch, origin)
   claim if figure is :block {
     every x: i32 {
       every line in 0..band_lines {
         @has(old @layers.size, x, line)
-          == (frame.has(x, line) and patch.has(origin.x + x, origin.y + line))
+          == (clip.has(x, line) and patch.has(origin.x + x, origin.y + line))
       }
     }
   }
 
   claim every index in old @layers.size..@layers.size { @layers[index].ink == ink }
 
-  Spans.of(patch, origin, frame).each_part(figure, origin, spans => {
+  Spans.of(patch, origin, clip).each_part(figure, origin, spans => {
     (left, right) = spans.extent()
     if left >= right { return }
-    @layers.push(Layer { frame: Frame { ..frame, left, right }, spans: i32(@spans.size), ink })
+    @layers.push(Layer { clip: Clip { ..clip, left, right }, spans: i32(@spans.size), ink })
     @spans.push(spans)
     @vary_across.add(tile_of(left), tile_after(right))
     @vary_down.add(tile_of(left), tile_after(right))
@@ -241,7 +238,7 @@ inline fn Band.link_layers(edit self) {
   @links.clear()
   if count == 0 { return }
   for index, layer in reverse @layers {
-    for rank in @rank(tile_of(layer.frame.left))..@rank(tile_of(layer.frame.right - 1) + 1) {
+    for rank in @rank(tile_of(layer.clip.left))..@rank(tile_of(layer.clip.right - 1) + 1) {
       if layer.ink == 0 and @fronts[rank] == no_index { continue }  // It has nothing to hide.
       @links.push(Link { layer: u32(index), next: @fronts[rank] })
       @fronts[rank] = i32(@links.size - 1)
@@ -372,11 +369,11 @@ inline fn Band.shade(self, tile: Int, front: i32, edit shades: [Shade; 3]) {
     ink = @layers[@links[link].layer].ink
     var fresh = copy taken
     while link != no_index and @layers[@links[link].layer].ink == ink {
-      Layer { frame, spans, .. } = @layers[@links[link].layer]
+      Layer { clip, spans, .. } = @layers[@links[link].layer]
       link = @links[link].next
       if spans == no_index {
-        bits = bits_from(frame.left - x) & ~bits_from(frame.right - x)
-        lines = bits_from(frame.top) & ~bits_from(frame.bottom)
+        bits = bits_from(clip.left - x) & ~bits_from(clip.right - x)
+        lines = bits_from(clip.top) & ~bits_from(clip.bottom)
         for i in 0..band_lines {
           taken[i] |= if lines & line_bits[i] != 0 { bits } else { 0 }
         }
