@@ -31,14 +31,14 @@ pub fn Metrics.outline_width(self) -> F64 { max(@width / 4.0, 0.75) }
 // Lanes are numbered from left to right, looking away from the place.
 pub data Arm { direction: Direction, bundle: Bundle, routes: List<RouteId> }
 
-pub fn Arm.half_width(self) -> F64 { F64(@bundle.gauge.width) / 2.0 / @direction.stretch() }
+pub fn Arm.half_width(self) -> F64 { F64(@bundle.gauge.width) / 2.0 / @direction.step_length() }
 
-pub fn Arm.pitch(self) -> F64 { F64(@bundle.gauge.pitch()) / @direction.stretch() }
+pub fn Arm.pitch(self) -> F64 { F64(@bundle.gauge.pitch()) / @direction.step_length() }
 
 // How far the middle of a lane is to the right of the corridor's center line.
 pub fn Arm.offset(self, lane: Int) -> F64 {
   edges = @bundle.lane(lane)
-  F64(edges.left + edges.right) / 2.0 / @direction.stretch()
+  F64(edges.left + edges.right) / 2.0 / @direction.step_length()
 }
 
 pub fn Arm.last_lane(self) -> Int { @routes.size - 1 }
@@ -50,7 +50,7 @@ pub fn Arm.point(self, lane: Int, along: F64) -> Vector {
 
 // The gap on the left of a lane, between two distances. There's one after the last lane too.
 pub fn Arm.gap(self, lane: Int, along: (F64, F64)) -> Octagon {
-  scale = @direction.stretch()
+  scale = @direction.step_length()
   Octagon.rectangle(
     @direction,
     (to_units(along.0 * scale), to_units(along.1 * scale)),
@@ -59,7 +59,7 @@ pub fn Arm.gap(self, lane: Int, along: (F64, F64)) -> Octagon {
 }
 
 // Some adjacent lanes between two distances, made wider by `extra` on each side.
-pub fn Arm.stretch(self, first: Int, last: Int, along: (F64, F64), extra: F64 = 0.0) -> Octagon {
+pub fn Arm.rectangle(self, first: Int, last: Int, along: (F64, F64), extra: F64 = 0.0) -> Octagon {
   claim if extra == 0.0 {
     result.is_rectangle(
       @direction,
@@ -68,7 +68,7 @@ pub fn Arm.stretch(self, first: Int, last: Int, along: (F64, F64), extra: F64 = 
     )
   }
 
-  scale = @direction.stretch()
+  scale = @direction.step_length()
   side = to_units(extra * scale)
   Octagon.rectangle(
     @direction,

@@ -14,11 +14,11 @@ pub data Gauge { width: Int, gap: Int } where 1 <= width <= 2000 and 1 <= gap <=
 pub fn Gauge.new(width: Width, direction: Direction) -> Gauge {
   gap = (width + 1) / 3
   if not direction.is_diagonal() { return Gauge { width, gap } }
-  Gauge { width: stretched(width), gap: stretched(width + gap) - stretched(width) }
+  Gauge { width: times_root_two(width), gap: times_root_two(width + gap) - times_root_two(width) }
 }
 
 // The nearest whole number to √2 times the length.
-fn stretched(length: Int) -> Int { ((8 * length * length).isqrt() + 1) / 2 }
+fn times_root_two(length: Int) -> Int { ((8 * length * length).isqrt() + 1) / 2 }
 
 pub fn Gauge.pitch(self) -> Int { @width + @gap }
 

@@ -282,7 +282,7 @@ test "no dash shows on a symbol, or in the gaps at a bend or a junction" (
         for (port, start) in way.ends(hub.arms) {
           arm = hub.arms[port.arm]
           along = (start, hub.fronts[port.arm] + 2.0)
-          out.push(shapes.block(arm.stretch(port.lane, port.lane, along, half_gap), 0))
+          out.push(shapes.block(arm.rectangle(port.lane, port.lane, along, half_gap), 0))
         }
       }
     }))

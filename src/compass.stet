@@ -49,15 +49,15 @@ pub fn Direction.is_diagonal(self) -> Bool { Int(self) % 2 == 1 }
 pub fn Direction.eighths_to(self, other: Direction) -> Int { (Int(other) - Int(self)).floor_mod(8) }
 
 // How far a point is along this direction. For a diagonal that's a sum such as x + y, which is
-// `stretch` times the true distance, but is always a whole number.
+// `step_length` times the true distance, but is always a whole number.
 pub fn Direction.measure(self, x: Int, y: Int) -> Int { @dx * x + @dy * y }
 
-pub fn Direction.stretch(self) -> F64 {
+pub fn Direction.step_length(self) -> F64 {
   if @is_diagonal() { root_two } else { 1.0 }
 }
 
 const units: [Vector; 8] =
-  fixed.map(Direction.all, way => vec2(F64(way.dx), F64(way.dy)).scale(1.0 / way.stretch()))
+  fixed.map(Direction.all, way => vec2(F64(way.dx), F64(way.dy)).scale(1.0 / way.step_length()))
 
 pub fn Direction.unit(self) -> Vector { units[Int(self)] }
 
@@ -122,7 +122,7 @@ pub simd fn Octagon.around(points: [Vector], radius: F64) -> Octagon {
   }
 
   for i in 0..8 {
-    farthest[i] = ((farthest[i] + radius * stretches[i]) * F64(pixel)).round()
+    farthest[i] = ((farthest[i] + radius * step_lengths[i]) * F64(pixel)).round()
   }
 
   Octagon { reaches: fixed.map(farthest, reach => reach.to_int() else panic("a length is finite")) }
@@ -130,7 +130,7 @@ pub simd fn Octagon.around(points: [Vector], radius: F64) -> Octagon {
 
 const dxs: [F64; 8] = fixed.map(Direction.all, direction => F64(direction.dx))
 const dys: [F64; 8] = fixed.map(Direction.all, direction => F64(direction.dy))
-const stretches: [F64; 8] = fixed.map(Direction.all, direction => direction.stretch())
+const step_lengths: [F64; 8] = fixed.map(Direction.all, direction => direction.step_length())
 
 // The points whose measure along `direction` is in the range `along`, and whose measure to the
 // right of it is in the range `across`.

@@ -295,7 +295,7 @@ const far_out: F64 = 2.0 * F64(png.max_side)
 // Adds regions that hold all the hub's ribbons, with each arm going on for as far as any picture
 // could.
 pub fn Hub.add_regions(self, edit out: List<Octagon>) {
-  for arm in @arms { out.push(arm.stretch(0, arm.last_lane(), (0.0, far_out))) }
+  for arm in @arms { out.push(arm.rectangle(0, arm.last_lane(), (0.0, far_out))) }
 
   out.extend(@curve_bounds)
 }
@@ -308,7 +308,7 @@ fn Hub.paint_way(self, way: Way, extra: F64, color: Color, edit out: List<Shape>
     end = @fronts[port.arm] + @overhang
     if start >= end { continue }
     along = (start - overlap, end)
-    bounds = @arms[port.arm].stretch(port.lane, port.lane, along, extra)
+    bounds = @arms[port.arm].rectangle(port.lane, port.lane, along, extra)
 
     // The two halves of a straight way make one block.
     if way.curve is :straight and out.size > first {
@@ -356,7 +356,7 @@ pub fn Hub.paint_backing(self, metrics: Metrics, edit out: List<Shape>) {
   for index, arm in @arms {
     if not @arms.any(other => other.direction == arm.direction.opposite()) { continue }
     along = (-metrics.width / 2.0, @fronts[index] + 2.0 * overlap)
-    out.push(shapes.block(arm.stretch(0, arm.last_lane(), along, metrics.casing), paper))
+    out.push(shapes.block(arm.rectangle(0, arm.last_lane(), along, metrics.casing), paper))
   }
 }
 
@@ -369,7 +369,7 @@ pub fn Hub.spaces(self, metrics: Metrics) -> List<Octagon> {
     for lane in 0..=arm.routes.size { spaces.push(arm.gap(lane, (front, far_out))) }
     for lane in 0..arm.routes.size {
       start = @start(Port { arm: index, lane }, metrics) - overlap
-      if start > front { spaces.push(arm.stretch(lane, lane, (front, start))) }
+      if start > front { spaces.push(arm.rectangle(lane, lane, (front, start))) }
     }
   }
 

@@ -188,7 +188,7 @@ pub fn Layout.bulk_region(self) -> Octagon {
 fn Layout.length(self, id: CorridorId) -> F64 {
   corridor = @network.corridors[id]
   ((x, y), (end_x, end_y)) = (@position(corridor.from), @position(corridor.to))
-  F64(corridor.direction.measure(end_x - x, end_y - y)) / corridor.direction.stretch()
+  F64(corridor.direction.measure(end_x - x, end_y - y)) / corridor.direction.step_length()
 }
 
 // The region of a corridor's ribbons, from one place to the other.
@@ -197,7 +197,7 @@ pub fn Layout.corridor_bounds(self, id: CorridorId) -> Octagon {
   hub = @hubs[corridor.from]
   arm = hub.arms[hub.arm_toward(corridor.direction)]
   (x, y) = @position(corridor.from)
-  arm.stretch(0, arm.last_lane(), (0.0, @length(id))).moved(x, y)
+  arm.rectangle(0, arm.last_lane(), (0.0, @length(id))).moved(x, y)
 }
 
 // Whether a shape fills a lane from edge to edge, between its two ends.
@@ -240,12 +240,12 @@ pub fn Layout.paint_corridor(self, id: CorridorId, edit out: List<Shape>) {
 
     start = from.start(Port { arm: leaving, lane }, @metrics)
     end = length - to.start(Port { arm: arriving, lane: arm.last_lane() - lane }, @metrics)
-    ribbon = arm.stretch(lane, lane, (start - overlap, end + overlap))
+    ribbon = arm.rectangle(lane, lane, (start - overlap, end + overlap))
     out.push(shapes.block(ribbon, @network.routes[route].color))
   }
 
   along = (from.fronts[leaving] + overlap, length - to.fronts[arriving] - overlap)
-  out.push(shapes.block(arm.stretch(0, arm.last_lane(), along, @metrics.casing), paper))
+  out.push(shapes.block(arm.rectangle(0, arm.last_lane(), along, @metrics.casing), paper))
 }
 
 // Passes `add` all the ribbons from front to back, a few at a time, with the place that they're

@@ -217,7 +217,7 @@ fn Network.way_on(self, place: Place, route: RouteId, arm: Direction) -> Directi
   )
 }
 
-// The ranges of x and y that hold nearly all the places in use. A few distant ones don't stretch
+// The ranges of x and y that hold nearly all the places in use. A few distant ones don't widen
 // them, and so few are left out that there's time to compare those in pairs.
 pub data Bulk { xs: (Int, Int), ys: (Int, Int) }
 
