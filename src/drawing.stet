@@ -45,7 +45,7 @@ pub spec fn Frame.pixel_of(self, x: Int, y: Int) -> (Int, Int) {
 pub type Draft {
   pub readonly layout: Layout,
   pub readonly labels: List<Label> = [],
-  stations: List<Symbol?>,
+  symbols: List<Symbol?>,
   font: Font,
   style: Style,
 }
@@ -56,7 +56,7 @@ pub fn Draft.new(network: Network, lanes: Lanes, style: Style) -> Draft fails To
   proved require pins.are_obeyed(lanes, network)
 
   layout = Layout(network, lanes, style.width, style.spacing)
-  stations = layout.hubs.map(hub => Symbol.of(hub, layout.metrics))
+  symbols = layout.hubs.map(hub => Symbol.of(hub, layout.metrics))
   font = Font(max(3 * style.width / 2 + 1, 8))
   if style.has_text
       and legend_texts(network)
@@ -64,12 +64,12 @@ pub fn Draft.new(network: Network, lanes: Lanes, style: Style) -> Draft fails To
     fail TooLarge {}
   }
 
-  Draft { layout, stations, font, style }
+  Draft { layout, symbols, font, style }
 }
 
 // The scale grows if some name has no room.
 pub fn Draft.place_names(edit self) fails TooLarge {
-  if @style.has_text { @labels = labels.place_all(edit @layout, @stations, @font) }
+  if @style.has_text { @labels = labels.place_all(edit @layout, @symbols, @font) }
 }
 
 pub fn Draft.share(edit self, extent: Extent, step: Int, withdrawn: Ground) fails TooLarge {
@@ -136,9 +136,9 @@ fn Draft.paint_map(self, edit pen: Pen) -> Scene fails TooLarge {
     label.each_line(layout, @font, line => pen.write(line, edit scene))
   }
 
-  paint_symbols(layout, @stations, is_in_front: true, edit scene)
-  layout.paint_ribbons(@stations, (ribbons, place) => add_at(edit scene, layout, place, ribbons))
-  paint_symbols(layout, @stations, is_in_front: false, edit scene)
+  paint_symbols(layout, @symbols, is_in_front: true, edit scene)
+  layout.paint_ribbons(@symbols, (ribbons, place) => add_at(edit scene, layout, place, ribbons))
+  paint_symbols(layout, @symbols, is_in_front: false, edit scene)
   scene
 }
 
@@ -207,11 +207,11 @@ fn add_at(edit scene: Scene, layout: Layout, place: PlaceId, added: [Shape]) {
   scene.add(added, x, y)
 }
 
-fn paint_symbols(layout: Layout, stations: [Symbol?], is_in_front: Bool, edit scene: Scene) {
+fn paint_symbols(layout: Layout, symbols: [Symbol?], is_in_front: Bool, edit scene: Scene) {
   var out = List<Shape>()
-  for place, station in stations {
+  for place, symbol in symbols {
     out.clear()
-    (station else continue).paint(is_in_front, layout.metrics, edit out)
+    (symbol else continue).paint(is_in_front, layout.metrics, edit out)
     add_at(edit scene, layout, place, out)
   }
 }

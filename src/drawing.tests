@@ -221,19 +221,19 @@ test "a name that's far wider or taller than any picture is refused" {
 // The plain version lists every shape of a map with text, where it stands.
 fn plain_shapes(network: Network, lanes: Lanes, width: Width, spacing: Size = 0) -> List<Shape> {
   var layout = Layout(network, lanes, width, spacing)
-  stations = layout.hubs.map(hub => Symbol.of(hub, layout.metrics))
+  symbols = layout.hubs.map(hub => Symbol.of(hub, layout.metrics))
   font = Font(max(3 * width / 2 + 1, 8))
-  placed = labels.place_all(edit layout, stations, font)
+  placed = labels.place_all(edit layout, symbols, font)
   var all = placed.flat_map(label => label_shapes(layout, font, label).flatten())
   for is_in_front in [true, false] {
-    for place, station in stations {
-      symbol = station else continue
+    for place, found in symbols {
+      symbol = found else continue
       all.append(
         painted_at(layout, place, (edit out) => symbol.paint(is_in_front, layout.metrics, edit out))
       )
     }
 
-    if is_in_front { all.append(ribbons_over(layout, stations)) }
+    if is_in_front { all.append(ribbons_over(layout, symbols)) }
   }
 
   var map = all[0].bounds

@@ -247,13 +247,13 @@ simd fn try_to_place(
   labels
 }
 
-// `stations` has each place's symbol, if it has one.
-pub fn place_all(edit layout: Layout, stations: [Symbol?], font: Font) -> List<Label>
+// `symbols` has each place's symbol, if it has one.
+pub fn place_all(edit layout: Layout, symbols: [Symbol?], font: Font) -> List<Label>
     fails TooLarge {
   var requests = List<Request>()
-  requests.reserve(stations.size)
-  for place, station in stations {
-    if station is some(symbol) { requests.push(Request(layout, place, symbol, font)) }
+  requests.reserve(symbols.size)
+  for place, found in symbols {
+    if found is some(symbol) { requests.push(Request(layout, place, symbol, font)) }
   }
 
   // The names with the fewest choices go first.
@@ -261,7 +261,7 @@ pub fn place_all(edit layout: Layout, stations: [Symbol?], font: Font) -> List<L
   order.sort_by_int(index => requests[index].choices())
   ruler = Ruler(font, layout.metrics)
   loop {
-    if try_to_place(requests, order, Obstacles(layout, stations), ruler) is some(labels) {
+    if try_to_place(requests, order, Obstacles(layout, symbols), ruler) is some(labels) {
       return labels
     }
 

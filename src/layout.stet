@@ -249,14 +249,14 @@ pub fn Layout.paint_corridor(self, id: CorridorId, edit out: List<Shape>) {
 }
 
 // Passes `add` all the ribbons from front to back, a few at a time, with the place that they're
-// measured from. `stations` has each place's symbol, whose necks may show between them.
-pub fn Layout.paint_ribbons<E>(self, stations: [Symbol?], add: fn([Shape], PlaceId) fails E) {
+// measured from. `symbols` has each place's symbol, whose necks may show between them.
+pub fn Layout.paint_ribbons<E>(self, symbols: [Symbol?], add: fn([Shape], PlaceId) fails E) {
   var out = List<Shape>(), behind = List<Shape>()
   for place, hub in @hubs {
     out.clear()
     behind.clear()
     hub.paint(@network.routes, @metrics, edit out)
-    if stations[place] is some(symbol) { symbol.paint(is_in_front: false, @metrics, edit behind) }
+    if symbols[place] is some(symbol) { symbol.paint(is_in_front: false, @metrics, edit behind) }
     if not behind.is_empty() { out = necks.show_through(behind, hub, out, @metrics) }
     add(out, place)
   }

@@ -47,9 +47,9 @@ pub fn ribbons_of(layout: Layout) -> List<Shape> {
 }
 
 // The ribbons, and what shows of the stations' necks between them.
-pub fn ribbons_over(layout: Layout, stations: [Symbol?]) -> List<Shape> {
+pub fn ribbons_over(layout: Layout, symbols: [Symbol?]) -> List<Shape> {
   var all = List<Shape>()
-  layout.paint_ribbons(stations, (ribbons, place) => {
+  layout.paint_ribbons(symbols, (ribbons, place) => {
     all.append(painted_at(layout, place, (edit out) => out.extend(ribbons)))
   })
 
