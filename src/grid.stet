@@ -79,3 +79,11 @@ pub inline fn Grid.any_near(self, reaches: [Int; 8], test: fn(Int) -> Bool) -> B
 
   false
 }
+
+// Calls `visit` with every thing near a region, perhaps several times.
+pub inline fn Grid.each_near(self, reaches: [Int; 8], visit: fn(Int)) {
+  _ = @any_near(reaches, item => {
+    visit(item)
+    false  // Nothing passes, so the search goes on to the end.
+  })
+}

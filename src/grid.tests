@@ -15,7 +15,10 @@ test "a grid finds every region that overlaps another, inside it or outside" (se
   regions = List.filled_by(20, _ => random_region(edit rng))
   for id, region in regions { grid.add(id, region.reaches) }
   for one in regions {
+    var visited = List<Int>()
+    grid.each_near(one.reaches, near => visited.push(near))
     for id, other in regions {
+      expect not one.overlaps(other) or visited.has(id)
       expect not one.overlaps(other) or grid.any_near(one.reaches, near => near == id)
     }
   }

@@ -74,13 +74,11 @@ pub fn least_step(
 
   each_item(network, hubs, bundles, item => {
     reaches = surroundings(network, item, margin, step)
-    _ = grid.any_near(reaches, index => {
+    grid.each_near(reaches, index => {
       (id, region) = regions[index]
       if id != item.from and id != item.to and region.overlaps(Octagon { reaches }) {
         step = step_between(network, spot(hubs, id), item, margin, step)
       }
-
-      false
     })
   })
 

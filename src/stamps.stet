@@ -86,13 +86,11 @@ fn clear_lines(scene: Scene, window: Pixels) -> List<Bool> {
   }
 
   for id, group in scene.groups {
-    _ = grid.any_near(reaches(group.patch), near => {
+    grid.each_near(reaches(group.patch), near => {
       (line, room) = rooms[near]
       if line != id and intrudes(scene, group, room, is_in_front: id < line) {
         is_clear[line] = false
       }
-
-      false
     })
   }
 
