@@ -1,14 +1,38 @@
 # ribbons
 
-Draws bus and metro routes as evenly spaced colored ribbons along the corridors that they share, with
-concentric bends, clean crossings and station symbols. It orders the routes to reduce crossings,
-chooses a scale at which everything fits, and saves a PNG file for each size.
+`ribbons` is a command that draws bus and metro maps, for planners who want to compare many proposals.
+Where six routes share an avenue, drawing each along the street would leave only the last one visible. So
+it draws them side by side, as evenly spaced colored ribbons. You describe the stations, streets and routes
+in a text file. It orders the routes to reduce crossings, chooses a scale at which everything fits, and
+saves a PNG file at each size that you ask for.
+
+## Running it
+
+From this folder, build the command and draw the example city at three sizes:
 
     stet build -o tmp/ribbons
     tmp/ribbons examples/riverton.map -w 4 -w 8 -w 16 -o tmp/maps
 
-That prints a line for each picture, such as `riverton-8.png: 1534 x 1075, 22 crossings`. It draws
-several maps at once if you name them.
+It saves the pictures in tmp/maps, and prints a line for each. You can name several maps at once.
+
+    riverton-4.png: 728 x 517, 22 crossings
+    riverton-8.png: 1534 x 1075, 22 crossings
+    riverton-16.png: 2892 x 2038, 22 crossings
+
+To compare proposals with today's network, add `--compare` and name today's map first:
+
+    tmp/ribbons --compare examples/harbor.map examples/beach.map -o tmp/maps
+
+The pictures then line up, a dashed line shows where service is withdrawn, and the changes are printed:
+
+    harbor-8.png: 451 x 232, 0 crossings
+    beach-8.png: 451 x 232, 0 crossings
+    examples/beach.map: route 1 rerouted
+    examples/beach.map: route 1 gains stops: beach
+    examples/beach.map: route 1 loses stops: pier
+    examples/beach.map: route X removed
+    examples/beach.map: stations opened: beach
+    examples/beach.map: stations closed: pier
 
 | Option | What it does |
 |-|-|
@@ -22,7 +46,19 @@ It exits with 1 if a map has a mistake or is too large, 2 for a wrong option or 
 read, 3 if a picture can't be saved, and 101 if its printed lines can't be written. A map or a width that
 fails gets its own message and doesn't stop the others, and the highest code wins.
 
-## A map
+## What's in a picture
+
+- A **place** is a station, or a point where streets bend or meet.
+- A **corridor** is a straight piece of street or track from one place to the next.
+- A **junction** is a place where three or more corridors that carry routes meet. A bend isn't one, and nor
+  is a station where a route merely ends.
+- A **ribbon** is a route's colored line, and its **lane** is its position across a corridor.
+- A station's **symbol** has a white **mark** across the ribbons that stop there. It can take several
+  marks, and a narrow line that joins two of them is a **neck**.
+
+## Writing a map
+
+This is examples/harbor.map:
 
     # Comments have a line to themselves.
     title Harbor Lines
@@ -35,10 +71,8 @@ fails gets its own message and doesn't stop the others, and the highest code win
     route X #0072ce mill (market) corner pier
 
 - `station ID X Y [NAME]` and `point ID X Y` are places on a schematic grid of whole numbers, where x
-  grows to the east and y to the south. A point is a bend or a junction with no station. A name of more
-  than 16 characters, not counting accents, wraps: each line takes as many whole words as fit in 16, and
-  a longer word has a line to itself. A name stands at least twice as far from any other station as from
-  its own, and the scale grows if it has to.
+  grows to the east and y to the south. A name of more than 16 characters, not counting accents, wraps:
+  each line takes as many whole words as fit in 16, and a longer word has a line to itself.
 - `corridor PLACE PLACE...` joins each place to the next by a horizontal, vertical or diagonal line,
   along with any places that lie on that line. Corridors that cross where there's no place don't
   meet, and one is drawn as a bridge.
@@ -72,16 +106,16 @@ Order lines are checked after all the others, in the file's order. It's a mistak
 - A listed route doesn't use every corridor that the line covers.
 - It covers a corridor that an earlier order line covers, in either direction.
 
-Routes still change order only at junctions, where three or more corridors that carry routes meet. So
-`order corner pier 1 X` can't be added to the line above, since `corner` is only a bend. Such a clash is
-checked last, and is a mistake in the first line that can't be obeyed along with those before it. The
-message names the earliest order line N for which it can't be obeyed along with those up to and including N:
+Routes still change order only at junctions. So `order corner pier 1 X` can't follow the line above, since
+`corner` is only a bend. Such a clash is checked last, and is a mistake in the first line that can't be
+obeyed along with those before it. The message also names the earliest order line by which that one has
+become impossible:
 
-    ribbons: plan.map:10: with line 9, this makes routes change order where there's no junction
+    ribbons: harbor.map:11: with line 10, this makes routes change order where there's no junction
 
 ## Comparing proposals
 
-    tmp/ribbons --compare today.map plans/*.map
+With `--compare`, the first map is the base, and each of the others is a proposal.
 
 **One frame.** At each width, all the pictures have one size and scale, so you can flip between them or
 overlay them. The scale is the largest that any map takes alone, and grows only if some name then has no
@@ -94,16 +128,9 @@ proposal, is a gray dashed line in that proposal, beneath the ribbons and clear 
 ends with `Withdrawn`. `--no-text` keeps the map's dashes. The scale doesn't grow for dashes, so on a tight
 map, ribbons and symbols can hide them. `--spacing` brings them out.
 
-**What changed.** A proposal's changes follow its pictures' lines, or else `no changes` does:
-
-    plan.map: route 9 removed
-    plan.map: route 3 rerouted
-    plan.map: route 3 gains stops: mill pier
-    plan.map: route 3 loses stops: market
-    plan.map: route X added
-    plan.map: stations opened: pier
-    plan.map: stations closed: market
-    plan.map: stations moved: mill
+**What changed.** A proposal's changes follow its pictures' lines, or else `no changes` does. A route can be
+`removed`, `rerouted` or `added`, and can gain and lose stops. After the routes come the stations that are
+`opened`, `closed` and `moved`.
 
 Routes are matched by name, and the base's come first. One is rerouted if its ground differs. Stations are
 matched by id, and are open if some route stops there. Ids come as the proposal declares them, or as the
