@@ -172,122 +172,55 @@ and 72 MB. The time to order the routes grows with the cube of how many share on
 
 ## What's proved
 
-These hold at every width, for every map that's accepted. They're about the layout that a picture is drawn
-from, and not about its pixels. Two jobs that they rely on are only tested:
-- Reading the map: that a correct one is accepted, that its positions and colors are the ones written,
-  and which corridors each route follows.
-- Making the picture: that each shape is painted, where the layout has it and in the right layer, and
-  that the PNG file has those pixels. Only the steps of painting that are named below are proved.
+The compiler proves these rules for every map that's accepted, at every width. They're about the layout
+that a picture is painted from, and not about its pixels. Two jobs that they rely on are only tested. One
+is reading a map's positions, colors and paths. The other is painting the layout and writing the PNG file,
+though a few steps of that arithmetic are proved.
 
-**Routes change order only at junctions.**
-- Any two routes stay on the same sides of each other at a place with two corridors, even around a ring.
-  A corridor has the same routes in the same lanes at both of its ends.
-- The curves that join those lanes at a place are only tested.
-- Where an order line lies on a ring with no junction, or on a street between junctions where some route
-  has a gap, keeping sides is checked on every run instead.
-
-**A symbol marks every route that stops, and none that passes through.**
-- A route stops at a place just when the file declares it a station, and one of the route's lines lists
-  it without parentheses. No station or route in the file is lost.
-- A place has a symbol just when some route stops there. A route that stops has a mark on each of its
-  ribbons that goes through the place or ends there. No mark spans the lane of a route that doesn't stop.
-- Which of a route's ribbons are joined at a place is only tested. So are a mark's exact position and
-  size, and the necks, which are the lines that join a station's marks.
-
-**No route is white or nearly so.** Each route's red, green or blue is below f0.
-
-**Ribbons in a straight corridor have equal widths and gaps.**
-- A corridor's lanes all have one width and one gap, and never overlap. Between its ends, each ribbon's
-  shape fills just its lane, in its route's color. Where those ends are is only tested.
-- A pixel's color comes from 4 by 4 samples. Given such a shape, the painter finds all the samples in its
-  lane, and none in a gap. Averaging them into pixels, and reusing a corridor's rows, are only tested.
-
-**A position of the grid falls on the same pixel in all of a comparison's pictures.**
-- A picture that's drawn in a frame has the frame's size, and its layout has each place on the pixel that
-  the frame gives for that position.
-- That a width's pictures all get one frame, and that it doesn't depend on the order of the proposals,
-  are only tested.
-
-**Every change in a route's ground or stops is found, and no other.**
-- A route of the base is found to be removed just when the proposal has none of its name. Otherwise it's
-  found to be rerouted just when some piece of the grid is under its corridors in one map and not the
-  other. The stops that it gains or loses are just the ids where it stops in only one.
-- Finding added routes, finding stations that opened, closed or moved, and printing the changes are only
-  tested.
-
-**Dashes lie on just the ground that lost all its routes.**
-- The ground that a comparison keeps for a map's dashes is just what's under one of the base's corridors,
-  and none of that map's. When a line is cut into dashes, none goes beyond its ends.
-- That those corridors are just the ones in use is only tested, and so is scaling the ground to pixels.
-
-**Some of the shortcuts that make painting fast are exact.**
-- A circle with a radius of under 128 pixels gets exactly the right samples. For a radius of 262,144
-  pixels and up, its width on each line is exact. The sizes in between, and placing any circle, are only
-  tested.
-- The samples that a shape covers in a pixel are counted exactly.
-- When a row of up to 1,000,000 pixels is compressed, the length of a run's code never overflows.
+- **Routes change order only at junctions.** Two routes keep their sides along a corridor, and through any
+  place that has just two corridors. The curves that join their lanes there are only tested. For two kinds
+  of order line, the rule is checked on every run instead, as the next section says.
+- **A symbol marks every route that stops, and none that passes through.** The stops are just those that
+  the file lists. Each ribbon that stops has a mark, and no mark spans the lane of one that doesn't. A
+  mark's exact position and size, the necks, and which of a route's ribbons are joined are only tested.
+- **Ribbons in a straight corridor have equal widths and gaps.** Each fills just its own lane, in its
+  route's color. Where it starts and ends is only tested.
+- **No route is white, or nearly so.** Its red, green or blue is below f0. It may still be hard to see.
+- **A comparison's pictures line up.** Each has the size of the frame that it's drawn in, and has each
+  place where that frame says. That all the maps get the same frame, whatever their order, is only tested.
+- **Every change to a route of the base is found, and no other.** That covers its removal, its ground and
+  its stops. Finding added routes and changed stations, and printing the changes, are only tested.
+- **Dashes lie on just the ground that has a corridor in the base and none in the proposal.** That these
+  are the corridors that routes use is only tested, and so is scaling the ground to pixels.
 
 ## What's checked on every run
 
-If one of these failed, the command would stop with an error, and not save that picture.
+If one of these checks failed, the command would stop with an error, and not save that picture.
 
-- The search for an order isn't proved. Its answer is checked, so that each of a corridor's routes gets
-  just one lane, and no other route gets any.
-- The lanes are checked to have each order line's routes in its order, in each corridor that it was found
-  to cover. It's proved that every picture's layout has lanes that passed. Reading the line, which finds
-  its corridors and which way it looks, is only tested.
-- A new corridor never takes the place of another at either of its ends.
-- Overflows and indexes are checked, where the compiler can't rule them out.
+- The search for an order isn't proved, so its answer is checked. Each of a corridor's routes must have
+  just one lane, and the lanes must obey the order lines. Finding which corridors an order line covers,
+  and which way it looks, is only tested.
+- If an order line lies on a ring with no junction, or on a street between junctions where some route has a
+  gap, the routes are checked to keep their sides.
+- A new corridor must not take the place of another at either of its ends.
+- Overflows and indexes are checked wherever the compiler can't rule them out.
 
 ## What's only tested
 
-- In the pixels of a straight corridor, in each direction, the ribbons are exact copies at equal
-  distances. That's tried at four small widths, and at 1,000.
-- On random networks: a ribbon has no breaks, at widths up to 9. At any width, none stops short of the
-  rest of its route; ribbons at a place touch only if their order makes them cross; a symbol lies on each
-  route that stops and touches no other; and every station's name is drawn and touches nothing. The
-  crossings and symbols are also tried where 100 routes meet.
-- Where two routes cross at a junction, one is wholly on top. That's tried for every way that three routes
-  can go through a point, and on random networks at any width.
-- Names wrap as a plain version does, and keep their words in order. Their lines touch nothing, not even
-  each other, and line up toward their station. Other names and stations are kept away from them.
-- A name's letters are at least twice as far from any other station's marks as from its own, at any width,
-  and in a comparison at widths up to 5.
-- Each line that just starts or ends on its own route gets its own straightest turn, whichever others end
-  there.
-- The pieces of a route are as many as joining its lines, two at a time, would leave.
-- A neck that goes beneath the ribbons shows between them and covers none, at widths up to 16. At any
-  width, some of every neck is seen, unless its marks are in one row.
-- Ribbons that turn side by side are concentric, for each pair of directions and every width.
-- The number of crossings is true, and on over 100 small networks it's the least possible, as it is at
-  one junction of 1,000 routes. On a large network it may not be.
-- On random networks, the lanes obey order lines as a plain version reads them, and the count of crossings
-  is true. On over 800 small ones it's the least that obeys them, though even on a small one it may not be.
-  The order is also read back from the pixels, with up to 400 routes.
-- On 600 small rings and streets, order lines are refused as a clash just when no lanes could obey them,
-  and the message names the right earlier line.
-- The order of the routes, the scale and the names' positions are those that plain versions choose. A
-  whole search is compared with up to 120 routes, and one step of it with 2,200. Names are compared up
-  to the greatest width, on maps and with names that nearly fill the largest picture.
-- The painter gives the same pixels as plain ones that try every sample, on random shapes and whole
-  maps, and its files can be read by a plain reader and by zlib.
-- The floats that hold whole numbers give exact answers at their limits: for a sample on the very edge
-  of a line or a circle of any size, for a name's box that just touches something, and for the checksum
-  of the widest and heaviest row.
-- Pictures that are 1,000,000 pixels wide, or as tall, are read back whole. Of those that are nearly
-  that large both ways, only small parts are compared.
-- A grid of 40,000 stations, with one more that makes it too large, is refused in less than twice the
-  processor time that the grid takes to draw, whichever way that station lies.
-- On random plans, the printed changes are those that a plain version finds in the maps' text, and a map
-  that's only written differently has none.
-- A comparison's scale is the one that a plain version chooses, its frame is the smallest, and its titles
-  and keys start at the same spots. Shuffling 50 proposals changes no file, and comparing them takes less
-  than 2.25 times the processor time of drawing them alone.
-- At widths up to 5, each step of withdrawn ground has a dash if there's room, and no other pixel
-  changes. No dash shows on a ribbon or a symbol, or in a gap. At any width, no name touches one.
-- Maps that are drawn at the same time are reported in order, and without `--compare` a map's files are
-  the same as when it's drawn alone.
-- In any order, each width saves and prints what it would alone, even if others are too large or can't
-  be saved.
-- A crash or a failing disk leaves nothing half-written under a picture's name. Ctrl-C, SIGTERM, SIGHUP
-  and a closed pipe leave no unfinished file at all.
+Everything else is tested, mostly on random maps, and often against a slow, plain version of the same code.
+These are the main things:
+
+- A ribbon has no breaks, and a branch takes its straightest turn. Bends are concentric. Two ribbons touch
+  only where they cross, and there one is wholly on top.
+- A name touches nothing, and is at least twice as far from any other station as from its own.
+- Some of every neck can be seen, and it covers no route that passes through.
+- The printed count of crossings is true. It's the least possible on hundreds of small maps, but on
+  another map it may not be.
+- Order lines are refused as a clash only if no order could obey them all.
+- A comparison's frame is the smallest that holds its maps, and dashes cover nothing else.
+- Each map and each width gives what it would alone, unless the maps are being compared.
+- A crash, a failing disk or Ctrl-C leaves nothing half-written under a picture's name.
+
+Whole pictures are mostly compared at small widths. Of the very largest, only small parts are.
+
+To run all the proofs and tests, use `stet prove --thorough` and `stet test --thorough --scripts`.
