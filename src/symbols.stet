@@ -4,11 +4,10 @@
 // The marks stand in a row at an arm's front, where nothing curves or crosses. If one arm doesn't
 // have all the ribbons that stop, other arms get rows too, and narrow necks join the rows.
 import ./arms { Metrics }
-import ./compass { Octagon, Vector, right_of }
+import ./compass { Octagon, Vector }
 import ./curves { Way, goes_on, join_own_lanes }
 import ./hubs { Hub }
 import ./necks { MarkEnd, Neck }
-import ./network { RouteId }
 import ./png { Color }
 import ./segments { Segment }
 import ./tiles { paper }
