@@ -6,7 +6,7 @@ fn painted(font: Font, text: Str) -> List<Shape> {
   placing.text_shapes(font, Caption { text, x: 0, y: 0 })
 }
 
-test "it has all of ASCII, and the accents of most European names" {
+test "the font has all of ASCII, and the accents of most European names" {
   for code in 32..127 { expect missing("{Char(u8(code))}").is_empty() }
   expect missing("Châtelet Łódź Škoda Nørreport Timișoara Straße Győr Île Peña Ås").is_empty()
   expect missing("a東") == ['東']
