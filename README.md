@@ -201,7 +201,7 @@ If one of these checks failed, the command would stop with an error, and not sav
   just one lane, and the lanes must obey the order lines. Finding which corridors an order line covers,
   and which way it looks, is only tested.
 - If an order line lies on a ring with no junction, or on a street between junctions where some route has a
-  gap, the routes are checked to keep their sides.
+  gap, all the map's routes are checked to keep their sides.
 - A new corridor must not take the place of another at either of its ends.
 - Overflows and indexes are checked wherever the compiler can't rule them out.
 
